@@ -1,0 +1,35 @@
+# Notes
+
+## Open questions
+The brief is silent on these. Each says what the app does until the owner decides.
+
+- **What is an hour of labor worth?** Each dealer has an hourly rate in euros, which an assessor sets. There's no tax, travel or call-out fee.
+- **Which prices apply if the list changes?** Those of the moment when the claim was sent, or last corrected, and not those of the day of the visit. The same goes for minutes and the hourly rate.
+- **What is one visit?** One dealer, one serial number and one day. A second call on the same day belongs on the same claim.
+- **Can a settled claim be reopened?** No. So a part that the dealer forgot can't be claimed once ruling has begun, and a wrong ruling can't be mended once the claim is settled.
+- **Is a machine that's out of warranty refused?** No. Both sides see a warning, and the assessor decides.
+
+## Rules that always hold
+### Who sees and does what
+- **A dealer's people** see the parts lists, and their own dealer's rate, claims and payments. They send, correct and withdraw that dealer's claims.
+- **An assessor** sees every claim, keeps the parts lists and the dealers, invites dealers' people, and rules on claims.
+- **An admin** is an assessor who also gives out roles.
+- **Anyone else** sees no prices and no claims.
+- A dealer never sees another dealer's claims, and can't tell whether they exist.
+- Only an assessor changes a parts list, a rate, or who works for a dealer.
+- Only an assessor rules, and never on a claim that they sent or corrected themselves.
+- Only the dealer changes what a claim says about the visit.
+
+### What is paid
+- A step that several approved repairs share is paid exactly once.
+- A step is still paid if any one approved repair needs it, even if the part itself was refused.
+- No other step is paid, and no part but an approved one.
+- A visit has only one claim, so nobody is paid twice for a step by splitting the visit.
+- A claim's prices, minutes and rate come from the maker's lists, and never from the dealer.
+- No part has to come off before itself, however long the chain.
+
+### What can't change
+- A dealer can't change or withdraw a claim once an assessor has begun ruling on it.
+- A claim is settled only when every part has a ruling, and every refusal gives a reason.
+- A settled or withdrawn claim never changes.
+- No claim is deleted or moved to another dealer, and its history is only added to.
