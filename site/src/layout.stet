@@ -22,7 +22,7 @@ pub view Layout(children: view()) {
 // Goes around the screens that need an account.
 pub view Shell(children: view()) in Layout {
   live name = await Server.account.my_name()
-  live is_staff = await Server.account.is_staff()
+  live is_assessor = await Server.account.is_assessor()
 
   task live { await Server.follow_changes() }
 
@@ -31,7 +31,7 @@ pub view Shell(children: view()) in Layout {
       <a class="brand" href="/"><Icon name={icons.coffee}/>"Warranty Desk"</a>
       <nav>
         <NavLink href="/" section="machines"><Icon name={icons.wrench}/>"Machines"</NavLink>
-        if @is_staff {
+        if @is_assessor {
           <NavLink href="/people" section="people"><Icon name={icons.users}/>"People"</NavLink>
         }
       </nav>
