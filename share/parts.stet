@@ -1,0 +1,130 @@
+// A machine's parts list, and which of its parts have to come off before which.
+import ./values { Euros, Name }
+
+pub const max_parts = 500
+
+pub type PartId = Int
+
+pub type PartNumber = Text
+  where not it.is_blank() and it.char_count() <= 20, "Enter a part number of up to 20 characters."
+
+pub type Price = Euros where 0 <= it <= 100_000, "Enter a price from 0 to 100,000."
+pub type Minutes = Int where 0 <= it <= 1_440, "Enter from 0 to 1,440 minutes."
+
+pub table Section | label: Str {
+  body            | "Body"
+  brew_group      | "Brew group"
+  boiler          | "Boiler"
+  hydraulics      | "Hydraulics"
+  steam           | "Steam and water"
+  electrics       | "Electrics"
+}
+
+pub data PartDetails {
+  number: PartNumber,
+  name: Name,
+  section: Section = :body,
+  price: Price,
+  minutes: Minutes,           // to remove and refit this part alone, once it can be reached
+  behind: List<PartId> = [],  // the parts that must come off first
+}
+
+pub data Part { key id: PartId, details: PartDetails }
+
+// A list in the order that a technician would take the machine apart. A list that has a loop, or
+// that names a missing part, has no such order, so it can't be saved.
+pub type Parts = List<Part> where it.size <= max_parts and is_in_order(it)
+
+pub fn Part.is_behind(self, other: PartId) -> Bool { @details.behind.has(other) }
+
+pub fn find(parts: [Part], id: PartId) -> Part? { parts.first_where(part => part.id == id) }
+
+// The part isn't a repeat, and comes after everything that's in its way.
+spec fn is_in_place(parts: [Part], at: Int) -> Bool {
+  require 0 <= at < parts.size
+
+  is_new = every earlier in 0..at { parts[earlier].id != parts[at].id }
+  is_new and every id in parts[at].details.behind {
+    any earlier in 0..at { parts[earlier].id == id }
+  }
+}
+
+pub fn is_in_order(parts: [Part]) -> Bool {
+  claim result == every at in 0..parts.size { is_in_place(parts, at) }
+
+  var removed = Set<PartId>()
+  for done, part in parts {
+    invariant every id: PartId {
+      removed.has(id) == any earlier in 0..done { parts[earlier].id == id }
+    }
+
+    invariant every at in 0..done { is_in_place(parts, at) }
+
+    if not part.can_follow(removed) { return false }
+    removed.add(part.id)
+  }
+
+  true
+}
+
+fn Part.can_follow(self, removed: Set<PartId>) -> Bool {
+  not removed.has(@id) and @details.behind.all(id => removed.has(id))
+}
+
+// Returns none if there's no order in which all of these parts can come off.
+pub fn put_in_order(parts: [Part]) -> Parts? {
+  var ordered = List<Part>(), removed = Set<PartId>()
+  while ordered.size < parts.size {
+    next = try parts.first_where(part => part.can_follow(removed))
+    removed.add(next.id)
+    ordered.push(next)
+  }
+
+  Parts.of(ordered)
+}
+
+// Replacing the part `repair` needs the step `at` if that's the part itself, or if it's in the way
+// of another step that's needed.
+pub spec fn needs(parts: [Part], repair: PartId, at: Int) -> Bool {
+  decreases parts.size - at
+
+  0 <= at < parts.size
+    and (parts[at].id == repair or any later in at + 1..parts.size {
+      parts[later].is_behind(parts[at].id) and needs(parts, repair, later)
+    })
+}
+
+// Says for each of `parts` whether it has to come off to replace `repair`.
+pub fn teardown(parts: Parts, repair: PartId) -> List<Bool> {
+  claim result.size == parts.size
+  claim every at in 0..parts.size { result[at] == needs(parts, repair, at) }
+
+  var is_needed = List.filled(parts.size, false), wanted: List<PartId> = [repair]
+  for at, part in reverse parts {
+    invariant is_needed.size == parts.size
+    invariant every i in 0..parts.size { is_needed[i] == (i >= at and needs(parts, repair, i)) }
+    invariant every id: PartId {
+      wanted.has(id)
+        == (id == repair
+          or any later in at..parts.size { is_needed[later] and parts[later].is_behind(id) })
+    }
+
+    if wanted.has(part.id) {
+      is_needed[at] = true
+      wanted.extend(part.details.behind)
+    }
+  }
+
+  is_needed
+}
+
+// The parts that come off to do all of these repairs, each once, in order.
+pub fn steps_for(parts: Parts, repairs: [PartId]) -> Parts {
+  teardowns = repairs.map(repair => teardown(parts, repair))
+  var steps = List<Part>()
+  for at, part in parts {
+    if teardowns.any(is_needed => is_needed[at]) { steps.push(part) }
+  }
+
+  Parts.of(steps) else panic("whatever is in the way of a step is a step too")
+}
