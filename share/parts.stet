@@ -118,12 +118,43 @@ pub fn teardown(parts: Parts, repair: PartId) -> List<Bool> {
   is_needed
 }
 
+// The brief's rule: a step counts once if any of the repairs needs it, and otherwise not at all.
+pub spec fn times_needed(parts: [Part], repairs: [PartId], at: Int) -> Int {
+  if any repair in repairs { needs(parts, repair, at) } { 1 } else { 0 }
+}
+
+pub spec fn minutes_needed(parts: [Part], repairs: [PartId]) -> Int {
+  minutes_before(parts, repairs, parts.size)
+}
+
+spec fn minutes_before(parts: [Part], repairs: [PartId], end: Int) -> Int {
+  require 0 <= end <= parts.size
+
+  range_list(0, end).sum(at => times_needed(parts, repairs, at) * parts[at].details.minutes)
+}
+
 // The parts that come off to do all of these repairs, each once, in order.
 pub fn steps_for(parts: Parts, repairs: [PartId]) -> Parts {
+  claim every at in 0..parts.size {
+    result.count(step => step.id == parts[at].id) == times_needed(parts, repairs, at)
+  }
+
+  claim result.sum(step => step.details.minutes) == minutes_needed(parts, repairs)
+  claim every step in result { parts.has(step) }
+
   teardowns = repairs.map(repair => teardown(parts, repair))
   var steps = List<Part>()
-  for at, part in parts {
-    if teardowns.any(is_needed => is_needed[at]) { steps.push(part) }
+  for done, part in parts {
+    invariant every at in 0..parts.size {
+      steps.count(step => step.id == parts[at].id)
+        == if at < done { times_needed(parts, repairs, at) } else { 0 }
+    }
+
+    invariant steps.sum(step => step.details.minutes) == minutes_before(parts, repairs, done)
+
+    is_needed = teardowns.any(needed => needed[done])
+    prove is_needed == any repair in repairs { needs(parts, repair, done) }
+    if is_needed { steps.push(part) }
   }
 
   Parts.of(steps) else panic("whatever is in the way of a step is a step too")

@@ -1,0 +1,45 @@
+// What a visit earns. The dealer's estimate and the final statement both come from here.
+import ./parts { minutes_needed, Part, PartId, Parts, steps_for, times_needed }
+import ./values { Euros }
+
+pub type HourlyRate = Euros where 0 < it <= 1_000, "Enter a rate from 0.01 to 1,000."
+
+pub data Payment {
+  steps: List<Part>,  // those that are paid
+  minutes: Int,
+  for_parts: Euros,
+  for_labor: Euros,
+  total: Euros,
+}
+
+pub fn payment_for(parts: Parts, approved: [PartId], rate: HourlyRate) -> Payment {
+  claim every at in 0..parts.size {
+    result.steps.count(step => step.id == parts[at].id) == times_needed(parts, approved, at)
+  }
+
+  claim result.minutes == minutes_needed(parts, approved)
+  claim result.for_parts
+    == parts.filter(part => approved.has(part.id)).sum(part => part.details.price)
+  claim -30 < result.for_labor.units * 60 - rate.units * result.minutes <= 30
+  claim result.total == result.for_parts + result.for_labor
+
+  steps = steps_for(parts, approved)
+  minutes = steps.sum(step => step.details.minutes)
+  for_parts = parts.filter(part => approved.has(part.id)).sum(part => part.details.price)
+
+  // Labor is rounded once, on the total, so that many short steps don't gain or lose cents.
+  for_labor = rate.mul_div(minutes, 60, :half_up) else panic("rates and minutes are bounded")
+  Payment { steps, minutes, for_parts, for_labor, total: for_parts + for_labor }
+}
+
+// A dealer never loses time because another of their parts was approved.
+pub proof fn approving_more_never_allows_less(parts: Parts, fewer: [PartId], more: [PartId]) {
+  require every id in fewer { more.has(id) }
+  claim minutes_needed(parts, fewer) <= minutes_needed(parts, more)
+}
+
+// The maker never allows more for one visit than for the same repairs on two.
+pub proof fn one_visit_never_allows_more(parts: Parts, first: [PartId], second: [PartId]) {
+  claim minutes_needed(parts, first + second)
+    <= minutes_needed(parts, first) + minutes_needed(parts, second)
+}
