@@ -4,12 +4,15 @@ import unicode
 import server/members
 import server/saved_state
 import server/store
+import ../share/dealer { DealerDetails }
 import ../share/machine { Machine }
 import ./roles { Role }
 
 // A form shows the message that follows each `where`.
 pub type UserName = Text
   where not it.is_blank() and it.char_count() <= 100, "Enter a name of up to 100 characters."
+
+pub data Dealer { details: DealerDetails }
 
 pub data MachineIndexes { name: store.Index<Text> }
 
@@ -23,6 +26,7 @@ pub type State {
   // By user id. Show these to others, and not email addresses.
   pub names: store.Table<Text, UserName> = store.Table(),
   // by id
+  pub dealers: store.Table<Text, Dealer> = store.Table(),  // by code
   pub machines: store.Table<Text, Machine, store.InMemory, MachineIndexes> = store.Table(),
 }
 
@@ -46,16 +50,21 @@ pub State is saved_state.Stored {
   keeps_jobs = true
   staff_role = Role.assessor.rank()  // The lowest rank for an export that takes `Staff`.
 
-  // This runs after every change, whichever mutation, job or sign-up made it. If a rule is broken,
-  // nothing is saved. To add a rule, copy one of these, and test it in state.tests.
+  // This runs after every change. If a rule is broken, nothing is saved, and `stet prove` shows
+  // that no mutation breaks one that has a `proved require`.
   fn rules(before: State, after: State, edit tx: saved_state.Tx) {
-    // A new table won't compile until it's listed here. Give it a rule, or write `name: _`.
-    State { names, machines: _ } = after
+    State { names, dealers, machines } = after
+    is_assessor = tx.role >= Role.assessor.rank()
 
     only_own_name = names.all_changes(before.names, (member_id, _, _) => member_id == tx.user_id)
-    tx.guard_rule(
-      "only an assessor can set someone else's name",
-      only_own_name or tx.role >= Role.assessor.rank(),
+    tx.guard_rule("only an assessor can set someone else's name", only_own_name or is_assessor)
+
+    lists_are_untouched = dealers.all_changes(before.dealers, (_, _, _) => false)
+      and machines.all_changes(before.machines, (_, _, _) => false)
+    kept_lists = tx.keeps_rule(
+      "only an assessor changes the maker's lists",
+      is_assessor or lists_are_untouched,
     )
+    proved require kept_lists
   }
 }

@@ -15,3 +15,12 @@ test "only an assessor can set someone else's name" {
   expect not is_allowed("bo", current => current.names.put("ann", "Ann"))
   expect is_allowed("bo", Role.assessor.rank(), current => current.names.put("ann", "Ann"))
 }
+
+test "only an assessor changes the maker's lists" {
+  role = each(Role.dealer, Role.assessor)
+  rossi = Dealer { details: DealerDetails { name: "Rossi", town: "Turin", hourly_rate: 999.00 } }
+  aurora = Machine { model: machine.Model { name: "Aurora" } }
+  may = role is :assessor
+  expect is_allowed("ann", role.rank(), current => current.dealers.put("ROS", rossi)) == may
+  expect is_allowed("ann", role.rank(), current => current.machines.put("aurora", aurora)) == may
+}

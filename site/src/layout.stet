@@ -32,6 +32,7 @@ pub view Shell(children: view()) in Layout {
       <nav>
         <NavLink href="/" section="machines"><Icon name={icons.wrench}/>"Machines"</NavLink>
         if @is_assessor {
+          <NavLink href="/dealers" section="dealers"><Icon name={icons.store}/>"Dealers"</NavLink>
           <NavLink href="/people" section="people"><Icon name={icons.users}/>"People"</NavLink>
         }
       </nav>
@@ -60,3 +61,15 @@ view NavLink(section: Str, children: view(), ...a) {
 // An input and its label. If what's typed is refused, Stet puts the reason after the label, inside
 // the div.
 pub view Field(label: Str, ...input) {<div><label>{label} <input .../></label></div>}
+
+pub view EditButton(what: Str, ...button) {
+  <button class="ghost icon small" aria-label="Edit {what}" ...><Icon name={icons.pencil}/></button>
+}
+
+pub view DialogButtons(submit: Str, children: view(), on.cancel) {
+  <footer>
+    children()
+    <button type="button" on.click={on.cancel()}>"Cancel"</button>
+    <button class="primary">{submit}</button>
+  </footer>
+}

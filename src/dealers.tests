@@ -1,0 +1,35 @@
+import test_tabs
+import server/scenarios
+import ./account { signed_in }
+import ./main { play, rows }
+
+test "an assessor adds a dealer, is told of mistakes, and changes its rate"
+    with scenarios, test_tabs {
+  play(() => {
+    admin = signed_in("admin")
+    admin.send(Server.dealers.add("ROS", DealerDetails {
+      name: "Rossi",
+      town: "Turin",
+      hourly_rate: 50.00,
+    }))
+
+    tab = admin.open_tab("/dealers")
+    tab.click("Add a dealer")
+    tab.type("Name", "Berg")
+    tab.type("Based in", "Graz")
+    tab.type("Code for claim numbers", "ros")
+    tab.type("Hourly rate (€)", "0")
+    tab.click("Add")
+    expect tab.is_visible("Enter a rate from 0.01 to 1,000.")
+    tab.type("Hourly rate (€)", "61.5")
+    tab.click("Add")
+    expect tab.is_visible("Rossi already has that code.")
+    tab.type("Code for claim numbers", "ber")
+    tab.click("Add")
+
+    tab.click("Edit Rossi")
+    tab.type("Hourly rate (€)", "52")
+    tab.click("Save")
+    expect rows(tab, "Dealers") == ["Berg | BER | Graz | €61.50", "Rossi | ROS | Turin | €52.00"]
+  })
+}
