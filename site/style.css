@@ -8,6 +8,7 @@
 /* The frame */
 .shell > header, .shell > header > nav { background: var(--espresso) }
 .me { color: inherit; text-decoration: none }
+.me small { display: block; line-height: 1.1; color: var(--muted-foreground) }
 .short-form { max-width: 26rem }
 
 /* Signing in */

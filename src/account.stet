@@ -10,6 +10,12 @@ pub type UserName = state.UserName
 
 pub fn name_of(db: State, user_id: Str) -> Text { db.names.get(user_id) else "" }
 
+pub fn employer_name(db: State, user_id: Str) -> Text? {
+  dealer = try db.dealers.get(try db.employers.get(user_id))
+  dealer.details.name
+}
+
+export query my_employer(user: User, db: State) -> Text? { employer_name(db, user.id) }
 export query my_name(user: User, db: State) -> Text { name_of(db, user.id) }
 
 export query is_assessor(user: User) -> Bool { user.role >= Role.assessor.rank() }

@@ -1,18 +1,18 @@
 import test_tabs
-import server/scenarios
+import server/scenarios { TestClient }
+import ../share/payment { HourlyRate }
 import ./account { signed_in }
 import ./main { play, rows }
+
+pub fn add_dealer(assessor: TestClient, code: Str, name: Str, hourly_rate: HourlyRate) {
+  assessor.send(Server.dealers.add(code, DealerDetails { name, town: "Turin", hourly_rate }))
+}
 
 test "an assessor adds a dealer, is told of mistakes, and changes its rate"
     with scenarios, test_tabs {
   play(() => {
     admin = signed_in("admin")
-    admin.send(Server.dealers.add("ROS", DealerDetails {
-      name: "Rossi",
-      town: "Turin",
-      hourly_rate: 50.00,
-    }))
-
+    add_dealer(admin, "ROS", "Rossi", 50.00)
     tab = admin.open_tab("/dealers")
     tab.click("Add a dealer")
     tab.type("Name", "Berg")

@@ -1,12 +1,14 @@
 // The maker's machines.
 import server/backend { User }
+import ./access
 import ./state { State }
 
 pub data MachineSummary { key id: Text, name: Text, warranty_months: Int }
 
-export query list(_: User, db: State) -> List<MachineSummary> {
-  db.machines.all_by(it => it.name).map(row => {
-    model = row.value().model
-    MachineSummary { id: row.key(), name: model.name, warranty_months: model.warranty_months }
+export query list(user: User, db: State) -> List<MachineSummary> {
+  access.machines(db, user).map(((id, saved)) => MachineSummary {
+    id,
+    name: saved.model.name,
+    warranty_months: saved.model.warranty_months,
   })
 }

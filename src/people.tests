@@ -1,15 +1,17 @@
 import test_tabs { open_tab }
 import server/scenarios { TestClient, anonymous, checkpoint }
 import ./account { mailed_code, signed_in }
-import ./main { play }
+import ./dealers { add_dealer }
+import ./machines
+import ./main { play, rows }
 import ./people
 import ./reset
 import ./roles { Role }
 
 // Returns someone whom the admin has invited, and their account's id.
-pub fn invited(name: Str, role: Role = :dealer) -> (TestClient, Text) {
+pub fn invited(name: Str, role: Role = :dealer, employer: Text? = none) -> (TestClient, Text) {
   (admin, since) = (signed_in("admin"), checkpoint())
-  admin.send(Server.people.invite(name, "{name}@example.com", role))
+  admin.send(Server.people.invite(name, "{name}@example.com", role, employer))
   anonymous().send(Server.reset.set_password(mailed_code(name, since), "a-password"))
   (signed_in(name), id_of(admin, name))
 }
@@ -24,6 +26,7 @@ test "an admin invites someone as an assessor, demotes them, and disables them"
   play(() => {
     (office, since) = (signed_in("admin").open_tab("/account"), checkpoint())
     office.click("People")
+    office.click("Invite someone")
     office.type("Their name", "ann")
     office.type("Their email", "ann@example.com")
     office.type("Their role", "assessor")
@@ -32,9 +35,11 @@ test "an admin invites someone as an assessor, demotes them, and disables them"
 
     ann = signed_in("ann")
     expect ann.send(Server.people.list()).size == 2
-    office.click("Make ann@example.com dealer")
+    office.click("Change ann@example.com")
+    office.click("Make dealer")
     expect ann.send(Server.people.list()) fails e and e.kind is :forbidden
-    office.click("Disable ann@example.com")
+    office.click("Change ann@example.com")
+    office.click("Disable")
     expect ann.send(Server.people.list()) fails e and e.kind is :signed_out
   })
 }
@@ -56,5 +61,27 @@ test "an admin can disable another, even the first, but not themselves" with sce
     ann.send(Server.people.set_disabled(id_of(ann, "admin"), true))
     expect first.send(Server.people.list()) fails e and e.kind is :signed_out
     expect ann.send(Server.people.set_disabled(ann_id, true)) fails e and e.kind is :forbidden
+  })
+}
+
+test "someone sees nothing until an assessor links them to a dealer" with scenarios, test_tabs {
+  play(() => {
+    (admin, (ann, ann_id)) = (signed_in("admin"), invited("ann"))
+    add_dealer(admin, "ROS", "Rossi", 50.00)
+    expect ann.open_tab("/")
+      .is_visible("Your account isn't linked to a dealer. Ask the assessor to link it.")
+    expect ann.send(Server.machines.list()) fails e and e.kind is :forbidden
+    expect ann.send(Server.people.set_employer(ann_id, "ROS")) fails e and e.kind is :forbidden
+    expect admin.send(Server.people.set_employer(ann_id, "BER")) fails e
+      and e.message == "There's no such dealer."
+
+    office = admin.open_tab("/people")
+    expect rows(office, "People")[1] == "ann | ann@example.com | Dealer | No dealer"
+    office.click("Change ann@example.com")
+    office.click("Change dealer")
+    office.type("Dealer they work for", "Rossi")
+    office.click("Save")
+    expect rows(office, "People")[1] == "ann | ann@example.com | Dealer | Rossi"
+    expect ann.send(Server.machines.list()).is_empty()
   })
 }

@@ -27,6 +27,7 @@ pub type State {
   pub names: store.Table<Text, UserName> = store.Table(),
   // by id
   pub dealers: store.Table<Text, Dealer> = store.Table(),  // by code
+  pub employers: store.Table<Text, Text> = store.Table(),  // a dealer's code, by user id
   pub machines: store.Table<Text, Machine, store.InMemory, MachineIndexes> = store.Table(),
 }
 
@@ -53,13 +54,14 @@ pub State is saved_state.Stored {
   // This runs after every change. If a rule is broken, nothing is saved, and `stet prove` shows
   // that no mutation breaks one that has a `proved require`.
   fn rules(before: State, after: State, edit tx: saved_state.Tx) {
-    State { names, dealers, machines } = after
+    State { names, dealers, employers, machines } = after
     is_assessor = tx.role >= Role.assessor.rank()
 
     only_own_name = names.all_changes(before.names, (member_id, _, _) => member_id == tx.user_id)
     tx.guard_rule("only an assessor can set someone else's name", only_own_name or is_assessor)
 
     lists_are_untouched = dealers.all_changes(before.dealers, (_, _, _) => false)
+      and employers.all_changes(before.employers, (_, _, _) => false)
       and machines.all_changes(before.machines, (_, _, _) => false)
     kept_lists = tx.keeps_rule(
       "only an assessor changes the maker's lists",

@@ -22,5 +22,6 @@ test "only an assessor changes the maker's lists" {
   aurora = Machine { model: machine.Model { name: "Aurora" } }
   may = role is :assessor
   expect is_allowed("ann", role.rank(), current => current.dealers.put("ROS", rossi)) == may
+  expect is_allowed("ann", role.rank(), current => current.employers.put("ann", "BER")) == may
   expect is_allowed("ann", role.rank(), current => current.machines.put("aurora", aurora)) == may
 }

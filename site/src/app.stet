@@ -22,7 +22,12 @@ view ErrorPage(error: CallError) at else in Layout {
   } else {
     <main class="flow narrow">
       <h1>{error.message}</h1>
-      <a href="/">"Back to the desk"</a>
+      <div class="row">
+        <a class="button" href="/">"Back to the desk"</a>
+        if error.kind is :forbidden {
+          <button class="ghost" on.click={Server.sign_out("/")}>"Sign out"</button>
+        }
+      </div>
     </main>
   }
 }

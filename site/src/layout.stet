@@ -22,6 +22,7 @@ pub view Layout(children: view()) {
 // Goes around the screens that need an account.
 pub view Shell(children: view()) in Layout {
   live name = await Server.account.my_name()
+  live employer = await Server.account.my_employer()
   live is_assessor = await Server.account.is_assessor()
 
   task live { await Server.follow_changes() }
@@ -39,7 +40,12 @@ pub view Shell(children: view()) in Layout {
       <div class="row">
         <a class="row me" href="/account" aria-label="Your account">
           <Avatar name={@name}/>
-          <span class="wide-only">{@name}</span>
+          <span class="wide-only">
+            {@name}
+            <small>
+              if @is_assessor { "Assessor" } else { "{@employer else ""}" }
+            </small>
+          </span>
         </a>
         <button class="ghost small" on.click={Server.sign_out("/")}>"Sign out"</button>
       </div>

@@ -1,0 +1,68 @@
+// Inviting someone, and saying which dealer they work for.
+import widgets/dialog { Dialog }
+import widgets/toasts
+import ../../src/dealers { ListedDealer }
+import ../../src/people { Person }
+import ../../src/roles { Role }
+import ./layout { DialogButtons, Field }
+
+pub view InviteDialog(dealers: List<ListedDealer>, is_admin: Bool, on.close) {
+  var is_dealer = true
+
+  <Dialog aria-label="Invitation" on.close={on.close()}>
+    <form
+      on.submit={
+        await Server.people.invite(form)
+        toasts.show("The invitation is on its way.", kind: :success)
+        on.close()
+      }
+    >
+      <h2>"Invitation"</h2>
+      <Field label="Their name" name="name" required autocomplete="off"/>
+      <Field label="Their email" name="email" type="email" required autocomplete="off"/>
+      <label>
+        "Their role"
+        <select name="role" on.change={@is_dealer = value == Role.dealer.name}>
+          for role in Role.all.filter(it => is_admin or it is :dealer) key role {
+            <option value={role}>{role.name}</option>
+          }
+        </select>
+      </label>
+      if is_admin and not @is_dealer {
+        <p class="muted">"An admin can demote or disable any other admin, including you."</p>
+      }
+      <DealerSelect dealers={dealers} disabled={not @is_dealer}/>
+      <DialogButtons submit="Invite" on.cancel={on.close()}/>
+    </form>
+  </Dialog>
+}
+
+pub view EmployerDialog(person: Person, dealers: List<ListedDealer>, on.close) {
+  <Dialog aria-label="Their dealer" on.close={on.close()}>
+    <form
+      on.submit={
+        await Server.people.set_employer(person.id, form)
+        on.close()
+      }
+    >
+      <h2>{person.name}</h2>
+      <DealerSelect dealers={dealers} value={person.employer_code else ""}/>
+      <p class="muted">
+        "They'll see all of this dealer's claims. Those that they've already sent stay where they are."
+      </p>
+      <DialogButtons submit="Save" on.cancel={on.close()}/>
+    </form>
+  </Dialog>
+}
+
+view DealerSelect(dealers: List<ListedDealer>, ...select) {
+  <label>
+    "Dealer they work for"
+    <select name="employer" ...>
+      <option value="">"None"</option>
+      for dealer in dealers {
+        <option value={dealer.code}>{dealer.details.name}</option>
+      }
+    </select>
+  </label>
+}
