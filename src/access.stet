@@ -22,3 +22,8 @@ pub fn machines(db: State, user: User) -> List<(Text, Machine)> {
   _ = side_of(db, user.id, user.role)
   db.machines.all_by(it => it.name).to_list()
 }
+
+pub fn listed_machine(db: State, user: User, id: Str) -> Machine {
+  _ = side_of(db, user.id, user.role)
+  db.machine(id)
+}

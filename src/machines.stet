@@ -1,14 +1,113 @@
-// The maker's machines.
-import server/backend { User }
+// The maker's machines, and each one's parts list.
+import calls { Edit, Seen }
+import unicode { name_key }
+import server/backend { Staff, Tx, User }
+import ../share/machine { Machine, Model }
+import ../share/parts { max_parts, Part, PartDetails, PartId, Parts }
 import ./access
 import ./state { State }
 
-pub data MachineSummary { key id: Text, name: Text, warranty_months: Int }
+pub data MachineSummary { key id: Text, model: Model, part_count: Int }
+pub data PartsList { model: Model, parts: Parts }
 
 export query list(user: User, db: State) -> List<MachineSummary> {
-  access.machines(db, user).map(((id, saved)) => MachineSummary {
-    id,
-    name: saved.model.name,
-    warranty_months: saved.model.warranty_months,
-  })
+  access.machines(db, user)
+    .map(((id, saved)) => MachineSummary { id, model: saved.model, part_count: saved.parts.size })
+}
+
+export query parts_list(user: User, db: State, id: Text) -> PartsList {
+  saved = access.listed_machine(db, user, id)
+  PartsList { model: saved.model, parts: saved.parts }
+}
+
+// A maker's models have most of their parts in common, so a new one can start from another's list.
+export mutation add(
+  _: Staff,
+  edit db: State,
+  edit tx: Tx,
+  model: Model,
+  copy_of: Text? = none,
+) -> Text {
+  id = tx.new_id()
+  check_name_is_free(db, id, model.name)
+  added = if copy_of is some(original) {
+    Machine { ..db.machine(original), model }
+  } else {
+    Machine { model }
+  }
+
+  db.machines.insert(id, added)
+  id
+}
+
+export mutation update(_: Staff, edit db: State, id: Text, change: Edit<Model>) -> Model {
+  saved = db.machine(id)
+  model = change.over(saved.model)
+  check_name_is_free(db, id, model.name)
+  db.machines.put(id, Machine { ..saved, model })
+  model
+}
+
+fn check_name_is_free(db: State, id: Str, name: Str) {
+  if db.machines.find(it => it.name, name_key(name)) is some((other_id, _)) and other_id != id {
+    fail calls.invalid("Another machine has that name.", field: "name")
+  }
+}
+
+export mutation add_part(_: Staff, edit db: State, id: Text, details: PartDetails) {
+  var saved = db.machine(id)
+  if saved.parts.size == max_parts {
+    fail calls.invalid("A machine can list up to {max_parts} parts.")
+  }
+
+  saved.parts = with_part(saved.parts, Part { id: saved.next_part_id, details })
+  saved.next_part_id += 1
+  db.machines.put(id, saved)
+}
+
+export mutation update_part(
+  _: Staff,
+  edit db: State,
+  id: Text,
+  part_id: PartId,
+  change: Edit<PartDetails>,
+) -> PartDetails {
+  var saved = db.machine(id)
+  part = parts.find(saved.parts, part_id) else fail calls.not_found("That part has been removed.")
+  details = change.over(part.details)
+  saved.parts = with_part(saved.parts, Part { id: part_id, details })
+  db.machines.put(id, saved)
+  details
+}
+
+export mutation remove_part(_: Staff, edit db: State, id: Text, seen: Seen<Part>) {
+  var saved = db.machine(id)
+  part = parts.find(saved.parts, seen.value.id) else return
+  seen.check_unchanged(part)
+  if saved.parts.first_where(other => other.is_behind(part.id)) is some(other) {
+    fail calls.invalid("This has to come off before {other.details.name}. Change that part first.")
+  }
+
+  saved.parts = saved.parts.filter(other => other.id != part.id)
+  db.machines.put(id, saved)
+}
+
+// Returns the list with this part added, or in place of the one that has its id.
+fn with_part(listed: [Part], part: Part) -> Parts {
+  number = name_key(part.details.number)
+  twin =
+    listed.first_where(other => other.id != part.id and name_key(other.details.number) == number)
+  if twin is some(other) {
+    fail calls.invalid("{other.details.name} has that number.", field: "number")
+  }
+
+  if part.details.behind.any(id => parts.find(listed, id) is none) {
+    fail calls.invalid("One of the parts that come off first has been removed from the list.")
+  }
+
+  var changed = listed.map(other => if other.id == part.id { part } else { other })
+  if not changed.has(part) { changed.push(part) }
+  parts.put_in_order(changed) else fail calls.invalid(
+    "That makes a loop: {part.details.name} would have to come off before itself."
+  )
 }

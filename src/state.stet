@@ -1,5 +1,6 @@
 // What the server saves, and the rules that it follows. Rows are held in memory, and each change is
 // synced to a log on disk before the reply is sent.
+import calls
 import unicode
 import server/members
 import server/saved_state
@@ -32,6 +33,10 @@ pub type State {
 }
 
 pub State is store.Tables
+
+pub fn State.machine(self, id: Str) -> Machine {
+  @machines.get(id) else fail calls.not_found("There's no such machine.")
+}
 
 pub const database = saved_state.Database<State>.new()
 

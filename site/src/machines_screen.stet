@@ -21,7 +21,9 @@ view MachinesScreen() at "/" in Shell {
 view MachineCard(machine: MachineSummary) {
   <div class="card">
     <Icon name={icons.coffee}/>
-    <h2>{machine.name}</h2>
-    <p class="muted">"{machine.warranty_months}-month warranty"</p>
+    <h2>{machine.model.name}</h2>
+    <p class="muted">
+      "{machine.part_count.with_noun("part", "parts")} · {machine.model.warranty_months}-month warranty"
+    </p>
   </div>
 }
