@@ -11,6 +11,17 @@
 .me small { display: block; line-height: 1.1; color: var(--muted-foreground) }
 .short-form { max-width: 26rem }
 
+/* Forms */
+.pair { display: grid; grid-template-columns: repeat(auto-fit, minmax(max(11rem, 40%), 1fr)); align-items: start; gap: 1rem }
+.tight { --gap: .375rem }
+.apart { margin-inline-end: auto }
+
+/* Machines */
+.machines { display: grid; grid-template-columns: repeat(auto-fill, minmax(16rem, 1fr)); gap: 1rem }
+.machines .card { display: grid; gap: .25rem; color: inherit; text-decoration: none }
+.machines .card:hover { border-color: var(--primary-text); background: var(--selected) }
+.machines svg { width: 2rem; height: 2rem; margin-block-end: .75rem; color: var(--primary-text) }
+
 /* Signing in */
 .welcome { display: grid; grid-template-columns: repeat(auto-fit, minmax(min(24rem, 100%), 1fr)); align-items: center; min-height: 100dvh }
 .pitch { align-self: stretch; display: grid; align-content: center; gap: 1rem; padding: 2rem 12%; background: var(--espresso) }

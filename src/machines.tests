@@ -1,8 +1,10 @@
-import test_tabs
+import test_tabs { css }
 import server/scenarios { TestClient }
 import ../share/parts { cover, element, panel, part, probe, small_list, wand }
 import ./account { signed_in }
-import ./main { play }
+import ./dealers { add_dealer }
+import ./main { play, rows }
+import ./people { invited }
 
 with scenarios
 
@@ -85,5 +87,60 @@ test "a copy needs a name of its own, and then has a list of its own" {
 test "a new desk has no machines" with test_tabs {
   play(() => {
     expect signed_in("admin").open_tab("/").is_visible("No machines have been listed yet.")
+  })
+}
+
+test "an assessor copies a machine, and adds, edits and removes a part" with test_tabs {
+  play(() => {
+    admin = signed_in("admin")
+    _ = add_machine(admin, "Aurora")
+    tab = admin.open_tab("/")
+    tab.click("Add a machine")
+    tab.type("Model name", "Brera")
+    tab.type("Parts list", "Copy from Aurora")
+    tab.click("Add")
+
+    tab.click("Add a part")
+    tab.type("Part name", "Valve")
+    tab.type("Part number", "p-6")
+    tab.type("Price (€)", "12.5")
+    tab.type("Minutes to remove and refit", "4")
+    for name in ["Cover", "Wand"] {
+      tab.type("Must come off first", name)
+      tab.click(css("[role=option]", text: name))
+    }
+
+    tab.click("Add")
+    expect tab.is_visible("Wand has that number.")
+    tab.type("Part number", "P-7")
+    tab.click("Add")
+    expect rows(tab, "Parts")[6] == "Valve | P-7 | Body | Cover, Wand | 4 min | 29 min | €12.50"
+
+    tab.click("Edit Panel")
+    tab.type("Minutes to remove and refit", "6")
+    tab.click("Save")
+    expect rows(tab, "Parts")[6] == "Valve | P-7 | Body | Cover, Wand | 4 min | 30 min | €12.50"
+
+    tab.click("Edit Valve")
+    tab.click("Remove")
+    tab.click("Remove it")
+    tab.click("Edit machine")
+    tab.type("Warranty (months)", "36")
+    tab.click("Save")
+    tab.click("Machines")
+    expect tab.texts(css(".machines p"))
+      == ["6 parts · 24-month warranty", "6 parts · 36-month warranty"]
+  })
+}
+
+test "a dealer reads a parts list, and can't change it" with test_tabs {
+  play(() => {
+    admin = signed_in("admin")
+    add_dealer(admin, "ROS", "Rossi", 50.00)
+    (id, (ann, _)) = (add_machine(admin, "Aurora"), invited("ann", employer: "ROS"))
+    tab = ann.open_tab("/machines/{id}")
+    expect rows(tab, "Parts")[4] == "Pump | P-5 | Body | Panel, Cover | 23 min | 39 min | €130.00"
+    expect not tab.is_visible("Add a part") and not tab.is_visible("Edit Pump")
+    expect change_part(ann, id, wand, it => { it.price = 999.00 }) fails e and e.kind is :forbidden
   })
 }

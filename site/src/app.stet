@@ -6,6 +6,7 @@ import ./layout { Layout }
 import ./account_screen
 import ./dealers_screen
 import ./machines_screen
+import ./parts_screen
 import ./people_screen
 import ./reset_screens
 import ./sign_in { Welcome }

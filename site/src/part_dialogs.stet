@@ -1,0 +1,111 @@
+// Adding a part to a machine's list, and editing or removing one.
+import calls
+import editing { Draft }
+import text_search
+import widgets/combobox { MultiSelect, Option }
+import widgets/dialog { Dialog }
+import ../../share/parts { Part, PartDetails, PartId, Section }
+import ../../src/machines
+import ./layout { DialogButtons, Field }
+
+pub view NewPartDialog(machine_id: Text, listed: List<Part>, on.close) {
+  var draft = Draft<PartDetails>.blank()
+
+  <Dialog aria-label="New part" on.close={on.close()}>
+    <form
+      edits={edit @draft}
+      key={machine_id}
+      on.submit={
+        await Server.machines.add_part(machine_id, form)
+        on.close()
+      }
+    >
+      <h2>"New part"</h2>
+      <PartFields details={edit @draft} others={listed}/>
+      <DialogButtons submit="Add" on.cancel={on.close()}/>
+    </form>
+  </Dialog>
+}
+
+pub view PartDialog(machine_id: Text, listed: List<Part>, part: Part, on.close) {
+  var draft = Draft.of(part.details)
+  live decision = calls.deciding_on(part)
+
+  <Dialog aria-label="Edit part" on.close={on.close()}>
+    <form
+      edits={edit @draft}
+      key={part.id}
+      on.submit={
+        await Server.machines.update_part(machine_id, part.id, form)
+        on.close()
+      }
+    >
+      <h2>"Edit part"</h2>
+      <PartFields details={edit @draft} others={listed.filter(other => other.id != part.id)}/>
+      <p class="muted">"Claims that have already been sent keep their prices and times."</p>
+      <DialogButtons submit="Save" on.cancel={on.close()}>
+        <button
+          type="button"
+          class="ghost danger apart"
+          on.click={
+            if await dialog.confirm(
+              "Remove {part.details.name}?",
+              accept: "Remove it",
+              is_destructive: true,
+            ) {
+              await Server.machines.remove_part(machine_id, @decision.seen)
+            }
+          }
+        >
+          "Remove"
+        </button>
+      </DialogButtons>
+    </form>
+  </Dialog>
+}
+
+view PartFields(edit details: Draft<PartDetails>, others: List<Part>) {
+  <Field label="Part name" value={edit @details.name} required/>
+  <div class="pair">
+    <Field label="Part number" value={edit @details.number} required/>
+    <label>
+      "In section"
+      <select value={edit @details.section}>
+        for section in Section.all { <option value={section.name}>{section.label}</option> }
+      </select>
+    </label>
+    <Field label="Price (€)" value={edit @details.price} inputmode="decimal" required/>
+    <Field
+      label="Minutes to remove and refit"
+      value={edit @details.minutes}
+      inputmode="numeric"
+      required
+    />
+  </div>
+  <PartPicker
+    others={others}
+    chosen={@details.behind.value() else []}
+    on.change={@details.behind.set(value)}
+  />
+}
+
+view PartPicker(others: List<Part>, chosen: List<PartId>, on.change: List<PartId>) {
+  var typed = ""
+  live matches =
+    others.filter(part => text_search.contains("{part.details.name} {part.details.number}", @typed))
+
+  <div class="stack tight">
+    <label for="behind">"Must come off first"</label>
+    <MultiSelect
+      id="behind"
+      chosen={chosen.map(id => option_for(others, id))}
+      options={@matches.map(part => option_for(others, part.id))}
+      on.search={@typed = value}
+      on.change={on.change(value.filter_map(option => option.value.to_int()))}
+    />
+  </div>
+}
+
+fn option_for(listed: [Part], id: PartId) -> Option {
+  Option { value: "{id}", label: parts.find(listed, id)?.details.name else "A removed part" }
+}
