@@ -5,6 +5,7 @@ import server/backend { Staff, Tx, User }
 import ../share/machine { Machine, Model }
 import ../share/parts { max_parts, Part, PartDetails, PartId, Parts }
 import ./access
+import ./example_machine { example_machine }
 import ./state { State }
 
 pub data MachineSummary { key id: Text, model: Model, part_count: Int }
@@ -37,6 +38,13 @@ export mutation add(
   }
 
   db.machines.insert(id, added)
+  id
+}
+
+export mutation add_example(_: Staff, edit db: State, edit tx: Tx) -> Text {
+  (id, example) = (tx.new_id(), example_machine())
+  check_name_is_free(db, id, example.model.name)
+  db.machines.insert(id, example)
   id
 }
 

@@ -84,9 +84,12 @@ test "a copy needs a name of its own, and then has a list of its own" {
 
 // ## Through the page
 
-test "a new desk has no machines" with test_tabs {
+test "a new desk has no machines, and offers an example" with test_tabs {
   play(() => {
-    expect signed_in("admin").open_tab("/").is_visible("No machines have been listed yet.")
+    tab = signed_in("admin").open_tab("/")
+    expect tab.is_visible("No machines have been listed yet.")
+    tab.click("Load a made-up one to try")
+    expect tab.is_visible("20 parts · 24-month warranty")
   })
 }
 

@@ -21,7 +21,16 @@ view MachinesScreen() at "/" in Shell {
       </button>
     }
   </header>
-  if @summaries.is_empty() { <p class="empty">"No machines have been listed yet."</p> }
+  if @summaries.is_empty() {
+    <div class="empty">
+      <p>"No machines have been listed yet."</p>
+      if @may_edit {
+        <button on.click={_ = await Server.machines.add_example()}>
+          "Load a made-up one to try"
+        </button>
+      }
+    </div>
+  }
   <div class="machines">
     for machine in @summaries { <MachineCard machine={machine}/> }
   </div>
