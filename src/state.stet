@@ -3,11 +3,14 @@
 import calls
 import unicode
 import server/members
+import server/private_rows { Private }
 import server/saved_state
 import server/store
 import ../share/dealer { DealerDetails }
 import ../share/machine { Machine }
+import ../share/visit { Visit }
 import ./roles { Role }
+import ./saved_claim { Claim, ClaimIndexes, is_assessors_change, is_dealers_change, Terms }
 
 // A form shows the message that follows each `where`.
 pub type UserName = Text
@@ -30,6 +33,8 @@ pub type State {
   pub dealers: store.Table<Text, Dealer> = store.Table(),  // by code
   pub employers: store.Table<Text, Text> = store.Table(),  // a dealer's code, by user id
   pub machines: store.Table<Text, Machine, store.InMemory, MachineIndexes> = store.Table(),
+  // By number, as in ROS-0001. Each one's owner is its dealer's code.
+  pub claims: store.Table<Text, Private<Claim>, store.InMemory, ClaimIndexes> = store.Table(),
 }
 
 pub State is store.Tables
@@ -59,7 +64,7 @@ pub State is saved_state.Stored {
   // This runs after every change. If a rule is broken, nothing is saved, and `stet prove` shows
   // that no mutation breaks one that has a `proved require`.
   fn rules(before: State, after: State, edit tx: saved_state.Tx) {
-    State { names, dealers, employers, machines } = after
+    State { names, dealers, employers, machines, claims } = after
     is_assessor = tx.role >= Role.assessor.rank()
 
     only_own_name = names.all_changes(before.names, (member_id, _, _) => member_id == tx.user_id)
@@ -73,5 +78,59 @@ pub State is saved_state.Stored {
       is_assessor or lists_are_untouched,
     )
     proved require kept_lists
+
+    is_on_record = claims.all_changes(before.claims, (_, old_row, new_row) => {
+      was = old_row else return true
+      now = new_row else return false
+      now.owner == was.owner and opened(now).history.starts_with(opened(was).history)
+    })
+
+    kept_record =
+      tx.keeps_rule("a claim is never deleted or moved, and keeps its history", is_on_record)
+    proved require kept_record
+
+    dealer_may = claims.all_changes(before.claims, (_, old_row, new_row) => {
+      now = new_row else return false
+      if before.employers.get(tx.user_id) != now.owner { return false }
+      was = old_row else return opened(now).status is :waiting
+      is_dealers_change(opened(was), opened(now))
+    })
+
+    kept_dealers = tx.keeps_rule(
+      "a dealer changes only their own claims, and only until ruling begins",
+      is_assessor or dealer_may,
+    )
+    proved require kept_dealers
+
+    assessor_may = claims.all_changes(before.claims, (_, old_row, new_row) => {
+      (some(was), some(now)) = (old_row, new_row) else return false
+      is_assessors_change(opened(was), opened(now)) and not opened(was).was_entered_by(tx.user_id)
+    })
+
+    kept_assessors = tx.keeps_rule(
+      "an assessor only rules, on open claims that others entered",
+      not is_assessor or assessor_may,
+    )
+    proved require kept_assessors
+
+    has_listed_terms = claims.all_new_values(
+      before.claims,
+      row => (row.owner, opened(row).visit, opened(row).terms),
+      ((code, entered, terms)) => after.lists_terms(code, entered, terms),
+    )
+    kept_terms = tx.keeps_rule("a claim is priced from the maker's lists", has_listed_terms)
+    proved require kept_terms
   }
+}
+
+// Only the rules may use this, as main.stet claims.
+fn opened(stored: Private<Claim>) -> read Claim {
+  stored.read(private_rows.read_as(stored.owner)) else panic("that's its owner")
+}
+
+fn State.lists_terms(self, code: Str, entered: Visit, terms: Terms) -> Bool {
+  listed = @machines.get(entered.machine_id) else return false
+  terms.model == listed.model
+    and @dealers.get(code)?.details.hourly_rate == terms.hourly_rate
+    and terms.steps.all(step => listed.parts.has(step))
 }

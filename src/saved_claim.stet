@@ -1,0 +1,68 @@
+// A claim as it's saved, and the ways in which it may change. `State.rules` enforces those.
+import time { Date }
+import server/private_rows { Private }
+import server/store
+import ../share/machine { Model }
+import ../share/parts { PartId, Parts }
+import ../share/payment { HourlyRate }
+import ../share/ruling { Ruling, Rulings, Status }
+import ../share/visit { serial_key, Visit }
+
+// A copy of what the maker's lists said when the claim was sent, so that editing them can't alter
+// it.
+pub data Terms { model: Model, steps: Parts, hourly_rate: HourlyRate }
+
+pub type Act = sent | corrected | withdrew | ruled(part: PartId, ruling: Ruling) | settled
+
+pub data Event { at: Moment, user_id: Text, act: Act }
+
+pub data Claim {
+  visit: Visit,
+  terms: Terms,
+  status: Status = :waiting,
+  rulings: Rulings = Map(),
+  history: List<Event>,
+} where not history.is_empty() and rulings_fit(status, visit.replaced, rulings)
+
+fn rulings_fit(status: Status, replaced: [PartId], rulings: Rulings) -> Bool {
+  match status {
+    :waiting | :withdrawn => rulings.size == 0
+    :in_review => true
+    :settled => replaced.all(id => rulings.has(id))
+  }
+}
+
+pub fn Claim.was_entered_by(self, user_id: Str) -> Bool {
+  @history.any(event => event.user_id == user_id and event.act is :sent | :corrected)
+}
+
+// A dealer can only change a claim that has no ruling, and can't give it one.
+pub fn is_dealers_change(before: Claim, after: Claim) -> Bool {
+  claim if result { before.rulings.size == 0 and after.rulings.size == 0 }
+
+  before.status is :waiting and after.status is :waiting | :withdrawn
+}
+
+// An assessor rules on what the dealer sent, and never hands the claim back.
+pub fn is_assessors_change(before: Claim, after: Claim) -> Bool {
+  before.status.is_open
+    and after.status is :in_review | :settled
+    and after.visit == before.visit
+    and after.terms == before.terms
+}
+
+pub type VisitKey = (Text, Text, Date)
+
+pub fn visit_key(dealer: Str, entered: Visit) -> VisitKey {
+  (dealer, serial_key(entered.serial), entered.visited_on)
+}
+
+pub data ClaimIndexes { dealer: store.Index<Text>, visit: store.Index<VisitKey> }
+
+pub ClaimIndexes is store.Indexes<Text, Private<Claim>> {
+  fn add_keys(edit self, _id: Text, stored: Private<Claim>) {
+    @dealer.add(stored.owner)
+    saved = stored.read_for_index(@visit)
+    if saved.status is not :withdrawn { @visit.add_unique(visit_key(stored.owner, saved.visit)) }
+  }
+}
