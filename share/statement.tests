@@ -1,0 +1,47 @@
+import ./parts { cover, element, generated_list, is_reached, probe, small_list }
+
+fn refusing(refused: [PartId]) -> Statement {
+  rulings = Map.of(refused, id => (id, Ruling.refused("Limescale")))
+  Statement(small_list(), [probe, cover, element], rulings, 50.00)
+}
+
+fn paid_steps(statement: Statement) -> List<Text> {
+  statement.steps.filter(it => it.is_paid).map(it => it.name)
+}
+
+test "each step says which repairs need it" {
+  statement = refusing([])
+  expect statement.parts.map(it => "{it.mark} {it.name}") == ["1 Cover", "2 Element", "3 Probe"]
+  expect statement.steps.map(it => it.needed_by) == [[1, 2, 3], [1, 2, 3], [2], [3]]
+  expect (statement.payment.minutes, statement.minutes_apart) == (53, 16 + 46 + 23)
+}
+
+test "a refused part's own step is still paid while an approved repair needs it" {
+  statement = refusing([cover, element])
+  expect paid_steps(statement) == ["Panel", "Cover", "Probe"]
+  expect (statement.payment.for_parts, statement.minutes_apart) == (18.25, 23)
+}
+
+expect paid_steps(refusing([cover, element, probe])).is_empty()
+
+test "the lines match a slow model, and add up to the totals" (
+  shape: List<(u8, u8)>,
+  ticks: u16,
+  refusals: u16,
+) {
+  listed = generated_list(shape)
+  replaced = listed.map(it => it.id).filter(id => (ticks >> id) & 1 == 1)
+  approved = replaced.filter(id => (refusals >> id) & 1 == 0)
+  rulings = Map.of(
+    replaced,
+    id => (id, if approved.has(id) { Ruling.approved } else { Ruling.refused("No") }),
+  )
+  statement = Statement(listed, replaced, rulings, 50.00)
+  for step in statement.steps {
+    expect step.is_paid == approved.any(id => is_reached(listed, id, step.id))
+  }
+
+  expect statement.steps.filter(it => it.is_paid).sum(it => it.minutes) == statement.payment.minutes
+  expect statement.parts.filter(it => not it.is_refused()).sum(it => it.price)
+    == statement.payment.for_parts
+}
