@@ -1,11 +1,16 @@
 import server/access_test { Customer }
 import server/scenarios { anonymous }
 import server/two_worlds
+import ../share/machine { Model }
+import ../share/parts { element, probe }
+import ../share/visit { Visit }
 import ./account { joined, signed_in }
 import ./dealers { add_dealer }
-import ./machines { add_machine }
+import ./machines { add_machine, change_part }
 import ./main { play }
 import ./people { invited }
+import ./saved_claim { sample_visit }
+import ./filing
 
 // This fails if a user can see or change what's another's, or use what's only for staff. It finds
 // each export by itself, so keep it when you replace the example. If the app is meant to share
@@ -16,6 +21,7 @@ test "each route keeps users apart" with scenarios {
     :shared("/_calls/account/join"),
     :shared("/_calls/reset/*"),
     :shared("/_calls/machines/list /_calls/machines/parts_list"),
+    :shared_input("/_calls/filing/*", "machine_id"),
   ])
 }
 
@@ -49,8 +55,15 @@ fn set_up_users(name: Str) -> Customer {
   ((clerk, _), (leaver, leaver_id)) =
     (invited("clerk-{name}", :assessor), invited("left-{name}", :assessor))
   add_dealer(admin, name, "{name} repairs", 50.00)
-  _ = add_machine(admin, "Aurora {name.size}")
+  machine_id = add_machine(admin, "Aurora {name.size}")
+  change_part(admin, machine_id, probe, it => { it.minutes = 8 })
+  _ = admin.send(Server.machines.add(Model { name: "Brera {name.size}" }, machine_id))
   (user, _) = invited(name, employer: name.upper_ascii())
+  _ = user.send(Server.filing.send(Visit {
+    ..sample_visit(machine_id, [element, probe]),
+    customer: "Bar {name}",
+  }))
+
   Customer {
     people: [user],
     staff: [copy admin, copy clerk],  // They may see every user's data.

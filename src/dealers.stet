@@ -28,8 +28,7 @@ export mutation update(
   code: Text,
   change: Edit<DealerDetails>,
 ) -> DealerDetails {
-  saved = db.dealers.get(code) else fail calls.not_found("There's no such dealer.")
-  details = change.over(saved.details)
+  details = change.over(db.dealer(code))
   db.dealers.put(code, Dealer { details })
   details
 }

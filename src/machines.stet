@@ -12,12 +12,13 @@ pub data MachineSummary { key id: Text, model: Model, part_count: Int }
 pub data PartsList { model: Model, parts: Parts }
 
 export query list(user: User, db: State) -> List<MachineSummary> {
-  access.machines(db, user)
+  access.viewer(db, user)
+    .machines(db)
     .map(((id, saved)) => MachineSummary { id, model: saved.model, part_count: saved.parts.size })
 }
 
 export query parts_list(user: User, db: State, id: Text) -> PartsList {
-  saved = access.listed_machine(db, user, id)
+  saved = access.viewer(db, user).find_machine(db, id)
   PartsList { model: saved.model, parts: saved.parts }
 }
 

@@ -1,6 +1,7 @@
 // A claim as it's saved, and the ways in which it may change. `State.rules` enforces those.
 import time { Date }
 import server/private_rows { Private }
+import server/saved_state { Tx }
 import server/store
 import ../share/machine { Model }
 import ../share/parts { PartId, Parts }
@@ -15,6 +16,8 @@ pub data Terms { model: Model, steps: Parts, hourly_rate: HourlyRate }
 pub type Act = sent | corrected | withdrew | ruled(part: PartId, ruling: Ruling) | settled
 
 pub data Event { at: Moment, user_id: Text, act: Act }
+
+pub fn Event.new(tx: Tx, act: Act) -> Event { Event { at: tx.now, user_id: tx.user_id, act } }
 
 pub data Claim {
   visit: Visit,

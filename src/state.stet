@@ -39,6 +39,10 @@ pub type State {
 
 pub State is store.Tables
 
+pub fn State.dealer(self, code: Str) -> DealerDetails {
+  @dealers.get(code)?.details else fail calls.not_found("There's no such dealer.")
+}
+
 pub fn State.machine(self, id: Str) -> Machine {
   @machines.get(id) else fail calls.not_found("There's no such machine.")
 }

@@ -1,0 +1,60 @@
+// What a dealer does: sending a claim.
+import calls
+import time
+import server/backend { Tx }
+import server/private_rows { Private }
+import ../share/parts { steps_for }
+import ../share/visit { Visit }
+import ./access
+import ./saved_claim { Claim, Event, Terms, visit_key }
+import ./state { State }
+
+// Returns the new claim's number. Each dealer's count from 1, so they tell nothing of anyone
+// else's.
+export mutation send(edit db: State, edit tx: Tx, entered: Visit) -> Text {
+  code = access.actor(db, tx).dealer_code()
+  id = "{code}-{(db.claims.count_by(it => it.dealer, code) + 1).zero_pad(4)}"
+  check_visit(db, code, id, entered, tx.now)
+  sent = Claim {
+    visit: entered,
+    terms: listed_terms(db, code, entered),
+    history: [Event(tx, :sent)],
+  }
+
+  db.claims.insert(id, Private(code, sent))
+  id
+}
+
+// No dealer's calendar is further ahead of UTC than this.
+const earliest_time_zone = 14h
+
+fn check_visit(db: State, code: Str, id: Str, entered: Visit, now: Moment) {
+  if entered.visited_on > time.date(now + earliest_time_zone) {
+    fail calls.invalid("The visit can't be in the future.", field: "visited_on")
+  }
+
+  if entered.installed_on > entered.visited_on {
+    fail calls.invalid("It can't have been installed after the visit.", field: "installed_on")
+  }
+
+  if db.claims.find(it => it.visit, visit_key(code, entered)) is some((other_id, _))
+      and other_id != id {
+    fail calls.invalid(
+      "That visit is already on {other_id}. All of a visit's parts go on one claim.",
+      field: "serial",
+    )
+  }
+}
+
+fn listed_terms(db: State, code: Str, entered: Visit) -> Terms {
+  listed = db.machine(entered.machine_id)
+  if entered.replaced.any(id => parts.find(listed.parts, id) is none) {
+    fail calls.invalid("A part that you ticked is no longer on this machine's list.")
+  }
+
+  Terms {
+    model: listed.model,
+    steps: steps_for(listed.parts, entered.replaced),
+    hourly_rate: db.dealer(code).hourly_rate,
+  }
+}

@@ -1,0 +1,110 @@
+import calls { Edit, Seen }
+import tasks
+import server/scenarios { anonymous }
+import ../share/dealer { DealerDetails }
+import ../share/parts { cover, element, probe, wand }
+import ./claims
+import ./dealers
+import ./desk { Desk }
+import ./machines { change_part, saved_part }
+import ./main { play }
+import ./people { invited }
+import ./saved_claim { day, sample_visit }
+
+with scenarios
+
+test "each dealer has their own numbers and their own rate" {
+  play(() => {
+    desk = Desk()
+    expect desk.send(desk.ann, [element, probe]) == "ROS-0001"
+    expect desk.send(desk.bo, [element, probe]) == "BER-0001"
+    expect desk.send(desk.ann, [wand], "A-200") == "ROS-0002"
+    expect desk.shown("ROS-0001").statement.payment.total == 158.82
+    expect desk.shown("BER-0001").statement.payment.total == 178.25
+    expect desk.send(desk.ida, [wand]) fails e and e.message == "Only a dealer can send a claim."
+  })
+}
+
+test "a claim is seen by its dealer's people, and by no other dealer's" {
+  play(() => {
+    desk = Desk()
+    reading = Server.claims.one(desk.send(desk.ann, [wand]))
+    expect invited("Al", employer: "ROS").0.send(reading).dealer == "Rossi"
+    expect desk.bo.send(reading) fails e and e.message == "There's no such claim."
+    expect anonymous().send(reading) fails e and e.kind is :signed_out
+
+    desk.ida.send(Server.people.set_employer(desk.ann_id, "BER"))
+    expect desk.ann.send(reading) fails e and e.kind is :not_found
+  })
+}
+
+test "a claim keeps its prices, times and rate when the lists change" {
+  play(() => {
+    desk = Desk()
+    id = desk.send(desk.ann, [element, probe])
+    as_sent = desk.shown(id)
+    change_part(desk.ida, desk.machine, element, it => { it.price = 100.00 })
+    change_part(desk.ida, desk.machine, cover, it => { it.minutes = 25 })
+    desk.ida.send(
+      Server.machines.remove_part(desk.machine, Seen.of(saved_part(desk.ida, desk.machine, probe)))
+    )
+    rossi = DealerDetails { name: "Rossi", town: "Turin", hourly_rate: 50.00 }
+    _ = desk.ida.send(Server.dealers.update("ROS", Edit.of(rossi, DealerDetails {
+      ..rossi,
+      hourly_rate: 80.00,
+    })))
+
+    expect desk.shown(id) == as_sent
+    expect desk.shown(desk.send(desk.ann, [element], "A-200")).statement.payment.total == 180.00
+    expect desk.send(desk.ann, [probe], "A-300") fails e
+      and e.message.contains("no longer on this machine's list")
+  })
+}
+
+test "a visit has happened, and comes after the installation" {
+  play(() => {
+    desk = Desk()
+    var entered = sample_visit(desk.machine, [wand])
+    for future in ["2027-03-02", "9999-12-31"] {
+      entered.visited_on = day(future)
+      expect desk.ann.send(Server.filing.send(entered)) fails e
+        and e.message == "The visit can't be in the future."
+    }
+
+    entered.visited_on = day("2026-05-09")
+    expect desk.ann.send(Server.filing.send(entered)) fails e
+      and e.message == "It can't have been installed after the visit."
+    for fine in ["2026-05-10", "2027-03-01"] {
+      entered.visited_on = day(fine)
+      _ = desk.ann.send(Server.filing.send(entered))
+    }
+  })
+}
+
+test "two colleagues can't split a visit over two claims, even at the same moment" {
+  play(() => {
+    desk = Desk()
+    colleagues = [copy desk.ann, invited("Al", employer: "ROS").0]
+    halves = [
+      sample_visit(desk.machine, [element], "A-100"),
+      sample_visit(desk.machine, [probe], "a 100"),
+    ]
+    replies = simulate(
+      only: [],
+      () => tasks.map_index(2, i => colleagues[i].post_call(Server.filing.send(halves[i]))),
+    )
+    expect replies.count(reply => reply.status() == 200) == 1
+    expect replies.count(reply => reply.contains("That visit is already on ROS-0001.")) == 1
+  })
+}
+
+test "a claim is saved once, even if the server crashes or its disk fails" {
+  set_time_limit(120s)
+  play(() => {
+    desk = Desk()
+    same_call = desk.ann.with_header("idempotency-key", "first")
+    _ = simulate(() => same_call.post_call(Server.filing.send(sample_visit(desk.machine, [wand]))))
+    expect desk.send(same_call, [wand]) == "ROS-0001"
+    expect desk.send(desk.ann, [wand], "A-200") == "ROS-0002"
+  })
+}
