@@ -16,6 +16,34 @@
 .tight { --gap: .375rem }
 .apart { margin-inline-end: auto }
 
+/* A claim */
+.with-aside { display: grid; grid-template-columns: minmax(0, 1fr); align-items: start; gap: 2rem 3rem }
+.roomy { --gap: 2rem }
+.facts { display: flex; flex-wrap: wrap; gap: 1rem 2.5rem; margin: 0 }
+.facts dt { font-size: .85em; color: var(--muted-foreground) }
+.facts dd { margin: 0; font-weight: 500; overflow-wrap: anywhere }
+.fault { flex-basis: 100% }
+.fault dd { font-weight: normal; white-space: pre-line }
+.part-name { display: flex; align-items: baseline; gap: .625rem }
+.marks { display: flex; flex-wrap: wrap; align-items: center; gap: .25rem }
+.mark { flex: none; display: inline-grid; place-items: center; min-width: 1.4rem; height: 1.4rem; border: 1.5px solid var(--primary-text); border-radius: 1rem; font-size: .75rem; font-weight: 600; line-height: 1; color: var(--primary-text) }
+.mark.approved { border-color: var(--primary); background: var(--primary); color: var(--primary-foreground); print-color-adjust: exact }
+.mark.refused { border: 1.5px dashed var(--input); color: var(--muted-foreground) }
+
+.receipt { padding: 1.25rem; border-block-start: 4px solid var(--primary); border-radius: 0 0 var(--radius) var(--radius); background: light-dark(#f6ecdf, #2f241d) }
+.totals { display: grid; gap: .5rem; margin: 0; font-variant-numeric: tabular-nums }
+.totals > div { display: flex; align-items: baseline; justify-content: space-between; gap: 1rem }
+.totals dt, .totals dd { margin: 0; color: inherit }
+.total { padding-block-start: .75rem; border-block-start: 1px dashed var(--input); font-weight: 600 }
+.total dd { font: 600 1.9rem/1 var(--font-heading) }
+
+@media screen and (min-width: 62rem) {
+  .with-aside { grid-template-columns: minmax(0, 1fr) 21rem }
+  .with-aside > aside { position: sticky; top: 4.5rem }
+}
+
+@media print { .screen-only { display: none } }
+
 /* Machines */
 .machines { display: grid; grid-template-columns: repeat(auto-fill, minmax(16rem, 1fr)); gap: 1rem }
 .machines .card { display: grid; gap: .25rem; color: inherit; text-decoration: none }

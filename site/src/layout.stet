@@ -4,6 +4,7 @@ import icons { Icon }
 import router
 import widgets/dialog
 import widgets/toasts
+import ../../share/ruling { Status }
 import ../../src/account
 import ./sign_in { SignInAgain }
 
@@ -78,4 +79,13 @@ pub view DialogButtons(submit: Str, children: view(), on.cancel) {
     <button type="button" on.click={on.cancel()}>"Cancel"</button>
     <button class="primary">{submit}</button>
   </footer>
+}
+
+pub view StatusBadge(status: Status) { <span class="badge {tone(status)}">{status.label}</span> }
+
+table tone(status: Status) -> Literal {
+  :waiting   => "warning"
+  :in_review => "hue-1"
+  :settled   => "success"
+  :withdrawn => "muted"
 }

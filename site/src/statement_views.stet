@@ -1,0 +1,111 @@
+// The three pieces of a statement: its parts, its labor and its totals.
+import extra/data_table { Query, Table, column }
+import ../../share/parts { max_parts }
+import ../../share/statement { PartLine, Statement }
+import ./formats { euros, minutes_text }
+
+// A statement is never split into pages.
+const whole_list = Query { page_size: max_parts }
+
+pub view PartLines(lines: List<PartLine>) {
+  live columns = [
+    column("name", "Part", sortable: false, cell_class: "wrap"),
+    column("ruling", "Ruling", has_data: false),
+    column("price", "Price", sortable: false),
+  ]
+  live table = data_table.table(lines, line => "{line.id}", @columns, whole_list)
+
+  <Table table={@table} label="Parts replaced">
+    view cell(line, field) {
+      match field {
+        "name" => <PartName line={line}/>
+        "ruling" => <RulingBadge line={line}/>
+        else => <Figure text={euros(line.price)} is_paid={not line.is_refused()}/>
+      }
+    }
+  </Table>
+}
+
+view PartName(line: PartLine) {
+  <div class="part-name">
+    <Mark line={line}/>
+    <div>
+      "{line.name} " <small class="muted">{line.number}</small>
+      if line.ruling is some(:refused(reason)) { <p class="danger">{reason}</p> }
+    </div>
+  </div>
+}
+
+view RulingBadge(line: PartLine) {
+  match line.ruling {
+    none => <span class="badge">"No ruling"</span>
+    some(:approved) => <span class="badge success">"Approved"</span>
+    some(:refused(_)) => <span class="badge danger">"Refused"</span>
+  }
+}
+
+pub view StepLines(statement: Statement) {
+  live columns = [
+    column("name", "Remove and refit", sortable: false, cell_class: "wrap"),
+    column("needed_by", "Needed for", cell_class: "wrap", has_data: false),
+    column("minutes", "Time", sortable: false),
+  ]
+  live table = data_table.table(statement.steps, step => "{step.id}", @columns, whole_list)
+
+  <Table table={@table} label="Labor" cards={false}>
+    view cell(step, field) {
+      match field {
+        "name" => <span class.muted={not step.is_paid}>{step.name}</span>
+        "needed_by" => <div class="marks">
+          for mark in step.needed_by { <Mark line={statement.parts[mark - 1]}/> }
+          if step.is_paid and step.needed_by.size > 1 { <small class="muted">"paid once"</small> }
+        </div>
+        else => <Figure text={minutes_text(step.minutes)} is_paid={step.is_paid}/>
+      }
+    }
+  </Table>
+}
+
+// A repair's number, which ties it to the steps that it needs.
+view Mark(line: PartLine) {
+  <span
+    class="mark"
+    class.approved={line.ruling is some(:approved)}
+    class.refused={line.is_refused()}
+    title={line.name}
+  >
+    "{line.mark} "
+  </span>
+}
+
+view Figure(text: Str, is_paid: Bool) {
+  if is_paid {
+    {text}
+  } else {
+    <span class="muted"><small>"not paid "</small><del>{text}</del></span>
+  }
+}
+
+pub view Totals(statement: Statement, total_label: Str) {
+  live payment = statement.payment
+  live shared = statement.minutes_apart - @payment.minutes
+
+  <dl class="totals">
+    <div><dt>"Parts"</dt><dd>{euros(@payment.for_parts)}</dd></div>
+    <div>
+      <dt>
+        "Labor "
+        <small class="muted">
+          "{minutes_text(@payment.minutes)} at {euros(statement.hourly_rate)}/h"
+        </small>
+      </dt>
+      <dd>{euros(@payment.for_labor)}</dd>
+    </div>
+    <div class="total"><dt>{total_label}</dt><dd>{euros(@payment.total)}</dd></div>
+  </dl>
+  if @shared > 0 {
+    <small class="muted">
+      "One at a time, these repairs would take {minutes_text(statement.minutes_apart)}. Sharing steps saves {minutes_text(@shared)}."
+    </small>
+  }
+}
