@@ -44,6 +44,19 @@
 
 @media print { .screen-only { display: none } }
 
+/* Entering a visit */
+.find-part { width: 14rem; flex: none }
+.ticks { columns: 19rem; gap: 1.5rem }
+.ticks fieldset { display: grid; gap: 2px; margin-block-end: 1.25rem; break-inside: avoid }
+.ticks legend { font-size: .75rem; letter-spacing: .06em; text-transform: uppercase; color: var(--primary-text) }
+.ticks label { display: flex; align-items: center; gap: .625rem; width: 100%; padding: .45rem .625rem; border-radius: var(--radius) }
+.ticks label small { display: inline }
+.ticks label:hover { background: var(--secondary) }
+.ticks label:has(:checked) { background: var(--selected) }
+.ticks .number, .steps .number { margin-inline-start: auto; white-space: nowrap }
+.steps { display: grid; gap: .375rem; max-height: 40vh; margin: 0; padding: 0 0 .75rem; overflow: auto; border-block-end: 1px dashed var(--input) }
+.steps li { display: flex; align-items: center; gap: .5rem; margin: 0 }
+
 /* Machines */
 .machines { display: grid; grid-template-columns: repeat(auto-fill, minmax(16rem, 1fr)); gap: 1rem }
 .machines .card { display: grid; gap: .25rem; color: inherit; text-decoration: none }

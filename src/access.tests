@@ -20,7 +20,7 @@ test "each route keeps users apart" with scenarios {
   access_test.run(play, set_up_users, [
     :shared("/_calls/account/join"),
     :shared("/_calls/reset/*"),
-    :shared("/_calls/machines/list /_calls/machines/parts_list"),
+    :shared(reading_machines),
     :shared_input("/_calls/filing/*", "machine_id"),
   ])
 }
@@ -40,6 +40,9 @@ test "only an assessor can tell what a member's email address is" with scenarios
     )
   })
 }
+
+const reading_machines =
+  "/_calls/machines/list /_calls/machines/parts_list /_calls/machines/parts_to_tick"
 
 // List what a lower role may use after `except`, so that a route that's added later is refused too.
 const only_for_admins = """
@@ -70,7 +73,7 @@ fn set_up_users(name: Str) -> Customer {
     staff_only: [
       "/_calls/people/*",
       "/_calls/dealers/*",
-      "/_calls/machines/* except /_calls/machines/list /_calls/machines/parts_list",
+      "/_calls/machines/* except {reading_machines}",
     ],
     refused: [(signed_out, "/_calls/account/my_name"), (clerk, only_for_admins)],
     leavers: [(leaver, admin.new_call(Server.people.set_disabled(leaver_id, true)))],

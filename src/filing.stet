@@ -1,13 +1,18 @@
 // What a dealer does: sending a claim.
 import calls
 import time
-import server/backend { Tx }
+import server/backend { Tx, User }
 import server/private_rows { Private }
 import ../share/parts { steps_for }
+import ../share/payment { HourlyRate }
 import ../share/visit { Visit }
 import ./access
 import ./saved_claim { Claim, Event, Terms, visit_key }
 import ./state { State }
+
+export query my_rate(user: User, db: State) -> HourlyRate {
+  db.dealer(access.viewer(db, user).dealer_code()).hourly_rate
+}
 
 // Returns the new claim's number. Each dealer's count from 1, so they tell nothing of anyone
 // else's.

@@ -1,12 +1,13 @@
 import calls { Edit, Seen }
 import tasks
-import server/scenarios { anonymous }
+import test_tabs { BrowserTab, css }
+import server/scenarios { anonymous, wait }
 import ../share/dealer { DealerDetails }
 import ../share/parts { cover, element, probe, wand }
-import ./claims
+import ./claims { totals }
 import ./dealers
 import ./desk { Desk }
-import ./machines { change_part, saved_part }
+import ./machines { add_machine, change_part, saved_part }
 import ./main { play }
 import ./people { invited }
 import ./saved_claim { day, sample_visit }
@@ -106,5 +107,74 @@ test "a claim is saved once, even if the server crashes or its disk fails" {
     _ = simulate(() => same_call.post_call(Server.filing.send(sample_visit(desk.machine, [wand]))))
     expect desk.send(same_call, [wand]) == "ROS-0001"
     expect desk.send(desk.ann, [wand], "A-200") == "ROS-0002"
+  })
+}
+
+// ## Through the page
+
+fn filled_in_form(desk: Desk) -> BrowserTab {
+  tab = desk.ann.open_tab("/new-claim")
+  tab.type("Machine", "Aurora")
+  tab.type("Serial number", "A-100")
+  tab.type("Installed on", "2026-05-10")
+  tab.type("Date of visit", "2027-02-25")
+  tab.type("Customer", "Bar Roma")
+  tab.type("Fault found", "It leaks.")
+  tab
+}
+
+test "the estimate follows the ticks, and matches the claim that's sent" with test_tabs {
+  play(() => {
+    tab = filled_in_form(Desk())
+    for name in ["Element", "Wand", "Wand"] { tab.click(name) }
+    tab.type("Find a part", "p-4")
+    tab.press_in("Find a part", "enter")
+    expect tab.texts(css(".ticks label > span")) == ["Probe P-4", "€18.25"]
+    tab.click("Probe")
+    expect tab.texts(css(".steps li"))
+      == ["Panel shared by 2 5 min", "Cover shared by 2 11 min", "Element 30 min", "Probe 7 min"]
+    expect totals(tab)
+      == "Parts | €114.65 | Labor 53 min at €50.00/h | €44.17 | If approved | €158.82"
+
+    tab.click("Send claim")
+    expect tab.address() == "/claims/ROS-0001" and totals(tab).ends_with("Claimed | €158.82")
+  })
+}
+
+test "a mistake is explained, and what was entered outlasts a reload" with test_tabs {
+  play(() => {
+    tab = filled_in_form(Desk())
+    tab.click("Send claim")
+    expect tab.has_text(css("form"), "Tick each part that you replaced.")
+    tab.click("Wand")
+    tab.type("Date of visit", "2027-04-01")
+    tab.click("Send claim")
+    expect tab.texts(css(".field-error")) == ["The visit can't be in the future."]
+    tab.reload()
+    expect tab.is_checked("Wand") and tab.value("Customer") == "Bar Roma"
+  })
+}
+
+test "choosing another machine clears the ticks" with test_tabs {
+  play(() => {
+    desk = Desk()
+    _ = add_machine(desk.ida, "Brera")
+    tab = filled_in_form(desk)
+    tab.click("Wand")
+    tab.type("Machine", "Brera")
+    expect not tab.is_checked("Wand") and totals(tab).ends_with("€0.00")
+  })
+}
+
+test "a claim is sent once, whatever the network does" with test_tabs {
+  play(() => {
+    desk = Desk()
+    tab = filled_in_form(desk)
+    tab.click("Wand")
+    tab.set_network(each(:lost_request(1), :lost_reply(1), :repeat(5s)))
+    tab.click("Send claim")
+    wait(45s)
+    expect tab.address() == "/claims/ROS-0001"
+    expect desk.shown("ROS-0002") fails e and e.kind is :not_found
   })
 }

@@ -22,6 +22,12 @@ export query parts_list(user: User, db: State, id: Text) -> PartsList {
   PartsList { model: saved.model, parts: saved.parts }
 }
 
+// The id is blank until the dealer has chosen a machine.
+export query parts_to_tick(user: User, db: State, id: Text) -> Parts {
+  viewer = access.viewer(db, user)
+  if id.is_empty() { [] } else { viewer.find_machine(db, id).parts }
+}
+
 // A maker's models have most of their parts in common, so a new one can start from another's list.
 export mutation add(
   _: Staff,

@@ -11,6 +11,7 @@ import ./parts_screen
 import ./people_screen
 import ./reset_screens
 import ./sign_in { Welcome }
+import ./visit_screens
 
 // The page's settings, which an ordinary app leaves as they are.
 const config = site.Config {}

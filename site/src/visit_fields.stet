@@ -1,0 +1,120 @@
+// A visit's fields and its parts to tick, beside an estimate that follows them.
+import editing { Draft }
+import text_search
+import ../../share/parts { Part, PartId, Section }
+import ../../share/payment { HourlyRate }
+import ../../share/statement { Statement }
+import ../../share/visit { Visit }
+import ../../src/machines { MachineSummary }
+import ./formats { euros, minutes_text }
+import ./layout { Field }
+import ./statement_views { Totals }
+
+// The children are the form's buttons.
+pub view VisitFields(
+  edit entered: Draft<Visit>,
+  models: List<MachineSummary>,
+  rate: HourlyRate,
+  children: view(),
+) {
+  live offered = Server.machines.parts_to_tick(@entered.machine_id.text())
+  live ticked: List<PartId> = @entered.replaced.value() else []
+
+  <div class="with-aside">
+    <div class="stack roomy">
+      <VisitDetails entered={edit @entered} models={models}/>
+      if @entered.machine_id.value() is not none and @offered is some(listed) {
+        <PartTicks entered={edit @entered} listed={listed}/>
+      } else {
+        <p class="empty">"Choose a machine to see its parts."</p>
+      }
+    </div>
+    <aside class="receipt stack">
+      <h2>"Estimate"</h2>
+      <Estimate statement={Statement(@offered else [], @ticked, Map(), rate)}/>
+      children()
+    </aside>
+  </div>
+}
+
+view VisitDetails(edit entered: Draft<Visit>, models: List<MachineSummary>) {
+  <div class="pair">
+    <div>
+      <label>
+        "Machine"
+        // The same id means another part on another machine, so the ticks can't be kept.
+        <select value={edit @entered.machine_id} on.change={@entered.replaced.clear()}>
+          <option value="">"Choose…"</option>
+          for machine in models { <option value={machine.id}>{machine.model.name}</option> }
+        </select>
+      </label>
+    </div>
+    <Field label="Serial number" value={edit @entered.serial} required autocomplete="off"/>
+    <Field label="Installed on" type="date" value={edit @entered.installed_on} required/>
+    <Field label="Date of visit" type="date" value={edit @entered.visited_on} required/>
+    <Field label="Customer" value={edit @entered.customer} required/>
+    <div>
+      <label>"Fault found" <textarea value={edit @entered.fault} required></textarea></label>
+    </div>
+  </div>
+}
+
+view PartTicks(edit entered: Draft<Visit>, listed: List<Part>) {
+  var search = ""
+  live matches = listed.filter(
+    part => text_search.contains("{part.details.name} {part.details.number}", @search.trim())
+  )
+
+  <div class="stack">
+    <div class="row">
+      <h2>"Parts replaced"</h2>
+      // Enter would otherwise send the claim.
+      <input
+        class="end find-part"
+        type="search"
+        aria-label="Find a part"
+        placeholder="Find a part"
+        value={edit @search}
+        on.keydown.enter.prevent={}
+      />
+    </div>
+    if @matches.is_empty() { <p class="empty">"No parts were found."</p> }
+    <div class="ticks">
+      for section in Section.all {
+        found = @matches.filter(part => part.details.section == section)
+        if found.is_empty() { continue }
+        <fieldset>
+          <legend>{section.label}</legend>
+          for part in found {
+            <label>
+              <input
+                type="checkbox"
+                aria-label={part.details.name}
+                value={part.id}
+                checked={edit @entered.replaced}
+              />
+              <span>"{part.details.name} " <small>{part.details.number}</small></span>
+              <span class="number">{euros(part.details.price)}</span>
+            </label>
+          }
+        </fieldset>
+      }
+    </div>
+  </div>
+}
+
+view Estimate(statement: Statement) {
+  if statement.steps.is_empty() { <p class="muted">"Tick the parts that you replaced."</p> }
+  <ol class="steps">
+    for step in statement.steps {
+      <li>
+        "{step.name} "
+        if step.needed_by.size > 1 {
+          <span class="badge primary">"shared by {step.needed_by.size} "</span>
+        }
+        <span class="number">{minutes_text(step.minutes)}</span>
+      </li>
+    }
+  </ol>
+  <Totals statement={statement} total_label="If approved"/>
+}
