@@ -4,6 +4,7 @@ import calls
 import server/backend { Tx, User }
 import server/private_rows { Private }
 import ../share/machine { Machine }
+import ../share/ruling { Status }
 import ./roles { Role }
 import ./saved_claim { Claim }
 import ./state { State }
@@ -63,4 +64,37 @@ pub fn Viewer.open(self, id: Str, stored: Private<Claim>) -> FoundClaim? {
 pub fn Viewer.find_claim(self, db: State, id: Str) -> FoundClaim {
   if db.claims.get(id) is some(stored) and @open(id, stored) is some(found) { return found }
   fail calls.not_found("There's no such claim.")
+}
+
+// To amend a claim is to correct it or withdraw it.
+pub type ClaimAction = amend | assess
+
+// Returns why the viewer may not do this, or none if they may. The page offers only what this
+// allows.
+pub fn Viewer.refusal(self, saved: Claim, action: ClaimAction) -> Str? {
+  if @side is :maker and action is :assess and saved.was_entered_by(@user_id) {
+    return "You entered this claim, so another assessor has to rule on it."
+  }
+
+  claim_rules(action, is_assessor: @side is :maker, saved.status)
+}
+
+// The first row that matches wins.
+table claim_rules(action: ClaimAction, is_assessor: Bool, status: Status) -> Str? {
+  :amend  | true  | _          => "Only its dealer can change a claim."
+  :assess | false | _          => "Only an assessor can rule on a claim."
+  _       | _     | :settled   => "This claim has been settled, so it can't be changed."
+  _       | _     | :withdrawn => "This claim has been withdrawn."
+  :amend  | _     | :in_review => "The assessor has begun ruling on this claim, so it can't be changed."
+  _       | _     | _          => none
+}
+
+pub fn Viewer.claim_to(self, db: State, id: Str, action: ClaimAction) -> FoundClaim {
+  found = @find_claim(db, id)
+  if @refusal(found.saved, action) is some(reason) { fail calls.forbidden(reason) }
+  found
+}
+
+pub fn FoundClaim.save(self, edit db: State, take changed: Claim) {
+  db.claims.put(@id, Private(@dealer_code, changed))
 }

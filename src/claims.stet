@@ -1,11 +1,27 @@
 // One claim, as its dealer or an assessor is shown it.
 import server/backend { User }
 import ../share/machine { Model }
-import ../share/ruling { Status }
+import ../share/parts { PartId }
+import ../share/ruling { Ruling, Status }
 import ../share/statement { Statement }
 import ../share/visit { Visit }
-import ./access
+import ./access { FoundClaim }
 import ./state { State }
+
+// What a decision on a whole claim rests on. Every change to the claim gives it a new number.
+pub data ClaimVersion { id: Text, number: Int }
+
+// What a ruling on one part rests on. A ruling on another part doesn't put it out of date.
+pub data PartVersion { claim_id: Text, corrections: Int, part: PartId, ruling: Ruling? }
+
+pub fn version(found: FoundClaim) -> ClaimVersion {
+  ClaimVersion { id: found.id, number: found.saved.history.size }
+}
+
+pub fn part_version(found: FoundClaim, part: PartId) -> PartVersion {
+  corrections = found.saved.history.count(event => event.act is :corrected)
+  PartVersion { claim_id: found.id, corrections, part, ruling: found.saved.rulings.get(part) }
+}
 
 pub data ShownClaim {
   id: Text,
@@ -14,6 +30,9 @@ pub data ShownClaim {
   visit: Visit,
   status: Status,
   statement: Statement,
+  version: ClaimVersion,
+  part_versions: List<PartVersion>,
+  may_assess: Bool,
 }
 
 export query one(user: User, db: State, id: Text) -> ShownClaim {
@@ -29,5 +48,8 @@ export query one(user: User, db: State, id: Text) -> ShownClaim {
     statement: Statement(
       saved.terms.steps, saved.visit.replaced, saved.rulings, saved.terms.hourly_rate,
     ),
+    version: version(found),
+    part_versions: saved.visit.replaced.map(part => part_version(found, part)),
+    may_assess: viewer.refusal(saved, :assess) is none,
   }
 }

@@ -1,7 +1,10 @@
 // The desk that most scenes start from.
+import calls { Seen }
 import server/scenarios { TestClient }
 import ../share/parts { PartId }
-import ./claims { ShownClaim }
+import ../share/ruling { Ruling }
+import ./assessing
+import ./claims { ClaimVersion, PartVersion, ShownClaim }
 import ./dealers { add_dealer }
 import ./filing
 import ./machines { add_machine }
@@ -25,3 +28,20 @@ pub fn Desk.send(self, sender: TestClient, replaced: List<PartId>, serial: Str =
 }
 
 pub fn Desk.shown(self, id: Str) -> ShownClaim { @ida.send(Server.claims.one(id)) }
+pub fn Desk.seen(self, id: Str) -> Seen<ClaimVersion> { Seen.of(@shown(id).version) }
+
+pub fn Desk.seen_part(self, id: Str, part: PartId) -> Seen<PartVersion> {
+  Seen.of(@shown(id).part_versions.first_where(it => it.part == part) else panic("not claimed"))
+}
+
+pub const limescale = Ruling.refused("Limescale")
+
+pub fn Desk.rule(self, id: Str, part: PartId, given: Ruling) {
+  @ida.send(Server.assessing.rule(@seen_part(id, part), given))
+}
+
+// Approves whatever has no ruling yet, and settles the claim.
+pub fn Desk.settle(self, id: Str) {
+  @ida.send(Server.assessing.approve_rest(@seen(id)))
+  @ida.send(Server.assessing.settle(@seen(id)))
+}

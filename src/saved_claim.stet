@@ -35,6 +35,10 @@ fn rulings_fit(status: Status, replaced: [PartId], rulings: Rulings) -> Bool {
   }
 }
 
+pub fn Claim.unruled_parts(self) -> List<PartId> {
+  @visit.replaced.filter(id => not @rulings.has(id))
+}
+
 pub fn Claim.was_entered_by(self, user_id: Str) -> Bool {
   @history.any(event => event.user_id == user_id and event.act is :sent | :corrected)
 }

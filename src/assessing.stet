@@ -1,0 +1,58 @@
+// What an assessor does with a claim: ruling on its parts, and settling it.
+import calls { Seen }
+import server/backend { Staff, Tx }
+import ../share/parts { PartId }
+import ../share/ruling { Ruling }
+import ./access
+import ./claims { ClaimVersion, PartVersion }
+import ./saved_claim { Claim, Event }
+import ./state { State }
+
+// A ruling can be changed until the claim is settled.
+export mutation rule(
+  _: Staff,
+  edit db: State,
+  edit tx: Tx,
+  seen: Seen<PartVersion>,
+  given: Ruling,
+) {
+  found = access.actor(db, tx).claim_to(db, seen.value.claim_id, :assess)
+  part = seen.value.part
+  seen.check_unchanged(claims.part_version(found, part))
+  if not found.saved.visit.replaced.has(part) {
+    fail calls.invalid("That part isn't on this claim.")
+  }
+
+  if found.saved.rulings.get(part) == given { return }
+  found.save(edit db, with_ruling(found.saved, tx, [part], given))
+}
+
+export mutation approve_rest(_: Staff, edit db: State, edit tx: Tx, seen: Seen<ClaimVersion>) {
+  found = access.actor(db, tx).claim_to(db, seen.value.id, :assess)
+  seen.check_unchanged(claims.version(found))
+  rest = found.saved.unruled_parts()
+  if rest.is_empty() { return }
+  found.save(edit db, with_ruling(found.saved, tx, rest, :approved))
+}
+
+export mutation settle(_: Staff, edit db: State, edit tx: Tx, seen: Seen<ClaimVersion>) {
+  found = access.actor(db, tx).claim_to(db, seen.value.id, :assess)
+  seen.check_unchanged(claims.version(found))
+  saved = found.saved
+  if not saved.unruled_parts().is_empty() {
+    fail calls.invalid("Approve or refuse every part before you settle the claim.")
+  }
+
+  found.save(edit db, Claim {
+    ..saved,
+    status: :settled,
+    history: saved.history + [Event(tx, :settled)],
+  })
+}
+
+fn with_ruling(saved: Claim, tx: Tx, ruled: [PartId], given: Ruling) -> Claim {
+  var rulings = copy saved.rulings
+  for part in ruled { rulings[part] = given }
+  events = ruled.map(part => Event(tx, :ruled(part, given)))
+  Claim { ..saved, status: :in_review, rulings, history: saved.history + events }
+}
