@@ -29,6 +29,10 @@
 .mark { flex: none; display: inline-grid; place-items: center; min-width: 1.4rem; height: 1.4rem; border: 1.5px solid var(--primary-text); border-radius: 1rem; font-size: .75rem; font-weight: 600; line-height: 1; color: var(--primary-text) }
 .mark.approved { border-color: var(--primary); background: var(--primary); color: var(--primary-foreground); print-color-adjust: exact }
 .mark.refused { border: 1.5px dashed var(--input); color: var(--muted-foreground) }
+.ruling { display: flex; gap: .375rem }
+.approve[aria-pressed=true] { background: var(--success); color: var(--background) }
+.refuse[aria-pressed=true] { background: var(--destructive); color: var(--background) }
+.reason { white-space: normal; text-align: start }
 
 .receipt { padding: 1.25rem; border-block-start: 4px solid var(--primary); border-radius: 0 0 var(--radius) var(--radius); background: light-dark(#f6ecdf, #2f241d) }
 .totals { display: grid; gap: .5rem; margin: 0; font-variant-numeric: tabular-nums }

@@ -1,9 +1,11 @@
 import tasks
-import server/scenarios { kill, start }
+import test_tabs { css }
+import server/scenarios { becomes_true, kill, start }
 import ../share/parts { cover, element, probe, wand }
 import ./account { signed_in }
+import ./claims { totals }
 import ./desk { Desk, limescale }
-import ./main { play }
+import ./main { play, rows }
 import ./people
 
 with scenarios
@@ -79,5 +81,48 @@ test "two assessors can rule on different parts at once, but not on the same one
     expected = if second_part == element { 1 } else { 2 }
     expect replies.count(reply => reply.status() == 200) == expected
     expect desk.shown(id).statement.parts.count(line => line.ruling is not none) == expected
+  })
+}
+
+// ## Through the page
+
+test "an assessor rules and settles, while the dealer watches the statement" with test_tabs {
+  play(() => {
+    desk = Desk()
+    address = "/claims/{desk.send(desk.ann, [element, probe, wand])}"
+    (office, shop) = (desk.ida.open_tab(address), desk.ann.open_tab(address))
+    expect office.is_disabled("Settle claim") and not shop.is_visible("Approve Wand")
+
+    office.click("Refuse Element")
+    office.type("Reason, for the dealer", " ")
+    office.click("Refuse part")
+    expect office.is_visible("Give a reason, in up to 300 characters.")
+    office.click("Limescale damage")
+    office.click("Refuse part")
+    office.click("Approve Wand")
+    expect office.texts(css(".ruling [aria-pressed=true]")) == ["Refuse", "Approve"]
+    expect totals(office).ends_with("Provisional | €96.92")
+    expect office.is_visible("This includes 1 part with no ruling yet.")
+
+    office.click("Approve remaining parts")
+    office.click("Settle claim")
+    expect office.is_visible("Settle ROS-0001 for €96.92?")
+    office.click("Settle")
+    expect not office.is_visible("Approve Wand")
+
+    expect becomes_true(15s, () => shop.is_visible("Settled"))
+    expect rows(shop, "Parts replaced") == [
+      "1 Element P-3 Limescale damage | Refused | not paid €96.40",
+      "2 Probe P-4 | Approved | €18.25",
+      "3 Wand P-6 | Approved | €52.00",
+    ]
+    expect rows(shop, "Labor") == [
+      "Panel | 1 2 paid once | 5 min",
+      "Cover | 1 2 paid once | 11 min",
+      "Element | 1 | not paid 30 min",
+      "Probe | 2 | 7 min",
+      "Wand | 3 | 9 min",
+    ]
+    expect totals(shop) == "Parts | €70.25 | Labor 32 min at €50.00/h | €26.67 | Payable | €96.92"
   })
 }

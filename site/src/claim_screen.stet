@@ -4,7 +4,8 @@ import locale
 import ../../share/ruling { Status }
 import ../../src/claims { ShownClaim }
 import ./layout { Shell, StatusBadge }
-import ./statement_views { PartLines, StepLines, Totals }
+import ./ruling_controls { RulingButtons, SettleButtons }
+import ./statement_views { PartLines, RulingBadge, StepLines, Totals }
 
 view ClaimScreen(id: Text) at "/claims/{id}" in Shell {
   live shown = await Server.claims.one(id)
@@ -23,7 +24,7 @@ view ClaimScreen(id: Text) at "/claims/{id}" in Shell {
     <div class="stack roomy">
       <VisitFacts shown={@shown}/>
       <div class="stack tight">
-        <h2>"Parts replaced"</h2><PartLines lines={@shown.statement.parts}/>
+        <h2>"Parts replaced"</h2><ClaimedParts shown={@shown}/>
       </div>
       <div class="stack tight"><h2>"Labor"</h2><StepLines statement={@shown.statement}/></div>
     </div>
@@ -41,6 +42,19 @@ view VisitFacts(shown: ShownClaim) {
   </dl>
 }
 
+view ClaimedParts(shown: ShownClaim) {
+  <PartLines lines={shown.statement.parts}>
+    view ruling_cell(line) {
+      if shown.may_assess
+          and shown.part_versions.first_where(it => it.part == line.id) is some(version) {
+        <RulingButtons line={line} version={version}/>
+      } else {
+        <RulingBadge line={line}/>
+      }
+    }
+  </PartLines>
+}
+
 view Receipt(shown: ShownClaim) {
   live unruled = shown.statement.parts.count(line => line.ruling is none)
 
@@ -50,6 +64,7 @@ view Receipt(shown: ShownClaim) {
     if shown.status.is_open and @unruled > 0 {
       <small>"This includes {@unruled.with_noun("part", "parts")} with no ruling yet."</small>
     }
+    if shown.may_assess { <SettleButtons shown={shown}/> }
   </div>
 }
 

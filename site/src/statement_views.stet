@@ -7,7 +7,7 @@ import ./formats { euros, minutes_text }
 // A statement is never split into pages.
 const whole_list = Query { page_size: max_parts }
 
-pub view PartLines(lines: List<PartLine>) {
+pub view PartLines(lines: List<PartLine>, ruling_cell: view(PartLine)) {
   live columns = [
     column("name", "Part", sortable: false, cell_class: "wrap"),
     column("ruling", "Ruling", has_data: false),
@@ -19,7 +19,7 @@ pub view PartLines(lines: List<PartLine>) {
     view cell(line, field) {
       match field {
         "name" => <PartName line={line}/>
-        "ruling" => <RulingBadge line={line}/>
+        "ruling" => ruling_cell(line)
         else => <Figure text={euros(line.price)} is_paid={not line.is_refused()}/>
       }
     }
@@ -36,7 +36,7 @@ view PartName(line: PartLine) {
   </div>
 }
 
-view RulingBadge(line: PartLine) {
+pub view RulingBadge(line: PartLine) {
   match line.ruling {
     none => <span class="badge">"No ruling"</span>
     some(:approved) => <span class="badge success">"Approved"</span>
