@@ -33,6 +33,7 @@ pub data ShownClaim {
   version: ClaimVersion,
   part_versions: List<PartVersion>,
   may_assess: Bool,
+  amend_refusal: Text?,  // why this person can't correct or withdraw it
 }
 
 export query one(user: User, db: State, id: Text) -> ShownClaim {
@@ -51,5 +52,6 @@ export query one(user: User, db: State, id: Text) -> ShownClaim {
     version: version(found),
     part_versions: saved.visit.replaced.map(part => part_version(found, part)),
     may_assess: viewer.refusal(saved, :assess) is none,
+    amend_refusal: viewer.refusal(saved, :amend),
   }
 }

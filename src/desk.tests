@@ -1,8 +1,9 @@
 // The desk that most scenes start from.
-import calls { Seen }
+import calls { Edit, ExportCall, Seen }
 import server/scenarios { TestClient }
 import ../share/parts { PartId }
 import ../share/ruling { Ruling }
+import ../share/visit { Visit }
 import ./assessing
 import ./claims { ClaimVersion, PartVersion, ShownClaim }
 import ./dealers { add_dealer }
@@ -44,4 +45,9 @@ pub fn Desk.rule(self, id: Str, part: PartId, given: Ruling) {
 pub fn Desk.settle(self, id: Str) {
   @ida.send(Server.assessing.approve_rest(@seen(id)))
   @ida.send(Server.assessing.settle(@seen(id)))
+}
+
+pub fn Desk.correction(self, id: Str, replaced: List<PartId>) -> ExportCall<Visit> {
+  entered = @shown(id).visit
+  Server.filing.correct(id, Edit.of(entered, Visit { ..entered, replaced }))
 }

@@ -1,5 +1,5 @@
-// What a dealer does: sending a claim.
-import calls
+// What a dealer does: sending a claim, and correcting or withdrawing it before ruling begins.
+import calls { Edit, Seen }
 import time
 import server/backend { Tx, User }
 import server/private_rows { Private }
@@ -7,6 +7,7 @@ import ../share/parts { steps_for }
 import ../share/payment { HourlyRate }
 import ../share/visit { Visit }
 import ./access
+import ./claims { ClaimVersion }
 import ./saved_claim { Claim, Event, Terms, visit_key }
 import ./state { State }
 
@@ -28,6 +29,31 @@ export mutation send(edit db: State, edit tx: Tx, entered: Visit) -> Text {
 
   db.claims.insert(id, Private(code, sent))
   id
+}
+
+// A corrected claim is priced afresh, as the form's estimate was.
+export mutation correct(edit db: State, edit tx: Tx, id: Text, change: Edit<Visit>) -> Visit {
+  found = access.actor(db, tx).claim_to(db, id, :amend)
+  saved = found.saved
+  entered = change.over(saved.visit)
+  check_visit(db, found.dealer_code, id, entered, tx.now)
+  terms = listed_terms(db, found.dealer_code, entered)
+  if entered != saved.visit or terms != saved.terms {
+    found.save(edit db, Claim {
+      visit: entered,
+      terms,
+      history: saved.history + [Event(tx, :corrected)],
+    })
+  }
+
+  entered
+}
+
+export mutation withdraw(edit db: State, edit tx: Tx, seen: Seen<ClaimVersion>) {
+  found = access.actor(db, tx).claim_to(db, seen.value.id, :amend)
+  seen.check_unchanged(claims.version(found))
+  history = found.saved.history + [Event(tx, :withdrew)]
+  found.save(edit db, Claim { ..found.saved, status: :withdrawn, history })
 }
 
 // No dealer's calendar is further ahead of UTC than this.

@@ -1,12 +1,13 @@
-import calls { Edit, Seen }
 import tasks
 import test_tabs { BrowserTab, css }
-import server/scenarios { anonymous, wait }
+import server/scenarios { anonymous, becomes_true, wait }
 import ../share/dealer { DealerDetails }
 import ../share/parts { cover, element, probe, wand }
+import ../share/ruling { Ruling }
+import ./assessing
 import ./claims { totals }
 import ./dealers
-import ./desk { Desk }
+import ./desk { Desk, limescale }
 import ./machines { add_machine, change_part, saved_part }
 import ./main { play }
 import ./people { invited }
@@ -110,6 +111,65 @@ test "a claim is saved once, even if the server crashes or its disk fails" {
   })
 }
 
+test "the first ruling locks a claim" {
+  play(() => {
+    desk = Desk()
+    id = desk.send(desk.ann, [element, probe])
+    desk.rule(id, probe, each(Ruling.approved, limescale))
+    expect desk.ann.send(desk.correction(id, [element])) fails e and e.message == locked
+    expect desk.ann.send(Server.filing.withdraw(desk.seen(id))) fails e and e.message == locked
+  })
+}
+
+const locked = "The assessor has begun ruling on this claim, so it can't be changed."
+
+test "of a correction and a ruling that cross, exactly one is saved" {
+  play(() => {
+    desk = Desk()
+    id = desk.send(desk.ann, [element])
+    correction = desk.correction(id, [element, wand])
+    approval = Server.assessing.rule(desk.seen_part(id, element), :approved)
+    replies = simulate(only: [], () => tasks.map_index(2, i => if i == 0 {
+      desk.ann.post_call(correction)
+    } else {
+      desk.ida.post_call(approval)
+    }))
+
+    shown = desk.shown(id)
+    outcome = (
+      replies[0].status() == 200,
+      replies[1].status() == 200,
+      shown.status,
+      shown.visit.replaced.size,
+    )
+    expect outcome is (true, false, :waiting, 2) | (false, true, :in_review, 1)
+  })
+}
+
+test "nobody else can correct or withdraw a dealer's claim" {
+  play(() => {
+    desk = Desk()
+    id = desk.send(desk.ann, [element])
+    for (person, reason) in [
+      (desk.bo, "There's no such claim."),
+      (desk.ida, "Only its dealer can change a claim."),
+    ] {
+      expect person.send(desk.correction(id, [wand])) fails e and e.message == reason
+      expect person.send(Server.filing.withdraw(desk.seen(id))) fails e and e.message == reason
+    }
+  })
+}
+
+test "a correction can't turn a claim into a second one for a visit" {
+  play(() => {
+    desk = Desk()
+    (first, second) = (desk.send(desk.ann, [element]), desk.send(desk.ann, [probe], "A-200"))
+    change = Edit.of(desk.shown(second).visit, sample_visit(desk.machine, [probe]))
+    expect desk.ann.send(Server.filing.correct(second, change)) fails e
+      and e.message.contains("already on {first}")
+  })
+}
+
 // ## Through the page
 
 fn filled_in_form(desk: Desk) -> BrowserTab {
@@ -176,5 +236,47 @@ test "a claim is sent once, whatever the network does" with test_tabs {
     wait(45s)
     expect tab.address() == "/claims/ROS-0001"
     expect desk.shown("ROS-0002") fails e and e.kind is :not_found
+  })
+}
+
+test "a dealer corrects a claim, and the assessor who has it open is stopped once" with test_tabs {
+  play(() => {
+    desk = Desk()
+    id = desk.send(desk.ann, [probe])
+    (shop, office) = (desk.ann.open_tab("/claims/{id}"), desk.ida.open_tab("/claims/{id}"))
+    expect not office.is_visible("Correct")
+    shop.click("Correct")
+    shop.click("Element")
+    shop.click("Save correction")
+    expect totals(shop).ends_with("Claimed | €158.82")
+
+    approve = each("Approve Probe", "Approve remaining parts")
+    office.click(approve)
+    expect office.has_text(css("body"), "has changed since") and desk.shown(id).status is :waiting
+    office.click(approve)
+    expect becomes_true(15s, () => shop.is_visible("In review")) and not shop.is_visible("Correct")
+  })
+}
+
+test "a dealer who is correcting a claim is told when ruling begins" with test_tabs {
+  play(() => {
+    desk = Desk()
+    id = desk.send(desk.ann, [probe])
+    tab = desk.ann.open_tab("/claims/{id}/correct")
+    desk.rule(id, probe, :approved)
+    expect becomes_true(15s, () => tab.is_visible(locked)) and tab.is_disabled("Save correction")
+  })
+}
+
+test "a withdrawn claim can't be ruled on, and frees its visit" with test_tabs {
+  play(() => {
+    desk = Desk()
+    id = desk.send(desk.ann, [probe])
+    tab = desk.ann.open_tab("/claims/{id}")
+    tab.click("Withdraw")
+    tab.click("Withdraw it")
+    expect tab.is_visible("Withdrawn, not paid")
+    expect desk.rule(id, probe, :approved) fails e and e.message == "This claim has been withdrawn."
+    expect desk.send(desk.ann, [probe]) == "ROS-0002"
   })
 }

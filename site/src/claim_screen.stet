@@ -1,8 +1,11 @@
 // One claim and its statement.
+import calls
 import icons { Icon }
 import locale
+import widgets/dialog
 import ../../share/ruling { Status }
-import ../../src/claims { ShownClaim }
+import ../../src/claims { ClaimVersion, ShownClaim }
+import ../../src/filing
 import ./layout { Shell, StatusBadge }
 import ./ruling_controls { RulingButtons, SettleButtons }
 import ./statement_views { PartLines, RulingBadge, StepLines, Totals }
@@ -18,6 +21,7 @@ view ClaimScreen(id: Text) at "/claims/{id}" in Shell {
     </hgroup>
     <div class="row screen-only">
       <button class="ghost" on.click={Window.print()}><Icon name={icons.printer}/>"Print"</button>
+      if @shown.amend_refusal is none { <AmendButtons version={@shown.version}/> }
     </div>
   </header>
   <div class="with-aside">
@@ -30,6 +34,27 @@ view ClaimScreen(id: Text) at "/claims/{id}" in Shell {
     </div>
     <aside class="stack roomy"><Receipt shown={@shown}/></aside>
   </div>
+}
+
+view AmendButtons(version: ClaimVersion) {
+  live decision = calls.deciding_on(version)
+
+  <button
+    class="ghost"
+    on.click={
+      if await dialog.confirm(
+        "Withdraw {version.id}?",
+        detail: "Nothing will be paid for it. You can send a new claim for the same visit.",
+        accept: "Withdraw it",
+        is_destructive: true,
+      ) {
+        await Server.filing.withdraw(@decision.seen)
+      }
+    }
+  >
+    "Withdraw"
+  </button>
+  <a class="button" href="/claims/{version.id}/correct"><Icon name={icons.pencil}/>"Correct"</a>
 }
 
 view VisitFacts(shown: ShownClaim) {

@@ -1,8 +1,9 @@
-// Where a dealer enters a visit.
+// Where a dealer enters a visit, or corrects one.
 import drafts
 import editing { Draft }
 import router
 import ../../share/visit { Visit }
+import ../../src/claims
 import ../../src/filing
 import ../../src/machines
 import ./layout { Shell }
@@ -42,6 +43,32 @@ view NewClaimScreen() at "/new-claim" in Shell {
       >
         "Discard"
       </button>
+    </VisitFields>
+  </form>
+}
+
+view CorrectionScreen(id: Text) at "/claims/{id}/correct" in Shell {
+  live shown = await Server.claims.one(id)
+  live rate = await Server.filing.my_rate()
+  live models = await Server.machines.list()
+  var draft = Draft.of(@shown.visit)
+
+  <title>"Correct {id}"</title>
+  <hgroup>
+    <h1>"Correct {id}"</h1><p>"A corrected claim takes today's prices, times and rate."</p>
+  </hgroup>
+  if @shown.amend_refusal is some(reason) { <p class="alert warning">{reason}</p> }
+  <form
+    edits={edit @draft}
+    key={id}
+    on.submit={
+      await Server.filing.correct(id, form)
+      router.push("/claims/{id}")
+    }
+  >
+    <VisitFields entered={edit @draft} models={@models} rate={@rate}>
+      <button class="primary" disabled={@shown.amend_refusal is not none}>"Save correction"</button>
+      <button type="button" class="ghost" on.click={router.push("/claims/{id}")}>"Cancel"</button>
     </VisitFields>
   </form>
 }
