@@ -18,3 +18,5 @@ pub table Status | label: Str  | is_open: Bool {
   settled        | "Settled"   | false
   withdrawn      | "Withdrawn" | false
 }
+
+pub Status is fields.Fields

@@ -53,7 +53,7 @@ pub fn Viewer.find_machine(self, db: State, id: Str) -> Machine { db.machine(id)
 pub data FoundClaim { id: Text, dealer_code: Text, saved: Claim }
 
 // This is the only way for an export to look inside a claim.
-pub fn Viewer.open(self, id: Str, stored: Private<Claim>) -> FoundClaim? {
+pub fn Viewer.unwrap(self, id: Str, stored: Private<Claim>) -> FoundClaim? {
   claim (result is not none) == (@side is :maker or @side == :dealer(stored.owner))
 
   reader = private_rows.read_as(if @side is :dealer(code) { code } else { stored.owner })
@@ -62,8 +62,24 @@ pub fn Viewer.open(self, id: Str, stored: Private<Claim>) -> FoundClaim? {
 
 // Another dealer's claim gets the same answer as one that doesn't exist.
 pub fn Viewer.find_claim(self, db: State, id: Str) -> FoundClaim {
-  if db.claims.get(id) is some(stored) and @open(id, stored) is some(found) { return found }
+  if db.claims.get(id) is some(stored) and @unwrap(id, stored) is some(found) { return found }
   fail calls.not_found("There's no such claim.")
+}
+
+pub fn Viewer.claims(self, db: State) -> List<FoundClaim> {
+  @unwrap_all(match @side {
+    :maker => db.claims.all().to_list()
+    :dealer(code) => db.claims.all_with_key(it => it.dealer, code).to_list()
+  })
+}
+
+pub fn Viewer.open_claims(self, db: State) -> List<FoundClaim> {
+  @unwrap_all(db.claims.all_by(it => it.open).to_list())
+}
+
+// Leaves out the rows that the viewer may not see.
+fn Viewer.unwrap_all(self, rows: [(Text, Private<Claim>)]) -> List<FoundClaim> {
+  rows.filter_map(((id, stored)) => @unwrap(id, stored))
 }
 
 // To amend a claim is to correct it or withdraw it.

@@ -86,7 +86,7 @@ test "a copy needs a name of its own, and then has a list of its own" {
 
 test "a new desk has no machines, and offers an example" with test_tabs {
   play(() => {
-    tab = signed_in("admin").open_tab("/")
+    tab = signed_in("admin").open_tab("/machines")
     expect tab.is_visible("No machines have been listed yet.")
     tab.click("Load a made-up one to try")
     expect tab.is_visible("20 parts · 24-month warranty")
@@ -97,7 +97,7 @@ test "an assessor copies a machine, and adds, edits and removes a part" with tes
   play(() => {
     admin = signed_in("admin")
     _ = add_machine(admin, "Aurora")
-    tab = admin.open_tab("/")
+    tab = admin.open_tab("/machines")
     tab.click("Add a machine")
     tab.type("Model name", "Brera")
     tab.type("Parts list", "Copy from Aurora")

@@ -5,8 +5,9 @@ import server/saved_state { Tx }
 import server/store
 import ../share/machine { Model }
 import ../share/parts { PartId, Parts }
-import ../share/payment { HourlyRate }
+import ../share/payment { HourlyRate, Payment, payment_for }
 import ../share/ruling { Ruling, Rulings, Status }
+import ../share/statement { payable }
 import ../share/visit { serial_key, Visit }
 
 // A copy of what the maker's lists said when the claim was sent, so that editing them can't alter
@@ -33,6 +34,12 @@ fn rulings_fit(status: Status, replaced: [PartId], rulings: Rulings) -> Bool {
     :in_review => true
     :settled => replaced.all(id => rulings.has(id))
   }
+}
+
+// What's owed for a settled claim, or for an open one if no more of it is refused.
+pub fn Claim.payment(self) -> Payment {
+  paid: List<PartId> = if @status is :withdrawn { [] } else { payable(@visit.replaced, @rulings) }
+  payment_for(@terms.steps, paid, @terms.hourly_rate)
 }
 
 pub fn Claim.unruled_parts(self) -> List<PartId> {
@@ -64,12 +71,17 @@ pub fn visit_key(dealer: Str, entered: Visit) -> VisitKey {
   (dealer, serial_key(entered.serial), entered.visited_on)
 }
 
-pub data ClaimIndexes { dealer: store.Index<Text>, visit: store.Index<VisitKey> }
+pub data ClaimIndexes {
+  dealer: store.Index<Text>,
+  open: store.Index<Text>,
+  visit: store.Index<VisitKey>,
+}
 
 pub ClaimIndexes is store.Indexes<Text, Private<Claim>> {
   fn add_keys(edit self, _id: Text, stored: Private<Claim>) {
     @dealer.add(stored.owner)
     saved = stored.read_for_index(@visit)
+    if saved.status.is_open { @open.add(stored.owner) }
     if saved.status is not :withdrawn { @visit.add_unique(visit_key(stored.owner, saved.visit)) }
   }
 }

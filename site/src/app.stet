@@ -5,6 +5,7 @@ import site
 import ./layout { Layout }
 import ./account_screen
 import ./claim_screen
+import ./claims_screen
 import ./dealers_screen
 import ./machines_screen
 import ./parts_screen

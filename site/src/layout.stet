@@ -33,7 +33,8 @@ pub view Shell(children: view()) in Layout {
     <header class="dark">
       <a class="brand" href="/"><Icon name={icons.coffee}/>"Warranty Desk"</a>
       <nav>
-        <NavLink href="/" section="machines"><Icon name={icons.wrench}/>"Machines"</NavLink>
+        <NavLink href="/" section="claims"><Icon name={icons.clipboard_list}/>"Claims"</NavLink>
+        <NavLink href="/machines" section="machines"><Icon name={icons.wrench}/>"Machines"</NavLink>
         if @is_assessor {
           <NavLink href="/dealers" section="dealers"><Icon name={icons.store}/>"Dealers"</NavLink>
           <NavLink href="/people" section="people"><Icon name={icons.users}/>"People"</NavLink>
@@ -59,7 +60,7 @@ pub view Shell(children: view()) in Layout {
 }
 
 view NavLink(section: Str, children: view(), ...a) {
-  live is_current = (router.segments().first() else "machines") == section
+  live is_current = (router.segments().first() else "claims") == section
 
   <a aria-current={if @is_current { "page" }} ...>
     children()

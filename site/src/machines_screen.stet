@@ -5,7 +5,7 @@ import ../../src/machines { MachineSummary }
 import ./layout { Shell }
 import ./machine_dialogs { NewMachineDialog }
 
-view MachinesScreen() at "/" in Shell {
+view MachinesScreen() at "/machines" in Shell {
   live summaries = await Server.machines.list()
   live may_edit = await Server.account.is_assessor()
   var is_adding = false

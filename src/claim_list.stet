@@ -1,0 +1,90 @@
+// The list of claims, a page at a time, and the figures above it.
+import fields
+import text_search
+import time { Date }
+import extra/data_table { Query, ServerPage }
+import server/backend { User }
+import ../share/ruling { Status }
+import ../share/values { Euros }
+import ../share/visit { serial_key }
+import ./access { FoundClaim }
+import ./state { State }
+
+pub type Shelf = open | settled | everything
+
+pub data ClaimRow {
+  key id: Text,
+  dealer: Text,
+  customer: Text,
+  machine: Text,
+  serial: Text,
+  visited_on: Date,
+  sent_at: Moment,
+  status: Status,
+  amount: Euros,
+}
+
+pub ClaimRow is fields.Fields
+
+pub data Backlog { waiting: Int, in_review: Int, amount: Euros }
+
+export query backlog(user: User, db: State) -> Backlog {
+  open = access.viewer(db, user).open_claims(db)
+  Backlog {
+    waiting: open.count(found => found.saved.status is :waiting),
+    in_review: open.count(found => found.saved.status is :in_review),
+    amount: open.sum(found => found.saved.payment().total),
+  }
+}
+
+export query page(user: User, db: State, shelf: Shelf, query: Query) -> ServerPage<ClaimRow> {
+  viewer = access.viewer(db, user)
+  shelved = match shelf {
+    :open => viewer.open_claims(db)
+    :settled => viewer.claims(db).filter(found => found.saved.status is :settled)
+    :everything => viewer.claims(db)
+  }
+
+  words = query.search_words()
+  var rows =
+    shelved.map(found => ClaimRow(db, found)).filter(row => words.all(word => row.mentions(word)))
+  order = query.order("-sent_at")
+  sort(edit rows, order.field)
+  if order.is_descending { rows.reverse() }
+  query.page_of(rows)
+}
+
+fn ClaimRow.new(db: State, found: FoundClaim) -> ClaimRow {
+  saved = found.saved
+  ClaimRow {
+    id: found.id,
+    dealer: db.dealer(found.dealer_code).name,
+    customer: saved.visit.customer,
+    machine: saved.terms.model.name,
+    serial: saved.visit.serial,
+    visited_on: saved.visit.visited_on,
+    sent_at: saved.history[0].at,
+    status: saved.status,
+    amount: saved.payment().total,
+  }
+}
+
+fn ClaimRow.mentions(self, word: Str) -> Bool {
+  text_search.contains(
+    "{@id} {@dealer} {@customer} {@machine} {@serial} {serial_key(@serial)}",
+    word,
+  )
+}
+
+fn sort(edit rows: List<ClaimRow>, field: Str) {
+  match field {
+    "id" => rows.sort_by(row => row.id[..])
+    "dealer" => rows.sort_by(row => text_search.fold(row.dealer))
+    "customer" => rows.sort_by(row => text_search.fold(row.customer))
+    "machine" => rows.sort_by(row => text_search.fold(row.machine))
+    "visited_on" => rows.sort_by(row => row.visited_on)
+    "status" => rows.sort_by(row => Int(row.status))
+    "amount" => rows.sort_by(row => row.amount)
+    else => rows.sort_by(row => row.sent_at)
+  }
+}

@@ -1,0 +1,69 @@
+import test_tabs { BrowserTab, css }
+import server/scenarios { wait }
+import ../share/parts { element, probe, pump, wand }
+import ./desk { Desk, limescale }
+import ./filing
+import ./main { play, rows }
+
+with scenarios, test_tabs
+
+// Rossi has a claim in each status, and Berg has one that's waiting.
+fn busy_desk() -> Desk {
+  desk = Desk()
+  desk.settle(desk.send(desk.ann, [wand], "A-1"))
+  wait(1m)
+  desk.rule(desk.send(desk.ann, [element, probe], "A-2"), element, limescale)
+  wait(1m)
+  _ = desk.send(desk.bo, [wand], "B-1")
+  wait(1m)
+  _ = desk.send(desk.ann, [pump], "A-3")
+  wait(1m)
+  desk.ann.send(Server.filing.withdraw(desk.seen(desk.send(desk.ann, [pump], "A-4"))))
+  desk
+}
+
+fn ids(tab: BrowserTab) -> Text { tab.texts(css(".row-link")).join(" ") }
+
+test "a dealer's list and figures have only their own claims" {
+  play(() => {
+    tab = busy_desk().ann.open_tab("/")
+    expect tab.texts(css(".stats dd")) == ["1", "1", "€199.92"]
+    expect ids(tab) == "ROS-0003 ROS-0002"
+    tab.click("Settled")
+    expect ids(tab) == "ROS-0001"
+    tab.click("All")
+    expect rows(tab, "Claims") == [
+      "ROS-0004 | Bar Roma | Aurora A-4 | Feb 25, 2027 | Mar 1, 2027 | Withdrawn | €0.00",
+      "ROS-0003 | Bar Roma | Aurora A-3 | Feb 25, 2027 | Mar 1, 2027 | Waiting | €162.50",
+      "ROS-0002 | Bar Roma | Aurora A-2 | Feb 25, 2027 | Mar 1, 2027 | In review | €37.42",
+      "ROS-0001 | Bar Roma | Aurora A-1 | Feb 25, 2027 | Mar 1, 2027 | Settled | €59.50",
+    ]
+  })
+}
+
+test "an assessor sorts, searches and pages through everyone's claims" {
+  play(() => {
+    tab = busy_desk().ida.open_tab("/")
+    expect tab.texts(css(".stats dd")) == ["2", "1", "€262.72"] and not tab.is_visible("New claim")
+    expect ids(tab) == "ROS-0003 BER-0001 ROS-0002"
+    tab.click("Amount")
+    expect ids(tab) == "ROS-0002 BER-0001 ROS-0003"
+    for (typed, expected) in [("berg", "BER-0001"), ("roma a3", "ROS-0003")] {
+      tab.type(css("input[type=search]"), typed)
+      wait(2s)
+      expect ids(tab) == expected
+    }
+
+    tab.visit("/?shelf=everything&sort=id&page=2&page_size=3")
+    expect ids(tab) == "ROS-0003 ROS-0004"
+  })
+}
+
+test "a dealer with no claims is shown how to send one" {
+  play(() => {
+    tab = Desk().ann.open_tab("/")
+    expect tab.is_visible("There are no claims here.")
+    tab.click("New claim")
+    expect tab.is_visible("Choose a machine to see its parts.")
+  })
+}
