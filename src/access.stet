@@ -5,6 +5,7 @@ import server/backend { Tx, User }
 import server/private_rows { Private }
 import ../share/machine { Machine }
 import ../share/ruling { Status }
+import ../share/visit { serial_key }
 import ./roles { Role }
 import ./saved_claim { Claim }
 import ./state { State }
@@ -75,6 +76,10 @@ pub fn Viewer.claims(self, db: State) -> List<FoundClaim> {
 
 pub fn Viewer.open_claims(self, db: State) -> List<FoundClaim> {
   @unwrap_all(db.claims.all_by(it => it.open).to_list())
+}
+
+pub fn Viewer.claims_with_serial(self, db: State, serial: Str) -> List<FoundClaim> {
+  @unwrap_all(db.claims.all_with_key(it => it.serial, serial_key(serial)).to_list())
 }
 
 // Leaves out the rows that the viewer may not see.

@@ -1,4 +1,5 @@
 // One claim, as its dealer or an assessor is shown it.
+import time { Date }
 import server/backend { User }
 import ../share/machine { Model }
 import ../share/parts { PartId }
@@ -28,6 +29,7 @@ pub data ShownClaim {
   dealer: Text,
   model: Model,
   visit: Visit,
+  warranty_ended_on: Date?,  // if that was before the visit
   status: Status,
   statement: Statement,
   version: ClaimVersion,
@@ -45,6 +47,7 @@ export query one(user: User, db: State, id: Text) -> ShownClaim {
     dealer: db.dealer(found.dealer_code).name,
     model: saved.terms.model,
     visit: saved.visit,
+    warranty_ended_on: warranty_ended_on(saved.terms.model, saved.visit),
     status: saved.status,
     statement: Statement(
       saved.terms.steps, saved.visit.replaced, saved.rulings, saved.terms.hourly_rate,
@@ -54,4 +57,9 @@ export query one(user: User, db: State, id: Text) -> ShownClaim {
     may_assess: viewer.refusal(saved, :assess) is none,
     amend_refusal: viewer.refusal(saved, :amend),
   }
+}
+
+fn warranty_ended_on(model: Model, entered: Visit) -> Date? {
+  last_day = try entered.installed_on.plus_months(model.warranty_months)
+  if last_day < entered.visited_on { last_day } else { none }
 }

@@ -4,6 +4,7 @@ import server/http
 import ./account
 import ./account_mail
 import ./assessing
+import ./background
 import ./claim_list
 import ./claims
 import ./dealers
@@ -24,6 +25,7 @@ pub fn config() -> http.Config {
 pub fn add(edit router: backend.Router) {
   account.add_routes(edit router)
   assessing.add_routes(edit router)
+  background.add_routes(edit router)
   claim_list.add_routes(edit router)
   claims.add_routes(edit router)
   dealers.add_routes(edit router)

@@ -74,6 +74,7 @@ pub fn visit_key(dealer: Str, entered: Visit) -> VisitKey {
 pub data ClaimIndexes {
   dealer: store.Index<Text>,
   open: store.Index<Text>,
+  serial: store.Index<Text>,
   visit: store.Index<VisitKey>,
 }
 
@@ -82,6 +83,8 @@ pub ClaimIndexes is store.Indexes<Text, Private<Claim>> {
     @dealer.add(stored.owner)
     saved = stored.read_for_index(@visit)
     if saved.status.is_open { @open.add(stored.owner) }
-    if saved.status is not :withdrawn { @visit.add_unique(visit_key(stored.owner, saved.visit)) }
+    if saved.status is :withdrawn { return }
+    @serial.add(serial_key(saved.visit.serial))
+    @visit.add_unique(visit_key(stored.owner, saved.visit))
   }
 }

@@ -4,14 +4,17 @@ import icons { Icon }
 import locale
 import widgets/dialog
 import ../../share/ruling { Status }
+import ../../src/background
 import ../../src/claims { ClaimVersion, ShownClaim }
 import ../../src/filing
+import ./background_views { History, OtherClaims, WarrantyWarning }
 import ./layout { Shell, StatusBadge }
 import ./ruling_controls { RulingButtons, SettleButtons }
 import ./statement_views { PartLines, RulingBadge, StepLines, Totals }
 
 view ClaimScreen(id: Text) at "/claims/{id}" in Shell {
   live shown = await Server.claims.one(id)
+  live context = await Server.background.of_claim(id)
 
   <title>"Claim {id}"</title>
   <header>
@@ -26,13 +29,18 @@ view ClaimScreen(id: Text) at "/claims/{id}" in Shell {
   </header>
   <div class="with-aside">
     <div class="stack roomy">
+      <WarrantyWarning shown={@shown}/>
       <VisitFacts shown={@shown}/>
       <div class="stack tight">
         <h2>"Parts replaced"</h2><ClaimedParts shown={@shown}/>
       </div>
       <div class="stack tight"><h2>"Labor"</h2><StepLines statement={@shown.statement}/></div>
     </div>
-    <aside class="stack roomy"><Receipt shown={@shown}/></aside>
+    <aside class="stack roomy">
+      <Receipt shown={@shown}/>
+      <OtherClaims others={@context.other_claims}/>
+      <History lines={@context.history}/>
+    </aside>
   </div>
 }
 

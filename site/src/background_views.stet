@@ -1,0 +1,44 @@
+// What helps to judge a claim: its warranty, the machine's other claims, and its history.
+import locale
+import ../../src/background { HistoryLine, OtherClaim }
+import ../../src/claims { ShownClaim }
+import ./layout { StatusBadge }
+
+pub view WarrantyWarning(shown: ShownClaim) {
+  if shown.warranty_ended_on is some(day) {
+    <p class="alert warning">
+      "The {shown.model.warranty_months}-month warranty ended on {locale.date(day)}, before this visit."
+    </p>
+  }
+}
+
+pub view OtherClaims(others: List<OtherClaim>) {
+  if others.is_empty() { return }
+  <div class="stack tight screen-only">
+    <h2>"Same serial number"</h2>
+    <ul class="list other-claims">
+      for other in others {
+        <li>
+          <div>
+            <a href="/claims/{other.id}">{other.id}</a> " on {locale.date(other.visited_on)} "
+            if not other.same_parts.is_empty() {
+              <p class="warning">"Also claims {locale.list(other.same_parts)}"</p>
+            }
+          </div>
+          <StatusBadge status={other.status}/>
+        </li>
+      }
+    </ul>
+  </div>
+}
+
+pub view History(lines: List<HistoryLine>) {
+  <div class="stack screen-only">
+    <h2>"History"</h2>
+    <ol class="history">
+      for i, line in lines key i {
+        <li><p>{line.text}</p><small class="muted">{locale.date_time(line.at)}</small></li>
+      }
+    </ol>
+  </div>
+}

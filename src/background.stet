@@ -1,0 +1,63 @@
+// What's shown beside a claim: who has done what to it, and the machine's other claims.
+import time { Date }
+import server/backend { User }
+import ../share/ruling { Status }
+import ./access { FoundClaim }
+import ./account
+import ./saved_claim { Act, Claim }
+import ./state { State }
+
+pub data HistoryLine { at: Moment, text: Text }
+
+// `same_parts` names the parts that were replaced on both visits.
+pub data OtherClaim { key id: Text, visited_on: Date, status: Status, same_parts: List<Text> }
+
+pub data Background { history: List<HistoryLine>, other_claims: List<OtherClaim> }
+
+export query of_claim(user: User, db: State, id: Text) -> Background {
+  viewer = access.viewer(db, user)
+  saved = viewer.find_claim(db, id).saved
+  others = viewer.claims_with_serial(db, saved.visit.serial).filter(other => other.id != id)
+  Background {
+    history: saved.history.map(event => HistoryLine {
+      at: event.at,
+      text: "{account.name_of(db, event.user_id)} {describe(saved, event.act)}",
+    }),
+    other_claims: others
+      .map(other => OtherClaim(saved, other))
+      .sorted_by(other => other.visited_on),
+  }
+}
+
+fn describe(saved: Claim, act: Act) -> Text {
+  match act {
+    :sent => "sent the claim"
+    :corrected => "corrected it"
+    :withdrew => "withdrew it"
+    :settled => "settled it"
+    :ruled(id, ruling) => {
+      part =
+        saved.terms.steps.first_where(step => step.id == id) else panic("a ruling fixes the terms")
+      if ruling is :refused(reason) {
+        "refused {part.details.name}: {reason}"
+      } else {
+        "approved {part.details.name}"
+      }
+    }
+  }
+}
+
+fn OtherClaim.new(this: Claim, other: FoundClaim) -> OtherClaim {
+  (ours, theirs) = (this.visit, other.saved.visit)
+  on_both = this.terms.steps.filter(
+    step => ours.machine_id == theirs.machine_id
+      and ours.replaced.has(step.id)
+      and theirs.replaced.has(step.id)
+  )
+  OtherClaim {
+    id: other.id,
+    visited_on: theirs.visited_on,
+    status: other.saved.status,
+    same_parts: on_both.map(step => step.details.name),
+  }
+}

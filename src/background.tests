@@ -1,0 +1,64 @@
+import test_tabs { css }
+import server/scenarios
+import ../share/parts { cover, element, probe, pump, wand }
+import ../share/visit { Visit }
+import ./desk { Desk, limescale }
+import ./filing
+import ./main { play }
+import ./saved_claim { day, sample_visit }
+
+with scenarios, test_tabs
+
+test "the history has each change and who made it, and nothing for a change to nothing" {
+  play(() => {
+    desk = Desk()
+    id = desk.send(desk.ann, [element])
+    for _ in 0..2 { _ = desk.ann.send(desk.correction(id, [element, probe])) }
+    desk.rule(id, element, :approved)
+    for _ in 0..2 { desk.rule(id, element, limescale) }
+    desk.settle(id)
+    expect desk.ann.open_tab("/claims/{id}").texts(css(".history p")) == [
+      "Ann sent the claim",
+      "Ann corrected it",
+      "Ida approved Element",
+      "Ida refused Element: Limescale",
+      "Ida approved Probe",
+      "Ida settled it",
+    ]
+  })
+}
+
+test "an assessor sees every claim on the same machine, and a dealer only their own" {
+  play(() => {
+    desk = Desk()
+    id = desk.send(desk.ann, [element, probe])
+    _ = desk.send(desk.bo, [cover, probe, wand], "a100")
+    _ = desk.send(desk.ann, [probe], "A-200")
+    _ = desk.ann.send(Server.filing.send(Visit {
+      ..sample_visit(desk.machine, [pump]),
+      visited_on: day("2026-12-01"),
+    }))
+
+    (own, bergs) = ("ROS-0003 on Dec 1, 2026", "BER-0001 on Feb 25, 2027 Also claims Probe")
+    expect desk.ida.open_tab("/claims/{id}").texts(css(".other-claims div")) == [own, bergs]
+    expect desk.ann.open_tab("/claims/{id}").texts(css(".other-claims div")) == [own]
+  })
+}
+
+test "a visit is covered through the anniversary, and flagged from the next day" {
+  play(() => {
+    desk = Desk()
+    var warnings = List<Text>()
+    for installed in ["2025-02-25", "2025-02-24"] {
+      entered = Visit {
+        ..sample_visit(desk.machine, [wand], installed),
+        installed_on: day(installed),
+      }
+
+      id = desk.ann.send(Server.filing.send(entered))
+      warnings += desk.ida.open_tab("/claims/{id}").texts(css(".alert"))
+    }
+
+    expect warnings == ["The 24-month warranty ended on Feb 24, 2027, before this visit."]
+  })
+}
