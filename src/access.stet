@@ -1,6 +1,7 @@
 // Who may see and do what. Queries and mutations get their rows from these functions, and don't
 // test the user themselves.
 import calls
+import time
 import server/backend { Tx, User }
 import server/private_rows { Private }
 import ../share/machine { Machine }
@@ -80,6 +81,10 @@ pub fn Viewer.open_claims(self, db: State) -> List<FoundClaim> {
 
 pub fn Viewer.claims_with_serial(self, db: State, serial: Str) -> List<FoundClaim> {
   @unwrap_all(db.claims.all_with_key(it => it.serial, serial_key(serial)).to_list())
+}
+
+pub fn Viewer.claims_settled_in(self, db: State, month: time.YearMonth) -> List<FoundClaim> {
+  @unwrap_all(db.claims.all_with_key(it => it.month, month.first_day()).to_list())
 }
 
 // Leaves out the rows that the viewer may not see.

@@ -1,6 +1,7 @@
 // The server's routes.
 import server/backend
 import server/http
+import server/verbs { Verbs }
 import ./account
 import ./account_mail
 import ./assessing
@@ -10,6 +11,7 @@ import ./claims
 import ./dealers
 import ./filing
 import ./machines
+import ./payments
 import ./people
 import ./reset
 import ./state { database }
@@ -31,8 +33,10 @@ pub fn add(edit router: backend.Router) {
   dealers.add_routes(edit router)
   filing.add_routes(edit router)
   machines.add_routes(edit router)
+  payments.add_routes(edit router)
   people.add_routes(edit router)
   reset.add_routes(edit router)
+  router.read("GET /payments/:month/csv", payments.download)
   backend.add_sign_out(edit router, database)
   router.background(() => account_mail.send_codes(database))
   router.background(() => account_mail.send_links(database))

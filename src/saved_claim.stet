@@ -42,6 +42,10 @@ pub fn Claim.payment(self) -> Payment {
   payment_for(@terms.steps, paid, @terms.hourly_rate)
 }
 
+pub fn Claim.settled_on(self) -> Date? {
+  @history.first_where(event => event.act is :settled).map(event => time.date(event.at))
+}
+
 pub fn Claim.unruled_parts(self) -> List<PartId> {
   @visit.replaced.filter(id => not @rulings.has(id))
 }
@@ -74,6 +78,7 @@ pub fn visit_key(dealer: Str, entered: Visit) -> VisitKey {
 pub data ClaimIndexes {
   dealer: store.Index<Text>,
   open: store.Index<Text>,
+  month: store.Index<Date>,  // the first day of the month in which it was settled
   serial: store.Index<Text>,
   visit: store.Index<VisitKey>,
 }
@@ -83,6 +88,7 @@ pub ClaimIndexes is store.Indexes<Text, Private<Claim>> {
     @dealer.add(stored.owner)
     saved = stored.read_for_index(@visit)
     if saved.status.is_open { @open.add(stored.owner) }
+    if saved.settled_on() is some(settled) { @month.add(settled.year_month().first_day()) }
     if saved.status is :withdrawn { return }
     @serial.add(serial_key(saved.visit.serial))
     @visit.add_unique(visit_key(stored.owner, saved.visit))

@@ -9,6 +9,7 @@ import ./claims_screen
 import ./dealers_screen
 import ./machines_screen
 import ./parts_screen
+import ./payments_screen
 import ./people_screen
 import ./reset_screens
 import ./sign_in { Welcome }

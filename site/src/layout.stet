@@ -34,6 +34,7 @@ pub view Shell(children: view()) in Layout {
       <a class="brand" href="/"><Icon name={icons.coffee}/>"Warranty Desk"</a>
       <nav>
         <NavLink href="/" section="claims"><Icon name={icons.clipboard_list}/>"Claims"</NavLink>
+        <NavLink href="/payments" section="payments"><Icon name={icons.euro}/>"Payments"</NavLink>
         <NavLink href="/machines" section="machines"><Icon name={icons.wrench}/>"Machines"</NavLink>
         if @is_assessor {
           <NavLink href="/dealers" section="dealers"><Icon name={icons.store}/>"Dealers"</NavLink>
