@@ -19,12 +19,14 @@
 /* A claim */
 .with-aside { display: grid; grid-template-columns: minmax(0, 1fr); align-items: start; gap: 2rem 3rem }
 .roomy { --gap: 2rem }
+h1 .badge { font-family: var(--font-sans); letter-spacing: 0 }
 .facts { display: flex; flex-wrap: wrap; gap: 1rem 2.5rem; margin: 0 }
 .facts dt { font-size: .85em; color: var(--muted-foreground) }
 .facts dd { margin: 0; font-weight: 500; overflow-wrap: anywhere }
 .fault { flex-basis: 100% }
 .fault dd { font-weight: normal; white-space: pre-line }
 .part-name { display: flex; align-items: baseline; gap: .625rem }
+.part-name small, .unpaid small { display: inline }
 .marks { display: flex; flex-wrap: wrap; align-items: center; gap: .25rem }
 .mark { flex: none; display: inline-grid; place-items: center; min-width: 1.4rem; height: 1.4rem; border: 1.5px solid var(--primary-text); border-radius: 1rem; font-size: .75rem; font-weight: 600; line-height: 1; color: var(--primary-text) }
 .mark.approved { border-color: var(--primary); background: var(--primary); color: var(--primary-foreground); print-color-adjust: exact }
@@ -35,11 +37,18 @@
 .reason { white-space: normal; text-align: start }
 
 .receipt { padding: 1.25rem; border-block-start: 4px solid var(--primary); border-radius: 0 0 var(--radius) var(--radius); background: light-dark(#f6ecdf, #2f241d) }
+.receipt button { width: 100% }
+.receipt .badge, .receipt button:not(.primary, .ghost, :hover) { background: var(--card) }
 .totals { display: grid; gap: .5rem; margin: 0; font-variant-numeric: tabular-nums }
 .totals > div { display: flex; align-items: baseline; justify-content: space-between; gap: 1rem }
 .totals dt, .totals dd { margin: 0; color: inherit }
 .total { padding-block-start: .75rem; border-block-start: 1px dashed var(--input); font-weight: 600 }
 .total dd { font: 600 1.9rem/1 var(--font-heading) }
+
+.history { margin: 0 .25rem; padding: 0; list-style: none }
+.history li { position: relative; padding: 0 0 .875rem 1rem; border-inline-start: 1px solid var(--border) }
+.history li::before { content: ""; position: absolute; inset: .4rem auto auto -4px; width: 7px; height: 7px; border-radius: 50%; background: var(--primary-text) }
+.history p { margin: 0; overflow-wrap: anywhere }
 
 @media screen and (min-width: 62rem) {
   .with-aside { grid-template-columns: minmax(0, 1fr) 21rem }
@@ -49,6 +58,7 @@
 @media print { .screen-only { display: none } }
 
 /* Entering a visit */
+form:has(.with-aside), .with-aside .alert { max-width: none }
 .find-part { width: 14rem; flex: none }
 .ticks { columns: 19rem; gap: 1.5rem }
 .ticks fieldset { display: grid; gap: 2px; margin-block-end: 1.25rem; break-inside: avoid }
@@ -60,6 +70,9 @@
 .ticks .number, .steps .number { margin-inline-start: auto; white-space: nowrap }
 .steps { display: grid; gap: .375rem; max-height: 40vh; margin: 0; padding: 0 0 .75rem; overflow: auto; border-block-end: 1px dashed var(--input) }
 .steps li { display: flex; align-items: center; gap: .5rem; margin: 0 }
+
+/* Payments */
+.payee { margin-block-start: 1.5rem }
 
 /* Machines */
 .machines { display: grid; grid-template-columns: repeat(auto-fill, minmax(16rem, 1fr)); gap: 1rem }

@@ -173,7 +173,7 @@ test "a correction can't turn a claim into a second one for a visit" {
 // ## Through the page
 
 fn filled_in_form(desk: Desk) -> BrowserTab {
-  tab = desk.ann.open_tab("/new-claim")
+  tab = desk.ann.open_tab("/claims/new")
   tab.type("Machine", "Aurora")
   tab.type("Serial number", "A-100")
   tab.type("Installed on", "2026-05-10")
@@ -205,7 +205,7 @@ test "a mistake is explained, and what was entered outlasts a reload" with test_
   play(() => {
     tab = filled_in_form(Desk())
     tab.click("Send claim")
-    expect tab.has_text(css("form"), "Tick each part that you replaced.")
+    expect tab.texts(css(".field-error")) == ["Tick each part that you replaced."]
     tab.click("Wand")
     tab.type("Date of visit", "2027-04-01")
     tab.click("Send claim")

@@ -41,7 +41,7 @@ view ClaimsScreen(
   <header>
     <h1>"Claims"</h1>
     if not @is_assessor {
-      <a class="button primary" href="/new-claim"><Icon name={icons.plus}/>"New claim"</a>
+      <a class="button primary" href="/claims/new"><Icon name={icons.plus}/>"New claim"</a>
     }
   </header>
   <Figures backlog={@backlog}/>

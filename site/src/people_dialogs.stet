@@ -31,7 +31,7 @@ pub view InviteDialog(dealers: List<ListedDealer>, is_admin: Bool, on.close) {
       if is_admin and not @is_dealer {
         <p class="muted">"An admin can demote or disable any other admin, including you."</p>
       }
-      <DealerSelect dealers={dealers} disabled={not @is_dealer}/>
+      <DealerSelect dealers={dealers} required disabled={not @is_dealer}/>
       <DialogButtons submit="Invite" on.cancel={on.close()}/>
     </form>
   </Dialog>

@@ -82,7 +82,7 @@ view Figure(text: Str, is_paid: Bool) {
   if is_paid {
     {text}
   } else {
-    <span class="muted"><small>"not paid "</small><del>{text}</del></span>
+    <span class="muted unpaid"><small>"not paid "</small><del>{text}</del></span>
   }
 }
 

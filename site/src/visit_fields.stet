@@ -32,7 +32,7 @@ pub view VisitFields(
     <aside class="receipt stack">
       <h2>"Estimate"</h2>
       <Estimate statement={Statement(@offered else [], @ticked, Map(), rate)}/>
-      children()
+      <div class="stack tight">children()</div>
     </aside>
   </div>
 }
@@ -66,7 +66,7 @@ view PartTicks(edit entered: Draft<Visit>, listed: List<Part>) {
   )
 
   <div class="stack">
-    <div class="row">
+    <div class="row" tabindex="-1" form-part={edit @entered.replaced}>
       <h2>"Parts replaced"</h2>
       // Enter would otherwise send the claim.
       <input

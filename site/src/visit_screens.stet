@@ -9,7 +9,7 @@ import ../../src/machines
 import ./layout { Shell }
 import ./visit_fields { VisitFields }
 
-view NewClaimScreen() at "/new-claim" in Shell {
+view NewClaimScreen() at "/claims/new" in Shell {
   live rate = await Server.filing.my_rate()
   live models = await Server.machines.list()
   var draft = Draft<Visit>.blank()
