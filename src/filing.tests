@@ -280,3 +280,16 @@ test "a withdrawn claim can't be ruled on, and frees its visit" with test_tabs {
     expect desk.send(desk.ann, [probe]) == "ROS-0002"
   })
 }
+
+test "a correction can drop a part that has left the list" with test_tabs {
+  play(() => {
+    desk = Desk()
+    id = desk.send(desk.ann, [probe, wand])
+    removed = Seen.of(saved_part(desk.ida, desk.machine, probe))
+    desk.ida.send(Server.machines.remove_part(desk.machine, removed))
+    tab = desk.ann.open_tab("/claims/{id}/correct")
+    tab.click("Untick it")
+    tab.click("Save correction")
+    expect totals(tab).ends_with("Claimed | €59.50")
+  })
+}

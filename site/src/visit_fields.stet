@@ -78,6 +78,7 @@ view PartTicks(edit entered: Draft<Visit>, listed: List<Part>) {
         on.keydown.enter.prevent={}
       />
     </div>
+    <UnlistedTicks entered={edit @entered} listed={listed}/>
     if @matches.is_empty() { <p class="empty">"No parts were found."</p> }
     <div class="ticks">
       for section in Section.all {
@@ -101,6 +102,18 @@ view PartTicks(edit entered: Draft<Visit>, listed: List<Part>) {
       }
     </div>
   </div>
+}
+
+// A part that the assessor has removed has no box, so it needs another way to be unticked.
+view UnlistedTicks(edit entered: Draft<Visit>, listed: List<Part>) {
+  live ids = listed.map(part => some(part.id))
+
+  if @entered.replaced.any(tick => not @ids.has(tick.value())) {
+    <div class="alert warning row">
+      <span>"A ticked part is no longer on this machine's list."</span>
+      <button type="button" class="small" on.click={@entered.replaced.retain(tick => @ids.has(tick.value()))}>"Untick it"</button>
+    </div>
+  }
 }
 
 view Estimate(statement: Statement) {
