@@ -73,6 +73,7 @@ fn set_up_users(name: Str) -> Customer {
     staff_only: [
       "/_calls/people/*",
       "/_calls/dealers/*",
+      "/_calls/setup/*",
       "/_calls/assessing/*",
       "/_calls/machines/* except {reading_machines}",
     ],

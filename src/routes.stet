@@ -14,6 +14,7 @@ import ./machines
 import ./payments
 import ./people
 import ./reset
+import ./setup
 import ./state { database }
 
 // To keep one user from filling the server, add `calls_per_tenant` (`stet doc OVERLOAD`).
@@ -36,6 +37,7 @@ pub fn add(edit router: backend.Router) {
   payments.add_routes(edit router)
   people.add_routes(edit router)
   reset.add_routes(edit router)
+  setup.add_routes(edit router)
   router.read("GET /payments/:month/csv", payments.download)
   backend.add_sign_out(edit router, database)
   router.background(() => account_mail.send_codes(database))

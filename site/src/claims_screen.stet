@@ -5,6 +5,7 @@ import extra/data_table { Query, column }
 import widgets/tabs
 import ../../src/account
 import ../../src/claim_list { Backlog, ClaimRow, Shelf }
+import ./first_steps { FirstSteps }
 import ./formats { euros }
 import ./layout { Shell, StatusBadge }
 
@@ -44,6 +45,7 @@ view ClaimsScreen(
       <a class="button primary" href="/claims/new"><Icon name={icons.plus}/>"New claim"</a>
     }
   </header>
+  if @is_assessor { <FirstSteps/> }
   <Figures backlog={@backlog}/>
   <tabs.Tabs
     id="shelves"

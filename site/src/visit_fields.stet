@@ -111,7 +111,13 @@ view UnlistedTicks(edit entered: Draft<Visit>, listed: List<Part>) {
   if @entered.replaced.any(tick => not @ids.has(tick.value())) {
     <div class="alert warning row">
       <span>"A ticked part is no longer on this machine's list."</span>
-      <button type="button" class="small" on.click={@entered.replaced.retain(tick => @ids.has(tick.value()))}>"Untick it"</button>
+      <button
+        type="button"
+        class="small"
+        on.click={@entered.replaced.retain(tick => @ids.has(tick.value()))}
+      >
+        "Untick it"
+      </button>
     </div>
   }
 }
