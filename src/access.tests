@@ -1,3 +1,4 @@
+import calls { Edit, Seen }
 import server/access_test { Customer }
 import server/scenarios { anonymous }
 import server/two_worlds
@@ -5,16 +6,18 @@ import ../share/machine { Model }
 import ../share/parts { element, probe }
 import ../share/visit { Visit }
 import ./account { joined, signed_in }
+import ./assessing
+import ./claims
 import ./dealers { add_dealer }
+import ./desk { Desk }
 import ./machines { add_machine, change_part }
 import ./main { play }
 import ./people { invited }
 import ./saved_claim { sample_visit }
 import ./filing
 
-// This fails if a user can see or change what's another's, or use what's only for staff. It finds
-// each export by itself, so keep it when you replace the example. If the app is meant to share
-// something, list that here.
+// This finds every route by itself, and fails if a dealer can see or change another's data, or use
+// what's only for assessors. The parts lists are meant for all dealers.
 test "each route keeps users apart" with scenarios {
   set_time_limit(5m)
   access_test.run(play, set_up_users, [
@@ -25,9 +28,8 @@ test "each route keeps users apart" with scenarios {
   ])
 }
 
-// The test above lets a `:shared` route send anything. This one plays a scene twice, changing only
-// a secret, and fails if any route then sends an outsider something different. Copy it for each
-// thing that your app hides, such as a private title or a bid.
+// The next two play a scene twice, changing only a secret, and fail if any route then sends an
+// outsider something different.
 test "only an assessor can tell what a member's email address is" with scenarios {
   set_time_limit(5m)
   two_worlds.run(play, worlds => {
@@ -41,6 +43,23 @@ test "only an assessor can tell what a member's email address is" with scenarios
   })
 }
 
+test "a dealer can't tell that another has claimed, even for the same visit" with scenarios {
+  set_time_limit(10m)
+  two_worlds.run(play, worlds => {
+    desk = Desk()
+    _ = worlds.secretly(owner: desk.ann, outsiders: [desk.bo, anonymous()], () => {
+      desk.settle(desk.send(desk.ann, [element]))
+      desk.ann.post_call(Server.filing.send(sample_visit(desk.machine, [probe], "A-200")))
+    })
+
+    own = desk.send(desk.bo, [element])
+    change =
+      Edit.of(sample_visit(desk.machine, [element]), sample_visit(desk.machine, [probe], "A-200"))
+    _ = desk.bo.send(Server.filing.correct(own, change))
+    worlds.also_get(["/payments/2027-03/csv"])
+  })
+}
+
 const reading_machines =
   "/_calls/machines/list /_calls/machines/parts_list /_calls/machines/parts_to_tick"
 
@@ -50,8 +69,8 @@ const only_for_admins = """
   /_calls/people/set_disabled /_calls/people/set_employer
   """
 
-// This is called for each of two users, on one server. If the test can't make an export work, it
-// prints a line to add here, and a release waits for that.
+// This is called for each of two dealers, on one server. Each gets a settled claim and a waiting
+// one.
 fn set_up_users(name: Str) -> Customer {
   (signed_out, admin) = (joined("old-{name}"), signed_in("admin"))
   expect signed_out.post("/_calls/sign_out", "").status() == 204
@@ -62,11 +81,11 @@ fn set_up_users(name: Str) -> Customer {
   change_part(admin, machine_id, probe, it => { it.minutes = 8 })
   _ = admin.send(Server.machines.add(Model { name: "Brera {name.size}" }, machine_id))
   (user, _) = invited(name, employer: name.upper_ascii())
-  _ = user.send(Server.filing.send(Visit {
-    ..sample_visit(machine_id, [element, probe]),
-    customer: "Bar {name}",
-  }))
-
+  entered = Visit { ..sample_visit(machine_id, [element, probe]), customer: "Bar {name}" }
+  id = user.send(Server.filing.send(entered))
+  admin.send(Server.assessing.approve_rest(Seen.of(admin.send(Server.claims.one(id)).version)))
+  admin.send(Server.assessing.settle(Seen.of(admin.send(Server.claims.one(id)).version)))
+  _ = user.send(Server.filing.send(Visit { ..entered, serial: "A-200" }))
   Customer {
     people: [user],
     staff: [copy admin, copy clerk],  // They may see every user's data.
