@@ -9,8 +9,8 @@ import ../../src/claims { ClaimVersion, ShownClaim }
 import ../../src/filing
 import ./background_views { History, OtherClaims, WarrantyWarning }
 import ./layout { Shell, StatusBadge }
-import ./ruling_controls { RulingButtons, SettleButtons }
-import ./statement_views { PartLines, RulingBadge, StepLines, Totals }
+import ./ruling_controls { SettleButtons }
+import ./statement_views { PartLines, StepLines, Totals }
 
 view ClaimScreen(id: Text) at "/claims/{id}" in Shell {
   live shown = await Server.claims.one(id)
@@ -32,7 +32,11 @@ view ClaimScreen(id: Text) at "/claims/{id}" in Shell {
       <WarrantyWarning shown={@shown}/>
       <VisitFacts shown={@shown}/>
       <div class="stack tight">
-        <h2>"Parts replaced"</h2><ClaimedParts shown={@shown}/>
+        <h2>"Parts replaced"</h2>
+        <PartLines
+          lines={@shown.statement.parts}
+          rulable={if @shown.may_assess { @shown.part_versions } else { [] }}
+        />
       </div>
       <div class="stack tight"><h2>"Labor"</h2><StepLines statement={@shown.statement}/></div>
     </div>
@@ -73,19 +77,6 @@ view VisitFacts(shown: ShownClaim) {
     <div><dt>"Visit"</dt><dd>{locale.date(shown.visit.visited_on)}</dd></div>
     <div class="fault"><dt>"Fault"</dt><dd>{shown.visit.fault}</dd></div>
   </dl>
-}
-
-view ClaimedParts(shown: ShownClaim) {
-  <PartLines lines={shown.statement.parts}>
-    view ruling_cell(line) {
-      if shown.may_assess
-          and shown.part_versions.first_where(it => it.part == line.id) is some(version) {
-        <RulingButtons line={line} version={version}/>
-      } else {
-        <RulingBadge line={line}/>
-      }
-    }
-  </PartLines>
 }
 
 view Receipt(shown: ShownClaim) {

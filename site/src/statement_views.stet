@@ -2,12 +2,15 @@
 import extra/data_table { Query, Table, column }
 import ../../share/parts { max_parts }
 import ../../share/statement { PartLine, Statement }
+import ../../src/claims { PartVersion }
 import ./formats { euros, minutes_text }
+import ./ruling_controls { RulingButtons }
 
 // A statement is never split into pages.
 const whole_list = Query { page_size: max_parts }
 
-pub view PartLines(lines: List<PartLine>, ruling_cell: view(PartLine)) {
+// The parts in `rulable` get the assessor's buttons.
+pub view PartLines(lines: List<PartLine>, rulable: List<PartVersion>) {
   live columns = [
     column("name", "Part", sortable: false, cell_class: "wrap"),
     column("ruling", "Ruling", has_data: false),
@@ -19,7 +22,11 @@ pub view PartLines(lines: List<PartLine>, ruling_cell: view(PartLine)) {
     view cell(line, field) {
       match field {
         "name" => <PartName line={line}/>
-        "ruling" => ruling_cell(line)
+        "ruling" => if rulable.first_where(it => it.part == line.id) is some(version) {
+          <RulingButtons line={line} version={version}/>
+        } else {
+          <RulingBadge line={line}/>
+        }
         else => <Figure text={euros(line.price)} is_paid={not line.is_refused()}/>
       }
     }
@@ -36,7 +43,7 @@ view PartName(line: PartLine) {
   </div>
 }
 
-pub view RulingBadge(line: PartLine) {
+view RulingBadge(line: PartLine) {
   match line.ruling {
     none => <span class="badge">"No ruling"</span>
     some(:approved) => <span class="badge success">"Approved"</span>
