@@ -141,6 +141,9 @@ pub fn steps_for(parts: Parts, repairs: [PartId]) -> Parts {
 
   claim result.sum(step => step.details.minutes) == minutes_needed(parts, repairs)
   claim every step in result { parts.has(step) }
+  claim every part in parts {
+    if repairs.has(part.id) { result.has(part) }
+  }
 
   teardowns = repairs.map(repair => teardown(parts, repair))
   var steps = List<Part>()

@@ -46,6 +46,12 @@ pub fn Statement.new(
   hourly_rate: HourlyRate,
 ) -> Statement {
   claim result.payment.minutes == minutes_needed(listed, payable(replaced, rulings))
+  claim result.payment.for_parts
+    == listed
+      .filter(part => payable(replaced, rulings).has(part.id))
+      .sum(part => part.details.price)
+  claim -30 < result.payment.for_labor.units * 60 - hourly_rate.units * result.payment.minutes <= 30
+  claim result.payment.total == result.payment.for_parts + result.payment.for_labor
 
   paid = payment_for(listed, payable(replaced, rulings), hourly_rate)
   lines = part_lines(listed, replaced, rulings)

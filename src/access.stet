@@ -122,5 +122,7 @@ pub fn Viewer.claim_to(self, db: State, id: Str, action: ClaimAction) -> FoundCl
 }
 
 pub fn FoundClaim.save(self, edit db: State, take changed: Claim) {
+  claim db.claims.row(@id) is some(stored) and identical(state.opened(stored), old changed)
+
   db.claims.put(@id, Private(@dealer_code, changed))
 }

@@ -38,14 +38,10 @@ export mutation correct(edit db: State, edit tx: Tx, id: Text, change: Edit<Visi
   entered = change.over(saved.visit)
   check_visit(db, found.dealer_code, id, entered, tx.now)
   terms = listed_terms(db, found.dealer_code, entered)
-  if entered != saved.visit or terms != saved.terms {
-    found.save(edit db, Claim {
-      visit: entered,
-      terms,
-      history: saved.history + [Event(tx, :corrected)],
-    })
-  }
+  if entered == saved.visit and terms == saved.terms { return entered }
 
+  history = saved.history + [Event(tx, :corrected)]
+  found.save(edit db, Claim { visit: entered, terms, history })
   entered
 }
 
@@ -78,6 +74,8 @@ fn check_visit(db: State, code: Str, id: Str, entered: Visit, now: Moment) {
 }
 
 fn listed_terms(db: State, code: Str, entered: Visit) -> Terms {
+  claim if succeeds { db.lists_terms(code, entered, result) }
+
   listed = db.machine(entered.machine_id)
   if entered.replaced.any(id => parts.find(listed.parts, id) is none) {
     fail calls.invalid("A part that you ticked is no longer on this machine's list.")

@@ -69,6 +69,11 @@ pub fn is_assessors_change(before: Claim, after: Claim) -> Bool {
     and after.terms == before.terms
 }
 
+pub fn keeps_history(before: Claim, after: Claim) -> Bool {
+  before.history.size <= after.history.size
+    and after.history[..before.history.size] == before.history
+}
+
 pub type VisitKey = (Text, Text, Date)
 
 pub fn visit_key(dealer: Str, entered: Visit) -> VisitKey {

@@ -10,7 +10,9 @@ import ../share/dealer { DealerDetails }
 import ../share/machine { Machine }
 import ../share/visit { Visit }
 import ./roles { Role }
-import ./saved_claim { Claim, ClaimIndexes, is_assessors_change, is_dealers_change, Terms }
+import ./saved_claim {
+  Claim, ClaimIndexes, is_assessors_change, is_dealers_change, keeps_history, Terms,
+}
 
 // A form shows the message that follows each `where`.
 pub type UserName = Text
@@ -86,7 +88,7 @@ pub State is saved_state.Stored {
     is_on_record = claims.all_changes(before.claims, (_, old_row, new_row) => {
       was = old_row else return true
       now = new_row else return false
-      now.owner == was.owner and opened(now).history.starts_with(opened(was).history)
+      now.owner == was.owner and keeps_history(opened(was), opened(now))
     })
 
     kept_record =
@@ -127,14 +129,15 @@ pub State is saved_state.Stored {
   }
 }
 
-// Only the rules may use this, as main.stet claims.
-fn opened(stored: Private<Claim>) -> read Claim {
+// Only the rules and proofs may use this, as main.stet claims.
+pub fn opened(stored: Private<Claim>) -> read Claim {
   stored.read(private_rows.read_as(stored.owner)) else panic("that's its owner")
 }
 
-fn State.lists_terms(self, code: Str, entered: Visit, terms: Terms) -> Bool {
+pub fn State.lists_terms(self, code: Str, entered: Visit, terms: Terms) -> Bool {
   listed = @machines.get(entered.machine_id) else return false
   terms.model == listed.model
     and @dealers.get(code)?.details.hourly_rate == terms.hourly_rate
     and terms.steps.all(step => listed.parts.has(step))
+    and entered.replaced.all(id => terms.steps.any(step => step.id == id))
 }

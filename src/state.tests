@@ -78,7 +78,8 @@ test "a new claim comes from its own dealer, and has no rulings" {
 test "a dealer can't name their own rate or price" {
   var dear_labor = sample_claim(:waiting), dear_part = sample_claim(:waiting)
   dear_labor.terms.hourly_rate = 51.00
-  dear_part.terms.steps = [part(element, "Element", 999.00, 30, [])]
+  dear_part.terms.steps = small_list()
+    .map(it => part(it.id, it.details.name, 999.00, it.details.minutes, it.details.behind))
   expect not may_save("ann", :dealer, :waiting, each(dear_labor, dear_part))
 }
 
