@@ -84,6 +84,17 @@ test "two assessors can rule on different parts at once, but not on the same one
   })
 }
 
+test "a claim isn't settled for an amount that the assessor hasn't seen" {
+  play(() => {
+    desk = Desk()
+    id = desk.send(desk.ann, [element])
+    desk.rule(id, element, limescale)
+    settling = Server.assessing.settle(desk.seen(id))
+    desk.rule(id, element, :approved)
+    expect signed_in("admin").send(settling) fails e and e.code == "changed_elsewhere"
+  })
+}
+
 // ## Through the page
 
 test "an assessor rules and settles, while the dealer watches the statement" with test_tabs {

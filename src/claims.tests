@@ -1,7 +1,8 @@
 import test_tabs { BrowserTab, css }
 import server/scenarios
-import ../share/parts { element, probe, wand }
+import ../share/parts { element, part, probe, wand }
 import ./desk { Desk }
+import ./machines
 import ./main { play, rows }
 
 with scenarios
@@ -32,5 +33,19 @@ test "a dealer's statement has the visit, each part, each step once, and the tot
       "One at a time, these repairs would take 78 min. Sharing steps saves 16 min."
     )
     expect desk.bo.open_tab("/claims/ROS-0001").is_visible("There's no such claim.")
+  })
+}
+
+test "a long statement shows all of its steps" with test_tabs {
+  play(() => {
+    desk = Desk()
+    for id in 7..=40 {
+      desk.ida.send(
+        Server.machines.add_part(desk.machine, part(id, "Pipe {id}", 1.00, 2, [id - 1]).details)
+      )
+    }
+
+    tab = desk.ann.open_tab("/claims/{desk.send(desk.ann, [40])}")
+    expect rows(tab, "Labor").size == 35 and totals(tab).contains("Labor 77 min")
   })
 }

@@ -170,6 +170,27 @@ test "a correction can't turn a claim into a second one for a visit" {
   })
 }
 
+test "a screen that's out of date can't overwrite or withdraw a correction" {
+  play(() => {
+    desk = Desk()
+    id = desk.send(desk.ann, [element])
+    (late, withdrawal) = (desk.correction(id, [probe]), Server.filing.withdraw(desk.seen(id)))
+    _ = desk.ann.send(desk.correction(id, [wand]))
+    expect desk.ann.send(late) fails e and e.code == "changed_elsewhere"
+    expect desk.ann.send(withdrawal) fails e and e.code == "changed_elsewhere"
+  })
+}
+
+test "a correction takes today's prices" {
+  play(() => {
+    desk = Desk()
+    id = desk.send(desk.ann, [wand])
+    change_part(desk.ida, desk.machine, wand, it => { it.price = 60.00 })
+    _ = desk.ann.send(desk.correction(id, [wand]))
+    expect desk.shown(id).statement.payment.total == 67.50
+  })
+}
+
 // ## Through the page
 
 fn filled_in_form(desk: Desk) -> BrowserTab {
