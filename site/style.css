@@ -55,7 +55,11 @@ h1 .badge { font-family: var(--font-sans); letter-spacing: 0 }
   .with-aside > aside { position: sticky; top: 4.5rem }
 }
 
-@media print { .screen-only { display: none } }
+@media print {
+  .screen-only, .shell > header { display: none }
+  .receipt { break-inside: avoid }
+  .ruling { print-color-adjust: exact }
+}
 
 /* Entering a visit */
 form:has(.with-aside), .with-aside .alert { max-width: none }
@@ -64,7 +68,7 @@ form:has(.with-aside), .with-aside .alert { max-width: none }
 .ticks fieldset { display: grid; gap: 2px; margin-block-end: 1.25rem; break-inside: avoid }
 .ticks legend { font-size: .75rem; letter-spacing: .06em; text-transform: uppercase; color: var(--primary-text) }
 .ticks label { display: flex; align-items: center; gap: .625rem; width: 100%; padding: .45rem .625rem; border-radius: var(--radius) }
-.ticks label small { display: inline }
+.ticks label small { display: inline; color: var(--muted-foreground) }
 .ticks label:hover { background: var(--secondary) }
 .ticks label:has(:checked) { background: var(--selected) }
 .ticks .number, .steps .number { margin-inline-start: auto; white-space: nowrap }

@@ -26,7 +26,11 @@ pub view VisitFields(
       if @entered.machine_id.value() is not none and @offered is some(listed) {
         <PartTicks entered={edit @entered} listed={listed}/>
       } else {
-        <p class="empty">"Choose a machine to see its parts."</p>
+        <div>
+          <p class="empty" form-part={edit @entered.replaced}>
+            "Choose a machine to see its parts."
+          </p>
+        </div>
       }
     </div>
     <aside class="receipt stack">
