@@ -33,13 +33,15 @@ test "each route keeps users apart" with scenarios {
 test "only an assessor can tell what a member's email address is" with scenarios {
   set_time_limit(5m)
   two_worlds.run(play, worlds => {
-    (admin, (bo, _)) = (signed_in("admin"), invited("bo"))
+    (admin, desk) = (signed_in("admin"), Desk())
     _ = worlds.secretly_either(
       owner: admin,
-      outsiders: [bo, anonymous()],
+      outsiders: [desk.bo, anonymous()],
       () => admin.post_call(Server.people.invite("Ann", "ann@example.com", :dealer)),
       () => admin.post_call(Server.people.invite("Ann", "amy@example.com", :dealer)),
     )
+
+    _ = desk.bo.send(desk.correction(desk.send(desk.bo, [element]), [probe]))
   })
 }
 
