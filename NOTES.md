@@ -33,3 +33,16 @@ The brief is silent on these. Each says what the app does until the owner decide
 - A claim is settled only when every part has a ruling, and every refusal gives a reason.
 - A settled or withdrawn claim never changes.
 - No claim is deleted or moved to another dealer, and its history is only added to.
+
+## Other rules that a user would notice
+- Until a claim is settled, its total counts the parts that have no ruling yet, and says so. The dealer sees each ruling as it's made.
+- An assessor can change a ruling until the claim is settled, but can't take it back altogether.
+- Labor is rounded once for each claim, to the nearest cent, and half a cent goes to the dealer.
+- A claim is payable in the month when it's settled, by UTC. The app doesn't record that money was sent.
+- A visit's date can't be before the installation, or a day that hasn't begun anywhere in the world. There's no deadline for claiming.
+- A warranty runs from the installation date that the dealer enters, through the same day of its last month.
+- Serial numbers are compared by their letters A to Z and their digits, whatever the case or punctuation.
+- Each part is claimed at most once on a visit. A machine that has two of something lists each, under its own number.
+- A withdrawn claim frees its visit for a new one.
+- A machine lists up to 500 parts. A part can be removed only when no other is behind it. Machines and dealers can be renamed but not removed, and a dealer's code never changes.
+- Someone who moves to another dealer leaves their claims behind, and someone who becomes an assessor stops working for their dealer.
