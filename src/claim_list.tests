@@ -4,6 +4,7 @@ import ../share/parts { element, probe, pump, wand }
 import ./desk { Desk, limescale }
 import ./filing
 import ./main { play, rows }
+import ./saved_claim { day }
 
 with scenarios, test_tabs
 
@@ -66,4 +67,33 @@ test "a dealer with no claims is shown how to send one" {
     tab.click("New claim")
     expect tab.is_visible("Choose a machine to see its parts.")
   })
+}
+
+test "each column sorts by its own value" {
+  last = ClaimRow {
+    id: "B",
+    dealer: "B",
+    customer: "B",
+    machine: "B",
+    serial: "B",
+    visited_on: day("2027-02-02"),
+    sent_at: Moment.epoch() + 1h,
+    status: :settled,
+    amount: 100.00,
+  }
+
+  for (field, first) in [
+    ("id", ClaimRow { ..last, id: "A" }),
+    ("dealer", ClaimRow { ..last, dealer: "à" }),
+    ("customer", ClaimRow { ..last, customer: "à" }),
+    ("machine", ClaimRow { ..last, machine: "à" }),
+    ("visited_on", ClaimRow { ..last, visited_on: day("2026-12-31") }),
+    ("sent_at", ClaimRow { ..last, sent_at: Moment.epoch() }),
+    ("status", ClaimRow { ..last, status: :waiting }),
+    ("amount", ClaimRow { ..last, amount: 99.00 }),
+  ] {
+    var sorted: List<ClaimRow> = [last, first]
+    sort(edit sorted, field)
+    expect sorted == [first, last]
+  }
 }
