@@ -123,6 +123,11 @@ pub spec fn times_needed(parts: [Part], repairs: [PartId], at: Int) -> Int {
   if any repair in repairs { needs(parts, repair, at) } { 1 } else { 0 }
 }
 
+// The same rule, for a part that's known by its id and not by its place in the list.
+pub spec fn is_needed_for(parts: [Part], repairs: [PartId], id: PartId) -> Bool {
+  any at in 0..parts.size { parts[at].id == id and times_needed(parts, repairs, at) == 1 }
+}
+
 pub spec fn minutes_needed(parts: [Part], repairs: [PartId]) -> Int {
   minutes_before(parts, repairs, parts.size)
 }
@@ -140,6 +145,7 @@ pub fn steps_for(parts: Parts, repairs: [PartId]) -> Parts {
   }
 
   claim result.sum(step => step.details.minutes) == minutes_needed(parts, repairs)
+  claim result == parts.filter(part => is_needed_for(parts, repairs, part.id))
   claim every step in result { parts.has(step) }
   claim every part in parts {
     if repairs.has(part.id) { result.has(part) }
@@ -154,9 +160,11 @@ pub fn steps_for(parts: Parts, repairs: [PartId]) -> Parts {
     }
 
     invariant steps.sum(step => step.details.minutes) == minutes_before(parts, repairs, done)
+    invariant steps == parts[..done].filter(step => is_needed_for(parts, repairs, step.id))
 
     is_needed = teardowns.any(needed => needed[done])
     prove is_needed == any repair in repairs { needs(parts, repair, done) }
+    prove is_needed == is_needed_for(parts, repairs, part.id)
     if is_needed { steps.push(part) }
   }
 

@@ -1,5 +1,5 @@
 // What a visit earns. The dealer's estimate and the final statement both come from here.
-import ./parts { minutes_needed, Part, PartId, Parts, steps_for, times_needed }
+import ./parts { is_needed_for, minutes_needed, Part, PartId, Parts, steps_for, times_needed }
 import ./values { Euros }
 
 pub type HourlyRate = Euros where 0 < it <= 1_000, "Enter a rate from 0.01 to 1,000."
@@ -17,6 +17,8 @@ pub fn payment_for(parts: Parts, approved: [PartId], rate: HourlyRate) -> Paymen
     result.steps.count(step => step.id == parts[at].id) == times_needed(parts, approved, at)
   }
 
+  claim result.steps == parts.filter(part => is_needed_for(parts, approved, part.id))
+  claim result.minutes == result.steps.sum(step => step.details.minutes)
   claim result.minutes == minutes_needed(parts, approved)
   claim result.for_parts
     == parts.filter(part => approved.has(part.id)).sum(part => part.details.price)

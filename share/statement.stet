@@ -1,6 +1,6 @@
 // A claim's payment, itemized. Until a part has a ruling, it's counted as if it'll be approved.
 import fields
-import ./parts { minutes_needed, PartId, Parts, steps_for }
+import ./parts { is_needed_for, minutes_needed, Part, PartId, Parts, steps_for, times_needed }
 import ./payment { HourlyRate, Payment, payment_for }
 import ./ruling { Ruling, Rulings }
 import ./values { Euros }
@@ -52,6 +52,34 @@ pub fn Statement.new(
       .sum(part => part.details.price)
   claim -30 < result.payment.for_labor.units * 60 - hourly_rate.units * result.payment.minutes <= 30
   claim result.payment.total == result.payment.for_parts + result.payment.for_labor
+  claim result.payment == payment_for(listed, payable(replaced, rulings), hourly_rate)
+  claim result.hourly_rate == hourly_rate
+
+  // Each replaced part has one line, with its own price and ruling.
+  claim result.parts.map(line => (line.id, line.price, line.ruling))
+    == listed
+      .filter(part => replaced.has(part.id))
+      .map(part => (part.id, part.details.price, rulings.get(part.id)))
+
+  // Each step that they need has one line, with its own minutes. It's shown as paid if a part that
+  // isn't refused needs it.
+  claim result.steps.map(line => (line.id, line.minutes))
+    == listed
+      .filter(part => is_needed_for(listed, replaced, part.id))
+      .map(part => (part.id, part.details.minutes))
+  claim every at in 0..listed.size {
+    result.steps.count(line => line.id == listed[at].id) == times_needed(listed, replaced, at)
+  }
+
+  claim every line in result.steps {
+    line.is_paid == is_needed_for(listed, payable(replaced, rulings), line.id)
+  }
+
+  // Whoever adds up the lines that are shown as paid gets the totals.
+  claim result.parts.filter(line => not line.is_refused()).sum(line => line.price)
+    == result.payment.for_parts
+  claim result.steps.filter(line => line.is_paid).sum(line => line.minutes)
+    == result.payment.minutes
 
   paid = payment_for(listed, payable(replaced, rulings), hourly_rate)
   lines = part_lines(listed, replaced, rulings)
@@ -64,15 +92,60 @@ pub fn Statement.new(
     is_paid: paid.steps.has(step),
   })
 
+  spec shown = steps_for(listed, replaced)
+  proof paid_steps_are_shown(listed, replaced, payable(replaced, rulings))
+  prove every step in shown {
+    paid.steps.has(step) == is_needed_for(listed, payable(replaced, rulings), step.id)
+  }
+
+  prove shown.filter(step => paid.steps.has(step))
+    == shown.filter(step => is_needed_for(listed, payable(replaced, rulings), step.id))
+  prove steps.filter(line => line.is_paid).sum(line => line.minutes)
+    == shown.filter(step => paid.steps.has(step)).sum(step => step.details.minutes)
+
   minutes_apart = lines
     .filter(line => not line.is_refused())
     .sum(line => teardowns[line.mark - 1].sum(step => step.details.minutes))
   Statement { parts: lines, steps, hourly_rate, payment: paid, minutes_apart }
 }
 
+proof fn paid_steps_are_shown(listed: [Part], replaced: [PartId], paid: [PartId]) {
+  require every id in paid { replaced.has(id) }
+  claim listed
+      .filter(part => is_needed_for(listed, replaced, part.id))
+      .filter(part => is_needed_for(listed, paid, part.id))
+    == listed.filter(part => is_needed_for(listed, paid, part.id))
+
+  prove every end in 0..=listed.size {
+    listed[..end]
+        .filter(part => is_needed_for(listed, replaced, part.id))
+        .filter(part => is_needed_for(listed, paid, part.id))
+      == listed[..end].filter(part => is_needed_for(listed, paid, part.id))
+  }
+}
+
 fn part_lines(listed: Parts, replaced: [PartId], rulings: Rulings) -> List<PartLine> {
+  claim result.map(line => (line.id, line.price, line.ruling))
+    == listed
+      .filter(part => replaced.has(part.id))
+      .map(part => (part.id, part.details.price, rulings.get(part.id)))
+  claim result.filter(line => not line.is_refused()).sum(line => line.price)
+    == listed
+      .filter(part => payable(replaced, rulings).has(part.id))
+      .sum(part => part.details.price)
+
   var lines = List<PartLine>()
-  for part in listed.filter(it => replaced.has(it.id)) {
+  for done, part in listed {
+    invariant lines.map(line => (line.id, line.price, line.ruling))
+      == listed[..done]
+        .filter(it => replaced.has(it.id))
+        .map(it => (it.id, it.details.price, rulings.get(it.id)))
+    invariant lines.filter(line => not line.is_refused()).sum(line => line.price)
+      == listed[..done]
+        .filter(it => payable(replaced, rulings).has(it.id))
+        .sum(it => it.details.price)
+
+    if not replaced.has(part.id) { continue }
     lines.push(PartLine {
       id: part.id,
       mark: lines.size + 1,
