@@ -170,3 +170,54 @@ pub fn steps_for(parts: Parts, repairs: [PartId]) -> Parts {
 
   Parts.of(steps) else panic("whatever is in the way of a step is a step too")
 }
+
+// A step that one list needs for a repair is needed by any other that has that part, if the two
+// agree on the parts that they share.
+proof fn needs_carries_over(from: Parts, to: Parts, repair: PartId, at: Int) {
+  require every a in from {
+    every b in to { a.id != b.id or a == b }
+  }
+
+  require any part in to { part.id == repair }
+  require needs(from, repair, at)
+  claim any there in 0..to.size { to[there] == from[at] and needs(to, repair, there) }
+  decreases from.size - at
+
+  prove every later in at + 1..from.size {
+    if from[later].is_behind(from[at].id) and needs(from, repair, later) {
+      any there in 0..to.size { to[there] == from[at] and needs(to, repair, there) }
+    }
+  } by {
+    needs_carries_over(from, to, repair, later)
+  }
+}
+
+// Leaving out other parts changes nothing for these repairs.
+pub proof fn a_copy_needs_the_same_steps(whole: Parts, kept: Parts, repairs: [PartId], id: PartId) {
+  require every part in kept { whole.has(part) }
+  require every repair in repairs {
+    any part in kept { part.id == repair }
+  }
+
+  claim is_needed_for(kept, repairs, id) == is_needed_for(whole, repairs, id)
+
+  prove every a in kept {
+    every b in whole { a.id != b.id or a == b }
+  }
+
+  prove every repair in repairs {
+    every at in 0..kept.size {
+      if needs(kept, repair, at) { is_needed_for(whole, repairs, kept[at].id) }
+    }
+  } by {
+    needs_carries_over(kept, whole, repair, at)
+  }
+
+  prove every repair in repairs {
+    every at in 0..whole.size {
+      if needs(whole, repair, at) { is_needed_for(kept, repairs, whole[at].id) }
+    }
+  } by {
+    needs_carries_over(whole, kept, repair, at)
+  }
+}

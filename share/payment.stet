@@ -25,6 +25,21 @@ pub fn payment_for(parts: Parts, approved: [PartId], rate: HourlyRate) -> Paymen
   claim -30 < result.for_labor.units * 60 - rate.units * result.minutes <= 30
   claim result.total == result.for_parts + result.for_labor
 
+  // What would hurt, said without `needs`, in case that's wrong. The maker never pays for a step
+  // that leads to no approved part, and the dealer is never left unpaid for one that was in the
+  // way.
+  claim every step in result.steps {
+    approved.has(step.id) or result.steps.any(other => other.is_behind(step.id))
+  }
+
+  claim every part in parts {
+    if approved.has(part.id) or result.steps.any(step => step.is_behind(part.id)) {
+      result.steps.has(part)
+    }
+  }
+
+  claim result.for_parts >= 0 and result.for_labor >= 0
+
   steps = steps_for(parts, approved)
   minutes = steps.sum(step => step.details.minutes)
   for_parts = parts.filter(part => approved.has(part.id)).sum(part => part.details.price)

@@ -8,6 +8,7 @@ import server/saved_state
 import server/store
 import ../share/dealer { DealerDetails }
 import ../share/machine { Machine }
+import ../share/parts { is_needed_for, PartId }
 import ../share/visit { Visit }
 import ./roles { Role }
 import ./saved_claim {
@@ -140,4 +141,22 @@ pub fn State.lists_terms(self, code: Str, entered: Visit, terms: Terms) -> Bool 
     and @dealers.get(code)?.details.hourly_rate == terms.hourly_rate
     and terms.steps.all(step => listed.parts.has(step))
     and entered.replaced.all(id => terms.steps.any(step => step.id == id))
+}
+
+// A claim keeps only some of its machine's parts. Whichever of its repairs are approved, that copy
+// needs just the steps that the maker's whole list did.
+pub proof fn terms_need_the_listed_steps(
+  db: State,
+  code: Str,
+  entered: Visit,
+  terms: Terms,
+  listed: Machine,
+  approved: [PartId],
+  id: PartId,
+) {
+  require db.lists_terms(code, entered, terms) and db.machines.row(entered.machine_id) == listed
+  require every repair in approved { entered.replaced.has(repair) }
+  claim is_needed_for(terms.steps, approved, id) == is_needed_for(listed.parts, approved, id)
+
+  parts.a_copy_needs_the_same_steps(listed.parts, terms.steps, approved, id)
 }
