@@ -25,7 +25,7 @@ fn identify(db: State, user_id: Str, rank: Int) -> Viewer {
   claim if succeeds {
     match result.side {
       :maker => rank >= Role.assessor.rank()
-      :dealer(code) => db.employers.row(user_id) == code
+      :dealer(code) => rank < Role.assessor.rank() and db.employers.row(user_id) == code
     }
   }
 
@@ -53,6 +53,11 @@ pub fn Viewer.find_machine(self, db: State, id: Str) -> Machine { db.machine(id)
 // ## Claims
 
 pub data FoundClaim { id: Text, dealer_code: Text, saved: Claim }
+
+// The brief's rule, for claims about the queries: dealers see only their own claims.
+pub spec fn may_see(db: State, user: User, dealer_code: Text) -> Bool {
+  user.role >= Role.assessor.rank() or db.employers.row(user.id) == dealer_code
+}
 
 // This is the only way for an export to look inside a claim.
 pub fn Viewer.unwrap(self, id: Str, stored: Private<Claim>) -> FoundClaim? {

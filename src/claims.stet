@@ -7,7 +7,7 @@ import ../share/ruling { Ruling, Status }
 import ../share/statement { Statement }
 import ../share/visit { Visit }
 import ./access { FoundClaim }
-import ./state { State }
+import ./state { opened, State }
 
 // What a decision on a whole claim rests on. Every change to the claim gives it a new number.
 pub data ClaimVersion { id: Text, number: Int }
@@ -39,6 +39,13 @@ pub data ShownClaim {
 }
 
 export query one(user: User, db: State, id: Text) -> ShownClaim {
+  claim if succeeds {
+    db.claims.row(id) is some(stored)
+      and access.may_see(db, user, stored.owner)
+      and result.status == opened(stored).status
+      and result.statement == opened(stored).statement()
+  }
+
   viewer = access.viewer(db, user)
   found = viewer.find_claim(db, id)
   saved = found.saved
@@ -49,9 +56,7 @@ export query one(user: User, db: State, id: Text) -> ShownClaim {
     visit: saved.visit,
     warranty_ended_on: warranty_ended_on(saved.terms.model, saved.visit),
     status: saved.status,
-    statement: Statement(
-      saved.terms.steps, saved.visit.replaced, saved.rulings, saved.terms.hourly_rate,
-    ),
+    statement: saved.statement(),
     version: version(found),
     part_versions: saved.visit.replaced.map(part => part_version(found, part)),
     may_assess: viewer.refusal(saved, :assess) is none,

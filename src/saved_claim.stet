@@ -4,10 +4,10 @@ import server/private_rows { Private }
 import server/saved_state { Tx }
 import server/store
 import ../share/machine { Model }
-import ../share/parts { PartId, Parts }
+import ../share/parts { minutes_needed, PartId, Parts }
 import ../share/payment { HourlyRate, Payment, payment_for }
 import ../share/ruling { Ruling, Rulings, Status }
-import ../share/statement { payable }
+import ../share/statement { payable, Statement }
 import ../share/visit { serial_key, Visit }
 
 // A copy of what the maker's lists said when the claim was sent, so that editing them can't alter
@@ -38,8 +38,28 @@ fn rulings_fit(status: Status, replaced: [PartId], rulings: Rulings) -> Bool {
 
 // What's owed for a settled claim, or for an open one if no more of it is refused.
 pub fn Claim.payment(self) -> Payment {
+  claim if @status is :settled { @pays_for_approved_parts(result) }
+  claim if @status is :withdrawn { result.minutes == 0 and result.total == 0 }
+
   paid: List<PartId> = if @status is :withdrawn { [] } else { payable(@visit.replaced, @rulings) }
   payment_for(@terms.steps, paid, @terms.hourly_rate)
+}
+
+// The approved parts are paid at their prices, with the time that they need at the claim's rate.
+pub spec fn Claim.pays_for_approved_parts(self, paid: Payment) -> Bool {
+  approved = @visit.replaced.filter(id => @rulings.get(id) is some(:approved))
+  prices = @terms.steps.filter(part => approved.has(part.id)).sum(part => part.details.price)
+  paid.for_parts == prices
+    and paid.minutes == minutes_needed(@terms.steps, approved)
+    and -30 < paid.for_labor.units * 60 - @terms.hourly_rate.units * paid.minutes <= 30
+    and paid.total == paid.for_parts + paid.for_labor
+}
+
+// A withdrawn claim's statement still shows what was asked for.
+pub fn Claim.statement(self) -> Statement {
+  claim @status is :withdrawn or result.payment == @payment()
+
+  Statement(@terms.steps, @visit.replaced, @rulings, @terms.hourly_rate)
 }
 
 pub fn Claim.settled_on(self) -> Date? {
