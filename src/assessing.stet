@@ -51,6 +51,23 @@ export mutation settle(_: Staff, edit db: State, edit tx: Tx, seen: Seen<ClaimVe
 }
 
 fn with_ruling(saved: Claim, tx: Tx, ruled: [PartId], given: Ruling) -> Claim {
+  claim every id: PartId {
+    result.rulings.get(id) == if ruled.has(id) { some(given) } else { saved.rulings.get(id) }
+  }
+
+  claim result.history == saved.history + ruled.map(part => Event(tx, :ruled(part, given)))
+  claim identical(result, Claim {
+    ..saved,
+    status: :in_review,
+    rulings: result.rulings,
+    history: result.history,
+  })
+
+  claim if saved.status.is_open and saved.has_status_of_history() { result.has_status_of_history() }
+  claim if saved.has_only_own_rulings() and ruled.all(id => saved.visit.replaced.has(id)) {
+    result.has_only_own_rulings()
+  }
+
   var rulings = copy saved.rulings
   for part in ruled { rulings[part] = given }
   events = ruled.map(part => Event(tx, :ruled(part, given)))

@@ -74,6 +74,14 @@ pub fn Claim.was_entered_by(self, user_id: Str) -> Bool {
   @history.any(event => event.user_id == user_id and event.act is :sent | :corrected)
 }
 
+// The history dates the payment, so it has a settling if the claim is settled, and never another.
+pub fn Claim.has_status_of_history(self) -> Bool {
+  @history.count(event => event.act is :settled) == Int(@status is :settled)
+    and @history.count(event => event.act is :withdrew) == Int(@status is :withdrawn)
+}
+
+pub fn Claim.has_only_own_rulings(self) -> Bool { @rulings.all((id, _) => @visit.replaced.has(id)) }
+
 // A dealer can only change a claim that has no ruling, and can't give it one.
 pub fn is_dealers_change(before: Claim, after: Claim) -> Bool {
   claim if result { before.rulings.size == 0 and after.rulings.size == 0 }

@@ -14,15 +14,39 @@ pub fn sample_visit(machine_id: Str, replaced: List<PartId>, serial: Str = "A-10
   }
 }
 
-// Ann sent this. If its status calls for rulings, both of its parts are approved.
+// Ann sent this. If its status calls for rulings, Ida has approved both of its parts.
 pub fn sample_claim(status: Status) -> Claim {
-  ruled: List<PartId> = if status is :in_review | :settled { [element, probe] } else { [] }
-  Claim {
+  sent = Claim {
     visit: sample_visit("aurora", [element, probe]),
     terms: Terms { model: Model { name: "Aurora" }, steps: small_list(), hourly_rate: 50.00 },
+    history: [sample_event("ann", :sent)],
+  }
+
+  match status {
+    :waiting => sent
+    :withdrawn => taken_to(sent, status, "ann")
+    :in_review | :settled => taken_to(sent, status, "ida")
+  }
+}
+
+pub fn sample_event(user_id: Str, act: Act) -> Event { Event { at: Moment.epoch(), user_id, act } }
+
+// Gives the claim this status and records it truthfully, whether or not that person may do so.
+pub fn taken_to(saved: Claim, status: Status, user_id: Str) -> Claim {
+  ruled: List<PartId> = if status is :in_review | :settled { [element, probe] } else { [] }
+  var acts = ruled.map(id => Act.ruled(id, :approved))
+  match status {
+    :waiting => acts.push(:corrected)
+    :withdrawn => acts.push(:withdrew)
+    :settled => acts.push(:settled)
+    :in_review => {}
+  }
+
+  Claim {
+    ..saved,
     status,
     rulings: Map.of(ruled, id => (id, Ruling.approved)),
-    history: [Event { at: Moment.epoch(), user_id: "ann", act: :sent }],
+    history: saved.history + acts.map(act => sample_event(user_id, act)),
   }
 }
 

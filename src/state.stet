@@ -128,6 +128,26 @@ pub State is saved_state.Stored {
     kept_terms = tx.keeps_rule("a claim is priced from the maker's lists", has_listed_terms)
     proved require kept_terms
   }
+
+  // These are true of every claim. A new release also tests them on the claims that it finds saved.
+  fn invariants(before: State, after: State, edit checks: saved_state.Checks) {
+    // Each answer is only tested when it changes, so a proof needn't know that the old row passed.
+    status_fits = after.claims.all_new_values(
+      before.claims,
+      row => opened(row).has_status_of_history(),
+      fits => fits,
+    )
+    kept_status = checks.keeps_rule("a claim's status agrees with its history", status_fits)
+    proved require kept_status
+
+    rulings_fit = after.claims.all_new_values(
+      before.claims,
+      row => opened(row).has_only_own_rulings(),
+      fits => fits,
+    )
+    kept_rulings = checks.keeps_rule("only a part that's on a claim has a ruling", rulings_fit)
+    proved require kept_rulings
+  }
 }
 
 // Only the rules and proofs may use this, as main.stet claims.

@@ -1,8 +1,8 @@
 // These tests break each rule in `State.rules` on purpose. The mutations never do, so nothing else
 // would notice if a rule were weakened or removed.
-import ../share/parts { element, part, small_list }
+import ../share/parts { cover, element, part, small_list }
 import ../share/ruling { Status }
-import ./saved_claim { sample_claim }
+import ./saved_claim { sample_claim, sample_event, taken_to }
 
 // Returns whether the rules let `user_id` make this edit.
 fn is_allowed(user_id: Str, role: Int = 0, make_edit: fn(edit State)) -> Bool {
@@ -31,8 +31,9 @@ test "only an assessor changes the maker's lists" {
 
 // ## Claims
 
-// Ann works for ROS, and has sent the claim "1". Bo works for BER.
-fn may_edit(user_id: Str, role: Role, status: Status, make_edit: fn(edit State)) -> Bool {
+// Ann works for ROS, and has sent the claim "1". Bo works for BER. This returns the name of the
+// first rule that the edit breaks, so that no rule can stand in for another that has been lost.
+fn refusal_of_edit(user_id: Str, role: Role, status: Status, make_edit: fn(edit State)) -> Text? {
   var before = State {}
   for (person, code) in [("ann", "ROS"), ("bo", "BER")] {
     before.employers.put(person, code)
@@ -50,56 +51,97 @@ fn may_edit(user_id: Str, role: Role, status: Status, make_edit: fn(edit State))
   var after = copy before, tx = saved_state.fake_tx(user_id, Moment.epoch(), role.rank())
   make_edit(edit after)
   saved_state.run_rules(before, after, edit tx)
-  tx.broken_rule is none
+  tx.broken_rule.map(broken => "{broken}")
 }
 
-fn may_save(user_id: Str, role: Role, from: Status, changed: Claim, id: Str = "1") -> Bool {
-  var recorded = copy changed
-  recorded.history.push(saved_claim.Event { at: Moment.epoch(), user_id, act: :corrected })
-  may_edit(user_id, role, from, current => current.claims.put(id, Private("ROS", recorded)))
+fn refusal(user_id: Str, role: Role, from: Status, changed: Claim, id: Str = "1") -> Text? {
+  refusal_of_edit(user_id, role, from, current => current.claims.put(id, Private("ROS", changed)))
 }
+
+// What's saved when Ann corrects her claim, and when Ida takes it to a status.
+fn corrected() -> Claim { taken_to(sample_claim(:waiting), :waiting, "ann") }
+fn assessed(from: Status, to: Status) -> Claim { taken_to(sample_claim(from), to, "ida") }
+
+const dealers_rule = "a dealer changes only their own claims, and only until ruling begins"
+const assessors_rule = "an assessor only rules, on open claims that others entered"
 
 test "each side takes a claim through its own steps, and nobody else can" {
   (from, to) = (each(Status.all), each(Status.all))
   dealer_may = (from, to) is (:waiting, :waiting | :withdrawn)
   assessor_may = (from, to) is (:waiting | :in_review, :in_review | :settled)
-  expect may_save("ann", :dealer, from, sample_claim(to)) == dealer_may
-  expect may_save("ida", :assessor, from, sample_claim(to)) == assessor_may
-  expect not may_save("bo", :dealer, from, sample_claim(to))
-  expect not may_save("ann", :assessor, from, sample_claim(to))
+  for (person, role, may) in [
+    ("ann", Role.dealer, dealer_may),
+    ("ida", Role.assessor, assessor_may),
+    ("bo", Role.dealer, false),
+    ("ann", Role.assessor, false),
+  ] {
+    rule = if role is :dealer { dealers_rule } else { assessors_rule }
+    expect refusal(person, role, from, taken_to(sample_claim(from), to, person))
+      == if may { none } else { some(Text(rule)) }
+  }
 }
 
 test "a new claim comes from its own dealer, and has no rulings" {
   status = each(Status.all)
-  expect may_save("ann", :dealer, :withdrawn, sample_claim(status), id: "2") == (status is :waiting)
-  expect not may_save("bo", each(Role.all), :withdrawn, sample_claim(status), id: "2")
+  expect refusal("ann", :dealer, :withdrawn, sample_claim(status), id: "2")
+    == if status is :waiting { none } else { some(Text(dealers_rule)) }
+  expect refusal("bo", :dealer, :withdrawn, sample_claim(status), id: "2") == dealers_rule
+  for role in [Role.assessor, :admin] {
+    expect refusal("bo", role, :withdrawn, sample_claim(status), id: "2") == assessors_rule
+  }
 }
 
 test "a dealer can't name their own rate or price" {
-  var dear_labor = sample_claim(:waiting), dear_part = sample_claim(:waiting)
+  var dear_labor = corrected(), dear_part = corrected()
   dear_labor.terms.hourly_rate = 51.00
   dear_part.terms.steps = small_list()
     .map(it => part(it.id, it.details.name, 999.00, it.details.minutes, it.details.behind))
-  expect not may_save("ann", :dealer, :waiting, each(dear_labor, dear_part))
+  expect refusal("ann", :dealer, :waiting, each(dear_labor, dear_part))
+    == "a claim is priced from the maker's lists"
 }
 
 test "an assessor can't change the visit or its terms" {
-  var other_visit = sample_claim(:in_review), other_terms = sample_claim(:in_review)
+  var other_visit = assessed(:waiting, :in_review), other_terms = assessed(:waiting, :in_review)
   other_visit.visit.replaced = [element]
   other_terms.terms.steps = []
-  expect not may_save("ida", :assessor, :waiting, each(other_visit, other_terms))
+  expect refusal("ida", :assessor, :waiting, each(other_visit, other_terms)) == assessors_rule
 }
 
 test "a claim is never deleted or moved, and keeps its history" {
-  expect not may_edit("ann", each(Role.all), :waiting, current => current.claims.remove("1"))
-  expect not may_edit(
+  rule = "a claim is never deleted or moved, and keeps its history"
+  expect refusal_of_edit("ann", each(Role.all), :waiting, current => current.claims.remove("1"))
+    == rule
+  expect refusal_of_edit(
     "bo",
     :dealer,
     :waiting,
     current => current.claims.put("1", Private("BER", sample_claim(:waiting))),
-  )
+  ) == rule
 
-  var forged = sample_claim(:waiting)
+  var forged = corrected()
   forged.history[0].user_id = "bo"
-  expect not may_save("ann", :dealer, :waiting, forged)
+  expect refusal("ann", :dealer, :waiting, forged) == rule
+}
+
+test "a settled claim has one settling in its history, and an open claim has none" {
+  var undated = assessed(:waiting, :settled), twice = copy undated, still_open = copy undated
+  _ = undated.history.pop()
+  twice.history.push(sample_event("ida", :settled))
+  still_open.status = :in_review
+  expect refusal("ida", :assessor, :waiting, each(undated, twice, still_open))
+    == "a claim's status agrees with its history"
+}
+
+test "a withdrawn claim has a withdrawal in its history, and no other claim does" {
+  unrecorded = Claim { ..corrected(), status: :withdrawn }
+  still_open = Claim { ..sample_claim(:withdrawn), status: :waiting }
+  expect refusal("ann", :dealer, :waiting, each(unrecorded, still_open))
+    == "a claim's status agrees with its history"
+}
+
+test "an assessor can't rule on a part that only had to come off" {
+  var ruled = assessed(:waiting, :in_review)
+  ruled.rulings[cover] = :approved
+  ruled.history.push(sample_event("ida", :ruled(cover, :approved)))
+  expect refusal("ida", :assessor, :waiting, ruled) == "only a part that's on a claim has a ruling"
 }
