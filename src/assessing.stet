@@ -5,7 +5,7 @@ import ../share/parts { PartId }
 import ../share/ruling { Ruling }
 import ./access
 import ./claims { ClaimVersion, PartVersion }
-import ./saved_claim { Claim, Event }
+import ./saved_claim { Claim, Event, records_change }
 import ./state { State }
 
 // A ruling can be changed until the claim is settled.
@@ -63,6 +63,7 @@ fn with_ruling(saved: Claim, tx: Tx, ruled: [PartId], given: Ruling) -> Claim {
     history: result.history,
   })
 
+  claim if not ruled.is_empty() { records_change(saved, result, tx.user_id, tx.now) }
   claim if saved.status.is_open and saved.has_status_of_history() { result.has_status_of_history() }
   claim if saved.has_only_own_rulings() and ruled.all(id => saved.visit.replaced.has(id)) {
     result.has_only_own_rulings()

@@ -89,17 +89,56 @@ pub fn is_dealers_change(before: Claim, after: Claim) -> Bool {
   before.status is :waiting and after.status is :waiting | :withdrawn
 }
 
-// An assessor rules on what the dealer sent, and never hands the claim back.
+// An assessor rules on what the dealer sent, and never takes a ruling back or returns the claim.
 pub fn is_assessors_change(before: Claim, after: Claim) -> Bool {
   before.status.is_open
     and after.status is :in_review | :settled
     and after.visit == before.visit
     and after.terms == before.terms
+    and before.rulings.all((id, _) => after.rulings.has(id))
 }
 
 pub fn keeps_history(before: Claim, after: Claim) -> Bool {
+  // Nobody can shed a claim that they entered, and then rule on it.
+  claim every user_id: Text {
+    if result and before.was_entered_by(user_id) { after.was_entered_by(user_id) }
+  }
+
   before.history.size <= after.history.size
     and after.history[..before.history.size] == before.history
+}
+
+// A new claim's history says only who sent it, and when.
+pub fn records_sending(sent: Claim, user_id: Str, now: Moment) -> Bool {
+  claim if result { sent.was_entered_by(user_id) }
+
+  sent.history == [Event { at: now, user_id, act: :sent }]
+}
+
+// A change adds to the history, in the name of whoever made it. What it adds is true, and leaves
+// out no correction or ruling.
+pub fn records_change(before: Claim, after: Claim, user_id: Str, now: Moment) -> Bool {
+  claim if result and after.visit != before.visit { after.was_entered_by(user_id) }
+
+  if after.history.size <= before.history.size { return false }
+  added = after.history[before.history.size..]
+  is_as_entered = after.visit == before.visit and after.terms == before.terms
+  added.all(event => event.user_id == user_id and event.at == now and after.bears_out(event.act))
+    and (is_as_entered or added.any(event => event.act is :corrected))
+    and after.rulings.all((id, given) => {
+      before.rulings.get(id) == given or added.any(event => event.act == :ruled(id, given))
+    })
+}
+
+// Whether this could be the claim just after that was done to it.
+fn Claim.bears_out(self, act: Act) -> Bool {
+  match act {
+    :sent => false
+    :corrected => @status is :waiting
+    :withdrew => @status is :withdrawn
+    :ruled(id, given) => @rulings.get(id) == given
+    :settled => @status is :settled
+  }
 }
 
 pub type VisitKey = (Text, Text, Date)

@@ -12,7 +12,8 @@ import ../share/parts { is_needed_for, PartId }
 import ../share/visit { Visit }
 import ./roles { Role }
 import ./saved_claim {
-  Claim, ClaimIndexes, is_assessors_change, is_dealers_change, keeps_history, Terms,
+  Claim, ClaimIndexes, is_assessors_change, is_dealers_change, keeps_history, records_change,
+  records_sending, Terms,
 }
 
 // A form shows the message that follows each `where`.
@@ -127,6 +128,16 @@ pub State is saved_state.Stored {
     )
     kept_terms = tx.keeps_rule("a claim is priced from the maker's lists", has_listed_terms)
     proved require kept_terms
+
+    is_recorded = claims.all_changes(before.claims, (_, old_row, new_row) => {
+      now = new_row else return false
+      was = old_row else return records_sending(opened(now), tx.user_id, tx.now)
+      records_change(opened(was), opened(now), tx.user_id, tx.now)
+    })
+
+    kept_recorded =
+      tx.keeps_rule("a claim's history tells of each change, and who made it", is_recorded)
+    proved require kept_recorded
   }
 
   // These are true of every claim. A new release also tests them on the claims that it finds saved.

@@ -1,8 +1,8 @@
 // These tests break each rule in `State.rules` on purpose. The mutations never do, so nothing else
 // would notice if a rule were weakened or removed.
-import ../share/parts { cover, element, part, small_list }
+import ../share/parts { cover, element, part, probe, small_list }
 import ../share/ruling { Status }
-import ./saved_claim { sample_claim, sample_event, taken_to }
+import ./saved_claim { Act, sample_claim, sample_event, sample_visit, taken_to }
 
 // Returns whether the rules let `user_id` make this edit.
 fn is_allowed(user_id: Str, role: Int = 0, make_edit: fn(edit State)) -> Bool {
@@ -64,6 +64,8 @@ fn assessed(from: Status, to: Status) -> Claim { taken_to(sample_claim(from), to
 
 const dealers_rule = "a dealer changes only their own claims, and only until ruling begins"
 const assessors_rule = "an assessor only rules, on open claims that others entered"
+const history_rule = "a claim's history tells of each change, and who made it"
+const status_rule = "a claim's status agrees with its history"
 
 test "each side takes a claim through its own steps, and nobody else can" {
   (from, to) = (each(Status.all), each(Status.all))
@@ -128,15 +130,17 @@ test "a settled claim has one settling in its history, and an open claim has non
   _ = undated.history.pop()
   twice.history.push(sample_event("ida", :settled))
   still_open.status = :in_review
-  expect refusal("ida", :assessor, :waiting, each(undated, twice, still_open))
-    == "a claim's status agrees with its history"
+  expect refusal("ida", :assessor, :waiting, each(undated, twice)) == status_rule
+  expect refusal("ida", :assessor, :waiting, still_open) == history_rule
 }
 
 test "a withdrawn claim has a withdrawal in its history, and no other claim does" {
   unrecorded = Claim { ..corrected(), status: :withdrawn }
   still_open = Claim { ..sample_claim(:withdrawn), status: :waiting }
-  expect refusal("ann", :dealer, :waiting, each(unrecorded, still_open))
-    == "a claim's status agrees with its history"
+  expect refusal("ann", :dealer, :waiting, each(unrecorded, still_open)) == history_rule
+  var twice = sample_claim(:withdrawn)
+  twice.history.push(sample_event("ann", :withdrew))
+  expect refusal("ann", :dealer, :waiting, twice) == status_rule
 }
 
 test "an assessor can't rule on a part that only had to come off" {
@@ -144,4 +148,63 @@ test "an assessor can't rule on a part that only had to come off" {
   ruled.rulings[cover] = :approved
   ruled.history.push(sample_event("ida", :ruled(cover, :approved)))
   expect refusal("ida", :assessor, :waiting, ruled) == "only a part that's on a claim has a ruling"
+}
+
+test "an assessor can change a ruling, but can't take it back" {
+  var changed = sample_claim(:in_review)
+  changed.rulings[element] = :refused("Limescale")
+  changed.history.push(sample_event("ida", :ruled(element, :refused("Limescale"))))
+  expect refusal("ida", :assessor, :in_review, changed) is none
+  _ = changed.rulings.swap_remove(probe)
+  expect refusal("ida", :assessor, :in_review, changed) == assessors_rule
+}
+
+test "a ruling is in the history, as it was given" {
+  var changed = sample_claim(:in_review)
+  changed.rulings[element] = :refused("Limescale")
+  told = Act.ruled(element, :refused("Limescale"))
+  for acts in [
+    List<Act>(),
+    [Act.ruled(probe, :approved)],
+    [Act.ruled(element, :refused("Dropped"))],
+    [told, Act.ruled(probe, :refused("Limescale"))],
+    [told, Act.corrected],
+    [told, Act.sent],
+  ] {
+    history = changed.history + acts.map(act => sample_event("ida", act))
+    expect refusal("ida", :assessor, :in_review, Claim { ..changed, history }) == history_rule
+  }
+}
+
+test "a correction is in the history, and can't pass for a withdrawal" {
+  var changed = sample_claim(each(Status.waiting, Status.withdrawn))
+  if each(true, false) {
+    changed.visit.customer = "Bar Milano"
+  } else {
+    _ = changed.terms.steps.pop()
+  }
+
+  expect refusal("ann", :dealer, :waiting, changed) == history_rule
+}
+
+test "a change isn't put down to someone else, or to another time" {
+  for (person, role, id, truthful) in [
+    (
+      "ann",
+      Role.dealer,
+      "2",
+      Claim { ..sample_claim(:waiting), visit: sample_visit("aurora", [probe], "A-200") },
+    ),
+    ("ann", Role.dealer, "1", corrected()),
+    ("ida", Role.assessor, "1", assessed(:waiting, :settled)),
+  ] {
+    expect refusal(person, role, :waiting, truthful, id) is none
+    var other_person = copy truthful, other_time = copy truthful
+    last = truthful.history.size - 1
+    other_person.history[last].user_id = "bo"
+    other_time.history[last].at += 24h
+    for forged in [other_person, other_time] {
+      expect refusal(person, role, :waiting, forged, id) == history_rule
+    }
+  }
 }
