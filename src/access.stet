@@ -9,7 +9,7 @@ import ../share/ruling { Status }
 import ../share/visit { serial_key }
 import ./roles { Role }
 import ./saved_claim { Claim }
-import ./state { State }
+import ./state { opened, State }
 
 type Side = maker | dealer(code: Text)
 
@@ -59,9 +59,22 @@ pub spec fn may_see(db: State, user: User, dealer_code: Text) -> Bool {
   user.role >= Role.assessor.rank() or db.employers.row(user.id) == dealer_code
 }
 
+pub spec fn Viewer.sees(self, dealer_code: Text) -> Bool {
+  @side is :maker or @side == :dealer(dealer_code)
+}
+
+pub spec fn FoundClaim.is_in(self, db: State) -> Bool {
+  db.claims.row(@id) is some(stored)
+    and stored.owner == @dealer_code
+    and identical(opened(stored), @saved)
+}
+
 // This is the only way for an export to look inside a claim.
 pub fn Viewer.unwrap(self, id: Str, stored: Private<Claim>) -> FoundClaim? {
-  claim (result is not none) == (@side is :maker or @side == :dealer(stored.owner))
+  claim (result is not none) == @sees(stored.owner)
+  claim if result is some(found) {
+    found.id == id and found.dealer_code == stored.owner and identical(found.saved, opened(stored))
+  }
 
   reader = private_rows.read_as(if @side is :dealer(code) { code } else { stored.owner })
   FoundClaim { id, dealer_code: stored.owner, saved: try stored.read(reader) }
@@ -89,12 +102,54 @@ pub fn Viewer.claims_with_serial(self, db: State, serial: Str) -> List<FoundClai
 }
 
 pub fn Viewer.claims_settled_in(self, db: State, month: time.YearMonth) -> List<FoundClaim> {
-  @unwrap_all(db.claims.all_with_key(it => it.month, month.first_day()).to_list())
+  claim every found in result { found.is_in(db) and @sees(found.dealer_code) }
+  claim result.all_distinct(found => found.id)
+  claim every id: Text {
+    if db.claims.row(id) is some(stored) and opened(stored).has_status_of_history() {
+      result.any(found => found.id == id)
+        == (@sees(stored.owner) and opened(stored).is_payable_in(month))
+    }
+  }
+
+  rows = db.claims.all_with_key(it => it.month, month.first_day()).to_list()
+  prove every row in rows {
+    db.claims.row(row.0) is some(stored) and identical(stored, row.1)
+  }
+
+  prove every row in rows { opened(row.1).settled_on()?.year_month() == month }
+  prove every id: Text {
+    if db.claims.row(id) is some(stored) and opened(stored).settled_on()?.year_month() == month {
+      any row in rows { row.0 == id }
+    }
+  }
+
+  @unwrap_all(rows)
 }
 
 // Leaves out the rows that the viewer may not see.
 fn Viewer.unwrap_all(self, rows: [(Text, Private<Claim>)]) -> List<FoundClaim> {
-  rows.filter_map(((id, stored)) => @unwrap(id, stored))
+  claim every found in result {
+    any row in rows { identical(@unwrap(row.0, row.1), some(found)) }
+  }
+
+  claim every row in rows {
+    if @sees(row.1.owner) { result.any(found => found.id == row.0) }
+  }
+
+  claim if rows.all_distinct(row => row.0) { result.all_distinct(found => found.id) }
+
+  var visible = List<FoundClaim>()
+  for done, (id, stored) in rows {
+    invariant every found in visible {
+      any row in rows[..done] { identical(@unwrap(row.0, row.1), some(found)) }
+    }
+
+    invariant if rows.all_distinct(row => row.0) { visible.all_distinct(found => found.id) }
+
+    if @unwrap(id, stored) is some(found) { visible.push(found) }
+  }
+
+  visible
 }
 
 // To amend a claim is to correct it or withdraw it.
@@ -127,7 +182,7 @@ pub fn Viewer.claim_to(self, db: State, id: Str, action: ClaimAction) -> FoundCl
 }
 
 pub fn FoundClaim.save(self, edit db: State, take changed: Claim) {
-  claim db.claims.row(@id) is some(stored) and identical(state.opened(stored), old changed)
+  claim db.claims.row(@id) is some(stored) and identical(opened(stored), old changed)
 
   db.claims.put(@id, Private(@dealer_code, changed))
 }

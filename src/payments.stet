@@ -6,9 +6,10 @@ import time { Date, YearMonth }
 import server/backend { Now, User }
 import server/http
 import server/sheets
+import ../share/payment { Payment }
 import ../share/values { Euros }
 import ./access { FoundClaim }
-import ./state { database, State }
+import ./state { database, opened, State }
 
 pub data PaymentRow {
   key id: Text,
@@ -27,25 +28,104 @@ pub data MonthsPayments { month: YearMonth, dealers: List<DealerPayment> }
 
 // With no month, this gives the current one.
 export query of_month(user: User, db: State, now: Now, month: YearMonth?) -> MonthsPayments {
+  claim if succeeds {
+    result.month == (month else time.date(now).year_month())
+      and are_payments_for(db, user, result.month, result.dealers)
+  }
+
   chosen = month else time.date(now).year_month()
   MonthsPayments { month: chosen, dealers: by_dealer(db, user, chosen) }
 }
 
-fn by_dealer(db: State, user: User, month: YearMonth) -> List<DealerPayment> {
-  var rows = Map<Text, List<PaymentRow>>()
-  for found in access.viewer(db, user).claims_settled_in(db, month) {
-    rows.get_or_insert(found.dealer_code, []).push(PaymentRow(found))
+// Each dealer is listed once, with rows that are right. A claim has a row just if it's payable in
+// the month, and this person may see it. `State.invariants` keeps `has_status_of_history` true.
+spec fn are_payments_for(
+  db: State,
+  user: User,
+  month: YearMonth,
+  dealers: [DealerPayment],
+) -> Bool {
+  are_right = every dealer in dealers {
+    dealer.is_right(db) and access.may_see(db, user, dealer.code)
   }
 
-  rows.map((code, own) => DealerPayment {
-    code,
-    name: db.dealer(code).name,
-    rows: own,
-    total: own.sum(row => row.total),
-  })
+  are_right and dealers.all_distinct(dealer => dealer.code) and every id: Text {
+    if db.claims.row(id) is some(stored) and opened(stored).has_status_of_history() {
+      dealers.any(dealer => dealer.rows.any(row => row.id == id))
+        == (access.may_see(db, user, stored.owner) and opened(stored).is_payable_in(month))
+    }
+  }
+}
+
+// The rows are this dealer's claims, each once, and the total is their sum.
+spec fn DealerPayment.is_right(self, db: State) -> Bool {
+  @rows.all_distinct(row => row.id)
+    and @total == @rows.sum(row => row.total)
+    and every row in @rows {
+      db.claims.row(row.id) is some(stored)
+        and stored.owner == @code
+        and row.shows(opened(stored).payment())
+    }
+}
+
+spec fn PaymentRow.shows(self, paid: Payment) -> Bool {
+  (@minutes, @for_parts, @for_labor, @total)
+    == (paid.minutes, paid.for_parts, paid.for_labor, paid.total)
+}
+
+fn by_dealer(db: State, user: User, month: YearMonth) -> List<DealerPayment> {
+  claim if succeeds { are_payments_for(db, user, month, result) }
+
+  settled = access.viewer(db, user).claims_settled_in(db, month)
+  groups = settled.group_by(found => copy found.dealer_code)
+  var dealers = List<DealerPayment>()
+  for code, own in groups {
+    invariant dealers.all_distinct(dealer => dealer.code)
+    invariant every dealer in dealers {
+      not _rest.has(dealer.code) and dealer.is_right(db) and access.may_see(db, user, dealer.code)
+    }
+
+    invariant every dealer in dealers {
+      every row in dealer.rows { settled.any(found => found.id == row.id) }
+    }
+
+    invariant every found in settled {
+      _rest.has(found.dealer_code)
+        or dealers.any(dealer => dealer.rows.any(row => row.id == found.id))
+    }
+
+    prove identical(own, settled.filter(found => found.dealer_code == code))
+    prove own.all_distinct(found => found.id)
+    prove every found in own {
+      found.is_in(db) and found.dealer_code == code and settled.any(it => it.id == found.id)
+    }
+
+    prove access.may_see(db, user, code)
+    dealers.push(DealerPayment(db, code, own))
+  }
+
+  dealers
+}
+
+fn DealerPayment.new(db: State, code: Text, own: [FoundClaim]) -> DealerPayment {
+  claim if succeeds { result.code == code and result.rows.size == own.size }
+  claim if succeeds {
+    every i in 0..own.size { result.rows[i].id == own[i].id }
+  }
+
+  claim if succeeds
+      and own.all_distinct(found => found.id)
+      and every found in own { found.is_in(db) and found.dealer_code == code } {
+    result.is_right(db)
+  }
+
+  rows = own.map(found => PaymentRow(found))
+  DealerPayment { code, name: db.dealer(code).name, rows, total: rows.sum(row => row.total) }
 }
 
 fn PaymentRow.new(found: FoundClaim) -> PaymentRow {
+  claim result.id == found.id and result.shows(found.saved.payment())
+
   paid = found.saved.payment()
   PaymentRow {
     id: found.id,

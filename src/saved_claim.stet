@@ -1,5 +1,5 @@
 // A claim as it's saved, and the ways in which it may change. `State.rules` enforces those.
-import time { Date }
+import time { Date, YearMonth }
 import server/private_rows { Private }
 import server/saved_state { Tx }
 import server/store
@@ -62,7 +62,32 @@ pub fn Claim.statement(self) -> Statement {
   Statement(@terms.steps, @visit.replaced, @rulings, @terms.hourly_rate)
 }
 
+// The month in which a claim is to be paid, said without the code that finds it.
+pub spec fn Claim.is_payable_in(self, month: YearMonth) -> Bool {
+  @status is :settled and any event in @history {
+    event.act is :settled
+      and time.date(event.at).year == month.year
+      and time.date(event.at).month == month.month
+  }
+}
+
+// No settled claim goes unpaid or is paid in two months, and no other claim is paid at all.
+pub proof fn is_payable_once(saved: Claim, first: YearMonth, second: YearMonth) {
+  require saved.has_status_of_history()
+  claim (saved.status is :settled) == any month: YearMonth { saved.is_payable_in(month) }
+  claim if saved.is_payable_in(first) and saved.is_payable_in(second) { first == second }
+
+  prove if saved.settled_on() is some(day) { saved.is_payable_in(day.year_month()) }
+}
+
 pub fn Claim.settled_on(self) -> Date? {
+  claim if @has_status_of_history() { (result is not none) == (@status is :settled) }
+  claim every month: YearMonth {
+    if @has_status_of_history() {
+      @is_payable_in(month) == (result is some(day) and day.year_month() == month)
+    }
+  }
+
   @history.first_where(event => event.act is :settled).map(event => time.date(event.at))
 }
 
