@@ -183,6 +183,7 @@ pub fn Viewer.claim_to(self, db: State, id: Str, action: ClaimAction) -> FoundCl
 
 pub fn FoundClaim.save(self, edit db: State, take changed: Claim) {
   claim db.claims.row(@id) is some(stored) and identical(opened(stored), old changed)
+  claim db.claims.differs_only_at((old db).claims, @id)
 
   db.claims.put(@id, Private(@dealer_code, changed))
 }

@@ -16,6 +16,15 @@ export mutation rule(
   seen: Seen<PartVersion>,
   given: Ruling,
 ) {
+  spec id = seen.value.claim_id
+  claim if succeeds { db.claims.differs_only_at((old db).claims, id) }
+  claim every other: PartId {
+    if succeeds {
+      db.ruling_on(id, other)
+        == if other == seen.value.part { some(given) } else { (old db).ruling_on(id, other) }
+    }
+  }
+
   found = access.actor(db, tx).claim_to(db, seen.value.claim_id, :assess)
   part = seen.value.part
   seen.check_unchanged(claims.part_version(found, part))
@@ -28,6 +37,15 @@ export mutation rule(
 }
 
 export mutation approve_rest(_: Staff, edit db: State, edit tx: Tx, seen: Seen<ClaimVersion>) {
+  // It never overturns a refusal.
+  spec id = seen.value.id
+  claim if succeeds { db.claims.differs_only_at((old db).claims, id) }
+  claim if succeeds and (old db).saved_claim(id) is some(was) {
+    every part in was.visit.replaced {
+      db.ruling_on(id, part) == some(was.rulings.get(part) else Ruling.approved)
+    }
+  }
+
   found = access.actor(db, tx).claim_to(db, seen.value.id, :assess)
   seen.check_unchanged(claims.version(found))
   rest = found.saved.unruled_parts()
@@ -36,6 +54,15 @@ export mutation approve_rest(_: Staff, edit db: State, edit tx: Tx, seen: Seen<C
 }
 
 export mutation settle(_: Staff, edit db: State, edit tx: Tx, seen: Seen<ClaimVersion>) {
+  // It's settled with the rulings that it had.
+  spec id = seen.value.id
+  claim if succeeds { db.claims.differs_only_at((old db).claims, id) }
+  claim if succeeds {
+    db.saved_claim(id) is some(now)
+      and now.status is :settled
+      and (old db).saved_claim(id)?.rulings == now.rulings
+  }
+
   found = access.actor(db, tx).claim_to(db, seen.value.id, :assess)
   seen.check_unchanged(claims.version(found))
   saved = found.saved

@@ -18,6 +18,12 @@ export query my_rate(user: User, db: State) -> HourlyRate {
 // Returns the new claim's number. Each dealer's count from 1, so they tell nothing of anyone
 // else's.
 export mutation send(edit db: State, edit tx: Tx, entered: Visit) -> Text {
+  claim if succeeds {
+    db.claims.differs_only_at((old db).claims, result)
+      and db.saved_claim(result) is some(sent)
+      and sent.visit == entered
+  }
+
   code = access.actor(db, tx).dealer_code()
   id = "{code}-{(db.claims.count_by(it => it.dealer, code) + 1).zero_pad(4)}"
   check_visit(db, code, id, entered, tx.now)
@@ -33,6 +39,10 @@ export mutation send(edit db: State, edit tx: Tx, entered: Visit) -> Text {
 
 // A corrected claim is priced afresh, as the form's estimate was.
 export mutation correct(edit db: State, edit tx: Tx, id: Text, change: Edit<Visit>) -> Visit {
+  claim if succeeds {
+    db.claims.differs_only_at((old db).claims, id) and db.saved_claim(id)?.visit == result
+  }
+
   found = access.actor(db, tx).claim_to(db, id, :amend)
   saved = found.saved
   entered = change.over(saved.visit)
@@ -46,6 +56,11 @@ export mutation correct(edit db: State, edit tx: Tx, id: Text, change: Edit<Visi
 }
 
 export mutation withdraw(edit db: State, edit tx: Tx, seen: Seen<ClaimVersion>) {
+  claim if succeeds {
+    db.claims.differs_only_at((old db).claims, seen.value.id)
+      and db.saved_claim(seen.value.id)?.status == some(:withdrawn)
+  }
+
   found = access.actor(db, tx).claim_to(db, seen.value.id, :amend)
   seen.check_unchanged(claims.version(found))
   history = found.saved.history + [Event(tx, :withdrew)]

@@ -9,6 +9,7 @@ import server/store
 import ../share/dealer { DealerDetails }
 import ../share/machine { Machine }
 import ../share/parts { is_needed_for, PartId }
+import ../share/ruling { Ruling }
 import ../share/visit { Visit }
 import ./roles { Role }
 import ./saved_claim {
@@ -164,6 +165,12 @@ pub State is saved_state.Stored {
 // Only the rules and proofs may use this, as main.stet claims.
 pub fn opened(stored: Private<Claim>) -> read Claim {
   stored.read(private_rows.read_as(stored.owner)) else panic("that's its owner")
+}
+
+pub spec fn State.saved_claim(self, id: Text) -> Claim? { opened(try @claims.row(id)) }
+
+pub spec fn State.ruling_on(self, id: Text, part: PartId) -> Ruling? {
+  (try @saved_claim(id)).rulings.get(part)
 }
 
 pub fn State.lists_terms(self, code: Str, entered: Visit, terms: Terms) -> Bool {
