@@ -5,11 +5,11 @@ import server/backend { Tx, User }
 import server/private_rows { Private }
 import ../share/parts { steps_for }
 import ../share/payment { HourlyRate }
-import ../share/visit { Visit }
+import ../share/visit { serial_key, Visit }
 import ./access
 import ./claims { ClaimVersion }
 import ./saved_claim { Claim, Event, Terms, visit_key }
-import ./state { State }
+import ./state { opened, State }
 
 export query my_rate(user: User, db: State) -> HourlyRate {
   db.dealer(access.viewer(db, user).dealer_code()).hourly_rate
@@ -70,7 +70,24 @@ export mutation withdraw(edit db: State, edit tx: Tx, seen: Seen<ClaimVersion>) 
 // No dealer's calendar is further ahead of UTC than this.
 const earliest_time_zone = 14h
 
+// The dealer has another claim that stands, for the same machine on the same day.
+spec fn is_claimed_elsewhere(db: State, code: Str, id: Str, entered: Visit) -> Bool {
+  any other_id: Text {
+    other_id != id
+      and db.claims.row(other_id) is some(other)
+      and other.owner == code
+      and opened(other).status is not :withdrawn
+      and serial_key(opened(other).visit.serial) == serial_key(entered.serial)
+      and opened(other).visit.visited_on == entered.visited_on
+  }
+}
+
 fn check_visit(db: State, code: Str, id: Str, entered: Visit, now: Moment) {
+  // No fair visit is turned away. The table's unique index is what rules out a second claim.
+  spec has_fair_dates = entered.installed_on <= entered.visited_on <= time.date(now + 14h)
+  claim if succeeds { has_fair_dates }
+  claim if has_fair_dates and not is_claimed_elsewhere(db, code, id, entered) { succeeds }
+
   if entered.visited_on > time.date(now + earliest_time_zone) {
     fail calls.invalid("The visit can't be in the future.", field: "visited_on")
   }

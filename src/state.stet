@@ -88,6 +88,12 @@ pub State is saved_state.Stored {
     )
     proved require kept_lists
 
+    // Claims name both, and a month's payments can't be listed without their dealers.
+    none_is_removed = dealers.all_changes(before.dealers, (_, _, new_row) => new_row is not none)
+      and machines.all_changes(before.machines, (_, _, new_row) => new_row is not none)
+    kept_listed = tx.keeps_rule("a dealer or a machine is never removed", none_is_removed)
+    proved require kept_listed
+
     is_on_record = claims.all_changes(before.claims, (_, old_row, new_row) => {
       was = old_row else return true
       now = new_row else return false

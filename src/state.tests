@@ -125,6 +125,13 @@ test "a claim is never deleted or moved, and keeps its history" {
   expect refusal("ann", :dealer, :waiting, forged) == rule
 }
 
+test "a dealer or a machine is never removed" {
+  rule = "a dealer or a machine is never removed"
+  expect refusal_of_edit("ida", :admin, :settled, current => current.dealers.remove("ROS")) == rule
+  expect refusal_of_edit("ida", :admin, :settled, current => current.machines.remove("aurora"))
+    == rule
+}
+
 test "a settled claim has one settling in its history, and an open claim has none" {
   var undated = assessed(:waiting, :settled), twice = copy undated, still_open = copy undated
   _ = undated.history.pop()
