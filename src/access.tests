@@ -3,14 +3,14 @@ import server/access_test { Customer }
 import server/scenarios { anonymous }
 import server/two_worlds
 import ../share/machine { Model }
-import ../share/parts { element, probe }
+import ../share/parts { element, PartDetails, probe }
 import ../share/visit { Visit }
 import ./account { joined, signed_in }
 import ./assessing
-import ./claims
+import ./claims { ClaimVersion }
 import ./dealers { add_dealer }
 import ./desk { Desk }
-import ./machines { add_machine, change_part }
+import ./machines { add_machine, change_part, saved_part }
 import ./main { play }
 import ./people { invited }
 import ./saved_claim { sample_visit }
@@ -41,7 +41,10 @@ test "only an assessor can tell what a member's email address is" with scenarios
       () => admin.post_call(Server.people.invite("Ann", "amy@example.com", :dealer)),
     )
 
-    _ = desk.bo.send(desk.correction(desk.send(desk.bo, [element]), [probe]))
+    own = desk.send(desk.bo, [element])
+    _ = desk.bo.send(desk.correction(own, [probe]))
+    desk.rule(own, probe, :approved)
+    try_as_outsiders(desk, own, desk.seen(own).value.number)
   })
 }
 
@@ -58,8 +61,22 @@ test "a dealer can't tell that another has claimed, even for the same visit" wit
     change =
       Edit.of(sample_visit(desk.machine, [element]), sample_visit(desk.machine, [probe], "A-200"))
     _ = desk.bo.send(Server.filing.correct(own, change))
+    try_as_outsiders(desk, "ROS-0002", 1)
     worlds.also_get(["/payments/2027-03/csv"])
   })
+}
+
+// Bo and a visitor make the assessor's calls whose arguments have to agree, which two_worlds can't
+// make up by itself.
+fn try_as_outsiders(desk: Desk, claim_id: Str, version: Int) {
+  listed = saved_part(desk.bo, desk.machine, probe).details
+  repricing = Edit.of(listed, PartDetails { ..listed, price: 999.00 })
+  seen = Seen.of(ClaimVersion { id: claim_id, number: version })
+  for (outsider, status) in [(copy desk.bo, 403), (anonymous(), 401)] {
+    expect outsider.post_call(Server.machines.update_part(desk.machine, probe, repricing)).status()
+      == status
+    expect outsider.post_call(Server.assessing.settle(seen)).status() == status
+  }
 }
 
 const reading_machines =
@@ -71,6 +88,11 @@ const only_for_admins = """
   /_calls/people/set_disabled /_calls/people/set_employer
   """
 
+// Someone who works for neither the maker nor a dealer has their own account, and nothing else.
+const only_for_the_desk = """
+  /payments/* /_calls/* except /_calls/account/* /_calls/reset/* /_calls/session /_calls/sign_out
+  """
+
 // This is called for each of two dealers, on one server. Each gets a settled claim and a waiting
 // one.
 fn set_up_users(name: Str) -> Customer {
@@ -78,16 +100,20 @@ fn set_up_users(name: Str) -> Customer {
   expect signed_out.post("/_calls/sign_out", "").status() == 204
   ((clerk, _), (leaver, leaver_id)) =
     (invited("clerk-{name}", :assessor), invited("left-{name}", :assessor))
+  ((user, user_id), unlinked) = (invited(name), joined("new-{name}"))
   add_dealer(admin, name, "{name} repairs", 50.00)
+  admin.send(Server.people.set_employer(user_id, name.upper_ascii()))
   machine_id = add_machine(admin, "Aurora {name.size}")
-  change_part(admin, machine_id, probe, it => { it.minutes = 8 })
   _ = admin.send(Server.machines.add(Model { name: "Brera {name.size}" }, machine_id))
-  (user, _) = invited(name, employer: name.upper_ascii())
   entered = Visit { ..sample_visit(machine_id, [element, probe]), customer: "Bar {name}" }
   id = user.send(Server.filing.send(entered))
   admin.send(Server.assessing.approve_rest(Seen.of(admin.send(Server.claims.one(id)).version)))
   admin.send(Server.assessing.settle(Seen.of(admin.send(Server.claims.one(id)).version)))
   _ = user.send(Server.filing.send(Visit { ..entered, serial: "A-200" }))
+
+  // These only work once, so the others try them first, with the access that they have by now.
+  add_dealer(admin, "{name[..4]}two", "{name} service", 60.00)
+  change_part(admin, machine_id, probe, it => { it.minutes = 8 })
   Customer {
     people: [user],
     staff: [copy admin, copy clerk],  // They may see every user's data.
@@ -98,7 +124,11 @@ fn set_up_users(name: Str) -> Customer {
       "/_calls/assessing/*",
       "/_calls/machines/* except {reading_machines}",
     ],
-    refused: [(signed_out, "/_calls/account/my_name"), (clerk, only_for_admins)],
+    refused: [
+      (signed_out, "/_calls/account/my_name"),
+      (clerk, only_for_admins),
+      (unlinked, only_for_the_desk),
+    ],
     leavers: [(leaver, admin.new_call(Server.people.set_disabled(leaver_id, true)))],
   }
 }
