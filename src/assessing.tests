@@ -6,7 +6,8 @@ import ./account { signed_in }
 import ./claims { totals }
 import ./desk { Desk, limescale }
 import ./main { play, rows }
-import ./people
+import ./payments
+import ./people { invited }
 
 with scenarios
 
@@ -64,6 +65,54 @@ test "a dealer can't rule on their claim, even after becoming an assessor" {
     signed_in("admin").send(Server.people.set_role(desk.ann_id, :assessor))
     expect signed_in("ann").send(call) fails e
       and e.message == "You entered this claim, so another assessor has to rule on it."
+  })
+}
+
+test "whoever only corrected a claim can't rule on it either, but its dealer's others can" {
+  play(() => {
+    (desk, admin) = (Desk(), signed_in("admin"))
+    ((al, al_id), (_, cy_id)) = (invited("Al", employer: "ROS"), invited("Cy", employer: "ROS"))
+    id = desk.send(desk.ann, [wand])
+    _ = al.send(desk.correction(id, [wand, probe]))
+    for promoted in [al_id, cy_id] { admin.send(Server.people.set_role(promoted, :assessor)) }
+    approval = Server.assessing.approve_rest(desk.seen(id))
+    expect signed_in("al").send(approval) fails e
+      and e.message == "You entered this claim, so another assessor has to rule on it."
+    expect signed_in("cy").send(approval) succeeds
+  })
+}
+
+test "of a settling and a change of ruling that cross, exactly one is saved" {
+  set_time_limit(2m)
+  play(() => {
+    desk = Desk()
+    id = desk.send(desk.ann, [wand])
+    desk.rule(id, wand, :approved)
+    assessors = [copy desk.ida, signed_in("admin")]
+    decisions = [
+      Server.assessing.settle(desk.seen(id)),
+      Server.assessing.rule(desk.seen_part(id, wand), limescale),
+    ]
+    replies =
+      simulate(only: [], () => tasks.map_index(2, i => assessors[i].post_call(decisions[i])))
+    shown = desk.shown(id)
+    outcome = (replies[0].status() == 200, replies[1].status() == 200, shown.status)
+    expect outcome is (true, false, :settled) | (false, true, :in_review)
+    expect shown.statement.payment.total == if shown.status is :settled { 59.50 } else { 0.00 }
+  })
+}
+
+test "a claim that two assessors settle at once is paid once" {
+  set_time_limit(2m)
+  play(() => {
+    desk = Desk()
+    id = desk.send(desk.ann, [wand])
+    desk.rule(id, wand, :approved)
+    assessors = [copy desk.ida, signed_in("admin")]
+    settling = Server.assessing.settle(desk.seen(id))
+    replies = simulate(only: [], () => tasks.map_index(2, i => assessors[i].post_call(settling)))
+    expect replies.count(reply => reply.status() == 200) == 1
+    expect desk.ann.send(Server.payments.of_month(none)).dealers.map(it => it.total) == [59.50]
   })
 }
 

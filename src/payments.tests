@@ -1,9 +1,12 @@
 import test_tabs { css }
 import server/scenarios { wait }
 import ../share/parts { element, probe, pump, wand }
+import ../share/visit { Visit }
 import ./account { joined, signed_in }
 import ./desk { Desk, limescale }
+import ./filing
 import ./main { play, rows }
+import ./saved_claim { sample_visit }
 
 with scenarios, test_tabs
 
@@ -54,5 +57,15 @@ test "a dealer's spreadsheet has only their own claims" {
       "Rossi,ROS-0002,Bar Roma,2027-03-01,23,18.25,19.17,37.42",
     ]
     expect joined("mal").get("/payments/2027-03/csv").status() == 403
+  })
+}
+
+test "a customer's name can't add a column or a formula to the spreadsheet" {
+  play(() => {
+    desk = Desk()
+    entered = Visit { ..sample_visit(desk.machine, [wand]), customer: "=1+1,999.00" }
+    desk.settle(desk.ann.send(Server.filing.send(entered)))
+    expect desk.ida.get("/payments/2027-03/csv").body.lines()[1..]
+      == [`"Rossi","ROS-0001","'=1+1,999.00","2027-03-01","9","52.00","7.50","59.50"`]
   })
 }

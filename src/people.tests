@@ -86,3 +86,16 @@ test "someone sees nothing until an assessor links them to a dealer" with scenar
     expect ann.send(Server.machines.list()).is_empty()
   })
 }
+
+test "someone who becomes an assessor stops working for their dealer" with scenarios {
+  play(() => {
+    admin = signed_in("admin")
+    add_dealer(admin, "ROS", "Rossi", 50.00)
+    (_, ann_id) = invited("ann", employer: "ROS")
+    admin.send(Server.people.set_role(ann_id, :assessor))
+    expect admin.send(Server.people.set_employer(ann_id, "ROS")) fails e
+      and e.message == "An assessor can't work for a dealer."
+    admin.send(Server.people.set_role(ann_id, :dealer))
+    expect signed_in("ann").send(Server.machines.list()) fails e and e.kind is :forbidden
+  })
+}
