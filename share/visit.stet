@@ -32,3 +32,5 @@ pub fn serial_key(serial: Str) -> Text {
 }
 
 expect serial_key(" ab-12/3 ") == "AB123"
+expect serial_key("az_AZ.09") == "AZAZ09"
+expect serial_key("@[`\{/:–é") == ""

@@ -63,6 +63,7 @@ pub spec fn Viewer.sees(self, dealer_code: Text) -> Bool {
   @side is :maker or @side == :dealer(dealer_code)
 }
 
+// It's the claim that's saved under that number, with its own dealer.
 pub spec fn FoundClaim.is_in(self, db: State) -> Bool {
   db.claims.row(@id) is some(stored)
     and stored.owner == @dealer_code
@@ -112,6 +113,8 @@ pub fn Viewer.claims_settled_in(self, db: State, month: time.YearMonth) -> List<
   }
 
   rows = db.claims.all_with_key(it => it.month, month.first_day()).to_list()
+
+  // The index has just the claims whose history has a settling in that month.
   prove every row in rows {
     db.claims.row(row.0) is some(stored) and identical(stored, row.1)
   }
@@ -158,6 +161,13 @@ pub type ClaimAction = amend | assess
 // Returns why the viewer may not do this, or none if they may. The page offers only what this
 // allows.
 pub fn Viewer.refusal(self, saved: Claim, action: ClaimAction) -> Str? {
+  claim (result is none) == match action {
+    :amend => @side is :dealer(_) and saved.status is :waiting
+    :assess => @side is :maker
+      and saved.status is :waiting | :in_review
+      and not saved.was_entered_by(@user_id)
+  }
+
   if @side is :maker and action is :assess and saved.was_entered_by(@user_id) {
     return "You entered this claim, so another assessor has to rule on it."
   }

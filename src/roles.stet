@@ -11,6 +11,11 @@ pub table Role.rank(self) -> Int {
   :admin    => 5
 }
 
+// Every rule about who may do what compares ranks, so each of them rests on this.
+pub proof fn ranks_are_in_order() {
+  claim Role.dealer.rank() < Role.assessor.rank() < Role.admin.rank()
+}
+
 pub fn with_rank(rank: Int) -> Role {
   Role.all.filter(role => role.rank() <= rank).max_by(role => role.rank()) else :dealer
 }

@@ -102,6 +102,16 @@ test "a dealer can't name their own rate or price" {
     == "a claim is priced from the maker's lists"
 }
 
+test "a dealer can't name their own time or warranty, or claim a part that has no terms" {
+  var slow = corrected(), covered = corrected(), unlisted = corrected()
+  slow.terms.steps =
+    small_list().map(it => part(it.id, it.details.name, it.details.price, 99, it.details.behind))
+  covered.terms.model.warranty_months = 60
+  unlisted.visit.replaced = [element, 99]
+  expect refusal("ann", :dealer, :waiting, each(slow, covered, unlisted))
+    == "a claim is priced from the maker's lists"
+}
+
 test "an assessor can't change the visit or its terms" {
   var other_visit = assessed(:waiting, :in_review), other_terms = assessed(:waiting, :in_review)
   other_visit.visit.replaced = [element]

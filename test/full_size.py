@@ -11,7 +11,7 @@ import uuid
 
 URL = os.environ["URL"]
 PASSWORD = "a-long-test-password"
-PARTS, CLAIMS = 500, 3000
+PARTS, CLAIMS, SETTLED = 500, 3000, 500
 
 
 def client():
@@ -56,6 +56,8 @@ def sign_in_both():
 
 
 def check(admin, dealer):
+    first_month = time.strftime("%Y-%m", time.gmtime())
+
     # Each part is as dear and as slow as it can be, and is behind the ten before it.
     machine = admin("machines/add", model={"name": "Aurora", "warranty_months": 24})
     for n in range(1, PARTS + 1):
@@ -75,6 +77,20 @@ def check(admin, dealer):
         send(f"S{n}", [4, 9, 12])
     page = timed("listing all claims", lambda: admin("claim_list/page", shelf="everything", query={"sort": "-amount"}))
     assert page["total"] == CLAIMS + 1 and page["rows"][0]["id"] == largest
+
+    def settle(claim):
+        for decision in ["approve_rest", "settle"]:
+            admin(f"assessing/{decision}", seen=admin("claims/one", id=claim)["version"])
+
+    timed("approving and settling every part", lambda: settle(largest))
+    for n in range(SETTLED):
+        settle(f"ROS-{n + 2:04}")
+
+    # The month may have ended along the way. Each small claim has 3 parts and 12 steps.
+    months = {first_month, time.strftime("%Y-%m", time.gmtime())}
+    owed = timed("the month's payments", lambda: [dealer("payments/of_month", month=month) for month in months])
+    total = sum(payee["total"] for month in owed for payee in month["dealers"])
+    assert total == PARTS * 101_440 + SETTLED * (3 * 100_000 + 12 * 1_440)
 
 
 settings = {"ADMIN_EMAIL": "admin@example.com", "ADMIN_PASSWORD": PASSWORD, "SMTP": "log"}
