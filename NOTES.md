@@ -24,6 +24,7 @@ The brief is silent on these. Each says what the app does until the owner decide
 - A step that several approved repairs share is paid exactly once.
 - A step is still paid if any one approved repair needs it, even if the part itself was refused.
 - No other step is paid, and no part but an approved one.
+- A settled claim is paid what its statement says, in exactly one month. No other claim is paid.
 - A visit has only one claim, so nobody is paid twice for a step by splitting the visit.
 - A claim's prices, minutes and rate come from the maker's lists, and never from the dealer.
 - No part has to come off before itself, however long the chain.
@@ -32,7 +33,9 @@ The brief is silent on these. Each says what the app does until the owner decide
 - A dealer can't change or withdraw a claim once an assessor has begun ruling on it.
 - A claim is settled only when every part has a ruling, and every refusal gives a reason.
 - A settled or withdrawn claim never changes.
+- Only a part that's on the claim has a ruling.
 - No claim is deleted or moved to another dealer, and its history is only added to.
+- Every change to a claim is in its history, with who made it and when.
 
 ## Other rules that a user would notice
 - Until a claim is settled, its total counts the parts that have no ruling yet, and says so. The dealer sees each ruling as it's made.

@@ -16,33 +16,53 @@ Open http://127.0.0.1:8080 and sign in. The first screen lists what to set up: a
 
 ## What's proved
 About the sums, for every parts list and every set of rulings:
-- A step counts exactly once if a part that isn't refused needs it, directly or through other parts, and otherwise not at all.
+- A step counts exactly once if a part that isn't refused needs it, directly or through other parts, and otherwise not at all. A claim's copy of the parts list needs the same steps as the whole list did.
 - A statement's total is the prices of those parts plus that time at the claim's rate, to the nearest cent.
+- A statement lists each replaced part once with its price and ruling, and each step once with its minutes. The lines that it shows as paid add up to the minutes and the parts in its total.
+- A settled claim pays for exactly its approved parts and the time that they need, and that's the amount on its statement. A withdrawn claim pays nothing.
 - Approving another part never lowers the time, and one visit never gets more time than the same repairs would on two.
 
+About each month's payments:
+- A settled claim is in exactly one month, that of its settling, and no other claim is in any.
+- It's listed there once, under its own dealer, with its statement's amounts. Each dealer's total is the sum of their rows.
+
 About every change that the server can make:
-- Only an assessor changes machines, dealers, or who works for a dealer.
+- Only an assessor changes machines, dealers, or who works for a dealer. No machine or dealer is removed.
 - A dealer changes only their own claims, and only while those have no ruling.
-- An assessor can't change a claim's visit or prices, or rule on one whose history says that they entered it.
+- An assessor can't change a claim's visit or prices, take back a ruling, or rule on a part that isn't on the claim.
+- Every sending, correction, withdrawal, ruling and settling is added to the claim's history, with who did it and when. So nobody rules on a claim that they sent or corrected.
 - A settled or withdrawn claim never changes. No claim is deleted, moves to another dealer or loses any history.
 - A claim's prices, times and rate are copied from the maker's lists when it's sent or corrected.
 
-About who sees what: queries and mutations can read a saved claim only through one function, which gives it to an assessor or its own dealer and to nobody else.
+About each request that succeeds: it changes no claim but the one that it's about. Sending saves the visit as it was entered, and a ruling is saved on its own part alone. Approving the rest overturns no refusal, and settling changes no ruling.
 
-## What's checked on every save
-A parts list has no loop, a visit has one claim, a refusal has a reason, and a settled claim has a ruling on every part.
+About who sees what:
+- Queries and mutations can read a saved claim only through one function, which gives it to an assessor or its own dealer and to nobody else.
+- The query for a claim's page gives that claim's statement. Neither its reply nor its refusal depends on another dealer's claims, or on whether they exist.
+
+### Where the proofs stop
+- They start once a request has been signed in, and end at the values that are sent to the page. They take the store on trust.
+- They say nothing of a call that panics. Nor do they show that a fair request succeeds, except that the checks of a visit and of a claim's status never refuse one.
+- The rules about changes don't cover what an earlier release saved, apart from the two below that are checked at a start.
+
+## What's checked as it runs
+- On every save: a parts list has no loop, a visit has one claim, a refusal has a reason, a settled claim has a ruling on every part, and only an assessor sets someone else's name. The proved rules about changes are checked then too.
+- When a new release starts: each saved claim's status agrees with its history, which the months rest on, and its rulings are on its own parts.
 
 ## What's only tested
-- That a dealer can't learn of another's claims indirectly, as from a count or a refusal.
-- That the ticks, rulings and history that are saved are those that were sent, and that each screen gives the right claim to the proved sums.
-- A statement's separate lines, the list of claims, the monthly totals, the spreadsheet and the warranty warning.
-- Accounts, stale screens, races, lost replies, crashes, and everything on the page.
+- That a dealer can't learn of another's claims through any other route, as from a count or a refusal, and that someone with no dealer is refused everywhere.
+- That a correction saves what was typed, and how serial numbers are compared.
+- The names and marks on a statement's lines, the time saved by sharing steps, the list of claims and the warranty warning.
+- Writing the spreadsheet from the proved rows, and the month's grand totals, which the page adds up.
+- Accounts, stale screens, races, lost replies, crashes, and everything on the page. Each race is tried in only 9 to 18 orders.
 
-test/full_size.py runs the built server with a 500-part machine and 3,000 claims. The Settled and All tabs read every claim that the person may see, which took about 50 ms at that size and grows with it.
+src/routes.tests plays generated actions on both the server and a plain model, and compares what's accepted, each claim's amount and each month's spreadsheet.
+
+test/full_size.py runs the built server with a 500-part machine and 3,000 claims, and settles 500 of them. The Settled and All tabs read every claim that the person may see, which took about 50 ms at that size and grows with it.
 
 ## The code
 - share/ has what both sides use. Start at parts.stet, then payment.stet and statement.stet.
-- src/ is the server. state.stet and saved_claim.stet have the data and its rules, and access.stet says who may do what. filing.stet is the dealer's side, and assessing.stet the assessor's.
+- src/ is the server. state.stet and saved_claim.stet have the data and its rules, and access.stet says who may do what. filing.stet is the dealer's side, and assessing.stet the assessor's. payments.stet has the months, and privacy.stet is only a proof.
 - site/ is the page, which starts in site/src/app.stet.
 
 The page uses Stet's look, data tables, dialogs, tabs, menus, toasts, icons and MultiSelect. It leaves out tree_view, since a part can be behind several others and so has no one place in a tree. Dealers tick plain boxes in place of a MultiSelect, so that they see each section's parts and prices at once.
