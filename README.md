@@ -34,7 +34,7 @@ About every change that the server can make:
 - A settled or withdrawn claim never changes. No claim is deleted, moves to another dealer or loses any history.
 - A claim's prices, times and rate are copied from the maker's lists when it's sent or corrected.
 
-About each request that succeeds: it changes no claim but the one that it's about. Sending saves the visit as it was entered, and a ruling is saved on its own part alone. Approving the rest overturns no refusal, and settling changes no ruling.
+About sending, correcting, withdrawing, ruling and settling, when they succeed: each changes just one claim. Sending saves the visit as it was entered, and a ruling is saved on its own part alone. Approving the rest overturns no refusal, and settling changes no ruling.
 
 About who sees what:
 - Queries and mutations can read a saved claim only through one function, which gives it to an assessor or its own dealer and to nobody else.
