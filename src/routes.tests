@@ -30,7 +30,8 @@ table Pick | id: PartId {
   sensor   | probe
 }
 
-type Picks = List<Pick> where not it.is_empty()
+// A pair that names the same part twice ticks just that one.
+type Picks = (Pick, Pick)
 
 // A `u8` chooses one of the claims so far.
 type Action =
@@ -73,7 +74,9 @@ fn PlainClaim.amounts(self) -> (Int, Int, Int) {
 
 fn PlainClaim.total(self) -> Euros { Euros.units(@amounts().1 + @amounts().2) }
 
-fn ticks(picks: [Pick]) -> List<PartId> { Pick.all.filter(it => picks.has(it)).map(it => it.id) }
+fn ticks(picks: Picks) -> List<PartId> {
+  Pick.all.filter(it => it == picks.0 or it == picks.1).map(it => it.id)
+}
 
 // Returns whether the action is allowed.
 fn PlainDesk.play(edit self, action: Action) -> Bool {
@@ -200,8 +203,8 @@ fn compare_spreadsheet(person: TestClient, visible: [PlainClaim], month: Int) {
 fn agrees_with_model(actions: [Action]) {
   var desk = Desk(), model = PlainDesk {}
   opening: List<Action> = [
-    :send(:rossi, :first, [:heater, :sensor]),
-    :send(:berg, :first, [:lid, :sensor]),
+    :send(:rossi, :first, (:heater, :sensor)),
+    :send(:berg, :first, (:lid, :sensor)),
   ]
 
   // Whatever is still open at the end gets settled, so that the spreadsheets have rows.
@@ -238,13 +241,13 @@ test "it agrees about claims that are repriced, ruled on and settled in differen
   play(() => agrees_with_model([
     :rule(0, :heater, false),
     :reprice(:lid),
-    :correct(:berg, 1, [:heater]),
+    :correct(:berg, 1, (:heater, :heater)),
     :approve_rest(1),
     :settle(1),
-    :send(:rossi, :retyped, [:lid]),
-    :send(:rossi, :second, [:lid]),
+    :send(:rossi, :retyped, (:lid, :lid)),
+    :send(:rossi, :second, (:lid, :lid)),
     :withdraw(:rossi, 2),
-    :send(:rossi, :second, [:lid, :heater]),
+    :send(:rossi, :second, (:lid, :heater)),
     :approve_rest(0),
     :next_month,
     :settle(0),
