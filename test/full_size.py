@@ -1,5 +1,5 @@
 #!/usr/bin/env python3
-"""Runs the built server with the longest parts list, and then with a few years of claims."""
+"""Runs the built server with the longest parts list, a few years of claims, and a flood of them."""
 import json
 import os
 import re
@@ -12,6 +12,7 @@ import uuid
 URL = os.environ["URL"]
 PASSWORD = "a-long-test-password"
 PARTS, CLAIMS, SETTLED = 500, 3000, 500
+FLOOD = 1200  # So many of the largest claims don't fit in one request's memory.
 
 
 def client():
@@ -44,30 +45,45 @@ def timed(label, work):
     return result
 
 
-def sign_in_both():
-    admin, dealer = client(), client()
+def sign_in_admin():
+    admin = client()
     eventually(lambda: admin("account/sign_in", email="admin@example.com", password=PASSWORD))
-    admin("dealers/add", code="ROS", details={"name": "Rossi", "town": "Turin", "hourly_rate": 60})
-    admin("people/invite", name="Ann", email="ann@example.com", role="dealer", employer="ROS")
-    code = eventually(lambda: re.findall(r"/reset#([\w.-]+)", open("server.log").read())[0])
-    dealer("reset/set_password", code=code, password=PASSWORD)
-    dealer("account/sign_in", email="ann@example.com", password=PASSWORD)
-    return admin, dealer
+    return admin
 
 
-def check(admin, dealer):
-    first_month = time.strftime("%Y-%m", time.gmtime())
+def add_dealer(admin, code):
+    def links():
+        return re.findall(r"/reset#([\w.-]+)", open("server.log").read())
 
-    # Each part is as dear and as slow as it can be, and is behind the ten before it.
+    dealer, email, earlier = client(), f"{code.lower()}@example.com", len(links())
+    admin("dealers/add", code=code, details={"name": code, "town": "Turin", "hourly_rate": 60})
+    admin("people/invite", name=code, email=email, role="dealer", employer=code)
+    dealer("reset/set_password", code=eventually(lambda: links()[earlier]), password=PASSWORD)
+    dealer("account/sign_in", email=email, password=PASSWORD)
+    return dealer
+
+
+# Each part is as dear and as slow as it can be, has the longest name, and is behind the ten before it.
+def add_largest_machine(admin):
     machine = admin("machines/add", model={"name": "Aurora", "warranty_months": 24})
     for n in range(1, PARTS + 1):
-        details = {"number": str(n), "name": f"Part {n}", "price": 100_000, "minutes": 1440}
+        details = {"number": str(n), "name": "🔧" * 80, "price": 100_000, "minutes": 1440}
         admin("machines/add_part", id=machine, details=details | {"behind": list(range(max(1, n - 10), n))})
+    return machine
+
+
+def send_claim(dealer, machine, serial, replaced):
+    dates = {"installed_on": "2020-01-01", "visited_on": "2021-01-01"}
+    visit = {"machine_id": machine, "serial": serial, "customer": "Bar Roma", "fault": "It leaks."}
+    return dealer("filing/send", entered=visit | dates | {"replaced": replaced})
+
+
+def check_years_of_claims(admin):
+    first_month = time.strftime("%Y-%m", time.gmtime())
+    dealer, machine = add_dealer(admin, "ROS"), add_largest_machine(admin)
 
     def send(serial, replaced):
-        dates = {"installed_on": "2020-01-01", "visited_on": "2021-01-01"}
-        visit = {"machine_id": machine, "serial": serial, "customer": "Bar Roma", "fault": "It leaks."}
-        return dealer("filing/send", entered=visit | dates | {"replaced": replaced})
+        return send_claim(dealer, machine, serial, replaced)
 
     largest = timed("sending every part", lambda: send("ALL", list(range(1, PARTS + 1))))
     payment = timed("its statement", lambda: dealer("claims/one", id=largest))["statement"]["payment"]
@@ -93,11 +109,20 @@ def check(admin, dealer):
     assert total == PARTS * 101_440 + SETTLED * (3 * 100_000 + 12 * 1_440)
 
 
+def check_flood(admin):
+    flooder, machine = add_dealer(admin, "ROS"), add_largest_machine(admin)
+    for n in range(FLOOD):
+        send_claim(flooder, machine, f"S{n}", [PARTS])
+    assert admin("claim_list/backlog")["waiting"] == FLOOD
+
+
 settings = {"ADMIN_EMAIL": "admin@example.com", "ADMIN_PASSWORD": PASSWORD, "SMTP": "log"}
-with open("server.log", "w") as log:
-    server = subprocess.Popen([os.environ["PROGRAM"]], env=os.environ | settings, stdout=log, stderr=log)
-try:
-    check(*sign_in_both())
-finally:
-    server.terminate()
-    server.wait()
+for check in [check_years_of_claims, check_flood]:
+    with open("server.log", "w") as log:
+        environment = os.environ | settings | {"DATA": check.__name__}
+        server = subprocess.Popen([os.environ["PROGRAM"]], env=environment, stdout=log, stderr=log)
+    try:
+        check(sign_in_admin())
+    finally:
+        server.terminate()
+        server.wait()
