@@ -1,7 +1,9 @@
 #!/usr/bin/env python3
 """Runs the built server with the longest parts list, a few years of claims, and a flood of them."""
+import datetime
 import json
 import os
+import pathlib
 import re
 import subprocess
 import time
@@ -13,6 +15,7 @@ URL = os.environ["URL"]
 PASSWORD = "a-long-test-password"
 PARTS, CLAIMS, SETTLED = 500, 3000, 500
 FLOOD = 1200  # So many of the largest claims don't fit in one request's memory.
+LONGEST_READ = 5  # seconds, which is half of what the server allows a request
 
 
 def client():
@@ -72,8 +75,8 @@ def add_largest_machine(admin):
     return machine
 
 
-def send_claim(dealer, machine, serial, replaced):
-    dates = {"installed_on": "2020-01-01", "visited_on": "2021-01-01"}
+def send_claim(dealer, machine, serial, replaced, day=0):
+    dates = {"installed_on": "2020-01-01", "visited_on": str(datetime.date(2021, 1, 1) + datetime.timedelta(day))}
     visit = {"machine_id": machine, "serial": serial, "customer": "Bar Roma", "fault": "It leaks."}
     return dealer("filing/send", entered=visit | dates | {"replaced": replaced})
 
@@ -109,11 +112,58 @@ def check_years_of_claims(admin):
     assert total == PARTS * 101_440 + SETTLED * (3 * 100_000 + 12 * 1_440)
 
 
+# Every query that a dealer may call, so that one that's added later has to be listed here too.
+def dealers_queries():
+    sources = (pathlib.Path(__file__).parent.parent / "src").glob("*.stet")
+    pattern = r"^export query (\w+)\(\s*user: User"
+    return {f"{path.stem}/{name}" for path in sources for name in re.findall(pattern, path.read_text(), re.M)}
+
+
+# Whatever one dealer has sent, each person gets every answer, promptly, with the right figures.
 def check_flood(admin):
-    flooder, machine = add_dealer(admin, "ROS"), add_largest_machine(admin)
-    for n in range(FLOOD):
-        send_claim(flooder, machine, f"S{n}", [PARTS])
-    assert admin("claim_list/backlog")["waiting"] == FLOOD
+    flooder, bystander = add_dealer(admin, "ROS"), add_dealer(admin, "BER")
+    machine, every_part = add_largest_machine(admin), list(range(1, PARTS + 1))
+    months = {time.strftime("%Y-%m", time.gmtime())}
+    own = [send_claim(flooder, machine, "SAME", every_part, day) for day in range(FLOOD)]
+    other = [send_claim(bystander, machine, "SAME", every_part)]
+
+    def read_everything(is_settled):
+        months.add(time.strftime("%Y-%m", time.gmtime()))
+        asked, slowest = set(), 0
+        for person, visible in [(bystander, other), (flooder, own), (admin, own + other)]:
+
+            def read(export, **arguments):
+                nonlocal slowest
+                start = time.monotonic()
+                answer = person(export, **arguments)
+                slowest = max(slowest, time.monotonic() - start)
+                assert slowest < LONGEST_READ, f"{export} took {slowest:.1f} s"
+                asked.add(export)
+                return answer
+
+            worth = PARTS * 101_440
+            open_count, settled_count = (0, len(visible)) if is_settled else (len(visible), 0)
+            assert read("claim_list/backlog") == {"waiting": open_count, "in_review": 0, "amount": open_count * worth}
+            for shelf, count in [("open", open_count), ("settled", settled_count), ("everything", len(visible))]:
+                assert read("claim_list/page", shelf=shelf, query={"sort": "-amount"})["total"] == count
+            payees = [payee for month in months for payee in read("payments/of_month", month=month)["dealers"]]
+            assert sum(payee["total"] for payee in payees) == settled_count * worth
+            assert read("claims/one", id=visible[-1])["statement"]["payment"]["total"] == worth
+            assert bool(read("background/of_claim", id=visible[-1])["other_claims"]) == (len(visible) > 1)
+            for export in ["machines/parts_list", "machines/parts_to_tick"]:
+                read(export, id=machine)
+            for export in ["machines/list", "account/my_name", "account/my_employer", "account/is_admin", "account/is_assessor"]:
+                read(export)
+            if person is not admin:
+                read("filing/my_rate")
+        assert asked == dealers_queries(), asked ^ dealers_queries()
+        print(f"the slowest read of a flood: {slowest:.3f} s")
+
+    read_everything(is_settled=False)
+    for claim in own + other:
+        admin("assessing/approve_rest", seen={"id": claim, "number": 1})
+        admin("assessing/settle", seen={"id": claim, "number": 1 + PARTS})
+    read_everything(is_settled=True)
 
 
 settings = {"ADMIN_EMAIL": "admin@example.com", "ADMIN_PASSWORD": PASSWORD, "SMTP": "log"}
