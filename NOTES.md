@@ -45,6 +45,7 @@ The brief is silent on these. Each says what the app does until the owner decide
 - A visit's date can't be before the installation, or a day that hasn't begun anywhere in the world. There's no deadline for claiming.
 - A warranty runs from the installation date that the dealer enters, through the same day of its last month.
 - Serial numbers are compared by their letters A to Z and their digits, whatever the case or punctuation.
+- A claim's page lists up to 20 other claims with its serial number, those whose visits are nearest, and links to the rest.
 - Each part is claimed at most once on a visit. A machine that has two of something lists each, under its own number.
 - A withdrawn claim frees its visit for a new one.
 - A machine lists up to 500 parts. A part can be removed only when no other is behind it. Machines and dealers can be renamed but not removed, and a dealer's code never changes.

@@ -59,7 +59,7 @@ pub spec fn may_see(db: State, user: User, dealer_code: Text) -> Bool {
   user.role >= Role.assessor.rank() or db.employers.row(user.id) == dealer_code
 }
 
-pub spec fn Viewer.sees(self, dealer_code: Text) -> Bool {
+pub fn Viewer.sees(self, dealer_code: Text) -> Bool {
   @side is :maker or @side == :dealer(dealer_code)
 }
 
@@ -87,72 +87,63 @@ pub fn Viewer.find_claim(self, db: State, id: Str) -> FoundClaim {
   fail calls.not_found("There's no such claim.")
 }
 
-pub fn Viewer.claims(self, db: State) -> List<FoundClaim> {
-  @unwrap_all(match @side {
-    :maker => db.claims.all().to_list()
-    :dealer(code) => db.claims.all_with_key(it => it.dealer, code).to_list()
-  })
+// A claim may hold a copy of 500 parts, and a request has no room for thousands of those. So these
+// lists have only numbers. Find one claim at a time, and keep just what you need from it.
+pub fn Viewer.claim_ids(self, db: State) -> List<Text> {
+  match @side {
+    :maker => db.claims.all().keys()
+    :dealer(code) => db.claims.all_with_key(it => it.dealer, code).keys()
+  }
 }
 
-pub fn Viewer.open_claims(self, db: State) -> List<FoundClaim> {
-  @unwrap_all(db.claims.all_by(it => it.open).to_list())
+pub fn Viewer.open_claim_ids(self, db: State) -> List<Text> {
+  match @side {
+    :maker => db.claims.all_by(it => it.open).keys()
+    :dealer(code) => db.claims.all_with_key(it => it.open, code).keys()
+  }
 }
 
-pub fn Viewer.claims_with_serial(self, db: State, serial: Str) -> List<FoundClaim> {
-  @unwrap_all(db.claims.all_with_key(it => it.serial, serial_key(serial)).to_list())
+pub fn Viewer.settled_claim_ids(self, db: State) -> List<Text> {
+  @only_visible(db, db.claims.all_by(it => it.month).keys())
 }
 
-pub fn Viewer.claims_settled_in(self, db: State, month: time.YearMonth) -> List<FoundClaim> {
-  claim every found in result { found.is_in(db) and @sees(found.dealer_code) }
-  claim result.all_distinct(found => found.id)
+pub fn Viewer.claim_ids_with_serial(self, db: State, serial: Str) -> List<Text> {
+  @only_visible(db, db.claims.all_with_key(it => it.serial, serial_key(serial)).keys())
+}
+
+pub fn Viewer.claim_ids_settled_in(self, db: State, month: time.YearMonth) -> List<Text> {
+  claim every id in result { db.claims.row(id) is some(stored) and @sees(stored.owner) }
+  claim result.all_distinct(id => id)
   claim every id: Text {
     if db.claims.row(id) is some(stored) and opened(stored).has_status_of_history() {
-      result.any(found => found.id == id)
-        == (@sees(stored.owner) and opened(stored).is_payable_in(month))
+      result.has(id) == (@sees(stored.owner) and opened(stored).is_payable_in(month))
     }
   }
 
-  rows = db.claims.all_with_key(it => it.month, month.first_day()).to_list()
+  ids = db.claims.all_with_key(it => it.month, month.first_day()).keys()
 
   // The index has just the claims whose history has a settling in that month.
-  prove every row in rows {
-    db.claims.row(row.0) is some(stored) and identical(stored, row.1)
+  prove every id in ids {
+    db.claims.row(id) is some(stored) and opened(stored).settled_on()?.year_month() == month
   }
 
-  prove every row in rows { opened(row.1).settled_on()?.year_month() == month }
   prove every id: Text {
     if db.claims.row(id) is some(stored) and opened(stored).settled_on()?.year_month() == month {
-      any row in rows { row.0 == id }
+      ids.has(id)
     }
   }
 
-  @unwrap_all(rows)
+  @only_visible(db, ids)
 }
 
-// Leaves out the rows that the viewer may not see.
-fn Viewer.unwrap_all(self, rows: [(Text, Private<Claim>)]) -> List<FoundClaim> {
-  claim every found in result {
-    any row in rows { identical(@unwrap(row.0, row.1), some(found)) }
+fn Viewer.only_visible(self, db: State, ids: [Text]) -> List<Text> {
+  claim every id: Text {
+    result.has(id) == (ids.has(id) and db.claims.row(id) is some(stored) and @sees(stored.owner))
   }
 
-  claim every row in rows {
-    if @sees(row.1.owner) { result.any(found => found.id == row.0) }
-  }
+  claim if ids.all_distinct(id => id) { result.all_distinct(id => id) }
 
-  claim if rows.all_distinct(row => row.0) { result.all_distinct(found => found.id) }
-
-  var visible = List<FoundClaim>()
-  for done, (id, stored) in rows {
-    invariant every found in visible {
-      any row in rows[..done] { identical(@unwrap(row.0, row.1), some(found)) }
-    }
-
-    invariant if rows.all_distinct(row => row.0) { visible.all_distinct(found => found.id) }
-
-    if @unwrap(id, stored) is some(found) { visible.push(found) }
-  }
-
-  visible
+  ids.filter(id => db.claims.read(id, stored => @sees(stored.owner)) == true)
 }
 
 // To amend a claim is to correct it or withdraw it.

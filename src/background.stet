@@ -12,21 +12,36 @@ pub data HistoryLine { at: Moment, text: Text }
 // `same_parts` names the parts that were replaced on both visits.
 pub data OtherClaim { key id: Text, visited_on: Date, status: Status, same_parts: List<Text> }
 
-pub data Background { history: List<HistoryLine>, other_claims: List<OtherClaim> }
+pub data Background {
+  history: List<HistoryLine>,
+  other_claims: List<OtherClaim>,
+  unlisted_claims: Int,  // how many more there are, whose visits are further from this one
+}
+
+const max_other_claims = 20
 
 export query of_claim(user: User, db: State, id: Text) -> Background {
   viewer = access.viewer(db, user)
   saved = viewer.find_claim(db, id).saved
-  others = viewer.claims_with_serial(db, saved.visit.serial).filter(other => other.id != id)
+  others = viewer.claim_ids_with_serial(db, saved.visit.serial).filter(other => other != id)
+  var nearest =
+    others.map(other => (days_apart(saved, viewer.find_claim(db, other).saved), copy other))
+  nearest.sort()
+  nearest.truncate(max_other_claims)
   Background {
     history: saved.history.map(event => HistoryLine {
       at: event.at,
       text: "{account.name_of(db, event.user_id)} {describe(saved, event.act)}",
     }),
-    other_claims: others
-      .map(other => OtherClaim(saved, other))
+    other_claims: nearest
+      .map(((_, other)) => OtherClaim(saved, viewer.find_claim(db, other)))
       .sorted_by(other => other.visited_on),
+    unlisted_claims: others.size - nearest.size,
   }
+}
+
+fn days_apart(this: Claim, other: Claim) -> Int {
+  (this.visit.visited_on.day_number() - other.visit.visited_on.day_number()).abs()
 }
 
 fn describe(saved: Claim, act: Act) -> Text {

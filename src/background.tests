@@ -45,6 +45,26 @@ test "an assessor sees every claim on the same machine, and a dealer only their 
   })
 }
 
+test "of a machine's many claims, the nearest visits are listed, with a link to the rest" {
+  set_time_limit(2m)
+  play(() => {
+    desk = Desk()
+    for date in 1..=24 {
+      visited_on = day("2027-01-{date.zero_pad(2)}")
+      _ = desk.ann.send(Server.filing.send(Visit {
+        ..sample_visit(desk.machine, [wand]),
+        visited_on,
+      }))
+    }
+
+    tab = desk.ida.open_tab("/claims/ROS-0012")
+    expect tab.texts(css(".other-claims a"))
+      == List.filled_by(21, at => "ROS-{(at + 2).zero_pad(4)}").filter(id => id != "ROS-0012")
+    tab.click("And 3 more")
+    expect tab.count(css(".row-link")) == 24
+  })
+}
+
 test "a visit is covered through the anniversary, and flagged from the next day" {
   play(() => {
     desk = Desk()

@@ -7,7 +7,7 @@ import server/backend { User }
 import ../share/ruling { Status }
 import ../share/values { Euros }
 import ../share/visit { serial_key }
-import ./access { FoundClaim }
+import ./access { FoundClaim, Viewer }
 import ./state { State }
 
 pub type Shelf = open | settled | everything
@@ -29,29 +29,32 @@ pub ClaimRow is fields.Fields
 pub data Backlog { waiting: Int, in_review: Int, amount: Euros }
 
 export query backlog(user: User, db: State) -> Backlog {
-  open = access.viewer(db, user).open_claims(db)
+  open = rows_on(db, access.viewer(db, user), :open)
   Backlog {
-    waiting: open.count(found => found.saved.status is :waiting),
-    in_review: open.count(found => found.saved.status is :in_review),
-    amount: open.sum(found => found.saved.payment().total),
+    waiting: open.count(row => row.status is :waiting),
+    in_review: open.count(row => row.status is :in_review),
+    amount: open.sum(row => row.amount),
   }
 }
 
 export query page(user: User, db: State, shelf: Shelf, query: Query) -> ServerPage<ClaimRow> {
-  viewer = access.viewer(db, user)
-  shelved = match shelf {
-    :open => viewer.open_claims(db)
-    :settled => viewer.claims(db).filter(found => found.saved.status is :settled)
-    :everything => viewer.claims(db)
-  }
-
   words = query.search_words()
-  var rows =
-    shelved.map(found => ClaimRow(db, found)).filter(row => words.all(word => row.mentions(word)))
+  var rows = rows_on(db, access.viewer(db, user), shelf)
+  rows.retain(row => words.all(word => row.mentions(word)))
   order = query.order("-sent_at")
   sort(edit rows, order.field)
   if order.is_descending { rows.reverse() }
   query.page_of(rows)
+}
+
+fn rows_on(db: State, viewer: Viewer, shelf: Shelf) -> List<ClaimRow> {
+  ids = match shelf {
+    :open => viewer.open_claim_ids(db)
+    :settled => viewer.settled_claim_ids(db)
+    :everything => viewer.claim_ids(db)
+  }
+
+  ids.map(id => ClaimRow(db, viewer.find_claim(db, id)))
 }
 
 fn ClaimRow.new(db: State, found: FoundClaim) -> ClaimRow {

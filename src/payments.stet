@@ -8,11 +8,12 @@ import server/http
 import server/sheets
 import ../share/payment { Payment }
 import ../share/values { Euros }
-import ./access { FoundClaim }
+import ./access { FoundClaim, Viewer }
 import ./state { database, opened, State }
 
 pub data PaymentRow {
   key id: Text,
+  dealer_code: Text,
   customer: Text,
   settled_on: Date,
   minutes: Int,
@@ -61,11 +62,13 @@ spec fn are_payments_for(
 spec fn DealerPayment.is_right(self, db: State) -> Bool {
   @rows.all_distinct(row => row.id)
     and @total == @rows.sum(row => row.total)
-    and every row in @rows {
-      db.claims.row(row.id) is some(stored)
-        and stored.owner == @code
-        and row.shows(opened(stored).payment())
-    }
+    and every row in @rows { row.dealer_code == @code and row.is_right(db) }
+}
+
+spec fn PaymentRow.is_right(self, db: State) -> Bool {
+  db.claims.row(@id) is some(stored)
+    and stored.owner == @dealer_code
+    and @shows(opened(stored).payment())
 }
 
 spec fn PaymentRow.shows(self, paid: Payment) -> Bool {
@@ -76,8 +79,8 @@ spec fn PaymentRow.shows(self, paid: Payment) -> Bool {
 fn by_dealer(db: State, user: User, month: YearMonth) -> List<DealerPayment> {
   claim if succeeds { are_payments_for(db, user, month, result) }
 
-  settled = access.viewer(db, user).claims_settled_in(db, month)
-  groups = settled.group_by(found => copy found.dealer_code)
+  settled = rows_settled_in(db, access.viewer(db, user), month)
+  groups = settled.group_by(row => copy row.dealer_code)
   var dealers = List<DealerPayment>()
   for code, own in groups {
     invariant dealers.all_distinct(dealer => dealer.code)
@@ -86,49 +89,60 @@ fn by_dealer(db: State, user: User, month: YearMonth) -> List<DealerPayment> {
     }
 
     invariant every dealer in dealers {
-      every row in dealer.rows { settled.any(found => found.id == row.id) }
+      every row in dealer.rows { settled.any(it => it.id == row.id) }
     }
 
-    invariant every found in settled {
-      _rest.has(found.dealer_code)
-        or dealers.any(dealer => dealer.rows.any(row => row.id == found.id))
+    invariant every row in settled {
+      _rest.has(row.dealer_code) or dealers.any(dealer => dealer.rows.any(it => it.id == row.id))
     }
 
-    prove identical(own, settled.filter(found => found.dealer_code == code))
-    prove own.all_distinct(found => found.id)
-    prove every found in own {
-      found.is_in(db) and found.dealer_code == code and settled.any(it => it.id == found.id)
+    prove identical(own, settled.filter(row => row.dealer_code == code))
+    prove own.all_distinct(row => row.id)
+    prove every row in own {
+      row.is_right(db) and row.dealer_code == code and settled.any(it => it.id == row.id)
     }
 
     prove access.may_see(db, user, code)
-    dealers.push(DealerPayment(db, code, own))
+    total = own.sum(row => row.total)
+    dealers.push(DealerPayment { code, name: db.dealer(code).name, rows: own, total })
   }
 
   dealers
 }
 
-fn DealerPayment.new(db: State, code: Text, own: [FoundClaim]) -> DealerPayment {
-  claim if succeeds { result.code == code and result.rows.size == own.size }
+fn rows_settled_in(db: State, viewer: Viewer, month: YearMonth) -> List<PaymentRow> {
+  claim if succeeds { result.all_distinct(row => row.id) }
   claim if succeeds {
-    every i in 0..own.size { result.rows[i].id == own[i].id }
+    every row in result { row.is_right(db) and viewer.sees(row.dealer_code) }
   }
 
-  claim if succeeds
-      and own.all_distinct(found => found.id)
-      and every found in own { found.is_in(db) and found.dealer_code == code } {
-    result.is_right(db)
+  claim every id: Text {
+    if succeeds and db.claims.row(id) is some(stored) and opened(stored).has_status_of_history() {
+      result.any(row => row.id == id)
+        == (viewer.sees(stored.owner) and opened(stored).is_payable_in(month))
+    }
   }
 
-  rows = own.map(found => PaymentRow(found))
-  DealerPayment { code, name: db.dealer(code).name, rows, total: rows.sum(row => row.total) }
+  ids = viewer.claim_ids_settled_in(db, month)
+  var rows = List<PaymentRow>()
+  for done, id in ids {
+    invariant rows.size == done and every at in 0..done { rows[at].id == ids[at] }
+    invariant every row in rows { row.is_right(db) and viewer.sees(row.dealer_code) }
+
+    rows.push(PaymentRow(viewer.find_claim(db, id)))
+  }
+
+  rows
 }
 
 fn PaymentRow.new(found: FoundClaim) -> PaymentRow {
-  claim result.id == found.id and result.shows(found.saved.payment())
+  claim result.id == found.id and result.dealer_code == found.dealer_code
+  claim result.shows(found.saved.payment())
 
   paid = found.saved.payment()
   PaymentRow {
     id: found.id,
+    dealer_code: found.dealer_code,
     customer: found.saved.visit.customer,
     settled_on: found.saved.settled_on() else panic("only a settled claim is in a month"),
     minutes: paid.minutes,

@@ -1,5 +1,6 @@
 // What helps to judge a claim: its warranty, the machine's other claims, and its history.
 import locale
+import ../../share/visit { serial_key }
 import ../../src/background { HistoryLine, OtherClaim }
 import ../../src/claims { ShownClaim }
 import ./layout { StatusBadge }
@@ -12,7 +13,7 @@ pub view WarrantyWarning(shown: ShownClaim) {
   }
 }
 
-pub view OtherClaims(others: List<OtherClaim>) {
+pub view OtherClaims(others: List<OtherClaim>, unlisted: Int, serial: Str) {
   if others.is_empty() { return }
   <div class="stack tight screen-only">
     <h2>"Same serial number"</h2>
@@ -29,6 +30,11 @@ pub view OtherClaims(others: List<OtherClaim>) {
         </li>
       }
     </ul>
+    if unlisted > 0 {
+      <a href="/?shelf=everything&search={serial_key(serial)}">
+        "And {unlisted.with_commas()} more"
+      </a>
+    }
   </div>
 }
 

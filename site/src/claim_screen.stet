@@ -42,7 +42,11 @@ view ClaimScreen(id: Text) at "/claims/{id}" in Shell {
     </div>
     <aside class="stack roomy">
       <Receipt shown={@shown}/>
-      <OtherClaims others={@context.other_claims}/>
+      <OtherClaims
+        others={@context.other_claims}
+        unlisted={@context.unlisted_claims}
+        serial={@shown.visit.serial}
+      />
       <History lines={@context.history}/>
     </aside>
   </div>
