@@ -94,18 +94,24 @@ pub spec fn needs(parts: [Part], repair: PartId, at: Int) -> Bool {
     })
 }
 
-// Says for each of `parts` whether it has to come off to replace `repair`.
-pub fn teardown(parts: Parts, repair: PartId) -> List<Bool> {
+// Says for each of `parts` whether it has to come off for any of `repairs`. Every list of claims
+// works this out for each of its rows, so it takes one pass, however many repairs there are.
+fn teardown(parts: Parts, repairs: [PartId]) -> List<Bool> {
   claim result.size == parts.size
-  claim every at in 0..parts.size { result[at] == needs(parts, repair, at) }
+  claim every at in 0..parts.size {
+    result[at] == any repair in repairs { needs(parts, repair, at) }
+  }
 
-  var is_needed = List.filled(parts.size, false), wanted: List<PartId> = [repair]
+  var is_needed = List.filled(parts.size, false), wanted = Set.of(repairs)
   for at, part in reverse parts {
     invariant is_needed.size == parts.size
-    invariant every i in 0..parts.size { is_needed[i] == (i >= at and needs(parts, repair, i)) }
+    invariant every i in 0..parts.size {
+      is_needed[i] == (i >= at and any repair in repairs { needs(parts, repair, i) })
+    }
+
     invariant every id: PartId {
       wanted.has(id)
-        == (id == repair
+        == (repairs.has(id)
           or any later in at..parts.size { is_needed[later] and parts[later].is_behind(id) })
     }
 
@@ -151,7 +157,7 @@ pub fn steps_for(parts: Parts, repairs: [PartId]) -> Parts {
     if repairs.has(part.id) { result.has(part) }
   }
 
-  teardowns = repairs.map(repair => teardown(parts, repair))
+  needed = teardown(parts, repairs)
   var steps = List<Part>()
   for done, part in parts {
     invariant every at in 0..parts.size {
@@ -162,7 +168,7 @@ pub fn steps_for(parts: Parts, repairs: [PartId]) -> Parts {
     invariant steps.sum(step => step.details.minutes) == minutes_before(parts, repairs, done)
     invariant steps == parts[..done].filter(step => is_needed_for(parts, repairs, step.id))
 
-    is_needed = teardowns.any(needed => needed[done])
+    is_needed = needed[done]
     prove is_needed == any repair in repairs { needs(parts, repair, done) }
     prove is_needed == is_needed_for(parts, repairs, part.id)
     if is_needed { steps.push(part) }
