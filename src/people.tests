@@ -99,3 +99,21 @@ test "someone who becomes an assessor stops working for their dealer" with scena
     expect signed_in("ann").send(Server.machines.list()) fails e and e.kind is :forbidden
   })
 }
+
+test "a dialog that was left open doesn't give back a dealer's claims" with scenarios, test_tabs {
+  play(() => {
+    admin = signed_in("admin")
+    add_dealer(admin, "ROS", "Rossi", 50.00)
+    ((ann, _), (ida, _)) = (invited("ann", employer: "ROS"), invited("ida", :assessor))
+    (first, second) = (ida.open_tab("/people"), admin.open_tab("/people"))
+    for tab in [first, second] {
+      tab.click("Change ann@example.com")
+      tab.click("Change dealer")
+    }
+
+    second.type("Dealer they work for", "None")
+    second.click("Save")
+    first.click("Save")
+    expect ann.send(Server.machines.list()) fails e and e.kind is :forbidden
+  })
+}
