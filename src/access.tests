@@ -12,7 +12,7 @@ import ./dealers { add_dealer }
 import ./desk { Desk }
 import ./machines { add_machine, change_part, saved_part }
 import ./main { play }
-import ./people { invited }
+import ./people { invited, moving }
 import ./saved_claim { sample_visit }
 import ./filing
 
@@ -102,7 +102,7 @@ fn set_up_users(name: Str) -> Customer {
     (invited("clerk-{name}", :assessor), invited("left-{name}", :assessor))
   ((user, user_id), unlinked) = (invited(name), joined("new-{name}"))
   add_dealer(admin, name, "{name} repairs", 50.00)
-  admin.send(Server.people.set_employer(user_id, name.upper_ascii()))
+  _ = admin.send(moving(user_id, none, name.upper_ascii()))
   machine_id = add_machine(admin, "Aurora {name.size}")
   _ = admin.send(Server.machines.add(Model { name: "Brera {name.size}" }, machine_id))
   entered = Visit { ..sample_visit(machine_id, [element, probe]), customer: "Bar {name}" }

@@ -10,7 +10,7 @@ import ./dealers
 import ./desk { Desk, limescale }
 import ./machines { add_machine, change_part, saved_part }
 import ./main { play }
-import ./people { invited }
+import ./people { invited, moving }
 import ./saved_claim { day, sample_visit }
 
 with scenarios
@@ -35,7 +35,7 @@ test "a claim is seen by its dealer's people, and by no other dealer's" {
     expect desk.bo.send(reading) fails e and e.message == "There's no such claim."
     expect anonymous().send(reading) fails e and e.kind is :signed_out
 
-    desk.ida.send(Server.people.set_employer(desk.ann_id, "BER"))
+    _ = desk.ida.send(moving(desk.ann_id, "ROS", "BER"))
     expect desk.ann.send(reading) fails e and e.kind is :not_found
   })
 }

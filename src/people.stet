@@ -4,7 +4,7 @@
 //
 // Nothing here sets a password or an address, since whoever can do that can sign in as anyone, and
 // read what's private to them. People choose their own passwords, by a link that's mailed to them.
-import calls
+import calls { Edit }
 import fields
 import server/backend { After, Staff, Tx }
 import server/members
@@ -83,13 +83,23 @@ Invitation is backend.Change {
   }
 }
 
-export mutation set_employer(_: Staff, edit db: State, edit tx: Tx, id: Text, employer: Text?) {
+pub data Employment { employer: Text? }
+
+export mutation set_employer(
+  _: Staff,
+  edit db: State,
+  edit tx: Tx,
+  id: Text,
+  change: Edit<Employment>,
+) -> Employment {
   member = tx.members.get(id) else fail calls.not_found("That person's account has been removed.")
   if roles.with_rank(member.role) is not :dealer {
     fail calls.invalid("An assessor can't work for a dealer.")
   }
 
-  employ(edit db, id, employer)
+  changed = change.over(Employment { employer: db.employers.get(id) })
+  employ(edit db, id, changed.employer)
+  changed
 }
 
 fn employ(edit db: State, user_id: Str, employer: Text?) {

@@ -1,3 +1,4 @@
+import calls { ExportCall }
 import test_tabs { open_tab }
 import server/scenarios { TestClient, anonymous, checkpoint }
 import ./account { mailed_code, signed_in }
@@ -14,6 +15,13 @@ pub fn invited(name: Str, role: Role = :dealer, employer: Text? = none) -> (Test
   admin.send(Server.people.invite(name, "{name.lower_ascii()}@example.com", role, employer))
   anonymous().send(Server.reset.set_password(mailed_code(name, since), "a-password"))
   (signed_in(name), id_of(admin, name))
+}
+
+pub fn moving(id: Str, from: Text?, to: Text?) -> ExportCall<Employment> {
+  Server.people.set_employer(
+    id,
+    Edit.of(Employment { employer: from }, Employment { employer: to }),
+  )
 }
 
 fn id_of(staff: TestClient, name: Str) -> Text {
@@ -72,8 +80,8 @@ test "someone sees nothing until an assessor links them to a dealer" with scenar
     expect ann.open_tab("/")
       .is_visible("Your account isn't linked to a dealer. Ask the assessor to link it.")
     expect ann.send(Server.machines.list()) fails e and e.kind is :forbidden
-    expect ann.send(Server.people.set_employer(ann_id, "ROS")) fails e and e.kind is :forbidden
-    expect admin.send(Server.people.set_employer(ann_id, "BER")) fails e
+    expect ann.send(moving(ann_id, none, "ROS")) fails e and e.kind is :forbidden
+    expect admin.send(moving(ann_id, none, "BER")) fails e
       and e.message == "There's no such dealer."
 
     office = admin.open_tab("/people")
@@ -93,7 +101,7 @@ test "someone who becomes an assessor stops working for their dealer" with scena
     add_dealer(admin, "ROS", "Rossi", 50.00)
     (_, ann_id) = invited("ann", employer: "ROS")
     admin.send(Server.people.set_role(ann_id, :assessor))
-    expect admin.send(Server.people.set_employer(ann_id, "ROS")) fails e
+    expect admin.send(moving(ann_id, none, "ROS")) fails e
       and e.message == "An assessor can't work for a dealer."
     admin.send(Server.people.set_role(ann_id, :dealer))
     expect signed_in("ann").send(Server.machines.list()) fails e and e.kind is :forbidden

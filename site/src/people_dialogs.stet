@@ -1,8 +1,9 @@
 // Inviting someone, and saying which dealer they work for.
+import editing { Draft }
 import widgets/dialog { Dialog }
 import widgets/toasts
 import ../../src/dealers { ListedDealer }
-import ../../src/people { Person }
+import ../../src/people { Employment, Person }
 import ../../src/roles { Role }
 import ./layout { DialogButtons, Field }
 
@@ -31,22 +32,34 @@ pub view InviteDialog(dealers: List<ListedDealer>, is_admin: Bool, on.close) {
       if is_admin and not @is_dealer {
         <p class="muted">"An admin can demote or disable any other admin, including you."</p>
       }
-      <DealerSelect dealers={dealers} required disabled={not @is_dealer}/>
+      <label>
+        "Dealer they work for"
+        <select name="employer" required disabled={not @is_dealer}>
+          <DealerOptions dealers={dealers}/>
+        </select>
+      </label>
       <DialogButtons submit="Invite" on.cancel={on.close()}/>
     </form>
   </Dialog>
 }
 
 pub view EmployerDialog(person: Person, dealers: List<ListedDealer>, on.close) {
+  var draft = Draft.of(Employment { employer: person.employer_code })
+
   <Dialog aria-label="Their dealer" on.close={on.close()}>
     <form
+      edits={edit @draft}
+      key={person.id}
       on.submit={
         await Server.people.set_employer(person.id, form)
         on.close()
       }
     >
       <h2>{person.name}</h2>
-      <DealerSelect dealers={dealers} value={person.employer_code else ""}/>
+      <label>
+        "Dealer they work for"
+        <select value={edit @draft.employer}><DealerOptions dealers={dealers}/></select>
+      </label>
       <p class="muted">
         "They'll see all of this dealer's claims. Those that they've already sent stay where they are."
       </p>
@@ -55,14 +68,9 @@ pub view EmployerDialog(person: Person, dealers: List<ListedDealer>, on.close) {
   </Dialog>
 }
 
-view DealerSelect(dealers: List<ListedDealer>, ...select) {
-  <label>
-    "Dealer they work for"
-    <select name="employer" ...>
-      <option value="">"None"</option>
-      for dealer in dealers {
-        <option value={dealer.code}>{dealer.details.name}</option>
-      }
-    </select>
-  </label>
+view DealerOptions(dealers: List<ListedDealer>) {
+  <option value="">"None"</option>
+  for dealer in dealers {
+    <option value={dealer.code}>{dealer.details.name}</option>
+  }
 }

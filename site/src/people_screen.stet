@@ -23,7 +23,7 @@ view PeopleScreen() at "/people" in Shell {
   ]
   live table = data_table.table(@everyone, person => person.id, @columns, default_sort: "name")
   var is_inviting = false
-  var moving: Person? = none
+  var moving_id: Text? = none
 
   <title>"People"</title>
   <header>
@@ -41,7 +41,7 @@ view PeopleScreen() at "/people" in Shell {
             "No dealer"
           </span>
         "actions" => if person.may_change {
-          <PersonMenu person={person} is_admin={@is_admin} on.move={@moving = person}/>
+          <PersonMenu person={person} is_admin={@is_admin} on.move={@moving_id = person.id}/>
         }
         else => "{@table.cell_text(person, field)}"
       }
@@ -50,8 +50,8 @@ view PeopleScreen() at "/people" in Shell {
   if @is_inviting {
     <InviteDialog dealers={@dealers} is_admin={@is_admin} on.close={@is_inviting = false}/>
   }
-  if @moving is some(person) {
-    <EmployerDialog person={person} dealers={@dealers} on.close={@moving = none}/>
+  if @everyone.first_where(it => it.id == @moving_id) is some(person) {
+    <EmployerDialog person={person} dealers={@dealers} on.close={@moving_id = none}/>
   }
 }
 
