@@ -33,3 +33,19 @@ test "an assessor adds a dealer, is told of mistakes, and changes its rate"
     expect rows(tab, "Dealers") == ["Berg | BER | Graz | €61.50", "Rossi | ROS | Turin | €52.00"]
   })
 }
+
+test "a dealer can't be given another's name" with scenarios {
+  play(() => {
+    admin = signed_in("admin")
+    add_dealer(admin, "ROS", "Rossi", 50.00)
+    add_dealer(admin, "BER", "Berg", 72.00)
+    taken = "ROS already has that name. Add the town, or something else that tells them apart."
+    expect add_dealer(admin, "ROM", " rossi", 90.00) fails e and e.message == taken
+
+    berg = DealerDetails { name: "Berg", town: "Turin", hourly_rate: 72.00 }
+    (other, own) = (DealerDetails { ..berg, name: "ROSSI" }, DealerDetails { ..berg, name: "BERG" })
+    expect admin.send(Server.dealers.update("BER", Edit.of(berg, other))) fails e
+      and e.message == taken
+    expect admin.send(Server.dealers.update("BER", Edit.of(berg, own))) == own
+  })
+}
