@@ -48,6 +48,15 @@ pub fn State.dealer(self, code: Str) -> DealerDetails {
   @dealers.get(code)?.details else fail calls.not_found("There's no such dealer.")
 }
 
+// Returns their codes.
+pub fn State.dealers_named(self, name: Str) -> List<Text> {
+  wanted = unicode.name_key(name)
+  @dealers.all()
+    .to_list()
+    .filter(((_, dealer)) => unicode.name_key(dealer.details.name) == wanted)
+    .map(((code, _)) => copy code)
+}
+
 pub fn State.machine(self, id: Str) -> Machine {
   @machines.get(id) else fail calls.not_found("There's no such machine.")
 }
@@ -87,6 +96,14 @@ pub State is saved_state.Stored {
       is_assessor or lists_are_untouched,
     )
     proved require kept_lists
+
+    // Staff choose whose claims someone sees, and whom to pay, by the dealer's name.
+    has_own_name = dealers.all_new_values(
+      before.dealers,
+      row => unicode.name_key(row.details.name),
+      name => after.dealers_named(name).size == 1,
+    )
+    tx.guard_rule("no two dealers have the same name", has_own_name)
 
     // Claims name both, and a month's payments can't be listed without their dealers.
     none_is_removed = dealers.all_changes(before.dealers, (_, _, new_row) => new_row is not none)

@@ -142,6 +142,13 @@ test "a dealer or a machine is never removed" {
     == rule
 }
 
+test "no two dealers have the same name" {
+  namesake = Dealer { details: DealerDetails { name: "ros ", town: "Milan", hourly_rate: 90.00 } }
+  code = each("BER", "NEW", "ROS")
+  expect refusal_of_edit("ida", :admin, :settled, current => current.dealers.put(code, namesake))
+    == if code == "ROS" { none } else { some(Text("no two dealers have the same name")) }
+}
+
 test "a settled claim has one settling in its history, and an open claim has none" {
   var undated = assessed(:waiting, :settled), twice = copy undated, still_open = copy undated
   _ = undated.history.pop()
