@@ -1,6 +1,7 @@
 // The firms that repair machines, and what each is paid for an hour.
 import calls { Edit }
 import fields
+import unicode { name_key }
 import server/backend { Staff }
 import ../share/dealer { DealerDetails, DealerCode }
 import ./state { Dealer, State }
@@ -19,6 +20,7 @@ export mutation add(_: Staff, edit db: State, code: DealerCode, details: DealerD
     fail calls.invalid("{other.details.name} already has that code.", field: "code")
   }
 
+  check_name_is_free(db, details.name)
   db.dealers.insert(capitals, Dealer { details })
 }
 
@@ -28,7 +30,18 @@ export mutation update(
   code: Text,
   change: Edit<DealerDetails>,
 ) -> DealerDetails {
-  details = change.over(db.dealer(code))
+  saved = db.dealer(code)
+  details = change.over(saved)
+  if name_key(details.name) != name_key(saved.name) { check_name_is_free(db, details.name) }
   db.dealers.put(code, Dealer { details })
   details
+}
+
+fn check_name_is_free(db: State, name: Str) {
+  if db.dealers_named(name).first() is some(other) {
+    fail calls.invalid(
+      "{other} already has that name. Add the town, or something else that tells them apart.",
+      field: "name",
+    )
+  }
 }
