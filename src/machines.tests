@@ -147,3 +147,16 @@ test "a dealer reads a parts list, and can't change it" with test_tabs {
     expect change_part(ann, id, wand, it => { it.price = 999.00 }) fails e and e.kind is :forbidden
   })
 }
+
+test "of two parts with the same name, an assessor can choose the one that's in the way"
+    with test_tabs {
+  play(() => {
+    admin = signed_in("admin")
+    id = add_machine(admin, "Aurora")
+    admin.send(Server.machines.add_part(id, part(7, "Panel", 40.00, 45, []).details))
+    tab = admin.open_tab("/machines/{id}")
+    tab.click("Add a part")
+    tab.type("Must come off first", "Panel")
+    expect tab.texts(css("[role=option]")) == ["Panel (P-1)", "Panel (P-7)"]
+  })
+}
