@@ -46,7 +46,7 @@ The brief is silent on these. Each says what the app does until the owner decide
 - A warranty runs from the installation date that the dealer enters, through the same day of its last month.
 - Serial numbers are compared by their letters A to Z and their digits, whatever the case or punctuation.
 - A claim's page lists up to 20 other claims with its serial number, those whose visits are nearest, and links to the rest.
-- Each part is claimed at most once on a visit. A machine that has two of something lists each, under its own number.
+- Each part is claimed at most once on a visit. A machine that has two of something lists each, under its own number, and a part's number is always shown with its name.
 - A withdrawn claim frees its visit for a new one.
 - A machine lists up to 500 parts. A part can be removed only when no other is behind it. Machines and dealers can be renamed but not removed, and a dealer's code never changes. No two machines, and no two dealers, can be given the same name.
 - Someone who moves to another dealer leaves their claims behind, and someone who becomes an assessor stops working for their dealer.

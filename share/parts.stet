@@ -35,6 +35,9 @@ pub data Part { key id: PartId, details: PartDetails }
 // that names a missing part, has no such order, so it can't be saved.
 pub type Parts = List<Part> where it.size <= max_parts and is_in_order(it)
 
+// Two parts may have the same name, as a left and a right panel do, but never the same number.
+pub fn Part.label(self) -> Text { "{@details.name} ({@details.number})" }
+
 pub fn Part.is_behind(self, other: PartId) -> Bool { @details.behind.has(other) }
 
 pub fn find(parts: [Part], id: PartId) -> Part? { parts.first_where(part => part.id == id) }

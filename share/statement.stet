@@ -11,11 +11,12 @@ pub data PartLine {
   mark: Int,
   name: Text,
   number: Text,
+  label: Text,
   price: Euros,
   ruling: Ruling?,
 }
 
-pub data StepLine { key id: PartId, name: Text, minutes: Int, needed_by: List<Int>, is_paid: Bool }
+pub data StepLine { key id: PartId, label: Text, minutes: Int, needed_by: List<Int>, is_paid: Bool }
 
 pub PartLine is fields.Fields
 pub StepLine is fields.Fields
@@ -86,7 +87,7 @@ pub fn Statement.new(
   teardowns = lines.map(line => steps_for(listed, [line.id]))
   steps = steps_for(listed, replaced).map(step => StepLine {
     id: step.id,
-    name: step.details.name,
+    label: step.label(),
     minutes: step.details.minutes,
     needed_by: lines.map(line => line.mark).filter(mark => teardowns[mark - 1].has(step)),
     is_paid: paid.steps.has(step),
@@ -151,6 +152,7 @@ fn part_lines(listed: Parts, replaced: [PartId], rulings: Rulings) -> List<PartL
       mark: lines.size + 1,
       name: part.details.name,
       number: part.details.number,
+      label: part.label(),
       price: part.details.price,
       ruling: rulings.get(part.id),
     })

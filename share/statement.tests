@@ -6,7 +6,7 @@ fn refusing(refused: [PartId]) -> Statement {
 }
 
 fn paid_steps(statement: Statement) -> List<Text> {
-  statement.steps.filter(it => it.is_paid).map(it => it.name)
+  statement.steps.filter(it => it.is_paid).map(it => it.label)
 }
 
 test "each step says which repairs need it" {
@@ -18,7 +18,7 @@ test "each step says which repairs need it" {
 
 test "a refused part's own step is still paid while an approved repair needs it" {
   statement = refusing([cover, element])
-  expect paid_steps(statement) == ["Panel", "Cover", "Probe"]
+  expect paid_steps(statement) == ["Panel (P-1)", "Cover (P-2)", "Probe (P-4)"]
   expect (statement.payment.for_parts, statement.minutes_apart) == (18.25, 23)
 }
 

@@ -151,15 +151,15 @@ test "an assessor rules and settles, while the dealer watches the statement" wit
     desk = Desk()
     address = "/claims/{desk.send(desk.ann, [element, probe, wand])}"
     (office, shop) = (desk.ida.open_tab(address), desk.ann.open_tab(address))
-    expect office.is_disabled("Settle claim") and not shop.is_visible("Approve Wand")
+    expect office.is_disabled("Settle claim") and not shop.is_visible("Approve Wand (P-6)")
 
-    office.click("Refuse Element")
+    office.click("Refuse Element (P-3)")
     office.type("Reason, for the dealer", " ")
     office.click("Refuse part")
     expect office.is_visible("Give a reason, in up to 300 characters.")
     office.click("Limescale damage")
     office.click("Refuse part")
-    office.click("Approve Wand")
+    office.click("Approve Wand (P-6)")
     expect office.texts(css(".ruling [aria-pressed=true]")) == ["Refuse", "Approve"]
     expect totals(office).ends_with("Provisional | €96.92")
     expect office.is_visible("This includes 1 part with no ruling yet.")
@@ -168,7 +168,7 @@ test "an assessor rules and settles, while the dealer watches the statement" wit
     office.click("Settle claim")
     expect office.is_visible("Settle ROS-0001 for €96.92?")
     office.click("Settle")
-    expect not office.is_visible("Approve Wand")
+    expect not office.is_visible("Approve Wand (P-6)")
 
     expect becomes_true(15s, () => shop.is_visible("Settled"))
     expect rows(shop, "Parts replaced") == [
@@ -177,11 +177,11 @@ test "an assessor rules and settles, while the dealer watches the statement" wit
       "3 Wand P-6 | Approved | €52.00",
     ]
     expect rows(shop, "Labor") == [
-      "Panel | 1 2 paid once | 5 min",
-      "Cover | 1 2 paid once | 11 min",
-      "Element | 1 | not paid 30 min",
-      "Probe | 2 | 7 min",
-      "Wand | 3 | 9 min",
+      "Panel (P-1) | 1 2 paid once | 5 min",
+      "Cover (P-2) | 1 2 paid once | 11 min",
+      "Element (P-3) | 1 | not paid 30 min",
+      "Probe (P-4) | 2 | 7 min",
+      "Wand (P-6) | 3 | 9 min",
     ]
     expect totals(shop) == "Parts | €70.25 | Labor 32 min at €50.00/h | €26.67 | Payable | €96.92"
   })

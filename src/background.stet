@@ -54,9 +54,9 @@ fn describe(saved: Claim, act: Act) -> Text {
       part =
         saved.terms.steps.first_where(step => step.id == id) else panic("a ruling fixes the terms")
       if ruling is :refused(reason) {
-        "refused {part.details.name}: {reason}"
+        "refused {part.label()}: {reason}"
       } else {
-        "approved {part.details.name}"
+        "approved {part.label()}"
       }
     }
   }
@@ -73,6 +73,6 @@ fn OtherClaim.new(this: Claim, other: FoundClaim) -> OtherClaim {
     id: other.id,
     visited_on: theirs.visited_on,
     status: other.saved.status,
-    same_parts: on_both.map(step => step.details.name),
+    same_parts: on_both.map(step => step.label()),
   }
 }

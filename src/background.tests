@@ -20,9 +20,9 @@ test "the history has each change and who made it, and nothing for a change to n
     expect desk.ann.open_tab("/claims/{id}").texts(css(".history p")) == [
       "Ann sent the claim",
       "Ann corrected it",
-      "Ida approved Element",
-      "Ida refused Element: Limescale",
-      "Ida approved Probe",
+      "Ida approved Element (P-3)",
+      "Ida refused Element (P-3): Limescale",
+      "Ida approved Probe (P-4)",
       "Ida settled it",
     ]
   })
@@ -39,7 +39,7 @@ test "an assessor sees every claim on the same machine, and a dealer only their 
       visited_on: day("2026-12-01"),
     }))
 
-    (own, bergs) = ("ROS-0003 on Dec 1, 2026", "BER-0001 on Feb 25, 2027 Also claims Probe")
+    (own, bergs) = ("ROS-0003 on Dec 1, 2026", "BER-0001 on Feb 25, 2027 Also claims Probe (P-4)")
     expect desk.ida.open_tab("/claims/{id}").texts(css(".other-claims div")) == [own, bergs]
     expect desk.ann.open_tab("/claims/{id}").texts(css(".other-claims div")) == [own]
   })

@@ -22,11 +22,11 @@ test "a dealer's statement has the visit, each part, each step once, and the tot
       "3 Wand P-6 | No ruling | €52.00",
     ]
     expect rows(tab, "Labor") == [
-      "Panel | 1 2 paid once | 5 min",
-      "Cover | 1 2 paid once | 11 min",
-      "Element | 1 | 30 min",
-      "Probe | 2 | 7 min",
-      "Wand | 3 | 9 min",
+      "Panel (P-1) | 1 2 paid once | 5 min",
+      "Cover (P-2) | 1 2 paid once | 11 min",
+      "Element (P-3) | 1 | 30 min",
+      "Probe (P-4) | 2 | 7 min",
+      "Wand (P-6) | 3 | 9 min",
     ]
     expect totals(tab) == "Parts | €166.65 | Labor 62 min at €50.00/h | €51.67 | Claimed | €218.32"
     expect tab.is_visible(

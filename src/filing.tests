@@ -207,13 +207,17 @@ fn filled_in_form(desk: Desk) -> BrowserTab {
 test "the estimate follows the ticks, and matches the claim that's sent" with test_tabs {
   play(() => {
     tab = filled_in_form(Desk())
-    for name in ["Element", "Wand", "Wand"] { tab.click(name) }
+    for name in ["Element (P-3)", "Wand (P-6)", "Wand (P-6)"] { tab.click(name) }
     tab.type("Find a part", "p-4")
     tab.press_in("Find a part", "enter")
     expect tab.texts(css(".ticks label > span")) == ["Probe P-4", "€18.25"]
-    tab.click("Probe")
-    expect tab.texts(css(".steps li"))
-      == ["Panel shared by 2 5 min", "Cover shared by 2 11 min", "Element 30 min", "Probe 7 min"]
+    tab.click("Probe (P-4)")
+    expect tab.texts(css(".steps li")) == [
+      "Panel (P-1) shared by 2 5 min",
+      "Cover (P-2) shared by 2 11 min",
+      "Element (P-3) 30 min",
+      "Probe (P-4) 7 min",
+    ]
     expect totals(tab)
       == "Parts | €114.65 | Labor 53 min at €50.00/h | €44.17 | If approved | €158.82"
 
@@ -227,12 +231,12 @@ test "a mistake is explained, and what was entered outlasts a reload" with test_
     tab = filled_in_form(Desk())
     tab.click("Send claim")
     expect tab.texts(css(".field-error")) == ["Tick each part that you replaced."]
-    tab.click("Wand")
+    tab.click("Wand (P-6)")
     tab.type("Date of visit", "2027-04-01")
     tab.click("Send claim")
     expect tab.texts(css(".field-error")) == ["The visit can't be in the future."]
     tab.reload()
-    expect tab.is_checked("Wand") and tab.value("Customer") == "Bar Roma"
+    expect tab.is_checked("Wand (P-6)") and tab.value("Customer") == "Bar Roma"
   })
 }
 
@@ -241,9 +245,9 @@ test "choosing another machine clears the ticks" with test_tabs {
     desk = Desk()
     _ = add_machine(desk.ida, "Brera")
     tab = filled_in_form(desk)
-    tab.click("Wand")
+    tab.click("Wand (P-6)")
     tab.type("Machine", "Brera")
-    expect not tab.is_checked("Wand") and totals(tab).ends_with("€0.00")
+    expect not tab.is_checked("Wand (P-6)") and totals(tab).ends_with("€0.00")
   })
 }
 
@@ -251,7 +255,7 @@ test "a claim is sent once, whatever the network does" with test_tabs {
   play(() => {
     desk = Desk()
     tab = filled_in_form(desk)
-    tab.click("Wand")
+    tab.click("Wand (P-6)")
     tab.set_network(each(:lost_request(1), :lost_reply(1), :repeat(5s)))
     tab.click("Send claim")
     wait(45s)
@@ -267,11 +271,11 @@ test "a dealer corrects a claim, and the assessor who has it open is stopped onc
     (shop, office) = (desk.ann.open_tab("/claims/{id}"), desk.ida.open_tab("/claims/{id}"))
     expect not office.is_visible("Correct")
     shop.click("Correct")
-    shop.click("Element")
+    shop.click("Element (P-3)")
     shop.click("Save correction")
     expect totals(shop).ends_with("Claimed | €158.82")
 
-    approve = each("Approve Probe", "Approve remaining parts")
+    approve = each("Approve Probe (P-4)", "Approve remaining parts")
     office.click(approve)
     expect office.has_text(css("body"), "has changed since") and desk.shown(id).status is :waiting
     office.click(approve)

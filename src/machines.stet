@@ -100,7 +100,7 @@ export mutation remove_part(_: Staff, edit db: State, id: Text, seen: Seen<Part>
   part = parts.find(saved.parts, seen.value.id) else return
   seen.check_unchanged(part)
   if saved.parts.first_where(other => other.is_behind(part.id)) is some(other) {
-    fail calls.invalid("This has to come off before {other.details.name}. Change that part first.")
+    fail calls.invalid("This has to come off before {other.label()}. Change that part first.")
   }
 
   saved.parts = saved.parts.filter(other => other.id != part.id)

@@ -46,7 +46,7 @@ test "a part is removed only once nothing is behind it, and its id isn't used ag
     id = add_machine(admin, "Aurora")
     expect admin.send(
       Server.machines.remove_part(id, Seen.of(saved_part(admin, id, cover)))
-    ) fails e and e.message == "This has to come off before Element. Change that part first."
+    ) fails e and e.message == "This has to come off before Element (P-3). Change that part first."
 
     admin.send(Server.machines.remove_part(id, Seen.of(saved_part(admin, id, wand))))
     expect admin.send(Server.machines.add_part(id, part(7, "Tip", 3.00, 2, [wand]).details)) fails e
@@ -108,23 +108,25 @@ test "an assessor copies a machine, and adds, edits and removes a part" with tes
     tab.type("Part number", "p-6")
     tab.type("Price (€)", "12.5")
     tab.type("Minutes to remove and refit", "4")
-    for name in ["Cover", "Wand"] {
+    for (name, number) in [("Cover", "P-2"), ("Wand", "P-6")] {
       tab.type("Must come off first", name)
-      tab.click(css("[role=option]", text: name))
+      tab.click(css("[role=option]", text: "{name} ({number})"))
     }
 
     tab.click("Add")
     expect tab.is_visible("Wand has that number.")
     tab.type("Part number", "P-7")
     tab.click("Add")
-    expect rows(tab, "Parts")[6] == "Valve | P-7 | Body | Cover, Wand | 4 min | 29 min | €12.50"
+    expect rows(tab, "Parts")[6]
+      == "Valve | P-7 | Body | Cover (P-2), Wand (P-6) | 4 min | 29 min | €12.50"
 
-    tab.click("Edit Panel")
+    tab.click("Edit Panel (P-1)")
     tab.type("Minutes to remove and refit", "6")
     tab.click("Save")
-    expect rows(tab, "Parts")[6] == "Valve | P-7 | Body | Cover, Wand | 4 min | 30 min | €12.50"
+    expect rows(tab, "Parts")[6]
+      == "Valve | P-7 | Body | Cover (P-2), Wand (P-6) | 4 min | 30 min | €12.50"
 
-    tab.click("Edit Valve")
+    tab.click("Edit Valve (P-7)")
     tab.click("Remove")
     tab.click("Remove it")
     tab.click("Edit machine")
@@ -142,8 +144,9 @@ test "a dealer reads a parts list, and can't change it" with test_tabs {
     add_dealer(admin, "ROS", "Rossi", 50.00)
     (id, (ann, _)) = (add_machine(admin, "Aurora"), invited("ann", employer: "ROS"))
     tab = ann.open_tab("/machines/{id}")
-    expect rows(tab, "Parts")[4] == "Pump | P-5 | Body | Panel, Cover | 23 min | 39 min | €130.00"
-    expect not tab.is_visible("Add a part") and not tab.is_visible("Edit Pump")
+    expect rows(tab, "Parts")[4]
+      == "Pump | P-5 | Body | Panel (P-1), Cover (P-2) | 23 min | 39 min | €130.00"
+    expect not tab.is_visible("Add a part") and not tab.is_visible("Edit Pump (P-5)")
     expect change_part(ann, id, wand, it => { it.price = 999.00 }) fails e and e.kind is :forbidden
   })
 }

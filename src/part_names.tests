@@ -25,13 +25,13 @@ test "every screen gives a part's number with its name" with scenarios, test_tab
     office = desk.ida.open_tab("/machines/{desk.machine}")
     expect_numbers(office)
     office.click("Edit Gasket (P-7)")
-    office.type("Must come off first", "P-8")
     for label in ["Remove", "Remove it"] {
       expect_numbers(office)
       office.click(label)
     }
 
     expect office.screen().contains("This has to come off before")
+    office.type("Must come off first", "P-8")
     expect_numbers(office)
 
     shop = desk.ann.open_tab("/claims/new")

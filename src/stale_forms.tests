@@ -18,7 +18,7 @@ fn Form.open(self, desk: Desk) -> BrowserTab {
   (address, clicks): (Text, List<Text>) = match self {
     :dealer => ("/dealers", ["Edit Rossi"])
     :machine => ("/machines/{desk.machine}", ["Edit machine"])
-    :part => ("/machines/{desk.machine}", ["Edit Wand"])
+    :part => ("/machines/{desk.machine}", ["Edit Wand (P-6)"])
     :employer => ("/people", ["Change ann@example.com", "Change dealer"])
     :visit => ("/claims/ROS-0001", ["Correct"])
   }

@@ -49,7 +49,7 @@ pub view PartDialog(machine_id: Text, listed: List<Part>, part: Part, on.close) 
           class="ghost danger apart"
           on.click={
             if await dialog.confirm(
-              "Remove {part.details.name}?",
+              "Remove {part.label()}?",
               accept: "Remove it",
               is_destructive: true,
             ) {
@@ -107,5 +107,5 @@ view PartPicker(others: List<Part>, chosen: List<PartId>, on.change: List<PartId
 }
 
 fn option_for(listed: [Part], id: PartId) -> Option {
-  Option { value: "{id}", label: parts.find(listed, id)?.details.name else "A removed part" }
+  Option { value: "{id}", label: parts.find(listed, id)?.label() else "A removed part" }
 }

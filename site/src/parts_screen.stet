@@ -47,6 +47,7 @@ view PartsScreen(id: Text) at "/machines/{id}" in Shell {
 
 data PartRow {
   id: PartId,
+  label: Text,
   name: Text,
   number: Text,
   section: Text,
@@ -61,13 +62,11 @@ PartRow is fields.Fields
 fn PartRow.new(listed: Parts, part: Part) -> PartRow {
   PartRow {
     id: part.id,
+    label: part.label(),
     name: part.details.name,
     number: part.details.number,
     section: part.details.section.label,
-    behind: listed
-      .filter(other => part.is_behind(other.id))
-      .map(other => other.details.name)
-      .join(", "),
+    behind: listed.filter(other => part.is_behind(other.id)).map(other => other.label()).join(", "),
     minutes: part.details.minutes,
     full_minutes: parts.steps_for(listed, [part.id]).sum(step => step.details.minutes),
     price: part.details.price,
@@ -94,7 +93,7 @@ view PartsTable(listed: Parts, may_edit: Bool, on.choose: PartId) {
         "minutes" => "{minutes_text(row.minutes)}"
         "full_minutes" => "{minutes_text(row.full_minutes)}"
         "price" => "{euros(row.price)}"
-        "actions" => <EditButton what={row.name} on.click={on.choose(row.id)}/>
+        "actions" => <EditButton what={row.label} on.click={on.choose(row.id)}/>
         else => "{@table.cell_text(row, field)}"
       }
     }

@@ -18,7 +18,7 @@ pub view RulingButtons(line: PartLine, version: PartVersion) {
   <div class="ruling">
     <button
       class="small approve"
-      aria-label="Approve {line.name}"
+      aria-label="Approve {line.label}"
       aria-pressed={line.ruling is some(:approved)}
       on.click={await Server.assessing.rule(@decision.seen, :approved)}
     >
@@ -26,7 +26,7 @@ pub view RulingButtons(line: PartLine, version: PartVersion) {
     </button>
     <button
       class="small refuse"
-      aria-label="Refuse {line.name}"
+      aria-label="Refuse {line.label}"
       aria-pressed={line.is_refused()}
       on.click={@is_refusing = true}
     >
@@ -35,7 +35,7 @@ pub view RulingButtons(line: PartLine, version: PartVersion) {
   </div>
   if @is_refusing {
     <ReasonDialog
-      part_name={line.name}
+      part_name={line.label}
       on.refuse={
         await Server.assessing.rule(@decision.seen, :refused(value))
         @is_refusing = false

@@ -53,7 +53,7 @@ view RulingBadge(line: PartLine) {
 
 pub view StepLines(statement: Statement) {
   live columns = [
-    column("name", "Remove and refit", sortable: false, cell_class: "wrap"),
+    column("label", "Remove and refit", sortable: false, cell_class: "wrap"),
     column("needed_by", "Needed for", cell_class: "wrap", has_data: false),
     column("minutes", "Time", sortable: false),
   ]
@@ -62,7 +62,7 @@ pub view StepLines(statement: Statement) {
   <Table table={@table} label="Labor" cards={false}>
     view cell(step, field) {
       match field {
-        "name" => <span class.muted={not step.is_paid}>{step.name}</span>
+        "label" => <span class.muted={not step.is_paid}>{step.label}</span>
         "needed_by" => <div class="marks">
           for mark in step.needed_by { <Mark line={statement.parts[mark - 1]}/> }
           if step.is_paid and step.needed_by.size > 1 { <small class="muted">"paid once"</small> }
@@ -79,7 +79,7 @@ view Mark(line: PartLine) {
     class="mark"
     class.approved={line.ruling is some(:approved)}
     class.refused={line.is_refused()}
-    title={line.name}
+    title={line.label}
   >
     "{line.mark} "
   </span>

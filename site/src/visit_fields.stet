@@ -94,7 +94,7 @@ view PartTicks(edit entered: Draft<Visit>, listed: List<Part>) {
             <label>
               <input
                 type="checkbox"
-                aria-label={part.details.name}
+                aria-label={part.label()}
                 value={part.id}
                 checked={edit @entered.replaced}
               />
@@ -131,7 +131,7 @@ view Estimate(statement: Statement) {
   <ol class="steps">
     for step in statement.steps {
       <li>
-        "{step.name} "
+        "{step.label} "
         if step.needed_by.size > 1 {
           <span class="badge primary">"shared by {step.needed_by.size} "</span>
         }
