@@ -97,3 +97,14 @@ test "each column sorts by its own value" {
     expect sorted == [first, last]
   }
 }
+
+test "a search for what's on the plate finds a claim that spelled it differently" {
+  play(() => {
+    desk = Desk()
+    for (sender, serial) in [(desk.ann, "A-100"), (desk.bo, "a100"), (desk.bo, "A-200")] {
+      _ = desk.send(sender, [wand], serial)
+    }
+
+    expect ids(desk.ida.open_tab("/?sort=id&search=A-100")) == "BER-0001 ROS-0001"
+  })
+}
