@@ -38,9 +38,8 @@ export query backlog(user: User, db: State) -> Backlog {
 }
 
 export query page(user: User, db: State, shelf: Shelf, query: Query) -> ServerPage<ClaimRow> {
-  words = query.search_words()
   var rows = rows_on(db, access.viewer(db, user), shelf)
-  rows.retain(row => words.all(word => row.mentions(word)))
+  keep_matches(edit rows, query)
   order = query.order("-sent_at")
   sort(edit rows, order.field)
   if order.is_descending { rows.reverse() }
@@ -70,6 +69,10 @@ fn ClaimRow.new(db: State, found: FoundClaim) -> ClaimRow {
     status: saved.status,
     amount: saved.payment().total,
   }
+}
+
+fn keep_matches(edit rows: List<ClaimRow>, query: Query) {
+  for word in query.search_words() { rows.retain(row => row.mentions(word)) }
 }
 
 fn ClaimRow.mentions(self, word: Str) -> Bool {

@@ -69,8 +69,8 @@ test "a dealer with no claims is shown how to send one" {
   })
 }
 
-test "each column sorts by its own value" {
-  last = ClaimRow {
+fn sample_row() -> ClaimRow {
+  ClaimRow {
     id: "B",
     dealer: "B",
     customer: "B",
@@ -81,7 +81,10 @@ test "each column sorts by its own value" {
     status: :settled,
     amount: 100.00,
   }
+}
 
+test "each column sorts by its own value" {
+  last = sample_row()
   for (field, first) in [
     ("id", ClaimRow { ..last, id: "A" }),
     ("dealer", ClaimRow { ..last, dealer: "à" }),
@@ -107,4 +110,34 @@ test "a search for what's on the plate finds a claim that spelled it differently
 
     expect ids(desk.ida.open_tab("/?sort=id&search=A-100")) == "BER-0001 ROS-0001"
   })
+}
+
+// Spells a serial number, with each byte choosing a character's case and what comes after it.
+fn spelled(serial: Str, choices: [u8; 5]) -> Text {
+  gaps: [Str] = ["", "", "-", " ", "/", ".", " / ", "–"]
+  var text = ""
+  for at, choice in choices {
+    letter = serial[at..at + 1]
+    text.add(if choice < 128 { Text(letter) } else { letter.lower_ascii() })
+    text.add(gaps[Int(choice) % gaps.size])
+  }
+
+  text
+}
+
+test "any spelling of a serial number finds any other, and no other machine" (
+  saved: [u8; 5],
+  typed: [u8; 5],
+) {
+  wanted = ClaimRow { ..sample_row(), serial: spelled("XZ145", saved) }
+  var found: List<ClaimRow> = [wanted, ClaimRow { ..wanted, serial: spelled("XZ146", saved) }]
+  keep_matches(edit found, Query { search: spelled("XZ145", typed) })
+  expect found == [wanted]
+}
+
+test "a word in another alphabet isn't taken for part of a serial number" {
+  wanted = ClaimRow { ..sample_row(), customer: "Кафе1" }
+  var found: List<ClaimRow> = [wanted, ClaimRow { ..sample_row(), serial: "A-1" }]
+  keep_matches(edit found, Query { search: each("кафе", "кафе1") })
+  expect found == [wanted]
 }
