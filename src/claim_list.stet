@@ -2,6 +2,7 @@
 import fields
 import text_search
 import time { Date }
+import unicode
 import extra/data_table { Query, ServerPage }
 import server/backend { User }
 import ../share/ruling { Status }
@@ -72,14 +73,26 @@ fn ClaimRow.new(db: State, found: FoundClaim) -> ClaimRow {
 }
 
 fn keep_matches(edit rows: List<ClaimRow>, query: Query) {
-  for word in query.search_words() { rows.retain(row => row.mentions(word)) }
+  for word in query.search_words() {
+    as_serial = serial_part(word)
+    rows.retain(
+      row => row.mentions(word)
+        or (as_serial is some(part) and serial_key(row.serial).contains(part))
+    )
+  }
+}
+
+// `serial_key` would drop a word in another alphabet, and what was left would match every claim.
+fn serial_part(word: Str) -> Text? {
+  for character in word.chars {
+    if unicode.is_letter(character) and character is not 'a'..='z' { return none }
+  }
+
+  serial_key(word)
 }
 
 fn ClaimRow.mentions(self, word: Str) -> Bool {
-  text_search.contains(
-    "{@id} {@dealer} {@customer} {@machine} {@serial} {serial_key(@serial)}",
-    word,
-  )
+  text_search.contains("{@id} {@dealer} {@customer} {@machine} {@serial}", word)
 }
 
 fn sort(edit rows: List<ClaimRow>, field: Str) {
