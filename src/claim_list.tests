@@ -141,3 +141,11 @@ test "a word in another alphabet isn't taken for part of a serial number" {
   keep_matches(edit found, Query { search: each("кафе", "кафе1") })
   expect found == [wanted]
 }
+
+fn sorted_ids(unsorted: [Text]) -> List<Text> {
+  var sorted = unsorted.map(id => ClaimRow { ..sample_row(), id })
+  sort(edit sorted, "id")
+  sorted.map(row => copy row.id)
+}
+
+expect sorted_ids(["ROS-10000", "ROS-9999"]) == ["ROS-9999", "ROS-10000"]
