@@ -149,3 +149,10 @@ fn sorted_ids(unsorted: [Text]) -> List<Text> {
 }
 
 expect sorted_ids(["ROS-10000", "ROS-9999"]) == ["ROS-9999", "ROS-10000"]
+
+test "claims are sorted by their dealer's code, and then by number" (drawn: List<(u8, u32)>) {
+  codes: [Str] = ["BER", "RO", "ROS", "ROSA"]
+  numbered = drawn.map(((dealer, number)) => (codes[Int(dealer) % codes.size], Int(number)))
+  expect sorted_ids(numbered.map(((code, number)) => "{code}-{number.zero_pad(4)}"))
+    == numbered.sorted().map(((code, number)) => "{code}-{number.zero_pad(4)}")
+}
