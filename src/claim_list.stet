@@ -97,7 +97,8 @@ fn ClaimRow.mentions(self, word: Str) -> Bool {
 
 fn sort(edit rows: List<ClaimRow>, field: Str) {
   match field {
-    "id" => rows.sort_by(row => row.id[..])
+    // A dealer's code comes first, and a longer number is a larger one.
+    "id" => rows.sort_by(row => (row.id.cut('-').0, row.id.size, row.id[..]))
     "dealer" => rows.sort_by(row => text_search.fold(row.dealer))
     "customer" => rows.sort_by(row => text_search.fold(row.customer))
     "machine" => rows.sort_by(row => text_search.fold(row.machine))
