@@ -24,6 +24,10 @@ export mutation send(edit db: State, edit tx: Tx, entered: Visit) -> Text {
       and sent.visit == entered
   }
 
+  claim if succeeds and db.claims.row(result) is some(stored) {
+    not is_claimed_elsewhere(old db, stored.owner, result, entered)
+  }
+
   code = access.actor(db, tx).dealer_code()
   id = "{code}-{(db.claims.count_by(it => it.dealer, code) + 1).zero_pad(4)}"
   check_visit(db, code, id, entered, tx.now)
@@ -41,6 +45,11 @@ export mutation send(edit db: State, edit tx: Tx, entered: Visit) -> Text {
 export mutation correct(edit db: State, edit tx: Tx, id: Text, change: Edit<Visit>) -> Visit {
   claim if succeeds {
     db.claims.differs_only_at((old db).claims, id) and db.saved_claim(id)?.visit == result
+  }
+
+  claim if succeeds and (old db).saved_claim(id) is some(was) { result == change.over(was.visit) }
+  claim if succeeds and db.claims.row(id) is some(stored) {
+    not is_claimed_elsewhere(old db, stored.owner, id, result)
   }
 
   found = access.actor(db, tx).claim_to(db, id, :amend)
@@ -83,10 +92,10 @@ spec fn is_claimed_elsewhere(db: State, code: Str, id: Str, entered: Visit) -> B
 }
 
 fn check_visit(db: State, code: Str, id: Str, entered: Visit, now: Moment) {
-  // No fair visit is turned away. The table's unique index is what rules out a second claim.
+  // Every fair visit is accepted, and no other. The table's unique index backs that up on each
+  // save.
   spec has_fair_dates = entered.installed_on <= entered.visited_on <= time.date(now + 14h)
-  claim if succeeds { has_fair_dates }
-  claim if has_fair_dates and not is_claimed_elsewhere(db, code, id, entered) { succeeds }
+  claim succeeds == (has_fair_dates and not is_claimed_elsewhere(db, code, id, entered))
 
   if entered.visited_on > time.date(now + earliest_time_zone) {
     fail calls.invalid("The visit can't be in the future.", field: "visited_on")
@@ -102,6 +111,15 @@ fn check_visit(db: State, code: Str, id: Str, entered: Visit, now: Moment) {
       "That visit is already on {other_id}. All of a visit's parts go on one claim.",
       field: "serial",
     )
+  }
+
+  // The index has every claim that stands for this visit.
+  prove every other_id: Text {
+    if db.claims.row(other_id) is some(other)
+        and opened(other).status is not :withdrawn
+        and visit_key(other.owner, opened(other).visit) == visit_key(code, entered) {
+      db.claims.rows_with(it => it.visit, visit_key(code, entered)).has(other_id)
+    }
   }
 }
 

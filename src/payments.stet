@@ -58,9 +58,10 @@ spec fn are_payments_for(
   }
 }
 
-// The rows are this dealer's claims, each once, and the total is their sum.
+// The name is this dealer's, the rows are their claims, each once, and the total is their sum.
 spec fn DealerPayment.is_right(self, db: State) -> Bool {
-  @rows.all_distinct(row => row.id)
+  db.dealers.row(@code)?.details.name == @name
+    and @rows.all_distinct(row => row.id)
     and @total == @rows.sum(row => row.total)
     and every row in @rows { row.dealer_code == @code and row.is_right(db) }
 }
