@@ -156,8 +156,8 @@ fn PaymentRow.new(found: FoundClaim) -> PaymentRow {
 // The same month as a file, for whoever keeps the books.
 pub fn download(user: User, request: http.Request, month: YearMonth) -> http.Response {
   database.read(request, db => {
-    // The only refusal is for someone who works for no dealer.
-    dealers = by_dealer(db, user, month) catch _ { fail error.forbidden(code: "no_dealer") }
+    _ = access.viewer(db, user) catch _ { fail error.forbidden(code: "no_dealer") }
+    dealers = by_dealer(db, user, month) catch _ { panic("each listed claim and its dealer exist") }
     var sheet = csv.Writer.for_people(',', [:words, :words, :words])
     sheet.write_row([
       "Dealer", "Claim", "Customer", "Settled", "Minutes", "Parts EUR", "Labor EUR", "Total EUR",
