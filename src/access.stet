@@ -59,7 +59,7 @@ pub spec fn may_see(db: State, user: User, dealer_code: Text) -> Bool {
   user.role >= Role.assessor.rank() or db.employers.row(user.id) == dealer_code
 }
 
-pub fn Viewer.sees(self, dealer_code: Text) -> Bool {
+pub spec fn Viewer.sees(self, dealer_code: Text) -> Bool {
   @side is :maker or @side == :dealer(dealer_code)
 }
 
@@ -143,7 +143,10 @@ fn Viewer.only_visible(self, db: State, ids: [Text]) -> List<Text> {
 
   claim if ids.all_distinct(id => id) { result.all_distinct(id => id) }
 
-  ids.filter(id => db.claims.read(id, stored => @sees(stored.owner)) == true)
+  match @side {
+    :maker => ids.filter(id => db.claims.has(id))
+    :dealer(code) => ids.filter(id => db.claims.read(id, stored => stored.owner == code) == true)
+  }
 }
 
 // To amend a claim is to correct it or withdraw it.
