@@ -1,13 +1,17 @@
 # Notes
 
 ## Open questions
-The brief is silent on these. Each says what the app does until the owner decides.
+The brief is silent on these. Each says what the app does until the owner decides. The first four allow a harm, so they should be decided before a release.
 
+- **Should two claims close together on one machine share their steps?** They don't. So a dealer who enters one visit as two days is paid twice for the shared steps: on the example machine, 116 minutes in place of 93. The assessor sees the other claim beside it, unless the serial number was typed with other letters, as "SN A-100" for "A-100". The alternative is to check serial numbers against the maker's own list, and to treat a few days as one visit.
+- **May one assessor both set up a dealer and pay it?** Yes. So an assessor can invite a second address of their own as a dealer's person, send a claim and approve it. Changes to prices and rates have no history in the app. The alternative is that only an admin invites people and sets rates.
+- **How much may one dealer send?** There's no limit on claims or corrections, and none is ever deleted. A script could fill the server's memory, at up to 250 KB a claim, or slow every save by correcting one claim tens of thousands of times. An assessor can disable the account. The alternative is a cap on a dealer's open claims and on a claim's corrections, which needs numbers from the owner.
+- **Must a settled amount outlast a change to the program?** Its prices, times and rate are saved, but the sum is worked out each time. So a later change to the rounding, or a new fee, would alter past months too. The alternative is to save the amount on settling.
 - **What is an hour of labor worth?** Each dealer has an hourly rate in euros, which an assessor sets. There's no tax, travel or call-out fee.
-- **Which prices apply if the list changes?** Those of the moment when the claim was sent, or last corrected, and not those of the day of the visit. The same goes for minutes and the hourly rate.
-- **What is one visit?** One dealer, one serial number and one day. A second call on the same day belongs on the same claim.
+- **Which prices apply if the list changes?** Those of the moment when the claim was sent, or last corrected, and not those of the day of the visit. The same goes for minutes and the hourly rate. So a dealer can pick up a rise by saving a waiting claim again.
+- **What is one visit?** One dealer, one serial number and one day. A second call on the same day belongs on the same claim. The model doesn't count, so if two models can have the same serial number, the second one's claim for that day is refused.
 - **Can a settled claim be reopened?** No. So a part that the dealer forgot can't be claimed once ruling has begun, and a wrong ruling can't be mended once the claim is settled.
-- **Is a machine that's out of warranty refused?** No. Both sides see a warning, and the assessor decides.
+- **Is a machine that's out of warranty refused?** No. Both sides see a warning, and the assessor decides. The warning rests on the installation date that the dealer enters, which nothing checks.
 
 ## Rules that always hold
 ### Who sees and does what
@@ -25,7 +29,7 @@ The brief is silent on these. Each says what the app does until the owner decide
 - A step is still paid if any one approved repair needs it, even if the part itself was refused.
 - No other step is paid, and no part but an approved one.
 - A settled claim is paid what its statement says, in exactly one month. No other claim is paid.
-- A visit has only one claim, so nobody is paid twice for a step by splitting the visit.
+- A dealer has only one claim for a serial number on one day, apart from withdrawn ones.
 - A claim's prices, minutes and rate come from the maker's lists, and never from the dealer.
 - No part has to come off before itself, however long the chain.
 
@@ -44,7 +48,7 @@ The brief is silent on these. Each says what the app does until the owner decide
 - A claim is payable in the month when it's settled, by UTC. The app doesn't record that money was sent.
 - A visit's date can't be before the installation, or a day that hasn't begun anywhere in the world. There's no deadline for claiming.
 - A warranty runs from the installation date that the dealer enters, through the same day of its last month.
-- Serial numbers are compared by their letters A to Z and their digits, whatever the case or punctuation.
+- Serial numbers are compared by their letters A to Z and their digits, whatever the case or punctuation, and that includes a search.
 - A claim's page lists up to 20 other claims with its serial number, those whose visits are nearest, and links to the rest.
 - Each part is claimed at most once on a visit. A machine that has two of something lists each, under its own number, and a part's number is always shown with its name.
 - A withdrawn claim frees its visit for a new one.

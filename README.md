@@ -24,7 +24,7 @@ About the sums, for every parts list and every set of rulings:
 
 About each month's payments:
 - A settled claim is in exactly one month, that of its settling, and no other claim is in any.
-- It's listed there once, under its own dealer, with its statement's amounts. Each dealer's total is the sum of their rows.
+- It's listed there once, under its own dealer's name, with its statement's amounts. Each dealer's total is the sum of their rows.
 
 About every change that the server can make:
 - Only an assessor changes machines, dealers, or who works for a dealer. No machine or dealer is removed.
@@ -34,11 +34,11 @@ About every change that the server can make:
 - A settled or withdrawn claim never changes. No claim is deleted, moves to another dealer or loses any history.
 - A claim's prices, times and rate are copied from the maker's lists when it's sent or corrected.
 
-About sending, correcting, withdrawing, ruling and settling, when they succeed: each changes just one claim. Sending saves the visit as it was entered, and a ruling is saved on its own part alone. Approving the rest overturns no refusal, and settling changes no ruling.
+About sending, correcting, withdrawing, ruling and settling, when they succeed: each changes just one claim. Sending and correcting save the visit as it was entered, and only if the dealer has no other claim standing for that serial number and day. A ruling is saved on its own part alone. Approving the rest overturns no refusal, and settling changes no ruling.
 
 About who sees what:
 - Queries and mutations can read a saved claim only through one function, which gives it to an assessor or its own dealer and to nobody else.
-- The query for a claim's page gives that claim's statement. Neither its reply nor its refusal depends on another dealer's claims, or on whether they exist.
+- The query for a claim's statement gives that claim's own. Neither its reply nor its refusal depends on another dealer's claims, or on whether they exist. The history and the other claims beside it come from a second query, which is only tested.
 
 ### Where the proofs stop
 - They start once a request has been signed in, and end at the values that are sent to the page. They take the store on trust.
@@ -46,19 +46,20 @@ About who sees what:
 - The rules about changes don't cover what an earlier release saved, apart from the two below that are checked at a start.
 
 ## What's checked as it runs
-- On every save: a parts list has no loop, a visit has one claim, a refusal has a reason, a settled claim has a ruling on every part, and only an assessor sets someone else's name. The proved rules about changes are checked then too.
+- On every save: a parts list has no loop, a visit has one claim, a dealer isn't given another's name, a refusal has a reason, a settled claim has a ruling on every part, and only an assessor sets someone else's name. The proved rules about changes are checked then too.
 - When a new release starts: each saved claim's status agrees with its history, which the months rest on, and its rulings are on its own parts.
 
 ## What's only tested
 - That a dealer can't learn of another's claims through any other route, as from a count or a refusal, and that someone with no dealer is refused everywhere.
-- That a correction saves what was typed, and how serial numbers are compared.
+- How serial numbers are compared, and that no two of a machine's parts have the same number.
+- Who can give out roles. The proofs take each person's role as it's given.
 - The names and marks on a statement's lines, the time saved by sharing steps, the list of claims and the warranty warning.
 - Writing the spreadsheet from the proved rows, and the month's grand totals, which the page adds up.
 - Accounts, stale screens, races, lost replies, crashes, and everything on the page. Each race is tried in only 9 to 18 orders.
 
 src/routes.tests plays generated actions on both the server and a plain model, and compares what's accepted, each claim's amount and each month's spreadsheet.
 
-test/full_size.py runs the built server with a 500-part machine and 3,000 claims, and settles 500 of them. The Settled and All tabs read every claim that the person may see, which took about 50 ms at that size and grows with it.
+test/full_size.py runs the built server with a 500-part machine and 3,000 claims, and settles 500 of them. It then has one dealer send 1,200 of the largest claims, and tries every query that a dealer may call. Each tab of the claims list reads all of its claims, one at a time, so it slows as they grow: about 15 ms for 3,000, 0.15 s for that flood, and 0.7 s for 300,000 ordinary ones.
 
 ## The code
 - share/ has what both sides use. Start at parts.stet, then payment.stet and statement.stet.

@@ -210,6 +210,7 @@ pub proof fn a_copy_needs_the_same_steps(whole: Parts, kept: Parts, repairs: [Pa
 
   claim is_needed_for(kept, repairs, id) == is_needed_for(whole, repairs, id)
 
+  // Ids don't repeat, so the two lists agree on each part that they share.
   prove every a in kept {
     every b in whole { a.id != b.id or a == b }
   }
