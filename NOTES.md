@@ -1,17 +1,10 @@
 # Notes
 
 ## Open questions
-The brief is silent on these. Each says what the app does until the owner decides. The first four allow a harm, so they should be decided before a release.
+The brief is silent on these. Each says what the app does until the owner decides. Both allow a harm.
 
-- **Should two claims close together on one machine share their steps?** They don't. So a dealer who enters one visit as two days is paid twice for the shared steps: on the example machine, 116 minutes in place of 93. The assessor sees the other claim beside it, unless the serial number was typed with other letters, as "SN A-100" for "A-100". The alternative is to check serial numbers against the maker's own list, and to treat a few days as one visit.
 - **May one assessor both set up a dealer and pay it?** Yes. So an assessor can invite a second address of their own as a dealer's person, send a claim and approve it. Changes to prices and rates have no history in the app. The alternative is that only an admin invites people and sets rates.
 - **How much may one dealer send?** There's no limit on claims or corrections, and none is ever deleted. A script could fill the server's memory, at up to 250 KB a claim, or slow every save by correcting one claim tens of thousands of times. An assessor can disable the account. The alternative is a cap on a dealer's open claims and on a claim's corrections, which needs numbers from the owner.
-- **Must a settled amount outlast a change to the program?** Its prices, times and rate are saved, but the sum is worked out each time. So a later change to the rounding, or a new fee, would alter past months too. The alternative is to save the amount on settling.
-- **What is an hour of labor worth?** Each dealer has an hourly rate in euros, which an assessor sets. There's no tax, travel or call-out fee.
-- **Which prices apply if the list changes?** Those of the moment when the claim was sent, or last corrected, and not those of the day of the visit. The same goes for minutes and the hourly rate. So a dealer can pick up a rise by saving a waiting claim again.
-- **What is one visit?** One dealer, one serial number and one day. A second call on the same day belongs on the same claim. The model doesn't count, so if two models can have the same serial number, the second one's claim for that day is refused.
-- **Can a settled claim be reopened?** No. So a part that the dealer forgot can't be claimed once ruling has begun, and a wrong ruling can't be mended once the claim is settled.
-- **Is a machine that's out of warranty refused?** No. Both sides see a warning, and the assessor decides. The warning rests on the installation date that the dealer enters, which nothing checks.
 
 ## Rules that always hold
 ### Who sees and does what
@@ -29,14 +22,18 @@ The brief is silent on these. Each says what the app does until the owner decide
 - A step is still paid if any one approved repair needs it, even if the part itself was refused.
 - No other step is paid, and no part but an approved one.
 - A settled claim is paid what its statement says, in exactly one month. No other claim is paid.
-- A dealer has only one claim for a serial number on one day, apart from withdrawn ones.
-- A claim's prices, minutes and rate come from the maker's lists, and never from the dealer.
+- One visit is one dealer, one serial number and one day, whatever the model. It has only one claim, apart from withdrawn ones.
+- Visits on different days each get their own steps, since the desk can't know whether the machine was closed up in between.
+- Labor is paid at the dealer's hourly rate in euros, which an assessor sets. There's no tax, travel or call-out fee.
+- A claim's prices, minutes and rate come from the maker's lists, and never from the dealer. They're those of the moment when it was sent or last corrected, and not of the day of the visit. So a dealer can pick up a rise by saving a waiting claim again.
+- A machine that's out of warranty isn't refused. Both sides see a warning, and the assessor decides. The warning rests on the installation date that the dealer enters, which nothing checks.
 - No part has to come off before itself, however long the chain.
 
 ### What can't change
 - A dealer can't change or withdraw a claim once an assessor has begun ruling on it.
 - A claim is settled only when every part has a ruling, and every refusal gives a reason.
-- A settled or withdrawn claim never changes.
+- A settled or withdrawn claim never changes. A settled one is never reopened, even for a forgotten part or a wrong ruling.
+- What a settled claim pays never changes, even in a later release. Its minutes, parts, labor and total are saved when it's settled, and its statement, the claims list, the month and the spreadsheet give those.
 - Only a part that's on the claim has a ruling.
 - No claim is deleted or moved to another dealer, and its history is only added to.
 - Every change to a claim is in its history, with who made it and when.

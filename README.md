@@ -14,6 +14,11 @@ Open http://127.0.0.1:8080 and sign in. The first screen lists what to set up: a
     stet prove             # the proofs
     stet accept            # records the saved types, after they change
 
+## What assessors have to watch for
+One visit is one dealer, one serial number and one day. That has two limits:
+- **A split visit.** Visits on different days each get their own steps, since the desk can't know whether the machine was closed up in between. On the made-up machine, the heating element and the safety thermostat get 93 minutes on one day, and 116 on two. Look under "Same serial number" beside the statement.
+- **A retyped serial number.** Only case and punctuation are ignored, so "a 100" is the same machine as "A-100", but "SN A-100" is another. Its claim is accepted for the same day, and isn't shown beside the first. Search the claims for the customer.
+
 ## What's proved
 About the sums, for every parts list and every set of rulings:
 - A step counts exactly once if a part that isn't refused needs it, directly or through other parts, and otherwise not at all. A claim's copy of the parts list needs the same steps as the whole list did.

@@ -24,6 +24,12 @@ pub fn Desk.new() -> Desk {
   Desk { ida, ann, bo, ann_id, machine: add_machine(ida, "Aurora") }
 }
 
+// The same people, with the made-up Esempio Due as their machine.
+pub fn Desk.with_example() -> Desk {
+  desk = Desk()
+  Desk { ..desk, machine: desk.ida.send(Server.machines.add_example()) }
+}
+
 pub fn Desk.send(self, sender: TestClient, replaced: List<PartId>, serial: Str = "A-100") -> Text {
   sender.send(Server.filing.send(sample_visit(@machine, replaced, serial)))
 }

@@ -8,6 +8,7 @@ import ./assessing
 import ./claims { totals }
 import ./dealers
 import ./desk { Desk, limescale }
+import ./example_machine { heating_element, safety_thermostat }
 import ./machines { add_machine, change_part, saved_part }
 import ./main { play }
 import ./people { invited, moving }
@@ -80,6 +81,24 @@ test "a visit has happened, and comes after the installation" {
       entered.visited_on = day(fine)
       _ = desk.ann.send(Server.filing.send(entered))
     }
+  })
+}
+
+test "visits on different days each get their own steps" {
+  play(() => {
+    desk = Desk.with_example()
+    next_day = Visit {
+      ..sample_visit(desk.machine, [safety_thermostat]),
+      visited_on: day("2027-02-26"),
+    }
+
+    ids = [
+      desk.send(desk.ann, [heating_element]),
+      desk.ann.send(Server.filing.send(next_day)),
+      desk.send(desk.ann, [heating_element, safety_thermostat], "A-200"),
+    ]
+    paid = ids.map(id => desk.shown(id).statement.payment)
+    expect paid.map(it => (it.minutes, it.total)) == [(83, 195.67), (33, 48.80), (93, 225.30)]
   })
 }
 
