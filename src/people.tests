@@ -1,8 +1,10 @@
 import calls { ExportCall }
 import test_tabs { open_tab }
-import server/scenarios { TestClient, anonymous, checkpoint }
+import server/scenarios { TestClient, anonymous, checkpoint, wait }
+import ../share/dealer { DealerDetails }
 import ./account { mailed_code, signed_in }
 import ./dealers { add_dealer }
+import ./desk { Desk }
 import ./machines
 import ./main { play, rows }
 import ./people
@@ -61,6 +63,47 @@ test "an assessor can't give a role, or change their equals or an admin" with sc
     for person in ann.send(Server.people.list()) {
       expect ann.send(Server.people.set_disabled(person.id, true)) fails e and e.kind is :forbidden
     }
+  })
+}
+
+test "only an admin invites a dealer's person" with scenarios {
+  play(() => {
+    (desk, admin, since) = (Desk(), signed_in("admin"), checkpoint())
+    everyone = admin.send(Server.people.list())
+    inviting = Server.people.invite("Ida", "ida2@example.com", :dealer, each(some("ROS"), none))
+    expect desk.ida.send(inviting) fails e and e.kind is :forbidden
+    wait(1m)
+    expect since.outgoing_calls("MAIL").is_empty() and admin.send(Server.people.list()) == everyone
+
+    admin.send(inviting)
+    expect not mailed_code("ida2", since).is_empty()
+  })
+}
+
+test "only an admin moves someone to another dealer, or to none" with scenarios {
+  play(() => {
+    (desk, to) = (Desk(), each(some(Text("BER")), none))
+    expect desk.ida.send(moving(desk.ann_id, "ROS", to)) fails e and e.kind is :forbidden
+    expect desk.ann.send(Server.account.my_employer()) == "Rossi"
+    _ = signed_in("admin").send(moving(desk.ann_id, "ROS", to))
+    expect desk.ann.send(Server.account.my_employer()) == to.map(_ => Text("Berg"))
+  })
+}
+
+test "an assessor changes a rate and disables a dealer's person, but can't let them back in"
+    with scenarios {
+  play(() => {
+    desk = Desk()
+    rossi = DealerDetails { name: "Rossi", town: "Turin", hourly_rate: 50.00 }
+    raise = Edit.of(rossi, DealerDetails { ..rossi, hourly_rate: 55.00 })
+    expect desk.ida.send(Server.dealers.update("ROS", raise)).hourly_rate == 55.00
+    desk.ida.send(Server.people.set_disabled(desk.ann_id, true))
+    expect desk.ann.send(Server.machines.list()) fails e and e.kind is :signed_out
+
+    enabling = Server.people.set_disabled(desk.ann_id, false)
+    expect desk.ida.send(enabling) fails e and e.kind is :forbidden
+    signed_in("admin").send(enabling)
+    expect signed_in("ann").send(Server.account.my_employer()) == "Rossi"
   })
 }
 
