@@ -83,10 +83,8 @@ const reading_machines =
   "/_calls/machines/list /_calls/machines/parts_list /_calls/machines/parts_to_tick"
 
 // List what a lower role may use after `except`, so that a route that's added later is refused too.
-const only_for_admins = """
-  /_calls/people/* except /_calls/people/list /_calls/people/invite /_calls/people/withdraw
-  /_calls/people/set_disabled /_calls/people/set_employer
-  """
+const only_for_admins =
+  "/_calls/people/* except /_calls/people/list /_calls/people/withdraw /_calls/people/set_disabled"
 
 // Someone who works for neither the maker nor a dealer has their own account, and nothing else.
 const only_for_the_desk = """

@@ -97,6 +97,18 @@ pub State is saved_state.Stored {
     )
     proved require kept_lists
 
+    // Otherwise an assessor could claim from a second address, and pay themselves. They may
+    // withdraw an invitation, which removes the person altogether.
+    only_people_removed = employers.all_changes(
+      before.employers,
+      (member_id, _, code) => code is none and not names.has(member_id),
+    )
+    kept_employers = tx.keeps_rule(
+      "only an admin says who works for a dealer",
+      tx.role >= Role.admin.rank() or only_people_removed,
+    )
+    proved require kept_employers
+
     // Staff choose whose claims someone sees, and whom to pay, by the dealer's name.
     has_own_name = dealers.all_new_values(
       before.dealers,

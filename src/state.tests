@@ -25,7 +25,6 @@ test "only an assessor changes the maker's lists" {
   aurora = Machine { model: machine.Model { name: "Aurora" } }
   may = role is :assessor
   expect is_allowed("ann", role.rank(), current => current.dealers.put("ROS", rossi)) == may
-  expect is_allowed("ann", role.rank(), current => current.employers.put("ann", "BER")) == may
   expect is_allowed("ann", role.rank(), current => current.machines.put("aurora", aurora)) == may
 }
 
@@ -36,6 +35,7 @@ test "only an assessor changes the maker's lists" {
 fn refusal_of_edit(user_id: Str, role: Role, status: Status, make_edit: fn(edit State)) -> Text? {
   var before = State {}
   for (person, code) in [("ann", "ROS"), ("bo", "BER")] {
+    before.names.put(person, person)
     before.employers.put(person, code)
     before.dealers.put(code, Dealer {
       details: DealerDetails { name: code, town: "Turin", hourly_rate: 50.00 },
@@ -133,6 +133,23 @@ test "a claim is never deleted or moved, and keeps its history" {
   var forged = corrected()
   forged.history[0].user_id = "bo"
   expect refusal("ann", :dealer, :waiting, forged) == rule
+}
+
+test "only an admin says who works for a dealer" {
+  (role, person, code) = (each(Role.all), each("ann", "cy"), each(some(Text("BER")), none))
+  broken = refusal_of_edit("ida", role, :waiting, current => {
+    if code is some(to) {
+      current.employers.put(person, to)
+    } else {
+      current.employers.remove("ann")
+    }
+  })
+
+  expect broken == match role {
+    :dealer => some(Text("only an assessor changes the maker's lists"))
+    :assessor => some(Text("only an admin says who works for a dealer"))
+    :admin => none
+  }
 }
 
 test "a dealer or a machine is never removed" {
