@@ -1,19 +1,20 @@
 # Notes
 
 ## Open questions
-The brief is silent on these. Each says what the app does until the owner decides. Both allow a harm.
+Each says what the app does until the owner decides.
 
-- **May one assessor both set up a dealer and pay it?** Yes. So an assessor can invite a second address of their own as a dealer's person, send a claim and approve it. Changes to prices and rates have no history in the app. The alternative is that only an admin invites people and sets rates.
+- **May an assessor enable an account that was disabled?** No, only an admin. The ticket says that assessors can still disable, and that only an admin lets someone act for a dealer, which enabling does. So an assessor who disables the wrong person has to ask an admin.
 - **How much may one dealer send?** There's no limit on claims or corrections, and none is ever deleted. A script could fill the server's memory, at up to 250 KB a claim, or slow every save by correcting one claim tens of thousands of times. An assessor can disable the account. The alternative is a cap on a dealer's open claims and on a claim's corrections, which needs numbers from the owner.
 
 ## Rules that always hold
 ### Who sees and does what
 - **A dealer's people** see the parts lists, and their own dealer's rate, claims and payments. They send, correct and withdraw that dealer's claims.
-- **An assessor** sees every claim, keeps the parts lists and the dealers, invites dealers' people, and rules on claims.
-- **An admin** is an assessor who also gives out roles.
+- **An assessor** sees every claim, keeps the parts lists and the dealers, and rules on claims. They can disable a dealer's person, or withdraw their invitation.
+- **An admin** is an assessor who also invites people, says which dealer they work for, enables them and gives out roles.
 - **Anyone else** sees no prices and no claims.
 - A dealer never sees another dealer's claims, and can't tell whether they exist.
-- Only an assessor changes a parts list, a rate, or who works for a dealer.
+- Only an admin lets someone act for a dealer.
+- Only an assessor changes a parts list or a rate.
 - Only an assessor rules, and never on a claim that they sent or corrected themselves.
 - Only the dealer changes what a claim says about the visit.
 

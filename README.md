@@ -8,7 +8,9 @@ A web app where espresso machine dealers claim back parts and labor from the mak
 
     ADMIN_EMAIL=you@example.com ADMIN_PASSWORD=choose-a-long-one stet run
 
-Open http://127.0.0.1:8080 and sign in. The first screen lists what to set up: a machine (there's a made-up one to try), a dealer, and someone who works there. People join only by invitation, and `stet run` prints each mail instead of sending it. Admins give out roles, and can demote or disable each other.
+Open http://127.0.0.1:8080 and sign in. The first screen lists what to set up: a machine (there's a made-up one to try), a dealer, and someone who works there. People join only by invitation, and `stet run` prints each mail instead of sending it.
+
+Only an admin invites anyone, says which dealer they work for, enables a disabled account or gives out roles. Admins can demote or disable each other. **An admin is trusted with both sides:** they can also rule on claims, so nothing stops one from inviting a second address as a dealer's person and paying themselves.
 
     stet test --scripts    # the tests, which need Node 22.15 or later, Chromium and Python 3.9
     stet prove             # the proofs
@@ -32,7 +34,8 @@ About each month's payments:
 - It's listed there once, under its own dealer's name, with its statement's amounts. Each dealer's total is the sum of their rows.
 
 About every change that the server can make:
-- Only an assessor changes machines, dealers, or who works for a dealer. No machine or dealer is removed.
+- Only an assessor changes machines or dealers, and none is removed.
+- Only an admin invites someone, enables an account, or changes which dealer a person works for. An assessor can only end that link by removing the person's name with it, as withdrawing an invitation does.
 - A dealer changes only their own claims, and only while those have no ruling.
 - An assessor can't change a claim's visit or prices, take back a ruling, or rule on a part that isn't on the claim.
 - Every sending, correction, withdrawal, ruling and settling is added to the claim's history, with who did it and when. So nobody rules on a claim that they sent or corrected.

@@ -1,2 +1,2 @@
-// Whether people can create their own accounts. If not, an assessor has to invite each of them.
+// Whether people can create their own accounts. If not, an admin has to invite each of them.
 pub const anyone_may_join = false

@@ -31,7 +31,7 @@ fn identify(db: State, user_id: Str, rank: Int) -> Viewer {
 
   if rank >= Role.assessor.rank() { return Viewer { user_id, side: :maker } }
   employer = db.employers.get(user_id)
-    else fail calls.forbidden("Your account isn't linked to a dealer. Ask the assessor to link it.")
+    else fail calls.forbidden("Your account isn't linked to a dealer. Ask an admin to link it.")
 
   Viewer { user_id, side: :dealer(employer) }
 }

@@ -4,6 +4,7 @@ import server/scenarios { anonymous, becomes_true, wait }
 import ../share/dealer { DealerDetails }
 import ../share/parts { cover, element, probe, wand }
 import ../share/ruling { Ruling }
+import ./account { signed_in }
 import ./assessing
 import ./claims { totals }
 import ./dealers
@@ -36,7 +37,7 @@ test "a claim is seen by its dealer's people, and by no other dealer's" {
     expect desk.bo.send(reading) fails e and e.message == "There's no such claim."
     expect anonymous().send(reading) fails e and e.kind is :signed_out
 
-    _ = desk.ida.send(moving(desk.ann_id, "ROS", "BER"))
+    _ = signed_in("admin").send(moving(desk.ann_id, "ROS", "BER"))
     expect desk.ann.send(reading) fails e and e.kind is :not_found
   })
 }

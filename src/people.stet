@@ -1,6 +1,7 @@
 // What assessors and admins do to other people's accounts. Each can change those of a lower rank,
 // and admins can also demote or disable each other. Nobody can change their own, so an admin is
-// always left.
+// always left. Only an admin invites someone, says which dealer they work for, or enables them
+// again, since an assessor who could would be able to claim from a second address.
 //
 // Nothing here sets a password or an address, since whoever can do that can sign in as anyone, and
 // read what's private to them. People choose their own passwords, by a link that's mailed to them.
@@ -77,7 +78,7 @@ Invitation is backend.Change {
   fn save(self, staff: Staff, edit db: State, edit tx: Tx) {
     claim if succeeds { old tx.role >= Role.admin.rank() }
 
-    if @role is not :dealer { roles.check_at_least(staff.role, :admin) }
+    roles.check_at_least(tx.role, :admin)
     member = password_reset.invite(edit tx, @email, members.as_staff(staff), database)
     members.set_role(edit tx, member.id, @role.rank(), members.as_staff(staff), database)
     db.names.put(member.id, @name)
@@ -94,6 +95,7 @@ export mutation set_employer(
   id: Text,
   change: Edit<Employment>,
 ) -> Employment {
+  roles.check_at_least(tx.role, :admin)
   member = tx.members.get(id) else fail calls.not_found("That person's account has been removed.")
   if roles.with_rank(member.role) is not :dealer {
     fail calls.invalid("An assessor can't work for a dealer.")
@@ -139,6 +141,7 @@ export mutation set_disabled(
   if is_disabled {
     members.disable(edit tx, id, members.as_staff(staff), database)
   } else {
+    roles.check_at_least(tx.role, :admin)
     members.enable(edit tx, id, members.as_staff(staff), database)
   }
 }

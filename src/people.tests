@@ -107,6 +107,28 @@ test "an assessor changes a rate and disables a dealer's person, but can't let t
   })
 }
 
+test "an assessor is only offered what they may do" with scenarios, test_tabs {
+  play(() => {
+    (desk, admin) = (Desk(), signed_in("admin"))
+    admin.send(Server.people.invite("Cy", "cy@example.com", :dealer, "ROS"))
+    tab = desk.ida.open_tab("/people")
+    expect not tab.is_visible("Invite someone")
+    tab.click("Change ann@example.com")
+    expect tab.texts(test_tabs.role(:menuitem)) == ["Disable"]
+    tab.click("Disable")
+    expect not tab.is_visible("Change ann@example.com")
+
+    tab.click("Change cy@example.com")
+    tab.click("Withdraw invitation")
+    expect rows(tab, "People").size == 4
+
+    office = admin.open_tab("/people")
+    office.click("Change ann@example.com")
+    expect office.texts(test_tabs.role(:menuitem))
+      == ["Change dealer", "Make assessor", "Make admin", "Enable"]
+  })
+}
+
 test "an admin can disable another, even the first, but not themselves" with scenarios {
   play(() => {
     ((ann, ann_id), first) = (invited("ann", :admin), signed_in("admin"))
@@ -116,12 +138,12 @@ test "an admin can disable another, even the first, but not themselves" with sce
   })
 }
 
-test "someone sees nothing until an assessor links them to a dealer" with scenarios, test_tabs {
+test "someone sees nothing until an admin links them to a dealer" with scenarios, test_tabs {
   play(() => {
     (admin, (ann, ann_id)) = (signed_in("admin"), invited("ann"))
     add_dealer(admin, "ROS", "Rossi", 50.00)
     expect ann.open_tab("/")
-      .is_visible("Your account isn't linked to a dealer. Ask the assessor to link it.")
+      .is_visible("Your account isn't linked to a dealer. Ask an admin to link it.")
     expect ann.send(Server.machines.list()) fails e and e.kind is :forbidden
     expect ann.send(moving(ann_id, none, "ROS")) fails e and e.kind is :forbidden
     expect admin.send(moving(ann_id, none, "BER")) fails e
@@ -155,7 +177,7 @@ test "a dialog that was left open doesn't give back a dealer's claims" with scen
   play(() => {
     admin = signed_in("admin")
     add_dealer(admin, "ROS", "Rossi", 50.00)
-    ((ann, _), (ida, _)) = (invited("ann", employer: "ROS"), invited("ida", :assessor))
+    ((ann, _), (ida, _)) = (invited("ann", employer: "ROS"), invited("ida", :admin))
     (first, second) = (ida.open_tab("/people"), admin.open_tab("/people"))
     for tab in [first, second] {
       tab.click("Change ann@example.com")

@@ -3,6 +3,7 @@
 import test_tabs { BrowserTab }
 import server/scenarios { wait }
 import ../share/parts { wand }
+import ./account { signed_in }
 import ./desk { Desk }
 import ./main { play }
 
@@ -23,7 +24,13 @@ fn Form.open(self, desk: Desk) -> BrowserTab {
     :visit => ("/claims/ROS-0001", ["Correct"])
   }
 
-  tab = (if self is :visit { desk.ann } else { desk.ida }).open_tab(address)
+  person = match self {
+    :visit => desk.ann
+    :employer => signed_in("admin")
+    else => desk.ida
+  }
+
+  tab = person.open_tab(address)
   for label in clicks { tab.click(label) }
   tab
 }

@@ -17,6 +17,7 @@ view ClaimsScreen(
   edit page_size: Int = 25,
 ) at "/" in Shell {
   live is_assessor = await Server.account.is_assessor()
+  live is_admin = await Server.account.is_admin()
   live backlog = await Server.claim_list.backlog()
   live found = await Server.claim_list.page(@shelf, Query {
     search: @search,
@@ -45,7 +46,7 @@ view ClaimsScreen(
       <a class="button primary" href="/claims/new"><Icon name={icons.plus}/>"New claim"</a>
     }
   </header>
-  if @is_assessor { <FirstSteps/> }
+  if @is_assessor { <FirstSteps is_admin={@is_admin}/> }
   <Figures backlog={@backlog}/>
   <tabs.Tabs
     id="shelves"

@@ -3,12 +3,14 @@ import editing { Draft }
 import icons { Icon }
 import extra/data_table { DataTable, actions_column, column }
 import widgets/dialog { Dialog }
+import ../../src/account
 import ../../src/dealers { ListedDealer }
 import ./formats { euros }
 import ./layout { DialogButtons, EditButton, Field, Shell }
 
 view DealersScreen() at "/dealers" in Shell {
   live listed = await Server.dealers.list()
+  live is_admin = await Server.account.is_admin()
   live columns = [
     column("details.name", "Dealer"),
     column("code", "Code"),
@@ -25,7 +27,11 @@ view DealersScreen() at "/dealers" in Shell {
   <header>
     <hgroup>
       <h1>"Dealers"</h1>
-      <p>"Add a dealer here, and then " <a href="/people">"invite its people"</a> "."</p>
+      if @is_admin {
+        <p>"Add a dealer here, and then " <a href="/people">"invite its people"</a> "."</p>
+      } else {
+        <p>"Add a dealer here, and then ask an admin to invite its people."</p>
+      }
     </hgroup>
     <button class="primary" on.click={@is_adding = true}>
       <Icon name={icons.plus}/>"Add a dealer"

@@ -1,4 +1,4 @@
-// Inviting someone, and saying which dealer they work for.
+// An admin's dialogs: inviting someone, and saying which dealer they work for.
 import editing { Draft }
 import widgets/dialog { Dialog }
 import widgets/toasts
@@ -7,7 +7,7 @@ import ../../src/people { Employment, Person }
 import ../../src/roles { Role }
 import ./layout { DialogButtons, Field }
 
-pub view InviteDialog(dealers: List<ListedDealer>, is_admin: Bool, on.close) {
+pub view InviteDialog(dealers: List<ListedDealer>, on.close) {
   var is_dealer = true
 
   <Dialog aria-label="Invitation" on.close={on.close()}>
@@ -24,12 +24,12 @@ pub view InviteDialog(dealers: List<ListedDealer>, is_admin: Bool, on.close) {
       <label>
         "Their role"
         <select name="role" on.change={@is_dealer = value == Role.dealer.name}>
-          for role in Role.all.filter(it => is_admin or it is :dealer) key role {
+          for role in Role.all key role {
             <option value={role}>{role.name}</option>
           }
         </select>
       </label>
-      if is_admin and not @is_dealer {
+      if not @is_dealer {
         <p class="muted">"An admin can demote or disable any other admin, including you."</p>
       }
       <label>

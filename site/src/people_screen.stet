@@ -27,10 +27,20 @@ view PeopleScreen() at "/people" in Shell {
 
   <title>"People"</title>
   <header>
-    <hgroup><h1>"People"</h1><p>"Those who work for the same dealer share its claims."</p></hgroup>
-    <button class="primary" on.click={@is_inviting = true}>
-      <Icon name={icons.plus}/>"Invite someone"
-    </button>
+    <hgroup>
+      <h1>"People"</h1>
+      <p>
+        "Those who work for the same dealer share its claims."
+        if not @is_admin {
+          " Ask an admin to invite someone, change their dealer or enable them."
+        }
+      </p>
+    </hgroup>
+    if @is_admin {
+      <button class="primary" on.click={@is_inviting = true}>
+        <Icon name={icons.plus}/>"Invite someone"
+      </button>
+    }
   </header>
   <DataTable table={@table} label="People">
     view cell(person, field) {
@@ -40,7 +50,8 @@ view PeopleScreen() at "/people" in Shell {
           if person.role is :dealer and person.employer is none => <span class="badge warning">
             "No dealer"
           </span>
-        "actions" => if person.may_change {
+        "actions" => if person.may_change
+            and (@is_admin or not person.is_disabled or person.is_invited) {
           <PersonMenu person={person} is_admin={@is_admin} on.move={@moving_id = person.id}/>
         }
         else => "{@table.cell_text(person, field)}"
@@ -48,7 +59,7 @@ view PeopleScreen() at "/people" in Shell {
     }
   </DataTable>
   if @is_inviting {
-    <InviteDialog dealers={@dealers} is_admin={@is_admin} on.close={@is_inviting = false}/>
+    <InviteDialog dealers={@dealers} on.close={@is_inviting = false}/>
   }
   if @everyone.first_where(it => it.id == @moving_id) is some(person) {
     <EmployerDialog person={person} dealers={@dealers} on.close={@moving_id = none}/>
@@ -66,13 +77,17 @@ view PersonName(person: Person) {
 view PersonMenu(person: Person, is_admin: Bool, on.move) {
   <Menu class="ghost icon small" aria-label="Change {person.email}">
     view label() { <Icon name={icons.ellipsis}/> }
-    if person.role is :dealer { <MenuItem on.click={on.move()}>"Change dealer"</MenuItem> }
+    if is_admin and person.role is :dealer {
+      <MenuItem on.click={on.move()}>"Change dealer"</MenuItem>
+    }
     for role in Role.all.filter(it => is_admin and it != person.role) key role {
       <MenuItem on.click={Server.people.set_role(person.id, role)}>"Make {role.name}"</MenuItem>
     }
-    <MenuItem on.click={Server.people.set_disabled(person.id, not person.is_disabled)}>
-      if person.is_disabled { "Enable" } else { "Disable" }
-    </MenuItem>
+    if is_admin or not person.is_disabled {
+      <MenuItem on.click={Server.people.set_disabled(person.id, not person.is_disabled)}>
+        if person.is_disabled { "Enable" } else { "Disable" }
+      </MenuItem>
+    }
     if person.is_invited {
       <MenuItem on.click={Server.people.withdraw(person.id)}>"Withdraw invitation"</MenuItem>
     }
