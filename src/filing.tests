@@ -213,7 +213,7 @@ test "a correction takes today's prices" {
 
 // ## Through the page
 
-fn filled_in_form(desk: Desk) -> BrowserTab {
+pub fn filled_in_form(desk: Desk) -> BrowserTab {
   tab = desk.ann.open_tab("/claims/new")
   tab.type("Machine", "Aurora")
   tab.type("Serial number", "A-100")
