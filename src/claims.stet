@@ -20,7 +20,7 @@ pub fn version(found: FoundClaim) -> ClaimVersion {
 }
 
 pub fn part_version(found: FoundClaim, part: PartId) -> PartVersion {
-  corrections = found.saved.history.count(event => event.act is :corrected)
+  corrections = found.saved.corrections()
   PartVersion { claim_id: found.id, corrections, part, ruling: found.saved.rulings.get(part) }
 }
 

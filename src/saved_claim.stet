@@ -10,6 +10,11 @@ import ../share/ruling { Ruling, Rulings, Status }
 import ../share/statement { payable, Statement }
 import ../share/visit { serial_key, Visit }
 
+// Claims are kept for ever, so these limit what one dealer can add. What an earlier release saved
+// may be over them.
+pub const max_claims_a_day = 200
+pub const max_corrections = 20
+
 // A copy of what the maker's lists said when the claim was sent, so that editing them can't alter
 // it.
 pub data Terms { model: Model, steps: Parts, hourly_rate: HourlyRate }
@@ -90,6 +95,10 @@ pub fn Claim.settled_on(self) -> Date? {
 
   @history.first_where(event => event.act is :settled).map(event => time.date(event.at))
 }
+
+pub fn Claim.sent_on(self) -> Date { time.date(@history[0].at) }
+
+pub fn Claim.corrections(self) -> Int { @history.count(event => event.act is :corrected) }
 
 pub fn Claim.unruled_parts(self) -> List<PartId> {
   @visit.replaced.filter(id => not @rulings.has(id))
@@ -174,6 +183,7 @@ pub fn visit_key(dealer: Str, entered: Visit) -> VisitKey {
 
 pub data ClaimIndexes {
   dealer: store.Index<Text>,
+  sent: store.Index<(Text, Date)>,  // its dealer, and the day by UTC
   open: store.Index<Text>,
   month: store.Index<Date>,  // the first day of the month in which it was settled
   serial: store.Index<Text>,
@@ -184,6 +194,7 @@ pub ClaimIndexes is store.Indexes<Text, Private<Claim>> {
   fn add_keys(edit self, _id: Text, stored: Private<Claim>) {
     @dealer.add(stored.owner)
     saved = stored.read_for_index(@visit)
+    @sent.add((stored.owner, saved.sent_on()))
     if saved.status.is_open { @open.add(stored.owner) }
     if saved.settled_on() is some(settled) { @month.add(settled.year_month().first_day()) }
     if saved.status is :withdrawn { return }

@@ -13,8 +13,8 @@ import ../share/ruling { Ruling }
 import ../share/visit { Visit }
 import ./roles { Role }
 import ./saved_claim {
-  Claim, ClaimIndexes, is_assessors_change, is_dealers_change, keeps_history, records_change,
-  records_sending, Terms,
+  Claim, ClaimIndexes, is_assessors_change, is_dealers_change, keeps_history, max_claims_a_day,
+  max_corrections, records_change, records_sending, Terms,
 }
 
 // A form shows the message that follows each `where`.
@@ -174,6 +174,24 @@ pub State is saved_state.Stored {
     kept_recorded =
       tx.keeps_rule("a claim's history tells of each change, and who made it", is_recorded)
     proved require kept_recorded
+
+    // These two only test a new claim or a new correction, so one that's already over its limit
+    // can still be withdrawn or settled.
+    day_has_room = claims.all_new_values(
+      before.claims,
+      row => (row.owner, opened(row).sent_on()),
+      day => claims.count_by(it => it.sent, day) <= max_claims_a_day,
+    )
+    kept_day = tx.keeps_rule("a dealer sends only so many claims in a day", day_has_room)
+    proved require kept_day
+
+    few_corrections = claims.all_new_values(
+      before.claims,
+      row => opened(row).corrections(),
+      count => count <= max_corrections,
+    )
+    kept_corrections = tx.keeps_rule("a claim is corrected only so often", few_corrections)
+    proved require kept_corrections
   }
 
   // These are true of every claim. A new release also tests them on the claims that it finds saved.

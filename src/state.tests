@@ -33,6 +33,10 @@ test "only an assessor changes the maker's lists" {
 // Ann works for ROS, and has sent the claim "1". Bo works for BER. This returns the name of the
 // first rule that the edit breaks, so that no rule can stand in for another that has been lost.
 fn refusal_of_edit(user_id: Str, role: Role, status: Status, make_edit: fn(edit State)) -> Text? {
+  refusal_from(sample_state(sample_claim(status)), user_id, role, make_edit)
+}
+
+fn sample_state(sent: Claim) -> State {
   var before = State {}
   for (person, code) in [("ann", "ROS"), ("bo", "BER")] {
     before.names.put(person, person)
@@ -47,7 +51,11 @@ fn refusal_of_edit(user_id: Str, role: Role, status: Status, make_edit: fn(edit 
     parts: small_list(),
   })
 
-  before.claims.put("1", Private("ROS", sample_claim(status)))
+  before.claims.put("1", Private("ROS", sent))
+  before
+}
+
+fn refusal_from(before: State, user_id: Str, role: Role, make_edit: fn(edit State)) -> Text? {
   var after = copy before, tx = saved_state.fake_tx(user_id, Moment.epoch(), role.rank())
   make_edit(edit after)
   saved_state.run_rules(before, after, edit tx)
@@ -248,4 +256,63 @@ test "a change isn't put down to someone else, or to another time" {
       expect refusal(person, role, :waiting, forged, id) == history_rule
     }
   }
+}
+
+// ## Limits
+
+fn numbered_claim(number: Int) -> Claim {
+  Claim { ..sample_claim(:waiting), visit: sample_visit("aurora", [probe], "N-{number}") }
+}
+
+test "a day's claims are limited for each dealer, and those over the limit can still change" {
+  (count, code) = (each(199, 200, 201), each("ROS", "BER"))
+  var before = sample_state(sample_claim(:waiting))
+  for number in 2..=count {
+    before.claims.put("{number}", Private("ROS", numbered_claim(number)))
+  }
+
+  sender = if code == "ROS" { "ann" } else { "bo" }
+  sent = Claim { ..numbered_claim(0), history: [sample_event(sender, :sent)] }
+  expect refusal_from(
+    before,
+    sender,
+    :dealer,
+    current => current.claims.put("0", Private(code, sent)),
+  )
+    == if code == "BER" or count == 199 {
+      none
+    } else {
+      some(Text("a dealer sends only so many claims in a day"))
+    }
+
+  expect refusal_from(
+    before,
+    "ann",
+    :dealer,
+    current => current.claims.put("1", Private("ROS", corrected())),
+  ) is none
+}
+
+test "a claim's corrections are limited, and one that's over the limit can still be closed" {
+  (count, to) = (each(19, 20, 21), each(Status.all))
+  var saved = sample_claim(:waiting)
+  for _ in 0..count { saved = taken_to(saved, :waiting, "ann") }
+  (person, role) = if to is :waiting | :withdrawn {
+    ("ann", Role.dealer)
+  } else {
+    ("ida", Role.assessor)
+  }
+
+  changed = Private("ROS", taken_to(saved, to, person))
+  expect refusal_from(
+    sample_state(saved),
+    person,
+    role,
+    current => current.claims.put("1", changed),
+  )
+    == if to is :waiting and count >= 20 {
+      some(Text("a claim is corrected only so often"))
+    } else {
+      none
+    }
 }
