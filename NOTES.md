@@ -4,7 +4,6 @@
 Each says what the app does until the owner decides.
 
 - **May an assessor enable an account that was disabled?** No, only an admin. The ticket says that assessors can still disable, and that only an admin lets someone act for a dealer, which enabling does. So an assessor who disables the wrong person has to ask an admin.
-- **How much may one dealer send?** There's no limit on claims or corrections, and none is ever deleted. A script could fill the server's memory, at up to 250 KB a claim, or slow every save by correcting one claim tens of thousands of times. An assessor can disable the account. The alternative is a cap on a dealer's open claims and on a claim's corrections, which needs numbers from the owner.
 
 ## Rules that always hold
 ### Who sees and does what
@@ -38,6 +37,13 @@ Each says what the app does until the owner decides.
 - Only a part that's on the claim has a ruling.
 - No claim is deleted or moved to another dealer, and its history is only added to.
 - Every change to a claim is in its history, with who made it and when.
+
+### Limits
+- A dealer sends at most 200 claims in one UTC day, by the time of sending. All of its people count together, and withdrawn claims count. Correcting and withdrawing still work that day.
+- A claim is corrected at most 20 times. A save that changes nothing isn't a correction, and isn't refused. One that picks up a change to the maker's lists is a correction, and ticking the same parts in another order isn't.
+- A refused request uses up neither limit, and no claim number.
+- One dealer reaching a limit never hinders another.
+- Whatever was saved over a limit still opens, and pays the same.
 
 ## Other rules that a user would notice
 - Until a claim is settled, its total counts the parts that have no ruling yet, and says so. The dealer sees each ruling as it's made.

@@ -40,9 +40,10 @@ About every change that the server can make:
 - An assessor can't change a claim's visit or prices, take back a ruling, or rule on a part that isn't on the claim.
 - Every sending, correction, withdrawal, ruling and settling is added to the claim's history, with who did it and when. So nobody rules on a claim that they sent or corrected.
 - A settled or withdrawn claim never changes. No claim is deleted, moves to another dealer or loses any history.
+- None gives a dealer a 201st claim for one UTC day, or a claim a 21st correction.
 - A claim's prices, times and rate are copied from the maker's lists when it's sent or corrected.
 
-About sending, correcting, withdrawing, ruling and settling, when they succeed: each changes just one claim. Sending and correcting save the visit as it was entered, and only if the dealer has no other claim standing for that serial number and day. A ruling is saved on its own part alone. Approving the rest overturns no refusal, and settling changes no ruling.
+About sending, correcting, withdrawing, ruling and settling, when they succeed: each changes just one claim. Sending and correcting save the visit as it was entered, unless just the order of its ticks is new, and only if the dealer has no other claim standing for that serial number and day. A ruling is saved on its own part alone. Approving the rest overturns no refusal, and settling changes no ruling.
 
 About who sees what:
 - Queries and mutations can read a saved claim only through one function, which gives it to an assessor or its own dealer and to nobody else.
@@ -60,6 +61,7 @@ About who sees what:
 ## What's only tested
 - That a dealer can't learn of another's claims through any other route, as from a count or a refusal, and that someone with no dealer is refused everywhere.
 - How serial numbers are compared, and that no two of a machine's parts have the same number.
+- That the limits refuse nothing early, so that one dealer's claims never use up another's, and that a save that changes nothing isn't counted.
 - Who can give out roles. The proofs take each person's role as it's given.
 - The names and marks on a statement's lines, the time saved by sharing steps, the list of claims and the warranty warning.
 - Writing the spreadsheet from the proved rows, and the month's grand totals, which the page adds up.
@@ -67,7 +69,7 @@ About who sees what:
 
 src/routes.tests plays generated actions on both the server and a plain model, and compares what's accepted, each claim's amount and each month's spreadsheet.
 
-test/full_size.py runs the built server with a 500-part machine and 3,000 claims, and settles 500 of them. It then has one dealer send 1,200 of the largest claims, and tries every query that a dealer may call. Each tab of the claims list reads all of its claims, one at a time, so it slows as they grow: about 15 ms for 3,000, 0.15 s for that flood, and 0.7 s for 300,000 ordinary ones.
+test/full_size.py runs the built server with a 500-part machine and 3,000 claims, and settles 500 of them. It then has six dealers send 1,200 of the largest claims, and tries every query that a dealer may call. Each tab of the claims list reads all of its claims, one at a time, so it slows as they grow: about 15 ms for 3,000, 0.15 s for that flood, and 0.7 s for 300,000 ordinary ones.
 
 ## The code
 - share/ has what both sides use. Start at parts.stet, then payment.stet and statement.stet.

@@ -26,6 +26,13 @@ pub data Visit {
   replaced: Replaced,
 }
 
+// The parts are listed in the order that they were ticked, which means nothing.
+pub fn Visit.says_the_same_as(self, other: Visit) -> Bool {
+  Visit { ..self, replaced: other.replaced } == other
+    and @replaced.all(id => other.replaced.has(id))
+    and other.replaced.all(id => @replaced.has(id))
+}
+
 // People copy a plate in different ways, so only its letters and digits count.
 pub fn serial_key(serial: Str) -> Text {
   serial.upper_ascii().bytes.filter(byte => byte is 'A'..='Z' | '0'..='9').utf8_lossy()

@@ -8,7 +8,7 @@ import ../share/payment { HourlyRate }
 import ../share/visit { serial_key, Visit }
 import ./access
 import ./claims { ClaimVersion }
-import ./saved_claim { Claim, Event, Terms, visit_key }
+import ./saved_claim { Claim, Event, max_claims_a_day, max_corrections, Terms, visit_key }
 import ./state { opened, State }
 
 export query my_rate(user: User, db: State) -> HourlyRate {
@@ -29,6 +29,7 @@ export mutation send(edit db: State, edit tx: Tx, entered: Visit) -> Text {
   }
 
   code = access.actor(db, tx).dealer_code()
+  check_day_has_room(db, code, tx.now)
   id = "{code}-{(db.claims.count_by(it => it.dealer, code) + 1).zero_pad(4)}"
   check_visit(db, code, id, entered, tx.now)
   sent = Claim {
@@ -47,7 +48,12 @@ export mutation correct(edit db: State, edit tx: Tx, id: Text, change: Edit<Visi
     db.claims.differs_only_at((old db).claims, id) and db.saved_claim(id)?.visit == result
   }
 
-  claim if succeeds and (old db).saved_claim(id) is some(was) { result == change.over(was.visit) }
+  // What was typed is saved, unless the claim already said the same.
+  claim if succeeds and (old db).saved_claim(id) is some(was) {
+    result == change.over(was.visit)
+      or (result == was.visit and was.visit.says_the_same_as(change.over(was.visit)))
+  }
+
   claim if succeeds and db.claims.row(id) is some(stored) {
     not is_claimed_elsewhere(old db, stored.owner, id, result)
   }
@@ -57,7 +63,12 @@ export mutation correct(edit db: State, edit tx: Tx, id: Text, change: Edit<Visi
   entered = change.over(saved.visit)
   check_visit(db, found.dealer_code, id, entered, tx.now)
   terms = listed_terms(db, found.dealer_code, entered)
-  if entered == saved.visit and terms == saved.terms { return entered }
+  if saved.visit.says_the_same_as(entered) and terms == saved.terms { return saved.visit }
+  if saved.corrections() >= max_corrections {
+    fail calls.invalid(
+      "A claim can be corrected up to {max_corrections} times. Withdraw this one, and send it again."
+    )
+  }
 
   history = saved.history + [Event(tx, :corrected)]
   found.save(edit db, Claim { visit: entered, terms, history })
@@ -74,6 +85,14 @@ export mutation withdraw(edit db: State, edit tx: Tx, seen: Seen<ClaimVersion>) 
   seen.check_unchanged(claims.version(found))
   history = found.saved.history + [Event(tx, :withdrew)]
   found.save(edit db, Claim { ..found.saved, status: :withdrawn, history })
+}
+
+fn check_day_has_room(db: State, code: Str, now: Moment) {
+  if db.claims.count_by(it => it.sent, (code, time.date(now))) >= max_claims_a_day {
+    fail calls.invalid(
+      "A dealer can send up to {max_claims_a_day} claims in one day. Send this one after midnight UTC."
+    )
+  }
 }
 
 // No dealer's calendar is further ahead of UTC than this.

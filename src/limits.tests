@@ -4,8 +4,6 @@ import tasks
 import test_tabs { css }
 import time
 import server/scenarios { kill, start, TestClient, wait }
-import ../share/parts { PartId }
-import ./account { signed_in }
 import ./background
 import ./desk { Desk }
 import ./example_machine { cup_tray, heating_element, side_panels }

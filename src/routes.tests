@@ -56,6 +56,8 @@ data PlainClaim {
   approvals: Map<PartId, Bool> = Map(),
   status: Status = :waiting,
   month: Int? = none,
+  sent_in: Int,  // The model's months each have one day.
+  corrections: Int = 0,
 }
 
 data PlainDesk { listed: List<Part> = small_list(), claims: List<PlainClaim> = [], month: Int = 3 }
@@ -84,6 +86,7 @@ fn PlainDesk.play(edit self, action: Action) -> Bool {
     :send(firm, plate, picks) => {
       own = @claims.filter(it => it.firm == firm)
       if own.any(it => it.machine == plate.machine and it.status is not :withdrawn) { return false }
+      if own.count(it => it.sent_in == @month) == 200 { return false }
       id = "{firm.code}-{(own.size + 1).zero_pad(4)}"
       @claims.push(PlainClaim {
         id,
@@ -91,11 +94,19 @@ fn PlainDesk.play(edit self, action: Action) -> Bool {
         machine: plate.machine,
         replaced: ticks(picks),
         listed: @listed,
+        sent_in: @month,
       })
     }
     :correct(firm, which, picks) => {
       edit chosen = @claims[@index(which)]
       if chosen.firm != firm or chosen.status is not :waiting { return false }
+      is_repriced = @listed.any(step => {
+        not chosen.listed.has(step) and chosen.replaced.any(id => is_reached(@listed, id, step.id))
+      })
+
+      if chosen.replaced == ticks(picks) and not is_repriced { return true }
+      if chosen.corrections == 20 { return false }
+      chosen.corrections += 1
       chosen.replaced = ticks(picks)
       chosen.listed = @listed
     }
@@ -255,4 +266,17 @@ test "it agrees about claims that are repriced, ruled on and settled in differen
     :crash,
     :next_month,
   ]))
+}
+
+test "it agrees about what counts as a correction, at the limit" (actions: Actions) with scenarios {
+  set_time_limit(5m)
+  used_up = List.filled_by(19, n => {
+    Action.correct(
+      :rossi,
+      0,
+      if n % 2 == 0 { (Pick.lid, Pick.lid) } else { (Pick.lid, Pick.sensor) },
+    )
+  })
+
+  play(() => agrees_with_model(used_up + actions))
 }

@@ -54,3 +54,18 @@ test "a claim with a ruling on one of two parts can only be in review" {
   half = Map.of([element], id => (id, Ruling.approved))
   expect Status.all.filter(status => rulings_fit(status, [element, probe], half)) == [:in_review]
 }
+
+test "two visits say the same only if nothing but the order of their ticks differs" {
+  entered = sample_visit("aurora", [element, probe])
+  expect entered.says_the_same_as(Visit { ..entered, replaced: [probe, element] })
+  other = each(
+    Visit { ..entered, machine_id: "brera" },
+    Visit { ..entered, serial: "a-100" },
+    Visit { ..entered, customer: "Bar Sole" },
+    Visit { ..entered, installed_on: day("2026-05-11") },
+    Visit { ..entered, visited_on: day("2027-02-26") },
+    Visit { ..entered, fault: "It leaks." },
+    Visit { ..entered, replaced: [element] },
+  )
+  expect not entered.says_the_same_as(other) and not other.says_the_same_as(entered)
+}

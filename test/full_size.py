@@ -14,6 +14,7 @@ import uuid
 URL = os.environ["URL"]
 PASSWORD = "a-long-test-password"
 PARTS, CLAIMS, SETTLED = 500, 3000, 500
+A_DAY = 200  # One dealer can't send more, so it takes several to reach these sizes.
 FLOOD = 1200  # So many of the largest claims don't fit in one request's memory.
 LONGEST_READ = 5  # seconds, which is half of what the server allows a request
 
@@ -75,6 +76,10 @@ def add_largest_machine(admin):
     return machine
 
 
+def add_dealers_for(admin, claims):
+    return [add_dealer(admin, "D" + chr(ord("A") + n)) for n in range(claims // A_DAY)]
+
+
 def send_claim(dealer, machine, serial, replaced, day=0):
     dates = {"installed_on": "2020-01-01", "visited_on": str(datetime.date(2021, 1, 1) + datetime.timedelta(day))}
     visit = {"machine_id": machine, "serial": serial, "customer": "Bar Roma", "fault": "It leaks."}
@@ -84,16 +89,13 @@ def send_claim(dealer, machine, serial, replaced, day=0):
 def check_years_of_claims(admin):
     first_month = time.strftime("%Y-%m", time.gmtime())
     dealer, machine = add_dealer(admin, "ROS"), add_largest_machine(admin)
+    others = add_dealers_for(admin, CLAIMS)
 
-    def send(serial, replaced):
-        return send_claim(dealer, machine, serial, replaced)
-
-    largest = timed("sending every part", lambda: send("ALL", list(range(1, PARTS + 1))))
+    largest = timed("sending every part", lambda: send_claim(dealer, machine, "ALL", list(range(1, PARTS + 1))))
     payment = timed("its statement", lambda: dealer("claims/one", id=largest))["statement"]["payment"]
     assert payment["minutes"] == PARTS * 1440 and payment["total"] == PARTS * 101_440
 
-    for n in range(CLAIMS):
-        send(f"S{n}", [4, 9, 12])
+    small = [send_claim(others[n // A_DAY], machine, f"S{n}", [4, 9, 12]) for n in range(CLAIMS)]
     page = timed("listing all claims", lambda: admin("claim_list/page", shelf="everything", query={"sort": "-amount"}))
     assert page["total"] == CLAIMS + 1 and page["rows"][0]["id"] == largest
 
@@ -102,12 +104,12 @@ def check_years_of_claims(admin):
             admin(f"assessing/{decision}", seen=admin("claims/one", id=claim)["version"])
 
     timed("approving and settling every part", lambda: settle(largest))
-    for n in range(SETTLED):
-        settle(f"ROS-{n + 2:04}")
+    for claim in small[:SETTLED]:
+        settle(claim)
 
     # The month may have ended along the way. Each small claim has 3 parts and 12 steps.
     months = {first_month, time.strftime("%Y-%m", time.gmtime())}
-    owed = timed("the month's payments", lambda: [dealer("payments/of_month", month=month) for month in months])
+    owed = timed("the month's payments", lambda: [admin("payments/of_month", month=month) for month in months])
     total = sum(payee["total"] for month in owed for payee in month["dealers"])
     assert total == PARTS * 101_440 + SETTLED * (3 * 100_000 + 12 * 1_440)
 
@@ -119,18 +121,18 @@ def dealers_queries():
     return {f"{path.stem}/{name}" for path in sources for name in re.findall(pattern, path.read_text(), re.M)}
 
 
-# Whatever one dealer has sent, each person gets every answer, promptly, with the right figures.
+# Whatever some dealers have sent, each person gets every answer, promptly, with the right figures.
 def check_flood(admin):
-    flooder, bystander = add_dealer(admin, "ROS"), add_dealer(admin, "BER")
+    flooders, bystander = add_dealers_for(admin, FLOOD), add_dealer(admin, "BER")
     machine, every_part = add_largest_machine(admin), list(range(1, PARTS + 1))
     months = {time.strftime("%Y-%m", time.gmtime())}
-    own = [send_claim(flooder, machine, "SAME", every_part, day) for day in range(FLOOD)]
+    flood = [send_claim(flooders[day // A_DAY], machine, "SAME", every_part, day) for day in range(FLOOD)]
     other = [send_claim(bystander, machine, "SAME", every_part)]
 
     def read_everything(is_settled):
         months.add(time.strftime("%Y-%m", time.gmtime()))
         asked, slowest = set(), 0
-        for person, visible in [(bystander, other), (flooder, own), (admin, own + other)]:
+        for person, visible in [(bystander, other), (flooders[0], flood[:A_DAY]), (admin, flood + other)]:
 
             def read(export, **arguments):
                 nonlocal slowest
@@ -160,7 +162,7 @@ def check_flood(admin):
         print(f"the slowest read of a flood: {slowest:.3f} s")
 
     read_everything(is_settled=False)
-    for claim in own + other:
+    for claim in flood + other:
         admin("assessing/approve_rest", seen={"id": claim, "number": 1})
         admin("assessing/settle", seen={"id": claim, "number": 1 + PARTS})
     read_everything(is_settled=True)
