@@ -60,6 +60,42 @@ test "an assessor sorts, searches and pages through everyone's claims" {
   })
 }
 
+const too_long = "A search can have up to 200 characters."
+
+test "a search has up to 200 characters, however many bytes those take" {
+  play(() => {
+    (desk, letter) = (Desk(), each("a", "é", "🔧", " "))
+    for person in [desk.ann, desk.ida] {
+      expect person.send(Server.claim_list.page(:open, Query {
+        search: letter.repeat(200),
+      })) succeeds
+
+      expect person.send(Server.claim_list.page(:open, Query {
+        search: letter.repeat(201),
+      })) fails e and e.message == too_long
+    }
+  })
+}
+
+test "the page says that a search is too long, and lets it be shortened" {
+  play(() => {
+    tab = busy_desk().ann.open_tab("/")
+    longest = "roma a3".pad_end(200)
+    if each(true, false) {
+      tab.type(css("input[type=search]"), "{longest}x")
+    } else {
+      tab.visit("/?search={"x".repeat(201)}")
+    }
+
+    wait(2s)
+    expect tab.is_visible(too_long) and ids(tab) == ""
+    expect tab.value(css("input[type=search]")).size == 201
+    tab.type(css("input[type=search]"), longest)
+    wait(2s)
+    expect not tab.is_visible(too_long) and ids(tab) == "ROS-0003"
+  })
+}
+
 test "a dealer with no claims is shown how to send one" {
   play(() => {
     tab = Desk().ann.open_tab("/")

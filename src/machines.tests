@@ -3,6 +3,7 @@ import server/scenarios { TestClient }
 import ../share/parts { cover, element, panel, part, probe, small_list, wand }
 import ./account { signed_in }
 import ./dealers { add_dealer }
+import ./example_machine { cup_tray, heating_element, side_panels }
 import ./main { play, rows }
 import ./people { invited }
 
@@ -53,6 +54,28 @@ test "a part is removed only once nothing is behind it, and its id isn't used ag
       and e.message.contains("has been removed")
     admin.send(Server.machines.add_part(id, part(7, "Tip", 3.00, 2, []).details))
     expect saved_part(admin, id, 7).details.name == "Tip"
+  })
+}
+
+test "a part can't name the same step twice" {
+  play(() => {
+    admin = signed_in("admin")
+    id = admin.send(Server.machines.add_example())
+    as_it_was = admin.send(Server.machines.parts_list(id))
+    refusal = "Cup tray (4010) is named twice under Must come off first."
+    repeats: List<List<PartId>> = [[cup_tray, cup_tray], [side_panels, cup_tray, 2, cup_tray]]
+    for behind in repeats {
+      expect admin.send(
+        Server.machines.add_part(id, part(20, "Tip", 3.00, 2, behind).details)
+      ) fails e and e.message == refusal
+      expect change_part(admin, id, heating_element, it => { it.behind = behind }) fails e
+        and e.message == refusal
+    }
+
+    expect admin.send(Server.machines.parts_list(id)) == as_it_was
+    tip = part(20, "Tip", 3.00, 2, [cup_tray, side_panels])
+    admin.send(Server.machines.add_part(id, tip.details))
+    expect saved_part(admin, id, 20) == tip
   })
 }
 
