@@ -40,6 +40,10 @@ pub fn Part.label(self) -> Text { "{@details.name} ({@details.number})" }
 
 pub fn Part.is_behind(self, other: PartId) -> Bool { @details.behind.has(other) }
 
+// Each step is on the list too, so this limits how long `behind` can be. It isn't a `where`, since
+// an earlier release saved parts that break it.
+pub fn PartDetails.names_each_step_once(self) -> Bool { Set.of(@behind).size == @behind.size }
+
 pub fn find(parts: [Part], id: PartId) -> Part? { parts.first_where(part => part.id == id) }
 
 // The part isn't a repeat, and comes after everything that's in its way.

@@ -6,6 +6,7 @@ import unicode
 import extra/data_table { Query, ServerPage }
 import server/backend { User }
 import ../share/ruling { Status }
+import ../share/search { max_search }
 import ../share/values { Euros }
 import ../share/visit { serial_key }
 import ./access { FoundClaim, Viewer }
@@ -73,6 +74,8 @@ fn ClaimRow.new(db: State, found: FoundClaim) -> ClaimRow {
 }
 
 fn keep_matches(edit rows: List<ClaimRow>, query: Query) {
+  proved require query.search.char_count() <= max_search
+
   for word in query.search_words() {
     as_serial = serial_part(word)
     rows.retain(

@@ -117,6 +117,15 @@ pub State is saved_state.Stored {
     )
     tx.guard_rule("no two dealers have the same name", has_own_name)
 
+    has_no_new_repeats = machines.all_changes(before.machines, (_, old_row, new_row) => {
+      now = new_row else return true
+      now.parts.all(part => {
+        part.details.names_each_step_once() or (old_row is some(was) and was.parts.has(part))
+      })
+    })
+
+    tx.guard_rule("a new or edited part names each step once", has_no_new_repeats)
+
     // Claims name both, and a month's payments can't be listed without their dealers.
     none_is_removed = dealers.all_changes(before.dealers, (_, _, new_row) => new_row is not none)
       and machines.all_changes(before.machines, (_, _, new_row) => new_row is not none)

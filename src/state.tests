@@ -167,6 +167,26 @@ test "a dealer or a machine is never removed" {
     == rule
 }
 
+test "a new or edited part names each step once, and one that's saved may stay as it is" {
+  var before = sample_state(sample_claim(:waiting)), aurora = before.machine("aurora")
+  aurora.parts = small_list() + [part(7, "Tip", 3.00, 2, [cover, probe, cover])]
+  before.machines.put("aurora", aurora)
+  for (id, added, is_kept) in [
+    ("aurora", [aurora.parts[6], part(8, "Nut", 1.00, 1, [cover, probe])], true),
+    ("aurora", [aurora.parts[6], part(8, "Nut", 1.00, 1, [cover, cover])], false),
+    (
+      "aurora",
+      [part(7, "Tip", 4.00, 2, [cover, probe, cover]), part(8, "Nut", 1.00, 1, [])],
+      false,
+    ),
+    ("brera", [aurora.parts[6], part(8, "Nut", 1.00, 1, [])], false),
+  ] {
+    changed = Machine { model: machine.Model { name: id }, parts: small_list() + added }
+    expect refusal_from(before, "ida", :assessor, current => current.machines.put(id, changed))
+      == if is_kept { none } else { some(Text("a new or edited part names each step once")) }
+  }
+}
+
 test "no two dealers have the same name" {
   namesake = Dealer { details: DealerDetails { name: "ros ", town: "Milan", hourly_rate: 90.00 } }
   code = each("BER", "NEW", "ROS")
