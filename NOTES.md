@@ -43,6 +43,8 @@ Each says what the app does until the owner decides.
 - A claim is corrected at most 20 times. A save that changes nothing isn't a correction, and isn't refused. One that picks up a change to the maker's lists is a correction, and ticking the same parts in another order isn't.
 - A refused request uses up neither limit, and no claim number.
 - One dealer reaching a limit never hinders another.
+- A part can't name the same step twice. One that was saved that way loses its repeats when it's edited on the page, and in a copy of its machine.
+- A search of the claims has at most 200 characters.
 - Whatever was saved over a limit still opens, and pays the same.
 
 ## Other rules that a user would notice

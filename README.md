@@ -45,6 +45,8 @@ About every change that the server can make:
 
 About sending, correcting, withdrawing, ruling and settling, when they succeed: each changes just one claim. Sending and correcting save the visit as it was entered, unless just the order of its ticks is new, and only if the dealer has no other claim standing for that serial number and day. A ruling is saved on its own part alone. Approving the rest overturns no refusal, and settling changes no ruling.
 
+About the list of claims: a search of over 200 characters is never run.
+
 About who sees what:
 - Queries and mutations can read a saved claim only through one function, which gives it to an assessor or its own dealer and to nobody else.
 - The query for a claim's statement gives that claim's own. Neither its reply nor its refusal depends on another dealer's claims, or on whether they exist. The history and the other claims beside it come from a second query, which is only tested.
@@ -55,7 +57,7 @@ About who sees what:
 - The rules about changes don't cover what an earlier release saved, apart from the two below that are checked at a start.
 
 ## What's checked as it runs
-- On every save: a parts list has no loop, a visit has one claim, a dealer isn't given another's name, a refusal has a reason, a settled claim has a ruling on every part, and only an assessor sets someone else's name. The proved rules about changes are checked then too.
+- On every save: a parts list has no loop, a new or edited part names each step once, a visit has one claim, a dealer isn't given another's name, a refusal has a reason, a settled claim has a ruling on every part, and only an assessor sets someone else's name. The proved rules about changes are checked then too.
 - When a new release starts: each saved claim's status agrees with its history, which the months rest on, and its rulings are on its own parts.
 
 ## What's only tested

@@ -44,6 +44,11 @@ pub fn Part.is_behind(self, other: PartId) -> Bool { @details.behind.has(other) 
 // an earlier release saved parts that break it.
 pub fn PartDetails.names_each_step_once(self) -> Bool { Set.of(@behind).size == @behind.size }
 
+pub fn PartDetails.without_repeats(self) -> PartDetails {
+  var named = Set<PartId>()
+  PartDetails { ..self, behind: @behind.filter(id => named.add(id)) }
+}
+
 pub fn find(parts: [Part], id: PartId) -> Part? { parts.first_where(part => part.id == id) }
 
 // The part isn't a repeat, and comes after everything that's in its way.

@@ -1,4 +1,5 @@
 // The list of claims, a page at a time, and the figures above it.
+import calls
 import fields
 import text_search
 import time { Date }
@@ -6,7 +7,7 @@ import unicode
 import extra/data_table { Query, ServerPage }
 import server/backend { User }
 import ../share/ruling { Status }
-import ../share/search { max_search }
+import ../share/search { max_search, search_refusal }
 import ../share/values { Euros }
 import ../share/visit { serial_key }
 import ./access { FoundClaim, Viewer }
@@ -40,7 +41,9 @@ export query backlog(user: User, db: State) -> Backlog {
 }
 
 export query page(user: User, db: State, shelf: Shelf, query: Query) -> ServerPage<ClaimRow> {
-  var rows = rows_on(db, access.viewer(db, user), shelf)
+  viewer = access.viewer(db, user)
+  if search_refusal(query.search) is some(reason) { fail calls.invalid(reason) }
+  var rows = rows_on(db, viewer, shelf)
   keep_matches(edit rows, query)
   order = query.order("-sent_at")
   sort(edit rows, order.field)

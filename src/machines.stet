@@ -39,7 +39,9 @@ export mutation add(
   id = tx.new_id()
   check_name_is_free(db, id, model.name)
   added = if copy_of is some(original) {
-    Machine { ..db.machine(original), model }
+    copied = db.machine(original)
+    mended = copied.parts.map(part => Part { ..part, details: part.details.without_repeats() })
+    Machine { ..copied, model, parts: Parts.of(mended) else panic("the steps are the same") }
   } else {
     Machine { model }
   }
@@ -116,8 +118,14 @@ fn with_part(listed: [Part], part: Part) -> Parts {
     fail calls.invalid("{other.details.name} has that number.", field: "number")
   }
 
-  if part.details.behind.any(id => parts.find(listed, id) is none) {
-    fail calls.invalid("One of the parts that come off first has been removed from the list.")
+  var named = Set<PartId>()
+  for id in part.details.behind {
+    step = parts.find(listed, id) else fail calls.invalid(
+      "One of the parts that come off first has been removed from the list."
+    )
+    if not named.add(id) {
+      fail calls.invalid("{step.label()} is named twice under Must come off first.")
+    }
   }
 
   var changed = listed.map(other => if other.id == part.id { part } else { other })

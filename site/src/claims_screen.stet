@@ -3,6 +3,7 @@ import icons { Icon }
 import locale
 import extra/data_table { Query, column }
 import widgets/tabs
+import ../../share/search { search_refusal }
 import ../../src/account
 import ../../src/claim_list { Backlog, ClaimRow, Shelf }
 import ./first_steps { FirstSteps }
@@ -19,8 +20,10 @@ view ClaimsScreen(
   live is_assessor = await Server.account.is_assessor()
   live is_admin = await Server.account.is_admin()
   live backlog = await Server.claim_list.backlog()
+
+  // If the server refused the search, the error page would take the search box away.
   live found = await Server.claim_list.page(@shelf, Query {
-    search: @search,
+    search: if search_refusal(@search) is none { @search } else { "" },
     sort: @sort,
     page: @page,
     page_size: @page_size,
@@ -62,12 +65,16 @@ view ClaimsScreen(
   </tabs.Tabs>
   <tabs.Panel id="shelves" class="stack">
     <div class="row"><data_table.Search table={@table}/></div>
-    <data_table.Table table={@table} label="Claims" empty="There are no claims here.">
-      view cell(row, field) {
-        <ClaimCell row={row} field={field} plain={@table.cell_text(row, field)}/>
-      }
-    </data_table.Table>
-    <data_table.Footer table={@table}/>
+    if search_refusal(@search) is some(reason) {
+      <p class="alert danger" role="alert">{reason}</p>
+    } else {
+      <data_table.Table table={@table} label="Claims" empty="There are no claims here.">
+        view cell(row, field) {
+          <ClaimCell row={row} field={field} plain={@table.cell_text(row, field)}/>
+        }
+      </data_table.Table>
+      <data_table.Footer table={@table}/>
+    }
   </tabs.Panel>
 }
 

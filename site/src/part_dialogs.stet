@@ -28,7 +28,8 @@ pub view NewPartDialog(machine_id: Text, listed: List<Part>, on.close) {
 }
 
 pub view PartDialog(machine_id: Text, listed: List<Part>, part: Part, on.close) {
-  var draft = Draft.of(part.details)
+  // An earlier release may have saved a step twice, which would now be refused.
+  var draft = Draft.of(part.details).preset((edit new) => new.set(part.details.without_repeats()))
   live decision = calls.deciding_on(part)
 
   <Dialog aria-label="Edit part" on.close={on.close()}>
