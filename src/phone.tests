@@ -1,6 +1,11 @@
 // What's on a phone's screen has to be read without scrolling sideways. These run in Chromium.
 import test_tabs { BrowserTab, css }
 import server/scenarios { TestClient }
+import ../share/parts { part, PartDetails }
+import ../share/visit { Visit }
+import ./filing
+import ./machines
+import ./saved_claim { sample_visit }
 import ./desk { Desk, limescale }
 import ./example_machine { group_solenoid, heating_element, safety_thermostat }
 import ./claims { totals }
@@ -35,5 +40,44 @@ test "the Labor table's times fit beside a step that isn't paid" {
     expect tab.texts(css("{labor} tr > :last-child")).join(", ")
       == "Time, 3 min, 8 min, 2 min, 14 min, 4 min, 18 min, not paid 25 min, 12 min, not paid 35 min, 10 min"
     expect_on_screen(tab, "{labor} tr > :last-child")
+  })
+}
+
+// Each name and figure is as long as it can be. A name may be one word, or many.
+fn widest_desk(word: Str) -> Desk {
+  (desk, name) = (Desk(), word.repeat(80 / word.size))
+  for id in 7..=18 {
+    widest = PartDetails {
+      ..part(id, name, 100_000, 1_440, [id - 1]).details,
+      number: "{id}".pad_end(20, 'W'),
+    }
+
+    desk.ida.send(Server.machines.add_part(desk.machine, widest))
+  }
+
+  for serial in ["1", "2"] {
+    entered = sample_visit(desk.machine, List.filled_by(12, at => at + 7), serial.pad_end(30, 'W'))
+    id = desk.ann.send(Server.filing.send(Visit { ..entered, customer: name }))
+    desk.rule(id, 18, :refused(word.repeat(300 / word.size)))
+  }
+
+  desk.settle("ROS-0001")
+  desk
+}
+
+test "every table fits on a phone, whatever is in it" {
+  set_time_limit(5m)
+  play(() => {
+    desk = widest_desk(each("W", "Wide "))
+    tab = open_on_phone(desk.ida, "/")
+    addresses: List<Text> = [
+      "/claims/ROS-0001", "/claims/ROS-0002", "/?shelf=everything", "/payments",
+      "/machines/{desk.machine}", "/dealers", "/people",
+    ]
+    for address in addresses {
+      tab.visit(address)
+      expect_on_screen(tab, "tbody tr > *, tbody tr > * *")
+      expect not tab.overflows_horizontally(css("html, table"))
+    }
   })
 }
