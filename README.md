@@ -67,7 +67,7 @@ About who sees what:
 - Who can give out roles. The proofs take each person's role as it's given.
 - The names and marks on a statement's lines, the time saved by sharing steps, the list of claims and the warranty warning.
 - Writing the spreadsheet from the proved rows, and the month's grand totals, which the page adds up.
-- Accounts, stale screens, races, lost replies, crashes, and everything on the page. Each race is tried in only 9 to 18 orders.
+- Accounts, stale screens, races, lost replies, crashes, and everything on the page, including that each table fits a phone that's 390 pixels wide. Each race is tried in only 9 to 18 orders.
 
 src/routes.tests plays generated actions on both the server and a plain model, and compares what's accepted, each claim's amount and each month's spreadsheet.
 

@@ -10,6 +10,7 @@
 .me { color: inherit; text-decoration: none }
 .me small { display: block; line-height: 1.1; color: var(--muted-foreground) }
 .short-form { max-width: 26rem }
+hgroup { overflow-wrap: anywhere }
 
 /* Forms */
 .pair { display: grid; grid-template-columns: repeat(auto-fit, minmax(max(11rem, 40%), 1fr)); align-items: start; gap: 1rem }
@@ -35,6 +36,13 @@ h1 .badge { font-family: var(--font-sans); letter-spacing: 0 }
 .approve[aria-pressed=true] { background: var(--success); color: var(--background) }
 .refuse[aria-pressed=true] { background: var(--destructive); color: var(--background) }
 .reason { white-space: normal; text-align: start }
+
+/* The Labor table stays a table on a phone, so its first two columns give way to the time. */
+@media screen and (max-width: 40rem) {
+  .labor .wrap { min-width: 0; overflow-wrap: anywhere }
+  .labor .marks { min-width: 4.75rem }
+  .labor .unpaid small { display: block }
+}
 
 .receipt { padding: 1.25rem; border-block-start: 4px solid var(--primary); border-radius: 0 0 var(--radius) var(--radius); background: light-dark(#f6ecdf, #2f241d) }
 .receipt button { width: 100% }

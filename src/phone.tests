@@ -77,7 +77,7 @@ test "every table fits on a phone, whatever is in it" {
     for address in addresses {
       tab.visit(address)
       expect_on_screen(tab, "tbody tr > *, tbody tr > * *")
-      expect not tab.overflows_horizontally(css("html, table"))
+      expect not tab.overflows_horizontally(css("html, div:has(> table)"))
     }
   })
 }

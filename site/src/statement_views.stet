@@ -59,7 +59,7 @@ pub view StepLines(statement: Statement) {
   ]
   live table = data_table.table(statement.steps, step => "{step.id}", @columns, whole_list)
 
-  <Table table={@table} label="Labor" cards={false}>
+  <Table table={@table} label="Labor" class="labor" cards={false}>
     view cell(step, field) {
       match field {
         "label" => <span class.muted={not step.is_paid}>{step.label}</span>
