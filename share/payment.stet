@@ -12,6 +12,13 @@ pub data Payment {
   total: Euros,
 }
 
+// A payment's figures, which are what's saved when a claim is settled.
+pub data Amounts { minutes: Int, for_parts: Euros, for_labor: Euros, total: Euros }
+
+pub fn Payment.amounts(self) -> Amounts {
+  Amounts { minutes: @minutes, for_parts: @for_parts, for_labor: @for_labor, total: @total }
+}
+
 pub fn payment_for(parts: Parts, approved: [PartId], rate: HourlyRate) -> Payment {
   claim every at in 0..parts.size {
     result.steps.count(step => step.id == parts[at].id) == times_needed(parts, approved, at)

@@ -1,7 +1,7 @@
 // A claim's payment, itemized. Until a part has a ruling, it's counted as if it'll be approved.
 import fields
 import ./parts { is_needed_for, minutes_needed, Part, PartId, Parts, steps_for, times_needed }
-import ./payment { HourlyRate, Payment, payment_for }
+import ./payment { Amounts, HourlyRate, payment_for }
 import ./ruling { Ruling, Rulings }
 import ./values { Euros }
 
@@ -25,7 +25,7 @@ pub data Statement {
   parts: List<PartLine>,
   steps: List<StepLine>,
   hourly_rate: Euros,
-  payment: Payment,
+  payment: Amounts,
   minutes_apart: Int,  // what the paid repairs would take if each had a visit of its own
 }
 
@@ -53,7 +53,7 @@ pub fn Statement.new(
       .sum(part => part.details.price)
   claim -30 < result.payment.for_labor.units * 60 - hourly_rate.units * result.payment.minutes <= 30
   claim result.payment.total == result.payment.for_parts + result.payment.for_labor
-  claim result.payment == payment_for(listed, payable(replaced, rulings), hourly_rate)
+  claim result.payment == payment_for(listed, payable(replaced, rulings), hourly_rate).amounts()
   claim result.hourly_rate == hourly_rate
 
   // Each replaced part has one line, with its own price and ruling.
@@ -107,7 +107,7 @@ pub fn Statement.new(
   minutes_apart = lines
     .filter(line => not line.is_refused())
     .sum(line => teardowns[line.mark - 1].sum(step => step.details.minutes))
-  Statement { parts: lines, steps, hourly_rate, payment: paid, minutes_apart }
+  Statement { parts: lines, steps, hourly_rate, payment: paid.amounts(), minutes_apart }
 }
 
 proof fn paid_steps_are_shown(listed: [Part], replaced: [PartId], paid: [PartId]) {

@@ -6,7 +6,7 @@ import time { Date, YearMonth }
 import server/backend { Now, User }
 import server/http
 import server/sheets
-import ../share/payment { Payment }
+import ../share/payment { Amounts }
 import ../share/values { Euros }
 import ./access { FoundClaim, Viewer }
 import ./state { database, opened, State }
@@ -72,7 +72,7 @@ spec fn PaymentRow.is_right(self, db: State) -> Bool {
     and @shows(opened(stored).payment())
 }
 
-spec fn PaymentRow.shows(self, paid: Payment) -> Bool {
+spec fn PaymentRow.shows(self, paid: Amounts) -> Bool {
   (@minutes, @for_parts, @for_labor, @total)
     == (paid.minutes, paid.for_parts, paid.for_labor, paid.total)
 }

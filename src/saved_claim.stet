@@ -5,7 +5,7 @@ import server/saved_state { Tx }
 import server/store
 import ../share/machine { Model }
 import ../share/parts { minutes_needed, PartId, Parts }
-import ../share/payment { HourlyRate, Payment, payment_for }
+import ../share/payment { Amounts, HourlyRate, payment_for }
 import ../share/ruling { Ruling, Rulings, Status }
 import ../share/statement { payable, Statement }
 import ../share/visit { serial_key, Visit }
@@ -42,16 +42,16 @@ fn rulings_fit(status: Status, replaced: [PartId], rulings: Rulings) -> Bool {
 }
 
 // What's owed for a settled claim, or for an open one if no more of it is refused.
-pub fn Claim.payment(self) -> Payment {
+pub fn Claim.payment(self) -> Amounts {
   claim if @status is :settled { @pays_for_approved_parts(result) }
   claim if @status is :withdrawn { result.minutes == 0 and result.total == 0 }
 
   paid: List<PartId> = if @status is :withdrawn { [] } else { payable(@visit.replaced, @rulings) }
-  payment_for(@terms.steps, paid, @terms.hourly_rate)
+  payment_for(@terms.steps, paid, @terms.hourly_rate).amounts()
 }
 
 // The approved parts are paid at their prices, with the time that they need at the claim's rate.
-pub spec fn Claim.pays_for_approved_parts(self, paid: Payment) -> Bool {
+pub spec fn Claim.pays_for_approved_parts(self, paid: Amounts) -> Bool {
   approved = @visit.replaced.filter(id => @rulings.get(id) is some(:approved))
   prices = @terms.steps.filter(part => approved.has(part.id)).sum(part => part.details.price)
   paid.for_parts == prices
