@@ -54,13 +54,17 @@ export mutation approve_rest(_: Staff, edit db: State, edit tx: Tx, seen: Seen<C
 }
 
 export mutation settle(_: Staff, edit db: State, edit tx: Tx, seen: Seen<ClaimVersion>) {
-  // It's settled with the rulings that it had.
+  // It's settled with the rulings that it had, for the amounts that its statement showed.
   spec id = seen.value.id
   claim if succeeds { db.claims.differs_only_at((old db).claims, id) }
   claim if succeeds {
     db.saved_claim(id) is some(now)
       and now.status is :settled
-      and (old db).saved_claim(id)?.rulings == now.rulings
+      and (old db).saved_claim(id) is some(was)
+      and now.rulings == was.rulings
+      and now.settled_for == was.payment()
+      and now.settled_for is some(paid)
+      and now.pays_for_approved_parts(paid)
   }
 
   found = access.actor(db, tx).claim_to(db, seen.value.id, :assess)
@@ -74,10 +78,12 @@ export mutation settle(_: Staff, edit db: State, edit tx: Tx, seen: Seen<ClaimVe
     ..saved,
     status: :settled,
     history: saved.history + [Event(tx, :settled)],
+    settled_for: saved.payment(),
   })
 }
 
 fn with_ruling(saved: Claim, tx: Tx, ruled: [PartId], given: Ruling) -> Claim {
+  proved require saved.status.is_open
   claim every id: PartId {
     result.rulings.get(id) == if ruled.has(id) { some(given) } else { saved.rulings.get(id) }
   }
@@ -91,7 +97,7 @@ fn with_ruling(saved: Claim, tx: Tx, ruled: [PartId], given: Ruling) -> Claim {
   })
 
   claim if not ruled.is_empty() { records_change(saved, result, tx.user_id, tx.now) }
-  claim if saved.status.is_open and saved.has_status_of_history() { result.has_status_of_history() }
+  claim if saved.has_status_of_history() { result.has_status_of_history() }
   claim if saved.has_only_own_rulings() and ruled.all(id => saved.visit.replaced.has(id)) {
     result.has_only_own_rulings()
   }

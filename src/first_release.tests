@@ -4,19 +4,18 @@
 // - ROS-0001, for the heating element, which is settled.
 // - ROS-0002, for the group solenoid, the element and the thermostat, settled without the element.
 // - ROS-0003, for part 20, which is waiting and has been corrected 22 times.
-import test_tabs
-import server/scenarios
+import test_tabs { css }
+import server/scenarios { kill, start }
 import ../share/machine { Model }
-import ../share/parts { part }
+import ../share/parts { generated_list, is_reached, Part, part }
 import ./background
+import ./claims { totals }
 import ./desk { Desk }
-import ./example_machine { cup_tray, side_panels }
+import ./example_machine { cup_tray, heating_element, side_panels }
 import ./machines { change_part, saved_part }
-import ./main { play }
+import ./main { play, rows }
 import ./people { invited }
 import ./filing
-
-with scenarios, test_tabs
 
 const first_file: [u8] = embed "../test/first_release/state.0"
 const second_file: [u8] = embed "../test/first_release/state.1"
@@ -38,7 +37,8 @@ fn play_on_old_data(scene: fn(Desk)) {
 
 const tip = 20
 
-test "a part that names a step twice pays the same, and is mended by a copy or an edit" {
+test "a part that names a step twice pays the same, and is mended by a copy or an edit"
+    with scenarios, test_tabs {
   play_on_old_data(desk => {
     expect desk.shown(desk.send(desk.ann, [tip])).statement.payment.total == 13.83
     change_part(desk.ida, desk.machine, cup_tray, it => { it.price = 20.00 })
@@ -57,7 +57,8 @@ test "a part that names a step twice pays the same, and is mended by a copy or a
   })
 }
 
-test "a claim with too many corrections can be saved unchanged, withdrawn or settled" {
+test "a claim with too many corrections can be saved unchanged, withdrawn or settled"
+    with scenarios {
   play_on_old_data(desk => {
     id = "ROS-0003"
     _ = desk.ann.send(desk.correction(id, [tip]))
@@ -71,4 +72,61 @@ test "a claim with too many corrections can be saved unchanged, withdrawn or set
 
     expect not desk.shown(id).status.is_open and desk.shown(id).statement.payment.total == 13.83
   })
+}
+
+test "a claim pays the same everywhere after a restart, whichever release settled it"
+    with scenarios, test_tabs {
+  play_on_old_data(desk => {
+    desk.settle(desk.send(desk.ann, [heating_element]))
+    for _ in 0..2 {
+      tab = desk.ann.open_tab("/?shelf=settled&sort=id")
+      expect tab.texts(css("tbody tr > :last-child")) == ["€195.67", "€135.27", "€195.67"]
+      for (id, month, settled_on, shown_day) in [
+        ("ROS-0001", "2027-01", "2027-01-09", "Jan 9, 2027"),
+        ("ROS-0004", "2027-03", "2027-03-01", "Mar 1, 2027"),
+      ] {
+        tab.visit("/claims/{id}")
+        expect totals(tab)
+          == "Parts | €126.50 | Labor 83 min at €50.00/h | €69.17 | Payable | €195.67"
+        tab.visit("/payments?month={month}")
+        expect rows(tab, "Rossi")[0]
+          == "{id} | Bar Roma | {shown_day} | 83 min | €126.50 | €69.17 | €195.67"
+        expect desk.ann.get("/payments/{month}/csv").body.lines()[1]
+          == "Rossi,{id},Bar Roma,{settled_on},83,126.50,69.17,195.67"
+      }
+
+      expect desk.shown("ROS-0002").statement.payment
+        == Amounts { minutes: 71, for_parts: 76.10, for_labor: 59.17, total: 135.27 }
+      expect desk.ann.send(Server.background.of_claim("ROS-0001")).history
+          .map(it => "{it.at} {it.text}")
+        == [
+          "2027-01-09T04:34:38.848Z Rita sent the claim",
+          "2027-01-09T04:34:38.853Z Admin approved Heating element (4110)",
+          "2027-01-09T04:34:38.856Z Admin settled it",
+        ]
+      tab.close()
+      kill()
+      start([])
+    }
+  })
+}
+
+// This says what the first release paid, so it stays as it is when the sums in share/ change.
+test "an old claim's amounts match a slow model" (shape: List<(u8, u8)>, ticks: u16, cents: u16) {
+  (steps, rate) = (generated_list(shape), Int(cents) + 1)
+  approved = steps.map(it => it.id).filter(id => (ticks >> id) & 1 == 1)
+  terms = Terms { model: Model { name: "Aurora" }, steps, hourly_rate: Euros.units(rate) }
+  paid = first_amounts(terms, Set.of(approved))
+  needed = steps.filter(step => approved.any(id => is_reached(steps, id, step.id)))
+  expect paid.minutes == needed.sum(step => step.details.minutes)
+  expect paid.for_parts == steps.filter(it => approved.has(it.id)).sum(it => it.details.price)
+  expect -30 < paid.for_labor.units * 60 - rate * paid.minutes <= 30
+  expect paid.total == paid.for_parts + paid.for_labor
+}
+
+test "half a cent of an old claim's labor went to the dealer" {
+  (rate, labor): (Euros, Euros) = each((50.30, 7.55), (50.29, 7.54))
+  steps: List<Part> = [part(1, "Wand", 52.00, 9, [])]
+  terms = Terms { model: Model { name: "Aurora" }, steps, hourly_rate: rate }
+  expect first_amounts(terms, Set.of([1])).for_labor == labor
 }

@@ -9,6 +9,7 @@ import ../share/payment { Amounts, HourlyRate, payment_for }
 import ../share/ruling { Ruling, Rulings, Status }
 import ../share/statement { payable, Statement }
 import ../share/visit { serial_key, Visit }
+import ./first_release { ClaimV1 }
 
 // Claims are kept for ever, so these limit what one dealer can add. What an earlier release saved
 // may be over them.
@@ -31,9 +32,28 @@ pub data Claim {
   status: Status = :waiting,
   rulings: Rulings = Map(),
   history: List<Event>,
-} where not history.is_empty() and rulings_fit(status, visit.replaced, rulings)
+  settled_for: Amounts? = none,  // Saved, so that no later change to the sums can alter it.
+}
+  where not history.is_empty()
+    and rulings_fit(status, visit.replaced, rulings)
+    and (settled_for is not none) == (status is :settled)
 
-fn rulings_fit(status: Status, replaced: [PartId], rulings: Rulings) -> Bool {
+pub Claim is store.Row {
+  version = 2
+
+  fn upgrade(take old: ClaimV1) -> Claim {
+    Claim {
+      visit: old.visit,
+      terms: old.terms,
+      status: old.status,
+      rulings: old.rulings,
+      history: old.history,
+      settled_for: old.settled_for(),
+    }
+  }
+}
+
+pub fn rulings_fit(status: Status, replaced: [PartId], rulings: Rulings) -> Bool {
   match status {
     :waiting | :withdrawn => rulings.size == 0
     :in_review => true
@@ -43,10 +63,16 @@ fn rulings_fit(status: Status, replaced: [PartId], rulings: Rulings) -> Bool {
 
 // What's owed for a settled claim, or for an open one if no more of it is refused.
 pub fn Claim.payment(self) -> Amounts {
-  claim if @status is :settled { @pays_for_approved_parts(result) }
+  claim if @status is :settled { @settled_for == result }
+  claim if @status.is_open and @unruled_parts().is_empty() { @pays_for_approved_parts(result) }
   claim if @status is :withdrawn { result.minutes == 0 and result.total == 0 }
 
+  if @settled_for is some(saved) { return saved }
   paid: List<PartId> = if @status is :withdrawn { [] } else { payable(@visit.replaced, @rulings) }
+  prove if @status.is_open and @unruled_parts().is_empty() {
+    paid == @visit.replaced.filter(id => @rulings.get(id) is some(:approved))
+  }
+
   payment_for(@terms.steps, paid, @terms.hourly_rate).amounts()
 }
 
@@ -64,7 +90,9 @@ pub spec fn Claim.pays_for_approved_parts(self, paid: Amounts) -> Bool {
 pub fn Claim.statement(self) -> Statement {
   claim @status is :withdrawn or result.payment == @payment()
 
-  Statement(@terms.steps, @visit.replaced, @rulings, @terms.hourly_rate)
+  var itemized = Statement(@terms.steps, @visit.replaced, @rulings, @terms.hourly_rate)
+  if @settled_for is some(saved) { itemized.payment = saved }
+  itemized
 }
 
 // The month in which a claim is to be paid, said without the code that finds it.

@@ -29,6 +29,8 @@ pub fn sample_claim(status: Status) -> Claim {
   }
 }
 
+const sample_amounts = Amounts { minutes: 53, for_parts: 114.65, for_labor: 44.17, total: 158.82 }
+
 pub fn sample_event(user_id: Str, act: Act) -> Event { Event { at: Moment.epoch(), user_id, act } }
 
 // Gives the claim this status and records it truthfully, whether or not that person may do so.
@@ -47,6 +49,7 @@ pub fn taken_to(saved: Claim, status: Status, user_id: Str) -> Claim {
     status,
     rulings: Map.of(ruled, id => (id, Ruling.approved)),
     history: saved.history + acts.map(act => sample_event(user_id, act)),
+    settled_for: if status is :settled { sample_amounts } else { none },
   }
 }
 

@@ -195,10 +195,10 @@ test "no two dealers have the same name" {
 }
 
 test "a settled claim has one settling in its history, and an open claim has none" {
-  var undated = assessed(:waiting, :settled), twice = copy undated, still_open = copy undated
+  var undated = assessed(:waiting, :settled), twice = copy undated
   _ = undated.history.pop()
   twice.history.push(sample_event("ida", :settled))
-  still_open.status = :in_review
+  still_open = Claim { ..assessed(:waiting, :settled), status: :in_review, settled_for: none }
   expect refusal("ida", :assessor, :waiting, each(undated, twice)) == status_rule
   expect refusal("ida", :assessor, :waiting, still_open) == history_rule
 }
