@@ -52,6 +52,12 @@ export query page(user: User, db: State, shelf: Shelf, query: Query) -> ServerPa
 }
 
 fn rows_on(db: State, viewer: Viewer, shelf: Shelf) -> List<ClaimRow> {
+  claim if succeeds {
+    every row in result {
+      if db.saved_claim(row.id)?.settled_for is some(paid) { row.amount == paid.total }
+    }
+  }
+
   ids = match shelf {
     :open => viewer.open_claim_ids(db)
     :settled => viewer.settled_claim_ids(db)

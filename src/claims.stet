@@ -46,6 +46,10 @@ export query one(user: User, db: State, id: Text) -> ShownClaim {
       and result.statement == opened(stored).statement()
   }
 
+  claim if succeeds and db.saved_claim(id)?.settled_for is some(paid) {
+    result.statement.payment == paid
+  }
+
   viewer = access.viewer(db, user)
   found = viewer.find_claim(db, id)
   saved = found.saved

@@ -14,10 +14,12 @@ import server/members
 import server/password_reset
 import server/private_rows
 import server/saved_state
+import ../share/payment
 import ./access
 import ./people
 import ./privacy
 import ./routes
+import ./saved_claim
 import ./state { database }
 
 // Nothing else can look inside a saved claim.
@@ -26,6 +28,9 @@ claim never uses private_rows.read_as except [
   state.State.rules,
   state.State.invariants,
 ]
+
+// Nothing else works out an amount, and these two claim to give a settled claim's saved ones.
+claim never uses payment.payment_for except [saved_claim.Claim.payment, saved_claim.Claim.statement]
 
 // Nothing else lets someone in, or back in. Each of these claims that only an admin gets that far.
 claim never uses password_reset.invite except [people.Invitation.save]

@@ -69,7 +69,7 @@ spec fn DealerPayment.is_right(self, db: State) -> Bool {
 spec fn PaymentRow.is_right(self, db: State) -> Bool {
   db.claims.row(@id) is some(stored)
     and stored.owner == @dealer_code
-    and @shows(opened(stored).payment())
+    and @shows(opened(stored).settled_for else opened(stored).payment())
 }
 
 spec fn PaymentRow.shows(self, paid: Amounts) -> Bool {
@@ -158,25 +158,29 @@ pub fn download(user: User, request: http.Request, month: YearMonth) -> http.Res
   database.read(request, db => {
     _ = access.viewer(db, user) catch _ { fail error.forbidden(code: "no_dealer") }
     dealers = by_dealer(db, user, month) catch _ { panic("each listed claim and its dealer exist") }
-    var sheet = csv.Writer.for_people(',', [:words, :words, :words])
-    sheet.write_row([
-      "Dealer", "Claim", "Customer", "Settled", "Minutes", "Parts EUR", "Labor EUR", "Total EUR",
-    ])
-    for dealer in dealers {
-      for row in dealer.rows {
-        sheet.write_row([
-          dealer.name,
-          row.id,
-          row.customer,
-          "{row.settled_on}",
-          "{row.minutes}",
-          "{row.for_parts}",
-          "{row.for_labor}",
-          "{row.total}",
-        ])
-      }
-    }
-
-    sheets.download("payments-{month}.csv", sheet)
+    sheets.download("payments-{month}.csv", spreadsheet(dealers))
   })
+}
+
+pub fn spreadsheet(dealers: [DealerPayment]) -> csv.Writer {
+  var sheet = csv.Writer.for_people(',', [:words, :words, :words])
+  sheet.write_row([
+    "Dealer", "Claim", "Customer", "Settled", "Minutes", "Parts EUR", "Labor EUR", "Total EUR",
+  ])
+  for dealer in dealers {
+    for row in dealer.rows {
+      sheet.write_row([
+        dealer.name,
+        row.id,
+        row.customer,
+        "{row.settled_on}",
+        "{row.minutes}",
+        "{row.for_parts}",
+        "{row.for_labor}",
+        "{row.total}",
+      ])
+    }
+  }
+
+  sheet
 }

@@ -184,6 +184,17 @@ pub State is saved_state.Stored {
       tx.keeps_rule("a claim's history tells of each change, and who made it", is_recorded)
     proved require kept_recorded
 
+    // The rules above refuse any later change to it.
+    is_settled_as_shown = claims.all_changes(before.claims, (_, old_row, new_row) => {
+      (some(was), some(now)) = (old_row, new_row) else return true
+      paid = opened(now).settled_for else return true
+      paid == opened(was).payment()
+    })
+
+    kept_amounts =
+      tx.keeps_rule("a claim is settled for the amounts that it showed", is_settled_as_shown)
+    proved require kept_amounts
+
     // These two only test a new claim or a new correction, so one that's already over its limit
     // can still be withdrawn or settled.
     day_has_room = claims.all_new_values(

@@ -1,6 +1,7 @@
 // These tests break each rule in `State.rules` on purpose. The mutations never do, so nothing else
 // would notice if a rule were weakened or removed.
 import ../share/parts { cover, element, part, probe, small_list }
+import ../share/payment { Amounts }
 import ../share/ruling { Status }
 import ./saved_claim { Act, sample_claim, sample_event, sample_visit, taken_to }
 
@@ -36,7 +37,7 @@ fn refusal_of_edit(user_id: Str, role: Role, status: Status, make_edit: fn(edit 
   refusal_from(sample_state(sample_claim(status)), user_id, role, make_edit)
 }
 
-fn sample_state(sent: Claim) -> State {
+pub fn sample_state(sent: Claim) -> State {
   var before = State {}
   for (person, code) in [("ann", "ROS"), ("bo", "BER")] {
     before.names.put(person, person)
@@ -276,6 +277,22 @@ test "a change isn't put down to someone else, or to another time" {
       expect refusal(person, role, :waiting, forged, id) == history_rule
     }
   }
+}
+
+test "a claim is settled for the amounts that it showed, and they never change" {
+  right = Amounts { minutes: 53, for_parts: 114.65, for_labor: 44.17, total: 158.82 }
+  wrong = each(
+    Amounts { ..right, minutes: 54 },
+    Amounts { ..right, for_parts: 114.64 },
+    Amounts { ..right, for_labor: 44.16 },
+    Amounts { ..right, total: 158.81 },
+  )
+  settled = assessed(:in_review, :settled)
+  expect refusal("ida", :assessor, :in_review, Claim { ..settled, settled_for: right }) is none
+  expect refusal("ida", :assessor, :in_review, Claim { ..settled, settled_for: wrong })
+    == "a claim is settled for the amounts that it showed"
+  expect refusal("ida", :admin, :settled, Claim { ..sample_claim(:settled), settled_for: wrong })
+    == assessors_rule
 }
 
 // ## Limits
