@@ -24,9 +24,10 @@ One visit is one dealer, one serial number and one day. That has two limits:
 ## What's proved
 About the sums, for every parts list and every set of rulings:
 - A step counts exactly once if a part that isn't refused needs it, directly or through other parts, and otherwise not at all. A claim's copy of the parts list needs the same steps as the whole list did.
-- A statement's total is the prices of those parts plus that time at the claim's rate, to the nearest cent.
-- A statement lists each replaced part once with its price and ruling, and each step once with its minutes. The lines that it shows as paid add up to the minutes and the parts in its total.
-- A settled claim pays for exactly its approved parts and the time that they need, and that's the amount on its statement. A withdrawn claim pays nothing.
+- Until a claim is settled, its statement's total is the prices of those parts plus that time at the claim's rate, to the nearest cent.
+- A statement lists each replaced part once with its price and ruling, and each step once with its minutes. Until it's settled, the lines that it shows as paid add up to the minutes and the parts in its total.
+- Settling saves the minutes, parts, labor and total that the statement showed, which are for exactly the approved parts and the time that they need. A withdrawn claim pays nothing.
+- A settled claim's statement, its row in the list of claims and its row in the month give the saved amounts, whatever today's sums come to. No other code on the server can call `payment_for`.
 - Approving another part never lowers the time, and one visit never gets more time than the same repairs would on two.
 
 About each month's payments:
@@ -39,7 +40,7 @@ About every change that the server can make:
 - A dealer changes only their own claims, and only while those have no ruling.
 - An assessor can't change a claim's visit or prices, take back a ruling, or rule on a part that isn't on the claim.
 - Every sending, correction, withdrawal, ruling and settling is added to the claim's history, with who did it and when. So nobody rules on a claim that they sent or corrected.
-- A settled or withdrawn claim never changes. No claim is deleted, moves to another dealer or loses any history.
+- A settled or withdrawn claim never changes, and nor do its saved amounts. No claim is deleted, moves to another dealer or loses any history.
 - None gives a dealer a 201st claim for one UTC day, or a claim a 21st correction.
 - A claim's prices, times and rate are copied from the maker's lists when it's sent or corrected.
 
@@ -57,7 +58,7 @@ About who sees what:
 - The rules about changes don't cover what an earlier release saved, apart from the two below that are checked at a start.
 
 ## What's checked as it runs
-- On every save: a parts list has no loop, a new or edited part names each step once, a visit has one claim, a dealer isn't given another's name, a refusal has a reason, a settled claim has a ruling on every part, and only an assessor sets someone else's name. The proved rules about changes are checked then too.
+- On every save: a parts list has no loop, a new or edited part names each step once, a visit has one claim, a dealer isn't given another's name, a refusal has a reason, a settled claim has its amounts and a ruling on every part, and only an assessor sets someone else's name. The proved rules about changes are checked then too.
 - When a new release starts: each saved claim's status agrees with its history, which the months rest on, and its rulings are on its own parts.
 
 ## What's only tested
@@ -65,7 +66,8 @@ About who sees what:
 - How serial numbers are compared, and that no two of a machine's parts have the same number.
 - That the limits refuse nothing early, so that one dealer's claims never use up another's, and that a save that changes nothing isn't counted.
 - Who can give out roles. The proofs take each person's role as it's given.
-- The names and marks on a statement's lines, the time saved by sharing steps, the list of claims and the warranty warning.
+- The names and marks on a statement's lines, the time saved by sharing steps, the rest of the list of claims and the warranty warning. A settled statement's lines are still worked out from its saved parts and rulings.
+- The amounts of the claims that the first release settled. src/first_release.stet has its own copy of that release's sums, which `stet check` won't let change. The tests start on a data folder that it wrote, in test/first_release.
 - Writing the spreadsheet from the proved rows, and the month's grand totals, which the page adds up.
 - Accounts, stale screens, races, lost replies, crashes, and everything on the page, including that each table fits a phone that's 390 pixels wide. Each race is tried in only 9 to 18 orders.
 
@@ -75,13 +77,15 @@ test/full_size.py runs the built server with a 500-part machine and 3,000 claims
 
 ## The code
 - share/ has what both sides use. Start at parts.stet, then payment.stet and statement.stet.
-- src/ is the server. state.stet and saved_claim.stet have the data and its rules, and access.stet says who may do what. filing.stet is the dealer's side, and assessing.stet the assessor's. payments.stet has the months, and privacy.stet is only a proof.
+- src/ is the server. state.stet and saved_claim.stet have the data and its rules, first_release.stet reads older claims, and access.stet says who may do what. filing.stet is the dealer's side, and assessing.stet the assessor's. payments.stet has the months, and privacy.stet is only a proof.
 - site/ is the page, which starts in site/src/app.stet.
 
 The page uses Stet's look, data tables, dialogs, tabs, menus, toasts, icons and MultiSelect. It leaves out tree_view, since a part can be behind several others and so has no one place in a tree. Dealers tick plain boxes in place of a MultiSelect, so that they see each section's parts and prices at once.
 
 ## Putting it online
 Stet's pages are experimental, and `stet doc KNOWN.pages` lists their known bugs.
+
+**If you're upgrading from the first release,** which didn't save settled amounts, take a backup first, since that release can't start on this one's data. Assessors could invite people then, and those accounts and invitations still work, so have an admin check the list at /people.
 
 For a hosting service, run `stet release --verify --target x86_64-linux-gnu` and then `stet deploy docker`, which adds a Dockerfile and out/backup. Ship everything in out/, and give it these settings. `stet doc DEPLOY BACKUPS` has the rest.
 - HOST=0.0.0.0 serves other machines, and PORT is 8080 by default. HOSTS lists the names that people call it by, separated by commas, such as notes.example.com or a router's nas.lan or nas.fritz.box. The server refuses any other, apart from an address or a local name such as localhost.
