@@ -86,6 +86,13 @@ def send_claim(dealer, machine, serial, replaced, day=0):
     return dealer("filing/send", entered=visit | dates | {"replaced": replaced})
 
 
+# A request may have about a megabyte, and none of that should cost more than listing the claims.
+def check_long_queries(admin):
+    start = time.monotonic()
+    admin("claim_list/page", shelf="everything", query={"sort": ",".join(f"a{n}" for n in range(120_000))})
+    assert time.monotonic() - start < 2, f"a long sort took {time.monotonic() - start:.1f} s"
+
+
 def check_years_of_claims(admin):
     first_month = time.strftime("%Y-%m", time.gmtime())
     dealer, machine = add_dealer(admin, "ROS"), add_largest_machine(admin)
@@ -98,6 +105,8 @@ def check_years_of_claims(admin):
     small = [send_claim(others[n // A_DAY], machine, f"S{n}", [4, 9, 12]) for n in range(CLAIMS)]
     page = timed("listing all claims", lambda: admin("claim_list/page", shelf="everything", query={"sort": "-amount"}))
     assert page["total"] == CLAIMS + 1 and page["rows"][0]["id"] == largest
+
+    check_long_queries(admin)
 
     def settle(claim):
         for decision in ["approve_rest", "settle"]:
