@@ -88,9 +88,16 @@ def send_claim(dealer, machine, serial, replaced, day=0):
 
 # A request may have about a megabyte, and none of that should cost more than listing the claims.
 def check_long_queries(admin):
-    start = time.monotonic()
-    admin("claim_list/page", shelf="everything", query={"sort": ",".join(f"a{n}" for n in range(120_000))})
-    assert time.monotonic() - start < 2, f"a long sort took {time.monotonic() - start:.1f} s"
+    texts = ["a" * 900_000] + [gap.join(f"a{n}" for n in range(120_000)) for gap in ", :"]
+    for field in ["search", "filter", "sort"]:
+        for text in texts:
+            start, refusal = time.monotonic(), ""
+            try:
+                admin("claim_list/page", shelf="everything", query={field: text})
+            except AssertionError as failure:
+                refusal = str(failure)
+            assert time.monotonic() - start < 2, f"a long {field} took {time.monotonic() - start:.1f} s"
+            assert "up to 200 characters" in refusal if field == "search" else not refusal, refusal
 
 
 def check_years_of_claims(admin):
