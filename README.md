@@ -73,7 +73,7 @@ About who sees what:
 
 src/routes.tests plays generated actions on both the server and a plain model, and compares what's accepted, each claim's amount and each month's spreadsheet.
 
-test/full_size.py runs the built server with a 500-part machine and 3,000 claims, and settles 500 of them. It then has six dealers send 1,200 of the largest claims, and tries every query that a dealer may call. Each tab of the claims list reads all of its claims, one at a time, so it slows as they grow: about 15 ms for 3,000, 0.15 s for that flood, and 0.7 s for 300,000 ordinary ones.
+test/full_size.py runs the built server with a 500-part machine and 3,000 claims, settles 500 of them, and sends the longest searches and sort orders. It then has six dealers send 1,200 of the largest claims, and tries every query that a dealer may call. Each tab of the claims list reads all of its claims, one at a time, so it slows as they grow: about 15 ms for 3,000, 0.15 s for that flood, and 0.7 s for 300,000 ordinary ones.
 
 ## The code
 - share/ has what both sides use. Start at parts.stet, then payment.stet and statement.stet.
@@ -85,7 +85,7 @@ The page uses Stet's look, data tables, dialogs, tabs, menus, toasts, icons and 
 ## Putting it online
 Stet's pages are experimental, and `stet doc KNOWN.pages` lists their known bugs.
 
-**If you're upgrading from the first release,** which didn't save settled amounts, take a backup first, since that release can't start on this one's data. Assessors could invite people then, and those accounts and invitations still work, so have an admin check the list at /people.
+**If you're upgrading from the first release,** which didn't save settled amounts, take a backup first, since that release can't start again once this one has saved a claim. Assessors could invite people then, and those accounts and invitations still work, so have an admin check the list at /people.
 
 For a hosting service, run `stet release --verify --target x86_64-linux-gnu` and then `stet deploy docker`, which adds a Dockerfile and out/backup. Ship everything in out/, and give it these settings. `stet doc DEPLOY BACKUPS` has the rest.
 - HOST=0.0.0.0 serves other machines, and PORT is 8080 by default. HOSTS lists the names that people call it by, separated by commas, such as notes.example.com or a router's nas.lan or nas.fritz.box. The server refuses any other, apart from an address or a local name such as localhost.

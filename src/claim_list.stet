@@ -45,7 +45,7 @@ export query page(user: User, db: State, shelf: Shelf, query: Query) -> ServerPa
   if search_refusal(query.search) is some(reason) { fail calls.invalid(reason) }
   var rows = rows_on(db, viewer, shelf)
   keep_matches(edit rows, query)
-  order = query.order("-sent_at")
+  order = first_order(query)
   sort(edit rows, order.field)
   if order.is_descending { rows.reverse() }
   query.page_of(rows)
@@ -105,6 +105,12 @@ fn serial_part(word: Str) -> Text? {
 
 fn ClaimRow.mentions(self, word: Str) -> Bool {
   text_search.contains("{@id} {@dealer} {@customer} {@machine} {@serial}", word)
+}
+
+// Only the first field counts. `order` would compare each of a long list with all the others.
+fn first_order(query: Query) -> data_table.Sort {
+  first = query.sort.split(',').list().first_where(field => field != "" and field != "-")
+  Query { sort: first else query.sort[..] }.order("-sent_at")
 }
 
 fn sort(edit rows: List<ClaimRow>, field: Str) {

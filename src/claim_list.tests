@@ -178,6 +178,11 @@ test "a word in another alphabet isn't taken for part of a serial number" {
   expect found == [wanted]
 }
 
+test "the order is the one that the whole query gives" {
+  query = Query { sort: each("", "id", "-amount,id", ",id", "-,id", "--,id", ",-") }
+  expect first_order(query) == query.order("-sent_at")
+}
+
 fn sorted_ids(unsorted: [Text]) -> List<Text> {
   var sorted = unsorted.map(id => ClaimRow { ..sample_row(), id })
   sort(edit sorted, "id")
