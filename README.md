@@ -41,7 +41,7 @@ About every change that the server can make:
 - An assessor can't change a claim's visit or prices, take back a ruling, or rule on a part that isn't on the claim.
 - Every sending, correction, withdrawal, ruling and settling is added to the claim's history, with who did it and when. So nobody rules on a claim that they sent or corrected.
 - A settled or withdrawn claim never changes, and nor do its saved amounts. No claim is deleted, moves to another dealer or loses any history.
-- None gives a dealer a 201st claim for one UTC day, or a claim a 21st correction.
+- No dealer gets a 201st claim for one UTC day, and no claim a 21st correction.
 - A claim's prices, times and rate are copied from the maker's lists when it's sent or corrected.
 
 About sending, correcting, withdrawing, ruling and settling, when they succeed: each changes just one claim. Sending and correcting save the visit as it was entered, unless just the order of its ticks is new, and only if the dealer has no other claim standing for that serial number and day. A ruling is saved on its own part alone. Approving the rest overturns no refusal, and settling changes no ruling.
@@ -66,10 +66,10 @@ About who sees what:
 - How serial numbers are compared, and that no two of a machine's parts have the same number.
 - That the limits refuse nothing early, so that one dealer's claims never use up another's, and that a save that changes nothing isn't counted.
 - Who can give out roles. The proofs take each person's role as it's given.
-- The names and marks on a statement's lines, the time saved by sharing steps, the rest of the list of claims and the warranty warning. A settled statement's lines are still worked out from its saved parts and rulings.
+- The names and marks on a statement's lines, the time saved by sharing steps, finding, sorting and paging the list of claims, its other columns, and the warranty warning. A settled statement's lines are still worked out from its saved parts and rulings.
 - The amounts of the claims that the first release settled. src/first_release.stet has its own copy of that release's sums, which `stet check` won't let change. The tests start on a data folder that it wrote, in test/first_release.
 - Writing the spreadsheet from the proved rows, and the month's grand totals, which the page adds up.
-- Accounts, stale screens, races, lost replies, crashes, and everything on the page, including that each table fits a phone that's 390 pixels wide. Each race is tried in only 9 to 18 orders.
+- Accounts, stale screens, races, lost replies, crashes, and everything on the page, including that each table fits a phone that's 390 pixels wide. Each race is tried in only 4 to 18 orders.
 
 src/routes.tests plays generated actions on both the server and a plain model, and compares what's accepted, each claim's amount and each month's spreadsheet.
 

@@ -69,9 +69,9 @@ test "of two claims that are sent at once for the day's last place, one is saved
     desk = Desk.with_example()
     senders = [copy desk.ann, invited("Al", employer: "ROS").0, copy desk.bo]
     send_many(desk, desk.ann, "ANN", 199)
-    replies = tasks.map_index(3, i => {
+    replies = simulate(only: [], () => tasks.map_index(3, i => {
       senders[i].post_call(Server.filing.send(sample_visit(desk.machine, [cup_tray], "LAST-{i}")))
-    })
+    }))
 
     expect replies.count(reply => reply.contains("ROS-0200")) == 1
     expect replies.count(reply => reply.contains(too_many_claims)) == 1
