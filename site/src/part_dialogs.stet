@@ -29,7 +29,12 @@ pub view NewPartDialog(machine_id: Text, listed: List<Part>, on.close) {
 
 pub view PartDialog(machine_id: Text, listed: List<Part>, part: Part, on.close) {
   // An earlier release may have saved a step twice, which would now be refused.
-  var draft = Draft.of(part.details).preset((edit new) => new.set(part.details.without_repeats()))
+  var draft = Draft.of(part.details).preset((edit new) => {
+    if not part.details.names_each_step_once() {
+      new.behind.set(part.details.without_repeats().behind)
+    }
+  })
+
   live decision = calls.deciding_on(part)
 
   <Dialog aria-label="Edit part" on.close={on.close()}>
