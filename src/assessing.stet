@@ -74,12 +74,20 @@ export mutation settle(_: Staff, edit db: State, edit tx: Tx, seen: Seen<ClaimVe
     fail calls.invalid("Approve or refuse every part before you settle the claim.")
   }
 
-  found.save(edit db, Claim {
+  found.save(edit db, as_settled(saved, tx))
+}
+
+fn as_settled(saved: Claim, tx: Tx) -> Claim {
+  proved require saved.status.is_open and saved.unruled_parts().is_empty()
+  claim records_change(saved, result, tx.user_id, tx.now)
+  claim if saved.has_status_of_history() { result.has_status_of_history() }
+
+  Claim {
     ..saved,
     status: :settled,
     history: saved.history + [Event(tx, :settled)],
     settled_for: saved.payment(),
-  })
+  }
 }
 
 fn with_ruling(saved: Claim, tx: Tx, ruled: [PartId], given: Ruling) -> Claim {
