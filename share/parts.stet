@@ -33,7 +33,10 @@ pub data Part { key id: PartId, details: PartDetails }
 
 // A list in the order that a technician would take the machine apart. A list that has a loop, or
 // that names a missing part, has no such order, so it can't be saved.
-pub type Parts = List<Part> where it.size <= max_parts and is_in_order(it)
+pub type Steps = List<Part> where is_in_order(it)
+
+// A machine's list. An adjusted visit keeps parts that have left it, and so may have more steps.
+pub type Parts = Steps where it.size <= max_parts
 
 // Two parts may have the same name, as a left and a right panel do, but never the same number.
 pub fn Part.label(self) -> Text { "{@details.name} ({@details.number})" }
@@ -108,7 +111,7 @@ pub spec fn needs(parts: [Part], repair: PartId, at: Int) -> Bool {
 
 // Says for each of `parts` whether it has to come off for any of `repairs`. Every list of claims
 // works this out for each of its rows, so it takes one pass, however many repairs there are.
-fn teardown(parts: Parts, repairs: [PartId]) -> List<Bool> {
+fn teardown(parts: Steps, repairs: [PartId]) -> List<Bool> {
   claim result.size == parts.size
   claim every at in 0..parts.size {
     result[at] == any repair in repairs { needs(parts, repair, at) }
@@ -157,7 +160,7 @@ spec fn minutes_before(parts: [Part], repairs: [PartId], end: Int) -> Int {
 }
 
 // The parts that come off to do all of these repairs, each once, in order.
-pub fn steps_for(parts: Parts, repairs: [PartId]) -> Parts {
+pub fn steps_for(parts: Steps, repairs: [PartId]) -> Steps {
   claim every at in 0..parts.size {
     result.count(step => step.id == parts[at].id) == times_needed(parts, repairs, at)
   }
@@ -186,12 +189,12 @@ pub fn steps_for(parts: Parts, repairs: [PartId]) -> Parts {
     if is_needed { steps.push(part) }
   }
 
-  Parts.of(steps) else panic("whatever is in the way of a step is a step too")
+  Steps.of(steps) else panic("whatever is in the way of a step is a step too")
 }
 
 // A step that one list needs for a repair is needed by any other that has that part, if the two
 // agree on the parts that they share.
-proof fn needs_carries_over(from: Parts, to: Parts, repair: PartId, at: Int) {
+proof fn needs_carries_over(from: Steps, to: Steps, repair: PartId, at: Int) {
   require every a in from {
     every b in to { a.id != b.id or a == b }
   }
@@ -211,7 +214,7 @@ proof fn needs_carries_over(from: Parts, to: Parts, repair: PartId, at: Int) {
 }
 
 // Leaving out other parts changes nothing for these repairs.
-pub proof fn a_copy_needs_the_same_steps(whole: Parts, kept: Parts, repairs: [PartId], id: PartId) {
+pub proof fn a_copy_needs_the_same_steps(whole: Steps, kept: Steps, repairs: [PartId], id: PartId) {
   require every part in kept { whole.has(part) }
   require every repair in repairs {
     any part in kept { part.id == repair }

@@ -1,5 +1,5 @@
 // What a visit earns. The dealer's estimate and the final statement both come from here.
-import ./parts { is_needed_for, minutes_needed, Part, PartId, Parts, steps_for, times_needed }
+import ./parts { is_needed_for, minutes_needed, Part, PartId, Steps, steps_for, times_needed }
 import ./values { Euros }
 
 pub type HourlyRate = Euros where 0 < it <= 1_000, "Enter a rate from 0.01 to 1,000."
@@ -15,11 +15,29 @@ pub data Payment {
 // A payment's figures, which are what's saved when a claim is settled.
 pub data Amounts { minutes: Int, for_parts: Euros, for_labor: Euros, total: Euros }
 
+pub fn Amounts.plus(self, other: Amounts) -> Amounts {
+  Amounts {
+    minutes: @minutes + other.minutes,
+    for_parts: @for_parts + other.for_parts,
+    for_labor: @for_labor + other.for_labor,
+    total: @total + other.total,
+  }
+}
+
+pub fn Amounts.minus(self, other: Amounts) -> Amounts {
+  Amounts {
+    minutes: @minutes - other.minutes,
+    for_parts: @for_parts - other.for_parts,
+    for_labor: @for_labor - other.for_labor,
+    total: @total - other.total,
+  }
+}
+
 pub fn Payment.amounts(self) -> Amounts {
   Amounts { minutes: @minutes, for_parts: @for_parts, for_labor: @for_labor, total: @total }
 }
 
-pub fn payment_for(parts: Parts, approved: [PartId], rate: HourlyRate) -> Payment {
+pub fn payment_for(parts: Steps, approved: [PartId], rate: HourlyRate) -> Payment {
   claim every at in 0..parts.size {
     result.steps.count(step => step.id == parts[at].id) == times_needed(parts, approved, at)
   }
@@ -57,13 +75,13 @@ pub fn payment_for(parts: Parts, approved: [PartId], rate: HourlyRate) -> Paymen
 }
 
 // A dealer never loses time because another of their parts was approved.
-pub proof fn approving_more_never_allows_less(parts: Parts, fewer: [PartId], more: [PartId]) {
+pub proof fn approving_more_never_allows_less(parts: Steps, fewer: [PartId], more: [PartId]) {
   require every id in fewer { more.has(id) }
   claim minutes_needed(parts, fewer) <= minutes_needed(parts, more)
 }
 
 // The maker never allows more for one visit than for the same repairs on two.
-pub proof fn one_visit_never_allows_more(parts: Parts, first: [PartId], second: [PartId]) {
+pub proof fn one_visit_never_allows_more(parts: Steps, first: [PartId], second: [PartId]) {
   claim minutes_needed(parts, first + second)
     <= minutes_needed(parts, first) + minutes_needed(parts, second)
 }

@@ -1,6 +1,6 @@
 // A claim's payment, itemized. Until a part has a ruling, it's counted as if it'll be approved.
 import fields
-import ./parts { is_needed_for, minutes_needed, Part, PartId, Parts, steps_for, times_needed }
+import ./parts { is_needed_for, minutes_needed, Part, PartId, Steps, steps_for, times_needed }
 import ./payment { Amounts, HourlyRate, payment_for }
 import ./ruling { Ruling, Rulings }
 import ./values { Euros }
@@ -41,7 +41,7 @@ pub fn payable(replaced: [PartId], rulings: Rulings) -> List<PartId> {
 }
 
 pub fn Statement.new(
-  listed: Parts,
+  listed: Steps,
   replaced: [PartId],
   rulings: Rulings,
   hourly_rate: HourlyRate,
@@ -125,7 +125,7 @@ proof fn paid_steps_are_shown(listed: [Part], replaced: [PartId], paid: [PartId]
   }
 }
 
-fn part_lines(listed: Parts, replaced: [PartId], rulings: Rulings) -> List<PartLine> {
+fn part_lines(listed: Steps, replaced: [PartId], rulings: Rulings) -> List<PartLine> {
   claim result.map(line => (line.id, line.price, line.ruling))
     == listed
       .filter(part => replaced.has(part.id))

@@ -4,7 +4,7 @@ import server/private_rows { Private }
 import server/saved_state { Tx }
 import server/store
 import ../share/machine { Model }
-import ../share/parts { minutes_needed, PartId, Parts }
+import ../share/parts { minutes_needed, PartId, Steps }
 import ../share/payment { Amounts, HourlyRate, payment_for }
 import ../share/ruling { Ruling, Rulings, Status }
 import ../share/statement { payable, Statement }
@@ -18,7 +18,7 @@ pub const max_corrections = 20
 
 // A copy of what the maker's lists said when the claim was sent, so that editing them can't alter
 // it.
-pub data Terms { model: Model, steps: Parts, hourly_rate: HourlyRate }
+pub data Terms { model: Model, steps: Steps, hourly_rate: HourlyRate }
 
 pub type Act = sent | corrected | withdrew | ruled(part: PartId, ruling: Ruling) | settled
 
