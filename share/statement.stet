@@ -1,8 +1,10 @@
-// A claim's payment, itemized. Until a part has a ruling, it's counted as if it'll be approved.
+// What a claim or an adjustment pays, itemized. Until a claim's part has a ruling, it's counted as
+// if it'll be approved.
 import fields
 import ./parts { is_needed_for, minutes_needed, Part, PartId, Steps, steps_for, times_needed }
 import ./payment { Amounts, HourlyRate, payment_for }
 import ./ruling { Ruling, Rulings }
+import ./standing { counts_as_approved, Standing }
 import ./values { Euros }
 
 // `mark` counts the lines from 1, and is how a step refers to them.
@@ -14,9 +16,17 @@ pub data PartLine {
   label: Text,
   price: Euros,
   ruling: Ruling?,
+  earlier: Ruling? = none,  // before this adjustment
 }
 
-pub data StepLine { key id: PartId, label: Text, minutes: Int, needed_by: List<Int>, is_paid: Bool }
+pub data StepLine {
+  key id: PartId,
+  label: Text,
+  minutes: Int,
+  needed_by: List<Int> = [],  // only on a claim
+  is_paid: Bool,
+  was_paid: Bool = false,  // before this adjustment
+}
 
 pub PartLine is fields.Fields
 pub StepLine is fields.Fields
@@ -26,10 +36,32 @@ pub data Statement {
   steps: List<StepLine>,
   hourly_rate: Euros,
   payment: Amounts,
-  minutes_apart: Int,  // what the paid repairs would take if each had a visit of its own
+  // what a claim's paid repairs would take if each had a visit of its own
+  minutes_apart: Int? = none,
 }
 
 pub fn PartLine.is_refused(self) -> Bool { @ruling is some(:refused(_)) }
+
+// What an adjustment does to a part or a step. `sign` is how it counts toward the amounts.
+pub table Change | label: Str     | sign: Int {
+  gained         | "Gained"       | 1
+  taken_back     | "Taken back"   | -1
+  already_paid   | "Already paid" | 0
+  unpaid         | "Not paid"     | 0
+}
+
+table change(was_paid: Bool, is_paid: Bool) -> Change {
+  false | true  => :gained
+  true  | false => :taken_back
+  true  | true  => :already_paid
+  false | false => :unpaid
+}
+
+pub fn PartLine.change(self) -> Change {
+  change(@earlier is some(:approved), counts_as_approved(@earlier, @ruling))
+}
+
+pub fn StepLine.change(self) -> Change { change(@was_paid, @is_paid) }
 
 pub fn payable(replaced: [PartId], rulings: Rulings) -> List<PartId> {
   claim every id in result { replaced.has(id) }
@@ -108,6 +140,50 @@ pub fn Statement.new(
     .filter(line => not line.is_refused())
     .sum(line => teardowns[line.mark - 1].sum(step => step.details.minutes))
   Statement { parts: lines, steps, hourly_rate, payment: paid.amounts(), minutes_apart }
+}
+
+pub fn Statement.of_adjustment(
+  earlier: Standing,
+  steps: Steps,
+  named: [PartId],
+  rulings: Rulings,
+  hourly_rate: HourlyRate,
+) -> Statement {
+  claim result.payment == earlier.difference(steps, named, rulings, hourly_rate)
+
+  // Each named part has one line, with its own price, and its old and new ruling.
+  claim result.parts.map(line => (line.id, line.price, line.ruling))
+    == steps
+      .filter(part => named.has(part.id))
+      .map(part => (part.id, part.details.price, rulings.get(part.id)))
+  claim every line in result.parts { line.earlier == earlier.rulings.get(line.id) }
+
+  // Each step that they need has one line, which says whether the whole visit needs it, before and
+  // after.
+  claim result.steps.map(line => (line.id, line.minutes))
+    == steps
+      .filter(part => is_needed_for(steps, named, part.id))
+      .map(part => (part.id, part.details.minutes))
+  claim every line in result.steps {
+    line.was_paid == is_needed_for(steps, earlier.payable([], rulings), line.id)
+      and line.is_paid == is_needed_for(steps, earlier.payable(named, rulings), line.id)
+  }
+
+  paid_before = steps_for(steps, earlier.payable([], rulings))
+  paid_after = steps_for(steps, earlier.payable(named, rulings))
+  Statement {
+    parts: part_lines(steps, named, rulings)
+      .map(line => PartLine { ..line, earlier: earlier.rulings.get(line.id) }),
+    steps: steps_for(steps, named).map(step => StepLine {
+      id: step.id,
+      label: step.label(),
+      minutes: step.details.minutes,
+      is_paid: paid_after.has(step),
+      was_paid: paid_before.has(step),
+    }),
+    hourly_rate,
+    payment: earlier.difference(steps, named, rulings, hourly_rate),
+  }
 }
 
 proof fn paid_steps_are_shown(listed: [Part], replaced: [PartId], paid: [PartId]) {

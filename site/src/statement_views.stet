@@ -95,7 +95,6 @@ view Figure(text: Str, is_paid: Bool) {
 
 pub view Totals(statement: Statement, total_label: Str) {
   live payment = statement.payment
-  live shared = statement.minutes_apart - @payment.minutes
 
   <dl class="totals">
     <div><dt>"Parts"</dt><dd>{euros(@payment.for_parts)}</dd></div>
@@ -110,9 +109,9 @@ pub view Totals(statement: Statement, total_label: Str) {
     </div>
     <div class="total"><dt>{total_label}</dt><dd>{euros(@payment.total)}</dd></div>
   </dl>
-  if @shared > 0 {
+  if statement.minutes_apart is some(apart) and apart > @payment.minutes {
     <small class="muted">
-      "One at a time, these repairs would take {minutes_text(statement.minutes_apart)}. Sharing steps saves {minutes_text(@shared)}."
+      "One at a time, these repairs would take {minutes_text(apart)}. Sharing steps saves {minutes_text(apart - @payment.minutes)}."
     </small>
   }
 }
