@@ -6,8 +6,10 @@ import server/backend { Tx, User }
 import server/private_rows { Private }
 import ../share/machine { Machine }
 import ../share/ruling { Status }
+import ../share/standing { Opener }
 import ../share/visit { serial_key }
 import ./roles { Role }
+import ./saved_adjustment { adjustment_id }
 import ./saved_claim { Claim }
 import ./state { opened, State }
 
@@ -39,6 +41,10 @@ fn identify(db: State, user_id: Str, rank: Int) -> Viewer {
 pub fn Viewer.dealer_code(self) -> Text {
   :dealer(code) = @side else fail calls.forbidden("Only a dealer can send a claim.")
   code
+}
+
+pub fn Viewer.opener(self) -> Opener {
+  if @side is :maker { :assessor } else { :dealer }
 }
 
 // ## Machines
@@ -85,6 +91,17 @@ pub fn Viewer.unwrap(self, id: Str, stored: Private<Claim>) -> FoundClaim? {
 pub fn Viewer.find_claim(self, db: State, id: Str) -> FoundClaim {
   if db.claims.get(id) is some(stored) and @unwrap(id, stored) is some(found) { return found }
   fail calls.not_found("There's no such claim.")
+}
+
+// Returns how many adjustments a claim has, and the last of them, or else the claim itself.
+pub fn Viewer.latest_of(self, db: State, claim_id: Str) -> (Int, FoundClaim) {
+  found = @find_claim(db, claim_id)
+  if found.saved.adjustment is some(adjustment) {
+    fail calls.invalid("This is an adjustment of {adjustment.claim_id}, so adjust that claim.")
+  }
+
+  count = db.claims.count_by(it => it.adjusted, claim_id)
+  (count, if count == 0 { found } else { @find_claim(db, adjustment_id(claim_id, count)) })
 }
 
 // A claim may hold a copy of 500 parts, and a request has no room for thousands of those. So these
@@ -149,21 +166,29 @@ fn Viewer.only_visible(self, db: State, ids: [Text]) -> List<Text> {
   }
 }
 
-// To amend a claim is to correct it or withdraw it.
-pub type ClaimAction = amend | assess
+pub type ClaimAction = correct | withdraw | assess
 
 // Returns why the viewer may not do this, or none if they may. The page offers only what this
 // allows.
 pub fn Viewer.refusal(self, saved: Claim, action: ClaimAction) -> Str? {
   claim (result is none) == match action {
-    :amend => @side is :dealer(_) and saved.status is :waiting
+    :correct => @side is :dealer(_) and saved.status is :waiting and saved.adjustment is none
+    :withdraw => (@side is :maker) == (saved.opener() is :assessor) and saved.status is :waiting
     :assess => @side is :maker
       and saved.status is :waiting | :in_review
       and not saved.was_entered_by(@user_id)
   }
 
   if @side is :maker and action is :assess and saved.was_entered_by(@user_id) {
-    return "You entered this claim, so another assessor has to rule on it."
+    return if saved.adjustment is none {
+      "You entered this claim, so another assessor has to rule on it."
+    } else {
+      "You've acted for the dealer on this claim, so another assessor has to rule on it."
+    }
+  }
+
+  if saved.adjustment is some(adjustment) {
+    return adjustment_rules(action, @opener(), adjustment.opener, saved.status)
   }
 
   claim_rules(action, is_assessor: @side is :maker, saved.status)
@@ -171,12 +196,23 @@ pub fn Viewer.refusal(self, saved: Claim, action: ClaimAction) -> Str? {
 
 // The first row that matches wins.
 table claim_rules(action: ClaimAction, is_assessor: Bool, status: Status) -> Str? {
-  :amend  | true  | _          => "Only its dealer can change a claim."
-  :assess | false | _          => "Only an assessor can rule on a claim."
-  _       | _     | :settled   => "This claim has been settled, so it can't be changed."
-  _       | _     | :withdrawn => "This claim has been withdrawn."
-  :amend  | _     | :in_review => "The assessor has begun ruling on this claim, so it can't be changed."
-  _       | _     | _          => none
+  :correct or :withdraw | true  | _          => "Only its dealer can change a claim."
+  :assess               | false | _          => "Only an assessor can rule on a claim."
+  _                     | _     | :settled   => "This claim has been settled, so it can't be changed."
+  _                     | _     | :withdrawn => "This claim has been withdrawn."
+  :correct or :withdraw | _     | :in_review => "The assessor has begun ruling on this claim, so it can't be changed."
+  _                     | _     | _          => none
+}
+
+table adjustment_rules(action: ClaimAction, asker: Opener, opener: Opener, status: Status) -> Str? {
+  :correct  | _         | _         | _          => "An adjustment can't be edited."
+  :withdraw | :assessor | :dealer   | _          => "Only its dealer can withdraw this adjustment."
+  :withdraw | :dealer   | :assessor | _          => "Only an assessor can withdraw this adjustment."
+  :assess   | :dealer   | _         | _          => "Only an assessor can rule on an adjustment."
+  _         | _         | _         | :settled   => "This adjustment has been settled, so it can't be changed."
+  _         | _         | _         | :withdrawn => "This adjustment has been withdrawn."
+  :withdraw | _         | _         | :in_review => "This adjustment has a ruling, so it can't be withdrawn."
+  _         | _         | _         | _          => none
 }
 
 pub fn Viewer.claim_to(self, db: State, id: Str, action: ClaimAction) -> FoundClaim {

@@ -1,4 +1,4 @@
-// What an assessor does with a claim: ruling on its parts, and settling it.
+// What an assessor does with a claim or an adjustment: ruling on its parts, and settling it.
 import calls { Seen }
 import server/backend { Staff, Tx }
 import ../share/parts { PartId }
@@ -29,7 +29,7 @@ export mutation rule(
   part = seen.value.part
   seen.check_unchanged(claims.part_version(found, part))
   if not found.saved.visit.replaced.has(part) {
-    fail calls.invalid("That part isn't on this claim.")
+    fail calls.invalid("That part isn't on this {found.saved.noun()}.")
   }
 
   if found.saved.rulings.get(part) == given { return }
@@ -71,7 +71,7 @@ export mutation settle(_: Staff, edit db: State, edit tx: Tx, seen: Seen<ClaimVe
   seen.check_unchanged(claims.version(found))
   saved = found.saved
   if not saved.unruled_parts().is_empty() {
-    fail calls.invalid("Approve or refuse every part before you settle the claim.")
+    fail calls.invalid("Approve or refuse every part before you settle the {saved.noun()}.")
   }
 
   found.save(edit db, as_settled(saved, tx))

@@ -64,7 +64,7 @@ export query one(user: User, db: State, id: Text) -> ShownClaim {
     version: version(found),
     part_versions: saved.visit.replaced.map(part => part_version(found, part)),
     may_assess: viewer.refusal(saved, :assess) is none,
-    amend_refusal: viewer.refusal(saved, :amend),
+    amend_refusal: viewer.refusal(saved, :correct),
   }
 }
 

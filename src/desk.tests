@@ -1,9 +1,12 @@
 // The desk that most scenes start from.
 import calls { Edit, ExportCall, Seen }
-import server/scenarios { TestClient }
+import time
+import server/scenarios { move_clock, TestClient }
 import ../share/parts { PartId }
 import ../share/ruling { Ruling }
 import ../share/visit { Visit }
+import ./account { signed_in }
+import ./adjusting { Request }
 import ./assessing
 import ./claims { ClaimVersion, PartVersion, ShownClaim }
 import ./dealers { add_dealer }
@@ -56,4 +59,35 @@ pub fn Desk.settle(self, id: Str) {
 pub fn Desk.correction(self, id: Str, replaced: List<PartId>) -> ExportCall<Visit> {
   entered = @shown(id).visit
   Server.filing.correct(id, Edit.of(entered, Visit { ..entered, replaced }))
+}
+
+// Opens an adjustment of ROS-0001, unless another claim is given.
+pub fn adjusting(named: List<PartId>, claim_id: Str = "ROS-0001") -> ExportCall<Text> {
+  Server.adjusting.open(claim_id, Request { reason: "Please look again.", named })
+}
+
+// Refuses these parts, approves the rest, and settles it. Returns its amounts, as the ticket has
+// them.
+pub fn Desk.decide(self, id: Str, refused: [PartId] = []) -> Text {
+  for part in refused { @rule(id, part, limescale) }
+  @settle(id)
+  @amounts(id)
+}
+
+pub fn Desk.amounts(self, id: Str) -> Text {
+  paid = @shown(id).statement.payment
+  "{paid.minutes}, {paid.for_parts}, {paid.for_labor}, {paid.total}"
+}
+
+// Rossi's ROS-0001, for an Esempio Due, is settled on March 1 with these rulings.
+pub fn Desk.with_settled(approved: [PartId], refused: [PartId] = []) -> Desk {
+  desk = Desk.with_example()
+  _ = desk.decide(desk.send(desk.ann, approved + refused), refused)
+  desk
+}
+
+// Sets the clock, and signs everyone in again, since their sessions may have ended.
+pub fn Desk.move_to(edit self, moment: Str) {
+  move_clock((time.parse(moment) else panic("that isn't a time")) - Clock.now())
+  (@ida, @ann, @bo) = (signed_in("ida"), signed_in("ann"), signed_in("bo"))
 }

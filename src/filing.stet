@@ -30,7 +30,7 @@ export mutation send(edit db: State, edit tx: Tx, entered: Visit) -> Text {
 
   code = access.actor(db, tx).dealer_code()
   check_day_has_room(db, code, tx.now)
-  id = "{code}-{(db.claims.count_by(it => it.dealer, code) + 1).zero_pad(4)}"
+  id = "{code}-{(db.claims.count_by(it => it.numbered, code) + 1).zero_pad(4)}"
   check_visit(db, code, id, entered, tx.now)
   sent = Claim {
     visit: entered,
@@ -58,7 +58,7 @@ export mutation correct(edit db: State, edit tx: Tx, id: Text, change: Edit<Visi
     not is_claimed_elsewhere(old db, stored.owner, id, result)
   }
 
-  found = access.actor(db, tx).claim_to(db, id, :amend)
+  found = access.actor(db, tx).claim_to(db, id, :correct)
   saved = found.saved
   entered = change.over(saved.visit)
   check_visit(db, found.dealer_code, id, entered, tx.now)
@@ -71,17 +71,18 @@ export mutation correct(edit db: State, edit tx: Tx, id: Text, change: Edit<Visi
   }
 
   history = saved.history + [Event(tx, :corrected)]
-  found.save(edit db, Claim { visit: entered, terms, history })
+  found.save(edit db, Claim { ..saved, visit: entered, terms, history })
   entered
 }
 
+// This also withdraws an adjustment, for whichever side opened it.
 export mutation withdraw(edit db: State, edit tx: Tx, seen: Seen<ClaimVersion>) {
   claim if succeeds {
     db.claims.differs_only_at((old db).claims, seen.value.id)
       and db.saved_claim(seen.value.id)?.status == some(:withdrawn)
   }
 
-  found = access.actor(db, tx).claim_to(db, seen.value.id, :amend)
+  found = access.actor(db, tx).claim_to(db, seen.value.id, :withdraw)
   seen.check_unchanged(claims.version(found))
   history = found.saved.history + [Event(tx, :withdrew)]
   found.save(edit db, Claim { ..found.saved, status: :withdrawn, history })
@@ -104,6 +105,7 @@ spec fn is_claimed_elsewhere(db: State, code: Str, id: Str, entered: Visit) -> B
     other_id != id
       and db.claims.row(other_id) is some(other)
       and other.owner == code
+      and opened(other).adjustment is none
       and opened(other).status is not :withdrawn
       and serial_key(opened(other).visit.serial) == serial_key(entered.serial)
       and opened(other).visit.visited_on == entered.visited_on
@@ -135,6 +137,7 @@ fn check_visit(db: State, code: Str, id: Str, entered: Visit, now: Moment) {
   // The index has every claim that stands for this visit.
   prove every other_id: Text {
     if db.claims.row(other_id) is some(other)
+        and opened(other).adjustment is none
         and opened(other).status is not :withdrawn
         and visit_key(other.owner, opened(other).visit) == visit_key(code, entered) {
       db.claims.rows_with(it => it.visit, visit_key(code, entered)).has(other_id)

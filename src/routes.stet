@@ -4,6 +4,7 @@ import server/http
 import server/verbs { Verbs }
 import ./account
 import ./account_mail
+import ./adjusting
 import ./assessing
 import ./background
 import ./claim_list
@@ -27,6 +28,7 @@ pub fn config() -> http.Config {
 // A file's add_routes serves its queries and mutations.
 pub fn add(edit router: backend.Router) {
   account.add_routes(edit router)
+  adjusting.add_routes(edit router)
   assessing.add_routes(edit router)
   background.add_routes(edit router)
   claim_list.add_routes(edit router)

@@ -7,9 +7,11 @@ import ../share/machine { Model }
 import ../share/parts { minutes_needed, PartId, Steps }
 import ../share/payment { Amounts, HourlyRate, payment_for }
 import ../share/ruling { Ruling, Rulings, Status }
+import ../share/standing { Opener }
 import ../share/statement { payable, Statement }
 import ../share/visit { serial_key, Visit }
 import ./first_release { ClaimV1 }
+import ./saved_adjustment { Adjustment }
 
 // Claims are kept for ever, so these limit what one dealer can add. What an earlier release saved
 // may be over them.
@@ -33,6 +35,7 @@ pub data Claim {
   rulings: Rulings = Map(),
   history: List<Event>,
   settled_for: Amounts? = none,  // Saved, so that no later change to the sums can alter it.
+  adjustment: Adjustment? = none,
 }
   where not history.is_empty()
     and rulings_fit(status, visit.replaced, rulings)
@@ -61,13 +64,24 @@ pub fn rulings_fit(status: Status, replaced: [PartId], rulings: Rulings) -> Bool
   }
 }
 
-// What's owed for a settled claim, or for an open one if no more of it is refused.
+pub fn Claim.noun(self) -> Str {
+  if @adjustment is none { "claim" } else { "adjustment" }
+}
+
+pub fn Claim.opener(self) -> Opener { @adjustment?.opener else :dealer }
+
+// What's owed for a settled claim, or for an open one if no more of it is refused. An adjustment's
+// may be negative.
 pub fn Claim.payment(self) -> Amounts {
   claim if @status is :settled { @settled_for == result }
   claim if @status.is_open and @unruled_parts().is_empty() { @pays_for_approved_parts(result) }
   claim if @status is :withdrawn { result.minutes == 0 and result.total == 0 }
 
   if @settled_for is some(saved) { return saved }
+  if @status.is_open and @adjustment?.past.standing is some(earlier) {
+    return earlier.difference(@terms.steps, @visit.replaced, @rulings, @terms.hourly_rate)
+  }
+
   paid: List<PartId> = if @status is :withdrawn { [] } else { payable(@visit.replaced, @rulings) }
   prove if @status.is_open and @unruled_parts().is_empty() {
     paid == @visit.replaced.filter(id => @rulings.get(id) is some(:approved))
@@ -90,7 +104,12 @@ pub spec fn Claim.pays_for_approved_parts(self, paid: Amounts) -> Bool {
 pub fn Claim.statement(self) -> Statement {
   claim @status is :withdrawn or result.payment == @payment()
 
-  var itemized = Statement(@terms.steps, @visit.replaced, @rulings, @terms.hourly_rate)
+  var itemized = if @adjustment?.past.standing is some(earlier) {
+    Statement.of_adjustment(earlier, @terms.steps, @visit.replaced, @rulings, @terms.hourly_rate)
+  } else {
+    Statement(@terms.steps, @visit.replaced, @rulings, @terms.hourly_rate)
+  }
+
   if @settled_for is some(saved) { itemized.payment = saved }
   itemized
 }
@@ -132,8 +151,11 @@ pub fn Claim.unruled_parts(self) -> List<PartId> {
   @visit.replaced.filter(id => not @rulings.has(id))
 }
 
+// For an adjustment, this is anyone who has acted for the dealer on it or on what it follows.
 pub fn Claim.was_entered_by(self, user_id: Str) -> Bool {
-  @history.any(event => event.user_id == user_id and event.act is :sent | :corrected)
+  if @adjustment is some(it) and it.past.dealers_people.has(user_id) { return true }
+  @opener() is :dealer
+    and @history.any(event => event.user_id == user_id and event.act is :sent | :corrected)
 }
 
 // The history dates the payment, so it has a settling if the claim is settled, and never another.
@@ -148,7 +170,7 @@ pub fn Claim.has_only_own_rulings(self) -> Bool { @rulings.all((id, _) => @visit
 pub fn is_dealers_change(before: Claim, after: Claim) -> Bool {
   claim if result { before.rulings.size == 0 and after.rulings.size == 0 }
 
-  before.status is :waiting and after.status is :waiting | :withdrawn
+  before.opener() is :dealer and before.status is :waiting and after.status is :waiting | :withdrawn
 }
 
 // An assessor rules on what the dealer sent, and never takes a ruling back or returns the claim.
@@ -160,10 +182,22 @@ pub fn is_assessors_change(before: Claim, after: Claim) -> Bool {
     and before.rulings.all((id, _) => after.rulings.has(id))
 }
 
+pub fn is_assessors_withdrawal(before: Claim, after: Claim) -> Bool {
+  before.opener() is :assessor and before.status is :waiting and after.status is :withdrawn
+}
+
+// Nor does a claim turn into an adjustment, or the other way round.
+pub fn edits_no_adjustment(before: Claim, after: Claim) -> Bool {
+  after.adjustment == before.adjustment
+    and (before.adjustment is none or (after.visit == before.visit and after.terms == before.terms))
+}
+
 pub fn keeps_history(before: Claim, after: Claim) -> Bool {
   // Nobody can shed a claim that they entered, and then rule on it.
   claim every user_id: Text {
-    if result and before.was_entered_by(user_id) { after.was_entered_by(user_id) }
+    if result and edits_no_adjustment(before, after) and before.was_entered_by(user_id) {
+      after.was_entered_by(user_id)
+    }
   }
 
   before.history.size <= after.history.size
@@ -172,7 +206,7 @@ pub fn keeps_history(before: Claim, after: Claim) -> Bool {
 
 // A new claim's history says only who sent it, and when.
 pub fn records_sending(sent: Claim, user_id: Str, now: Moment) -> Bool {
-  claim if result { sent.was_entered_by(user_id) }
+  claim if result and sent.opener() is :dealer { sent.was_entered_by(user_id) }
 
   sent.history == [Event { at: now, user_id, act: :sent }]
 }
@@ -180,7 +214,9 @@ pub fn records_sending(sent: Claim, user_id: Str, now: Moment) -> Bool {
 // A change adds to the history, in the name of whoever made it. What it adds is true, and leaves
 // out no correction or ruling.
 pub fn records_change(before: Claim, after: Claim, user_id: Str, now: Moment) -> Bool {
-  claim if result and after.visit != before.visit { after.was_entered_by(user_id) }
+  claim if result and after.opener() is :dealer and after.visit != before.visit {
+    after.was_entered_by(user_id)
+  }
 
   if after.history.size <= before.history.size { return false }
   added = after.history[before.history.size..]
@@ -211,9 +247,13 @@ pub fn visit_key(dealer: Str, entered: Visit) -> VisitKey {
 
 pub data ClaimIndexes {
   dealer: store.Index<Text>,
-  sent: store.Index<(Text, Date)>,  // its dealer, and the day by UTC
   open: store.Index<Text>,
-  month: store.Index<Date>,  // the first day of the month in which it was settled
+  month: store.Index<Date>,     // the first day of the month in which it was settled
+  adjusted: store.Index<Text>,  // an adjustment's claim
+
+  // These leave out adjustments.
+  numbered: store.Index<Text>,      // its dealer
+  sent: store.Index<(Text, Date)>,  // its dealer, and the day by UTC
   serial: store.Index<Text>,
   visit: store.Index<VisitKey>,
 }
@@ -222,9 +262,11 @@ pub ClaimIndexes is store.Indexes<Text, Private<Claim>> {
   fn add_keys(edit self, _id: Text, stored: Private<Claim>) {
     @dealer.add(stored.owner)
     saved = stored.read_for_index(@visit)
-    @sent.add((stored.owner, saved.sent_on()))
     if saved.status.is_open { @open.add(stored.owner) }
     if saved.settled_on() is some(settled) { @month.add(settled.year_month().first_day()) }
+    if saved.adjustment is some(adjustment) { return @adjusted.add(adjustment.claim_id) }
+    @numbered.add(stored.owner)
+    @sent.add((stored.owner, saved.sent_on()))
     if saved.status is :withdrawn { return }
     @serial.add(serial_key(saved.visit.serial))
     @visit.add_unique(visit_key(stored.owner, saved.visit))

@@ -12,9 +12,11 @@ import ../share/parts { is_needed_for, PartId }
 import ../share/ruling { Ruling }
 import ../share/visit { Visit }
 import ./roles { Role }
+import ./saved_adjustment { adjustment_id, follows }
 import ./saved_claim {
-  Claim, ClaimIndexes, is_assessors_change, is_dealers_change, keeps_history, max_claims_a_day,
-  max_corrections, records_change, records_sending, Terms,
+  Claim, ClaimIndexes, edits_no_adjustment, is_assessors_change, is_assessors_withdrawal,
+  is_dealers_change, keeps_history, max_claims_a_day, max_corrections, records_change,
+  records_sending, Terms,
 }
 
 // A form shows the message that follows each `where`.
@@ -38,7 +40,8 @@ pub type State {
   pub dealers: store.Table<Text, Dealer> = store.Table(),  // by code
   pub employers: store.Table<Text, Text> = store.Table(),  // a dealer's code, by user id
   pub machines: store.Table<Text, Machine, store.InMemory, MachineIndexes> = store.Table(),
-  // By number, as in ROS-0001. Each one's owner is its dealer's code.
+  // By number, as in ROS-0001, or ROS-0001-A1 for an adjustment. Each one's owner is its dealer's
+  // code.
   pub claims: store.Table<Text, Private<Claim>, store.InMemory, ClaimIndexes> = store.Table(),
 }
 
@@ -145,7 +148,7 @@ pub State is saved_state.Stored {
     dealer_may = claims.all_changes(before.claims, (_, old_row, new_row) => {
       now = new_row else return false
       if before.employers.get(tx.user_id) != now.owner { return false }
-      was = old_row else return opened(now).status is :waiting
+      was = old_row else return opened(now).status is :waiting and opened(now).opener() is :dealer
       is_dealers_change(opened(was), opened(now))
     })
 
@@ -156,23 +159,41 @@ pub State is saved_state.Stored {
     proved require kept_dealers
 
     assessor_may = claims.all_changes(before.claims, (_, old_row, new_row) => {
-      (some(was), some(now)) = (old_row, new_row) else return false
+      now = new_row else return false
+      was = old_row else return opened(now).status is :waiting and opened(now).opener() is :assessor
+      if is_assessors_withdrawal(opened(was), opened(now)) { return true }
       is_assessors_change(opened(was), opened(now)) and not opened(was).was_entered_by(tx.user_id)
     })
 
     kept_assessors = tx.keeps_rule(
-      "an assessor only rules, on open claims that others entered",
+      "an assessor only opens or withdraws an adjustment, or rules on what others entered",
       not is_assessor or assessor_may,
     )
     proved require kept_assessors
 
     has_listed_terms = claims.all_new_values(
       before.claims,
-      row => (row.owner, opened(row).visit, opened(row).terms),
-      ((code, entered, terms)) => after.lists_terms(code, entered, terms),
+      row => (opened(row).adjustment is none, row.owner, opened(row).visit, opened(row).terms),
+      ((is_claim, code, entered, terms)) => not is_claim or after.lists_terms(code, entered, terms),
     )
     kept_terms = tx.keeps_rule("a claim is priced from the maker's lists", has_listed_terms)
     proved require kept_terms
+
+    carries_on = claims.all_changes(before.claims, (id, old_row, new_row) => {
+      (none, some(now)) = (old_row, new_row) else return true
+      opened(now).adjustment is none or before.is_next_adjustment(id, now)
+    })
+
+    kept_order = tx.keeps_rule("an adjustment carries on from how its visit stands", carries_on)
+    proved require kept_order
+
+    is_unedited = claims.all_changes(before.claims, (_, old_row, new_row) => {
+      (some(was), some(now)) = (old_row, new_row) else return true
+      edits_no_adjustment(opened(was), opened(now))
+    })
+
+    kept_unedited = tx.keeps_rule("an adjustment is never edited", is_unedited)
+    proved require kept_unedited
 
     is_recorded = claims.all_changes(before.claims, (_, old_row, new_row) => {
       now = new_row else return false
@@ -199,8 +220,8 @@ pub State is saved_state.Stored {
     // can still be withdrawn or settled.
     day_has_room = claims.all_new_values(
       before.claims,
-      row => (row.owner, opened(row).sent_on()),
-      day => claims.count_by(it => it.sent, day) <= max_claims_a_day,
+      row => (opened(row).adjustment is none, (row.owner, opened(row).sent_on())),
+      ((is_claim, day)) => not is_claim or claims.count_by(it => it.sent, day) <= max_claims_a_day,
     )
     kept_day = tx.keeps_rule("a dealer sends only so many claims in a day", day_has_room)
     proved require kept_day
@@ -252,6 +273,19 @@ pub fn State.lists_terms(self, code: Str, entered: Visit, terms: Terms) -> Bool 
     and @dealers.get(code)?.details.hourly_rate == terms.hourly_rate
     and terms.steps.all(step => listed.parts.has(step))
     and entered.replaced.all(id => terms.steps.any(step => step.id == id))
+}
+
+// Its number says what it follows, so no two can follow the same one, and only the last is open.
+fn State.is_next_adjustment(self, id: Str, next: Private<Claim>) -> Bool {
+  adjustment = opened(next).adjustment else return false
+  (claim_id, number) = (adjustment.claim_id, adjustment.number)
+  if number < 1 or id != adjustment_id(claim_id, number) { return false }
+  first = @claims.get(claim_id) else return false
+  previous = @claims.get(adjustment_id(claim_id, number - 1)) else return false
+  listed = @machines.get(opened(next).visit.machine_id) else return false
+  opened(first).adjustment is none
+    and previous.owner == next.owner
+    and follows(opened(previous), opened(next), listed.parts)
 }
 
 // A claim keeps only some of its machine's parts. Whichever of its repairs are approved, that copy

@@ -72,7 +72,10 @@ fn corrected() -> Claim { taken_to(sample_claim(:waiting), :waiting, "ann") }
 fn assessed(from: Status, to: Status) -> Claim { taken_to(sample_claim(from), to, "ida") }
 
 const dealers_rule = "a dealer changes only their own claims, and only until ruling begins"
-const assessors_rule = "an assessor only rules, on open claims that others entered"
+
+const assessors_rule =
+  "an assessor only opens or withdraws an adjustment, or rules on what others entered"
+
 const history_rule = "a claim's history tells of each change, and who made it"
 const status_rule = "a claim's status agrees with its history"
 

@@ -1,0 +1,163 @@
+import calls { Edit, Seen }
+import server/scenarios { kill, start }
+import ../share/dealer { DealerDetails }
+import ./assessing
+import ./dealers
+import ./desk { adjusting, Desk, limescale }
+import ./example_machine {
+  boiler_insulation, cup_tray, group_solenoid, heating_element, pressure_switch, safety_thermostat,
+  side_panels,
+}
+import ./filing
+import ./machines { change_part, saved_part }
+import ./main { play }
+import ./claims
+
+with scenarios
+
+pub fn refused_element() -> Desk {
+  Desk.with_settled([group_solenoid, safety_thermostat], refused: [heating_element])
+}
+
+test "an appeal pays for the part and the steps that weren't paid, or nothing if it's refused" {
+  play(() => {
+    desk = refused_element()
+    as_it_was = desk.shown("ROS-0001")
+    expect desk.amounts("ROS-0001") == "71, 76.10, 59.17, 135.27"
+    id = desk.ann.send(adjusting([heating_element]))
+    expect id == "ROS-0001-A1" and desk.amounts(id) == "60, 126.50, 50.00, 176.50"
+    (refused, paid): (List<PartId>, Text) =
+      each(([], "60, 126.50, 50.00, 176.50"), ([heating_element], "0, 0.00, 0.00, 0.00"))
+    expect desk.decide(id, refused) == paid
+    kill()
+    start([])
+    expect desk.amounts(id) == paid and desk.shown("ROS-0001") == as_it_was
+  })
+}
+
+test "the visit keeps its rate and its steps, and any other part is copied as the list is now" {
+  play(() => {
+    desk = Desk.with_settled([heating_element])
+    rossi = DealerDetails { name: "Rossi", town: "Turin", hourly_rate: 50.00 }
+    _ = desk.ida.send(Server.dealers.update("ROS", Edit.of(rossi, DealerDetails {
+      ..rossi,
+      hourly_rate: 60.00,
+    })))
+
+    change_part(desk.ida, desk.machine, side_panels, it => { it.minutes = 12 })
+    change_part(desk.ida, desk.machine, boiler_insulation, it => { it.price = 40.00 })
+    change_part(desk.ida, desk.machine, pressure_switch, it => { it.price = 65.00 })
+    first = desk.ann.send(adjusting([pressure_switch]))
+    change_part(desk.ida, desk.machine, pressure_switch, it => { it.price = 99.00 })
+    expect desk.decide(first) == "17, 65.00, 14.16, 79.16"
+    expect desk.decide(desk.ann.send(adjusting([boiler_insulation]))) == "0, 29.00, 0.00, 29.00"
+  })
+}
+
+test "a part or a step that has left the list can still be named, at its saved price" {
+  play(() => {
+    desk = refused_element()
+    for id in [heating_element, safety_thermostat, boiler_insulation] {
+      listed = saved_part(desk.ida, desk.machine, id)
+      desk.ida.send(Server.machines.remove_part(desk.machine, Seen.of(listed)))
+    }
+
+    expect desk.decide(desk.ann.send(adjusting([heating_element, boiler_insulation])))
+      == "60, 155.50, 50.00, 205.50"
+  })
+}
+
+test "a settled adjustment fixes a price, even if it's refused, and a withdrawn one doesn't" {
+  play(() => {
+    (desk, is_withdrawn) = (Desk.with_settled([heating_element]), each(true, false))
+    first = desk.ann.send(adjusting([safety_thermostat]))
+    if is_withdrawn {
+      desk.ann.send(Server.filing.withdraw(desk.seen(first)))
+    } else {
+      _ = desk.decide(first, refused: [safety_thermostat])
+    }
+
+    change_part(desk.ida, desk.machine, safety_thermostat, it => { it.price = 30.00 })
+    expect desk.decide(desk.ann.send(adjusting([safety_thermostat])))
+      == if is_withdrawn { "10, 30.00, 8.33, 38.33" } else { "10, 21.30, 8.33, 29.63" }
+  })
+}
+
+test "an assessor's adjustment can go both ways at once, and the dealer can only watch" {
+  play(() => {
+    desk = Desk.with_settled([heating_element], refused: [safety_thermostat])
+    id = desk.ida.send(adjusting([heating_element, safety_thermostat]))
+    expect desk.amounts(id) == "-50, -105.20, -41.67, -146.87"
+    expect desk.ann.send(Server.claims.one(id)).statement == desk.shown(id).statement
+    expect desk.ann.send(Server.filing.withdraw(desk.seen(id))) fails e
+      and e.message == "Only an assessor can withdraw this adjustment."
+    expect desk.ann.send(adjusting([safety_thermostat])) fails e
+      and e.message.starts_with("ROS-0001-A1 is still open")
+
+    desk.rule(id, heating_element, limescale)
+    expect desk.ida.send(Server.assessing.settle(desk.seen(id))) fails e
+      and e.message == "Approve or refuse every part before you settle the adjustment."
+    expect desk.decide(id) == "-50, -105.20, -41.67, -146.87"
+  })
+}
+
+test "only a settled claim can be adjusted" {
+  play(() => {
+    desk = refused_element()
+    ids = ["B", "C", "D"].map(serial => desk.send(desk.ann, [cup_tray], serial))
+    desk.rule(ids[1], cup_tray, limescale)
+    desk.ann.send(Server.filing.withdraw(desk.seen(ids[2])))
+    desk.settle(desk.ann.send(adjusting([cup_tray])))
+    for person in [copy desk.ann, copy desk.ida] {
+      for id in ids {
+        expect person.send(adjusting([cup_tray], id)) fails e
+          and e.message == "Only a settled claim can be adjusted."
+      }
+
+      expect person.send(adjusting([heating_element], "ROS-0001-A1")) fails e
+        and e.message == "This is an adjustment of ROS-0001, so adjust that claim."
+    }
+
+    desk.settle(ids[0])
+    expect desk.ida.send(adjusting([cup_tray], ids[0])) == "ROS-0002-A1"
+  })
+}
+
+test "an adjustment with the wrong parts or no reason is refused, and uses up no number" {
+  play(() => {
+    desk = refused_element()
+    expect desk.ann.send(adjusting([heating_element, safety_thermostat])) fails e
+      and e.message == "Safety thermostat (4120) already stands approved."
+    expect desk.ann.send(adjusting([99])) fails e
+      and e.message == "A part that you ticked is on neither this visit nor its machine's list."
+    for never_ruled in [cup_tray, pressure_switch] {
+      expect desk.ida.send(adjusting([heating_element, never_ruled])) fails e
+        and e.message.contains("was never ruled on for this visit")
+    }
+
+    expect desk.ann.send(adjusting([heating_element])) == "ROS-0001-A1"
+  })
+}
+
+test "an adjustment is never edited, and is withdrawn only by its own side, before any ruling" {
+  play(() => {
+    desk = refused_element()
+    (opener, other) = each((copy desk.ann, copy desk.ida), (copy desk.ida, copy desk.ann))
+    first = opener.send(adjusting([heating_element]))
+    expect opener.send(desk.correction(first, [cup_tray])) fails e
+      and e.message == "An adjustment can't be edited."
+    expect other.send(Server.filing.withdraw(desk.seen(first))) fails e and e.kind is :forbidden
+    opener.send(Server.filing.withdraw(desk.seen(first)))
+    expect desk.rule(first, heating_element, :approved) fails e
+      and e.message == "This adjustment has been withdrawn."
+
+    second = opener.send(adjusting([heating_element]))
+    desk.rule(second, heating_element, :approved)
+    expect opener.send(Server.filing.withdraw(desk.seen(second))) fails e
+      and e.message == "This adjustment has a ruling, so it can't be withdrawn."
+    expect second == "ROS-0001-A2" and desk.decide(second) == "60, 126.50, 50.00, 176.50"
+    expect desk.rule(second, heating_element, limescale) fails e
+      and e.message == "This adjustment has been settled, so it can't be changed."
+    expect desk.send(desk.ann, [cup_tray], "B") == "ROS-0002"
+  })
+}

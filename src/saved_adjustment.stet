@@ -1,0 +1,63 @@
+// An adjustment is saved as a `Claim` that has an `Adjustment`, so it's ruled on, settled, listed
+// and paid by the same code and rules. Its visit's `replaced` is the parts that it names, and its
+// terms have all of the visit's steps.
+//
+// Each one carries on from the one before it, or from the claim, and saves how things stood then.
+// So it can be shown and priced by itself, however many there are.
+import ../share/parts { Part }
+import ../share/ruling { Reason }
+import ../share/standing { may_name, Opener, Standing }
+import ../share/visit { Visit }
+import ./saved_claim { Claim }
+
+pub data Adjustment { claim_id: Text, number: Int, opener: Opener, reason: Reason, past: Past }
+
+// What a claim and its adjustments so far hand on to the next.
+pub data Past {
+  standing: Standing,
+  dealers_people: Set<Text>,  // everyone who has acted for the dealer
+}
+
+// The claim itself is number 0.
+pub fn adjustment_id(claim_id: Str, number: Int) -> Text {
+  if number == 0 { claim_id } else { "{claim_id}-A{number}" }
+}
+
+// Returns none if no adjustment can follow this, since it's open, or is a withdrawn claim.
+pub fn past_after(saved: Claim) -> Past? {
+  if saved.status.is_open { return none }
+  before = saved.adjustment?.past
+  var dealers_people = before?.dealers_people else Set<Text>()
+  if saved.opener() is :dealer {
+    acts = saved.history.filter(event => event.act is :sent | :corrected | :withdrew)
+    dealers_people.extend(acts.map(event => copy event.user_id))
+  }
+
+  Past { standing: try standing_after(saved), dealers_people }
+}
+
+// An adjustment changes nothing unless it's settled.
+pub fn standing_after(saved: Claim) -> Standing? {
+  paid = saved.settled_for else return saved.adjustment?.past.standing
+  earlier = saved.adjustment?.past.standing
+    else return Standing { steps: saved.terms.steps, rulings: saved.rulings, paid }
+
+  var rulings = copy earlier.rulings
+  for id, given in saved.rulings { rulings[id] = given }
+  Standing { steps: saved.terms.steps, rulings, paid: earlier.paid.plus(paid) }
+}
+
+// Whether `next` may be opened after `previous`, when the machine has these parts.
+pub fn follows(previous: Claim, next: Claim, listed: [Part]) -> Bool {
+  adjustment = next.adjustment else return false
+  (earlier, steps) = (adjustment.past.standing, next.terms.steps)
+  past_after(previous) == adjustment.past
+    and next.visit == Visit { ..previous.visit, replaced: next.visit.replaced }
+    and next.terms.model == previous.terms.model
+    and next.terms.hourly_rate == previous.terms.hourly_rate
+    and earlier.steps.all(step => steps.has(step))
+    and steps.all(step => earlier.steps.has(step) or listed.has(step))
+    and next.visit.replaced.all(id => {
+      steps.any(step => step.id == id) and may_name(adjustment.opener, earlier.rulings.get(id))
+    })
+}
