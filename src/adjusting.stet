@@ -8,7 +8,9 @@ import ../share/ruling { Reason }
 import ../share/standing { may_name, Opener, Standing }
 import ../share/visit { Visit }
 import ./access { FoundClaim }
-import ./saved_adjustment { Adjustment, adjustment_id, Past, past_after }
+import ./saved_adjustment {
+  Adjustment, adjustment_id, days_to_adjust, max_dealers_adjustments, Past, past_after,
+}
 import ./saved_claim { Claim, Event, Terms }
 import ./state { State }
 
@@ -22,7 +24,7 @@ export mutation open(edit db: State, edit tx: Tx, claim_id: Text, request: Reque
   viewer = access.actor(db, tx)
   (count, latest) = viewer.latest_of(db, claim_id)
   (previous, opener) = (latest.saved, viewer.opener())
-  past = past_to_adjust(latest)
+  past = past_to_adjust(latest, opener, tx.now)
   listed = db.machine(previous.visit.machine_id).parts
   steps = past.standing.steps_after(listed, request.named)
   check_named(opener, past.standing, steps, request.named)
@@ -38,14 +40,32 @@ export mutation open(edit db: State, edit tx: Tx, claim_id: Text, request: Reque
   id
 }
 
-fn past_to_adjust(latest: FoundClaim) -> Past {
-  past_after(latest.saved) else fail calls.invalid(
+// Fails if this side can't open an adjustment now.
+fn past_to_adjust(latest: FoundClaim, opener: Opener, now: Moment) -> Past {
+  past = past_after(latest.saved) else {
     if latest.saved.adjustment is none {
-      "Only a settled claim can be adjusted."
-    } else {
-      "{latest.id} is still open, and a claim has only one open adjustment at a time."
+      fail calls.invalid("Only a settled claim can be adjusted.")
     }
-  )
+
+    fail calls.invalid(
+      "{latest.id} is still open, and a claim has only one open adjustment at a time."
+    )
+  }
+
+  if opener is :assessor { return past }
+  if not past.has_room_for_dealer() {
+    fail calls.invalid(
+      "A dealer can open up to {max_dealers_adjustments} adjustments for one claim, counting withdrawn ones."
+    )
+  }
+
+  if not past.is_in_time(now) {
+    fail calls.invalid(
+      "A dealer has {days_to_adjust} days to adjust a claim after it, or its latest adjustment, is settled. Those have passed."
+    )
+  }
+
+  past
 }
 
 fn check_named(opener: Opener, earlier: Standing, steps: Steps, named: [PartId]) {

@@ -3,7 +3,7 @@ import server/scenarios { kill, start }
 import ../share/dealer { DealerDetails }
 import ./assessing
 import ./dealers
-import ./desk { adjusting, Desk, limescale }
+import ./desk { Desk, limescale, opening }
 import ./example_machine {
   boiler_insulation, cup_tray, group_solenoid, heating_element, pressure_switch, safety_thermostat,
   side_panels,
@@ -24,7 +24,7 @@ test "an appeal pays for the part and the steps that weren't paid, or nothing if
     desk = refused_element()
     as_it_was = desk.shown("ROS-0001")
     expect desk.amounts("ROS-0001") == "71, 76.10, 59.17, 135.27"
-    id = desk.ann.send(adjusting([heating_element]))
+    id = desk.ann.send(opening([heating_element]))
     expect id == "ROS-0001-A1" and desk.amounts(id) == "60, 126.50, 50.00, 176.50"
     (refused, paid): (List<PartId>, Text) =
       each(([], "60, 126.50, 50.00, 176.50"), ([heating_element], "0, 0.00, 0.00, 0.00"))
@@ -47,10 +47,10 @@ test "the visit keeps its rate and its steps, and any other part is copied as th
     change_part(desk.ida, desk.machine, side_panels, it => { it.minutes = 12 })
     change_part(desk.ida, desk.machine, boiler_insulation, it => { it.price = 40.00 })
     change_part(desk.ida, desk.machine, pressure_switch, it => { it.price = 65.00 })
-    first = desk.ann.send(adjusting([pressure_switch]))
+    first = desk.ann.send(opening([pressure_switch]))
     change_part(desk.ida, desk.machine, pressure_switch, it => { it.price = 99.00 })
     expect desk.decide(first) == "17, 65.00, 14.16, 79.16"
-    expect desk.decide(desk.ann.send(adjusting([boiler_insulation]))) == "0, 29.00, 0.00, 29.00"
+    expect desk.decide(desk.ann.send(opening([boiler_insulation]))) == "0, 29.00, 0.00, 29.00"
   })
 }
 
@@ -62,7 +62,7 @@ test "a part or a step that has left the list can still be named, at its saved p
       desk.ida.send(Server.machines.remove_part(desk.machine, Seen.of(listed)))
     }
 
-    expect desk.decide(desk.ann.send(adjusting([heating_element, boiler_insulation])))
+    expect desk.decide(desk.ann.send(opening([heating_element, boiler_insulation])))
       == "60, 155.50, 50.00, 205.50"
   })
 }
@@ -70,7 +70,7 @@ test "a part or a step that has left the list can still be named, at its saved p
 test "a settled adjustment fixes a price, even if it's refused, and a withdrawn one doesn't" {
   play(() => {
     (desk, is_withdrawn) = (Desk.with_settled([heating_element]), each(true, false))
-    first = desk.ann.send(adjusting([safety_thermostat]))
+    first = desk.ann.send(opening([safety_thermostat]))
     if is_withdrawn {
       desk.ann.send(Server.filing.withdraw(desk.seen(first)))
     } else {
@@ -78,7 +78,7 @@ test "a settled adjustment fixes a price, even if it's refused, and a withdrawn 
     }
 
     change_part(desk.ida, desk.machine, safety_thermostat, it => { it.price = 30.00 })
-    expect desk.decide(desk.ann.send(adjusting([safety_thermostat])))
+    expect desk.decide(desk.ann.send(opening([safety_thermostat])))
       == if is_withdrawn { "10, 30.00, 8.33, 38.33" } else { "10, 21.30, 8.33, 29.63" }
   })
 }
@@ -86,12 +86,12 @@ test "a settled adjustment fixes a price, even if it's refused, and a withdrawn 
 test "an assessor's adjustment can go both ways at once, and the dealer can only watch" {
   play(() => {
     desk = Desk.with_settled([heating_element], refused: [safety_thermostat])
-    id = desk.ida.send(adjusting([heating_element, safety_thermostat]))
+    id = desk.ida.send(opening([heating_element, safety_thermostat]))
     expect desk.amounts(id) == "-50, -105.20, -41.67, -146.87"
     expect desk.ann.send(Server.claims.one(id)).statement == desk.shown(id).statement
     expect desk.ann.send(Server.filing.withdraw(desk.seen(id))) fails e
       and e.message == "Only an assessor can withdraw this adjustment."
-    expect desk.ann.send(adjusting([safety_thermostat])) fails e
+    expect desk.ann.send(opening([safety_thermostat])) fails e
       and e.message.starts_with("ROS-0001-A1 is still open")
 
     desk.rule(id, heating_element, limescale)
@@ -107,35 +107,35 @@ test "only a settled claim can be adjusted" {
     ids = ["B", "C", "D"].map(serial => desk.send(desk.ann, [cup_tray], serial))
     desk.rule(ids[1], cup_tray, limescale)
     desk.ann.send(Server.filing.withdraw(desk.seen(ids[2])))
-    desk.settle(desk.ann.send(adjusting([cup_tray])))
+    desk.settle(desk.ann.send(opening([cup_tray])))
     for person in [copy desk.ann, copy desk.ida] {
       for id in ids {
-        expect person.send(adjusting([cup_tray], id)) fails e
+        expect person.send(opening([cup_tray], id)) fails e
           and e.message == "Only a settled claim can be adjusted."
       }
 
-      expect person.send(adjusting([heating_element], "ROS-0001-A1")) fails e
+      expect person.send(opening([heating_element], "ROS-0001-A1")) fails e
         and e.message == "This is an adjustment of ROS-0001, so adjust that claim."
     }
 
     desk.settle(ids[0])
-    expect desk.ida.send(adjusting([cup_tray], ids[0])) == "ROS-0002-A1"
+    expect desk.ida.send(opening([cup_tray], ids[0])) == "ROS-0002-A1"
   })
 }
 
 test "an adjustment with the wrong parts or no reason is refused, and uses up no number" {
   play(() => {
     desk = refused_element()
-    expect desk.ann.send(adjusting([heating_element, safety_thermostat])) fails e
+    expect desk.ann.send(opening([heating_element, safety_thermostat])) fails e
       and e.message == "Safety thermostat (4120) already stands approved."
-    expect desk.ann.send(adjusting([99])) fails e
+    expect desk.ann.send(opening([99])) fails e
       and e.message == "A part that you ticked is on neither this visit nor its machine's list."
     for never_ruled in [cup_tray, pressure_switch] {
-      expect desk.ida.send(adjusting([heating_element, never_ruled])) fails e
+      expect desk.ida.send(opening([heating_element, never_ruled])) fails e
         and e.message.contains("was never ruled on for this visit")
     }
 
-    expect desk.ann.send(adjusting([heating_element])) == "ROS-0001-A1"
+    expect desk.ann.send(opening([heating_element])) == "ROS-0001-A1"
   })
 }
 
@@ -143,7 +143,7 @@ test "an adjustment is never edited, and is withdrawn only by its own side, befo
   play(() => {
     desk = refused_element()
     (opener, other) = each((copy desk.ann, copy desk.ida), (copy desk.ida, copy desk.ann))
-    first = opener.send(adjusting([heating_element]))
+    first = opener.send(opening([heating_element]))
     expect opener.send(desk.correction(first, [cup_tray])) fails e
       and e.message == "An adjustment can't be edited."
     expect other.send(Server.filing.withdraw(desk.seen(first))) fails e and e.kind is :forbidden
@@ -151,7 +151,7 @@ test "an adjustment is never edited, and is withdrawn only by its own side, befo
     expect desk.rule(first, heating_element, :approved) fails e
       and e.message == "This adjustment has been withdrawn."
 
-    second = opener.send(adjusting([heating_element]))
+    second = opener.send(opening([heating_element]))
     desk.rule(second, heating_element, :approved)
     expect opener.send(Server.filing.withdraw(desk.seen(second))) fails e
       and e.message == "This adjustment has a ruling, so it can't be withdrawn."

@@ -62,7 +62,7 @@ pub fn Desk.correction(self, id: Str, replaced: List<PartId>) -> ExportCall<Visi
 }
 
 // Opens an adjustment of ROS-0001, unless another claim is given.
-pub fn adjusting(named: List<PartId>, claim_id: Str = "ROS-0001") -> ExportCall<Text> {
+pub fn opening(named: List<PartId>, claim_id: Str = "ROS-0001") -> ExportCall<Text> {
   Server.adjusting.open(claim_id, Request { reason: "Please look again.", named })
 }
 

@@ -5,8 +5,9 @@ import test_tabs { css }
 import time
 import server/scenarios { kill, start, TestClient, wait }
 import ./background
-import ./desk { Desk }
-import ./example_machine { cup_tray, heating_element, side_panels }
+import ./adjusting { refused_element }
+import ./desk { Desk, opening }
+import ./example_machine { cup_tray, heating_element, safety_thermostat, side_panels }
 import ./filing { filled_in_form }
 import ./machines { change_part }
 import ./main { play }
@@ -136,5 +137,73 @@ test "unticking a part and ticking it again changes nothing" with test_tabs {
     tab.click("Heating element (4110)")
     tab.click("Save correction")
     expect tab.address() == "/claims/{id}" and desk.shown(id) == as_it_was
+  })
+}
+
+// ## Adjustments
+
+const too_late = "A dealer has 90 days to adjust a claim after it, or its latest adjustment, is settled. Those have passed."
+
+const too_many_adjustments =
+  "A dealer can open up to 3 adjustments for one claim, counting withdrawn ones."
+
+test "a dealer can adjust through the 90th UTC day after the latest settling" {
+  play(() => {
+    var desk = refused_element()
+    appeal = opening([heating_element])
+    desk.move_to("2027-05-30T23:59:00Z")
+    if each(true, false) {
+      // A withdrawn one moves no deadline.
+      desk.ann.send(Server.filing.withdraw(desk.seen(desk.ann.send(appeal))))
+    }
+
+    desk.move_to("2027-05-31T00:00:00Z")
+    expect desk.ann.send(appeal) fails e and e.message == too_late
+    id = desk.ida.send(opening([safety_thermostat]))
+    desk.move_to("2027-06-02T12:00:00Z")
+    desk.settle(id)
+
+    desk.move_to("2027-08-31T23:59:00Z")
+    desk.ann.send(Server.filing.withdraw(desk.seen(desk.ann.send(appeal))))
+    desk.move_to("2027-09-01T00:00:00Z")
+    expect desk.ann.send(appeal) fails e and e.message == too_late
+  })
+}
+
+test "a dealer gets three adjustments for each claim, and an assessor any number" {
+  play(() => {
+    (desk, appeal) = (refused_element(), opening([heating_element]))
+    for number in 1..=3 {
+      expect desk.ann.send(appeal) == "ROS-0001-A{number}"
+      desk.ann.send(Server.filing.withdraw(desk.seen("ROS-0001-A{number}")))
+    }
+
+    for number in 4..=11 {
+      expect desk.ann.send(appeal) fails e and e.message == too_many_adjustments
+      expect desk.ida.send(appeal) == "ROS-0001-A{number}"
+      _ = desk.decide("ROS-0001-A{number}", refused: [heating_element])
+    }
+
+    expect desk.send(desk.ann, [cup_tray], "B") == "ROS-0002"
+    desk.settle("ROS-0002")
+
+    // An assessor's don't use up the dealer's.
+    for opener in [copy desk.ida, copy desk.ann, copy desk.ida, copy desk.ann, copy desk.ann] {
+      _ = desk.decide(opener.send(opening([cup_tray], "ROS-0002")), refused: [cup_tray])
+    }
+
+    expect desk.ann.send(opening([cup_tray], "ROS-0002")) fails e
+      and e.message == too_many_adjustments
+  })
+}
+
+test "adjustments aren't among a day's 200 claims" {
+  set_time_limit(2m)
+  play(() => {
+    (desk, appeal) = (refused_element(), opening([heating_element]))
+    desk.ann.send(Server.filing.withdraw(desk.seen(desk.ann.send(appeal))))
+    send_many(desk, desk.ann, "ANN", 198)
+    expect desk.send(desk.ann, [cup_tray], "LAST") == "ROS-0200"
+    expect desk.ann.send(appeal) == "ROS-0001-A2"
   })
 }

@@ -4,11 +4,16 @@
 //
 // Each one carries on from the one before it, or from the claim, and saves how things stood then.
 // So it can be shown and priced by itself, however many there are.
+import time { Date }
 import ../share/parts { Part }
 import ../share/ruling { Reason }
 import ../share/standing { may_name, Opener, Standing }
 import ../share/visit { Visit }
 import ./saved_claim { Claim }
+
+// These limit a dealer. An assessor has no limit or deadline.
+pub const max_dealers_adjustments = 3
+pub const days_to_adjust = 90
 
 pub data Adjustment { claim_id: Text, number: Int, opener: Opener, reason: Reason, past: Past }
 
@@ -16,6 +21,14 @@ pub data Adjustment { claim_id: Text, number: Int, opener: Opener, reason: Reaso
 pub data Past {
   standing: Standing,
   dealers_people: Set<Text>,  // everyone who has acted for the dealer
+  dealers_adjustments: Int,
+  last_settled_on: Date,
+}
+
+pub fn Past.has_room_for_dealer(self) -> Bool { @dealers_adjustments < max_dealers_adjustments }
+
+pub fn Past.is_in_time(self, now: Moment) -> Bool {
+  time.date(now).day_number() - @last_settled_on.day_number() <= days_to_adjust
 }
 
 // The claim itself is number 0.
@@ -33,7 +46,16 @@ pub fn past_after(saved: Claim) -> Past? {
     dealers_people.extend(acts.map(event => copy event.user_id))
   }
 
-  Past { standing: try standing_after(saved), dealers_people }
+  Past {
+    standing: try standing_after(saved),
+    dealers_people,
+    dealers_adjustments: if before is some(past) {
+      past.dealers_adjustments + Int(saved.opener() is :dealer)
+    } else {
+      0
+    },
+    last_settled_on: saved.settled_on() else try before?.last_settled_on,
+  }
 }
 
 // An adjustment changes nothing unless it's settled.

@@ -233,6 +233,15 @@ pub State is saved_state.Stored {
     )
     kept_corrections = tx.keeps_rule("a claim is corrected only so often", few_corrections)
     proved require kept_corrections
+
+    is_within_limits = claims.all_changes(before.claims, (_, old_row, new_row) => {
+      (none, some(now)) = (old_row, new_row) else return true
+      past = opened(now).adjustment?.past else return true
+      opened(now).opener() is :assessor or (past.has_room_for_dealer() and past.is_in_time(tx.now))
+    })
+
+    kept_adjustments = tx.keeps_rule("a dealer adjusts a claim only so often, and in time", is_within_limits)
+    proved require kept_adjustments
   }
 
   // These are true of every claim. A new release also tests them on the claims that it finds saved.
