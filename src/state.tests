@@ -56,7 +56,7 @@ pub fn sample_state(sent: Claim) -> State {
   before
 }
 
-fn refusal_from(before: State, user_id: Str, role: Role, make_edit: fn(edit State)) -> Text? {
+pub fn refusal_from(before: State, user_id: Str, role: Role, make_edit: fn(edit State)) -> Text? {
   var after = copy before, tx = saved_state.fake_tx(user_id, Moment.epoch(), role.rank())
   make_edit(edit after)
   saved_state.run_rules(before, after, edit tx)
@@ -71,9 +71,9 @@ fn refusal(user_id: Str, role: Role, from: Status, changed: Claim, id: Str = "1"
 fn corrected() -> Claim { taken_to(sample_claim(:waiting), :waiting, "ann") }
 fn assessed(from: Status, to: Status) -> Claim { taken_to(sample_claim(from), to, "ida") }
 
-const dealers_rule = "a dealer changes only their own claims, and only until ruling begins"
+pub const dealers_rule = "a dealer changes only their own claims, and only until ruling begins"
 
-const assessors_rule =
+pub const assessors_rule =
   "an assessor only opens or withdraws an adjustment, or rules on what others entered"
 
 const history_rule = "a claim's history tells of each change, and who made it"
