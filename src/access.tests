@@ -3,13 +3,14 @@ import server/access_test { Customer }
 import server/scenarios { anonymous }
 import server/two_worlds
 import ../share/machine { Model }
-import ../share/parts { element, PartDetails, probe }
+import ../share/parts { cover, element, PartDetails, probe, pump, wand }
+import ../share/values { Euros }
 import ../share/visit { Visit }
 import ./account { joined, signed_in }
 import ./assessing
 import ./claims { ClaimVersion }
 import ./dealers { add_dealer }
-import ./desk { Desk }
+import ./desk { Desk, opening }
 import ./machines { add_machine, change_part, saved_part }
 import ./main { play }
 import ./people { invited, moving }
@@ -28,7 +29,7 @@ test "each route keeps users apart" with scenarios {
   ])
 }
 
-// The next two play a scene twice, changing only a secret, and fail if any route then sends an
+// The next three play a scene twice, changing only a secret, and fail if any route then sends an
 // outsider something different.
 test "only an assessor can tell what a member's email address is" with scenarios {
   set_time_limit(5m)
@@ -45,6 +46,8 @@ test "only an assessor can tell what a member's email address is" with scenarios
     _ = desk.bo.send(desk.correction(own, [probe]))
     desk.rule(own, probe, :approved)
     try_as_outsiders(desk, own, desk.seen(own).value.number)
+    desk.settle(own)
+    _ = desk.bo.send(opening([element], own))
   })
 }
 
@@ -62,6 +65,31 @@ test "a dealer can't tell that another has claimed, even for the same visit" wit
       Edit.of(sample_visit(desk.machine, [element]), sample_visit(desk.machine, [probe], "A-200"))
     _ = desk.bo.send(Server.filing.correct(own, change))
     try_as_outsiders(desk, "ROS-0002", 1)
+    _ = desk.bo.post_call(opening([probe]))
+    desk.settle(own)
+    _ = desk.bo.send(opening([element], own))
+    worlds.also_get(["/payments/2027-03/csv"])
+  })
+}
+
+test "a dealer can't tell that another's claim has adjustments" with scenarios {
+  set_time_limit(10m)
+  two_worlds.run(play, worlds => {
+    desk = Desk()
+    desk.settle(desk.send(desk.ann, [element]))
+    _ = worlds.secretly(owner: desk.ann, outsiders: [desk.bo, anonymous()], () => {
+      desk.settle(desk.ida.send(opening([element])))
+      desk.ann.post_call(opening([probe]))
+    })
+
+    own = desk.send(desk.bo, [element])
+    _ = desk.bo.send(desk.correction(own, [cover]))
+    desk.settle(own)
+    for claim_id in ["ROS-0001", "ROS-0001-A1", own] {
+      _ = desk.bo.post_call(opening([probe], claim_id))
+    }
+
+    try_as_outsiders(desk, "ROS-0001-A2", 1)
     worlds.also_get(["/payments/2027-03/csv"])
   })
 }
@@ -91,15 +119,15 @@ const only_for_the_desk = """
   /payments/* /_calls/* except /_calls/account/* /_calls/reset/* /_calls/session /_calls/sign_out
   """
 
-// This is called for each of two dealers, on one server. Each gets a settled claim and a waiting
-// one.
+// This is called for each of two dealers, on one server. Each gets a settled claim with an open
+// adjustment, and a waiting claim.
 fn set_up_users(name: Str) -> Customer {
   (signed_out, admin) = (joined("old-{name}"), signed_in("admin"))
   expect signed_out.post("/_calls/sign_out", "").status() == 204
   ((clerk, _), (leaver, leaver_id)) =
     (invited("clerk-{name}", :assessor), invited("left-{name}", :assessor))
   ((user, user_id), unlinked) = (invited(name), joined("new-{name}"))
-  add_dealer(admin, name, "{name} repairs", 50.00)
+  add_dealer(admin, name, "{name} repairs", Euros.units(5_000 + name.size * 100))
   _ = admin.send(moving(user_id, none, name.upper_ascii()))
   machine_id = add_machine(admin, "Aurora {name.size}")
   _ = admin.send(Server.machines.add(Model { name: "Brera {name.size}" }, machine_id))
@@ -108,6 +136,7 @@ fn set_up_users(name: Str) -> Customer {
   admin.send(Server.assessing.approve_rest(Seen.of(admin.send(Server.claims.one(id)).version)))
   admin.send(Server.assessing.settle(Seen.of(admin.send(Server.claims.one(id)).version)))
   _ = user.send(Server.filing.send(Visit { ..entered, serial: "A-200" }))
+  _ = user.send(opening([pump, wand], id))
 
   // These only work once, so the others try them first, with the access that they have by now.
   add_dealer(admin, "{name[..4]}two", "{name} service", 60.00)

@@ -1,6 +1,8 @@
 import calls { Edit, Seen }
+import tasks
 import server/scenarios { kill, start }
 import ../share/dealer { DealerDetails }
+import ./account { signed_in }
 import ./assessing
 import ./dealers
 import ./desk { Desk, limescale, opening }
@@ -11,7 +13,8 @@ import ./example_machine {
 import ./filing
 import ./machines { change_part, saved_part }
 import ./main { play }
-import ./claims
+import ./people { invited }
+import ./claims { ClaimVersion }
 
 with scenarios
 
@@ -159,5 +162,94 @@ test "an adjustment is never edited, and is withdrawn only by its own side, befo
     expect desk.rule(second, heating_element, limescale) fails e
       and e.message == "This adjustment has been settled, so it can't be changed."
     expect desk.send(desk.ann, [cup_tray], "B") == "ROS-0002"
+  })
+}
+
+// ## Who may
+
+test "another dealer gets the same answer as for a number that doesn't exist" {
+  play(() => {
+    desk = refused_element()
+    seen = desk.seen(desk.ann.send(opening([heating_element]))).value
+    for id in ["ROS-0001", "ROS-0001-A1", "ROS-0001-A2"] {
+      missing = "There's no such claim."
+      expect desk.bo.send(Server.claims.one(id)) fails e and e.message == missing
+      expect desk.bo.send(opening([heating_element], id)) fails e and e.message == missing
+      expect desk.bo.send(Server.filing.withdraw(Seen.of(ClaimVersion { ..seen, id }))) fails e
+        and e.message == missing
+    }
+  })
+}
+
+// Each of these people is now an assessor.
+fn expect_barred(desk: Desk, names: [Str], id: Str) {
+  for name in names {
+    for call in [
+      Server.assessing.rule(desk.seen_part(id, heating_element), :approved),
+      Server.assessing.approve_rest(desk.seen(id)),
+      Server.assessing.settle(desk.seen(id)),
+    ] {
+      expect signed_in(name).send(call) fails e
+        and e.message
+          == "You've acted for the dealer on this claim, so another assessor has to rule on it."
+    }
+  }
+}
+
+test "nobody who sent the claim, or opened or withdrew a dealer's adjustment, rules on one" {
+  set_time_limit(2m)
+  play(() => {
+    (desk, appeal) = (refused_element(), opening([heating_element]))
+    people = ["Al", "Cy", "Di", "Ed"].map(name => invited(name, employer: "ROS"))
+    people[1].0.send(Server.filing.withdraw(desk.seen(people[0].0.send(appeal))))
+    second = people[2].0.send(appeal)
+    for id in people.map(it => copy it.1) + [copy desk.ann_id] {
+      signed_in("admin").send(Server.people.set_role(id, :assessor))
+    }
+
+    expect_barred(desk, ["ann", "al", "cy", "di"], second)
+    _ = desk.decide(second, refused: [heating_element])
+
+    // Opening or withdrawing one as an assessor isn't acting for the dealer.
+    ed = signed_in("ed")
+    ed.send(Server.filing.withdraw(desk.seen(ed.send(appeal))))
+    fourth = ed.send(appeal)
+    expect_barred(desk, ["ann", "al", "cy", "di"], fourth)
+    ed.send(Server.assessing.approve_rest(desk.seen(fourth)))
+    expect ed.send(Server.assessing.settle(desk.seen(fourth))) succeeds
+  })
+}
+
+// ## At the same time
+
+test "of two adjustments that are opened at once, one is saved" {
+  set_time_limit(2m)
+  play(() => {
+    desk = refused_element()
+    people = [copy desk.ann, copy desk.ida]
+    replies = simulate(only: [], () => tasks.map_index(2, i => people[i].post_call(opening([
+      heating_element,
+    ]))))
+    expect replies.count(reply => reply.status() == 200) == 1
+    expect replies.count(reply => reply.contains("ROS-0001-A1 is still open")) == 1
+  })
+}
+
+test "of a withdrawal and a first ruling that cross, exactly one is saved" {
+  set_time_limit(2m)
+  play(() => {
+    desk = refused_element()
+    id = desk.ann.send(opening([heating_element]))
+    people = [copy desk.ann, copy desk.ida]
+    decisions = [
+      Server.filing.withdraw(desk.seen(id)),
+      Server.assessing.rule(desk.seen_part(id, heating_element), :approved),
+    ]
+    replies = simulate(only: [], () => tasks.map_index(2, i => people[i].post_call(decisions[i])))
+    expect (replies[0].status() == 200, replies[1].status() == 200, desk.shown(id).status) is (
+      true,
+      false,
+      :withdrawn,
+    ) | (false, true, :in_review)
   })
 }
