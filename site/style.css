@@ -85,6 +85,7 @@ form:has(.with-aside), .with-aside .alert { max-width: none }
 
 /* Payments */
 .payee { margin-block-start: 1.5rem }
+.owing { overflow-wrap: anywhere }
 
 /* Machines */
 .machines { display: grid; grid-template-columns: repeat(auto-fill, minmax(16rem, 1fr)); gap: 1rem }

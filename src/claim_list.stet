@@ -1,4 +1,4 @@
-// The list of claims, a page at a time, and the figures above it.
+// The list of claims and adjustments, a page at a time, and the figures above it.
 import calls
 import fields
 import text_search
@@ -115,8 +115,13 @@ fn first_order(query: Query) -> data_table.Sort {
 
 fn sort(edit rows: List<ClaimRow>, field: Str) {
   match field {
-    // A dealer's code comes first, and a longer number is a larger one.
-    "id" => rows.sort_by(row => (row.id.cut('-').0, row.id.size, row.id[..]))
+    // A dealer's code comes first, a longer number is a larger one, and adjustments follow their
+    // claim.
+    "id" => rows.sort_by(row => {
+      (code, numbers) = row.id.cut('-')
+      claim_number = (numbers else "").cut('-').0
+      (code, claim_number.size, claim_number, row.id.size, row.id[..])
+    })
     "dealer" => rows.sort_by(row => text_search.fold(row.dealer))
     "customer" => rows.sort_by(row => text_search.fold(row.customer))
     "machine" => rows.sort_by(row => text_search.fold(row.machine))

@@ -1,7 +1,7 @@
 import test_tabs { BrowserTab, css }
 import server/scenarios { wait }
 import ../share/parts { element, probe, pump, wand }
-import ./desk { Desk, limescale }
+import ./desk { Desk, limescale, opening }
 import ./filing
 import ./main { play, rows }
 import ./saved_claim { day }
@@ -57,6 +57,30 @@ test "an assessor sorts, searches and pages through everyone's claims" {
 
     tab.visit("/?shelf=everything&sort=id&page=2&page_size=3")
     expect ids(tab) == "ROS-0003 ROS-0004"
+  })
+}
+
+test "an adjustment has its own row, and an open one counts in the figures" {
+  play(() => {
+    desk = busy_desk()
+    desk.settle(desk.ann.send(opening([probe])))
+    desk.ann.send(Server.filing.withdraw(desk.seen(desk.ann.send(opening([pump])))))
+    _ = desk.ida.send(opening([wand]))
+    tab = desk.ann.open_tab("/?sort=id")
+    expect tab.texts(css(".stats dd")) == ["2", "1", "€140.42"]
+    expect ids(tab) == "ROS-0001-A3 ROS-0002 ROS-0003"
+    tab.click("Settled")
+    expect ids(tab) == "ROS-0001 ROS-0001-A1"
+    tab.click("All")
+    expect rows(tab, "Claims")[..4] == [
+      "ROS-0001 | Bar Roma | Aurora A-1 | Feb 25, 2027 | Mar 1, 2027 | Settled | €59.50",
+      "ROS-0001-A1 | Bar Roma | Aurora A-1 | Feb 25, 2027 | Mar 1, 2027 | Settled | €37.42",
+      "ROS-0001-A2 | Bar Roma | Aurora A-1 | Feb 25, 2027 | Mar 1, 2027 | Withdrawn | €0.00",
+      "ROS-0001-A3 | Bar Roma | Aurora A-1 | Feb 25, 2027 | Mar 1, 2027 | Waiting | -€59.50",
+    ]
+
+    other = desk.bo.open_tab("/?shelf=everything")
+    expect other.texts(css(".stats dd")) == ["1", "0", "€62.80"] and ids(other) == "BER-0001"
   })
 }
 
@@ -190,6 +214,9 @@ fn sorted_ids(unsorted: [Text]) -> List<Text> {
 }
 
 expect sorted_ids(["ROS-10000", "ROS-9999"]) == ["ROS-9999", "ROS-10000"]
+
+expect sorted_ids(["ROS-0002", "ROS-0001-A10", "ROS-0001-A2", "ROS-0001"])
+  == ["ROS-0001", "ROS-0001-A2", "ROS-0001-A10", "ROS-0002"]
 
 test "claims are sorted by their dealer's code, and then by number" (drawn: List<(u8, u32)>) {
   codes: [Str] = ["BER", "RO", "ROS", "ROSA"]

@@ -1,4 +1,5 @@
-// What the maker owes for each month: the claims that were settled in it, by dealer.
+// What the maker owes for each month: the claims and adjustments that were settled in it, by
+// dealer. A total may be negative.
 import csv
 import error
 import fields
@@ -13,6 +14,7 @@ import ./state { database, opened, State }
 
 pub data PaymentRow {
   key id: Text,
+  is_adjustment: Bool,
   dealer_code: Text,
   customer: Text,
   settled_on: Date,
@@ -143,6 +145,7 @@ fn PaymentRow.new(found: FoundClaim) -> PaymentRow {
   paid = found.saved.payment()
   PaymentRow {
     id: found.id,
+    is_adjustment: found.saved.adjustment is not none,
     dealer_code: found.dealer_code,
     customer: found.saved.visit.customer,
     settled_on: found.saved.settled_on() else panic("only a settled claim is in a month"),

@@ -1,9 +1,10 @@
 import test_tabs { css }
-import server/scenarios { wait }
+import server/scenarios { TestClient, wait }
 import ../share/parts { element, probe, pump, wand }
 import ../share/visit { Visit }
 import ./account { joined, signed_in }
-import ./desk { Desk, limescale }
+import ./desk { Desk, limescale, opening }
+import ./example_machine { heating_element, safety_thermostat }
 import ./filing
 import ./main { play, rows }
 import ./saved_claim { sample_visit }
@@ -67,5 +68,60 @@ test "a customer's name can't add a column or a formula to the spreadsheet" {
     desk.settle(desk.ann.send(Server.filing.send(entered)))
     expect desk.ida.get("/payments/2027-03/csv").body.lines()[1..]
       == [`"Rossi","ROS-0001","'=1+1,999.00","2027-03-01","9","52.00","7.50","59.50"`]
+  })
+}
+
+// Reads the cells as a spreadsheet would, since a row that has a minus sign is written in quotes.
+pub fn sheet_rows(person: TestClient, month: Str) -> List<Text> {
+  csv.rows(person.get("/payments/{month}/csv").body, ',')[1..].map(cells => cells.join(","))
+}
+
+// What the month's page says of each dealer.
+pub fn payees(person: TestClient, month: Str) -> List<Text> {
+  person.open_tab("/payments?month={month}").texts(css(".payee, .owing"))
+}
+
+test "money that's taken back is owed in the month of that settling, and isn't carried forward" {
+  set_time_limit(2m)
+  play(() => {
+    var desk = Desk.with_settled([heating_element, safety_thermostat])
+    expect desk.amounts("ROS-0001") == "93, 147.80, 77.50, 225.30"
+    march = desk.ann.get("/payments/2027-03/csv").body
+    first = desk.ida.send(opening([heating_element]))
+    expect desk.ann.get("/payments/2027-03/csv").body == march
+
+    desk.move_to("2027-04-12T10:00:00Z")
+    expect desk.decide(first, refused: [heating_element]) == "-60, -126.50, -50.00, -176.50"
+    tab = desk.ann.open_tab("/payments")
+    expect tab.texts(css(".stats dd")) == ["0", "1", "-€126.50", "-€50.00", "-€176.50"]
+    expect rows(tab, "Rossi")
+      == ["ROS-0001-A1 | Bar Roma | Apr 12, 2027 | -60 min | -€126.50 | -€50.00 | -€176.50"]
+    tab.close()
+    expect sheet_rows(desk.ida, "2027-04")
+      == ["Rossi,ROS-0001-A1,Bar Roma,2027-04-12,-60,-126.50,-50.00,-176.50"]
+
+    desk.move_to("2027-05-03T10:00:00Z")
+    expect desk.decide(desk.ida.send(opening([safety_thermostat])), refused: [safety_thermostat])
+      == "-33, -21.30, -27.50, -48.80"
+
+    desk.move_to("2027-06-01T10:00:00Z")
+    expect desk.decide(desk.ann.send(opening([heating_element, safety_thermostat])))
+      == "93, 147.80, 77.50, 225.30"
+    expect ["2027-03", "2027-04", "2027-05", "2027-06"].map(month => payees(desk.ann, month)) == [
+      ["Rossi €225.30"],
+      ["Rossi -€176.50", "Rossi owes the maker €176.50 for this month."],
+      ["Rossi -€48.80", "Rossi owes the maker €48.80 for this month."],
+      ["Rossi €225.30"],
+    ]
+    expect desk.ann.get("/payments/2027-03/csv").body == march
+    expect payees(desk.bo, "2027-04").is_empty()
+  })
+}
+
+test "a dealer whose month comes to nothing owes nothing" {
+  play(() => {
+    desk = Desk.with_settled([heating_element])
+    _ = desk.decide(desk.ida.send(opening([heating_element])), refused: [heating_element])
+    expect payees(desk.ida, "2027-03") == ["Rossi €0.00"]
   })
 }
