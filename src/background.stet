@@ -1,9 +1,11 @@
 // What's shown beside a claim: who has done what to it, and the machine's other claims.
 import time { Date }
 import server/backend { User }
+import ../share/parts { Part }
 import ../share/ruling { Status }
-import ./access { FoundClaim }
+import ./access { FoundClaim, Viewer }
 import ./account
+import ./saved_adjustment { standing_after }
 import ./saved_claim { Act, Claim }
 import ./state { State }
 
@@ -22,8 +24,10 @@ const max_other_claims = 20
 
 export query of_claim(user: User, db: State, id: Text) -> Background {
   viewer = access.viewer(db, user)
-  saved = viewer.find_claim(db, id).saved
-  others = viewer.claim_ids_with_serial(db, saved.visit.serial).filter(other => other != id)
+  found = viewer.find_claim(db, id)
+  saved = found.saved
+  (own_id, ours) = (saved.adjustment?.claim_id else id, replaced_parts(db, viewer, found))
+  others = viewer.claim_ids_with_serial(db, saved.visit.serial).filter(other => other != own_id)
   var nearest =
     others.map(other => (days_apart(saved, viewer.find_claim(db, other).saved), copy other))
   nearest.sort()
@@ -34,7 +38,7 @@ export query of_claim(user: User, db: State, id: Text) -> Background {
       text: "{account.name_of(db, event.user_id)} {describe(saved, event.act)}",
     }),
     other_claims: nearest
-      .map(((_, other)) => OtherClaim(saved, viewer.find_claim(db, other)))
+      .map(((_, other)) => OtherClaim(db, viewer, other, saved.visit.machine_id, ours))
       .sorted_by(other => other.visited_on),
     unlisted_claims: others.size - nearest.size,
   }
@@ -46,7 +50,7 @@ fn days_apart(this: Claim, other: Claim) -> Int {
 
 fn describe(saved: Claim, act: Act) -> Text {
   match act {
-    :sent => "sent the claim"
+    :sent => if saved.adjustment is none { "sent the claim" } else { "opened the adjustment" }
     :corrected => "corrected it"
     :withdrew => "withdrew it"
     :settled => "settled it"
@@ -62,16 +66,25 @@ fn describe(saved: Claim, act: Act) -> Text {
   }
 }
 
-fn OtherClaim.new(this: Claim, other: FoundClaim) -> OtherClaim {
-  (ours, theirs) = (this.visit, other.saved.visit)
-  on_both = this.terms.steps.filter(
-    step => ours.machine_id == theirs.machine_id
-      and ours.replaced.has(step.id)
-      and theirs.replaced.has(step.id)
-  )
+// A claim's include those that its settled adjustments added. An adjustment's are those that it
+// names.
+fn replaced_parts(db: State, viewer: Viewer, found: FoundClaim) -> List<Part> {
+  saved = found.saved
+  if saved.adjustment is none
+      and standing_after(viewer.latest_of(db, found.id).1.saved) is some(now) {
+    return now.steps.filter(step => now.rulings.has(step.id))
+  }
+
+  saved.terms.steps.filter(step => saved.visit.replaced.has(step.id))
+}
+
+fn OtherClaim.new(db: State, viewer: Viewer, id: Str, machine_id: Str, ours: [Part]) -> OtherClaim {
+  other = viewer.find_claim(db, id)
+  theirs = replaced_parts(db, viewer, other).map(part => part.id)
+  on_both = ours.filter(part => other.saved.visit.machine_id == machine_id and theirs.has(part.id))
   OtherClaim {
-    id: other.id,
-    visited_on: theirs.visited_on,
+    id,
+    visited_on: other.saved.visit.visited_on,
     status: other.saved.status,
     same_parts: on_both.map(step => step.label()),
   }

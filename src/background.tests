@@ -2,7 +2,8 @@ import test_tabs { css }
 import server/scenarios
 import ../share/parts { cover, element, probe, pump, wand }
 import ../share/visit { Visit }
-import ./desk { Desk, limescale }
+import ./desk { Desk, limescale, opening }
+import ./example_machine { heating_element, pressure_switch, safety_thermostat }
 import ./filing
 import ./main { play }
 import ./saved_claim { day, sample_visit }
@@ -43,6 +44,34 @@ test "an assessor sees every claim on the same machine, and a dealer only their 
     expect desk.ida.open_tab("/claims/{id}").texts(css(".other-claims div")) == [own, bergs]
     expect desk.ann.open_tab("/claims/{id}").texts(css(".other-claims div")) == [own]
   })
+}
+
+test "a forgotten part is added by an adjustment, and then counts as replaced on that visit" {
+  play(() => {
+    desk = Desk.with_settled([heating_element])
+    expect desk.send(desk.ann, [safety_thermostat]) fails e
+      and e.message
+        == "That visit is already on ROS-0001. It's settled, so to add a part or appeal a refusal, adjust ROS-0001 from its page."
+    later = desk.ann.send(Server.filing.send(Visit {
+      ..sample_visit(desk.machine, [safety_thermostat, pressure_switch]),
+      visited_on: day("2027-02-28"),
+    }))
+
+    desk.ann.send(Server.filing.withdraw(desk.seen(desk.ann.send(opening([pressure_switch])))))
+    id = desk.ann.send(opening([safety_thermostat]))
+    thermostat = "Also claims Safety thermostat (4120)"
+    expect beside(desk, later) == ["ROS-0001 on Feb 25, 2027"]
+    expect beside(desk, id) == ["ROS-0002 on Feb 28, 2027 {thermostat}"]
+
+    expect desk.decide(id) == "10, 21.30, 8.33, 29.63"
+    _ = desk.ann.send(opening([pressure_switch]))
+    expect beside(desk, later) == ["ROS-0001 on Feb 25, 2027 {thermostat}"]
+    expect beside(desk, "ROS-0001") == ["ROS-0002 on Feb 28, 2027 {thermostat}"]
+  })
+}
+
+fn beside(desk: Desk, id: Str) -> List<Text> {
+  desk.ida.open_tab("/claims/{id}").texts(css(".other-claims div"))
 }
 
 test "of a machine's many claims, the nearest visits are listed, with a link to the rest" {

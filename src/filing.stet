@@ -6,7 +6,7 @@ import server/private_rows { Private }
 import ../share/parts { steps_for }
 import ../share/payment { HourlyRate }
 import ../share/visit { serial_key, Visit }
-import ./access
+import ./access { Viewer }
 import ./claims { ClaimVersion }
 import ./saved_claim { Claim, Event, max_claims_a_day, max_corrections, Terms, visit_key }
 import ./state { opened, State }
@@ -28,10 +28,11 @@ export mutation send(edit db: State, edit tx: Tx, entered: Visit) -> Text {
     not is_claimed_elsewhere(old db, stored.owner, result, entered)
   }
 
-  code = access.actor(db, tx).dealer_code()
+  viewer = access.actor(db, tx)
+  code = viewer.dealer_code()
   check_day_has_room(db, code, tx.now)
   id = "{code}-{(db.claims.count_by(it => it.numbered, code) + 1).zero_pad(4)}"
-  check_visit(db, code, id, entered, tx.now)
+  check_visit(db, viewer, code, id, entered, tx.now)
   sent = Claim {
     visit: entered,
     terms: listed_terms(db, code, entered),
@@ -58,10 +59,11 @@ export mutation correct(edit db: State, edit tx: Tx, id: Text, change: Edit<Visi
     not is_claimed_elsewhere(old db, stored.owner, id, result)
   }
 
-  found = access.actor(db, tx).claim_to(db, id, :correct)
+  viewer = access.actor(db, tx)
+  found = viewer.claim_to(db, id, :correct)
   saved = found.saved
   entered = change.over(saved.visit)
-  check_visit(db, found.dealer_code, id, entered, tx.now)
+  check_visit(db, viewer, found.dealer_code, id, entered, tx.now)
   terms = listed_terms(db, found.dealer_code, entered)
   if saved.visit.says_the_same_as(entered) and terms == saved.terms { return saved.visit }
   if saved.corrections() >= max_corrections {
@@ -112,7 +114,7 @@ spec fn is_claimed_elsewhere(db: State, code: Str, id: Str, entered: Visit) -> B
   }
 }
 
-fn check_visit(db: State, code: Str, id: Str, entered: Visit, now: Moment) {
+fn check_visit(db: State, viewer: Viewer, code: Str, id: Str, entered: Visit, now: Moment) {
   // Every fair visit is accepted, and no other. The table's unique index backs that up on each
   // save.
   spec has_fair_dates = entered.installed_on <= entered.visited_on <= time.date(now + 14h)
@@ -128,10 +130,13 @@ fn check_visit(db: State, code: Str, id: Str, entered: Visit, now: Moment) {
 
   if db.claims.find(it => it.visit, visit_key(code, entered)) is some((other_id, _))
       and other_id != id {
-    fail calls.invalid(
-      "That visit is already on {other_id}. All of a visit's parts go on one claim.",
-      field: "serial",
-    )
+    advice: Text = if viewer.find_claim(db, other_id).saved.status is :settled {
+      "It's settled, so to add a part or appeal a refusal, adjust {other_id} from its page."
+    } else {
+      "All of a visit's parts go on one claim."
+    }
+
+    fail calls.invalid("That visit is already on {other_id}. {advice}", field: "serial")
   }
 
   // The index has every claim that stands for this visit.
