@@ -58,6 +58,10 @@ h1 .badge { font-family: var(--font-sans); letter-spacing: 0 }
 .history li::before { content: ""; position: absolute; inset: .4rem auto auto -4px; width: 7px; height: 7px; border-radius: 50%; background: var(--primary-text) }
 .history p { margin: 0; overflow-wrap: anywhere }
 
+/* An adjustment */
+.change .badge { white-space: nowrap }
+.total dd { white-space: nowrap }
+
 @media screen and (min-width: 62rem) {
   .with-aside { grid-template-columns: minmax(0, 1fr) 21rem }
   .with-aside > aside { position: sticky; top: 4.5rem }

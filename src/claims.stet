@@ -1,9 +1,10 @@
-// One claim, as its dealer or an assessor is shown it.
+// One claim or adjustment, as its dealer or an assessor is shown it.
 import time { Date }
 import server/backend { User }
 import ../share/machine { Model }
 import ../share/parts { PartId }
 import ../share/ruling { Ruling, Status }
+import ../share/standing { Opener }
 import ../share/statement { Statement }
 import ../share/visit { Visit }
 import ./access { FoundClaim }
@@ -24,8 +25,11 @@ pub fn part_version(found: FoundClaim, part: PartId) -> PartVersion {
   PartVersion { claim_id: found.id, corrections, part, ruling: found.saved.rulings.get(part) }
 }
 
+pub data ShownAdjustment { claim_id: Text, opener: Opener, reason: Text }
+
 pub data ShownClaim {
   id: Text,
+  adjustment: ShownAdjustment?,
   dealer: Text,
   model: Model,
   visit: Visit,
@@ -35,7 +39,8 @@ pub data ShownClaim {
   version: ClaimVersion,
   part_versions: List<PartVersion>,
   may_assess: Bool,
-  amend_refusal: Text?,  // why this person can't correct or withdraw it
+  may_withdraw: Bool,
+  amend_refusal: Text?,  // why this person can't correct it
 }
 
 export query one(user: User, db: State, id: Text) -> ShownClaim {
@@ -55,6 +60,11 @@ export query one(user: User, db: State, id: Text) -> ShownClaim {
   saved = found.saved
   ShownClaim {
     id,
+    adjustment: saved.adjustment.map(it => ShownAdjustment {
+      claim_id: it.claim_id,
+      opener: it.opener,
+      reason: it.reason,
+    }),
     dealer: db.dealer(found.dealer_code).name,
     model: saved.terms.model,
     visit: saved.visit,
@@ -64,6 +74,7 @@ export query one(user: User, db: State, id: Text) -> ShownClaim {
     version: version(found),
     part_versions: saved.visit.replaced.map(part => part_version(found, part)),
     may_assess: viewer.refusal(saved, :assess) is none,
+    may_withdraw: viewer.refusal(saved, :withdraw) is none,
     amend_refusal: viewer.refusal(saved, :correct),
   }
 }

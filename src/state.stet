@@ -240,7 +240,8 @@ pub State is saved_state.Stored {
       opened(now).opener() is :assessor or (past.has_room_for_dealer() and past.is_in_time(tx.now))
     })
 
-    kept_adjustments = tx.keeps_rule("a dealer adjusts a claim only so often, and in time", is_within_limits)
+    kept_adjustments =
+      tx.keeps_rule("a dealer adjusts a claim only so often, and in time", is_within_limits)
     proved require kept_adjustments
   }
 

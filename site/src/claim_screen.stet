@@ -1,12 +1,13 @@
-// One claim and its statement.
+// One claim or adjustment, and its statement.
 import calls
 import icons { Icon }
 import locale
 import widgets/dialog
 import ../../share/ruling { Status }
 import ../../src/background
-import ../../src/claims { ClaimVersion, ShownClaim }
+import ../../src/claims { PartVersion, ShownClaim }
 import ../../src/filing
+import ./adjustment_views { AdjustmentFacts, ChangedParts, ChangedSteps }
 import ./background_views { History, OtherClaims, WarrantyWarning }
 import ./layout { Shell, StatusBadge }
 import ./ruling_controls { SettleButtons }
@@ -15,30 +16,41 @@ import ./statement_views { PartLines, StepLines, Totals }
 view ClaimScreen(id: Text) at "/claims/{id}" in Shell {
   live shown = await Server.claims.one(id)
   live context = await Server.background.of_claim(id)
+  live title = if @shown.adjustment is none { "Claim {id}" } else { "Adjustment {id}" }
+  live rulable: List<PartVersion> = if @shown.may_assess { @shown.part_versions } else { [] }
 
-  <title>"Claim {id}"</title>
+  <title>{@title}</title>
   <header>
     <hgroup>
-      <h1 class="row">"Claim {id}" <StatusBadge status={@shown.status}/></h1>
+      <h1 class="row">{@title} <StatusBadge status={@shown.status}/></h1>
       <p>"{@shown.dealer}, at {@shown.visit.customer}"</p>
     </hgroup>
     <div class="row screen-only">
       <button class="ghost" on.click={Window.print()}><Icon name={icons.printer}/>"Print"</button>
-      if @shown.amend_refusal is none { <AmendButtons version={@shown.version}/> }
+      if @shown.may_withdraw { <WithdrawButton shown={@shown}/> }
+      if @shown.amend_refusal is none {
+        <a class="button" href="/claims/{id}/correct"><Icon name={icons.pencil}/>"Correct"</a>
+      }
     </div>
   </header>
   <div class="with-aside">
     <div class="stack roomy">
       <WarrantyWarning shown={@shown}/>
       <VisitFacts shown={@shown}/>
-      <div class="stack tight">
-        <h2>"Parts replaced"</h2>
-        <PartLines
-          lines={@shown.statement.parts}
-          rulable={if @shown.may_assess { @shown.part_versions } else { [] }}
-        />
-      </div>
-      <div class="stack tight"><h2>"Labor"</h2><StepLines statement={@shown.statement}/></div>
+      if @shown.adjustment is some(adjustment) {
+        <AdjustmentFacts adjustment={adjustment}/>
+        <div class="stack tight">
+          <h2>"Parts adjusted"</h2><ChangedParts lines={@shown.statement.parts} rulable={@rulable}/>
+        </div>
+        <div class="stack tight">
+          <h2>"Labor"</h2><ChangedSteps lines={@shown.statement.steps}/>
+        </div>
+      } else {
+        <div class="stack tight">
+          <h2>"Parts replaced"</h2><PartLines lines={@shown.statement.parts} rulable={@rulable}/>
+        </div>
+        <div class="stack tight"><h2>"Labor"</h2><StepLines statement={@shown.statement}/></div>
+      }
     </div>
     <aside class="stack roomy">
       <Receipt shown={@shown}/>
@@ -52,15 +64,22 @@ view ClaimScreen(id: Text) at "/claims/{id}" in Shell {
   </div>
 }
 
-view AmendButtons(version: ClaimVersion) {
-  live decision = calls.deciding_on(version)
+view WithdrawButton(shown: ShownClaim) {
+  live decision = calls.deciding_on(shown.version)
+  live detail = if shown.adjustment is none {
+    "Nothing will be paid for it. You can send a new claim for the same visit."
+  } else if shown.adjustment?.opener == some(:dealer) {
+    "It will change nothing, but will still count as one of your adjustments of this claim."
+  } else {
+    "It will change nothing."
+  }
 
   <button
     class="ghost"
     on.click={
       if await dialog.confirm(
-        "Withdraw {version.id}?",
-        detail: "Nothing will be paid for it. You can send a new claim for the same visit.",
+        "Withdraw {shown.id}?",
+        detail: @detail,
         accept: "Withdraw it",
         is_destructive: true,
       ) {
@@ -70,7 +89,6 @@ view AmendButtons(version: ClaimVersion) {
   >
     "Withdraw"
   </button>
-  <a class="button" href="/claims/{version.id}/correct"><Icon name={icons.pencil}/>"Correct"</a>
 }
 
 view VisitFacts(shown: ShownClaim) {
@@ -88,17 +106,24 @@ view Receipt(shown: ShownClaim) {
 
   <div class="receipt stack">
     <h2>"Statement"</h2>
-    <Totals statement={shown.statement} total_label={total_label(shown.status)}/>
+    <Totals
+      statement={shown.statement}
+      total_label={total_label(shown.status, shown.adjustment is none)}
+    />
     if shown.status.is_open and @unruled > 0 {
       <small>"This includes {@unruled.with_noun("part", "parts")} with no ruling yet."</small>
+      if shown.adjustment is not none {
+        <small>"Until then, a part counts as reversed, or as approved if it was forgotten."</small>
+      }
     }
     if shown.may_assess { <SettleButtons shown={shown}/> }
   </div>
 }
 
-table total_label(status: Status) -> Str {
-  :waiting   => "Claimed"
-  :in_review => "Provisional"
-  :settled   => "Payable"
-  :withdrawn => "Withdrawn, not paid"
+table total_label(status: Status, is_claim: Bool) -> Str {
+  :waiting   | true  => "Claimed"
+  :waiting   | false => "Estimate"
+  :in_review | _     => "Provisional"
+  :settled   | _     => "Payable"
+  :withdrawn | _     => "Withdrawn, not paid"
 }

@@ -16,7 +16,8 @@ view PaymentsScreen(month: YearMonth? = none) at "/payments" in Shell {
   <title>"Payments for {@month_name}"</title>
   <header>
     <hgroup>
-      <h1>"Payments for {@month_name}"</h1><p>"A claim or an adjustment counts in the month when it's settled."</p>
+      <h1>"Payments for {@month_name}"</h1>
+      <p>"A claim or an adjustment counts in the month when it's settled."</p>
     </hgroup>
     <div class="row tight screen-only">
       if @shown.month.plus_months(-1) is some(earlier) {
@@ -36,7 +37,9 @@ view PaymentsScreen(month: YearMonth? = none) at "/payments" in Shell {
   </header>
   <dl class="stats">
     <div><dt>"Claims settled"</dt><dd>"{@rows.size - @adjustments}"</dd></div>
-    if @adjustments > 0 { <div><dt>"Adjustments settled"</dt><dd>"{@adjustments}"</dd></div> }
+    if @adjustments > 0 {
+      <div><dt>"Adjustments settled"</dt><dd>"{@adjustments}"</dd></div>
+    }
     <div><dt>"Parts"</dt><dd>{euros(@rows.sum(row => row.for_parts))}</dd></div>
     <div><dt>"Labor"</dt><dd>{euros(@rows.sum(row => row.for_labor))}</dd></div>
     <div><dt>"Payable"</dt><dd class="primary">{euros(@rows.sum(row => row.total))}</dd></div>
@@ -62,7 +65,9 @@ view DealerSection(dealer: DealerPayment) {
   <div class="stack tight">
     <h2 class="row payee">"{dealer.name} " <span class="end">{euros(dealer.total)}</span></h2>
     if dealer.total < 0 {
-      <p class="alert warning owing">"{dealer.name} owes the maker {euros(-dealer.total)} for this month."</p>
+      <p class="alert warning owing">
+        "{dealer.name} owes the maker {euros(-dealer.total)} for this month."
+      </p>
     }
     <data_table.Table table={@table} label={dealer.name}>
       view cell(row, field) {

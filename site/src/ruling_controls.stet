@@ -97,7 +97,7 @@ pub view SettleButtons(shown: ShownClaim) {
         }
       }
     >
-      "Settle claim"
+      if shown.adjustment is none { "Settle claim" } else { "Settle adjustment" }
     </button>
   </div>
 }

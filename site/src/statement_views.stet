@@ -1,13 +1,13 @@
 // The three pieces of a statement: its parts, its labor and its totals.
 import extra/data_table { Query, Table, column }
-import ../../share/parts { max_parts }
+import ../../share/ruling { Ruling }
 import ../../share/statement { PartLine, Statement }
 import ../../src/claims { PartVersion }
 import ./formats { euros, minutes_text }
 import ./ruling_controls { RulingButtons }
 
 // A statement is never split into pages.
-const whole_list = Query { page_size: max_parts }
+pub fn whole_list(lines: Int) -> Query { Query { page_size: max(lines, 1) } }
 
 // The parts in `rulable` get the assessor's buttons.
 pub view PartLines(lines: List<PartLine>, rulable: List<PartVersion>) {
@@ -16,7 +16,7 @@ pub view PartLines(lines: List<PartLine>, rulable: List<PartVersion>) {
     column("ruling", "Ruling", has_data: false),
     column("price", "Price", sortable: false),
   ]
-  live table = data_table.table(lines, line => "{line.id}", @columns, whole_list)
+  live table = data_table.table(lines, line => "{line.id}", @columns, whole_list(lines.size))
 
   <Table table={@table} label="Parts replaced">
     view cell(line, field) {
@@ -25,7 +25,7 @@ pub view PartLines(lines: List<PartLine>, rulable: List<PartVersion>) {
         "ruling" => if rulable.first_where(it => it.part == line.id) is some(version) {
           <RulingButtons line={line} version={version}/>
         } else {
-          <RulingBadge line={line}/>
+          <RulingBadge ruling={line.ruling}/>
         }
         else => <Figure text={euros(line.price)} is_paid={not line.is_refused()}/>
       }
@@ -43,8 +43,8 @@ view PartName(line: PartLine) {
   </div>
 }
 
-view RulingBadge(line: PartLine) {
-  match line.ruling {
+pub view RulingBadge(ruling: Ruling?) {
+  match ruling {
     none => <span class="badge">"No ruling"</span>
     some(:approved) => <span class="badge success">"Approved"</span>
     some(:refused(_)) => <span class="badge danger">"Refused"</span>
@@ -57,7 +57,12 @@ pub view StepLines(statement: Statement) {
     column("needed_by", "Needed for", cell_class: "wrap", has_data: false),
     column("minutes", "Time", sortable: false),
   ]
-  live table = data_table.table(statement.steps, step => "{step.id}", @columns, whole_list)
+  live table = data_table.table(
+    statement.steps,
+    step => "{step.id}",
+    @columns,
+    whole_list(statement.steps.size),
+  )
 
   <Table table={@table} label="Labor" class="labor" cards={false}>
     view cell(step, field) {
