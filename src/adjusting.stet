@@ -1,18 +1,43 @@
-// Opening an adjustment of a settled claim, which either side may do. After that it's withdrawn,
-// ruled on and settled by the same mutations as a claim.
+// A settled claim's adjustments, and opening one, which either side may do. After that it's
+// withdrawn, ruled on and settled by the same mutations as a claim.
 import calls
-import server/backend { Tx }
+import server/backend { Now, Tx, User }
 import server/private_rows { Private }
 import ../share/parts { PartId, Steps }
-import ../share/ruling { Reason }
+import ../share/ruling { Reason, Status }
 import ../share/standing { may_name, Opener, Standing }
+import ../share/values { Euros }
 import ../share/visit { Visit }
 import ./access { FoundClaim }
 import ./saved_adjustment {
   Adjustment, adjustment_id, days_to_adjust, max_dealers_adjustments, Past, past_after,
+  standing_after,
 }
 import ./saved_claim { Claim, Event, Terms }
 import ./state { State }
+
+pub data ListedAdjustment { key id: Text, status: Status, total: Euros }
+pub data Overview { adjustments: List<ListedAdjustment>, paid_in_all: Euros, refusal: Text? }
+
+// Returns none unless this is a settled claim. `refusal` says why this person can't adjust it now.
+export query of_claim(user: User, db: State, now: Now, id: Text) -> Overview? {
+  viewer = access.viewer(db, user)
+  if viewer.find_claim(db, id).saved.adjustment is not none { return none }
+  (count, latest) = viewer.latest_of(db, id)
+  paid_in_all = (try standing_after(latest.saved)).paid.total
+  var refusal: Text? = none
+  _ = past_to_adjust(latest, viewer.opener(), now) catch e { refusal = e.message }
+  adjustments = List.filled_by(count, at => {
+    found = viewer.find_claim(db, adjustment_id(id, at + 1))
+    ListedAdjustment {
+      id: found.id,
+      status: found.saved.status,
+      total: found.saved.payment().total,
+    }
+  })
+
+  Overview { adjustments, paid_in_all, refusal }
+}
 
 pub type Named = List<PartId>
   where not it.is_empty() and Set.of(it).size == it.size, "Tick each part to adjust."

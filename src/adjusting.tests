@@ -35,6 +35,7 @@ test "an appeal pays for the part and the steps that weren't paid, or nothing if
     kill()
     start([])
     expect desk.amounts(id) == paid and desk.shown("ROS-0001") == as_it_was
+    expect desk.paid_in_all() == if refused.is_empty() { 311.77 } else { 135.27 }
   })
 }
 
@@ -54,6 +55,7 @@ test "the visit keeps its rate and its steps, and any other part is copied as th
     change_part(desk.ida, desk.machine, pressure_switch, it => { it.price = 99.00 })
     expect desk.decide(first) == "17, 65.00, 14.16, 79.16"
     expect desk.decide(desk.ann.send(opening([boiler_insulation]))) == "0, 29.00, 0.00, 29.00"
+    expect desk.paid_in_all() == 303.83
   })
 }
 
@@ -174,6 +176,7 @@ test "another dealer gets the same answer as for a number that doesn't exist" {
     for id in ["ROS-0001", "ROS-0001-A1", "ROS-0001-A2"] {
       missing = "There's no such claim."
       expect desk.bo.send(Server.claims.one(id)) fails e and e.message == missing
+      expect desk.bo.send(Server.adjusting.of_claim(id)) fails e and e.message == missing
       expect desk.bo.send(opening([heating_element], id)) fails e and e.message == missing
       expect desk.bo.send(Server.filing.withdraw(Seen.of(ClaimVersion { ..seen, id }))) fails e
         and e.message == missing

@@ -6,6 +6,7 @@ import ./claims { totals }
 import ./desk { Desk, opening }
 import ./example_machine { heating_element, safety_thermostat }
 import ./main { play, rows }
+import ./filing
 
 with scenarios, test_tabs
 
@@ -75,5 +76,31 @@ test "a dealer can withdraw their adjustment, but not correct it" {
     tab.click("Withdraw")
     tab.click("Withdraw it")
     expect totals(tab).ends_with("Withdrawn, not paid | €29.63") and not tab.is_visible("Withdraw")
+  })
+}
+
+test "a claim's page keeps its statement, and adds its adjustments and what's been paid in all" {
+  play(() => {
+    desk = refused_element()
+    tab = desk.ann.open_tab("/claims/ROS-0001")
+    statement = (rows(tab, "Parts replaced"), rows(tab, "Labor"), totals(tab))
+    expect tab.texts(css(".paid-in-all")) == ["This visit has been paid €135.27 in all."]
+
+    desk.settle(desk.ann.send(opening([heating_element])))
+    desk.ida.send(Server.filing.withdraw(desk.seen(desk.ida.send(opening([heating_element])))))
+    _ = desk.ida.send(opening([heating_element]))
+    tab.reload()
+    expect (rows(tab, "Parts replaced"), rows(tab, "Labor"), totals(tab)) == statement
+    expect tab.texts(css(".adjustments li")) == [
+      "ROS-0001-A1 Settled €176.50",
+      "ROS-0001-A2 Withdrawn €0.00",
+      "ROS-0001-A3 Waiting -€176.50",
+    ]
+    expect tab.texts(css(".paid-in-all")) == ["This visit has been paid €311.77 in all."]
+
+    tab.click("ROS-0001-A1")
+    expect tab.address() == "/claims/ROS-0001-A1" and tab.count(css(".adjustments")) == 0
+    tab.visit("/claims/{desk.send(desk.ann, [heating_element], "B")}")
+    expect tab.count(css(".adjustments")) == 0
   })
 }

@@ -63,7 +63,7 @@ test "a forgotten part is added by an adjustment, and then counts as replaced on
     expect beside(desk, later) == ["ROS-0001 on Feb 25, 2027"]
     expect beside(desk, id) == ["ROS-0002 on Feb 28, 2027 {thermostat}"]
 
-    expect desk.decide(id) == "10, 21.30, 8.33, 29.63"
+    expect desk.decide(id) == "10, 21.30, 8.33, 29.63" and desk.paid_in_all() == 225.30
     _ = desk.ann.send(opening([pressure_switch]))
     expect beside(desk, later) == ["ROS-0001 on Feb 25, 2027 {thermostat}"]
     expect beside(desk, "ROS-0001") == ["ROS-0002 on Feb 28, 2027 {thermostat}"]

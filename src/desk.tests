@@ -4,6 +4,7 @@ import time
 import server/scenarios { move_clock, TestClient }
 import ../share/parts { PartId }
 import ../share/ruling { Ruling }
+import ../share/values { Euros }
 import ../share/visit { Visit }
 import ./account { signed_in }
 import ./adjusting { Request }
@@ -77,6 +78,10 @@ pub fn Desk.decide(self, id: Str, refused: [PartId] = []) -> Text {
 pub fn Desk.amounts(self, id: Str) -> Text {
   paid = @shown(id).statement.payment
   "{paid.minutes}, {paid.for_parts}, {paid.for_labor}, {paid.total}"
+}
+
+pub fn Desk.paid_in_all(self, id: Str = "ROS-0001") -> Euros {
+  (@ida.send(Server.adjusting.of_claim(id)) else panic("it isn't settled")).paid_in_all
 }
 
 // Rossi's ROS-0001, for an Esempio Due, is settled on March 1 with these rulings.

@@ -103,6 +103,7 @@ test "money that's taken back is owed in the month of that settling, and isn't c
     desk.move_to("2027-05-03T10:00:00Z")
     expect desk.decide(desk.ida.send(opening([safety_thermostat])), refused: [safety_thermostat])
       == "-33, -21.30, -27.50, -48.80"
+    expect desk.paid_in_all() == 0
 
     desk.move_to("2027-06-01T10:00:00Z")
     expect desk.decide(desk.ann.send(opening([heating_element, safety_thermostat])))

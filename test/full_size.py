@@ -168,6 +168,8 @@ def check_flood(admin):
             assert sum(payee["total"] for payee in payees) == settled_count * worth
             assert read("claims/one", id=visible[-1])["statement"]["payment"]["total"] == worth
             assert bool(read("background/of_claim", id=visible[-1])["other_claims"]) == (len(visible) > 1)
+            overview = read("adjusting/of_claim", id=visible[-1])
+            assert overview["paid_in_all"] == worth if is_settled else overview is None
             for export in ["machines/parts_list", "machines/parts_to_tick"]:
                 read(export, id=machine)
             for export in ["machines/list", "account/my_name", "account/my_employer", "account/is_admin", "account/is_assessor"]:

@@ -1,10 +1,35 @@
-// An adjustment's statement, which shows what it changes.
+// A claim's list of adjustments, and each one's statement, which shows what it changes.
 import extra/data_table { Table, column }
 import ../../share/statement { Change, PartLine, StepLine }
+import ../../src/adjusting { Overview }
 import ../../src/claims { PartVersion, ShownAdjustment }
 import ./formats { euros, minutes_text }
+import ./layout { StatusBadge }
 import ./ruling_controls { RulingButtons }
 import ./statement_views { RulingBadge, whole_list }
+
+pub view Adjustments(overview: Overview) {
+  <div class="stack tight adjustments">
+    <h2>"Adjustments"</h2>
+    if not overview.adjustments.is_empty() {
+      <ul class="list">
+        for listed in overview.adjustments {
+          <li>
+            <div>
+              <a href="/claims/{listed.id}">{listed.id}</a> " "
+              <StatusBadge status={listed.status}/>
+            </div>
+            <span class="number">" {euros(listed.total)}"</span>
+          </li>
+        }
+      </ul>
+    }
+    <p class="paid-in-all">
+      "This visit has been paid " <strong>{euros(overview.paid_in_all)}</strong> " in all."
+    </p>
+    if overview.refusal is some(reason) { <small class="muted screen-only">{reason}</small> }
+  </div>
+}
 
 pub view AdjustmentFacts(adjustment: ShownAdjustment) {
   <dl class="facts adjusts">

@@ -4,10 +4,11 @@ import icons { Icon }
 import locale
 import widgets/dialog
 import ../../share/ruling { Status }
+import ../../src/adjusting
 import ../../src/background
 import ../../src/claims { PartVersion, ShownClaim }
 import ../../src/filing
-import ./adjustment_views { AdjustmentFacts, ChangedParts, ChangedSteps }
+import ./adjustment_views { AdjustmentFacts, Adjustments, ChangedParts, ChangedSteps }
 import ./background_views { History, OtherClaims, WarrantyWarning }
 import ./layout { Shell, StatusBadge }
 import ./ruling_controls { SettleButtons }
@@ -16,6 +17,7 @@ import ./statement_views { PartLines, StepLines, Totals }
 view ClaimScreen(id: Text) at "/claims/{id}" in Shell {
   live shown = await Server.claims.one(id)
   live context = await Server.background.of_claim(id)
+  live overview = await Server.adjusting.of_claim(id)
   live title = if @shown.adjustment is none { "Claim {id}" } else { "Adjustment {id}" }
   live rulable: List<PartVersion> = if @shown.may_assess { @shown.part_versions } else { [] }
 
@@ -54,6 +56,7 @@ view ClaimScreen(id: Text) at "/claims/{id}" in Shell {
     </div>
     <aside class="stack roomy">
       <Receipt shown={@shown}/>
+      if @overview is some(overview) { <Adjustments overview={overview}/> }
       <OtherClaims
         others={@context.other_claims}
         unlisted={@context.unlisted_claims}
