@@ -4,6 +4,7 @@ import calls
 import server/backend { Now, Tx, User }
 import server/private_rows { Private }
 import ../share/parts { PartId, Steps }
+import ../share/payment { HourlyRate }
 import ../share/ruling { Reason, Status }
 import ../share/standing { may_name, Opener, Standing }
 import ../share/values { Euros }
@@ -25,8 +26,6 @@ export query of_claim(user: User, db: State, now: Now, id: Text) -> Overview? {
   if viewer.find_claim(db, id).saved.adjustment is not none { return none }
   (count, latest) = viewer.latest_of(db, id)
   paid_in_all = (try standing_after(latest.saved)).paid.total
-  var refusal: Text? = none
-  _ = past_to_adjust(latest, viewer.opener(), now) catch e { refusal = e.message }
   adjustments = List.filled_by(count, at => {
     found = viewer.find_claim(db, adjustment_id(id, at + 1))
     ListedAdjustment {
@@ -36,7 +35,29 @@ export query of_claim(user: User, db: State, now: Now, id: Text) -> Overview? {
     }
   })
 
-  Overview { adjustments, paid_in_all, refusal }
+  Overview { adjustments, paid_in_all, refusal: refusal(latest, viewer.opener(), now) }
+}
+
+// What the form needs, to offer parts and work out its estimate.
+pub data Choices {
+  opener: Opener,
+  earlier: Standing,
+  steps: Steps,
+  hourly_rate: HourlyRate,
+  refusal: Text?,
+}
+
+export query choices(user: User, db: State, now: Now, claim_id: Text) -> Choices {
+  viewer = access.viewer(db, user)
+  (_, latest) = viewer.latest_of(db, claim_id)
+  earlier = standing_after(latest.saved) else fail calls.invalid(not_settled)
+  Choices {
+    opener: viewer.opener(),
+    steps: earlier.steps_and(db.machine(latest.saved.visit.machine_id).parts),
+    earlier,
+    hourly_rate: latest.saved.terms.hourly_rate,
+    refusal: refusal(latest, viewer.opener(), now),
+  }
 }
 
 pub type Named = List<PartId>
@@ -65,12 +86,17 @@ export mutation open(edit db: State, edit tx: Tx, claim_id: Text, request: Reque
   id
 }
 
+const not_settled = "Only a settled claim can be adjusted."
+
+fn refusal(latest: FoundClaim, opener: Opener, now: Moment) -> Text? {
+  _ = past_to_adjust(latest, opener, now) catch e { return e.message }
+  none
+}
+
 // Fails if this side can't open an adjustment now.
 fn past_to_adjust(latest: FoundClaim, opener: Opener, now: Moment) -> Past {
   past = past_after(latest.saved) else {
-    if latest.saved.adjustment is none {
-      fail calls.invalid("Only a settled claim can be adjusted.")
-    }
+    if latest.saved.adjustment is none { fail calls.invalid(not_settled) }
 
     fail calls.invalid(
       "{latest.id} is still open, and a claim has only one open adjustment at a time."

@@ -177,6 +177,7 @@ test "another dealer gets the same answer as for a number that doesn't exist" {
       missing = "There's no such claim."
       expect desk.bo.send(Server.claims.one(id)) fails e and e.message == missing
       expect desk.bo.send(Server.adjusting.of_claim(id)) fails e and e.message == missing
+      expect desk.bo.send(Server.adjusting.choices(id)) fails e and e.message == missing
       expect desk.bo.send(opening([heating_element], id)) fails e and e.message == missing
       expect desk.bo.send(Server.filing.withdraw(Seen.of(ClaimVersion { ..seen, id }))) fails e
         and e.message == missing

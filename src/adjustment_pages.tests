@@ -1,10 +1,12 @@
 // Adjustments, through the page.
+import calls { Seen }
 import test_tabs { BrowserTab, css }
 import server/scenarios { becomes_true }
 import ./adjusting { refused_element }
 import ./claims { totals }
 import ./desk { Desk, opening }
-import ./example_machine { heating_element, safety_thermostat }
+import ./example_machine { heating_element, pressure_switch, safety_thermostat }
+import ./machines { saved_part }
 import ./main { play, rows }
 import ./filing
 
@@ -102,5 +104,85 @@ test "a claim's page keeps its statement, and adds its adjustments and what's be
     expect tab.address() == "/claims/ROS-0001-A1" and tab.count(css(".adjustments")) == 0
     tab.visit("/claims/{desk.send(desk.ann, [heating_element], "B")}")
     expect tab.count(css(".adjustments")) == 0
+  })
+}
+
+// ## Opening one
+
+fn ticks(tab: BrowserTab) -> List<Text> {
+  tab.texts(css(".ticks legend, .ticks label > span:not(.number)"))
+}
+
+test "a dealer appeals one part and adds another, from the claim's page" {
+  play(() => {
+    desk = refused_element()
+    tab = desk.ann.open_tab("/claims/ROS-0001")
+    tab.click("Adjust")
+    expect ticks(tab)[..4] == ["Refused", "Heating element 4110", "Not claimed", "Cup tray 4010"]
+    expect tab.count(css(".ticks input")) == 18 and totals(tab).ends_with("Difference | €0.00")
+
+    tab.type("Reason", " ")
+    tab.click("Open adjustment")
+    expect tab.is_visible("Give a reason, in up to 300 characters.")
+    expect tab.is_visible("Tick each part to adjust.")
+
+    tab.type("Reason", "It had burnt out.")
+    tab.click("Heating element (4110)")
+    tab.type("Find a part", "pressure")
+    expect ticks(tab) == ["Not claimed", "Pressure switch 4190"]
+    tab.click("Pressure switch (4190)")
+    estimate = "Parts | €188.40 | Labor 77 min at €50.00/h | €64.16"
+    expect totals(tab) == "{estimate} | Difference | €252.56"
+    tab.click("Open adjustment")
+    expect tab.address() == "/claims/ROS-0001-A1" and tab.is_visible("It had burnt out.")
+    expect totals(tab) == "{estimate} | Estimate | €252.56"
+
+    still_open = "ROS-0001-A1 is still open, and a claim has only one open adjustment at a time."
+    tab.click("ROS-0001")
+    expect tab.is_visible(still_open) and not tab.is_visible("Adjust")
+    tab.visit("/claims/ROS-0001/adjust")
+    expect tab.is_visible(still_open) and tab.is_disabled("Open adjustment")
+  })
+}
+
+test "an assessor is offered only the parts that were ruled on" {
+  play(() => {
+    desk = Desk.with_settled([heating_element], refused: [safety_thermostat])
+    tab = desk.ida.open_tab("/claims/ROS-0001")
+    tab.click("Adjust")
+    expect ticks(tab) == ["Refused", "Safety thermostat 4120", "Approved", "Heating element 4110"]
+    tab.type("Reason", "I mixed them up.")
+    for label in ["Safety thermostat (4120)", "Heating element (4110)"] { tab.click(label) }
+    expect totals(tab)
+      == "Parts | -€105.20 | Labor -50 min at €50.00/h | -€41.67 | Difference | -€146.87"
+    tab.click("Open adjustment")
+    expect tab.texts(css(".adjusts dd")) == ["ROS-0001", "An assessor", "I mixed them up."]
+  })
+}
+
+test "a ticked part that leaves the list can be unticked" {
+  play(() => {
+    desk = refused_element()
+    tab = desk.ann.open_tab("/claims/ROS-0001/adjust")
+    tab.type("Reason", "It had burnt out.")
+    for label in ["Pressure switch (4190)", "Heating element (4110)"] { tab.click(label) }
+    listed = saved_part(desk.ida, desk.machine, pressure_switch)
+    desk.ida.send(Server.machines.remove_part(desk.machine, Seen.of(listed)))
+    expect becomes_true(15s, () => tab.is_visible("Untick it"))
+    tab.click("Untick it")
+    tab.click("Open adjustment")
+    expect totals(tab).ends_with("Estimate | €176.50")
+  })
+}
+
+test "an adjustment whose reply is lost is opened once" {
+  play(() => {
+    desk = refused_element()
+    tab = desk.ann.open_tab("/claims/ROS-0001/adjust")
+    tab.type("Reason", "It had burnt out.")
+    tab.click("Heating element (4110)")
+    tab.set_network(:lost_reply(1))
+    tab.click("Open adjustment")
+    expect becomes_true(30s, () => tab.address() == "/claims/ROS-0001-A1")
   })
 }

@@ -170,13 +170,16 @@ def check_flood(admin):
             assert bool(read("background/of_claim", id=visible[-1])["other_claims"]) == (len(visible) > 1)
             overview = read("adjusting/of_claim", id=visible[-1])
             assert overview["paid_in_all"] == worth if is_settled else overview is None
+            if is_settled:
+                assert len(read("adjusting/choices", claim_id=visible[-1])["steps"]) == PARTS
             for export in ["machines/parts_list", "machines/parts_to_tick"]:
                 read(export, id=machine)
             for export in ["machines/list", "account/my_name", "account/my_employer", "account/is_admin", "account/is_assessor"]:
                 read(export)
             if person is not admin:
                 read("filing/my_rate")
-        assert asked == dealers_queries(), asked ^ dealers_queries()
+        unasked = dealers_queries() - asked
+        assert unasked == (set() if is_settled else {"adjusting/choices"}), unasked
         print(f"the slowest read of a flood: {slowest:.3f} s")
 
     read_everything(is_settled=False)

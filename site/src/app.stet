@@ -4,6 +4,7 @@ import calls { CallError }
 import site
 import ./layout { Layout }
 import ./account_screen
+import ./adjust_screen
 import ./claim_screen
 import ./claims_screen
 import ./dealers_screen

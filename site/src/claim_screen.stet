@@ -30,6 +30,9 @@ view ClaimScreen(id: Text) at "/claims/{id}" in Shell {
     <div class="row screen-only">
       <button class="ghost" on.click={Window.print()}><Icon name={icons.printer}/>"Print"</button>
       if @shown.may_withdraw { <WithdrawButton shown={@shown}/> }
+      if @overview is some(overview) and overview.refusal is none {
+        <a class="button" href="/claims/{id}/adjust"><Icon name={icons.pencil}/>"Adjust"</a>
+      }
       if @shown.amend_refusal is none {
         <a class="button" href="/claims/{id}/correct"><Icon name={icons.pencil}/>"Correct"</a>
       }
