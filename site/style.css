@@ -80,6 +80,7 @@ form:has(.with-aside), .with-aside .alert { max-width: none }
 .ticks fieldset { display: grid; gap: 2px; margin-block-end: 1.25rem; break-inside: avoid }
 .ticks legend { font-size: .75rem; letter-spacing: .06em; text-transform: uppercase; color: var(--primary-text) }
 .ticks label { display: flex; align-items: center; gap: .625rem; width: 100%; padding: .45rem .625rem; border-radius: var(--radius) }
+.ticks label > span:not(.number) { min-width: 0; overflow-wrap: anywhere }
 .ticks label small { display: inline; color: var(--muted-foreground) }
 .ticks label:hover { background: var(--secondary) }
 .ticks label:has(:checked) { background: var(--selected) }

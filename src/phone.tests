@@ -7,6 +7,7 @@ import ./filing
 import ./machines
 import ./saved_claim { sample_visit }
 import ./desk { Desk, limescale }
+import ./adjusting { Request }
 import ./example_machine { group_solenoid, heating_element, safety_thermostat }
 import ./claims { totals }
 import ./main { play, rows }
@@ -62,6 +63,17 @@ fn widest_desk(word: Str) -> Desk {
   }
 
   desk.settle("ROS-0001")
+
+  // The first adjustment takes everything back, and the second, which is open, would pay it again.
+  request = Request {
+    reason: word.repeat(300 / word.size),
+    named: List.filled_by(12, at => at + 7),
+  }
+
+  first = desk.ida.send(Server.adjusting.open("ROS-0001", request))
+  for id in request.named { desk.rule(first, id, :refused(request.reason)) }
+  desk.settle(first)
+  desk.rule(desk.ann.send(Server.adjusting.open("ROS-0001", request)), 18, :refused(request.reason))
   desk
 }
 
@@ -71,12 +83,20 @@ test "every table fits on a phone, whatever is in it" {
     desk = widest_desk(each("W", "Wide "))
     tab = open_on_phone(desk.ida, "/")
     addresses: List<Text> = [
-      "/claims/ROS-0001", "/claims/ROS-0002", "/?shelf=everything", "/payments",
-      "/machines/{desk.machine}", "/dealers", "/people",
+      "/claims/ROS-0001",
+      "/claims/ROS-0002",
+      "/?shelf=everything",
+      "/payments",
+      "/machines/{desk.machine}",
+      "/dealers",
+      "/people",
+      "/claims/ROS-0001-A1",
+      "/claims/ROS-0001-A2",
+      "/claims/ROS-0001/adjust",
     ]
     for address in addresses {
       tab.visit(address)
-      expect_on_screen(tab, "tbody tr > *, tbody tr > * *")
+      expect_on_screen(tab, "tbody tr > *, tbody tr > * *, .totals *, .adjustments *, .ticks *")
       expect not tab.overflows_horizontally(css("html, div:has(> table)"))
     }
   })
