@@ -8,9 +8,10 @@ import ../share/ruling { Ruling, Status }
 import ../share/values { Euros }
 import ./account { signed_in }
 import ./claims { PartVersion }
-import ./desk { Desk, limescale }
+import ./desk { Desk, limescale, opening }
 import ./machines { change_part }
 import ./main { play }
+import ./payments { sheet_rows }
 
 table Firm | code: Str | title: Str | cents_per_hour: Int {
   berg     | "BER"     | "Berg"     | 7_200
@@ -33,11 +34,13 @@ table Pick | id: PartId {
 // A pair that names the same part twice ticks just that one.
 type Picks = (Pick, Pick)
 
-// A `u8` chooses one of the claims so far.
+// A `u8` chooses one of the claims and adjustments so far. With no Firm, it's the assessor who
+// acts.
 type Action =
   | send(Firm, Plate, Picks)
   | correct(Firm, u8, Picks)
-  | withdraw(Firm, u8)
+  | withdraw(Firm?, u8)
+  | adjust(Firm?, u8, Picks)
   | rule(u8, Pick, is_approved: Bool)
   | approve_rest(u8)
   | settle(u8)
@@ -56,15 +59,44 @@ data PlainClaim {
   approvals: Map<PartId, Bool> = Map(),
   status: Status = :waiting,
   month: Int? = none,
+  settled_for: (Int, Int, Int) = (0, 0, 0),
   sent_in: Int,  // The model's months each have one day.
   corrections: Int = 0,
+  adjusts: Text? = none,
+  is_assessors: Bool = false,
 }
 
 data PlainDesk { listed: List<Part> = small_list(), claims: List<PlainClaim> = [], month: Int = 3 }
 
+// The claim and its settled adjustments, in order, up to the one that's named.
+fn PlainDesk.settled_before(self, claim_id: Str, id: Str) -> List<PlainClaim> {
+  end = @claims.find_where(it => it.id == id) else @claims.size
+  @claims[..end].filter(it => (it.adjusts else it.id) == claim_id and it.status is :settled)
+}
+
+fn latest_approval(settled: [PlainClaim], id: PartId) -> Bool? {
+  (try settled.last_where(it => it.replaced.has(id))).approvals.get(id)
+}
+
 // Returns the minutes, and the cents for parts and for labor.
-fn PlainClaim.amounts(self) -> (Int, Int, Int) {
-  paid = @replaced.filter(id => @status is not :withdrawn and @approvals.get(id) != false)
+fn PlainDesk.amounts(self, it: PlainClaim) -> (Int, Int, Int) {
+  if it.status is :withdrawn { return (0, 0, 0) }
+  earlier = @settled_before(it.adjusts else it.id, it.id)
+  paid = Pick.all.map(pick => pick.id).filter(id => {
+    stands = latest_approval(earlier, id) == true
+    if it.replaced.has(id) { it.approvals.get(id) else (not stands) } else { stands }
+  })
+
+  var left = it.worth(paid)
+  for other in earlier {
+    (minutes, for_parts, for_labor) = other.settled_for
+    left = (left.0 - minutes, left.1 - for_parts, left.2 - for_labor)
+  }
+
+  left
+}
+
+fn PlainClaim.worth(self, paid: [PartId]) -> (Int, Int, Int) {
   var minutes = 0, for_parts = 0
   for step in @listed {
     if paid.any(id => is_reached(@listed, id, step.id)) { minutes += step.details.minutes }
@@ -74,7 +106,7 @@ fn PlainClaim.amounts(self) -> (Int, Int, Int) {
   (minutes, for_parts, (minutes * @firm.cents_per_hour + 30) / 60)
 }
 
-fn PlainClaim.total(self) -> Euros { Euros.units(@amounts().1 + @amounts().2) }
+fn PlainDesk.total(self, it: PlainClaim) -> Euros { Euros.units(@amounts(it).1 + @amounts(it).2) }
 
 fn ticks(picks: Picks) -> List<PartId> {
   Pick.all.filter(it => it == picks.0 or it == picks.1).map(it => it.id)
@@ -84,7 +116,7 @@ fn ticks(picks: Picks) -> List<PartId> {
 fn PlainDesk.play(edit self, action: Action) -> Bool {
   match action {
     :send(firm, plate, picks) => {
-      own = @claims.filter(it => it.firm == firm)
+      own = @claims.filter(it => it.firm == firm and it.adjusts is none)
       if own.any(it => it.machine == plate.machine and it.status is not :withdrawn) { return false }
       if own.count(it => it.sent_in == @month) == 200 { return false }
       id = "{firm.code}-{(own.size + 1).zero_pad(4)}"
@@ -100,6 +132,7 @@ fn PlainDesk.play(edit self, action: Action) -> Bool {
     :correct(firm, which, picks) => {
       edit chosen = @claims[@index(which)]
       if chosen.firm != firm or chosen.status is not :waiting { return false }
+      if chosen.adjusts is not none { return false }
       is_repriced = @listed.any(step => {
         not chosen.listed.has(step) and chosen.replaced.any(id => is_reached(@listed, id, step.id))
       })
@@ -112,9 +145,11 @@ fn PlainDesk.play(edit self, action: Action) -> Bool {
     }
     :withdraw(firm, which) => {
       edit chosen = @claims[@index(which)]
-      if chosen.firm != firm or chosen.status is not :waiting { return false }
+      is_theirs = if chosen.is_assessors { firm is none } else { firm == chosen.firm }
+      if not is_theirs or chosen.status is not :waiting { return false }
       chosen.status = :withdrawn
     }
+    :adjust(firm, which, picks) => return @adjust(firm, copy @claims[@index(which)], ticks(picks))
     :rule(which, pick, is_approved) => {
       edit chosen = @claims[@index(which)]
       if chosen.status is :settled | :withdrawn or not chosen.replaced.has(pick.id) { return false }
@@ -128,6 +163,7 @@ fn PlainDesk.play(edit self, action: Action) -> Bool {
       chosen.status = :in_review
     }
     :settle(which) => {
+      amounts = @amounts(@claims[@index(which)])
       edit chosen = @claims[@index(which)]
       if chosen.status is not :in_review or chosen.approvals.size < chosen.replaced.size {
         return false
@@ -135,6 +171,7 @@ fn PlainDesk.play(edit self, action: Action) -> Bool {
 
       chosen.status = :settled
       chosen.month = @month
+      chosen.settled_for = amounts
     }
     :reprice(pick) => for edit part in @listed {
       if part.id == pick.id {
@@ -149,13 +186,58 @@ fn PlainDesk.play(edit self, action: Action) -> Bool {
   true
 }
 
-const last_month = 5
+fn PlainDesk.adjust(edit self, firm: Firm?, first: PlainClaim, named: List<PartId>) -> Bool {
+  if first.adjusts is not none or first.status is not :settled { return false }
+  others = @claims.filter(it => it.adjusts == first.id)
+  if others.any(it => it.status is :waiting | :in_review) { return false }
+  id = "{first.id}-A{others.size + 1}"
+  settled = @settled_before(first.id, id)
+  if firm is none {
+    if named.any(part => latest_approval(settled, part) is none) { return false }
+  } else {
+    if firm != first.firm or others.count(it => not it.is_assessors) == 3 { return false }
+    if named.any(part => latest_approval(settled, part) == true) { return false }
 
-fn PlainDesk.index(self, which: u8) -> Int { Int(which) % @claims.size }
+    // From March 1 to June 1 is 92 days, and two months are under 90.
+    if settled.all(it => it.month == @month - 3) { return false }
+  }
+
+  // Each step is as it was for the first settled one that needed it, or else as it's listed now.
+  listed = @listed.map(step => {
+    with_it =
+      settled.first_where(it => it.replaced.any(part => is_reached(it.listed, part, step.id)))
+    with_it?.listed.first_where(it => it.id == step.id) else step
+  })
+
+  @claims.push(PlainClaim {
+    id,
+    firm: first.firm,
+    machine: first.machine,
+    replaced: named,
+    listed,
+    sent_in: @month,
+    adjusts: first.id,
+    is_assessors: firm is none,
+  })
+
+  true
+}
+
+const last_month = 6
+const newest: u8 = 255
+
+fn PlainDesk.index(self, which: u8) -> Int {
+  if which == newest { @claims.size - 1 } else { Int(which) % @claims.size }
+}
+
 fn PlainDesk.id(self, which: u8) -> Text { @claims[@index(which)].id }
 
-fn person_at(desk: Desk, firm: Firm) -> TestClient {
-  if firm is :rossi { desk.ann } else { desk.bo }
+fn person_at(desk: Desk, firm: Firm?) -> TestClient {
+  match firm {
+    some(:rossi) => desk.ann
+    some(:berg) => desk.bo
+    none => desk.ida
+  }
 }
 
 // Fails if the server refuses the action. `model` is as it was before.
@@ -166,6 +248,8 @@ fn play_on_server(edit desk: Desk, model: PlainDesk, action: Action) {
       _ = person_at(desk, firm).send(desk.correction(model.id(which), ticks(picks)))
     :withdraw(firm, which) =>
       person_at(desk, firm).send(Server.filing.withdraw(desk.seen(model.id(which))))
+    :adjust(firm, which, picks) =>
+      _ = person_at(desk, firm).send(opening(ticks(picks), model.id(which)))
     :rule(which, pick, is_approved) => {
       versions = desk.shown(model.id(which)).part_versions
       seen = versions.first_where(it => it.part == pick.id)
@@ -192,28 +276,40 @@ fn play_on_server(edit desk: Desk, model: PlainDesk, action: Action) {
   }
 }
 
-fn compare_claims(person: TestClient, visible: [PlainClaim]) {
+fn compare_claims(person: TestClient, model: PlainDesk, visible: [PlainClaim]) {
   listed = person.send(Server.claim_list.page(:everything, Query { sort: "id", page_size: 50 }))
   expect listed.rows.map(row => (copy row.id, row.status, row.amount))
-    == visible.map(it => (copy it.id, it.status, it.total()))
+    == visible.map(it => (copy it.id, it.status, model.total(it)))
   expect person.send(Server.claim_list.backlog()).amount
-    == visible.filter(it => it.status is :waiting | :in_review).sum(it => it.total())
+    == visible.filter(it => it.status is :waiting | :in_review).sum(it => model.total(it))
+}
+
+// The ticket's rule, from the rows that the server lists: a visit is paid what one claim would be.
+fn compare_visits(desk: Desk, model: PlainDesk) {
+  listed = desk.ida.send(Server.claim_list.page(:settled, Query { page_size: 50 })).rows
+  for first in model.claims.filter(it => it.adjusts is none and it.status is :settled) {
+    settled = model.settled_before(first.id, "")
+    approved = Pick.all.map(it => it.id).filter(id => latest_approval(settled, id) == true)
+    (_, for_parts, for_labor) = settled[settled.size - 1].worth(approved)
+    whole = Euros.units(for_parts + for_labor)
+    expect listed.filter(row => row.id.starts_with(first.id)).sum(row => row.amount) == whole
+    expect desk.paid_in_all(first.id) == whole
+  }
 }
 
 fn compare_spreadsheet(person: TestClient, visible: [PlainClaim], month: Int) {
   expected = visible.filter(it => it.month == month).map(it => {
-    (minutes, for_parts, for_labor) = it.amounts()
-    amounts = "{minutes},{Euros.units(for_parts)},{Euros.units(for_labor)},{it.total()}"
+    (minutes, for_parts, for_labor) = it.settled_for
+    amounts = "{minutes},{Euros.units(for_parts)},{Euros.units(for_labor)},{Euros.units(for_parts + for_labor)}"
     "{it.firm.title},{it.id},Bar Roma,2027-0{month}-01,{amounts}"
   })
 
-  expect person.get("/payments/2027-0{month}/csv").body.lines()[1..].map(line => Text(line))
-    == expected
+  expect sheet_rows(person, "2027-0{month}") == expected
 }
 
 fn agrees_with_model(actions: [Action]) {
   var desk = Desk(), model = PlainDesk {}
-  opening: List<Action> = [
+  first: List<Action> = [
     :send(:rossi, :first, (:heater, :sensor)),
     :send(:berg, :first, (:lid, :sensor)),
   ]
@@ -221,7 +317,7 @@ fn agrees_with_model(actions: [Action]) {
   // Whatever is still open at the end gets settled, so that the spreadsheets have rows.
   closing =
     List.filled_by(8, at => u8(at)).flat_map(at => [Action.approve_rest(at), Action.settle(at)])
-  for action in opening + actions + closing {
+  for action in first + actions + closing {
     var is_accepted = true
     play_on_server(edit desk, model, action) catch e {
       expect e.kind is :invalid | :forbidden | :not_found
@@ -229,14 +325,15 @@ fn agrees_with_model(actions: [Action]) {
     }
 
     expect is_accepted == model.play(action)
-    compare_claims(desk.ida, model.claims.sorted_by(it => it.id[..]))
+    compare_claims(desk.ida, model, model.claims.sorted_by(it => it.id[..]))
   }
 
+  compare_visits(desk, model)
   everything = model.claims.sorted_by(it => it.id[..])
   for month in 2..=last_month { compare_spreadsheet(desk.ida, everything, month) }
   for firm in Firm.all {
     own = everything.filter(it => it.firm == firm)
-    compare_claims(person_at(desk, firm), own)
+    compare_claims(person_at(desk, firm), model, own)
     for month in 2..=last_month { compare_spreadsheet(person_at(desk, firm), own, month) }
   }
 }
@@ -279,4 +376,47 @@ test "it agrees about what counts as a correction, at the limit" (actions: Actio
   })
 
   play(() => agrees_with_model(used_up + actions))
+}
+
+// An adjustment of the first claim, which is withdrawn or else settled, and then one more action.
+data Round { is_assessors: Bool, named: Picks, refused: Pick?, is_withdrawn: Bool, then: Action }
+type Rounds = List<Round> where it.size <= 6
+
+fn Round.actions(self) -> List<Action> {
+  firm: Firm? = if @is_assessors { none } else { :rossi }
+  var actions: List<Action> = [:adjust(firm, 0, @named)]
+  if @refused is some(pick) { actions.push(:rule(newest, pick, false)) }
+  if @is_withdrawn { actions.push(:withdraw(firm, newest)) }
+  actions + [Action.reprice(@named.0), Action.approve_rest(newest), Action.settle(newest), @then]
+}
+
+test "it agrees about one adjustment after another" (picks: Picks, rounds: Rounds) with scenarios {
+  set_time_limit(5m)
+  settling: List<Action> = [
+    :correct(:rossi, 0, picks),
+    :rule(0, :heater, false),
+    :approve_rest(0),
+    :settle(0),
+  ]
+  play(() => agrees_with_model(settling + rounds.flat_map(round => round.actions())))
+}
+
+test "it agrees about the deadline, and about a dealer who owes for a month" with scenarios {
+  set_time_limit(2m)
+  play(() => agrees_with_model([
+    :approve_rest(0),
+    :settle(0),
+    :reprice(:lid),
+    :next_month,
+    :next_month,
+    :next_month,
+    :adjust(:rossi, 0, (:lid, :lid)),
+    :adjust(none, 0, (:heater, :sensor)),
+    :rule(newest, :heater, false),
+    :crash,
+    :approve_rest(newest),
+    :settle(newest),
+    :adjust(:berg, 0, (:lid, :lid)),
+    :adjust(:rossi, 0, (:lid, :lid)),
+  ]))
 }
