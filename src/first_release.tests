@@ -21,12 +21,14 @@ const first_file: [u8] = embed "../test/first_release/state.0"
 const second_file: [u8] = embed "../test/first_release/state.1"
 const end_file: [u8] = embed "../test/first_release/state.end"
 
+pub fn play_on_old_data(scene: fn(Desk)) { play_on_files(first_file, second_file, end_file, scene) }
+
 // A scene can't check a real password, so the desk has new people. Ann and Bo work for Rossi.
-fn play_on_old_data(scene: fn(Desk)) {
+pub fn play_on_files(first: [u8], second: [u8], end: [u8], scene: fn(Desk)) {
   files: [(Str, [u8])] = [
-    ("data/state.0", first_file),
-    ("data/state.1", second_file),
-    ("data/state.end", end_file),
+    ("data/state.0", first),
+    ("data/state.1", second),
+    ("data/state.end", end),
   ]
   play(files: files, () => {
     ((ida, _), (ann, ann_id)) = (invited("Ida", :assessor), invited("Ann", employer: "ROS"))

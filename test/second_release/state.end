@@ -1,0 +1,2 @@
+
+2198477478 17394 21 2 5288
