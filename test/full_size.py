@@ -1,5 +1,6 @@
 #!/usr/bin/env python3
 """Runs the built server with the longest parts list, a few years of claims, and a flood of them."""
+import contextlib
 import datetime
 import json
 import os
@@ -11,10 +12,12 @@ import urllib.error
 import urllib.request
 import uuid
 
+PROJECT = pathlib.Path(__file__).resolve().parent.parent
 URL = os.environ["URL"]
 PASSWORD = "a-long-test-password"
 PARTS, CLAIMS, SETTLED = 500, 3000, 500
-A_DAY = 200  # One dealer can't send more, so it takes several to reach these sizes.
+EVERY_PART = list(range(1, PARTS + 1))
+A_DAY = 200  # One dealer can't send more, so it takes several days to reach these sizes.
 FLOOD = 1200  # So many of the largest claims don't fit in one request's memory.
 LONGEST_READ = 5  # seconds, which is half of what the server allows a request
 
@@ -49,10 +52,25 @@ def timed(label, work):
     return result
 
 
-def sign_in_admin():
-    admin = client()
-    eventually(lambda: admin("account/sign_in", email="admin@example.com", password=PASSWORD))
-    return admin
+def sign_in(name):
+    person = client()
+    eventually(lambda: person("account/sign_in", email=f"{name.lower()}@example.com", password=PASSWORD))
+    return person
+
+
+# Gives the admin. On an earlier day, the server is test/days_ago, and otherwise the built program.
+@contextlib.contextmanager
+def serving(data, days_ago=0):
+    settings = {"ADMIN_EMAIL": "admin@example.com", "ADMIN_PASSWORD": PASSWORD, "SMTP": "log"}
+    with open("server.log", "w") as log:
+        environment = os.environ | settings | {"DATA": data, "DAYS_AGO": str(days_ago)}
+        program = "./days_ago" if days_ago else os.environ["PROGRAM"]
+        server = subprocess.Popen([program], env=environment, stdout=log, stderr=log)
+    try:
+        yield sign_in("admin")
+    finally:
+        server.terminate()
+        server.wait()
 
 
 def add_dealer(admin, code):
@@ -63,8 +81,7 @@ def add_dealer(admin, code):
     admin("dealers/add", code=code, details={"name": code, "town": "Turin", "hourly_rate": 60})
     admin("people/invite", name=code, email=email, role="dealer", employer=code)
     dealer("reset/set_password", code=eventually(lambda: links()[earlier]), password=PASSWORD)
-    dealer("account/sign_in", email=email, password=PASSWORD)
-    return dealer
+    return sign_in(code)
 
 
 # Each part is as dear and as slow as it can be, has the longest name, and is behind the ten before it.
@@ -76,8 +93,17 @@ def add_largest_machine(admin):
     return machine
 
 
-def add_dealers_for(admin, claims):
-    return [add_dealer(admin, "D" + chr(ord("A") + n)) for n in range(claims // A_DAY)]
+# Starts a desk with the largest machine, where ROS has sent all that it could on each of some days.
+def send_on_earlier_days(data, count, send):
+    days, sent = count // A_DAY, []
+    with serving(data, days + 1) as admin:
+        add_dealer(admin, "ROS")
+        machine = add_largest_machine(admin)
+    for day in range(days):
+        with serving(data, days - day + 1):
+            dealer = sign_in("ROS")
+            sent += [send(dealer, machine, n) for n in range(day * A_DAY, (day + 1) * A_DAY)]
+    return machine, sent
 
 
 def send_claim(dealer, machine, serial, replaced, day=0):
@@ -100,18 +126,17 @@ def check_long_queries(admin):
             assert "up to 200 characters" in refusal if field == "search" else not refusal, refusal
 
 
-def check_years_of_claims(admin):
-    first_month = time.strftime("%Y-%m", time.gmtime())
-    dealer, machine = add_dealer(admin, "ROS"), add_largest_machine(admin)
-    others = add_dealers_for(admin, CLAIMS)
+def check_years_of_claims(admin, machine, small):
+    first_month, dealer = time.strftime("%Y-%m", time.gmtime()), sign_in("ROS")
 
-    largest = timed("sending every part", lambda: send_claim(dealer, machine, "ALL", list(range(1, PARTS + 1))))
+    largest = timed("sending every part", lambda: send_claim(dealer, machine, "ALL", EVERY_PART))
     payment = timed("its statement", lambda: dealer("claims/one", id=largest))["statement"]["payment"]
     assert payment["minutes"] == PARTS * 1440 and payment["total"] == PARTS * 101_440
 
-    small = [send_claim(others[n // A_DAY], machine, f"S{n}", [4, 9, 12]) for n in range(CLAIMS)]
-    page = timed("listing all claims", lambda: admin("claim_list/page", shelf="everything", query={"sort": "-amount"}))
-    assert page["total"] == CLAIMS + 1 and page["rows"][0]["id"] == largest
+    for person in [admin, dealer]:
+        page = timed("listing all claims", lambda: person("claim_list/page", shelf="everything", query={"sort": "-amount"}))
+        assert page["total"] == CLAIMS + 1 and page["rows"][0]["id"] == largest == "ROS-3001"
+        assert person("claim_list/backlog")["waiting"] == CLAIMS + 1
 
     check_long_queries(admin)
 
@@ -125,30 +150,29 @@ def check_years_of_claims(admin):
 
     # The month may have ended along the way. Each small claim has 3 parts and 12 steps.
     months = {first_month, time.strftime("%Y-%m", time.gmtime())}
-    owed = timed("the month's payments", lambda: [admin("payments/of_month", month=month) for month in months])
-    total = sum(payee["total"] for month in owed for payee in month["dealers"])
-    assert total == PARTS * 101_440 + SETTLED * (3 * 100_000 + 12 * 1_440)
+    for person in [admin, dealer]:
+        owed = timed("the month's payments", lambda: [person("payments/of_month", month=month) for month in months])
+        total = sum(payee["total"] for month in owed for payee in month["dealers"])
+        assert total == PARTS * 101_440 + SETTLED * (3 * 100_000 + 12 * 1_440)
 
 
 # Every query that a dealer may call, so that one that's added later has to be listed here too.
 def dealers_queries():
-    sources = (pathlib.Path(__file__).parent.parent / "src").glob("*.stet")
+    sources = (PROJECT / "src").glob("*.stet")
     pattern = r"^export query (\w+)\(\s*user: User"
     return {f"{path.stem}/{name}" for path in sources for name in re.findall(pattern, path.read_text(), re.M)}
 
 
-# Whatever some dealers have sent, each person gets every answer, promptly, with the right figures.
-def check_flood(admin):
-    flooders, bystander = add_dealers_for(admin, FLOOD), add_dealer(admin, "BER")
-    machine, every_part = add_largest_machine(admin), list(range(1, PARTS + 1))
+# Whatever one dealer has sent, each person gets every answer, promptly, with the right figures.
+def check_flood(admin, machine, flood):
+    flooder, bystander = sign_in("ROS"), add_dealer(admin, "BER")
     months = {time.strftime("%Y-%m", time.gmtime())}
-    flood = [send_claim(flooders[day // A_DAY], machine, "SAME", every_part, day) for day in range(FLOOD)]
-    other = [send_claim(bystander, machine, "SAME", every_part)]
+    other = [send_claim(bystander, machine, "SAME", EVERY_PART)]
 
     def read_everything(is_settled):
         months.add(time.strftime("%Y-%m", time.gmtime()))
         asked, slowest = set(), 0
-        for person, visible in [(bystander, other), (flooders[0], flood[:A_DAY]), (admin, flood + other)]:
+        for person, visible in [(bystander, other), (flooder, flood), (admin, flood + other)]:
 
             def read(export, **arguments):
                 nonlocal slowest
@@ -189,13 +213,11 @@ def check_flood(admin):
     read_everything(is_settled=True)
 
 
-settings = {"ADMIN_EMAIL": "admin@example.com", "ADMIN_PASSWORD": PASSWORD, "SMTP": "log"}
-for check in [check_years_of_claims, check_flood]:
-    with open("server.log", "w") as log:
-        environment = os.environ | settings | {"DATA": check.__name__}
-        server = subprocess.Popen([os.environ["PROGRAM"]], env=environment, stdout=log, stderr=log)
-    try:
-        check(sign_in_admin())
-    finally:
-        server.terminate()
-        server.wait()
+subprocess.run(["stet", "build", "--dev", "test/days_ago/main.stet", "-o", os.path.abspath("days_ago")], cwd=PROJECT, check=True)
+for check, count, send in [
+    (check_years_of_claims, CLAIMS, lambda dealer, machine, n: send_claim(dealer, machine, f"S{n}", [4, 9, 12])),
+    (check_flood, FLOOD, lambda dealer, machine, n: send_claim(dealer, machine, "SAME", EVERY_PART, n)),
+]:
+    machine, sent = timed("sending on earlier days", lambda: send_on_earlier_days(check.__name__, count, send))
+    with serving(check.__name__) as admin:
+        check(admin, machine, sent)
