@@ -58,7 +58,7 @@ def sign_in(name):
     return person
 
 
-# Gives the admin. On an earlier day, the server is test/days_ago, and otherwise the built program.
+# Gives the admin. On an earlier day, the server is testing/days_ago.stet, and otherwise the built program.
 @contextlib.contextmanager
 def serving(data, days_ago=0):
     settings = {"ADMIN_EMAIL": "admin@example.com", "ADMIN_PASSWORD": PASSWORD, "SMTP": "log"}
@@ -85,12 +85,25 @@ def add_dealer(admin, code):
 
 
 # Each part is as dear and as slow as it can be, has the longest name, and is behind the ten before it.
+def add_largest_parts(admin, machine, first):
+    for n in range(first, first + PARTS):
+        details = {"number": str(n), "name": "🔧" * 80, "price": 100_000, "minutes": 1440}
+        admin("machines/add_part", id=machine, details=details | {"behind": list(range(max(first, n - 10), n))})
+
+
 def add_largest_machine(admin):
     machine = admin("machines/add", model={"name": "Aurora", "warranty_months": 24})
-    for n in range(1, PARTS + 1):
-        details = {"number": str(n), "name": "🔧" * 80, "price": 100_000, "minutes": 1440}
-        admin("machines/add_part", id=machine, details=details | {"behind": list(range(max(1, n - 10), n))})
+    add_largest_parts(admin, machine, 1)
     return machine
+
+
+def settle(admin, claim):
+    for decision in ["approve_rest", "settle"]:
+        admin(f"assessing/{decision}", seen=admin("claims/one", id=claim)["version"])
+
+
+def adjust(person, claim, named):
+    return person("adjusting/open", claim_id=claim, request={"reason": "🔧" * 300, "named": named})
 
 
 # Starts a desk with the largest machine, where ROS has sent all that it could on each of some days.
@@ -140,13 +153,9 @@ def check_years_of_claims(admin, machine, small):
 
     check_long_queries(admin)
 
-    def settle(claim):
-        for decision in ["approve_rest", "settle"]:
-            admin(f"assessing/{decision}", seen=admin("claims/one", id=claim)["version"])
-
-    timed("approving and settling every part", lambda: settle(largest))
+    timed("approving and settling every part", lambda: settle(admin, largest))
     for claim in small[:SETTLED]:
-        settle(claim)
+        settle(admin, claim)
 
     # The month may have ended along the way. Each small claim has 3 parts and 12 steps.
     months = {first_month, time.strftime("%Y-%m", time.gmtime())}
@@ -212,12 +221,18 @@ def check_flood(admin, machine, flood):
         admin("assessing/settle", seen={"id": claim, "number": 1 + PARTS})
     read_everything(is_settled=True)
 
+    for claim in flood[:A_DAY]:
+        adjust(admin, claim, EVERY_PART)
+    backlog = timed("the figures of a flood of adjustments", lambda: flooder("claim_list/backlog"))
+    assert backlog == {"waiting": A_DAY, "in_review": 0, "amount": -A_DAY * PARTS * 101_440}
 
-subprocess.run(["stet", "build", "--dev", "test/days_ago/main.stet", "-o", os.path.abspath("days_ago")], cwd=PROJECT, check=True)
-for check, count, send in [
-    (check_years_of_claims, CLAIMS, lambda dealer, machine, n: send_claim(dealer, machine, f"S{n}", [4, 9, 12])),
-    (check_flood, FLOOD, lambda dealer, machine, n: send_claim(dealer, machine, "SAME", EVERY_PART, n)),
-]:
-    machine, sent = timed("sending on earlier days", lambda: send_on_earlier_days(check.__name__, count, send))
-    with serving(check.__name__) as admin:
-        check(admin, machine, sent)
+
+if __name__ == "__main__":
+    subprocess.run(["stet", "build", "--dev", "testing/days_ago.stet", "-o", os.path.abspath("days_ago")], cwd=PROJECT, check=True)
+    for check, count, send in [
+        (check_years_of_claims, CLAIMS, lambda dealer, machine, n: send_claim(dealer, machine, f"S{n}", [4, 9, 12])),
+        (check_flood, FLOOD, lambda dealer, machine, n: send_claim(dealer, machine, "SAME", EVERY_PART, n)),
+    ]:
+        machine, sent = timed("sending on earlier days", lambda: send_on_earlier_days(check.__name__, count, send))
+        with serving(check.__name__) as admin:
+            check(admin, machine, sent)

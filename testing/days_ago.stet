@@ -1,12 +1,12 @@
-// Serves the app's own routes on a day that's past, so that full_size.py can give one dealer more
-// claims than a day allows. The built server is then started on the data that this leaves.
+// Serves the app's own routes on a day that's past, so that test/full_size.py can give one dealer
+// more claims than a day allows. The built server is then started on the data that this leaves.
 import settings
 import server/backend
 import server/http
 import server/saved_state
-import ../../src/people
-import ../../src/routes
-import ../../src/state { database }
+import ../src/people
+import ../src/routes
+import ../src/state { database }
 
 type SlowClock { behind: Duration }
 
