@@ -95,6 +95,17 @@ pub fn Viewer.find_claim(self, db: State, id: Str) -> FoundClaim {
 
 // Returns how many adjustments a claim has, and the last of them, or else the claim itself.
 pub fn Viewer.latest_of(self, db: State, claim_id: Str) -> (Int, FoundClaim) {
+  claim if succeeds {
+    result.0 >= 0
+      and result.1.id == adjustment_id(claim_id, result.0)
+      and result.1.is_in(db)
+      and @sees(result.1.dealer_code)
+  }
+
+  claim if succeeds {
+    db.saved_claim(claim_id) is some(first) and first.adjustment is none
+  }
+
   found = @find_claim(db, claim_id)
   if found.saved.adjustment is some(adjustment) {
     fail calls.invalid("This is an adjustment of {adjustment.claim_id}, so adjust that claim.")

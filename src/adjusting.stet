@@ -3,19 +3,20 @@
 import calls
 import server/backend { Now, Tx, User }
 import server/private_rows { Private }
-import ../share/parts { PartId, Steps }
+import ../share/parts { PartId, Parts, Steps }
 import ../share/payment { HourlyRate }
 import ../share/ruling { Reason, Status }
 import ../share/standing { may_name, Opener, Standing }
 import ../share/values { Euros }
 import ../share/visit { Visit }
 import ./access { FoundClaim }
+import ./roles { Role }
 import ./saved_adjustment {
-  Adjustment, adjustment_id, days_to_adjust, max_dealers_adjustments, Past, past_after,
+  Adjustment, adjustment_id, days_to_adjust, follows, max_dealers_adjustments, Past, past_after,
   standing_after,
 }
 import ./saved_claim { Claim, Event, Terms }
-import ./state { State }
+import ./state { opened, State }
 
 pub data ListedAdjustment { key id: Text, status: Status, total: Euros }
 pub data Overview { adjustments: List<ListedAdjustment>, paid_in_all: Euros, refusal: Text? }
@@ -67,23 +68,76 @@ pub data Request { reason: Reason, named: Named }
 
 // Returns the adjustment's number, such as ROS-0001-A1.
 export mutation open(edit db: State, edit tx: Tx, claim_id: Text, request: Request) -> Text {
+  claim if succeeds {
+    db.claims.differs_only_at((old db).claims, result)
+      and (old db).claims.row(result) is none
+      and db.saved_claim(result) is some(saved)
+      and saved.visit.replaced == request.named
+      and saved.adjustment?.claim_id == claim_id
+      and saved.adjustment?.reason == request.reason
+  }
+
+  // The rest is what `State.rules` asks of a new adjustment.
+  claim if succeeds and db.saved_claim(result) is some(saved) {
+    saved.status is :waiting and saved.history == [Event(old tx, :sent)]
+  }
+
+  claim if succeeds and db.claims.row(result) is some(saved) {
+    (old db).is_next_adjustment(result, saved)
+  }
+
+  claim if succeeds
+      and db.claims.row(result) is some(stored)
+      and opened(stored).adjustment is some(it) {
+    if old tx.role >= Role.assessor.rank() {
+      it.opener is :assessor
+    } else {
+      it.opener is :dealer
+        and (old db).employers.row(old tx.user_id) == stored.owner
+        and it.past.has_room_for_dealer()
+        and it.past.is_in_time(old tx.now)
+    }
+  }
+
   viewer = access.actor(db, tx)
   (count, latest) = viewer.latest_of(db, claim_id)
-  (previous, opener) = (latest.saved, viewer.opener())
+  opener = viewer.opener()
   past = past_to_adjust(latest, opener, tx.now)
-  listed = db.machine(previous.visit.machine_id).parts
-  steps = past.standing.steps_after(listed, request.named)
-  check_named(opener, past.standing, steps, request.named)
+  prove opener is :assessor or (past.has_room_for_dealer() and past.is_in_time(tx.now))
   adjustment = Adjustment { claim_id, number: count + 1, opener, reason: request.reason, past }
-  id = adjustment_id(claim_id, adjustment.number)
-  db.claims.insert(id, Private(latest.dealer_code, Claim {
-    visit: Visit { ..previous.visit, replaced: request.named },
-    terms: Terms { ..previous.terms, steps },
-    history: [Event(tx, :sent)],
-    adjustment,
-  }))
-
+  listed = db.machine(latest.saved.visit.machine_id).parts
+  next = following(latest.saved, adjustment, request.named, listed, Event(tx, :sent))
+  (id, stored) = (adjustment_id(claim_id, count + 1), Private(latest.dealer_code, next))
+  prove follows(latest.saved, opened(stored), listed)
+  prove db.is_next_adjustment(id, stored)
+  db.claims.insert(id, stored)
   id
+}
+
+fn following(
+  previous: Claim,
+  adjustment: Adjustment,
+  named: Named,
+  listed: Parts,
+  opening: Event,
+) -> Claim {
+  proved require identical(past_after(previous), some(adjustment.past))
+  claim if succeeds { follows(previous, result, listed) }
+  claim if succeeds { identical(result.adjustment, some(adjustment)) }
+  claim if succeeds {
+    result.visit.replaced == named and result.visit.machine_id == previous.visit.machine_id
+  }
+
+  claim if succeeds { result.status is :waiting and result.history == [opening] }
+
+  steps = adjustment.past.standing.steps_after(listed, named)
+  check_named(adjustment.opener, adjustment.past.standing, steps, named)
+  Claim {
+    visit: Visit { ..previous.visit, replaced: named },
+    terms: Terms { ..previous.terms, steps },
+    history: [opening],
+    adjustment,
+  }
 }
 
 const not_settled = "Only a settled claim can be adjusted."
@@ -95,6 +149,11 @@ fn refusal(latest: FoundClaim, opener: Opener, now: Moment) -> Text? {
 
 // Fails if this side can't open an adjustment now.
 fn past_to_adjust(latest: FoundClaim, opener: Opener, now: Moment) -> Past {
+  claim succeeds
+    == (past_after(latest.saved) is some(it)
+      and (opener is :assessor or (it.has_room_for_dealer() and it.is_in_time(now))))
+  claim if succeeds { identical(past_after(latest.saved), some(result)) }
+
   past = past_after(latest.saved) else {
     if latest.saved.adjustment is none { fail calls.invalid(not_settled) }
 
@@ -120,6 +179,10 @@ fn past_to_adjust(latest: FoundClaim, opener: Opener, now: Moment) -> Past {
 }
 
 fn check_named(opener: Opener, earlier: Standing, steps: Steps, named: [PartId]) {
+  claim succeeds == every id in named {
+    steps.any(step => step.id == id) and may_name(opener, earlier.rulings.get(id))
+  }
+
   for id in named {
     part = parts.find(steps, id) else fail calls.invalid(
       "A part that you ticked is on neither this visit nor its machine's list."

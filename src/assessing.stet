@@ -3,8 +3,10 @@ import calls { Seen }
 import server/backend { Staff, Tx }
 import ../share/parts { PartId }
 import ../share/ruling { Ruling }
+import ../share/standing { is_paid_for_approved }
 import ./access
 import ./claims { ClaimVersion, PartVersion }
+import ./saved_adjustment { standing_after }
 import ./saved_claim { Claim, Event, records_change }
 import ./state { State }
 
@@ -64,7 +66,13 @@ export mutation settle(_: Staff, edit db: State, edit tx: Tx, seen: Seen<ClaimVe
       and now.rulings == was.rulings
       and now.settled_for == was.payment()
       and now.settled_for is some(paid)
-      and now.pays_for_approved_parts(paid)
+      and (now.adjustment is not none or now.pays_for_approved_parts(paid))
+  }
+
+  // With what was paid before, that's what one claim would pay. `State.invariants` keeps
+  // `has_only_own_rulings` true.
+  claim if succeeds and db.saved_claim(id) is some(now) and now.has_only_own_rulings() {
+    standing_after(now) is some(whole) and whole.is_paid_as_one_claim(now.terms.hourly_rate)
   }
 
   found = access.actor(db, tx).claim_to(db, seen.value.id, :assess)
@@ -81,13 +89,22 @@ fn as_settled(saved: Claim, tx: Tx) -> Claim {
   proved require saved.status.is_open and saved.unruled_parts().is_empty()
   claim records_change(saved, result, tx.user_id, tx.now)
   claim if saved.has_status_of_history() { result.has_status_of_history() }
+  claim if saved.has_only_own_rulings() {
+    standing_after(result) is some(whole) and whole.is_paid_as_one_claim(saved.terms.hourly_rate)
+  }
 
-  Claim {
+  settled = Claim {
     ..saved,
     status: :settled,
     history: saved.history + [Event(tx, :settled)],
     settled_for: saved.payment(),
   }
+
+  proof if saved.has_only_own_rulings() and standing_after(settled) is some(whole) {
+    is_paid_for_approved(whole, saved.payable(), saved.terms.hourly_rate)
+  }
+
+  settled
 }
 
 fn with_ruling(saved: Claim, tx: Tx, ruled: [PartId], given: Ruling) -> Claim {

@@ -28,6 +28,10 @@ export mutation send(edit db: State, edit tx: Tx, entered: Visit) -> Text {
     not is_claimed_elsewhere(old db, stored.owner, result, entered)
   }
 
+  claim if succeeds and db.claims.row(result) is some(stored) {
+    db.claims.count_by(it => it.sent, (stored.owner, opened(stored).sent_on())) <= max_claims_a_day
+  }
+
   viewer = access.actor(db, tx)
   code = viewer.dealer_code()
   check_day_has_room(db, code, tx.now)
@@ -130,6 +134,12 @@ fn check_visit(db: State, viewer: Viewer, code: Str, id: Str, entered: Visit, no
 
   if db.claims.find(it => it.visit, visit_key(code, entered)) is some((other_id, _))
       and other_id != id {
+    prove db.claims.rows_with(it => it.visit, visit_key(code, entered)).has(other_id)
+    prove db.claims.row(other_id) is some(other)
+      and opened(other).adjustment is none
+      and opened(other).status is not :withdrawn
+      and visit_key(other.owner, opened(other).visit) == visit_key(code, entered)
+    prove is_claimed_elsewhere(db, code, id, entered)
     advice: Text = if viewer.find_claim(db, other_id).saved.status is :settled {
       "It's settled, so to add a part or appeal a refusal, adjust {other_id} from its page."
     } else {

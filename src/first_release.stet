@@ -16,7 +16,10 @@ pub data ClaimV1 {
   status: Status = :waiting,
   rulings: Rulings = Map(),
   history: List<Event>,
-} where not history.is_empty() and rulings_fit(status, visit.replaced, rulings)
+}
+  where not history.is_empty()
+    and rulings_fit(status, visit.replaced, rulings)
+    and terms.steps.size <= 500  // as a list was then, so the sums can't overflow
 
 pub ClaimV1 is store.Row
 

@@ -38,6 +38,12 @@ pub fn adjustment_id(claim_id: Str, number: Int) -> Text {
 
 // Returns none if no adjustment can follow this, since it's open, or is a withdrawn claim.
 pub fn past_after(saved: Claim) -> Past? {
+  claim every user_id: Text {
+    if result is some(past) and has_acted_for_dealer(saved, user_id) {
+      past.dealers_people.has(user_id)
+    }
+  }
+
   if saved.status.is_open { return none }
   before = saved.adjustment?.past
   var dealers_people = before?.dealers_people else Set<Text>()
@@ -63,10 +69,7 @@ pub fn standing_after(saved: Claim) -> Standing? {
   paid = saved.settled_for else return saved.adjustment?.past.standing
   earlier = saved.adjustment?.past.standing
     else return Standing { steps: saved.terms.steps, rulings: saved.rulings, paid }
-
-  var rulings = copy earlier.rulings
-  for id, given in saved.rulings { rulings[id] = given }
-  Standing { steps: saved.terms.steps, rulings, paid: earlier.paid.plus(paid) }
+  earlier.after(saved.terms.steps, saved.rulings, paid)
 }
 
 // Whether `next` may be opened after `previous`, when the machine has these parts.
@@ -82,4 +85,47 @@ pub fn follows(previous: Claim, next: Claim, listed: [Part]) -> Bool {
     and next.visit.replaced.all(id => {
       steps.any(step => step.id == id) and may_name(adjustment.opener, earlier.rulings.get(id))
     })
+}
+
+// A claim and then its adjustments, each of which follows the one before, as `State.rules`
+// requires.
+spec fn is_chain(rows: [Claim]) -> Bool {
+  not rows.is_empty() and rows[0].adjustment is none and every at in 1..rows.size {
+    rows[at].adjustment is some(it) and past_after(rows[at - 1]) == it.past
+  }
+}
+
+// What a visit is said to have been paid in all is the sum of what was saved for each of its rows.
+pub proof fn a_chain_adds_up(rows: [Claim]) {
+  require is_chain(rows)
+  claim if standing_after(rows[rows.size - 1]) is some(now) {
+    now.paid.total.units == rows.sum(row => row.settled_for?.total.units else 0)
+  }
+
+  if rows.size > 1 { a_chain_adds_up(rows[..rows.size - 1]) }
+}
+
+// However long the chain, only its last row can be open, and that forgets no one and nothing.
+pub proof fn a_chain_forgets_nothing(rows: [Claim], user_id: Text) {
+  require is_chain(rows)
+
+  spec earlier = rows[..rows.size - 1]
+  claim every row in earlier { not row.status.is_open }
+  claim if rows[rows.size - 1].adjustment?.past is some(past) {
+    past.dealers_adjustments == earlier.count(row => row.adjustment?.opener == some(:dealer))
+  }
+
+  claim if rows[rows.size - 1].adjustment?.past is some(past) {
+    every row in earlier {
+      if has_acted_for_dealer(row, user_id) { past.dealers_people.has(user_id) }
+    }
+  }
+
+  if rows.size > 1 { a_chain_forgets_nothing(earlier, user_id) }
+}
+
+spec fn has_acted_for_dealer(saved: Claim, user_id: Text) -> Bool {
+  saved.adjustment?.opener != some(:assessor) and any event in saved.history {
+    event.user_id == user_id and event.act is :sent | :corrected | :withdrew
+  }
 }

@@ -74,7 +74,14 @@ pub fn Claim.opener(self) -> Opener { @adjustment?.opener else :dealer }
 // may be negative.
 pub fn Claim.payment(self) -> Amounts {
   claim if @status is :settled { @settled_for == result }
-  claim if @status.is_open and @unruled_parts().is_empty() { @pays_for_approved_parts(result) }
+  claim if @status.is_open and @adjustment is none and @unruled_parts().is_empty() {
+    @pays_for_approved_parts(result)
+  }
+
+  claim if @status.is_open and @adjustment?.past.standing is some(earlier) {
+    result == earlier.difference(@terms.steps, @visit.replaced, @rulings, @terms.hourly_rate)
+  }
+
   claim if @status is :withdrawn { result.minutes == 0 and result.total == 0 }
 
   if @settled_for is some(saved) { return saved }
@@ -88,6 +95,12 @@ pub fn Claim.payment(self) -> Amounts {
   }
 
   payment_for(@terms.steps, paid, @terms.hourly_rate).amounts()
+}
+
+// The parts that the whole visit is paid for, if this is settled as it stands.
+pub spec fn Claim.payable(self) -> [PartId] {
+  earlier = @adjustment?.past.standing else return payable(@visit.replaced, @rulings)
+  earlier.payable(@visit.replaced, @rulings)
 }
 
 // The approved parts are paid at their prices, with the time that they need at the claim's rate.
@@ -260,11 +273,28 @@ pub data ClaimIndexes {
 
 pub ClaimIndexes is store.Indexes<Text, Private<Claim>> {
   fn add_keys(edit self, _id: Text, stored: Private<Claim>) {
+    // The proofs of one claim to a visit, and of the day's limit, rest on these.
+    spec row = stored.read_for_index(old @visit)
+    claim every key: VisitKey {
+      @visit.has(key)
+        == ((old @visit).has(key)
+          or (row.adjustment is none
+            and row.status is not :withdrawn
+            and key == visit_key(stored.owner, row.visit)))
+    }
+
+    claim every key: (Text, Date) {
+      @sent.has(key)
+        == ((old @sent).has(key)
+          or (row.adjustment is none and key == (stored.owner, row.sent_on())))
+    }
+
     @dealer.add(stored.owner)
     saved = stored.read_for_index(@visit)
     if saved.status.is_open { @open.add(stored.owner) }
     if saved.settled_on() is some(settled) { @month.add(settled.year_month().first_day()) }
-    if saved.adjustment is some(adjustment) { return @adjusted.add(adjustment.claim_id) }
+    if saved.adjustment is some(adjustment) { @adjusted.add(adjustment.claim_id) }
+    if saved.adjustment is not none { return }
     @numbered.add(stored.owner)
     @sent.add((stored.owner, saved.sent_on()))
     if saved.status is :withdrawn { return }

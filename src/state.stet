@@ -220,8 +220,9 @@ pub State is saved_state.Stored {
     // can still be withdrawn or settled.
     day_has_room = claims.all_new_values(
       before.claims,
-      row => (opened(row).adjustment is none, (row.owner, opened(row).sent_on())),
-      ((is_claim, day)) => not is_claim or claims.count_by(it => it.sent, day) <= max_claims_a_day,
+      row => (opened(row).adjustment is none, row.owner, opened(row).sent_on()),
+      ((is_claim, code, day)) => not is_claim
+        or claims.count_by(it => it.sent, (code, day)) <= max_claims_a_day,
     )
     kept_day = tx.keeps_rule("a dealer sends only so many claims in a day", day_has_room)
     proved require kept_day
@@ -286,7 +287,7 @@ pub fn State.lists_terms(self, code: Str, entered: Visit, terms: Terms) -> Bool 
 }
 
 // Its number says what it follows, so no two can follow the same one, and only the last is open.
-fn State.is_next_adjustment(self, id: Str, next: Private<Claim>) -> Bool {
+pub fn State.is_next_adjustment(self, id: Str, next: Private<Claim>) -> Bool {
   adjustment = opened(next).adjustment else return false
   (claim_id, number) = (adjustment.claim_id, adjustment.number)
   if number < 1 or id != adjustment_id(claim_id, number) { return false }
