@@ -1,6 +1,6 @@
 import calls { Edit, Seen }
 import tasks
-import server/scenarios { kill, start }
+import server/scenarios { kill, Reply, start, TestClient }
 import ../share/dealer { DealerDetails }
 import ./account { signed_in }
 import ./assessing
@@ -140,8 +140,27 @@ test "an adjustment with the wrong parts or no reason is refused, and uses up no
         and e.message.contains("was never ruled on for this visit")
     }
 
-    expect desk.ann.send(opening([heating_element])) == "ROS-0001-A1"
+    // The page's types can't hold these, so they're sent as a stranger's program would.
+    for (reason, named, message) in [
+      ("Again", "", "Tick each part to adjust."),
+      ("Again", "10,10", "Tick each part to adjust."),
+      (" ", "10", "Give a reason"),
+    ] {
+      for person in [copy desk.ann, copy desk.ida] {
+        reply = post_opening(person, reason, named)
+        expect reply.status() == 400 and reply.contains(message)
+      }
+    }
+
+    expect post_opening(desk.ann, "Again", "10").contains("ROS-0001-A1")
   })
+}
+
+fn post_opening(person: TestClient, reason: Str, named: Str) -> Reply {
+  person.post(
+    "/_calls/adjusting/open",
+    "\{\"claim_id\":\"ROS-0001\",\"request\":\{\"reason\":\"{reason}\",\"named\":[{named}]}}",
+  )
 }
 
 test "an adjustment is never edited, and is withdrawn only by its own side, before any ruling" {
