@@ -4,6 +4,7 @@
 Each says what the app does until the owner decides.
 
 - **May an assessor who once acted for the dealer on a claim open or withdraw an assessor's adjustment of it?** Yes. The ticket only bars them from ruling, and lets either side withdraw its own. So they could withdraw a colleague's adjustment that takes money back from their old firm, until its first ruling. The history names them, and it can be opened again.
+- **Should a dealer's 90 days stop while an assessor's adjustment is open?** They don't. The dealer can't open one meanwhile, and gets 90 days again only if the assessor's is settled. If it's withdrawn after the deadline, the dealer is too late.
 - **How long may an adjustment's reason be?** 300 characters, like a refusal's. The ticket gives no length.
 
 ## Rules that always hold
@@ -68,7 +69,7 @@ Each says what the app does until the owner decides.
 - Labor is rounded once for each visit, to the nearest cent, and half a cent goes to the dealer.
 - A claim is payable in the month when it's settled, by UTC. The app doesn't record that money was sent.
 - An adjustment has its own row in the list of claims, and in the month when it's settled. An open one counts in the list's figures.
-- A dealer's month may be negative, and then says that they owe the maker. Nothing is carried forward. The figures at the top of a month are net of what's owed.
+- A dealer's month may be negative, and then says that they owe the maker. Nothing is carried forward. The spreadsheet has negative amounts as plain numbers, and the figures at the top of a month are net of what's owed.
 - Sending a settled visit again is refused, with advice to adjust its claim.
 - A visit's date can't be before the installation, or a day that hasn't begun anywhere in the world. There's no deadline for claiming.
 - A warranty runs from the installation date that the dealer enters, through the same day of its last month.

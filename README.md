@@ -2,6 +2,8 @@
 
 A web app where espresso machine dealers claim back parts and labor from the maker. A dealer enters a visit and ticks the parts that they replaced. The desk works out what had to come off to reach them, and allows each step once. An assessor approves or refuses each part and settles the claim, and the dealer gets an itemized statement and a total for each month.
 
+A settled claim is never reopened. To appeal a refusal, add a forgotten part or take back a wrong approval, either side opens an **adjustment** from the claim's page, which is ruled on like a claim and pays the difference.
+
 [SPEC.md](SPEC.md) is the brief, and [NOTES.md](NOTES.md) has the rules and the open questions.
 
 ## Starting it
@@ -22,13 +24,25 @@ One visit is one dealer, one serial number and one day. That has two limits:
 - **A retyped serial number.** Only case and punctuation are ignored, so "a 100" is the same machine as "A-100", but "SN A-100" is another. Its claim is accepted for the same day, and isn't shown beside the first. Search the claims for the customer.
 
 ## What's proved
+An adjustment is saved in the same table as the claims. Below, what's said of a claim's month, history, rulings, saved amounts and privacy is proved of an adjustment too.
+
 About the sums, for every parts list and every set of rulings:
 - A step counts exactly once if a part that isn't refused needs it, directly or through other parts, and otherwise not at all. A claim's copy of the parts list needs the same steps as the whole list did.
 - Until a claim is settled, its statement's total is the prices of those parts plus that time at the claim's rate, to the nearest cent.
 - A statement lists each replaced part once with its price and ruling, and each step once with its minutes. Until it's settled, the lines that it shows as paid add up to the minutes and the parts in its total.
 - Settling saves the minutes, parts, labor and total that the statement showed, which are for exactly the approved parts and the time that they need. A withdrawn claim pays nothing.
-- A settled claim's statement, its row in the list of claims and its row in the month give the saved amounts, whatever today's sums come to. No other code on the server can call `payment_for`.
+- A settled claim's statement, its row in the list of claims and its row in the month give the saved amounts, whatever today's sums come to. No other code on the server can reach `payment_for`.
 - Approving another part never lowers the time, and one visit never gets more time than the same repairs would on two.
+
+About adjustments:
+- Once one is settled, what it pays and what was paid before come to just what one claim would pay for the parts that then stand approved: their prices, each step that they need once, and labor rounded once at the claim's rate.
+- Each starts from how the one before it, or the claim, was left, and that has to be closed. So only one is open at a time. Along any such chain, the total paid before is the sum of the saved totals, and a withdrawn one adds nothing.
+- It keeps the claim's dealer, visit and rate, and every step that the visit had. Any other step is as the maker's list has it when it's opened.
+- A dealer's names no part that stands approved, and an assessor's none that has no ruling. It's saved with the reason and parts that were entered, and is never edited.
+- Only the side that opened it withdraws it, and only before any ruling.
+- Nobody rules on or settles it who sent or corrected the claim, or who opened or withdrew one of the dealer's adjustments of it.
+- A dealer never opens a fourth for one claim, or one that's over 90 days after the date that's saved as the latest settling. That it's the right date is only tested.
+- Its statement lists each named part once, with its old and new ruling, and each step that those need once, with whether the visit needed it before and after. That the lines add up to its amounts is only tested.
 
 About each month's payments:
 - A settled claim is in exactly one month, that of its settling, and no other claim is in any.
@@ -37,12 +51,12 @@ About each month's payments:
 About every change that the server can make:
 - Only an assessor changes machines or dealers, and none is removed.
 - Only an admin invites someone, enables an account, or changes which dealer a person works for. An assessor can only end that link by removing the person's name with it, as withdrawing an invitation does.
-- A dealer changes only their own claims, and only while those have no ruling.
+- A dealer changes only their own claims, and only while those have no ruling. An assessor can't send, correct or withdraw a claim.
 - An assessor can't change a claim's visit or prices, take back a ruling, or rule on a part that isn't on the claim.
 - Every sending, correction, withdrawal, ruling and settling is added to the claim's history, with who did it and when. So nobody rules on a claim that they sent or corrected.
 - A settled or withdrawn claim never changes, and nor do its saved amounts. No claim is deleted, moves to another dealer or loses any history.
 - No dealer gets a 201st claim for one UTC day, and no claim a 21st correction.
-- A claim's prices, times and rate are copied from the maker's lists when it's sent or corrected.
+- A claim's prices, times and rate are copied from the maker's lists when it's sent or corrected. An adjustment's are as above.
 
 About sending, correcting, withdrawing, ruling and settling, when they succeed: each changes just one claim. Sending and correcting save the visit as it was entered, unless just the order of its ticks is new, and only if the dealer has no other claim standing for that serial number and day. A ruling is saved on its own part alone. Approving the rest overturns no refusal, and settling changes no ruling.
 
@@ -50,7 +64,7 @@ About the list of claims: a search of over 200 characters is never run.
 
 About who sees what:
 - Queries and mutations can read a saved claim only through one function, which gives it to an assessor or its own dealer and to nobody else.
-- The query for a claim's statement gives that claim's own. Neither its reply nor its refusal depends on another dealer's claims, or on whether they exist. The history and the other claims beside it come from a second query, which is only tested.
+- The query for a claim's statement gives that claim's own. Neither its reply nor its refusal depends on another dealer's claims, or on whether they exist. The history and the other claims beside it, the list of its adjustments and the form for one come from other queries, which are only tested.
 
 ### Where the proofs stop
 - They start once a request has been signed in, and end at the values that are sent to the page. They take the store on trust.
@@ -62,28 +76,33 @@ About who sees what:
 - When a new release starts: each saved claim's status agrees with its history, which the months rest on, and its rulings are on its own parts.
 
 ## What's only tested
-- That a dealer can't learn of another's claims through any other route, as from a count or a refusal, and that someone with no dealer is refused everywhere.
+- That a dealer can't learn of another's claims or adjustments through any other route, as from a count or a refusal, and that someone with no dealer is refused everywhere.
 - How serial numbers are compared, and that no two of a machine's parts have the same number.
 - That the limits refuse nothing early, so that one dealer's claims never use up another's, and that a save that changes nothing isn't counted.
+- That a fair adjustment is accepted and gets the next number, that the claim's page gives what the visit has been paid in all, and which parts count as replaced under "Same serial number".
 - Who can give out roles. The proofs take each person's role as it's given.
 - The names and marks on a statement's lines, the time saved by sharing steps, finding, sorting and paging the list of claims, its other columns, and the warranty warning. A settled statement's lines are still worked out from its saved parts and rulings.
-- The amounts of the claims that the first release settled. src/first_release.stet has its own copy of that release's sums, which `stet check` won't let change. The tests start on a data folder that it wrote, in test/first_release.
+- The amounts of the claims that the first release settled. src/first_release.stet has its own copy of that release's sums, which `stet check` won't let change. The tests start on a data folder that it wrote, in test/first_release, and adjust a claim from that and from test/second_release.
 - Writing the spreadsheet from the proved rows, and the month's grand totals, which the page adds up.
 - Accounts, stale screens, races, lost replies, crashes, and everything on the page, including that each table fits a phone that's 390 pixels wide. Each race is tried in only 4 to 18 orders.
 
-src/routes.tests plays generated actions on both the server and a plain model, and compares what's accepted, each claim's amount and each month's spreadsheet.
+src/routes.tests plays generated actions on both the server and a plain model, and compares what's accepted, each claim's and adjustment's amount, what each visit has been paid in all, and each month's spreadsheet.
 
-test/full_size.py runs the built server with a 500-part machine and 3,000 claims, settles 500 of them, and sends the longest searches and sort orders. It then has six dealers send 1,200 of the largest claims, and tries every query that a dealer may call. Each tab of the claims list reads all of its claims, one at a time, so it slows as they grow: about 15 ms for 3,000, 0.15 s for that flood, and 0.7 s for 300,000 ordinary ones.
+test/full_size.py runs the built server with a 500-part machine and 3,000 claims from one dealer, settles 500 of them, and sends the longest searches and sort orders. It then has one dealer send 1,200 of the largest claims, and tries every query that a dealer may call. A day allows only 200, so those are sent to testing/days_ago.stet, which serves the same routes with its clock set back, and which the script builds with `stet`. Each tab of the claims list reads all of its claims, one at a time, so it slows as they grow: about 15 ms for 3,000, 0.15 s for that flood, and 0.7 s for 300,000 ordinary ones.
+
+test/largest_adjustments.py takes a visit to 2,000 parts, which is the most that it can have, names them all, and adds 200 more adjustments. Each request there takes under 0.1 s. An adjustment saves the visit's steps twice, as they were and as they are, so it takes about twice the room of its claim.
 
 ## The code
-- share/ has what both sides use. Start at parts.stet, then payment.stet and statement.stet.
-- src/ is the server. state.stet and saved_claim.stet have the data and its rules, first_release.stet reads older claims, and access.stet says who may do what. filing.stet is the dealer's side, and assessing.stet the assessor's. payments.stet has the months, and privacy.stet is only a proof.
+- share/ has what both sides use. Start at parts.stet, then payment.stet, standing.stet and statement.stet.
+- src/ is the server. state.stet, saved_claim.stet and saved_adjustment.stet have the data and its rules, first_release.stet reads older claims, and access.stet says who may do what. filing.stet is the dealer's side, assessing.stet the assessor's, and adjusting.stet opens adjustments. payments.stet has the months, and privacy.stet is only a proof.
 - site/ is the page, which starts in site/src/app.stet.
 
-The page uses Stet's look, data tables, dialogs, tabs, menus, toasts, icons and MultiSelect. It leaves out tree_view, since a part can be behind several others and so has no one place in a tree. Dealers tick plain boxes in place of a MultiSelect, so that they see each section's parts and prices at once.
+The page uses Stet's look, data tables, dialogs, tabs, menus, toasts, icons and MultiSelect. It leaves out tree_view, since a part can be behind several others and so has no one place in a tree. Parts are ticked in plain boxes in place of a MultiSelect, so that each group's parts and prices are seen at once.
 
 ## Putting it online
 Stet's pages are experimental, and `stet doc KNOWN.pages` lists their known bugs.
+
+**Take a backup before you upgrade to adjustments,** since an earlier release can't read one.
 
 **If you're upgrading from the first release,** which didn't save settled amounts, take a backup first, since that release can't start again once this one has saved a claim. Assessors could invite people then, and those accounts and invitations still work, so have an admin check the list at /people.
 
