@@ -3,9 +3,7 @@
 ## Open questions
 Each says what the app does until the owner decides.
 
-- **May an assessor who once acted for the dealer on a claim open or withdraw an assessor's adjustment of it?** Yes. The ticket only bars them from ruling, and lets either side withdraw its own. So they could withdraw a colleague's adjustment that takes money back from their old firm, until its first ruling. The history names them, and it can be opened again.
-- **Should a dealer's 90 days stop while an assessor's adjustment is open?** They don't. The dealer can't open one meanwhile, and gets 90 days again only if the assessor's is settled. If it's withdrawn after the deadline, the dealer is too late.
-- **How long may an adjustment's reason be?** 300 characters, like a refusal's. The ticket gives no length.
+- **Should a dealer be told of an installation date that another dealer gave?** They aren't. The ticket takes the date on record from all of a machine's other claims, but a dealer must never be able to tell that another's claim exists. So a dealer's form and notices use only that dealer's claims, and an assessor's use everyone's. An assessor may therefore see a notice that the dealer doesn't, or one with an earlier date.
 
 ## Rules that always hold
 ### Who sees and does what
@@ -19,6 +17,7 @@ Each says what the app does until the owner decides.
 - Only an assessor changes a parts list or a rate.
 - Only an assessor rules, and never on a claim that they sent or corrected themselves.
 - Nobody rules on or settles an adjustment if they ever acted for the dealer on its claim or on any of that claim's adjustments, by sending, correcting, opening or withdrawing. An assessor may rule on one that they opened as an assessor.
+- Nor does anyone who has acted for the dealer in those ways open or withdraw an assessor's adjustment of that claim.
 - Only the dealer changes what a claim says about the visit.
 
 ### What is paid
@@ -31,8 +30,13 @@ Each says what the app does until the owner decides.
 - Visits on different days each get their own steps, since the desk can't know whether the machine was closed up in between.
 - Labor is paid at the dealer's hourly rate in euros, which an assessor sets. There's no tax, travel or call-out fee.
 - A claim's prices, minutes and rate come from the maker's lists, and never from the dealer. They're those of the moment when it was sent or last corrected, and not of the day of the visit. So a dealer can pick up a rise by saving a waiting claim again.
-- A machine that's out of warranty isn't refused. Both sides see a warning, and the assessor decides. The warning rests on the installation date that the dealer enters, which nothing checks.
+- A machine that's out of warranty isn't refused. Both sides see a warning, and the assessor decides. The warning rests on the installation date that the dealer enters.
 - No part has to come off before itself, however long the chain.
+
+### The date on record
+- A machine's date on record is the earliest installation date on its other claims: those with the same model and serial number that aren't withdrawn. Of several that give it, it comes from the one sent first. Adjustments don't count. For a dealer, only their own claims do.
+- A later installation date is always pointed out to the assessor, however many claims the machine has.
+- The date on record changes no amount and no saved claim. Nothing is refused for it, and a date is saved as it was entered.
 
 ### What can't change
 - A dealer can't change or withdraw a claim once an assessor has begun ruling on it.
@@ -45,9 +49,9 @@ Each says what the app does until the owner decides.
 - Every change to a claim is in its history, with who made it and when.
 
 ### Adjustments
-- An adjustment follows a settled claim, and has a reason and at least one part, each named once. A claim has only one open at a time. They're numbered ROS-0001-A1, ROS-0001-A2 and so on, whichever side opens them.
+- An adjustment follows a settled claim, and has a reason of up to 300 characters and at least one part, each named once. A claim has only one open at a time. They're numbered ROS-0001-A1, ROS-0001-A2 and so on, whichever side opens them.
 - A dealer's names parts that now stand refused, or that were never ruled on and are on the visit or on its machine's list. An assessor's names only parts that were already ruled on for that visit.
-- It's never edited. Anyone on the side that opened it can withdraw it until its first ruling. A withdrawn one pays nothing and changes nothing: it moves no deadline, and fixes no price.
+- It's never edited. Anyone on the side that opened it can withdraw it until its first ruling, apart from an assessor who has acted for the dealer on its claim. A withdrawn one pays nothing and changes nothing: it moves no deadline, and fixes no price.
 - It's ruled on, settled and recorded as a claim is, under the rules above.
 - It pays what the whole visit comes to with each part's latest ruling, with labor rounded once, less what the claim and its earlier settled adjustments paid. That may be zero or negative, and is saved when it's settled.
 - The rate is always the claim's. A part or step that the claim or a settled adjustment has keeps its saved price, its minutes and what must come off first, even if it was refused or has left the list. Any other is copied from the maker's list when the adjustment is opened.
@@ -55,7 +59,7 @@ Each says what the app does until the owner decides.
 ### Limits
 - A dealer sends at most 200 claims in one UTC day, by the time of sending. All of its people count together, and withdrawn claims count. Correcting and withdrawing still work that day.
 - A claim is corrected at most 20 times. A save that changes nothing isn't a correction, and isn't refused. One that picks up a change to the maker's lists is a correction, and ticking the same parts in another order isn't.
-- A dealer opens at most three adjustments for each claim, counting withdrawn ones, and only through the 90th UTC day after the claim, or its latest settled adjustment, was settled. They aren't among the 200 a day. An assessor has no deadline or limit, and theirs aren't among the dealer's three.
+- A dealer opens at most three adjustments for each claim, counting withdrawn ones, and only through the 90th UTC day after the claim, or its latest settled adjustment, was settled. Those days keep running while an assessor's adjustment is open. Adjustments aren't among the 200 a day. An assessor has no deadline or limit, and theirs aren't among the dealer's three.
 - A refused request uses up no limit, and no claim's or adjustment's number.
 - One dealer reaching a limit never hinders another.
 - A part can't name the same step twice. One that was saved that way loses its repeats when it's edited on the page, and in a copy of its machine.
@@ -73,6 +77,9 @@ Each says what the app does until the owner decides.
 - Sending a settled visit again is refused, with advice to adjust its claim.
 - A visit's date can't be before the installation, or a day that hasn't begun anywhere in the world. There's no deadline for claiming.
 - A warranty runs from the installation date that the dealer enters, through the same day of its last month.
+- When a claim's installation date is later than the date on record, a notice gives that date and links to its claim. It's on the claim's page, its adjustments' pages, and the forms for sending and correcting, and follows the claims as they stand now. It isn't printed, since an assessor's may name another dealer's claim.
+- If the warranty, counted from the date on record, ended before the visit, the notice says when. A page uses the months that were saved with its claim, as the warning does, and a form uses the machine's months today.
+- A new claim's form fills in "Installed on" with the date on record, once the model and serial number are entered. That follows a change to either, and is emptied if there's then no such date. A date that the dealer typed is never replaced, and the form for correcting fills nothing in.
 - Serial numbers are compared by their letters A to Z and their digits, whatever the case or punctuation, and that includes a search.
 - A claim's page lists up to 20 other claims with its serial number, those whose visits are nearest, and links to the rest. A part that a settled adjustment added counts there as replaced on its visit, even if it was refused, as a claim's own parts do. An adjustment's page has that list too, for the parts that it names.
 - Each part is claimed at most once on a visit. A machine that has two of something lists each, under its own number, and a part's number is always shown with its name.
