@@ -9,7 +9,7 @@ import ../share/ruling { Status }
 import ../share/standing { Opener }
 import ../share/visit { serial_key }
 import ./roles { Role }
-import ./saved_adjustment { adjustment_id }
+import ./saved_adjustment { adjustment_id, Past }
 import ./saved_claim { Claim }
 import ./state { opened, State }
 
@@ -45,6 +45,11 @@ pub fn Viewer.dealer_code(self) -> Text {
 
 pub fn Viewer.opener(self) -> Opener {
   if @side is :maker { :assessor } else { :dealer }
+}
+
+// Whether this is an assessor who has acted for the dealer on a claim or its adjustments.
+pub fn Viewer.has_changed_sides(self, past: Past) -> Bool {
+  @side is :maker and past.dealers_people.has(@user_id)
 }
 
 // ## Machines
@@ -184,7 +189,9 @@ pub type ClaimAction = correct | withdraw | assess
 pub fn Viewer.refusal(self, saved: Claim, action: ClaimAction) -> Str? {
   claim (result is none) == match action {
     :correct => @side is :dealer(_) and saved.status is :waiting and saved.adjustment is none
-    :withdraw => (@side is :maker) == (saved.opener() is :assessor) and saved.status is :waiting
+    :withdraw => (@side is :maker) == (saved.opener() is :assessor)
+      and saved.status is :waiting
+      and not (@side is :maker and saved.was_entered_by(@user_id))
     :assess => @side is :maker
       and saved.status is :waiting | :in_review
       and not saved.was_entered_by(@user_id)
@@ -199,6 +206,10 @@ pub fn Viewer.refusal(self, saved: Claim, action: ClaimAction) -> Str? {
   }
 
   if saved.adjustment is some(adjustment) {
+    if action is :withdraw and adjustment.opener is :assessor and @has_changed_sides(adjustment.past) {
+      return "You've acted for the dealer on this claim, so another assessor has to withdraw this."
+    }
+
     return adjustment_rules(action, @opener(), adjustment.opener, saved.status)
   }
 

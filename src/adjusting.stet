@@ -9,7 +9,7 @@ import ../share/ruling { Reason, Status }
 import ../share/standing { may_name, Opener, Standing }
 import ../share/values { Euros }
 import ../share/visit { Visit }
-import ./access { FoundClaim }
+import ./access { FoundClaim, Viewer }
 import ./roles { Role }
 import ./saved_adjustment {
   Adjustment, adjustment_id, days_to_adjust, follows, max_dealers_adjustments, Past, past_after,
@@ -36,7 +36,7 @@ export query of_claim(user: User, db: State, now: Now, id: Text) -> Overview? {
     }
   })
 
-  Overview { adjustments, paid_in_all, refusal: refusal(latest, viewer.opener(), now) }
+  Overview { adjustments, paid_in_all, refusal: refusal(latest, viewer, now) }
 }
 
 // What the form needs, to offer parts and work out its estimate.
@@ -57,7 +57,7 @@ export query choices(user: User, db: State, now: Now, claim_id: Text) -> Choices
     steps: earlier.steps_and(db.machine(latest.saved.visit.machine_id).parts),
     earlier,
     hourly_rate: latest.saved.terms.hourly_rate,
-    refusal: refusal(latest, viewer.opener(), now),
+    refusal: refusal(latest, viewer, now),
   }
 }
 
@@ -90,7 +90,7 @@ export mutation open(edit db: State, edit tx: Tx, claim_id: Text, request: Reque
       and db.claims.row(result) is some(stored)
       and opened(stored).adjustment is some(it) {
     if old tx.role >= Role.assessor.rank() {
-      it.opener is :assessor
+      it.opener is :assessor and not it.past.dealers_people.has(old tx.user_id)
     } else {
       it.opener is :dealer
         and (old db).employers.row(old tx.user_id) == stored.owner
@@ -102,7 +102,7 @@ export mutation open(edit db: State, edit tx: Tx, claim_id: Text, request: Reque
   viewer = access.actor(db, tx)
   (count, latest) = viewer.latest_of(db, claim_id)
   opener = viewer.opener()
-  past = past_to_adjust(latest, opener, tx.now)
+  past = past_to_adjust(latest, viewer, tx.now)
   prove opener is :assessor or (past.has_room_for_dealer() and past.is_in_time(tx.now))
   adjustment = Adjustment { claim_id, number: count + 1, opener, reason: request.reason, past }
   listed = db.machine(latest.saved.visit.machine_id).parts
@@ -142,16 +142,17 @@ fn following(
 
 const not_settled = "Only a settled claim can be adjusted."
 
-fn refusal(latest: FoundClaim, opener: Opener, now: Moment) -> Text? {
-  _ = past_to_adjust(latest, opener, now) catch e { return e.message }
+fn refusal(latest: FoundClaim, viewer: Viewer, now: Moment) -> Text? {
+  _ = past_to_adjust(latest, viewer, now) catch e { return e.message }
   none
 }
 
-// Fails if this side can't open an adjustment now.
-fn past_to_adjust(latest: FoundClaim, opener: Opener, now: Moment) -> Past {
+// Fails if this person can't open an adjustment now.
+fn past_to_adjust(latest: FoundClaim, viewer: Viewer, now: Moment) -> Past {
   claim succeeds
     == (past_after(latest.saved) is some(it)
-      and (opener is :assessor or (it.has_room_for_dealer() and it.is_in_time(now))))
+      and not viewer.has_changed_sides(it)
+      and (viewer.opener() is :assessor or (it.has_room_for_dealer() and it.is_in_time(now))))
   claim if succeeds { identical(past_after(latest.saved), some(result)) }
 
   past = past_after(latest.saved) else {
@@ -162,7 +163,13 @@ fn past_to_adjust(latest: FoundClaim, opener: Opener, now: Moment) -> Past {
     )
   }
 
-  if opener is :assessor { return past }
+  if viewer.has_changed_sides(past) {
+    fail calls.forbidden(
+      "You've acted for the dealer on this claim, so another assessor has to adjust it."
+    )
+  }
+
+  if viewer.opener() is :assessor { return past }
   if not past.has_room_for_dealer() {
     fail calls.invalid(
       "A dealer can open up to {max_dealers_adjustments} adjustments for one claim, counting withdrawn ones."

@@ -243,6 +243,38 @@ test "nobody who sent the claim, or opened or withdrew a dealer's adjustment, ru
   })
 }
 
+test "nobody who sent or corrected the claim, or opened or withdrew an appeal, adjusts it as an assessor" {
+  set_time_limit(2m)
+  play(() => {
+    (desk, appeal) = (Desk.with_example(), opening([heating_element]))
+    people = ["Al", "Cy", "Di"].map(name => invited(name, employer: "ROS"))
+    claim_id = desk.send(desk.ann, [cup_tray])
+    _ = people[0].0.send(desk.correction(claim_id, [heating_element]))
+    _ = desk.decide(claim_id, refused: [heating_element])
+    people[2].0.send(Server.filing.withdraw(desk.seen(people[1].0.send(appeal))))
+    for id in people.map(it => copy it.1) + [copy desk.ann_id] {
+      signed_in("admin").send(Server.people.set_role(id, :assessor))
+    }
+
+    barred = "You've acted for the dealer on this claim, so another assessor has to"
+    former = ["ann", "al", "cy", "di"].map(name => signed_in(name))
+    for number in 2..=3 {
+      for person in former {
+        expect person.send(appeal) fails e and e.message == "{barred} adjust it."
+      }
+
+      id = desk.ida.send(appeal)
+      for person in former {
+        expect person.send(Server.filing.withdraw(desk.seen(id))) fails e
+          and e.message == "{barred} withdraw this."
+      }
+
+      expect id == "ROS-0001-A{number}"
+      desk.settle(id)
+    }
+  })
+}
+
 // ## At the same time
 
 test "of two adjustments that are opened at once, one is saved" {

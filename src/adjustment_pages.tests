@@ -2,6 +2,7 @@
 import calls { Seen }
 import test_tabs { BrowserTab, css }
 import server/scenarios { becomes_true }
+import ./account { signed_in }
 import ./adjusting { refused_element }
 import ./claims { totals }
 import ./desk { Desk, opening }
@@ -9,6 +10,7 @@ import ./example_machine { heating_element, pressure_switch, safety_thermostat }
 import ./machines { saved_part }
 import ./main { play, rows }
 import ./filing
+import ./people { invited }
 
 with scenarios, test_tabs
 
@@ -157,6 +159,37 @@ test "an assessor is offered only the parts that were ruled on" {
       == "Parts | -€105.20 | Labor -50 min at €50.00/h | -€41.67 | Difference | -€146.87"
     tab.click("Open adjustment")
     expect tab.texts(css(".adjusts dd")) == ["ROS-0001", "An assessor", "I mixed them up."]
+  })
+}
+
+test "someone who changed sides can't open or withdraw an adjustment of the claim that they sent" {
+  play(() => {
+    desk = Desk.with_settled([heating_element])
+    colleagues = desk.send(invited("Al", employer: "ROS").0, [heating_element], "B-200")
+    desk.settle(colleagues)
+    signed_in("admin").send(Server.people.set_role(desk.ann_id, :assessor))
+    (ann, jo) = (signed_in("ann"), invited("Jo", :assessor).0)
+
+    barred = "You've acted for the dealer on this claim, so another assessor has to adjust it."
+    tab = ann.open_tab("/claims/ROS-0001")
+    expect tab.is_visible(barred) and not tab.is_visible("Adjust")
+    tab.visit("/claims/ROS-0001/adjust")
+    expect tab.is_visible(barred) and tab.is_disabled("Open adjustment")
+    expect ann.send(opening([heating_element])) fails e and e.kind is :forbidden
+
+    id = desk.ida.send(opening([heating_element]))
+    tab.visit("/claims/{id}")
+    expect tab.texts(css("h1")) == ["Adjustment ROS-0001-A1 Waiting"]
+    expect not tab.is_visible("Withdraw")
+    expect ann.send(Server.filing.withdraw(desk.seen(id))) fails e and e.kind is :forbidden
+    office = jo.open_tab("/claims/{id}")
+    office.click("Withdraw")
+    office.click("Withdraw it")
+    expect desk.shown(id).status is :withdrawn
+
+    tab.visit("/claims/{colleagues}")
+    expect tab.is_visible("Adjust")
+    expect ann.send(opening([heating_element], colleagues)) == "ROS-0002-A1"
   })
 }
 

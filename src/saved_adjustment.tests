@@ -187,6 +187,21 @@ test "nobody who has acted for the dealer rules on an adjustment" {
     == if person == "ida" { none } else { some(Text(assessors_rule)) }
 }
 
+test "nobody who has acted for the dealer opens or withdraws an assessor's adjustment" {
+  first = Claim { ..opened_after(settled_claim(), :dealer), history: [sample_event("al", :sent)] }
+  rows: List<Claim> = [settled_claim(), after_act(first, "cy", :withdrew)]
+  (second, person) = (opened_after(rows[1], :assessor), each("ann", "al", "cy", "ida", "jo"))
+  broken: Text? = if person is "ida" | "jo" {
+    none
+  } else {
+    "nobody who has acted for the dealer opens or changes an assessor's adjustment"
+  }
+
+  by_them = Claim { ..second, history: [sample_event(person, :sent)] }
+  expect refusal(rows, person, :assessor, by_them) == broken
+  expect refusal(rows + [second], person, :assessor, after_act(second, person, :withdrew)) == broken
+}
+
 test "only a dealer's adjustments have a limit and a deadline" {
   (count, days, side) = (each(2, 3), each(90, 91), each(Opener.all))
   var rows: List<Claim> = [settled_claim()]

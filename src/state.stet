@@ -171,6 +171,17 @@ pub State is saved_state.Stored {
     )
     proved require kept_assessors
 
+    is_impartial = claims.all_changes(before.claims, (_, _, new_row) => {
+      now = new_row else return true
+      opened(now).opener() is :dealer or not opened(now).was_entered_by(tx.user_id)
+    })
+
+    kept_impartial = tx.keeps_rule(
+      "nobody who has acted for the dealer opens or changes an assessor's adjustment",
+      is_impartial,
+    )
+    proved require kept_impartial
+
     has_listed_terms = claims.all_new_values(
       before.claims,
       row => (opened(row).adjustment is none, row.owner, opened(row).visit, opened(row).terms),
