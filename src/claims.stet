@@ -1,6 +1,7 @@
 // One claim or adjustment, as its dealer or an assessor is shown it.
 import time { Date }
 import server/backend { User }
+import ../share/installation { warranty_ended_on }
 import ../share/machine { Model }
 import ../share/parts { PartId }
 import ../share/ruling { Ruling, Status }
@@ -68,7 +69,7 @@ export query one(user: User, db: State, id: Text) -> ShownClaim {
     dealer: db.dealer(found.dealer_code).name,
     model: saved.terms.model,
     visit: saved.visit,
-    warranty_ended_on: warranty_ended_on(saved.terms.model, saved.visit),
+    warranty_ended_on: warranty_ended_on(saved.visit.installed_on, saved.terms.model.warranty_months, saved.visit.visited_on),
     status: saved.status,
     statement: saved.statement(),
     version: version(found),
@@ -77,9 +78,4 @@ export query one(user: User, db: State, id: Text) -> ShownClaim {
     may_withdraw: viewer.refusal(saved, :withdraw) is none,
     amend_refusal: viewer.refusal(saved, :correct),
   }
-}
-
-fn warranty_ended_on(model: Model, entered: Visit) -> Date? {
-  last_day = try entered.installed_on.plus_months(model.warranty_months)
-  if last_day < entered.visited_on { last_day } else { none }
 }

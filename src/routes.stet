@@ -12,6 +12,7 @@ import ./claims
 import ./dealers
 import ./filing
 import ./machines
+import ./on_record
 import ./payments
 import ./people
 import ./reset
@@ -36,6 +37,7 @@ pub fn add(edit router: backend.Router) {
   dealers.add_routes(edit router)
   filing.add_routes(edit router)
   machines.add_routes(edit router)
+  on_record.add_routes(edit router)
   payments.add_routes(edit router)
   people.add_routes(edit router)
   reset.add_routes(edit router)

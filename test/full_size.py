@@ -201,6 +201,7 @@ def check_flood(admin, machine, flood):
             assert sum(payee["total"] for payee in payees) == settled_count * worth
             assert read("claims/one", id=visible[-1])["statement"]["payment"]["total"] == worth
             assert bool(read("background/of_claim", id=visible[-1])["other_claims"]) == (len(visible) > 1)
+            assert read("on_record/notice", id=visible[-1]) is None
             overview = read("adjusting/of_claim", id=visible[-1])
             assert overview["paid_in_all"] == worth if is_settled else overview is None
             if is_settled:

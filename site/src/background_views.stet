@@ -1,5 +1,6 @@
 // What helps to judge a claim: its warranty, the machine's other claims, and its history.
 import locale
+import ../../share/installation { MovedDate }
 import ../../share/visit { serial_key }
 import ../../src/background { HistoryLine, OtherClaim }
 import ../../src/claims { ShownClaim }
@@ -11,6 +12,19 @@ pub view WarrantyWarning(shown: ShownClaim) {
       "The {shown.model.warranty_months}-month warranty ended on {locale.date(day)}, before this visit."
     </p>
   }
+}
+
+// An assessor's may name another dealer's claim, so it stays off a printed statement.
+pub view MovedDateNotice(moved: MovedDate) {
+  live source = moved.on_record.claim_id
+
+  <p class="alert warning moved-date screen-only">
+    <a href="/claims/{@source}">{@source}</a>
+    " gives an earlier installation date for this machine: {locale.date(moved.on_record.installed_on)}."
+    if moved.warranty_ended_on is some(day) {
+      " By that date, the warranty ended on {locale.date(day)}, before this visit."
+    }
+  </p>
 }
 
 pub view OtherClaims(others: List<OtherClaim>, unlisted: Int, serial: Str) {

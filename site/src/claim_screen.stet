@@ -8,8 +8,9 @@ import ../../src/adjusting
 import ../../src/background
 import ../../src/claims { PartVersion, ShownClaim }
 import ../../src/filing
+import ../../src/on_record
 import ./adjustment_views { AdjustmentFacts, Adjustments, ChangedParts, ChangedSteps }
-import ./background_views { History, OtherClaims, WarrantyWarning }
+import ./background_views { History, MovedDateNotice, OtherClaims, WarrantyWarning }
 import ./layout { Shell, StatusBadge }
 import ./ruling_controls { SettleButtons }
 import ./statement_views { PartLines, StepLines, Totals }
@@ -18,6 +19,7 @@ view ClaimScreen(id: Text) at "/claims/{id}" in Shell {
   live shown = await Server.claims.one(id)
   live context = await Server.background.of_claim(id)
   live overview = await Server.adjusting.of_claim(id)
+  live moved = await Server.on_record.notice(id)
   live title = if @shown.adjustment is none { "Claim {id}" } else { "Adjustment {id}" }
   live rulable: List<PartVersion> = if @shown.may_assess { @shown.part_versions } else { [] }
 
@@ -41,6 +43,7 @@ view ClaimScreen(id: Text) at "/claims/{id}" in Shell {
   <div class="with-aside">
     <div class="stack roomy">
       <WarrantyWarning shown={@shown}/>
+      if @moved is some(moved) { <MovedDateNotice moved={moved}/> }
       <VisitFacts shown={@shown}/>
       if @shown.adjustment is some(adjustment) {
         <AdjustmentFacts adjustment={adjustment}/>

@@ -1,0 +1,168 @@
+import calls { Edit }
+import test_tabs { BrowserTab, css }
+import server/scenarios { becomes_true, TestClient, wait }
+import ../share/machine { Model }
+import ../share/parts { wand }
+import ../share/visit { Visit }
+import ./desk { Desk, opening }
+import ./example_machine { heating_element, safety_thermostat }
+import ./filing
+import ./machines { add_machine }
+import ./main { play }
+import ./saved_claim { day, sample_visit }
+
+with scenarios, test_tabs
+
+// Rossi's ROS-0001 is waiting. It's for the Esempio Due A-100, whose warranty is 24 months.
+pub fn desk_with_record() -> Desk {
+  desk = Desk.with_example()
+  _ = send_dated(desk, desk.ann, "2024-05-10", "2026-01-12")
+  desk
+}
+
+pub fn send_dated(
+  desk: Desk,
+  sender: TestClient,
+  installed: Str,
+  visited: Str = "2027-02-25",
+) -> Text {
+  sender.send(Server.filing.send(Visit {
+    ..sample_visit(desk.machine, [heating_element], "a100"),
+    installed_on: day(installed),
+    visited_on: day(visited),
+  }))
+}
+
+pub fn alerts(tab: BrowserTab) -> List<Text> { tab.texts(css(".alert")) }
+
+fn alerts_on(person: TestClient, id: Str) -> List<Text> {
+  tab = person.open_tab("/claims/{id}")
+  expect tab.has_text(css("h1"), id)
+  alerts(tab)
+}
+
+pub fn gives(id: Str, date: Str) -> Text {
+  "{id} gives an earlier installation date for this machine: {date}."
+}
+
+pub fn ended(date: Str) -> Text {
+  "By that date, the warranty ended on {date}, before this visit."
+}
+
+test "a later date is accepted and paid, and pointed out on the claim and its adjustments" {
+  play(() => {
+    desk = desk_with_record()
+    id = send_dated(desk, desk.ann, "2025-05-10")
+    expected = "{gives("ROS-0001", "May 10, 2024")} {ended("May 10, 2026")}"
+    for person in [copy desk.ann, copy desk.ida] { expect alerts_on(person, id) == [expected] }
+    expect desk.decide(id) == "83, 126.50, 69.17, 195.67"
+    expect desk.shown(id).visit.installed_on == day("2025-05-10")
+
+    expect desk.ann.send(opening([safety_thermostat], id)) == "ROS-0002-A1"
+    for person in [copy desk.ann, copy desk.ida] {
+      tab = person.open_tab("/claims/ROS-0002-A1")
+      expect alerts(tab) == [expected]
+      tab.click(css(".moved-date a"))
+      expect tab.address() == "/claims/ROS-0001" and alerts(tab).is_empty()
+    }
+  })
+}
+
+test "a date is pointed out from one day later, and the warranty from the day after it ends" {
+  play(() => {
+    desk = desk_with_record()
+    later = gives("ROS-0001", "May 10, 2024")
+    cases: List<(Text, Text, List<Text>)> = [
+      ("2024-05-10", "2026-05-09", []),
+      ("2024-05-11", "2026-05-10", [later]),
+      ("2024-05-11", "2026-05-11", ["{later} {ended("May 10, 2026")}"]),
+      (
+        "2024-05-11",
+        "2026-05-12",
+        [
+          "The 24-month warranty ended on May 11, 2026, before this visit.",
+          "{later} {ended("May 10, 2026")}",
+        ],
+      ),
+    ]
+    for (installed, visited, expected) in cases {
+      expect alerts_on(desk.ida, send_dated(desk, desk.ann, installed, visited)) == expected
+    }
+  })
+}
+
+test "an earlier date puts the notice on the older claim, whose page is already open" {
+  play(() => {
+    desk = desk_with_record()
+    (tab, as_it_was) = (desk.ida.open_tab("/claims/ROS-0001"), desk.shown("ROS-0001"))
+    id = send_dated(desk, desk.ann, "2024-01-08", "2025-12-01")
+    expected = "{gives("ROS-0002", "Jan 8, 2024")} {ended("Jan 8, 2026")}"
+    expect becomes_true(15s, () => alerts(tab) == [expected])
+    expect alerts_on(desk.ida, id).is_empty() and desk.shown("ROS-0001") == as_it_was
+  })
+}
+
+test "another model, another serial number and a withdrawn claim don't count" {
+  play(() => {
+    desk = desk_with_record()
+    for entered in [
+      sample_visit(add_machine(desk.ida, "Brera"), [wand]),
+      sample_visit(desk.machine, [heating_element], "A-1000"),
+    ] {
+      other = Visit { ..entered, installed_on: day("2025-05-10"), visited_on: day("2027-02-01") }
+      expect alerts_on(desk.ida, desk.ann.send(Server.filing.send(other))).is_empty()
+    }
+
+    id = send_dated(desk, desk.ann, "2025-05-10")
+    expect alerts_on(desk.ida, id).size == 1
+    desk.ann.send(Server.filing.withdraw(desk.seen("ROS-0001")))
+    expect alerts_on(desk.ida, id).is_empty()
+  })
+}
+
+test "the notice names the first claim that gave the date, however many there are" {
+  set_time_limit(2m)
+  play(() => {
+    desk = desk_with_record()
+    _ = send_dated(desk, desk.ann, "2024-05-10", "2026-01-05")
+    for date in 1..=25 {
+      _ = send_dated(desk, desk.ann, "2025-05-10", "2027-02-{date.zero_pad(2)}")
+    }
+
+    tab = desk.ida.open_tab("/claims/ROS-0027")
+    expect alerts(tab) == ["{gives("ROS-0001", "May 10, 2024")} {ended("May 10, 2026")}"]
+    listed = tab.texts(css(".other-claims a"))
+    expect listed.size == 20 and not listed.has("ROS-0001")
+  })
+}
+
+test "an assessor's notice draws on every dealer's claims, and a dealer's only on their own" {
+  play(() => {
+    desk = desk_with_record()
+    wait(1s)
+    bergs = send_dated(desk, desk.bo, "2025-05-10", "2025-12-01")
+    expect alerts_on(desk.ida, bergs) == [gives("ROS-0001", "May 10, 2024")]
+    expect alerts_on(desk.bo, bergs).is_empty()
+
+    // Berg's number sorts first, but Rossi's claim was sent first.
+    _ = send_dated(desk, desk.bo, "2024-05-10", "2025-12-02")
+    expect alerts_on(desk.ida, bergs) == [gives("ROS-0001", "May 10, 2024")]
+    expect alerts_on(desk.bo, bergs) == [gives("BER-0002", "May 10, 2024")]
+    expect desk.bo.send(Server.on_record.notice("ROS-0001")) fails e
+      and e.message == "There's no such claim."
+  })
+}
+
+test "a claim's notice counts the months that were saved with it, though its model is renamed" {
+  play(() => {
+    desk = desk_with_record()
+    before = send_dated(desk, desk.ann, "2025-05-10")
+    model = desk.shown(before).model
+    renamed = Model { name: "Esempio Tre", warranty_months: 30 }
+    _ = desk.ida.send(Server.machines.update(desk.machine, Edit.of(model, renamed)))
+    after = send_dated(desk, desk.ann, "2025-05-10", "2027-02-26")
+    for (id, last_day) in [(before, "May 10, 2026"), (after, "Nov 10, 2026")] {
+      expect alerts_on(desk.ida, id) == ["{gives("ROS-0001", "May 10, 2024")} {ended(last_day)}"]
+    }
+  })
+}
