@@ -206,7 +206,9 @@ pub fn Viewer.refusal(self, saved: Claim, action: ClaimAction) -> Str? {
   }
 
   if saved.adjustment is some(adjustment) {
-    if action is :withdraw and adjustment.opener is :assessor and @has_changed_sides(adjustment.past) {
+    if action is :withdraw
+        and adjustment.opener is :assessor
+        and @has_changed_sides(adjustment.past) {
       return "You've acted for the dealer on this claim, so another assessor has to withdraw this."
     }
 

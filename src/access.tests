@@ -14,8 +14,9 @@ import ./desk { Desk, opening }
 import ./machines { add_machine, change_part, saved_part }
 import ./main { play }
 import ./people { invited, moving }
-import ./saved_claim { sample_visit }
+import ./saved_claim { day, sample_visit }
 import ./filing
+import ./on_record
 
 // This finds every route by itself, and fails if a dealer can see or change another's data, or use
 // what's only for assessors. The parts lists are meant for all dealers.
@@ -72,6 +73,24 @@ test "a dealer can't tell that another has claimed, even for the same visit" wit
   })
 }
 
+test "a dealer can't tell that another has given an earlier installation date" with scenarios {
+  set_time_limit(10m)
+  two_worlds.run(play, worlds => {
+    desk = Desk()
+    earlier = Visit { ..sample_visit(desk.machine, [element]), installed_on: day("2024-05-10") }
+    _ = worlds.secretly(owner: desk.ann, outsiders: [desk.bo, anonymous()], () => {
+      desk.ann.post_call(Server.filing.send(earlier))
+    })
+
+    try_as_outsiders(desk, "ROS-0001", 1)
+    own = desk.send(desk.bo, [element])
+    _ = desk.bo.send(desk.correction(own, [probe]))
+    expect desk.bo.send(Server.on_record.notice(own)) is none
+    desk.settle(own)
+    expect desk.bo.send(Server.on_record.notice(desk.bo.send(opening([element], own)))) is none
+  })
+}
+
 test "a dealer can't tell that another's claim has adjustments" with scenarios {
   set_time_limit(10m)
   two_worlds.run(play, worlds => {
@@ -94,7 +113,7 @@ test "a dealer can't tell that another's claim has adjustments" with scenarios {
   })
 }
 
-// Bo and a visitor make the assessor's calls whose arguments have to agree, which two_worlds can't
+// Bo and a visitor make the calls whose arguments have to agree, which two_worlds can't
 // make up by itself.
 fn try_as_outsiders(desk: Desk, claim_id: Str, version: Int) {
   listed = saved_part(desk.bo, desk.machine, probe).details
@@ -104,6 +123,9 @@ fn try_as_outsiders(desk: Desk, claim_id: Str, version: Int) {
     expect outsider.post_call(Server.machines.update_part(desk.machine, probe, repricing)).status()
       == status
     expect outsider.post_call(Server.assessing.settle(seen)).status() == status
+    for serial in ["A-100", "A-200"] {
+      _ = outsider.post_call(Server.on_record.of_machine(desk.machine, serial, ""))
+    }
   }
 }
 
@@ -120,7 +142,7 @@ const only_for_the_desk = """
   """
 
 // This is called for each of two dealers, on one server. Each gets a settled claim with an open
-// adjustment, and a waiting claim.
+// adjustment, and two waiting claims, one of which has an earlier installation date.
 fn set_up_users(name: Str) -> Customer {
   (signed_out, admin) = (joined("old-{name}"), signed_in("admin"))
   expect signed_out.post("/_calls/sign_out", "").status() == 204
@@ -136,6 +158,13 @@ fn set_up_users(name: Str) -> Customer {
   admin.send(Server.assessing.approve_rest(Seen.of(admin.send(Server.claims.one(id)).version)))
   admin.send(Server.assessing.settle(Seen.of(admin.send(Server.claims.one(id)).version)))
   _ = user.send(Server.filing.send(Visit { ..entered, serial: "A-200" }))
+  moved = Visit {
+    ..entered,
+    installed_on: day("2026-04-{name.size.zero_pad(2)}"),
+    visited_on: day("2027-02-26"),
+  }
+
+  _ = user.send(Server.filing.send(moved))
   _ = user.send(opening([pump, wand], id))
 
   // These only work once, so the others try them first, with the access that they have by now.

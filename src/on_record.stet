@@ -14,6 +14,18 @@ export query notice(user: User, db: State, id: Text) -> MovedDate? {
   moved_date(on_record, entered.installed_on, saved.terms.model.warranty_months, entered.visited_on)
 }
 
+// For a form, where the model and the serial number may still be blank. `own_id` is the claim
+// that's being corrected, and is blank for a new one.
+export query of_machine(
+  user: User,
+  db: State,
+  machine_id: Text,
+  serial: Text,
+  own_id: Text,
+) -> DateOnRecord? {
+  earliest(db, access.viewer(db, user), machine_id, serial, own_id)
+}
+
 // Only the claims that the viewer may see count, or a dealer could learn of another's.
 fn earliest(db: State, viewer: Viewer, machine_id: Str, serial: Str, own_id: Str) -> DateOnRecord? {
   var best: Rank? = none

@@ -14,18 +14,13 @@ import ./saved_claim { day, sample_visit }
 with scenarios, test_tabs
 
 // Rossi's ROS-0001 is waiting. It's for the Esempio Due A-100, whose warranty is 24 months.
-pub fn desk_with_record() -> Desk {
+fn desk_with_record() -> Desk {
   desk = Desk.with_example()
   _ = send_dated(desk, desk.ann, "2024-05-10", "2026-01-12")
   desk
 }
 
-pub fn send_dated(
-  desk: Desk,
-  sender: TestClient,
-  installed: Str,
-  visited: Str = "2027-02-25",
-) -> Text {
+fn send_dated(desk: Desk, sender: TestClient, installed: Str, visited: Str = "2027-02-25") -> Text {
   sender.send(Server.filing.send(Visit {
     ..sample_visit(desk.machine, [heating_element], "a100"),
     installed_on: day(installed),
@@ -33,7 +28,7 @@ pub fn send_dated(
   }))
 }
 
-pub fn alerts(tab: BrowserTab) -> List<Text> { tab.texts(css(".alert")) }
+fn alerts(tab: BrowserTab) -> List<Text> { tab.texts(css(".alert")) }
 
 fn alerts_on(person: TestClient, id: Str) -> List<Text> {
   tab = person.open_tab("/claims/{id}")
@@ -41,11 +36,11 @@ fn alerts_on(person: TestClient, id: Str) -> List<Text> {
   alerts(tab)
 }
 
-pub fn gives(id: Str, date: Str) -> Text {
+fn gives(id: Str, date: Str) -> Text {
   "{id} gives an earlier installation date for this machine: {date}."
 }
 
-pub fn ended(date: Str) -> Text {
+fn ended(date: Str) -> Text {
   "By that date, the warranty ended on {date}, before this visit."
 }
 
@@ -164,5 +159,79 @@ test "a claim's notice counts the months that were saved with it, though its mod
     for (id, last_day) in [(before, "May 10, 2026"), (after, "Nov 10, 2026")] {
       expect alerts_on(desk.ida, id) == ["{gives("ROS-0001", "May 10, 2024")} {ended(last_day)}"]
     }
+  })
+}
+
+// ## On the forms
+
+fn new_form(person: TestClient, serial: Str, model: Str = "Esempio Due") -> BrowserTab {
+  tab = person.open_tab("/claims/new")
+  tab.type("Machine", model)
+  tab.type("Serial number", serial)
+  tab
+}
+
+fn send_form(tab: BrowserTab) {
+  tab.type("Date of visit", "2027-02-25")
+  tab.type("Customer", "Bar Roma")
+  tab.type("Fault found", "It leaks.")
+  tab.click("Heating element (4110)")
+  tab.click("Send claim")
+}
+
+test "the form's notice follows both dates, and the claim is sent as it was entered" {
+  play(() => {
+    desk = desk_with_record()
+    (tab, later) = (new_form(desk.ann, "a 100"), gives("ROS-0001", "May 10, 2024"))
+    tab.type("Installed on", "2024-05-10")
+    expect alerts(tab).is_empty()
+    tab.type("Installed on", "2024-05-11")
+    expect alerts(tab) == [later]
+    tab.type("Date of visit", "2026-05-10")
+    expect alerts(tab) == [later]
+    tab.type("Date of visit", "2026-05-11")
+    expect alerts(tab) == ["{later} {ended("May 10, 2026")}"]
+
+    tab.type("Installed on", "2025-05-10")
+    send_form(tab)
+    expect tab.address() == "/claims/ROS-0002" and tab.texts(css(".facts dd"))[2] == "May 10, 2025"
+    expect alerts(tab) == ["{later} {ended("May 10, 2026")}"]
+  })
+}
+
+test "the form for correcting has the notice too, and leaves out the claim's own saved date" {
+  play(() => {
+    desk = desk_with_record()
+    id = send_dated(desk, desk.ann, "2024-01-08", "2025-12-01")
+    tab = desk.ann.open_tab("/claims/ROS-0001/correct")
+    expect alerts(tab) == ["{gives("ROS-0002", "Jan 8, 2024")} {ended("Jan 8, 2026")}"]
+    expect tab.value("Installed on") == "2024-05-10"
+
+    tab.visit("/claims/{id}/correct")
+    tab.type("Installed on", "2024-05-11")
+    expect alerts(tab) == [gives("ROS-0001", "May 10, 2024")]
+    tab.type("Installed on", "2024-05-10")
+    expect alerts(tab).is_empty()
+    tab.click("Save correction")
+    expect tab.address() == "/claims/{id}" and alerts(tab).is_empty()
+    expect alerts_on(desk.ida, "ROS-0001").is_empty()
+  })
+}
+
+test "a dealer can follow the form's link, and come back to what they had entered" {
+  play(() => {
+    desk = desk_with_record()
+    id = send_dated(desk, desk.ann, "2025-05-10")
+    tab = if each(true, false) {
+      new_form(desk.ann, "A-100")
+    } else {
+      desk.ann.open_tab("/claims/{id}/correct")
+    }
+
+    tab.type("Installed on", "2025-06-01")
+    tab.click("ROS-0001")
+    expect tab.address() == "/claims/ROS-0001"
+    tab.back()
+    expect tab.value("Installed on") == "2025-06-01" and tab.count(css(".moved-date")) == 1
   })
 }

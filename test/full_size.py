@@ -202,6 +202,8 @@ def check_flood(admin, machine, flood):
             assert read("claims/one", id=visible[-1])["statement"]["payment"]["total"] == worth
             assert bool(read("background/of_claim", id=visible[-1])["other_claims"]) == (len(visible) > 1)
             assert read("on_record/notice", id=visible[-1]) is None
+            recorded = read("on_record/of_machine", machine_id=machine, serial="SAME", own_id="")
+            assert recorded == {"installed_on": "2020-01-01", "claim_id": visible[0]}
             overview = read("adjusting/of_claim", id=visible[-1])
             assert overview["paid_in_all"] == worth if is_settled else overview is None
             if is_settled:

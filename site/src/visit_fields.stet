@@ -1,20 +1,24 @@
 // A visit's fields and its parts to tick, beside an estimate that follows them.
 import editing { Draft }
 import text_search
+import ../../share/installation { moved_date }
 import ../../share/parts { Part, PartId, Section }
 import ../../share/payment { HourlyRate }
 import ../../share/statement { Statement }
 import ../../share/visit { Visit }
 import ../../src/machines { MachineSummary }
+import ../../src/on_record
+import ./background_views { MovedDateNotice }
 import ./formats { euros, minutes_text }
 import ./layout { Field }
 import ./statement_views { Totals }
 
-// The children are the form's buttons.
+// `own_id` is the claim that's being corrected, if any. The children are the form's buttons.
 pub view VisitFields(
   edit entered: Draft<Visit>,
   models: List<MachineSummary>,
   rate: HourlyRate,
+  own_id: Str = "",
   children: view(),
 ) {
   live offered = Server.machines.parts_to_tick(@entered.machine_id.text())
@@ -22,7 +26,7 @@ pub view VisitFields(
 
   <div class="with-aside">
     <div class="stack roomy">
-      <VisitDetails entered={edit @entered} models={models}/>
+      <VisitDetails entered={edit @entered} models={models} own_id={own_id}/>
       if @entered.machine_id.value() is not none and @offered is some(listed) {
         <PartTicks entered={edit @entered} listed={listed}/>
       } else {
@@ -41,7 +45,10 @@ pub view VisitFields(
   </div>
 }
 
-view VisitDetails(edit entered: Draft<Visit>, models: List<MachineSummary>) {
+view VisitDetails(edit entered: Draft<Visit>, models: List<MachineSummary>, own_id: Str) {
+  live answer = Server.on_record.of_machine(@entered.machine_id.text(), @entered.serial.value() else "", own_id)
+  live recorded = @answer else none
+
   <div class="pair">
     <div>
       <label>
@@ -61,6 +68,12 @@ view VisitDetails(edit entered: Draft<Visit>, models: List<MachineSummary>) {
       <label>"Fault found" <textarea value={edit @entered.fault} required></textarea></label>
     </div>
   </div>
+  if @recorded is some(recorded)
+      and @entered.installed_on.value() is some(installed_on)
+      and models.first_where(it => it.id == @entered.machine_id.text()) is some(machine)
+      and moved_date(recorded, installed_on, machine.model.warranty_months, @entered.visited_on.value()) is some(moved) {
+    <MovedDateNotice moved={moved}/>
+  }
 }
 
 view PartTicks(edit entered: Draft<Visit>, listed: List<Part>) {
