@@ -69,7 +69,9 @@ export query one(user: User, db: State, id: Text) -> ShownClaim {
     dealer: db.dealer(found.dealer_code).name,
     model: saved.terms.model,
     visit: saved.visit,
-    warranty_ended_on: warranty_ended_on(saved.visit.installed_on, saved.terms.model.warranty_months, saved.visit.visited_on),
+    warranty_ended_on: warranty_ended_on(
+      saved.visit.installed_on, saved.terms.model.warranty_months, saved.visit.visited_on,
+    ),
     status: saved.status,
     statement: saved.statement(),
     version: version(found),

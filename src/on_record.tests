@@ -235,3 +235,174 @@ test "a dealer can follow the form's link, and come back to what they had entere
     expect tab.value("Installed on") == "2025-06-01" and tab.count(css(".moved-date")) == 1
   })
 }
+
+// ## Filling it in
+
+test "the date on record is filled in and follows the serial number, until a date is typed" {
+  play(() => {
+    tab = new_form(desk_with_record().ann, "a 100")
+    expect tab.value("Installed on") == "2024-05-10" and alerts(tab).is_empty()
+    tab.type("Serial number", "B-200")
+    expect tab.value("Installed on") == ""
+    tab.type("Installed on", "2025-06-01")
+    tab.type("Serial number", "a 100")
+    expect tab.value("Installed on") == "2025-06-01"
+    expect alerts(tab) == [gives("ROS-0001", "May 10, 2024")]
+  })
+}
+
+test "it follows the model too, and nothing is filled in from another model or dealer" {
+  play(() => {
+    desk = desk_with_record()
+    _ = add_machine(desk.ida, "Brera")
+    tab = new_form(desk.ann, "A-100", "Brera")
+    expect tab.value("Installed on") == ""
+    for (model, date) in [("Esempio Due", "2024-05-10"), ("Brera", "")] {
+      tab.type("Machine", model)
+      expect tab.value("Installed on") == date
+    }
+
+    bergs = new_form(desk.bo, "A-100")
+    expect bergs.value("Installed on") == ""
+    for form in [tab, bergs] {
+      form.type("Installed on", "2025-05-10")
+      expect alerts(form).is_empty()
+    }
+  })
+}
+
+test "once the first claim is withdrawn, the next date is filled in, and is sent" {
+  play(() => {
+    desk = desk_with_record()
+    _ = send_dated(desk, desk.ann, "2025-05-10", "2027-02-01")
+    desk.ann.send(Server.filing.withdraw(desk.seen("ROS-0001")))
+    tab = new_form(desk.ann, "A-100")
+    expect tab.value("Installed on") == "2025-05-10"
+    tab.set_network(each(:ok, :lost_reply(1)))
+    send_form(tab)
+    expect becomes_true(45s, () => tab.address() == "/claims/ROS-0003")
+    expect desk.shown("ROS-0003").visit.installed_on == day("2025-05-10")
+    tab.visit("/claims/new")
+    expect tab.value("Installed on") == "" and tab.value("Serial number") == ""
+  })
+}
+
+test "a draft remembers whether its date was typed, even if that's the date on record" {
+  play(() => {
+    (desk, is_typed) = (desk_with_record(), each(true, false))
+    tab = new_form(desk.ann, "A-100")
+    if is_typed {
+      for date in ["", "2024-05-10"] { tab.type("Installed on", date) }
+    }
+
+    match each(0..3) {
+      0 => {}
+      1 => tab.reload()
+      else => {
+        tab.click("Payments")
+        tab.back()
+      }
+    }
+
+    expect tab.value("Installed on") == "2024-05-10"
+    tab.type("Serial number", "B-200")
+    expect tab.value("Installed on") == if is_typed { "2024-05-10" } else { "" }
+  })
+}
+
+test "a draft's filled-in date is emptied if its claim was withdrawn meanwhile" {
+  play(() => {
+    desk = desk_with_record()
+    tab = new_form(desk.ann, "A-100")
+    tab.click("Payments")
+    desk.ann.send(Server.filing.withdraw(desk.seen("ROS-0001")))
+    tab.visit("/claims/new")
+    expect tab.value("Serial number") == "A-100" and tab.value("Installed on") == ""
+  })
+}
+
+test "a typed date is kept when its draft goes on in a tab that once filled in the same date" {
+  play(() => {
+    desk = desk_with_record()
+    first = new_form(desk.ann, "A-100")
+    first.click("Discard")
+    second = new_form(desk.ann, "B-200")
+    second.type("Installed on", "2024-05-10")
+    second.close()
+    first.visit("/claims/new")
+    expect first.value("Serial number") == "B-200"
+    first.type("Serial number", "A-100")
+    first.type("Serial number", "C-300")
+    expect first.value("Installed on") == "2024-05-10"
+  })
+}
+
+test "a filled-in date follows the serial number on a device that has no room to store it" {
+  play(() => {
+    tab = new_form(desk_with_record().ann, "B-200")
+    tab.set_storage_full(true)
+    for (serial, date) in [("A-100", "2024-05-10"), ("B-200", "")] {
+      tab.type("Serial number", serial)
+      expect tab.value("Installed on") == date
+    }
+  })
+}
+
+test "an answer that comes while a date is half typed doesn't get into it" {
+  set_time_limit(2m)
+  play(() => {
+    tab = new_form(desk_with_record().ann, "A-10")
+    tab.set_network(:offline)
+    tab.press_in("Serial number", "0")
+    for key in ["tab", "0", "6"] { tab.press(key) }
+    tab.set_network(:ok)
+    wait(30s)
+    for key in "012025".chars { tab.press("{key}") }
+    expect tab.value("Installed on") == "2025-06-01"
+    expect alerts(tab) == [gives("ROS-0001", "May 10, 2024")]
+  })
+}
+
+test "a claim with a filled-in date is sent once, though the page is reloaded meanwhile" {
+  play(() => {
+    desk = desk_with_record()
+    tab = new_form(desk.ann, "A-100")
+    tab.set_network(:late_reply(20s), only: "/_calls/filing/send")
+    send_form(tab)
+    tab.reload()
+    wait(1m)
+    expect tab.is_visible("The form that you sent before this page loaded was saved.")
+    expect desk.shown("ROS-0002").visit.installed_on == day("2024-05-10")
+    expect tab.value("Serial number") == "" and tab.value("Installed on") == ""
+  })
+}
+
+test "a slow answer leaves no other machine's date in the field, and replaces no typed one" {
+  play(() => {
+    desk = desk_with_record()
+    _ = desk.send(desk.ann, [heating_element], "B-200")
+    (tab, is_typed) = (new_form(desk.ann, "A-100"), each(true, false))
+    tab.set_network(:offline)
+    tab.type("Serial number", "B-200")
+    expect tab.value("Installed on") == ""
+    if is_typed { tab.type("Installed on", "2026-06-01") }
+    tab.set_network(:ok)
+    wait(30s)
+    expect tab.value("Installed on") == if is_typed { "2026-06-01" } else { "2026-05-10" }
+  })
+}
+
+test "discarding a form forgets that a date was typed, and a correction fills nothing in" {
+  play(() => {
+    desk = desk_with_record()
+    tab = new_form(desk.ann, "A-100")
+    tab.type("Installed on", "2025-06-01")
+    tab.click("Discard")
+    expect new_form(desk.ann, "A-100").value("Installed on") == "2024-05-10"
+
+    tab.visit("/claims/{desk.send(desk.ann, [heating_element], "B-200")}/correct")
+    tab.type("Installed on", "")
+    tab.type("Serial number", "A-100")
+    expect tab.value("Installed on") == ""
+  })
+}

@@ -1,6 +1,8 @@
 // A visit's fields and its parts to tick, beside an estimate that follows them.
 import editing { Draft }
+import storage
 import text_search
+import time { Date }
 import ../../share/installation { moved_date }
 import ../../share/parts { Part, PartId, Section }
 import ../../share/payment { HourlyRate }
@@ -46,7 +48,8 @@ pub view VisitFields(
 }
 
 view VisitDetails(edit entered: Draft<Visit>, models: List<MachineSummary>, own_id: Str) {
-  live answer = Server.on_record.of_machine(@entered.machine_id.text(), @entered.serial.value() else "", own_id)
+  live answer =
+    Server.on_record.of_machine(@entered.machine_id.text(), @entered.serial.value() else "", own_id)
   live recorded = @answer else none
 
   <div class="pair">
@@ -61,7 +64,15 @@ view VisitDetails(edit entered: Draft<Visit>, models: List<MachineSummary>, own_
       </label>
     </div>
     <Field label="Serial number" value={edit @entered.serial} required autocomplete="off"/>
-    <Field label="Installed on" type="date" value={edit @entered.installed_on} required/>
+    if own_id.is_empty() {
+      <FilledInDate
+        field={edit @entered.installed_on}
+        machine="{@entered.machine_id.text()} {@entered.serial.text()}"
+        offered={@recorded?.installed_on}
+      />
+    } else {
+      <Field label="Installed on" type="date" value={edit @entered.installed_on} required/>
+    }
     <Field label="Date of visit" type="date" value={edit @entered.visited_on} required/>
     <Field label="Customer" value={edit @entered.customer} required/>
     <div>
@@ -71,9 +82,45 @@ view VisitDetails(edit entered: Draft<Visit>, models: List<MachineSummary>, own_
   if @recorded is some(recorded)
       and @entered.installed_on.value() is some(installed_on)
       and models.first_where(it => it.id == @entered.machine_id.text()) is some(machine)
-      and moved_date(recorded, installed_on, machine.model.warranty_months, @entered.visited_on.value()) is some(moved) {
+      and moved_date(
+        recorded,
+        installed_on,
+        machine.model.warranty_months,
+        @entered.visited_on.value(),
+      ) is some(moved) {
     <MovedDateNotice moved={moved}/>
   }
+}
+
+// Follows `offered` until a date is typed. That's none from when `machine` changes until the server
+// answers, so another machine's date is never left in the field.
+view FilledInDate(edit field: Draft<Date>, machine: Text, offered: Date?) {
+  // What was last filled in. The form's draft outlasts a reload, so this has to as well.
+  live filled = storage.slot("filled-in date", Text(""), area: :session, shows_notice: false)
+
+  task follow {
+    restart on machine, offered
+
+    // A blank field may be about to get its draft back, so `filled` is only changed with a date.
+    may_change = if @field.text().is_empty() {
+      offered is not none
+    } else {
+      @field.text() == @filled.value
+    }
+
+    if not may_change { return }
+    editing.enter(edit @field, offered.map(day => "{day}") else "")
+    @filled.set(@field.text())
+  }
+
+  <Field
+    label="Installed on"
+    type="date"
+    value={edit @field}
+    required
+    on.input={@filled.set("")}
+    on.reset={@filled.set("")}
+  />
 }
 
 view PartTicks(edit entered: Draft<Visit>, listed: List<Part>) {
