@@ -14,13 +14,18 @@ import ./saved_claim { day, sample_visit }
 with scenarios, test_tabs
 
 // Rossi's ROS-0001 is waiting. It's for the Esempio Due A-100, whose warranty is 24 months.
-fn desk_with_record() -> Desk {
+pub fn desk_with_record() -> Desk {
   desk = Desk.with_example()
   _ = send_dated(desk, desk.ann, "2024-05-10", "2026-01-12")
   desk
 }
 
-fn send_dated(desk: Desk, sender: TestClient, installed: Str, visited: Str = "2027-02-25") -> Text {
+pub fn send_dated(
+  desk: Desk,
+  sender: TestClient,
+  installed: Str,
+  visited: Str = "2027-02-25",
+) -> Text {
   sender.send(Server.filing.send(Visit {
     ..sample_visit(desk.machine, [heating_element], "a100"),
     installed_on: day(installed),

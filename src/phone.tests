@@ -11,6 +11,7 @@ import ./adjusting { Request }
 import ./example_machine { group_solenoid, heating_element, safety_thermostat }
 import ./claims { totals }
 import ./main { play, rows }
+import ./on_record { desk_with_record, send_dated }
 
 with scenarios, test_tabs
 
@@ -41,6 +42,25 @@ test "the Labor table's times fit beside a step that isn't paid" {
     expect tab.texts(css("{labor} tr > :last-child")).join(", ")
       == "Time, 3 min, 8 min, 2 min, 14 min, 4 min, 18 min, not paid 25 min, 12 min, not paid 35 min, 10 min"
     expect_on_screen(tab, "{labor} tr > :last-child")
+  })
+}
+
+test "the notice of an earlier installation date fits, and isn't printed" {
+  set_time_limit(2m)
+  play(() => {
+    desk = desk_with_record()
+    id = send_dated(desk, desk.ann, "2025-05-10")
+    tab = open_on_phone(desk.ann, "/")
+    for address in ["/claims/{id}/correct", "/claims/{id}"] {
+      tab.visit(address)
+      expect tab.has_text(css(".moved-date"), "the warranty ended on May 10, 2026")
+      expect_on_screen(tab, ".moved-date, .moved-date a")
+      expect tab.bounding_box(css(".moved-date a")).height < 25.0  // The number is on one line.
+      expect not tab.overflows_horizontally(css("html, .moved-date"))
+    }
+
+    tab.set_printing(true)
+    expect tab.is_visible("Statement") and not tab.is_visible(css(".moved-date"))
   })
 }
 

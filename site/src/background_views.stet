@@ -19,11 +19,13 @@ pub view MovedDateNotice(moved: MovedDate) {
   live source = moved.on_record.claim_id
 
   <p class="alert warning moved-date screen-only">
-    <a href="/claims/{@source}">{@source}</a>
-    " gives an earlier installation date for this machine: {locale.date(moved.on_record.installed_on)}."
-    if moved.warranty_ended_on is some(day) {
-      " By that date, the warranty ended on {locale.date(day)}, before this visit."
-    }
+    <span>
+      <a href="/claims/{@source}">{@source}</a>
+      " gives an earlier installation date for this machine: {locale.date(moved.on_record.installed_on)}."
+      if moved.warranty_ended_on is some(day) {
+        " By that date, the warranty ended on {locale.date(day)}, before this visit."
+      }
+    </span>
   </p>
 }
 
