@@ -145,6 +145,7 @@ test "an adjustment with the wrong parts or no reason is refused, and uses up no
       ("Again", "", "Tick each part to adjust."),
       ("Again", "10,10", "Tick each part to adjust."),
       (" ", "10", "Give a reason"),
+      ("a".repeat(301), "10", "Give a reason"),
     ] {
       for person in [copy desk.ann, copy desk.ida] {
         reply = post_opening(person, reason, named)

@@ -170,6 +170,16 @@ test "a dealer can adjust through the 90th UTC day after the latest settling" {
   })
 }
 
+test "a dealer's 90 days keep running while an assessor's adjustment is open" {
+  play(() => {
+    var desk = refused_element()
+    id = desk.ida.send(opening([safety_thermostat]))
+    desk.move_to("2027-05-31T00:00:00Z")
+    desk.ida.send(Server.filing.withdraw(desk.seen(id)))
+    expect desk.ann.send(opening([heating_element])) fails e and e.message == too_late
+  })
+}
+
 test "a dealer gets three adjustments for each claim, and an assessor any number" {
   play(() => {
     (desk, appeal) = (refused_element(), opening([heating_element]))

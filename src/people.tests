@@ -26,7 +26,7 @@ pub fn moving(id: Str, from: Text?, to: Text?) -> ExportCall<Employment> {
   )
 }
 
-fn id_of(staff: TestClient, name: Str) -> Text {
+pub fn id_of(staff: TestClient, name: Str) -> Text {
   everyone = staff.send(Server.people.list())
   copy (everyone.first_where(it => it.email == "{name.lower_ascii()}@example.com")
     else panic("not listed")).id

@@ -1,17 +1,21 @@
 // Plays generated actions on the server and on a plain model of NOTES.md, and compares them. The
 // model shares no sums with the server, so don't merge the two.
-import calls { Seen }
+import calls { CallError, Seen }
 import extra/data_table { Query }
 import server/scenarios { kill, start, TestClient, wait }
 import ../share/parts { cover, element, is_reached, Part, PartId, probe, small_list }
 import ../share/ruling { Ruling, Status }
 import ../share/values { Euros }
+import ../share/visit { Visit }
 import ./account { signed_in }
 import ./claims { PartVersion }
 import ./desk { Desk, limescale, opening }
 import ./machines { change_part }
 import ./main { play }
+import ./on_record
 import ./payments { sheet_rows }
+import ./people { id_of, moving }
+import ./saved_claim { day, sample_visit }
 
 table Firm | code: Str | title: Str | cents_per_hour: Int {
   berg     | "BER"     | "Berg"     | 7_200
@@ -19,10 +23,11 @@ table Firm | code: Str | title: Str | cents_per_hour: Int {
 }
 
 // There are few of each thing, so that actions often meet.
-table Plate | typed: Str | machine: Int {
-  first     | "A-100"    | 1
-  retyped   | "a 100"    | 1
-  second    | "A-200"    | 2
+table Plate | typed: Str | machine: Int | installed_in: Int | visited_on: Str {
+  first     | "A-100"    | 1            | 2026              | "2027-02-25"
+  retyped   | "a 100"    | 1            | 2025              | "2027-02-25"
+  revisited | "A100"     | 1            | 2024              | "2027-02-26"
+  second    | "A-200"    | 2            | 2023              | "2027-02-25"
 }
 
 table Pick | id: PartId {
@@ -41,6 +46,7 @@ type Action =
   | correct(Firm, u8, Picks)
   | withdraw(Firm?, u8)
   | adjust(Firm?, u8, Picks)
+  | change_sides(Firm, u8, adjusts: Picks?)  // Its person, as an assessor, adjusts or withdraws.
   | rule(u8, Pick, is_approved: Bool)
   | approve_rest(u8)
   | settle(u8)
@@ -53,7 +59,7 @@ type Actions = List<Action> where it.size <= 24
 data PlainClaim {
   id: Text,
   firm: Firm,
-  machine: Int,
+  plate: Plate,
   replaced: List<PartId>,
   listed: List<Part>,
   approvals: Map<PartId, Bool> = Map(),
@@ -117,13 +123,15 @@ fn PlainDesk.play(edit self, action: Action) -> Bool {
   match action {
     :send(firm, plate, picks) => {
       own = @claims.filter(it => it.firm == firm and it.adjusts is none)
-      if own.any(it => it.machine == plate.machine and it.status is not :withdrawn) { return false }
+      same_day =
+        own.filter(it => it.plate.visited_on == plate.visited_on and it.status is not :withdrawn)
+      if same_day.any(it => it.plate.machine == plate.machine) { return false }
       if own.count(it => it.sent_in == @month) == 200 { return false }
       id = "{firm.code}-{(own.size + 1).zero_pad(4)}"
       @claims.push(PlainClaim {
         id,
         firm,
-        machine: plate.machine,
+        plate,
         replaced: ticks(picks),
         listed: @listed,
         sent_in: @month,
@@ -150,6 +158,12 @@ fn PlainDesk.play(edit self, action: Action) -> Bool {
       chosen.status = :withdrawn
     }
     :adjust(firm, which, picks) => return @adjust(firm, copy @claims[@index(which)], ticks(picks))
+    :change_sides(firm, which, adjusts) => {
+      // A firm has one person, who sent all of its claims.
+      if @claims[@index(which)].firm == firm { return false }
+      picks = adjusts else return @play(:withdraw(none, which))
+      return @play(:adjust(none, which, picks))
+    }
     :rule(which, pick, is_approved) => {
       edit chosen = @claims[@index(which)]
       if chosen.status is :settled | :withdrawn or not chosen.replaced.has(pick.id) { return false }
@@ -212,7 +226,7 @@ fn PlainDesk.adjust(edit self, firm: Firm?, first: PlainClaim, named: List<PartI
   @claims.push(PlainClaim {
     id,
     firm: first.firm,
-    machine: first.machine,
+    plate: first.plate,
     replaced: named,
     listed,
     sent_in: @month,
@@ -243,13 +257,25 @@ fn person_at(desk: Desk, firm: Firm?) -> TestClient {
 // Fails if the server refuses the action. `model` is as it was before.
 fn play_on_server(edit desk: Desk, model: PlainDesk, action: Action) {
   match action {
-    :send(firm, plate, picks) => _ = desk.send(person_at(desk, firm), ticks(picks), plate.typed)
+    :send(firm, plate, picks) => _ = person_at(desk, firm).send(Server.filing.send(Visit {
+      ..sample_visit(desk.machine, ticks(picks), plate.typed),
+      installed_on: day("{plate.installed_in}-05-10"),
+      visited_on: day(plate.visited_on),
+    }))
     :correct(firm, which, picks) =>
       _ = person_at(desk, firm).send(desk.correction(model.id(which), ticks(picks)))
     :withdraw(firm, which) =>
       person_at(desk, firm).send(Server.filing.withdraw(desk.seen(model.id(which))))
     :adjust(firm, which, picks) =>
       _ = person_at(desk, firm).send(opening(ticks(picks), model.id(which)))
+    :change_sides(firm, which, adjusts) => {
+      (person, id) = (person_at(desk, firm), model.id(which))
+      as_assessor(firm, () => if adjusts is some(picks) {
+        _ = person.send(opening(ticks(picks), id))
+      } else {
+        person.send(Server.filing.withdraw(desk.seen(id)))
+      })
+    }
     :rule(which, pick, is_approved) => {
       versions = desk.shown(model.id(which)).part_versions
       seen = versions.first_where(it => it.part == pick.id)
@@ -273,6 +299,45 @@ fn play_on_server(edit desk: Desk, model: PlainDesk, action: Action) {
       kill()
       start([])
     }
+  }
+}
+
+// The firm's person is an assessor for just this act, even if it's refused.
+fn as_assessor(firm: Firm, act: fn() fails CallError) {
+  admin = signed_in("admin")
+  id = id_of(admin, if firm is :rossi { "ann" } else { "bo" })
+  admin.send(Server.people.set_role(id, :assessor))
+  var refusal: CallError? = none
+  act() catch e { refusal = e }
+  admin.send(Server.people.set_role(id, :dealer))
+  _ = admin.send(moving(id, none, firm.code))
+  if refusal is some(e) { fail e }
+}
+
+// `visible` is in the order of sending. Every visit is in February 2027, and the warranty is two
+// years.
+fn compare_notices(person: TestClient, visible: [PlainClaim]) {
+  for shown in visible {
+    earlier = visible.filter(it => {
+      it.adjusts is none
+        and it.status is not :withdrawn
+        and it.plate.machine == shown.plate.machine
+        and it.plate.installed_in < shown.plate.installed_in
+    })
+
+    expected = earlier.sorted_by(it => it.plate.installed_in).first().map(it => {
+      year = it.plate.installed_in
+      (
+        copy it.id,
+        day("{year}-05-10"),
+        if year < 2025 { some(day("{year + 2}-05-10")) } else { none },
+      )
+    })
+
+    moved = person.send(Server.on_record.notice(shown.id))
+    expect moved.map(
+      it => (copy it.on_record.claim_id, it.on_record.installed_on, it.warranty_ended_on)
+    ) == expected
   }
 }
 
@@ -329,11 +394,13 @@ fn agrees_with_model(actions: [Action]) {
   }
 
   compare_visits(desk, model)
+  compare_notices(desk.ida, model.claims)
   everything = model.claims.sorted_by(it => it.id[..])
   for month in 2..=last_month { compare_spreadsheet(desk.ida, everything, month) }
   for firm in Firm.all {
     own = everything.filter(it => it.firm == firm)
     compare_claims(person_at(desk, firm), model, own)
+    compare_notices(person_at(desk, firm), model.claims.filter(it => it.firm == firm))
     for month in 2..=last_month { compare_spreadsheet(person_at(desk, firm), own, month) }
   }
 }
@@ -418,5 +485,23 @@ test "it agrees about the deadline, and about a dealer who owes for a month" wit
     :settle(newest),
     :adjust(:berg, 0, (:lid, :lid)),
     :adjust(:rossi, 0, (:lid, :lid)),
+  ]))
+}
+
+test "it agrees about installation dates, and about people who change sides" with scenarios {
+  set_time_limit(2m)
+  play(() => agrees_with_model([
+    :send(:rossi, :revisited, (:lid, :lid)),
+    :send(:berg, :revisited, (:lid, :lid)),
+    :withdraw(:berg, 1),
+    :send(:berg, :retyped, (:lid, :lid)),
+    :approve_rest(0),
+    :settle(0),
+    :change_sides(:rossi, 0, (:heater, :heater)),
+    :change_sides(:berg, 0, (:heater, :heater)),
+    :change_sides(:rossi, newest, none),
+    :change_sides(:berg, newest, none),
+    :adjust(:rossi, 0, (:lid, :lid)),
+    :change_sides(:rossi, newest, none),
   ]))
 }
