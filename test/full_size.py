@@ -19,6 +19,7 @@ PARTS, CLAIMS, SETTLED = 500, 3000, 500
 EVERY_PART = list(range(1, PARTS + 1))
 A_DAY = 200  # One dealer can't send more, so it takes several days to reach these sizes.
 FLOOD = 1200  # So many of the largest claims don't fit in one request's memory.
+EARLIEST = 600  # In a flood, the visit on this day gives an earlier installation date than the rest.
 LONGEST_READ = 5  # seconds, which is half of what the server allows a request
 
 
@@ -120,7 +121,8 @@ def send_on_earlier_days(data, count, send):
 
 
 def send_claim(dealer, machine, serial, replaced, day=0):
-    dates = {"installed_on": "2020-01-01", "visited_on": str(datetime.date(2021, 1, 1) + datetime.timedelta(day))}
+    installed_on = "2018-01-01" if day == EARLIEST else "2020-01-01"
+    dates = {"installed_on": installed_on, "visited_on": str(datetime.date(2021, 1, 1) + datetime.timedelta(day))}
     visit = {"machine_id": machine, "serial": serial, "customer": "Bar Roma", "fault": "It leaks."}
     return dealer("filing/send", entered=visit | dates | {"replaced": replaced})
 
@@ -201,9 +203,14 @@ def check_flood(admin, machine, flood):
             assert sum(payee["total"] for payee in payees) == settled_count * worth
             assert read("claims/one", id=visible[-1])["statement"]["payment"]["total"] == worth
             assert bool(read("background/of_claim", id=visible[-1])["other_claims"]) == (len(visible) > 1)
-            assert read("on_record/notice", id=visible[-1]) is None
+            moved = read("on_record/notice", id=visible[-1])
             recorded = read("on_record/of_machine", machine_id=machine, serial="SAME", own_id="")
-            assert recorded == {"installed_on": "2020-01-01", "claim_id": visible[0]}
+            if person is bystander:
+                assert moved is None and recorded == {"installed_on": "2020-01-01", "claim_id": other[0]}
+            else:
+                assert recorded == {"installed_on": "2018-01-01", "claim_id": flood[EARLIEST]}
+                assert moved == {"on_record": recorded, "warranty_ended_on": "2020-01-01"}
+            assert read("on_record/of_machine", machine_id=machine, serial="S" * 900_000, own_id="") is None
             overview = read("adjusting/of_claim", id=visible[-1])
             assert overview["paid_in_all"] == worth if is_settled else overview is None
             if is_settled:
