@@ -141,6 +141,14 @@ pub fn Viewer.settled_claim_ids(self, db: State) -> List<Text> {
 }
 
 pub fn Viewer.claim_ids_with_serial(self, db: State, serial: Str) -> List<Text> {
+  claim every id: Text {
+    result.has(id)
+      == (db.claims.row(id) is some(stored)
+        and @sees(stored.owner)
+        and opened(stored).is_standing_claim()
+        and serial_key(opened(stored).visit.serial) == serial_key(serial))
+  }
+
   @only_visible(db, db.claims.all_with_key(it => it.serial, serial_key(serial)).keys())
 }
 

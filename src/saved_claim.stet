@@ -68,6 +68,10 @@ pub fn Claim.noun(self) -> Str {
   if @adjustment is none { "claim" } else { "adjustment" }
 }
 
+pub spec fn Claim.is_standing_claim(self) -> Bool {
+  @adjustment is none and @status is not :withdrawn
+}
+
 pub fn Claim.opener(self) -> Opener { @adjustment?.opener else :dealer }
 
 // What's owed for a settled claim, or for an open one if no more of it is refused. An adjustment's
