@@ -4,6 +4,8 @@ A web app where espresso machine dealers claim back parts and labor from the mak
 
 A settled claim is never reopened. To appeal a refusal, add a forgotten part or take back a wrong approval, either side opens an **adjustment** from the claim's page, which is ruled on like a claim and pays the difference.
 
+A machine's **date on record** is the earliest installation date on its other claims. A new claim's form fills it in, and a claim that gives a later one gets a notice, but isn't refused. An assessor's comes from every dealer's claims, and a dealer's only from their own.
+
 [SPEC.md](SPEC.md) is the brief, and [NOTES.md](NOTES.md) has the rules and the open questions.
 
 ## Starting it
@@ -21,7 +23,7 @@ Only an admin invites anyone, says which dealer they work for, enables a disable
 ## What assessors have to watch for
 One visit is one dealer, one serial number and one day. That has two limits:
 - **A split visit.** Visits on different days each get their own steps, since the desk can't know whether the machine was closed up in between. On the made-up machine, the heating element and the safety thermostat get 93 minutes on one day, and 116 on two. Look under "Same serial number" beside the statement.
-- **A retyped serial number.** Only case and punctuation are ignored, so "a 100" is the same machine as "A-100", but "SN A-100" is another. Its claim is accepted for the same day, and isn't shown beside the first. Search the claims for the customer.
+- **A retyped serial number.** Only case and punctuation are ignored, so "a 100" is the same machine as "A-100", but "SN A-100" is another. Its claim is accepted for the same day, and isn't shown beside the first. Nor are their installation dates compared, and the same goes for a claim under another model. Search the claims for the customer.
 
 ## What's proved
 An adjustment is saved in the same table as the claims. Below, what's said of a claim's month, history, rulings, saved amounts and privacy is proved of an adjustment too.
@@ -40,9 +42,14 @@ About adjustments:
 - It keeps the claim's dealer, visit and rate, and every step that the visit had. Any other step is as the maker's list has it when it's opened.
 - A dealer's names no part that stands approved, and an assessor's none that has no ruling. It's saved with the reason and parts that were entered, and is never edited.
 - Only the side that opened it withdraws it, and only before any ruling.
-- Nobody rules on or settles it who sent or corrected the claim, or who opened or withdrew one of the dealer's adjustments of it.
+- Nobody rules on or settles it who sent or corrected the claim, or who opened or withdrew one of the dealer's adjustments of it. Nor does such a person open or withdraw an assessor's.
 - A dealer never opens a fourth for one claim, or one that's over 90 days after the date that's saved as the latest settling. That it's the right date is only tested.
 - Its statement lists each named part once, with its old and new ruling, and each step that those need once, with whether the visit needed it before and after. That the lines add up to its amounts is only tested.
+
+About the date on record, however many claims a machine has:
+- It's the earliest installation date on the other claims for that model and serial number that the person may see, leaving out withdrawn ones and adjustments. No claim that gives it was sent before the one that's named. There's none only if there's no such claim.
+- The query for a claim's notice always answers an assessor. It gives a notice exactly when one of those claims has an earlier date, and the notice has the earliest, with a claim that gives it.
+- Neither query names a claim that the person may not see. That nothing else in their replies depends on another dealer's claims is only tested.
 
 About each month's payments:
 - A settled claim is in exactly one month, that of its settling, and no other claim is in any.
@@ -80,21 +87,22 @@ About who sees what:
 - How serial numbers are compared, and that no two of a machine's parts have the same number.
 - That the limits refuse nothing early, so that one dealer's claims never use up another's, and that a save that changes nothing isn't counted.
 - That a fair adjustment is accepted and gets the next number, that the claim's page gives what the visit has been paid in all, and which parts count as replaced under "Same serial number".
+- When a notice says that the warranty ended, the notice on the forms, and filling in the date. That the date on record changes no amount and refuses nothing is tested too, and only queries work it out.
 - Who can give out roles. The proofs take each person's role as it's given.
 - The names and marks on a statement's lines, the time saved by sharing steps, finding, sorting and paging the list of claims, its other columns, and the warranty warning. A settled statement's lines are still worked out from its saved parts and rulings.
 - The amounts of the claims that the first release settled. src/first_release.stet has its own copy of that release's sums, which `stet check` won't let change. The tests start on a data folder that it wrote, in test/first_release, and adjust a claim from that and from test/second_release.
 - Writing the spreadsheet from the proved rows, and the month's grand totals, which the page adds up.
 - Accounts, stale screens, races, lost replies, crashes, and everything on the page, including that each table fits a phone that's 390 pixels wide. Each race is tried in only 4 to 18 orders.
 
-src/routes.tests plays generated actions on both the server and a plain model, and compares what's accepted, each claim's and adjustment's amount, what each visit has been paid in all, and each month's spreadsheet.
+src/routes.tests plays generated actions on both the server and a plain model, and compares what's accepted, each claim's and adjustment's amount, what each visit has been paid in all, each person's notices, and each month's spreadsheet.
 
-test/full_size.py runs the built server with a 500-part machine and 3,000 claims from one dealer, settles 500 of them, and sends the longest searches and sort orders. It then has one dealer send 1,200 of the largest claims, and tries every query that a dealer may call. A day allows only 200, so those are sent to testing/days_ago.stet, which serves the same routes with its clock set back, and which the script builds with `stet`. Each tab of the claims list reads all of its claims, one at a time, so it slows as they grow: about 15 ms for 3,000, 0.15 s for that flood, and 0.7 s for 300,000 ordinary ones.
+test/full_size.py runs the built server with a 500-part machine and 3,000 claims from one dealer, settles 500 of them, and sends the longest searches and sort orders. test/flood.py has one dealer send 1,200 of the largest claims, all for one machine, and tries every query that a dealer may call. A day allows only 200, so both send theirs to testing/days_ago.stet, which serves the same routes with its clock set back, and which they build with `stet`. Each tab of the claims list reads all of its claims, one at a time, so it slows as they grow: about 15 ms for 3,000, 0.15 s for that flood, and 0.7 s for 300,000 ordinary ones. Finding the date on record reads all of the machine's claims in the same way, which takes under 0.2 s for that flood.
 
 test/largest_adjustments.py takes a visit to 2,000 parts, which is the most that it can have, names them all, and adds 200 more adjustments. Each request there takes under 0.1 s. An adjustment saves the visit's steps twice, as they were and as they are, so it takes about twice the room of its claim.
 
 ## The code
 - share/ has what both sides use. Start at parts.stet, then payment.stet, standing.stet and statement.stet.
-- src/ is the server. state.stet, saved_claim.stet and saved_adjustment.stet have the data and its rules, first_release.stet reads older claims, and access.stet says who may do what. filing.stet is the dealer's side, assessing.stet the assessor's, and adjusting.stet opens adjustments. payments.stet has the months, and privacy.stet is only a proof.
+- src/ is the server. state.stet, saved_claim.stet and saved_adjustment.stet have the data and its rules, first_release.stet reads older claims, and access.stet says who may do what. filing.stet is the dealer's side, assessing.stet the assessor's, and adjusting.stet opens adjustments. on_record.stet finds the date on record, payments.stet has the months, and privacy.stet is only a proof.
 - site/ is the page, which starts in site/src/app.stet.
 
 The page uses Stet's look, data tables, dialogs, tabs, menus, toasts, icons and MultiSelect. It leaves out tree_view, since a part can be behind several others and so has no one place in a tree. Parts are ticked in plain boxes in place of a MultiSelect, so that each group's parts and prices are seen at once.
