@@ -20,6 +20,9 @@ PARTS, CLAIMS, SETTLED = 500, 3000, 500
 EVERY_PART = list(range(1, PARTS + 1))
 A_DAY = 200  # One dealer can't send more, so it takes several days to reach these sizes.
 
+# Setting up isn't timed, so it gives way to play.sh, which can fail to clean up after a starved Chromium.
+GENTLY = ["nice", "-n", "19"]
+
 
 def client():
     opener = urllib.request.build_opener(urllib.request.HTTPCookieProcessor())
@@ -63,8 +66,8 @@ def serving(data, days_ago=0):
     settings = {"ADMIN_EMAIL": "admin@example.com", "ADMIN_PASSWORD": PASSWORD, "SMTP": "log"}
     with open("server.log", "w") as log:
         environment = os.environ | settings | {"DATA": data, "DAYS_AGO": str(days_ago)}
-        program = "./days_ago" if days_ago else os.environ["PROGRAM"]
-        server = subprocess.Popen([program], env=environment, stdout=log, stderr=log)
+        command = GENTLY + ["./days_ago"] if days_ago else [os.environ["PROGRAM"]]
+        server = subprocess.Popen(command, env=environment, stdout=log, stderr=log)
     try:
         yield sign_in("admin")
     finally:
@@ -119,7 +122,7 @@ def send_on_earlier_days(data, count, send):
 
 
 def check_after_sending(check, count, send):
-    subprocess.run(["stet", "build", "--dev", "testing/days_ago.stet", "-o", os.path.abspath("days_ago")], cwd=PROJECT, check=True)
+    subprocess.run(GENTLY + ["stet", "build", "--dev", "testing/days_ago.stet", "-o", os.path.abspath("days_ago")], cwd=PROJECT, check=True)
     machine, sent = timed("sending on earlier days", lambda: send_on_earlier_days("data", count, send))
     with serving("data") as admin:
         check(admin, machine, sent)
