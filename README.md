@@ -26,30 +26,31 @@ One visit is one dealer, one serial number and one day. That has two limits:
 - **A retyped serial number.** Only case and punctuation are ignored, so "a 100" is the same machine as "A-100", but "SN A-100" is another. Its claim is accepted for the same day, and isn't shown beside the first. Nor are their installation dates compared, and the same goes for a claim under another model. Search the claims for the customer.
 
 ## What's proved
-An adjustment is saved in the same table as the claims. Below, what's said of a claim's month, history, rulings, saved amounts and privacy is proved of an adjustment too.
+What's said here of a claim's month, history, rulings, saved amounts and privacy is proved of an adjustment too. A rule marked † is proved only in part, as [Where the proofs stop](#where-the-proofs-stop) explains.
 
 About the sums, for every parts list and every set of rulings:
-- A step counts exactly once if a part that isn't refused needs it, directly or through other parts, and otherwise not at all. A claim's copy of the parts list needs the same steps as the whole list did.
-- Until a claim is settled, its statement's total is the prices of those parts plus that time at the claim's rate, to the nearest cent.
-- A statement lists each replaced part once with its price and ruling, and each step once with its minutes. Until it's settled, the lines that it shows as paid add up to the minutes and the parts in its total.
+- A step counts exactly once if a part that isn't refused needs it, directly or through other parts, and otherwise not at all. A claim saves only the parts that it needs from the maker's list, and that changes no step.
+- Until a claim is settled, its statement's total is the prices of the parts that aren't refused, plus their steps' time at the claim's rate, to the nearest cent.
+- A statement lists each replaced part once with its price and ruling, and each step once with its minutes. Until it's settled, the lines that it shows as paid add up to the minutes and the parts in its total. †
 - Settling saves the minutes, parts, labor and total that the statement showed, which are for exactly the approved parts and the time that they need. A withdrawn claim pays nothing.
-- A settled claim's statement, its row in the list of claims and its row in the month give the saved amounts, whatever today's sums come to. No other code on the server can reach `payment_for`.
+- A settled claim's statement, its row in the list of claims and its row in the month give the saved amounts, even if a later release changes the sums.
 - Approving another part never lowers the time, and one visit never gets more time than the same repairs would on two.
 
 About adjustments:
-- Once one is settled, what it pays and what was paid before come to just what one claim would pay for the parts that then stand approved: their prices, each step that they need once, and labor rounded once at the claim's rate.
-- Each starts from how the one before it, or the claim, was left, and that has to be closed. So only one is open at a time. Along any such chain, the total paid before is the sum of the saved totals, and a withdrawn one adds nothing.
+- Once one is settled, the visit has been paid just what one claim would pay for the parts that then stand approved: their prices, each step that they need once, and labor rounded once at the claim's rate.
+- A claim has only one open at a time, which starts from where the last one, or the claim, left off. What it counts as already paid is the sum of their settled totals, so a withdrawn one adds nothing.
 - It keeps the claim's dealer, visit and rate, and every step that the visit had. Any other step is as the maker's list has it when it's opened.
-- A dealer's names no part that stands approved, and an assessor's none that has no ruling. It's saved with the reason and parts that were entered, and is never edited.
+- A dealer can't name a part that stands approved, and an assessor can't name one that has no ruling. †
+- It's saved with the reason and parts that the server received, and is never edited.
 - Only the side that opened it withdraws it, and only before any ruling.
-- Nobody rules on or settles it who sent or corrected the claim, or who opened or withdrew one of the dealer's adjustments of it. Nor does such a person open or withdraw an assessor's.
-- A dealer never opens a fourth for one claim, or one that's over 90 days after the date that's saved as the latest settling. That it's the right date is only tested.
-- Its statement lists each named part once, with its old and new ruling, and each step that those need once, with whether the visit needed it before and after. That the lines add up to its amounts is only tested.
+- Someone who has acted for the dealer on a claim can't rule on or settle its adjustments, or open or withdraw an assessor's. Acting means sending or correcting the claim, or opening or withdrawing one of the dealer's adjustments of it.
+- A dealer never opens a fourth for one claim, or one that's over 90 days after the latest settling. †
+- Its statement lists each named part once, with its old and new ruling, and each step that those need once, with whether the visit needed it before and after. †
 
 About the date on record, however many claims a machine has:
-- It's the earliest installation date on the other claims for that model and serial number that the person may see, leaving out withdrawn ones and adjustments. No claim that gives it was sent before the one that's named. There's none only if there's no such claim.
-- The query for a claim's notice always answers an assessor. It gives a notice exactly when one of those claims has an earlier date, and the notice has the earliest, with a claim that gives it.
-- Neither query names a claim that the person may not see. That nothing else in their replies depends on another dealer's claims is only tested.
+- It's the earliest installation date on the other claims for that model and serial number that the person may see, leaving out withdrawn ones and adjustments. If there's any such claim, a date is found. A form is given the first claim that was sent with that date.
+- A claim gets a notice exactly when one of those has an earlier date. The notice gives the earliest, and a claim that has it. An assessor is never refused it.
+- Neither a form nor a notice is given a claim that the person may not see. That they give away nothing else about another dealer's claims is only tested.
 
 About each month's payments:
 - A settled claim is in exactly one month, that of its settling, and no other claim is in any.
@@ -57,25 +58,32 @@ About each month's payments:
 
 About every change that the server can make:
 - Only an assessor changes machines or dealers, and none is removed.
-- Only an admin invites someone, enables an account, or changes which dealer a person works for. An assessor can only end that link by removing the person's name with it, as withdrawing an invitation does.
+- Only an admin invites someone, enables an account, or changes which dealer a person works for. An assessor can end that link only by removing the person, as when they withdraw an invitation.
 - A dealer changes only their own claims, and only while those have no ruling. An assessor can't send, correct or withdraw a claim.
 - An assessor can't change a claim's visit or prices, take back a ruling, or rule on a part that isn't on the claim.
 - Every sending, correction, withdrawal, ruling and settling is added to the claim's history, with who did it and when. So nobody rules on a claim that they sent or corrected.
 - A settled or withdrawn claim never changes, and nor do its saved amounts. No claim is deleted, moves to another dealer or loses any history.
-- No dealer gets a 201st claim for one UTC day, and no claim a 21st correction.
+- No dealer gets a 201st claim for one UTC day, and no claim a 21st correction. †
 - A claim's prices, times and rate are copied from the maker's lists when it's sent or corrected. An adjustment's are as above.
 
-About sending, correcting, withdrawing, ruling and settling, when they succeed: each changes just one claim. Sending and correcting save the visit as it was entered, unless just the order of its ticks is new, and only if the dealer has no other claim standing for that serial number and day. A ruling is saved on its own part alone. Approving the rest overturns no refusal, and settling changes no ruling.
+About sending, correcting, withdrawing, ruling and settling, when they succeed:
+- Each changes just one claim.
+- Sending saves the visit as the server received it. So does correcting, unless nothing but the order of the ticks has changed. †
+- Sending and correcting never give a dealer two claims for one serial number and day, apart from withdrawn ones.
+- A ruling is saved on its own part alone. Approving the rest overturns no refusal, and settling changes no ruling.
 
-About the list of claims: a search of over 200 characters is never run.
+About the list of claims: a search of over 200 characters is never run. †
 
 About who sees what:
-- Queries and mutations can read a saved claim only through one function, which gives it to an assessor or its own dealer and to nobody else.
-- The query for a claim's statement gives that claim's own. Neither its reply nor its refusal depends on another dealer's claims, or on whether they exist. The history and the other claims beside it, the list of its adjustments and the form for one come from other queries, which are only tested.
+- A request can open a saved claim only for an assessor or for the claim's own dealer.
+- Asking for a claim's statement gives that claim's own. Neither the reply nor a refusal depends on another dealer's claims, or on whether they exist. For the history, "Same serial number", the list of adjustments and the form for one, that's only tested.
 
 ### Where the proofs stop
-- They start once a request has been signed in, and end at the values that are sent to the page. They take the store on trust.
-- They say nothing of a call that panics. Nor do they show that a fair request succeeds, except that the checks of a visit and of a claim's status never refuse one.
+- They start once a request has been signed in, and end at the values that are sent to the page. So they don't show that a form sends what was entered, and [REVIEWS.md](REVIEWS.md) has cases where it doesn't. They take the store on trust.
+- † **A statement's lines** are proved right for the parts and rulings that they're made from. That a saved claim's or adjustment's statement has those lines is only tested, and so is that an adjustment's lines add up to its amounts.
+- † **The limits, and which parts each side may name,** are proved to be checked every time. That each check is the right one is only tested, including its number and the day that the 90 are counted from.
+- † **A correction** is proved to be saved unless the server finds it the same as the claim. That comparison is only tested.
+- They say nothing of a call that panics. Nor do they show that a fair request succeeds, apart from an assessor's notice. But the checks of a visit's dates, of a repeated visit and of a claim's status never refuse a fair one.
 - The rules about changes don't cover what an earlier release saved, apart from the two below that are checked at a start.
 
 ## What's checked as it runs
