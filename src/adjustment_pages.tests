@@ -111,7 +111,7 @@ test "a claim's page keeps its statement, and adds its adjustments and what's be
 
 // ## Opening one
 
-fn ticks(tab: BrowserTab) -> List<Text> {
+pub fn ticks(tab: BrowserTab) -> List<Text> {
   tab.texts(css(".ticks legend, .ticks label > span:not(.number)"))
 }
 

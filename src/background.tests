@@ -70,7 +70,7 @@ test "a forgotten part is added by an adjustment, and then counts as replaced on
   })
 }
 
-fn beside(desk: Desk, id: Str) -> List<Text> {
+pub fn beside(desk: Desk, id: Str) -> List<Text> {
   desk.ida.open_tab("/claims/{id}").texts(css(".other-claims div"))
 }
 

@@ -27,6 +27,19 @@ pub fn change_part(assessor: TestClient, id: Str, part_id: PartId, change: fn(ed
   _ = assessor.send(Server.machines.update_part(id, part_id, Edit.of(seen, changed)))
 }
 
+// Takes a part off the list, and returns it as it was.
+pub fn take_off(assessor: TestClient, id: Str, part_id: PartId) -> PartDetails {
+  seen = saved_part(assessor, id, part_id)
+  assessor.send(Server.machines.remove_part(id, Seen.of(seen)))
+  seen.details
+}
+
+// Returns the id that the list gives it.
+pub fn put_on(assessor: TestClient, id: Str, details: PartDetails) -> PartId {
+  assessor.send(Server.machines.add_part(id, details))
+  assessor.send(Server.machines.parts_list(id)).parts.map(it => it.id).max() else never
+}
+
 test "a part can go behind a newer one, but never behind itself" {
   play(() => {
     admin = signed_in("admin")

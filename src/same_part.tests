@@ -1,0 +1,175 @@
+// A part that's removed from its list and added back.
+import test_tabs
+import server/scenarios { kill, start }
+import ../share/parts { part, PartDetails, PartId }
+import ../share/visit { Visit }
+import ./adjustment_pages { ticks }
+import ./background { beside }
+import ./claims { totals }
+import ./desk { Desk, opening }
+import ./example_machine {
+  heating_element, pump_motor, rotary_pump, safety_thermostat, steam_valve, steam_wand,
+}
+import ./filing
+import ./first_release { play_on_files }
+import ./machines { change_part, put_on, take_off }
+import ./main { play }
+import ./saved_claim { day, sample_visit }
+
+with scenarios, test_tabs
+
+// What Rossi's adjustment form offers under this number, with its headings.
+fn offered(desk: Desk, number: Str, claim_id: Str = "ROS-0001") -> List<Text> {
+  tab = desk.ann.open_tab("/claims/{claim_id}/adjust")
+  tab.type("Find a part", number)
+  ticks(tab)
+}
+
+fn send_next_day(desk: Desk, replaced: List<PartId>, serial: Str = "A-100") -> Text {
+  desk.ann.send(Server.filing.send(Visit {
+    ..sample_visit(desk.machine, replaced, serial),
+    visited_on: day("2027-02-26"),
+  }))
+}
+
+fn add_back(desk: Desk, id: PartId) -> PartId {
+  put_on(desk.ida, desk.machine, take_off(desk.ida, desk.machine, id))
+}
+
+fn renumber(desk: Desk, id: PartId, number: Str) {
+  change_part(desk.ida, desk.machine, id, it => { it.number = number })
+}
+
+test "a paid part that's added back isn't offered or accepted, and a new claim takes the list's" {
+  play(() => {
+    desk = Desk.with_settled([heating_element])
+    was = take_off(desk.ida, desk.machine, heating_element)
+    element = put_on(desk.ida, desk.machine, PartDetails {
+      ..was,
+      name: "Element",
+      price: 150.00,
+      minutes: 40,
+    })
+
+    expect offered(desk, "4110").is_empty()
+    for id in [element, heating_element] {
+      expect desk.ann.send(opening([id])) fails e and e.kind is :invalid
+    }
+
+    expect desk.paid_in_all() == 195.67
+    later = send_next_day(desk, [element])
+    expect desk.amounts(later) == "88, 150.00, 73.33, 223.33"
+    expect beside(desk, later) == ["ROS-0001 on Feb 25, 2027 Also claims Element (4110)"]
+    expect beside(desk, "ROS-0001")
+      == ["ROS-0002 on Feb 26, 2027 Also claims Heating element (4110)"]
+  })
+}
+
+fn add_forgotten_pump(desk: Desk) {
+  expect desk.amounts("ROS-0001") == "35, 189.00, 29.17, 218.17"
+  tab = desk.ann.open_tab("/claims/ROS-0001/adjust")
+  tab.type("Reason", "I forgot it.")
+  tab.click("Rotary pump (4150)")
+  expect totals(tab).ends_with("Difference | €147.33")
+  tab.click("Open adjustment")
+  expect desk.decide("ROS-0001-A1") == "16, 134.00, 13.33, 147.33" and desk.paid_in_all() == 365.50
+}
+
+test "a shared step that's added back is paid once" {
+  play(() => {
+    desk = Desk.with_settled([pump_motor])
+    pump = take_off(desk.ida, desk.machine, rotary_pump)
+    _ = put_on(desk.ida, desk.machine, PartDetails { ..pump, behind: [add_back(desk, pump_motor)] })
+    add_forgotten_pump(desk)
+  })
+}
+
+test "a refused part that's added back is offered once, at its saved price" {
+  play(() => {
+    desk = Desk.with_settled([], refused: [steam_wand])
+    change_part(desk.ida, desk.machine, steam_valve, it => { it.behind = [] })
+    was = take_off(desk.ida, desk.machine, steam_wand)
+    _ = put_on(desk.ida, desk.machine, PartDetails { ..was, price: 80.00, minutes: 9 })
+    expect offered(desk, "4170") == ["Refused", "Steam wand 4170"]
+    tab = desk.ann.open_tab("/claims/ROS-0001/adjust")
+    tab.type("Reason", "It was cracked.")
+    tab.click("Steam wand (4170)")
+    expect totals(tab).starts_with("Parts | €72.00")
+    tab.click("Open adjustment")
+    expect desk.decide("ROS-0001-A1") == "6, 72.00, 5.00, 77.00"
+  })
+}
+
+test "a part that's added back is still the same once its number is edited" {
+  play(() => {
+    desk = Desk.with_settled([heating_element])
+    element = add_back(desk, add_back(desk, heating_element))
+    for number in ["4111", "4112"] { renumber(desk, element, number) }
+    kill()
+    start([])
+    expect offered(desk, "411").is_empty()
+    later = send_next_day(desk, [element])
+    _ = take_off(desk.ida, desk.machine, element)
+    expect beside(desk, later) == ["ROS-0001 on Feb 25, 2027 Also claims Heating element (4112)"]
+  })
+}
+
+test "a listed part that's given a removed one's number is still itself" {
+  play(() => {
+    desk = Desk.with_settled([heating_element])
+    _ = take_off(desk.ida, desk.machine, heating_element)
+    renumber(desk, safety_thermostat, "4110")
+    expect offered(desk, "4110") == ["Not claimed", "Safety thermostat 4110"]
+    expect desk.decide(desk.ann.send(opening([safety_thermostat]))) == "10, 21.30, 8.33, 29.63"
+  })
+}
+
+test "a new part that takes a listed one's old number is another part" {
+  play(() => {
+    desk = Desk.with_settled([heating_element])
+    renumber(desk, heating_element, "4111")
+    valve = put_on(desk.ida, desk.machine, PartDetails {
+      ..part(0, "Valve", 10.00, 6, []).details,
+      number: "4110",
+    })
+
+    if each(true, false) { _ = take_off(desk.ida, desk.machine, heating_element) }
+    expect offered(desk, "411") == ["Not claimed", "Valve 4110"]
+    expect desk.decide(desk.ann.send(opening([valve]))) == "6, 10.00, 5.00, 15.00"
+  })
+}
+
+// ## What the last release saved
+// test/third_release was written by the last release that took a part that was added back for a new
+// one, so never make it again with a later build. Rossi's claims were settled, with every part
+// approved. Pump motor, Rotary pump and Heating element were then removed and added back, and
+// Control board was removed.
+// - ROS-0001 is for the motor.
+// - So are ROS-0002 and ROS-0003. Each has an adjustment for the pump, behind the second motor. The
+//   first is waiting, and the second is approved but not settled.
+// - ROS-0004 and ROS-0005 are for the element. Each has a settled adjustment for the second
+//   element, which was paid on the first and refused on the second.
+// - ROS-0006, for F-600, is for the wand and the board.
+
+const first_file: [u8] = embed "../test/third_release/state.0"
+const second_file: [u8] = embed "../test/third_release/state.1"
+const end_file: [u8] = embed "../test/third_release/state.end"
+
+fn play_on_last_release(scene: fn(Desk)) { play_on_files(first_file, second_file, end_file, scene) }
+
+test "a step that the last release added back is paid once" {
+  play_on_last_release(desk => add_forgotten_pump(desk))
+}
+
+test "a part that the last release removed is the same when it's added back" {
+  play_on_last_release(desk => {
+    board = put_on(desk.ida, desk.machine, PartDetails {
+      ..part(0, "Board", 1.00, 1, []).details,
+      number: " 4200",
+    })
+
+    expect offered(desk, "4200", "ROS-0006").is_empty()
+    expect beside(desk, send_next_day(desk, [board], "F-600"))
+      == ["ROS-0006 on Jan 5, 2027 Also claims Board ( 4200)"]
+  })
+}
