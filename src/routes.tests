@@ -1,16 +1,16 @@
 // Plays generated actions on the server and on a plain model of NOTES.md, and compares them. The
 // model shares no sums with the server, so don't merge the two.
-import calls { CallError, Seen }
+import calls { CallError, ExportCall, Seen }
 import extra/data_table { Query }
 import server/scenarios { kill, start, TestClient, wait }
-import ../share/parts { cover, element, is_reached, Part, PartId, probe, small_list }
+import ../share/parts { cover, element, is_reached, Part, PartDetails, PartId, probe, small_list }
 import ../share/ruling { Ruling, Status }
 import ../share/values { Euros }
 import ../share/visit { Visit }
 import ./account { signed_in }
 import ./claims { PartVersion }
 import ./desk { Desk, limescale, opening }
-import ./machines { change_part }
+import ./machines { change_part, put_on, take_off }
 import ./main { play }
 import ./on_record
 import ./payments { sheet_rows }
@@ -51,6 +51,7 @@ type Action =
   | approve_rest(u8)
   | settle(u8)
   | reprice(Pick)
+  | add_back(Pick)  // It's removed from the list and added back, and so is whatever is behind it.
   | next_month
   | crash
 
@@ -70,6 +71,7 @@ data PlainClaim {
   corrections: Int = 0,
   adjusts: Text? = none,
   is_assessors: Bool = false,
+  has_added_back_step: Bool = false,  // since it was sent or corrected
 }
 
 data PlainDesk { listed: List<Part> = small_list(), claims: List<PlainClaim> = [], month: Int = 3 }
@@ -145,11 +147,13 @@ fn PlainDesk.play(edit self, action: Action) -> Bool {
         not chosen.listed.has(step) and chosen.replaced.any(id => is_reached(@listed, id, step.id))
       })
 
-      if chosen.replaced == ticks(picks) and not is_repriced { return true }
+      is_relisted = is_repriced or chosen.has_added_back_step
+      if chosen.replaced == ticks(picks) and not is_relisted { return true }
       if chosen.corrections == 20 { return false }
       chosen.corrections += 1
       chosen.replaced = ticks(picks)
       chosen.listed = @listed
+      chosen.has_added_back_step = false
     }
     :withdraw(firm, which) => {
       edit chosen = @claims[@index(which)]
@@ -192,6 +196,10 @@ fn PlainDesk.play(edit self, action: Action) -> Bool {
         part.details.price += 1.01
         part.details.minutes += 1
       }
+    }
+    // It's the same part to every visit, so this changes no amount.
+    :add_back(pick) => for edit it in @claims {
+      if it.replaced.any(id => is_reached(it.listed, id, pick.id)) { it.has_added_back_step = true }
     }
     :next_month => @month = min(@month + 1, last_month)
     :crash => {}
@@ -254,41 +262,73 @@ fn person_at(desk: Desk, firm: Firm?) -> TestClient {
   }
 }
 
+// The model knows a part by its number, as a person does, and the server has ids of its own.
+fn id_among(shown: [Part], id: PartId) -> PartId {
+  shown.last_where(it => it.details.number == "P-{id}")?.id else id
+}
+
+fn listed_ids(desk: Desk, ids: [PartId]) -> List<PartId> {
+  listed = desk.ida.send(Server.machines.parts_list(desk.machine)).parts
+  ids.map(id => id_among(listed, id))
+}
+
+fn opening_from_form(desk: Desk, claim_id: Str, picks: Picks) -> ExportCall<Text> {
+  choices = desk.ida.send(Server.adjusting.choices(claim_id)) catch _ {
+    return opening(ticks(picks), claim_id)  // It can't be adjusted, so this should be refused.
+  }
+
+  opening(ticks(picks).map(id => id_among(choices.steps, id)), claim_id)
+}
+
+fn add_back(desk: Desk, model: PlainDesk, pick: Pick) {
+  moved = model.listed.filter(it => is_reached(model.listed, it.id, pick.id))
+  for id in reverse listed_ids(desk, moved.map(it => it.id)) {
+    _ = take_off(desk.ida, desk.machine, id)
+  }
+
+  for it in moved {
+    behind = listed_ids(desk, it.details.behind)
+    _ = put_on(desk.ida, desk.machine, PartDetails { ..it.details, behind })
+  }
+}
+
 // Fails if the server refuses the action. `model` is as it was before.
 fn play_on_server(edit desk: Desk, model: PlainDesk, action: Action) {
   match action {
     :send(firm, plate, picks) => _ = person_at(desk, firm).send(Server.filing.send(Visit {
-      ..sample_visit(desk.machine, ticks(picks), plate.typed),
+      ..sample_visit(desk.machine, listed_ids(desk, ticks(picks)), plate.typed),
       installed_on: day("{plate.installed_in}-05-10"),
       visited_on: day(plate.visited_on),
     }))
-    :correct(firm, which, picks) =>
-      _ = person_at(desk, firm).send(desk.correction(model.id(which), ticks(picks)))
+    :correct(firm, which, picks) => _ =
+      person_at(desk, firm).send(desk.correction(model.id(which), listed_ids(desk, ticks(picks))))
     :withdraw(firm, which) =>
       person_at(desk, firm).send(Server.filing.withdraw(desk.seen(model.id(which))))
     :adjust(firm, which, picks) =>
-      _ = person_at(desk, firm).send(opening(ticks(picks), model.id(which)))
+      _ = person_at(desk, firm).send(opening_from_form(desk, model.id(which), picks))
     :change_sides(firm, which, adjusts) => {
       (person, id) = (person_at(desk, firm), model.id(which))
       as_assessor(firm, () => if adjusts is some(picks) {
-        _ = person.send(opening(ticks(picks), id))
+        _ = person.send(opening_from_form(desk, id, picks))
       } else {
         person.send(Server.filing.withdraw(desk.seen(id)))
       })
     }
     :rule(which, pick, is_approved) => {
-      versions = desk.shown(model.id(which)).part_versions
-      seen = versions.first_where(it => it.part == pick.id)
-        else PartVersion { ..versions[0], part: pick.id, ruling: none }
+      shown = desk.shown(model.id(which))
+      id = shown.statement.parts.first_where(it => it.number == "P-{pick.id}")?.id else pick.id
+      seen = shown.part_versions.first_where(it => it.part == id)
+        else PartVersion { ..shown.part_versions[0], part: id, ruling: none }
       given = if is_approved { Ruling.approved } else { limescale }
       desk.ida.send(Server.assessing.rule(Seen.of(seen), given))
     }
     :approve_rest(which) => desk.ida.send(Server.assessing.approve_rest(desk.seen(model.id(which))))
     :settle(which) => desk.ida.send(Server.assessing.settle(desk.seen(model.id(which))))
-    :reprice(pick) => change_part(desk.ida, desk.machine, pick.id, it => {
+    :reprice(pick) => change_part(desk.ida, desk.machine, listed_ids(desk, [pick.id])[0], it => {
       it.price += 1.01
       it.minutes += 1
     })
+    :add_back(pick) => add_back(desk, model, pick)
     :next_month => if model.month < last_month {
       kill()
       wait(24h * if model.month == 4 { 30 } else { 31 })
@@ -446,12 +486,22 @@ test "it agrees about what counts as a correction, at the limit" (actions: Actio
 }
 
 // An adjustment of the first claim, which is withdrawn or else settled, and then one more action.
-data Round { is_assessors: Bool, named: Picks, refused: Pick?, is_withdrawn: Bool, then: Action }
+data Round {
+  added_back: Pick?,
+  is_assessors: Bool,
+  named: Picks,
+  refused: Pick?,
+  is_withdrawn: Bool,
+  then: Action,
+}
+
 type Rounds = List<Round> where it.size <= 6
 
 fn Round.actions(self) -> List<Action> {
   firm: Firm? = if @is_assessors { none } else { :rossi }
-  var actions: List<Action> = [:adjust(firm, 0, @named)]
+  var actions = List<Action>()
+  if @added_back is some(pick) { actions.push(:add_back(pick)) }
+  actions.push(:adjust(firm, 0, @named))
   if @refused is some(pick) { actions.push(:rule(newest, pick, false)) }
   if @is_withdrawn { actions.push(:withdraw(firm, newest)) }
   actions + [Action.reprice(@named.0), Action.approve_rest(newest), Action.settle(newest), @then]
@@ -503,5 +553,22 @@ test "it agrees about installation dates, and about people who change sides" wit
     :change_sides(:berg, newest, none),
     :adjust(:rossi, 0, (:lid, :lid)),
     :change_sides(:rossi, newest, none),
+  ]))
+}
+
+test "it agrees about parts that are added back, before and after each ruling" with scenarios {
+  set_time_limit(2m)
+  play(() => agrees_with_model([
+    :add_back(:sensor),
+    :correct(:berg, 1, (:lid, :sensor)),
+    :rule(0, :heater, false),
+    :approve_rest(0),
+    :settle(0),
+    :add_back(:lid),
+    :reprice(:heater),
+    :adjust(:rossi, 0, (:sensor, :sensor)),
+    :adjust(:rossi, 0, (:lid, :heater)),
+    :add_back(:heater),
+    :rule(newest, :heater, true),
   ]))
 }

@@ -1,7 +1,9 @@
 // A part that's removed from its list and added back.
+import random
 import test_tabs
 import server/scenarios { kill, start }
-import ../share/parts { part, PartDetails, PartId }
+import ../share/machine { Model }
+import ../share/parts { PartDetails, PartId }
 import ../share/visit { Visit }
 import ./adjustment_pages { ticks }
 import ./background { beside }
@@ -15,6 +17,7 @@ import ./first_release { play_on_files }
 import ./machines { change_part, put_on, take_off }
 import ./main { play }
 import ./saved_claim { day, sample_visit }
+import ./adjusting
 
 with scenarios, test_tabs
 
@@ -128,14 +131,75 @@ test "a new part that takes a listed one's old number is another part" {
   play(() => {
     desk = Desk.with_settled([heating_element])
     renumber(desk, heating_element, "4111")
-    valve = put_on(desk.ida, desk.machine, PartDetails {
-      ..part(0, "Valve", 10.00, 6, []).details,
-      number: "4110",
-    })
+    valve = put_on(desk.ida, desk.machine, numbered("4110"))
 
     if each(true, false) { _ = take_off(desk.ida, desk.machine, heating_element) }
     expect offered(desk, "411") == ["Not claimed", "Valve 4110"]
     expect desk.decide(desk.ann.send(opening([valve]))) == "6, 10.00, 5.00, 15.00"
+  })
+}
+
+// ## Any edits of the list
+
+// There are few numbers, so that edits often meet.
+type Number = a | b | c
+
+// `paid_as` is the number that the visit shows for it, if the visit has been paid for it.
+data PlainPart { id: PartId, number: Number, paid_as: Number? }
+
+// Returns the list after some edits, when a visit has been paid for the two parts that it had.
+fn after_edits(desk: Desk, edit rng: random.Rng) -> List<PlainPart> {
+  var listed: List<PlainPart> = [
+    PlainPart { id: 1, number: :a, paid_as: :a },
+    PlainPart { id: 2, number: :b, paid_as: :b },
+  ]
+
+  for _ in 0..=rng.below(10) {
+    (number, at) = (Number.all[rng.below(3)], rng.below(listed.size + 1))
+    if listed.find_where(it => it.number == number) is some(holder) {
+      _ = take_off(desk.ida, desk.machine, listed.remove(holder).id)
+    } else if at < listed.size and rng.below(2) == 0 {
+      renumber(desk, listed[at].id, number.name)
+      listed[at].number = number
+    } else {
+      is_back = number is not :c and listed.all(it => it.paid_as != number)
+      id = put_on(desk.ida, desk.machine, numbered(number.name.upper_ascii()))
+      listed.push(PlainPart { id, number, paid_as: if is_back { number } else { none } })
+    }
+  }
+
+  listed
+}
+
+// Each comes to €15.00.
+fn numbered(number: Str) -> PartDetails {
+  PartDetails { number, name: "Valve", price: 10.00, minutes: 6 }
+}
+
+fn expect_each_paid_once(desk: Desk, serial: Str, edit rng: random.Rng) {
+  first = ["a", "b"].map(number => put_on(desk.ida, desk.machine, numbered(number)))
+  id = desk.send(desk.ann, first, serial)
+  desk.settle(id)
+  listed = after_edits(desk, edit rng)
+  for paid in listed.filter(it => it.paid_as is not none) {
+    expect desk.ann.send(opening([paid.id], id)) fails e and e.kind is :invalid
+  }
+
+  unpaid = listed.filter(it => it.paid_as is none).map(it => it.id)
+  expect desk.ann.send(Server.adjusting.choices(id)).steps.map(it => it.id) == first + unpaid
+  if not unpaid.is_empty() { desk.settle(desk.ann.send(opening(unpaid, id))) }
+  expect desk.paid_in_all(id).units == 1_500 * (2 + unpaid.size)
+}
+
+// A scene is slow to start, so each tries many machines.
+test "however the list is edited, a visit can be paid for each part just once" (seed: u64) {
+  set_time_limit(5m)
+  play(() => {
+    var desk = Desk(), rng = random.new(seed)
+    for n in 0..20 {
+      desk.machine = desk.ida.send(Server.machines.add(Model { name: "Model {n}" }))
+      expect_each_paid_once(desk, "A-{n}", edit rng)
+    }
   })
 }
 
@@ -163,13 +227,10 @@ test "a step that the last release added back is paid once" {
 
 test "a part that the last release removed is the same when it's added back" {
   play_on_last_release(desk => {
-    board = put_on(desk.ida, desk.machine, PartDetails {
-      ..part(0, "Board", 1.00, 1, []).details,
-      number: " 4200",
-    })
+    board = put_on(desk.ida, desk.machine, numbered(" 4200"))
 
     expect offered(desk, "4200", "ROS-0006").is_empty()
     expect beside(desk, send_next_day(desk, [board], "F-600"))
-      == ["ROS-0006 on Jan 5, 2027 Also claims Board ( 4200)"]
+      == ["ROS-0006 on Jan 5, 2027 Also claims Valve ( 4200)"]
   })
 }
