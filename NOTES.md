@@ -33,6 +33,12 @@ Each says what the app does until the owner decides.
 - A machine that's out of warranty isn't refused. Both sides see a warning, and the assessor decides. The warning rests on the installation date that the dealer enters.
 - No part has to come off before itself, however long the chain.
 
+### A part that's added back
+- However the list has been edited, a visit is paid at most once for each part and each step, within the limit below. Whatever has been settled keeps its amounts.
+- A part that's removed, and then added back under the number that a claim or its adjustments show for it, is the same part to that visit, whatever its name, price or minutes now are, and whichever release removed or added it. The visit keeps its ruling, and its saved price, minutes and steps. A new claim takes the list's. "Same serial number" counts it as the same part too.
+- Editing a listed part's number leaves it the same part. That includes one that was added back, and one that's given a removed part's number. Two parts that were on the list together are different parts.
+- A part that's added back under another number counts as another part, even if that number is then edited.
+
 ### The date on record
 - A machine's date on record is the earliest installation date on its other claims: those with the same model and serial number that aren't withdrawn. Of several that give it, it comes from the one sent first. Adjustments don't count. For a dealer, only their own claims do.
 - A later installation date is always pointed out to the assessor, however many claims the machine has.
@@ -82,6 +88,7 @@ Each says what the app does until the owner decides.
 - A new claim's form fills in "Installed on" with the date on record, once the model and serial number are entered. That follows a change to either, and is emptied if there's then no such date. A date that the dealer typed is never replaced, and the form for correcting fills nothing in. If an unsent claim is continued in another tab, or after its tab was closed, its date is kept as if it had been typed.
 - Serial numbers are compared by their letters A to Z and their digits, whatever the case or punctuation, and that includes a search.
 - A claim's page lists up to 20 other claims with its serial number, those whose visits are nearest, and links to the rest. A part that a settled adjustment added counts there as replaced on its visit, even if it was refused, as a claim's own parts do. An adjustment's page has that list too, for the parts that it names.
+- A correction takes its parts from the list. So if a waiting claim's part has been added back, its form says that a ticked part is no longer listed, and the dealer ticks it again.
 - Each part is claimed at most once on a visit. A machine that has two of something lists each, under its own number, and a part's number is always shown with its name.
 - A withdrawn claim frees its visit for a new one.
 - A machine lists up to 500 parts, though an adjusted visit may have more, since it keeps those that have left the list. A part can be removed only when no other is behind it. Machines and dealers can be renamed but not removed, and a dealer's code never changes. No two machines, and no two dealers, can be given the same name.

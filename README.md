@@ -25,6 +25,9 @@ One visit is one dealer, one serial number and one day. That has two limits:
 - **A split visit.** Visits on different days each get their own steps, since the desk can't know whether the machine was closed up in between. On the made-up machine, the heating element and the safety thermostat get 93 minutes on one day, and 116 on two. Look under "Same serial number" beside the statement.
 - **A retyped serial number.** Only case and punctuation are ignored, so "a 100" is the same machine as "A-100", but "SN A-100" is another. Its claim is accepted for the same day, and isn't shown beside the first. Nor are their installation dates compared, and the same goes for a claim under another model. Search the claims for the customer.
 
+A part that's removed from a list and added back is still the same part to a visit, if it has the number that the visit shows for it. That has one limit:
+- **A part that's added back under another number** counts as another part, so a visit can be paid for it again. Add it back under its old number, and then edit that. Earlier releases kept no record of an edited number, so a part that they renumbered is taken to have been added under its new one.
+
 ## What's proved
 What's said here of a claim's month, history, rulings, saved amounts and privacy is proved of an adjustment too. A rule marked † is proved only in part, as [Where the proofs stop](#where-the-proofs-stop) explains.
 

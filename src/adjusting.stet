@@ -11,6 +11,7 @@ import ../share/values { Euros }
 import ../share/visit { Visit }
 import ./access { FoundClaim, Viewer }
 import ./roles { Role }
+import ./same_part { as_known_to }
 import ./saved_adjustment {
   Adjustment, adjustment_id, days_to_adjust, follows, max_dealers_adjustments, Past, past_after,
   standing_after,
@@ -54,7 +55,7 @@ export query choices(user: User, db: State, now: Now, claim_id: Text) -> Choices
   earlier = standing_after(latest.saved) else fail calls.invalid(not_settled)
   Choices {
     opener: viewer.opener(),
-    steps: earlier.steps_and(db.machine(latest.saved.visit.machine_id).parts),
+    steps: earlier.steps_and(as_known_to(earlier, db.machine(latest.saved.visit.machine_id))),
     earlier,
     hourly_rate: latest.saved.terms.hourly_rate,
     refusal: refusal(latest, viewer, now),
@@ -105,7 +106,7 @@ export mutation open(edit db: State, edit tx: Tx, claim_id: Text, request: Reque
   past = past_to_adjust(latest, viewer, tx.now)
   prove opener is :assessor or (past.has_room_for_dealer() and past.is_in_time(tx.now))
   adjustment = Adjustment { claim_id, number: count + 1, opener, reason: request.reason, past }
-  listed = db.machine(latest.saved.visit.machine_id).parts
+  listed = as_known_to(adjustment.past.standing, db.machine(latest.saved.visit.machine_id))
   next = following(latest.saved, adjustment, request.named, listed, Event(tx, :sent))
   (id, stored) = (adjustment_id(claim_id, count + 1), Private(latest.dealer_code, next))
   prove follows(latest.saved, opened(stored), listed)

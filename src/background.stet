@@ -5,6 +5,7 @@ import ../share/parts { Part }
 import ../share/ruling { Status }
 import ./access { FoundClaim, Viewer }
 import ./account
+import ./same_part { also_among }
 import ./saved_adjustment { standing_after }
 import ./saved_claim { Act, Claim }
 import ./state { State }
@@ -80,8 +81,12 @@ fn replaced_parts(db: State, viewer: Viewer, found: FoundClaim) -> List<Part> {
 
 fn OtherClaim.new(db: State, viewer: Viewer, id: Str, machine_id: Str, ours: [Part]) -> OtherClaim {
   other = viewer.find_claim(db, id)
-  theirs = replaced_parts(db, viewer, other).map(part => part.id)
-  on_both = ours.filter(part => other.saved.visit.machine_id == machine_id and theirs.has(part.id))
+  on_both: List<Part> = if other.saved.visit.machine_id == machine_id {
+    also_among(db.machine(machine_id), ours, replaced_parts(db, viewer, other))
+  } else {
+    []
+  }
+
   OtherClaim {
     id,
     visited_on: other.saved.visit.visited_on,

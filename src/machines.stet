@@ -93,6 +93,7 @@ export mutation update_part(
   part = parts.find(saved.parts, part_id) else fail calls.not_found("That part has been removed.")
   details = change.over(part.details)
   saved.parts = with_part(saved.parts, Part { id: part_id, details })
+  if details.number != part.details.number { keep_first_number(edit saved, part) }
   db.machines.put(id, saved)
   details
 }
@@ -106,7 +107,13 @@ export mutation remove_part(_: Staff, edit db: State, id: Text, seen: Seen<Part>
   }
 
   saved.parts = saved.parts.filter(other => other.id != part.id)
+  keep_first_number(edit saved, part)
+  saved.next_id_at_removal[part.id] = saved.next_part_id
   db.machines.put(id, saved)
+}
+
+fn keep_first_number(edit saved: Machine, part: Part) {
+  _ = saved.first_numbers.get_or_insert(part.id, part.details.number)
 }
 
 // Returns the list with this part added, or in place of the one that has its id.
