@@ -3,7 +3,7 @@
 ## Open questions
 Each says what the app does until the owner decides.
 
-- **Should a dealer be told of an installation date that another dealer gave?** They aren't. The ticket takes the date on record from all of a machine's other claims, but a dealer must never be able to tell that another's claim exists. So a dealer's form and notices use only that dealer's claims, and an assessor's use everyone's. An assessor may therefore see a notice that the dealer doesn't, or one with an earlier date.
+- **What should be done for a visit in which an earlier release saved one part twice?** Its settled amounts stay, and an assessor can take the second payment back by an adjustment. Nothing more is paid twice: opening, approving or settling such an adjustment is refused. One that's still waiting can be withdrawn and opened again, and then pays the right amount. But once it has a ruling, a part that's behind the second copy of a paid step can only be refused, so the dealer can't be paid for that part through the desk.
 
 ## Rules that always hold
 ### Who sees and does what
@@ -40,7 +40,7 @@ Each says what the app does until the owner decides.
 - A part that's added back under another number counts as another part, even if that number is then edited.
 
 ### The date on record
-- A machine's date on record is the earliest installation date on its other claims: those with the same model and serial number that aren't withdrawn. Of several that give it, it comes from the one sent first. Adjustments don't count. For a dealer, only their own claims do.
+- A machine's date on record is the earliest installation date on its other claims: those with the same model and serial number that aren't withdrawn. Of several that give it, it comes from the one sent first. Adjustments don't count. For a dealer, only their own claims do, so they're never told of a date that another dealer gave.
 - A later installation date is always pointed out to the assessor, however many claims the machine has.
 - The date on record changes no amount and no saved claim. Nothing is refused for it, and a date is saved as it was entered.
 

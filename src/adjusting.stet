@@ -11,7 +11,7 @@ import ../share/values { Euros }
 import ../share/visit { Visit }
 import ./access { FoundClaim, Viewer }
 import ./roles { Role }
-import ./same_part { as_known_to }
+import ./same_part { as_known_to, check_paid_once, unpaid_repeats }
 import ./saved_adjustment {
   Adjustment, adjustment_id, days_to_adjust, follows, max_dealers_adjustments, Past, past_after,
   standing_after,
@@ -45,6 +45,7 @@ pub data Choices {
   opener: Opener,
   earlier: Standing,
   steps: Steps,
+  repeats: List<PartId>,  // steps that aren't offered, since another is the same part
   hourly_rate: HourlyRate,
   refusal: Text?,
 }
@@ -53,9 +54,11 @@ export query choices(user: User, db: State, now: Now, claim_id: Text) -> Choices
   viewer = access.viewer(db, user)
   (_, latest) = viewer.latest_of(db, claim_id)
   earlier = standing_after(latest.saved) else fail calls.invalid(not_settled)
+  machine = db.machine(latest.saved.visit.machine_id)
   Choices {
     opener: viewer.opener(),
-    steps: earlier.steps_and(as_known_to(earlier, db.machine(latest.saved.visit.machine_id))),
+    steps: earlier.steps_and(as_known_to(earlier, machine)),
+    repeats: unpaid_repeats(earlier, machine),
     earlier,
     hourly_rate: latest.saved.terms.hourly_rate,
     refusal: refusal(latest, viewer, now),
@@ -108,6 +111,7 @@ export mutation open(edit db: State, edit tx: Tx, claim_id: Text, request: Reque
   adjustment = Adjustment { claim_id, number: count + 1, opener, reason: request.reason, past }
   listed = as_known_to(adjustment.past.standing, db.machine(latest.saved.visit.machine_id))
   next = following(latest.saved, adjustment, request.named, listed, Event(tx, :sent))
+  check_paid_once(db, next, request.named, "Untick the part that needs it.")
   (id, stored) = (adjustment_id(claim_id, count + 1), Private(latest.dealer_code, next))
   prove follows(latest.saved, opened(stored), listed)
   prove db.is_next_adjustment(id, stored)

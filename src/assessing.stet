@@ -6,6 +6,7 @@ import ../share/ruling { Ruling }
 import ../share/standing { is_paid_for_approved }
 import ./access
 import ./claims { ClaimVersion, PartVersion }
+import ./same_part { check_paid_once }
 import ./saved_adjustment { standing_after }
 import ./saved_claim { Claim, Event, records_change }
 import ./state { State }
@@ -35,7 +36,9 @@ export mutation rule(
   }
 
   if found.saved.rulings.get(part) == given { return }
-  found.save(edit db, with_ruling(found.saved, tx, [part], given))
+  ruled = with_ruling(found.saved, tx, [part], given)
+  if given is :approved { check_approvals(db, ruled) }
+  found.save(edit db, ruled)
 }
 
 export mutation approve_rest(_: Staff, edit db: State, edit tx: Tx, seen: Seen<ClaimVersion>) {
@@ -52,7 +55,9 @@ export mutation approve_rest(_: Staff, edit db: State, edit tx: Tx, seen: Seen<C
   seen.check_unchanged(claims.version(found))
   rest = found.saved.unruled_parts()
   if rest.is_empty() { return }
-  found.save(edit db, with_ruling(found.saved, tx, rest, :approved))
+  ruled = with_ruling(found.saved, tx, rest, :approved)
+  check_approvals(db, ruled)
+  found.save(edit db, ruled)
 }
 
 export mutation settle(_: Staff, edit db: State, edit tx: Tx, seen: Seen<ClaimVersion>) {
@@ -82,7 +87,14 @@ export mutation settle(_: Staff, edit db: State, edit tx: Tx, seen: Seen<ClaimVe
     fail calls.invalid("Approve or refuse every part before you settle the {saved.noun()}.")
   }
 
+  check_approvals(db, saved)
   found.save(edit db, as_settled(saved, tx))
+}
+
+// Each approval is checked, and not just the settling, so that the adjustment can still be withdrawn.
+fn check_approvals(db: State, saved: Claim) {
+  advice = "Refuse the part that needs it. Or, if nothing has a ruling yet, have the adjustment withdrawn and opened again."
+  check_paid_once(db, saved, saved.rulings.keys(), advice)
 }
 
 fn as_settled(saved: Claim, tx: Tx) -> Claim {

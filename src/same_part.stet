@@ -1,12 +1,15 @@
 // A part that's removed from its list and added back has a new id. It's the same part to a visit if
 // it came back under the number that the visit shows for it.
+import calls
 import unicode { name_key }
 import ../share/machine { Machine }
-import ../share/parts { Part, PartDetails, PartId, Parts }
+import ../share/parts { Part, PartDetails, PartId, Parts, Steps, steps_for }
 import ../share/standing { Standing }
+import ./saved_claim { Claim }
+import ./state { State }
 
 // Gives the id that each of these saved steps last had on its machine's list.
-pub fn latest_ids(machine: Machine, saved: [Part]) -> List<PartId> {
+fn latest_ids(machine: Machine, saved: [Part]) -> List<PartId> {
   claim result.size == saved.size
 
   (added_under, listed) =
@@ -35,13 +38,27 @@ fn ids_by_first_number(machine: Machine, saved: [Part]) -> Map<Text, List<PartId
   ids
 }
 
-// The maker's list, with the visit's own id for each part that has been added back.
-pub fn as_known_to(visit: Standing, machine: Machine) -> Parts {
+// If the visit has a part twice, the one that's been paid for stands for it.
+fn own_ids_by_latest(visit: Standing, machine: Machine) -> Map<PartId, PartId> {
+  (parts, steps) = paid_for(visit.steps, visit.payable([], Map()))
+  in_order = parts + steps + visit.steps
   var own_ids = Map<PartId, PartId>()
-  for at, latest in latest_ids(machine, visit.steps) {
-    _ = own_ids.get_or_insert(latest, visit.steps[at].id)
+  for at, latest in latest_ids(machine, in_order) {
+    _ = own_ids.get_or_insert(latest, in_order[at].id)
   }
 
+  own_ids
+}
+
+// Returns the parts whose prices are paid, and the steps whose minutes are.
+fn paid_for(steps: Steps, approved: [PartId]) -> (List<Part>, List<Part>) {
+  ids = Set.of(approved)
+  (steps.filter(step => ids.has(step.id)), steps_for(steps, approved))
+}
+
+// The maker's list, with the visit's own id for each part that has been added back.
+pub fn as_known_to(visit: Standing, machine: Machine) -> Parts {
+  own_ids = own_ids_by_latest(visit, machine)
   known = machine.parts.map(part => Part {
     id: own_ids.get(part.id) else part.id,
     details: PartDetails {
@@ -65,4 +82,40 @@ pub fn also_among(machine: Machine, ours: [Part], theirs: [Part]) -> List<Part> 
   }
 
   shared
+}
+
+// ## A visit that has a part twice
+// Earlier releases took a part that was added back for a new one, so an adjustment may have saved
+// it under both ids. What they settled stays paid, but nothing more is paid twice.
+
+// The visit's second copies of its parts, apart from any that stand approved.
+pub fn unpaid_repeats(visit: Standing, machine: Machine) -> List<PartId> {
+  kept = Set.of(own_ids_by_latest(visit, machine).values() + visit.payable([], Map()))
+  visit.steps.map(step => step.id).filter(id => not kept.has(id))
+}
+
+// Fails if this is an adjustment that pays something a second time, when only `counted` of the
+// parts that it names are counted.
+pub fn check_paid_once(db: State, saved: Claim, counted: [PartId], advice: Str) {
+  earlier = saved.adjustment?.past.standing else return
+  machine = db.machine(saved.visit.machine_id)
+  (parts_before, steps_before) = paid_for(saved.terms.steps, earlier.payable([], Map()))
+  (parts, steps) = paid_for(saved.terms.steps, earlier.payable(counted, saved.rulings))
+  for (before, after) in [(parts_before, parts), (steps_before, steps)] {
+    part = new_repeat(machine, before, after) else continue
+    fail calls.invalid(
+      "{part.label()} was removed and added back, so this would pay for it twice. {advice}"
+    )
+  }
+}
+
+fn new_repeat(machine: Machine, before: [Part], after: [Part]) -> Part? {
+  (latest, was_paid) = (latest_ids(machine, after), Set.of(before.map(part => part.id)))
+  var copies = Map<PartId, Int>()
+  for id in latest { copies.get_or_insert(id, 0) += 1 }
+  for at, part in after {
+    if copies.get(latest[at]) != 1 and not was_paid.has(part.id) { return part }
+  }
+
+  none
 }
