@@ -62,6 +62,10 @@ Each says what the app does until the owner decides.
 - It pays what the whole visit comes to with each part's latest ruling, with labor rounded once, less what the claim and its earlier settled adjustments paid. That may be zero or negative, and is saved when it's settled.
 - The rate is always the claim's. A part or step that the claim or a settled adjustment has keeps its saved price, its minutes and what must come off first, even if it was refused or has left the list. Any other is copied from the maker's list when the adjustment is opened.
 
+### Forms
+- A form saves what its user entered, or stops and says why.
+- While "Must come off first" holds text, other than spaces, a part isn't added or saved. The form keeps what was entered, and says to choose the step or clear the text. A step is found by its name, its number, or both, as in "Boiler insulation (4100)".
+
 ### Limits
 - A dealer sends at most 200 claims in one UTC day, by the time of sending. All of its people count together, and withdrawn claims count. Correcting and withdrawing still work that day.
 - A claim is corrected at most 20 times. A save that changes nothing isn't a correction, and isn't refused. One that picks up a change to the maker's lists is a correction, and ticking the same parts in another order isn't.

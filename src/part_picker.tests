@@ -45,6 +45,20 @@ test "a step that's typed but not picked stops the form, and one that's typed in
   })
 }
 
+test "text that's left in the field still stops the form after another step is taken off" {
+  play(() => {
+    desk = Desk.with_example()
+    tab = desk.ida.open_tab("/machines/{desk.machine}")
+    tab.click("Edit Steam valve (4180)")
+    tab.type(picker, "insulation")
+    tab.press("escape")
+    tab.click(css("dialog [aria-label*=Front]", text: "×"))
+    tab.click("Save")
+    expect tab.value(picker) == "insulation" and tab.texts(css(".field-error")) == [message]
+    expect saved_steps(desk, "4180") == ["Steam wand (4170)", "Front panel (4040)"]
+  })
+}
+
 // ## Whatever is done in the field
 
 table Typing      | text: Str                      | finds: Str? {
