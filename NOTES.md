@@ -65,6 +65,8 @@ Each says what the app does until the owner decides.
 ### Forms
 - A form saves what its user entered, or stops and says why.
 - While "Must come off first" holds text, other than spaces, a part isn't added or saved. The form keeps what was entered, and says to choose the step or clear the text. A step is found by its name, its number, or both, as in "Boiler insulation (4100)".
+- After a reload, or a link and Back, the forms for sending, correcting and adjusting come back with all that was entered. Saving or cancelling ends that. "Find a part" starts empty, so that every tick is in sight.
+- A form that comes back is only its own person's, for its own claim, and never undoes a colleague's newer save without asking.
 
 ### Limits
 - A dealer sends at most 200 claims in one UTC day, by the time of sending. All of its people count together, and withdrawn claims count. Correcting and withdrawing still work that day.

@@ -1,4 +1,5 @@
 // Where either side opens an adjustment of a settled claim.
+import drafts
 import editing { Draft }
 import router
 import text_search
@@ -33,6 +34,7 @@ view AdjustScreen(id: Text) at "/claims/{id}/adjust" in Shell {
       router.push("/claims/{opened}")
     }
   >
+    <drafts.Autosave name="adjustment"/>
     <div class="with-aside">
       <div class="stack roomy">
         <div><label>"Reason" <textarea value={edit @draft.reason} required></textarea></label></div>

@@ -66,9 +66,19 @@ view CorrectionScreen(id: Text) at "/claims/{id}/correct" in Shell {
       router.push("/claims/{id}")
     }
   >
+    <drafts.Autosave name="correction"/>
     <VisitFields entered={edit @draft} models={@models} rate={@rate} own_id={id}>
       <button class="primary" disabled={@shown.amend_refusal is not none}>"Save correction"</button>
-      <button type="button" class="ghost" on.click={router.push("/claims/{id}")}>"Cancel"</button>
+      <button
+        type="button"
+        class="ghost"
+        on.click={
+          form.reset()
+          router.push("/claims/{id}")
+        }
+      >
+        "Cancel"
+      </button>
     </VisitFields>
   </form>
 }
