@@ -63,10 +63,11 @@ Each says what the app does until the owner decides.
 - The rate is always the claim's. A part or step that the claim or a settled adjustment has keeps its saved price, its minutes and what must come off first, even if it was refused or has left the list. Any other is copied from the maker's list when the adjustment is opened.
 
 ### Forms
-- A form saves what its user entered, or stops and says why.
+- A form saves what its user entered, or stops and says why. It never saves a part that nobody ticked.
 - While "Must come off first" holds text, other than spaces, a part isn't added or saved. The form keeps what was entered, and says to choose the step or clear the text. A step is found by its name, its number, or both, as in "Boiler insulation (4100)".
 - After a reload, or a link and Back, the forms for sending, correcting and adjusting come back with all that was entered. Saving or cancelling ends that. "Find a part" starts empty, so that every tick is in sight.
 - A form that comes back is only its own person's, for its own claim, and never undoes a colleague's newer save without asking.
+- Whenever a form's machine changes, the ticks that were made for the old one go. If it takes a colleague's machine, it takes their ticks too, and if it keeps its own machine, it keeps its own ticks, whatever is answered about the parts. Saving then stops, to say that the claim has changed.
 
 ### Limits
 - A dealer sends at most 200 claims in one UTC day, by the time of sending. All of its people count together, and withdrawn claims count. Correcting and withdrawing still work that day.

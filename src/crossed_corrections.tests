@@ -38,6 +38,13 @@ fn saved_choice(desk: Desk, id: Str) -> Choice {
   Choice { machine_id: saved.machine_id, replaced: saved.replaced.sorted() }
 }
 
+// The form stops once for each change that it hasn't yet pointed out, and one may have come with
+// the answer to the last press.
+fn save(tab: BrowserTab) {
+  tab.click("Save correction")
+  if tab.screen().contains("has changed since") { tab.click("Save correction") }
+}
+
 test "ticks for the old machine go when a colleague changes it" {
   play(() => {
     desk = Desk.with_example()
@@ -51,7 +58,7 @@ test "ticks for the old machine go when a colleague changes it" {
     expect tab.is_checked("Part 2 (P-2)")
     expect not tab.is_checked("Part 10 (P-10)") and not tab.is_checked("Part 16 (P-16)")
     if tab.is_visible("Keep mine") { tab.click("Keep mine") }
-    tab.click("Save correction")
+    save(tab)
     expect tab.address() == "/claims/{id}" and saved_choice(desk, id) == theirs
   })
 }
@@ -72,7 +79,13 @@ table Theirs  | model: Str    | ticks: List<PartId> {
 }
 
 // When the first person's page learns of the other's save.
-type Learning = at_saving | while_open | before_a_reload | after_going_back | in_a_new_tab
+type Learning =
+  | at_saving
+  | while_open
+  | before_a_reload
+  | after_going_back
+  | in_a_new_tab
+  | after_taking_over
 
 fn shown_choice(tab: BrowserTab) -> Choice {
   ticks = [cup_tray, 2, heating_element, steam_wand].filter(id => {
@@ -108,6 +121,12 @@ fn cross(
   for label in mine.clicks { tab.click(label) }
   if learning is :after_going_back { tab.click("Payments") }
   if learning is :in_a_new_tab { tab.close() }
+  if learning is :after_taking_over {
+    first = replace(edit tab, desk.ann.open_tab(address))
+    tab.click("Continue here")
+    first.close()
+  }
+
   correct_to(desk, colleague, id, other)
   if learning is :while_open | :before_a_reload { wait(10s) }
   if learning is :before_a_reload { tab.reload() }
@@ -131,8 +150,7 @@ fn cross(
   expect shown == own or shown == other
   if answers == ("Keep mine", "Keep mine") and mine.model != "Esempio Due" { expect shown == own }
   if answers == ("Use theirs", "Use theirs") and theirs is :on_uno { expect shown == other }
-  tab.click("Save correction")
-  if own == other and tab.address() == address { tab.click("Save correction") }
+  save(tab)
   expect saved_choice(desk, id) == shown and desk.shown(id).visit.customer == "Bar Sole"
   tab.close()
 }
@@ -145,12 +163,65 @@ test "a claim is saved with one person's machine and that person's ticks" {
     _ = (add_uno(desk), add_tre(desk))
     for mine in Mine.all {
       for theirs in Theirs.all {
-        for n in 0..4 {
+        may_ask_machine = mine.model == "Tre" and theirs is :on_uno
+        for n in if may_ask_machine { [0, 1, 2, 3][..] } else { [0, 3][..] } {
           answers = (["Keep mine", "Use theirs"][n / 2], ["Keep mine", "Use theirs"][n % 2])
           id = desk.send(desk.ann, [heating_element], "{Int(mine)}-{Int(theirs)}-{n}")
           cross(desk, colleague, id, mine, theirs, learning, answers)
         }
       }
+    }
+  })
+}
+
+test "of two drafts for one claim, each keeps its own machine and ticks" {
+  play(() => {
+    desk = Desk.with_example()
+    (tre, id) = (add_tre(desk), desk.send(desk.ann, [heating_element]))
+    (first, second) =
+      (desk.ann.open_tab("/claims/{id}/correct"), desk.ann.open_tab("/claims/{id}/correct"))
+    if each(true, false) { first.type("Machine", "Tre") }
+    first.click("Steam wand (4170)")
+    firsts = shown_choice(first)
+    second.type("Machine", "Tre")
+    second.click("Heating element (4110)")
+    correct_to(desk, desk.ann, id, Choice { machine_id: desk.machine, replaced: [cup_tray] })
+    for tab in [first, second] { tab.reload() }
+    on_tre = Choice { machine_id: tre, replaced: [heating_element] }
+    expect shown_choice(first) == firsts
+    expect shown_choice(second) == on_tre
+
+    first.click("Continue here")
+    expect shown_choice(first) == on_tre
+  })
+}
+
+test "ticks are kept on a device that has no room to store them" {
+  play(() => {
+    desk = Desk.with_example()
+    (tre, id) = (add_tre(desk), desk.send(desk.ann, [heating_element]))
+    tab = desk.ann.open_tab("/claims/{id}/correct")
+    tab.set_storage_full(true)
+    tab.type("Machine", "Tre")
+    for label in ["Cup tray (4010)", "Steam wand (4170)"] { tab.click(label) }
+    tab.click("Save correction")
+    expect saved_choice(desk, id) == Choice { machine_id: tre, replaced: [cup_tray, steam_wand] }
+  })
+}
+
+test "a person's own earlier correction is never taken for someone else's" {
+  play(() => {
+    desk = Desk.with_example()
+    (_, id) = (add_tre(desk), desk.send(desk.ann, [heating_element]))
+    tab = desk.ann.open_tab("/claims/{id}")
+    for model in ["Tre", "Esempio Due"] {
+      tab.click("Correct")
+      tab.type("Machine", model)
+      tab.reload()
+      tab.click("Steam wand (4170)")
+      tab.click("Save correction")
+      expect tab.address() == "/claims/{id}"
+        and saved_choice(desk, id) == choice_of(desk, model, [steam_wand])
     }
   })
 }

@@ -15,12 +15,13 @@ import ./formats { euros, minutes_text }
 import ./layout { Field }
 import ./statement_views { Totals }
 
-// `own_id` is the claim that's being corrected, if any. The children are the form's buttons.
+// `own_id` is the claim that's being corrected, if any. `on.choose` runs when the person has changed the machine or a tick. The children are the form's buttons.
 pub view VisitFields(
   edit entered: Draft<Visit>,
   models: List<MachineSummary>,
   rate: HourlyRate,
   own_id: Str = "",
+  on.choose,
   children: view(),
 ) {
   live offered = Server.machines.parts_to_tick(@entered.machine_id.text())
@@ -28,9 +29,9 @@ pub view VisitFields(
 
   <div class="with-aside">
     <div class="stack roomy">
-      <VisitDetails entered={edit @entered} models={models} own_id={own_id}/>
+      <VisitDetails entered={edit @entered} models={models} own_id={own_id} on.choose={on.choose()}/>
       if @entered.machine_id.value() is not none and @offered is some(listed) {
-        <PartTicks entered={edit @entered} listed={listed}/>
+        <PartTicks entered={edit @entered} listed={listed} on.choose={on.choose()}/>
       } else {
         <div>
           <p class="empty" form-part={edit @entered.replaced}>
@@ -47,7 +48,7 @@ pub view VisitFields(
   </div>
 }
 
-view VisitDetails(edit entered: Draft<Visit>, models: List<MachineSummary>, own_id: Str) {
+view VisitDetails(edit entered: Draft<Visit>, models: List<MachineSummary>, own_id: Str, on.choose) {
   live answer =
     Server.on_record.of_machine(@entered.machine_id.text(), @entered.serial.value() else "", own_id)
   live recorded = @answer else none
@@ -57,7 +58,7 @@ view VisitDetails(edit entered: Draft<Visit>, models: List<MachineSummary>, own_
       <label>
         "Machine"
         // The same id means another part on another machine, so the ticks can't be kept.
-        <select value={edit @entered.machine_id} on.change={@entered.replaced.clear()}>
+        <select value={edit @entered.machine_id} on.change={@entered.replaced.clear(); on.choose()}>
           <option value="">"Choose…"</option>
           for machine in models { <option value={machine.id}>{machine.model.name}</option> }
         </select>
@@ -123,7 +124,7 @@ view FilledInDate(edit field: Draft<Date>, machine: Text, offered: Date?) {
   />
 }
 
-view PartTicks(edit entered: Draft<Visit>, listed: List<Part>) {
+view PartTicks(edit entered: Draft<Visit>, listed: List<Part>, on.choose) {
   var search = ""
   live matches = listed.filter(
     part => text_search.contains("{part.details.name} {part.details.number}", @search.trim())
@@ -142,7 +143,7 @@ view PartTicks(edit entered: Draft<Visit>, listed: List<Part>) {
         on.keydown.enter.prevent={}
       />
     </div>
-    <UnlistedTicks entered={edit @entered} listed={listed}/>
+    <UnlistedTicks entered={edit @entered} listed={listed} on.choose={on.choose()}/>
     if @matches.is_empty() { <p class="empty">"No parts were found."</p> }
     <div class="ticks">
       for section in Section.all {
@@ -157,6 +158,7 @@ view PartTicks(edit entered: Draft<Visit>, listed: List<Part>) {
                 aria-label={part.label()}
                 value={part.id}
                 checked={edit @entered.replaced}
+                on.change={on.choose()}
               />
               <span>"{part.details.name} " <small>{part.details.number}</small></span>
               <span class="number">{euros(part.details.price)}</span>
@@ -169,7 +171,7 @@ view PartTicks(edit entered: Draft<Visit>, listed: List<Part>) {
 }
 
 // A part that the assessor has removed has no box, so it needs another way to be unticked.
-view UnlistedTicks(edit entered: Draft<Visit>, listed: List<Part>) {
+view UnlistedTicks(edit entered: Draft<Visit>, listed: List<Part>, on.choose) {
   live ids = listed.map(part => some(part.id))
 
   if @entered.replaced.any(tick => not @ids.has(tick.value())) {
@@ -178,7 +180,7 @@ view UnlistedTicks(edit entered: Draft<Visit>, listed: List<Part>) {
       <button
         type="button"
         class="small"
-        on.click={@entered.replaced.retain(tick => @ids.has(tick.value()))}
+        on.click={@entered.replaced.retain(tick => @ids.has(tick.value())); on.choose()}
       >
         "Untick it"
       </button>

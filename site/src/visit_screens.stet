@@ -1,4 +1,5 @@
 // Where a dealer enters a visit, or corrects one.
+import calls { Edit }
 import drafts
 import editing { Draft }
 import router
@@ -7,6 +8,7 @@ import ../../src/claims
 import ../../src/filing
 import ../../src/machines
 import ./layout { Shell }
+import ./own_ticks { own_ticks, Ticks }
 import ./visit_fields { VisitFields }
 
 view NewClaimScreen() at "/claims/new" in Shell {
@@ -52,6 +54,18 @@ view CorrectionScreen(id: Text) at "/claims/{id}/correct" in Shell {
   live rate = await Server.filing.my_rate()
   live models = await Server.machines.list()
   var draft = Draft.of(@shown.visit)
+  live ticks = Ticks { machine_id: @draft.machine_id.text(), parts: @draft.replaced.value() else [] }
+  live own = own_ticks("/claims/{id}/correct", Ticks { machine_id: @shown.visit.machine_id, parts: @shown.visit.replaced })
+  var was_pressed = false
+
+  task keep_ticks_with_machine {
+    restart on @ticks
+
+    parts = @own.made_for(@ticks)
+    if parts == @ticks.parts { return }
+    @draft.replaced.clear()
+    for part in parts { @draft.replaced.add().set(part) }
+  }
 
   <title>"Correct {id}"</title>
   <hgroup>
@@ -62,12 +76,17 @@ view CorrectionScreen(id: Text) at "/claims/{id}/correct" in Shell {
     edits={edit @draft}
     key={id}
     on.submit={
+      if not @was_pressed and @draft.value() is not none {
+        @was_pressed = true
+        if @own.are_crossed { ask_to_check(form) }
+      }
+
       await Server.filing.correct(id, form)
       router.push("/claims/{id}")
     }
   >
     <drafts.Autosave name="correction"/>
-    <VisitFields entered={edit @draft} models={@models} rate={@rate} own_id={id}>
+    <VisitFields entered={edit @draft} models={@models} rate={@rate} own_id={id} on.choose={@own.note(@ticks)}>
       <button class="primary" disabled={@shown.amend_refusal is not none}>"Save correction"</button>
       <button
         type="button"
@@ -81,4 +100,10 @@ view CorrectionScreen(id: Text) at "/claims/{id}/correct" in Shell {
       </button>
     </VisitFields>
   </form>
+}
+
+// A draft that comes back stops by itself only where both people changed the same field. This takes
+// the form's Edit, so that nobody is stopped for both reasons in turn.
+fn ask_to_check(_change: Edit<Visit>) {
+  fail calls.invalid("Someone else has changed this claim's machine or parts. Check both, and save again.")
 }
