@@ -342,6 +342,21 @@ test "a typed date is kept when its draft goes on in a tab that once filled in t
   })
 }
 
+test "a date that another tab typed into the draft is kept, though this tab had filled in the same" {
+  play(() => {
+    desk = desk_with_record()
+    first = new_form(desk.ann, "A-100")
+    first.click("Payments")
+    second = desk.ann.open_tab("/claims/new")
+    second.type("Serial number", "B-200")
+    for date in ["", "2024-05-10"] { second.type("Installed on", date) }
+    second.close()
+    first.visit("/claims/new")
+    first.reload()
+    expect first.value("Serial number") == "B-200" and first.value("Installed on") == "2024-05-10"
+  })
+}
+
 test "a filled-in date follows the serial number on a device that has no room to store it" {
   play(() => {
     tab = new_form(desk_with_record().ann, "B-200")
