@@ -357,6 +357,44 @@ test "a date that another tab typed into the draft is kept, though this tab had 
   })
 }
 
+// What's done to the draft in a second tab, after the first has filled in its date.
+type Elsewhere = looks | types_date | changes_serial | types_date_for_another | changes_serial_back
+
+test "a draft's date follows the serial number only while no other tab has gone on with it" {
+  set_time_limit(5m)
+  play(() => {
+    (desk, elsewhere, is_open) = (desk_with_record(), each(Elsewhere.all), each(true, false))
+    first = new_form(desk.ann, "A-100")
+    if not is_open { first.click("Payments") }
+    second = desk.ann.open_tab("/claims/new")
+    if is_open and elsewhere is not :looks { second.click("Continue here") }
+    if elsewhere is not :looks | :types_date { second.type("Serial number", "B-200") }
+    if elsewhere is :types_date | :types_date_for_another {
+      for date in ["", "2024-05-10"] { second.type("Installed on", date) }
+    }
+
+    if elsewhere is :changes_serial_back { second.type("Serial number", "A-100") }
+    second.close()
+    if not is_open { first.back() }
+    if each(true, false) { first.reload() }
+    if first.is_visible("Continue here") { first.click("Continue here") }
+    expect first.value("Installed on") == "2024-05-10"
+    first.type("Serial number", "C-300")
+    expect first.value("Installed on") == if elsewhere is :looks { "" } else { "2024-05-10" }
+  })
+}
+
+test "two tabs that each fill in the same date both follow their serial numbers" {
+  play(() => {
+    desk = desk_with_record()
+    for tab in [new_form(desk.ann, "A-100"), new_form(desk.ann, "a100")] {
+      expect tab.value("Installed on") == "2024-05-10"
+      tab.type("Serial number", "B-200")
+      expect tab.value("Installed on") == ""
+    }
+  })
+}
+
 test "a filled-in date follows the serial number on a device that has no room to store it" {
   play(() => {
     tab = new_form(desk_with_record().ann, "B-200")
