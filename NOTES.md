@@ -92,7 +92,7 @@ Each says what the app does until the owner decides.
 - A warranty runs from the installation date that the dealer enters, through the same day of its last month.
 - When a claim's installation date is later than the date on record, a notice gives that date and links to its claim. It's on the claim's page, its adjustments' pages, and the forms for sending and correcting, and follows the claims as they stand now. It isn't printed, since an assessor's may name another dealer's claim.
 - If the warranty, counted from the date on record, ended before the visit, the notice says when. A page uses the months that were saved with its claim, as the warning does, and a form uses the machine's months today.
-- A new claim's form fills in "Installed on" with the date on record, once the model and serial number are entered. That follows a change to either, and is emptied if there's then no such date. A date that the dealer typed is never replaced, and the form for correcting fills nothing in. If an unsent claim is continued in another tab, or after its tab was closed, its date is kept as if it had been typed.
+- A new claim's form fills in "Installed on" with the date on record, once the model and serial number are entered. That follows a change to either, and is emptied if there's then no such date. A date that the dealer typed is never replaced, and the form for correcting fills nothing in. If an unsent claim is continued in another tab, or after its tab was closed, its date is kept as if it had been typed, even back in the tab that filled it in. So is a filled-in date that its dealer has since typed on another unsent claim in the same browser.
 - Serial numbers are compared by their letters A to Z and their digits, whatever the case or punctuation, and that includes a search.
 - A claim's page lists up to 20 other claims with its serial number, those whose visits are nearest, and links to the rest. A part that a settled adjustment added counts there as replaced on its visit, even if it was refused, as a claim's own parts do. An adjustment's page has that list too, for the parts that it names.
 - A correction takes its parts from the list. So if a waiting claim's part has been added back, its form says that a ticked part is no longer listed, and the dealer ticks it again.

@@ -1,5 +1,7 @@
 // A visit's fields and its parts to tick, beside an estimate that follows them.
+import drafts
 import editing { Draft }
+import json { Json }
 import storage
 import text_search
 import time { Date }
@@ -93,11 +95,36 @@ view VisitDetails(edit entered: Draft<Visit>, models: List<MachineSummary>, own_
   }
 }
 
+data Fills { all: List<Text> = [] }
+
+Fills is Json
+
 // Follows `offered` until a date is typed. That's none from when `machine` changes until the server
 // answers, so another machine's date is never left in the field.
 view FilledInDate(edit field: Draft<Date>, machine: Text, offered: Date?) {
-  // What was last filled in. The form's draft outlasts a reload, so this has to as well.
-  live filled = storage.slot("filled-in date", Text(""), area: :session, shows_notice: false)
+  // What this tab last filled in, and a random mark. The form's draft outlasts a reload, so this has
+  // to as well. It counts while it's in `standing`, where another tab that has the draft can end it.
+  live own = storage.slot("filled-in date", Text(""), area: :session, shows_notice: false)
+  live standing = storage.slot("standing filled-in dates", Fills {}, shows_notice: false)
+  live filled: Text = if @standing.value.all.has(@own.value) { @own.value.cut(' ').0 } else { "" }
+
+  fn set_filled(date: Str) {
+    (last, next) = (copy @own.value, "{date} {Random.below(1 << 50)}")
+    @own.set(next)
+    @standing.change(fills => {
+      fills.all.retain(fill => fill != last)
+      if not date.is_empty() { fills.all.push(next) }
+    })
+  }
+
+  // Once someone has typed this date, or gone on with it here, no other tab may replace it.
+  task keep {
+    run while @field.text() != @filled and drafts.all.any(it => it.has_form and it.has_new_edits)
+    restart on @field.text()
+
+    kept = Text(@field.text())
+    @standing.change(fills => fills.all.retain(fill => fill.cut(' ').0 != kept))
+  }
 
   task follow {
     restart on machine, offered
@@ -106,12 +133,12 @@ view FilledInDate(edit field: Draft<Date>, machine: Text, offered: Date?) {
     may_change = if @field.text().is_empty() {
       offered is not none
     } else {
-      @field.text() == @filled.value
+      @field.text() == @filled
     }
 
     if not may_change { return }
     editing.enter(edit @field, offered.map(day => "{day}") else "")
-    @filled.set(@field.text())
+    set_filled(@field.text())
   }
 
   <Field
@@ -119,8 +146,8 @@ view FilledInDate(edit field: Draft<Date>, machine: Text, offered: Date?) {
     type="date"
     value={edit @field}
     required
-    on.input={@filled.set("")}
-    on.reset={@filled.set("")}
+    on.input={set_filled("")}
+    on.reset={set_filled("")}
   />
 }
 
