@@ -11,7 +11,8 @@ pub data Machine {
   parts: Parts = [],
   next_part_id: PartId = 1,  // Claims outlive parts, so a removed part's id is never used again.
 
-  // These tell which parts have been added back. A part's number is kept once it's edited or removed.
+  // These tell which parts have been added back. A part's number is kept once it's edited or
+  // removed.
   first_numbers: Map<PartId, PartNumber> = Map(),
   next_id_at_removal: Map<PartId, PartId> = Map(),
 }

@@ -91,7 +91,8 @@ export mutation settle(_: Staff, edit db: State, edit tx: Tx, seen: Seen<ClaimVe
   found.save(edit db, as_settled(saved, tx))
 }
 
-// Each approval is checked, and not just the settling, so that the adjustment can still be withdrawn.
+// Each approval is checked, and not just the settling, so that the adjustment can still be
+// withdrawn.
 fn check_approvals(db: State, saved: Claim) {
   advice = "Refuse the part that needs it. Or, if nothing has a ruling yet, have the adjustment withdrawn and opened again."
   check_paid_once(db, saved, saved.rulings.keys(), advice)

@@ -74,10 +74,9 @@ table group_of(ruling: Ruling?) -> Str {
 
 view PartTicks(edit request: Draft<Request>, choices: Choices) {
   var search = ""
-  live offered =
-    choices.steps
-      .filter(part => may_name(choices.opener, choices.earlier.rulings.get(part.id)))
-      .filter(part => not choices.repeats.has(part.id))
+  live offered = choices.steps
+    .filter(part => may_name(choices.opener, choices.earlier.rulings.get(part.id)))
+    .filter(part => not choices.repeats.has(part.id))
   live ids = @offered.map(part => some(part.id))
   live matches = @offered.filter(
     part => text_search.contains("{part.details.name} {part.details.number}", @search.trim())

@@ -34,7 +34,8 @@ pub helper own_ticks(path: Text, saved: Ticks) {
   }
 
   pub fn note(own: Ticks) {
-    (earlier, choice) = (copy @latest, Choice { path, own, began_from: @latest?.began_from else saved })
+    (earlier, choice) =
+      (copy @latest, Choice { path, own, began_from: @latest?.began_from else saved })
     @latest = choice
     @stored.change(all => {
       if all.find_where(it => it == earlier) is some(at) { _ = all.remove(at) }
@@ -42,7 +43,8 @@ pub helper own_ticks(path: Text, saved: Ticks) {
     })
   }
 
-  // Returns these parts if they were ticked together for this machine, and otherwise some that were.
+  // Returns these parts if they were ticked together for this machine, and otherwise some that
+  // were.
   pub fn made_for(shown: Ticks) -> List<PartId> {
     if @latest?.own == shown or @choices.any(it => it.own == shown) { return shown.parts }
     if shown.machine_id == saved.machine_id { return saved.parts }

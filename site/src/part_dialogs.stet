@@ -52,7 +52,11 @@ pub view PartDialog(machine_id: Text, listed: List<Part>, part: Part, on.close) 
       }
     >
       <h2>"Edit part"</h2>
-      <PartFields details={edit @draft} others={listed.filter(other => other.id != part.id)} search={@search}/>
+      <PartFields
+        details={edit @draft}
+        others={listed.filter(other => other.id != part.id)}
+        search={@search}
+      />
       <p class="muted">"Claims that have already been sent keep their prices and times."</p>
       <DialogButtons submit="Save" on.cancel={on.close()}>
         <button
@@ -75,7 +79,8 @@ pub view PartDialog(machine_id: Text, listed: List<Part>, part: Part, on.close) 
   </Dialog>
 }
 
-// What's typed under "Must come off first". It isn't a step until it's picked, so saving would drop it.
+// What's typed under "Must come off first". It isn't a step until it's picked, so saving would drop
+// it.
 helper step_search() {
   pub var typed = ""
   pub var has_stopped_save = false
@@ -117,7 +122,12 @@ view PartFields(edit details: Draft<PartDetails>, others: List<Part>, search: st
   />
 }
 
-view PartPicker(others: List<Part>, chosen: List<PartId>, search: step_search, on.change: List<PartId>) {
+view PartPicker(
+  others: List<Part>,
+  chosen: List<PartId>,
+  search: step_search,
+  on.change: List<PartId>,
+) {
   live wanted = unicode.trim(search.typed)
   live matches = others.filter(part => {
     text_search.contains(part.label(), @wanted)
@@ -136,7 +146,9 @@ view PartPicker(others: List<Part>, chosen: List<PartId>, search: step_search, o
       on.change={on.change(value.filter_map(option => option.value.to_int()))}
     />
     if search.has_stopped_save {
-      <small id="unpicked" class="field-error" role="alert">"Choose the step from the list, or clear this text."</small>
+      <small id="unpicked" class="field-error" role="alert">
+        "Choose the step from the list, or clear this text."
+      </small>
     }
   </div>
 }

@@ -17,7 +17,8 @@ import ./formats { euros, minutes_text }
 import ./layout { Field }
 import ./statement_views { Totals }
 
-// `own_id` is the claim that's being corrected, if any. `on.choose` runs when the person has changed the machine or a tick. The children are the form's buttons.
+// `own_id` is the claim that's being corrected, if any. `on.choose` runs when the person has
+// changed the machine or a tick. The children are the form's buttons.
 pub view VisitFields(
   edit entered: Draft<Visit>,
   models: List<MachineSummary>,
@@ -31,7 +32,12 @@ pub view VisitFields(
 
   <div class="with-aside">
     <div class="stack roomy">
-      <VisitDetails entered={edit @entered} models={models} own_id={own_id} on.choose={on.choose()}/>
+      <VisitDetails
+        entered={edit @entered}
+        models={models}
+        own_id={own_id}
+        on.choose={on.choose()}
+      />
       if @entered.machine_id.value() is not none and @offered is some(listed) {
         <PartTicks entered={edit @entered} listed={listed} on.choose={on.choose()}/>
       } else {
@@ -50,7 +56,12 @@ pub view VisitFields(
   </div>
 }
 
-view VisitDetails(edit entered: Draft<Visit>, models: List<MachineSummary>, own_id: Str, on.choose) {
+view VisitDetails(
+  edit entered: Draft<Visit>,
+  models: List<MachineSummary>,
+  own_id: Str,
+  on.choose,
+) {
   live answer =
     Server.on_record.of_machine(@entered.machine_id.text(), @entered.serial.value() else "", own_id)
   live recorded = @answer else none
@@ -60,7 +71,13 @@ view VisitDetails(edit entered: Draft<Visit>, models: List<MachineSummary>, own_
       <label>
         "Machine"
         // The same id means another part on another machine, so the ticks can't be kept.
-        <select value={edit @entered.machine_id} on.change={@entered.replaced.clear(); on.choose()}>
+        <select
+          value={edit @entered.machine_id}
+          on.change={
+            @entered.replaced.clear()
+            on.choose()
+          }
+        >
           <option value="">"Choose…"</option>
           for machine in models { <option value={machine.id}>{machine.model.name}</option> }
         </select>
@@ -102,8 +119,9 @@ Fills is Json
 // Follows `offered` until a date is typed. That's none from when `machine` changes until the server
 // answers, so another machine's date is never left in the field.
 view FilledInDate(edit field: Draft<Date>, machine: Text, offered: Date?) {
-  // What this tab last filled in, and a random mark. The form's draft outlasts a reload, so this has
-  // to as well. It counts while it's in `standing`, where another tab that has the draft can end it.
+  // What this tab last filled in, and a random mark. The form's draft outlasts a reload, so this
+  // has to as well. It counts while it's in `standing`, where another tab that has the draft can
+  // end it.
   live own = storage.slot("filled-in date", Text(""), area: :session, shows_notice: false)
   live standing = storage.slot("standing filled-in dates", Fills {}, shows_notice: false)
   live filled: Text = if @standing.value.all.has(@own.value) { @own.value.cut(' ').0 } else { "" }
@@ -207,7 +225,10 @@ view UnlistedTicks(edit entered: Draft<Visit>, listed: List<Part>, on.choose) {
       <button
         type="button"
         class="small"
-        on.click={@entered.replaced.retain(tick => @ids.has(tick.value())); on.choose()}
+        on.click={
+          @entered.replaced.retain(tick => @ids.has(tick.value()))
+          on.choose()
+        }
       >
         "Untick it"
       </button>

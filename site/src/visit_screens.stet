@@ -54,8 +54,16 @@ view CorrectionScreen(id: Text) at "/claims/{id}/correct" in Shell {
   live rate = await Server.filing.my_rate()
   live models = await Server.machines.list()
   var draft = Draft.of(@shown.visit)
-  live ticks = Ticks { machine_id: @draft.machine_id.text(), parts: @draft.replaced.value() else [] }
-  live own = own_ticks("/claims/{id}/correct", Ticks { machine_id: @shown.visit.machine_id, parts: @shown.visit.replaced })
+  live ticks = Ticks {
+    machine_id: @draft.machine_id.text(),
+    parts: @draft.replaced.value() else [],
+  }
+
+  live own = own_ticks("/claims/{id}/correct", Ticks {
+    machine_id: @shown.visit.machine_id,
+    parts: @shown.visit.replaced,
+  })
+
   var was_pressed = false
 
   task keep_ticks_with_machine {
@@ -86,7 +94,13 @@ view CorrectionScreen(id: Text) at "/claims/{id}/correct" in Shell {
     }
   >
     <drafts.Autosave name="correction"/>
-    <VisitFields entered={edit @draft} models={@models} rate={@rate} own_id={id} on.choose={@own.note(@ticks)}>
+    <VisitFields
+      entered={edit @draft}
+      models={@models}
+      rate={@rate}
+      own_id={id}
+      on.choose={@own.note(@ticks)}
+    >
       <button class="primary" disabled={@shown.amend_refusal is not none}>"Save correction"</button>
       <button
         type="button"
@@ -105,5 +119,7 @@ view CorrectionScreen(id: Text) at "/claims/{id}/correct" in Shell {
 // A draft that comes back stops by itself only where both people changed the same field. This takes
 // the form's Edit, so that nobody is stopped for both reasons in turn.
 fn ask_to_check(_change: Edit<Visit>) {
-  fail calls.invalid("Someone else has changed this claim's machine or parts. Check both, and save again.")
+  fail calls.invalid(
+    "Someone else has changed this claim's machine or parts. Check both, and save again."
+  )
 }
