@@ -3,7 +3,8 @@
 import calls
 import server/backend { Now, Tx, User }
 import server/private_rows { Private }
-import ../share/parts { PartId, Parts, Steps }
+import ../share/machine { Machine }
+import ../share/parts { PartId, Steps }
 import ../share/payment { HourlyRate }
 import ../share/ruling { Reason, Status }
 import ../share/standing { may_name, Opener, Standing }
@@ -87,7 +88,7 @@ export mutation open(edit db: State, edit tx: Tx, claim_id: Text, request: Reque
   }
 
   claim if succeeds and db.claims.row(result) is some(saved) {
-    (old db).is_next_adjustment(result, saved)
+    if (old db).is_next_adjustment(result, saved) returns is_next { is_next }
   }
 
   claim if succeeds
@@ -109,12 +110,11 @@ export mutation open(edit db: State, edit tx: Tx, claim_id: Text, request: Reque
   past = past_to_adjust(latest, viewer, tx.now)
   prove opener is :assessor or (past.has_room_for_dealer() and past.is_in_time(tx.now))
   adjustment = Adjustment { claim_id, number: count + 1, opener, reason: request.reason, past }
-  listed = as_known_to(adjustment.past.standing, db.machine(latest.saved.visit.machine_id))
-  next = following(latest.saved, adjustment, request.named, listed, Event(tx, :sent))
-  check_paid_once(db, next, request.named, "Untick the part that needs it.")
+  machine = db.machine(latest.saved.visit.machine_id)
+  next = following(latest.saved, adjustment, request.named, machine, Event(tx, :sent))
   (id, stored) = (adjustment_id(claim_id, count + 1), Private(latest.dealer_code, next))
-  prove follows(latest.saved, opened(stored), listed)
-  prove db.is_next_adjustment(id, stored)
+  prove follows(latest.saved, opened(stored), machine)
+  prove if db.is_next_adjustment(id, stored) returns is_next { is_next }
   db.claims.insert(id, stored)
   id
 }
@@ -123,11 +123,11 @@ fn following(
   previous: Claim,
   adjustment: Adjustment,
   named: Named,
-  listed: Parts,
+  machine: Machine,
   opening: Event,
 ) -> Claim {
   proved require identical(past_after(previous), some(adjustment.past))
-  claim if succeeds { follows(previous, result, listed) }
+  claim if succeeds { follows(previous, result, machine) }
   claim if succeeds { identical(result.adjustment, some(adjustment)) }
   claim if succeeds {
     result.visit.replaced == named and result.visit.machine_id == previous.visit.machine_id
@@ -135,8 +135,16 @@ fn following(
 
   claim if succeeds { result.status is :waiting and result.history == [opening] }
 
-  steps = adjustment.past.standing.steps_after(listed, named)
-  check_named(adjustment.opener, adjustment.past.standing, steps, named)
+  earlier = adjustment.past.standing
+  steps = earlier.steps_after(as_known_to(earlier, machine), named)
+  check_named(adjustment.opener, earlier, steps, named)
+  check_paid_once(
+    earlier,
+    machine,
+    steps,
+    earlier.payable(named, Map()),
+    "Untick the part that needs it.",
+  )
   Claim {
     visit: Visit { ..previous.visit, replaced: named },
     terms: Terms { ..previous.terms, steps },

@@ -94,8 +94,10 @@ export mutation settle(_: Staff, edit db: State, edit tx: Tx, seen: Seen<ClaimVe
 // Each approval is checked, and not just the settling, so that the adjustment can still be
 // withdrawn.
 fn check_approvals(db: State, saved: Claim) {
+  earlier = saved.adjustment?.past.standing else return
+  approved = earlier.payable(saved.rulings.keys(), saved.rulings)
   advice = "Refuse the part that needs it. Or, if nothing has a ruling yet, have the adjustment withdrawn and opened again."
-  check_paid_once(db, saved, saved.rulings.keys(), advice)
+  check_paid_once(earlier, db.machine(saved.visit.machine_id), saved.terms.steps, approved, advice)
 }
 
 fn as_settled(saved: Claim, tx: Tx) -> Claim {

@@ -5,8 +5,6 @@ import unicode { name_key }
 import ../share/machine { Machine }
 import ../share/parts { Part, PartDetails, PartId, Parts, Steps, steps_for }
 import ../share/standing { Standing }
-import ./saved_claim { Claim }
-import ./state { State }
 
 // Gives the id that each of these saved steps last had on its machine's list.
 fn latest_ids(machine: Machine, saved: [Part]) -> List<PartId> {
@@ -40,10 +38,14 @@ fn ids_by_first_number(machine: Machine, saved: [Part]) -> Map<Text, List<PartId
 
 // If the visit has a part twice, the one that's been paid for stands for it.
 fn own_ids_by_latest(visit: Standing, machine: Machine) -> Map<PartId, PartId> {
+  claim every _, own in result { visit.steps.any(step => step.id == own) }
+
   (parts, steps) = paid_for(visit.steps, visit.payable([], Map()))
   in_order = parts + steps + visit.steps
   var own_ids = Map<PartId, PartId>()
   for at, latest in latest_ids(machine, in_order) {
+    invariant every _, own in own_ids { visit.steps.any(step => step.id == own) }
+
     _ = own_ids.get_or_insert(latest, in_order[at].id)
   }
 
@@ -58,6 +60,23 @@ fn paid_for(steps: Steps, approved: [PartId]) -> (List<Part>, List<Part>) {
 
 // The maker's list, with the visit's own id for each part that has been added back.
 pub fn as_known_to(visit: Standing, machine: Machine) -> Parts {
+  // Only ids change, and only to the visit's own.
+  claim result.size == machine.parts.size
+  claim every at in 0..result.size {
+    result[at].details
+      == PartDetails { ..machine.parts[at].details, behind: result[at].details.behind }
+  }
+
+  claim every at in 0..result.size {
+    result[at].id == machine.parts[at].id or visit.steps.any(step => step.id == result[at].id)
+  }
+
+  claim every at in 0..result.size {
+    every other in 0..result.size {
+      result[at].is_behind(result[other].id) == machine.parts[at].is_behind(machine.parts[other].id)
+    }
+  }
+
   own_ids = own_ids_by_latest(visit, machine)
   known = machine.parts.map(part => Part {
     id: own_ids.get(part.id) else part.id,
@@ -94,13 +113,16 @@ pub fn unpaid_repeats(visit: Standing, machine: Machine) -> List<PartId> {
   visit.steps.map(step => step.id).filter(id => not kept.has(id))
 }
 
-// Fails if this is an adjustment that pays something a second time, when only `counted` of the
-// parts that it names are counted.
-pub fn check_paid_once(db: State, saved: Claim, counted: [PartId], advice: Str) {
-  earlier = saved.adjustment?.past.standing else return
-  machine = db.machine(saved.visit.machine_id)
-  (parts_before, steps_before) = paid_for(saved.terms.steps, earlier.payable([], Map()))
-  (parts, steps) = paid_for(saved.terms.steps, earlier.payable(counted, saved.rulings))
+// Fails if paying the visit for `approved` would pay something a second time.
+pub fn check_paid_once(
+  visit: Standing,
+  machine: Machine,
+  all_steps: Steps,
+  approved: [PartId],
+  advice: Str,
+) {
+  (parts_before, steps_before) = paid_for(all_steps, visit.payable([], Map()))
+  (parts, steps) = paid_for(all_steps, approved)
   for (before, after) in [(parts_before, parts), (steps_before, steps)] {
     part = new_repeat(machine, before, after) else continue
     fail calls.invalid(

@@ -5,10 +5,11 @@
 // Each one carries on from the one before it, or from the claim, and saves how things stood then.
 // So it can be shown and priced by itself, however many there are.
 import time { Date }
-import ../share/parts { Part }
+import ../share/machine { Machine }
 import ../share/ruling { Reason }
 import ../share/standing { may_name, Opener, Standing }
 import ../share/visit { Visit }
+import ./same_part { as_known_to }
 import ./saved_claim { Claim }
 
 // These limit a dealer. An assessor has no limit or deadline.
@@ -72,10 +73,11 @@ pub fn standing_after(saved: Claim) -> Standing? {
   earlier.after(saved.terms.steps, saved.rulings, paid)
 }
 
-// Whether `next` may be opened after `previous`, when the machine has these parts.
-pub fn follows(previous: Claim, next: Claim, listed: [Part]) -> Bool {
+// Whether `next` may be opened after `previous`, when its machine is like this.
+pub fn follows(previous: Claim, next: Claim, machine: Machine) -> Bool {
   adjustment = next.adjustment else return false
   (earlier, steps) = (adjustment.past.standing, next.terms.steps)
+  listed = as_known_to(earlier, machine)
   past_after(previous) == adjustment.past
     and next.visit == Visit { ..previous.visit, replaced: next.visit.replaced }
     and next.terms.model == previous.terms.model

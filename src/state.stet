@@ -12,7 +12,6 @@ import ../share/parts { is_needed_for, PartId }
 import ../share/ruling { Ruling }
 import ../share/visit { Visit }
 import ./roles { Role }
-import ./same_part { as_known_to }
 import ./saved_adjustment { adjustment_id, follows }
 import ./saved_claim {
   Claim, ClaimIndexes, edits_no_adjustment, is_assessors_change, is_assessors_withdrawal,
@@ -308,7 +307,7 @@ pub fn State.is_next_adjustment(self, id: Str, next: Private<Claim>) -> Bool {
   listed = @machines.get(opened(next).visit.machine_id) else return false
   opened(first).adjustment is none
     and previous.owner == next.owner
-    and follows(opened(previous), opened(next), as_known_to(adjustment.past.standing, listed))
+    and follows(opened(previous), opened(next), listed)
 }
 
 // A claim keeps only some of its machine's parts. Whichever of its repairs are approved, that copy

@@ -32,6 +32,22 @@ def check_largest_adjustments(admin):
     assert overview["paid_in_all"] == worth and len(overview["adjustments"]) == MANY + 4
     assert len(timed("the form", lambda: admin("adjusting/choices", claim_id=claim))["steps"]) == 4 * PARTS
     assert timed("the list", lambda: dealer("claim_list/page", shelf="everything", query={}))["total"] == MANY + 5
+    check_whole_list_added_back(admin, dealer, machine, claim)
+
+
+# The last list comes back under the same numbers, with new ids, and 20 more visits claim all of it.
+def check_whole_list_added_back(admin, dealer, machine, claim):
+    listed = admin("machines/parts_list", id=machine)["parts"]
+    for part in reversed(listed):
+        admin("machines/remove_part", id=machine, seen=part)
+    for part in listed:
+        admin("machines/add_part", id=machine, details=part["details"] | {"behind": [step + PARTS for step in part["details"]["behind"]]})
+
+    assert len(timed("the form, with a list that's added back", lambda: dealer("adjusting/choices", claim_id=claim))["steps"]) == 4 * PARTS
+    for day in range(1, 21):
+        send_claim(dealer, machine, "ALL", [part["id"] + PARTS for part in listed], day)
+    others = timed("the same serial number", lambda: admin("background/of_claim", id=claim))["other_claims"]
+    assert [len(other["same_parts"]) for other in others] == [PARTS] * 20
 
 
 with serving("data") as admin:
