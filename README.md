@@ -40,9 +40,9 @@ About the sums, for every parts list and every set of rulings:
 - Approving another part never lowers the time, and one visit never gets more time than the same repairs would on two.
 
 About adjustments:
-- Once one is settled, the visit has been paid just what one claim would pay for the parts that then stand approved: their prices, each step that they need once, and labor rounded once at the claim's rate.
+- Once one is settled, the visit has been paid just what one claim would pay for the parts that then stand approved: their prices, each step that they need once, and labor rounded once at the claim's rate. †
 - A claim has only one open at a time, which starts from where the last one, or the claim, left off. What it counts as already paid is the sum of their settled totals, so a withdrawn one adds nothing.
-- It keeps the claim's dealer, visit and rate, and every step that the visit had. Any other step is as the maker's list has it when it's opened.
+- It keeps the claim's dealer, visit and rate, and every step that the visit had. Any other step is as the maker's list has it when it's opened, except that it may come after the visit's own copy of a part that was added back. †
 - A dealer can't name a part that stands approved, and an assessor can't name one that has no ruling. †
 - It's saved with the reason and parts that the server received, and is never edited.
 - Only the side that opened it withdraws it, and only before any ruling.
@@ -82,7 +82,8 @@ About who sees what:
 - Asking for a claim's statement gives that claim's own. Neither the reply nor a refusal depends on another dealer's claims, or on whether they exist. For the history, "Same serial number", the list of adjustments and the form for one, that's only tested.
 
 ### Where the proofs stop
-- They start once a request has been signed in, and end at the values that are sent to the page. So they don't show that a form sends what was entered, and [REVIEWS.md](REVIEWS.md) has cases where it doesn't. They take the store on trust.
+- They start once a request has been signed in, and end at the values that are sent to the page. So that a form sends what was entered is only tested. They take the store on trust.
+- † **A part that's added back.** The proofs know a part by its id, so "once" in them means once for each id. Which listed parts are the same as a visit's is only tested.
 - † **A statement's lines** are proved right for the parts and rulings that they're made from. That a saved claim's or adjustment's statement has those lines is only tested, and so is that an adjustment's lines add up to its amounts.
 - † **The limits, and which parts each side may name,** are proved to be checked every time. That each check is the right one is only tested, including its number and the day that the 90 are counted from.
 - † **A correction** is proved to be saved unless the server finds it the same as the claim. That comparison is only tested.
@@ -91,6 +92,7 @@ About who sees what:
 
 ## What's checked as it runs
 - On every save: a parts list has no loop, a new or edited part names each step once, a visit has one claim, a dealer isn't given another's name, a refusal has a reason, a settled claim has its amounts and a ruling on every part, and only an assessor sets someone else's name. The proved rules about changes are checked then too.
+- When an adjustment is opened, approved or settled: it pays no part or step a second time under another id. Only a visit that an earlier release adjusted should be able to fail that.
 - When a new release starts: each saved claim's status agrees with its history, which the months rest on, and its rulings are on its own parts.
 
 ## What's only tested
@@ -103,17 +105,19 @@ About who sees what:
 - The names and marks on a statement's lines, the time saved by sharing steps, finding, sorting and paging the list of claims, its other columns, and the warranty warning. A settled statement's lines are still worked out from its saved parts and rulings.
 - The amounts of the claims that the first release settled. src/first_release.stet has its own copy of that release's sums, which `stet check` won't let change. The tests start on a data folder that it wrote, in test/first_release, and adjust a claim from that and from test/second_release.
 - Writing the spreadsheet from the proved rows, and the month's grand totals, which the page adds up.
+- That a part that's added back is paid once, and named under "Same serial number". src/same_part.tests edits lists at random, and also starts on test/third_release, whose adjustments have one part twice.
+- That the forms come back whole, that ticks stay with their machine when two corrections cross, that a typed date is kept, and that a step that isn't picked stops its form.
 - Accounts, stale screens, races, lost replies, crashes, and everything on the page, including that each table fits a phone that's 390 pixels wide. Each race is tried in only 4 to 18 orders.
 
 src/routes.tests plays generated actions on both the server and a plain model, and compares what's accepted, each claim's and adjustment's amount, what each visit has been paid in all, each person's notices, and each month's spreadsheet.
 
 test/full_size.py runs the built server with a 500-part machine and 3,000 claims from one dealer, settles 500 of them, and sends the longest searches and sort orders. test/flood.py has one dealer send 1,200 of the largest claims, all for one machine, and tries every query that a dealer may call. A day allows only 200, so both send theirs to testing/days_ago.stet, which serves the same routes with its clock set back, and which they build with `stet`. Each tab of the claims list reads all of its claims, one at a time, so it slows as they grow: about 15 ms for 3,000, 0.15 s for that flood, and 0.7 s for 300,000 ordinary ones. Finding the date on record reads all of the machine's claims in the same way, which takes under 0.2 s for that flood.
 
-test/largest_adjustments.py takes a visit to 2,000 parts, which is the most that it can have, names them all, and adds 200 more adjustments. Each request there takes under 0.1 s. An adjustment saves the visit's steps twice, as they were and as they are, so it takes about twice the room of its claim.
+test/largest_adjustments.py takes a visit to 2,000 parts, which is the most that it can have, names them all, adds 200 more adjustments, and then removes the whole list and adds it back. Each request there takes under 0.1 s. An adjustment saves the visit's steps twice, as they were and as they are, so it takes about twice the room of its claim.
 
 ## The code
 - share/ has what both sides use. Start at parts.stet, then payment.stet, standing.stet and statement.stet.
-- src/ is the server. state.stet, saved_claim.stet and saved_adjustment.stet have the data and its rules, first_release.stet reads older claims, and access.stet says who may do what. filing.stet is the dealer's side, assessing.stet the assessor's, and adjusting.stet opens adjustments. on_record.stet finds the date on record, payments.stet has the months, and privacy.stet is only a proof.
+- src/ is the server. state.stet, saved_claim.stet and saved_adjustment.stet have the data and its rules, first_release.stet reads older claims, and access.stet says who may do what. filing.stet is the dealer's side, assessing.stet the assessor's, and adjusting.stet opens adjustments. same_part.stet recognizes a part that was added back, on_record.stet finds the date on record, payments.stet has the months, and privacy.stet is only a proof.
 - site/ is the page, which starts in site/src/app.stet.
 
 The page uses Stet's look, data tables, dialogs, tabs, menus, toasts, icons and MultiSelect. It leaves out tree_view, since a part can be behind several others and so has no one place in a tree. Parts are ticked in plain boxes in place of a MultiSelect, so that each group's parts and prices are seen at once.
@@ -121,7 +125,7 @@ The page uses Stet's look, data tables, dialogs, tabs, menus, toasts, icons and 
 ## Putting it online
 Stet's pages are experimental, and `stet doc KNOWN.pages` lists their known bugs.
 
-**Take a backup before you upgrade to adjustments,** since an earlier release can't read one.
+**Take a backup before you upgrade,** since an earlier release can't read an adjustment, or a machine that this one has saved. If an open adjustment needs a part that was removed and added back, leave it without a ruling, and have it withdrawn and opened again after the upgrade. NOTES.md says why, under its open question.
 
 **If you're upgrading from the first release,** which didn't save settled amounts, take a backup first, since that release can't start again once this one has saved a claim. Assessors could invite people then, and those accounts and invitations still work, so have an admin check the list at /people.
 

@@ -1,4 +1,5 @@
 # Reviews
+Bugs 1 to 5 below have since been fixed. The gaps for the owner stay as they are.
 
 ## January 9, 2027, at 0423085
 There are two bugs, both in the forms, and both seen in Chromium against the built server. I found no wrong amount on the server, and no way for a dealer to see another's claims.
