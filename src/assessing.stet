@@ -87,8 +87,10 @@ export mutation settle(_: Staff, edit db: State, edit tx: Tx, seen: Seen<ClaimVe
     fail calls.invalid("Approve or refuse every part before you settle the {saved.noun()}.")
   }
 
+  settled = as_settled(saved, tx)
+  prove settled.adjustment is not none or settled.pays_for_approved_parts(saved.payment())
   check_approvals(db, saved)
-  found.save(edit db, as_settled(saved, tx))
+  found.save(edit db, settled)
 }
 
 // Each approval is checked, and not just the settling, so that the adjustment can still be
