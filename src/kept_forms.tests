@@ -118,10 +118,10 @@ fn Form.enter_something(self, tab: BrowserTab, edit rng: random.Rng) {
   }
 }
 
-test "a form comes back just as one that was never left" (seed: u64) {
+test "a form comes back just as one that was never left" {
   set_time_limit(5m)
   play(() => {
-    desk = desk_with_forms()
+    (desk, seed) = (desk_with_forms(), u64(each(0..8)))
     for form in Form.all {
       (left, stayed) = (desk.ann.open_tab(form.address), signed_in("ann").open_tab(form.address))
       var rng = random.new(seed)
