@@ -1,10 +1,5 @@
 # Notes
 
-## Open questions
-Each says what the app does until the owner decides.
-
-- **What should be done for a visit in which an earlier release saved one part twice?** Its settled amounts stay, and an assessor can take the second payment back by an adjustment. Nothing more is paid twice: opening, approving or settling such an adjustment is refused. One that's still waiting can be withdrawn and opened again, and then pays the right amount. But once it has a ruling, a part that's behind the second copy of a paid step can only be refused, so the dealer can't be paid for that part through the desk.
-
 ## Rules that always hold
 ### Who sees and does what
 - **A dealer's people** see the parts lists, and their own dealer's rate, claims and payments. They send, correct, withdraw and adjust that dealer's claims.

@@ -6,7 +6,7 @@ A settled claim is never reopened. To appeal a refusal, add a forgotten part or 
 
 A machine's **date on record** is the earliest installation date on its other claims. A new claim's form fills it in, and a claim that gives a later one gets a notice, but isn't refused. An assessor's comes from every dealer's claims, and a dealer's only from their own.
 
-[SPEC.md](SPEC.md) is the brief, and [NOTES.md](NOTES.md) has the rules and the open questions.
+[SPEC.md](SPEC.md) is the brief, and [NOTES.md](NOTES.md) has the rules.
 
 ## Starting it
 
@@ -125,7 +125,9 @@ The page uses Stet's look, data tables, dialogs, tabs, menus, toasts, icons and 
 ## Putting it online
 Stet's pages are experimental, and `stet doc KNOWN.pages` lists their known bugs.
 
-**Take a backup before you upgrade,** since an earlier release can't read an adjustment, or a machine that this one has saved. If an open adjustment needs a part that was removed and added back, leave it without a ruling, and have it withdrawn and opened again after the upgrade. NOTES.md says why, under its open question.
+**Take a backup before you upgrade,** since an earlier release can't read an adjustment, or a machine that this one has saved.
+
+**An earlier release may have saved one part twice on a visit,** if that part was removed from its list and added back. What's settled stays, and an assessor can take a second payment back by an adjustment. The desk refuses to open, approve or settle an adjustment that would pay anything more twice. So leave such an adjustment without a ruling, and after the upgrade have it withdrawn and opened again, which pays the right amount. Once it has a ruling, a part that's behind the second copy of a paid step can only be refused, and the desk can't pay the dealer for it.
 
 **If you're upgrading from the first release,** which didn't save settled amounts, take a backup first, since that release can't start again once this one has saved a claim. Assessors could invite people then, and those accounts and invitations still work, so have an admin check the list at /people.
 
