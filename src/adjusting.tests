@@ -11,20 +11,16 @@ import ./example_machine {
   side_panels,
 }
 import ./filing
-import ./machines { change_part, saved_part }
+import ./machines { change_part, take_off }
 import ./main { play }
 import ./people { invited }
 import ./claims { ClaimVersion }
 
 with scenarios
 
-pub fn refused_element() -> Desk {
-  Desk.with_settled([group_solenoid, safety_thermostat], refused: [heating_element])
-}
-
 test "an appeal pays for the part and the steps that weren't paid, or nothing if it's refused" {
   play(() => {
-    desk = refused_element()
+    desk = Desk.with_refused_element()
     as_it_was = desk.shown("ROS-0001")
     expect desk.amounts("ROS-0001") == "71, 76.10, 59.17, 135.27"
     id = desk.ann.send(opening([heating_element]))
@@ -61,10 +57,9 @@ test "the visit keeps its rate and its steps, and any other part is copied as th
 
 test "a part or a step that has left the list can still be named, at its saved price" {
   play(() => {
-    desk = refused_element()
+    desk = Desk.with_refused_element()
     for id in [heating_element, safety_thermostat, boiler_insulation] {
-      listed = saved_part(desk.ida, desk.machine, id)
-      desk.ida.send(Server.machines.remove_part(desk.machine, Seen.of(listed)))
+      _ = take_off(desk.ida, desk.machine, id)
     }
 
     expect desk.decide(desk.ann.send(opening([heating_element, boiler_insulation])))
@@ -108,7 +103,7 @@ test "an assessor's adjustment can go both ways at once, and the dealer can only
 
 test "only a settled claim can be adjusted" {
   play(() => {
-    desk = refused_element()
+    desk = Desk.with_refused_element()
     ids = ["B", "C", "D"].map(serial => desk.send(desk.ann, [cup_tray], serial))
     desk.rule(ids[1], cup_tray, limescale)
     desk.ann.send(Server.filing.withdraw(desk.seen(ids[2])))
@@ -130,7 +125,7 @@ test "only a settled claim can be adjusted" {
 
 test "an adjustment with the wrong parts or no reason is refused, and uses up no number" {
   play(() => {
-    desk = refused_element()
+    desk = Desk.with_refused_element()
     expect desk.ann.send(opening([heating_element, safety_thermostat])) fails e
       and e.message == "Safety thermostat (4120) already stands approved."
     expect desk.ann.send(opening([99])) fails e
@@ -166,7 +161,7 @@ fn post_opening(person: TestClient, reason: Str, named: Str) -> Reply {
 
 test "an adjustment is never edited, and is withdrawn only by its own side, before any ruling" {
   play(() => {
-    desk = refused_element()
+    desk = Desk.with_refused_element()
     (opener, other) = each((copy desk.ann, copy desk.ida), (copy desk.ida, copy desk.ann))
     first = opener.send(opening([heating_element]))
     expect opener.send(desk.correction(first, [cup_tray])) fails e
@@ -191,7 +186,7 @@ test "an adjustment is never edited, and is withdrawn only by its own side, befo
 
 test "another dealer gets the same answer as for a number that doesn't exist" {
   play(() => {
-    desk = refused_element()
+    desk = Desk.with_refused_element()
     seen = desk.seen(desk.ann.send(opening([heating_element]))).value
     for id in ["ROS-0001", "ROS-0001-A1", "ROS-0001-A2"] {
       missing = "There's no such claim."
@@ -223,7 +218,7 @@ fn expect_barred(desk: Desk, names: [Str], id: Str) {
 test "nobody who sent the claim, or opened or withdrew a dealer's adjustment, rules on one" {
   set_time_limit(2m)
   play(() => {
-    (desk, appeal) = (refused_element(), opening([heating_element]))
+    (desk, appeal) = (Desk.with_refused_element(), opening([heating_element]))
     people = ["Al", "Cy", "Di", "Ed"].map(name => invited(name, employer: "ROS"))
     people[1].0.send(Server.filing.withdraw(desk.seen(people[0].0.send(appeal))))
     second = people[2].0.send(appeal)
@@ -281,7 +276,7 @@ test "nobody who sent or corrected the claim, or opened or withdrew an appeal, a
 test "of two adjustments that are opened at once, one is saved" {
   set_time_limit(2m)
   play(() => {
-    desk = refused_element()
+    desk = Desk.with_refused_element()
     people = [copy desk.ann, copy desk.ida]
     replies = simulate(only: [], () => tasks.map_index(2, i => people[i].post_call(opening([
       heating_element,
@@ -294,7 +289,7 @@ test "of two adjustments that are opened at once, one is saved" {
 test "of a withdrawal and a first ruling that cross, exactly one is saved" {
   set_time_limit(2m)
   play(() => {
-    desk = refused_element()
+    desk = Desk.with_refused_element()
     id = desk.ann.send(opening([heating_element]))
     people = [copy desk.ann, copy desk.ida]
     decisions = [

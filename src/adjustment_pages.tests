@@ -3,12 +3,11 @@ import calls { Seen }
 import test_tabs { BrowserTab, css }
 import server/scenarios { becomes_true }
 import ./account { signed_in }
-import ./adjusting { refused_element }
-import ./claims { totals }
 import ./desk { Desk, opening }
 import ./example_machine { heating_element, pressure_switch, safety_thermostat }
-import ./machines { saved_part }
-import ./main { play, rows }
+import ./machines { take_off }
+import ./main { play }
+import ./pages { rows, ticks, totals }
 import ./filing
 import ./people { invited }
 
@@ -16,7 +15,7 @@ with scenarios, test_tabs
 
 test "an appeal's statement has its reason, its rulings, and the steps that are gained or were paid" {
   play(() => {
-    desk = refused_element()
+    desk = Desk.with_refused_element()
     desk.settle(desk.ann.send(opening([heating_element])))
     tab = desk.ann.open_tab("/claims/ROS-0001-A1")
     expect tab.texts(css("h1")) == ["Adjustment ROS-0001-A1 Settled"]
@@ -85,7 +84,7 @@ test "a dealer can withdraw their adjustment, but not correct it" {
 
 test "a claim's page keeps its statement, and adds its adjustments and what's been paid in all" {
   play(() => {
-    desk = refused_element()
+    desk = Desk.with_refused_element()
     tab = desk.ann.open_tab("/claims/ROS-0001")
     statement = (rows(tab, "Parts replaced"), rows(tab, "Labor"), totals(tab))
     expect tab.texts(css(".paid-in-all")) == ["This visit has been paid €135.27 in all."]
@@ -111,13 +110,9 @@ test "a claim's page keeps its statement, and adds its adjustments and what's be
 
 // ## Opening one
 
-pub fn ticks(tab: BrowserTab) -> List<Text> {
-  tab.texts(css(".ticks legend, .ticks label > span:not(.number)"))
-}
-
 test "a dealer appeals one part and adds another, from the claim's page" {
   play(() => {
-    desk = refused_element()
+    desk = Desk.with_refused_element()
     tab = desk.ann.open_tab("/claims/ROS-0001")
     tab.click("Adjust")
     expect ticks(tab)[..4] == ["Refused", "Heating element 4110", "Not claimed", "Cup tray 4010"]
@@ -195,12 +190,11 @@ test "someone who changed sides can't open or withdraw an adjustment of the clai
 
 test "a ticked part that leaves the list can be unticked" {
   play(() => {
-    desk = refused_element()
+    desk = Desk.with_refused_element()
     tab = desk.ann.open_tab("/claims/ROS-0001/adjust")
     tab.type("Reason", "It had burnt out.")
     for label in ["Pressure switch (4190)", "Heating element (4110)"] { tab.click(label) }
-    listed = saved_part(desk.ida, desk.machine, pressure_switch)
-    desk.ida.send(Server.machines.remove_part(desk.machine, Seen.of(listed)))
+    _ = take_off(desk.ida, desk.machine, pressure_switch)
     expect becomes_true(15s, () => tab.is_visible("Untick it"))
     tab.click("Untick it")
     tab.click("Open adjustment")
@@ -210,7 +204,7 @@ test "a ticked part that leaves the list can be unticked" {
 
 test "an adjustment whose reply is lost is opened once" {
   play(() => {
-    desk = refused_element()
+    desk = Desk.with_refused_element()
     tab = desk.ann.open_tab("/claims/ROS-0001/adjust")
     tab.type("Reason", "It had burnt out.")
     tab.click("Heating element (4110)")

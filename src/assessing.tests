@@ -3,9 +3,9 @@ import test_tabs { css }
 import server/scenarios { becomes_true, kill, start }
 import ../share/parts { cover, element, probe, wand }
 import ./account { signed_in }
-import ./claims { totals }
 import ./desk { Desk, limescale }
-import ./main { play, rows }
+import ./main { play }
+import ./pages { rows, totals }
 import ./payments
 import ./people { invited }
 

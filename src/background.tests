@@ -6,6 +6,7 @@ import ./desk { Desk, limescale, opening }
 import ./example_machine { heating_element, pressure_switch, safety_thermostat }
 import ./filing
 import ./main { play }
+import ./pages { beside }
 import ./saved_claim { day, sample_visit }
 
 with scenarios, test_tabs
@@ -68,10 +69,6 @@ test "a forgotten part is added by an adjustment, and then counts as replaced on
     expect beside(desk, later) == ["ROS-0001 on Feb 25, 2027 {thermostat}"]
     expect beside(desk, "ROS-0001") == ["ROS-0002 on Feb 28, 2027 {thermostat}"]
   })
-}
-
-pub fn beside(desk: Desk, id: Str) -> List<Text> {
-  desk.ida.open_tab("/claims/{id}").texts(css(".other-claims div"))
 }
 
 test "of a machine's many claims, the nearest visits are listed, with a link to the rest" {

@@ -3,7 +3,8 @@ import server/scenarios { wait }
 import ../share/parts { element, probe, pump, wand }
 import ./desk { Desk, limescale, opening }
 import ./filing
-import ./main { play, rows }
+import ./main { play }
+import ./pages { rows }
 import ./saved_claim { day }
 
 with scenarios, test_tabs

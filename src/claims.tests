@@ -3,11 +3,10 @@ import server/scenarios
 import ../share/parts { element, part, probe, wand }
 import ./desk { Desk }
 import ./machines
-import ./main { play, rows }
+import ./main { play }
+import ./pages { rows, totals }
 
 with scenarios
-
-pub fn totals(tab: BrowserTab) -> Text { tab.texts(css(".totals dt, .totals dd")).join(" | ") }
 
 test "a dealer's statement has the visit, each part, each step once, and the totals"
     with test_tabs {

@@ -9,7 +9,6 @@ import ../share/visit { Visit }
 import ./desk { Desk }
 import ./example_machine { cup_tray, heating_element, steam_wand }
 import ./filing
-import ./kept_forms { add_tre }
 import ./machines { put_on }
 import ./main { play }
 import ./people { invited }
@@ -160,7 +159,7 @@ test "a claim is saved with one person's machine and that person's ticks" {
   play(() => {
     (desk, colleague, learning) =
       (Desk.with_example(), invited("Al", employer: "ROS").0, each(Learning.all))
-    _ = (add_uno(desk), add_tre(desk))
+    _ = (add_uno(desk), desk.add_tre())
     for mine in Mine.all {
       for theirs in Theirs.all {
         may_ask_machine = mine.model == "Tre" and theirs is :on_uno
@@ -177,7 +176,7 @@ test "a claim is saved with one person's machine and that person's ticks" {
 test "of two drafts for one claim, each keeps its own machine and ticks" {
   play(() => {
     desk = Desk.with_example()
-    (tre, id) = (add_tre(desk), desk.send(desk.ann, [heating_element]))
+    (tre, id) = (desk.add_tre(), desk.send(desk.ann, [heating_element]))
     (first, second) =
       (desk.ann.open_tab("/claims/{id}/correct"), desk.ann.open_tab("/claims/{id}/correct"))
     if each(true, false) { first.type("Machine", "Tre") }
@@ -199,7 +198,7 @@ test "of two drafts for one claim, each keeps its own machine and ticks" {
 test "ticks are kept on a device that has no room to store them" {
   play(() => {
     desk = Desk.with_example()
-    (tre, id) = (add_tre(desk), desk.send(desk.ann, [heating_element]))
+    (tre, id) = (desk.add_tre(), desk.send(desk.ann, [heating_element]))
     tab = desk.ann.open_tab("/claims/{id}/correct")
     tab.set_storage_full(true)
     tab.type("Machine", "Tre")
@@ -212,7 +211,7 @@ test "ticks are kept on a device that has no room to store them" {
 test "a person's own earlier correction is never taken for someone else's" {
   play(() => {
     desk = Desk.with_example()
-    (_, id) = (add_tre(desk), desk.send(desk.ann, [heating_element]))
+    (_, id) = (desk.add_tre(), desk.send(desk.ann, [heating_element]))
     tab = desk.ann.open_tab("/claims/{id}")
     for model in ["Tre", "Esempio Due"] {
       tab.click("Correct")

@@ -2,7 +2,8 @@ import test_tabs
 import server/scenarios { TestClient }
 import ../share/payment { HourlyRate }
 import ./account { signed_in }
-import ./main { play, rows }
+import ./main { play }
+import ./pages { rows }
 
 pub fn add_dealer(assessor: TestClient, code: Str, name: Str, hourly_rate: HourlyRate) {
   assessor.send(Server.dealers.add(code, DealerDetails { name, town: "Turin", hourly_rate }))

@@ -2,6 +2,7 @@
 import calls { Edit, ExportCall, Seen }
 import time
 import server/scenarios { move_clock, TestClient }
+import ../share/machine { Model }
 import ../share/parts { PartId }
 import ../share/ruling { Ruling }
 import ../share/values { Euros }
@@ -11,10 +12,11 @@ import ./adjusting { Request }
 import ./assessing
 import ./claims { ClaimVersion, PartVersion, ShownClaim }
 import ./dealers { add_dealer }
+import ./example_machine { group_solenoid, heating_element, safety_thermostat }
 import ./filing
 import ./machines { add_machine }
 import ./people { invited }
-import ./saved_claim { sample_visit }
+import ./saved_claim { day, sample_visit }
 
 // Ida is an assessor. Ann works for Rossi, at €50 an hour, and Bo for Berg, at €72. The machine has
 // the parts in `small_list`.
@@ -36,6 +38,25 @@ pub fn Desk.with_example() -> Desk {
 
 pub fn Desk.send(self, sender: TestClient, replaced: List<PartId>, serial: Str = "A-100") -> Text {
   sender.send(Server.filing.send(sample_visit(@machine, replaced, serial)))
+}
+
+// Sends a claim for the heating element of the Esempio Due A-100, with its serial number retyped.
+pub fn Desk.send_dated(
+  self,
+  sender: TestClient,
+  installed: Str,
+  visited: Str = "2027-02-25",
+) -> Text {
+  sender.send(Server.filing.send(Visit {
+    ..sample_visit(@machine, [heating_element], "a100"),
+    installed_on: day(installed),
+    visited_on: day(visited),
+  }))
+}
+
+// Copies the desk's machine as Tre, whose parts have the same ids.
+pub fn Desk.add_tre(self) -> Text {
+  @ida.send(Server.machines.add(Model { name: "Tre" }, @machine))
 }
 
 pub fn Desk.shown(self, id: Str) -> ShownClaim { @ida.send(Server.claims.one(id)) }
@@ -88,6 +109,18 @@ pub fn Desk.paid_in_all(self, id: Str = "ROS-0001") -> Euros {
 pub fn Desk.with_settled(approved: [PartId], refused: [PartId] = []) -> Desk {
   desk = Desk.with_example()
   _ = desk.decide(desk.send(desk.ann, approved + refused), refused)
+  desk
+}
+
+// That claim was paid €135.27 for the group solenoid and the thermostat, but not for the element.
+pub fn Desk.with_refused_element() -> Desk {
+  Desk.with_settled([group_solenoid, safety_thermostat], refused: [heating_element])
+}
+
+// Rossi's ROS-0001 is waiting. It's for the Esempio Due A-100, whose warranty is 24 months.
+pub fn Desk.with_record() -> Desk {
+  desk = Desk.with_example()
+  _ = desk.send_dated(desk.ann, "2024-05-10", "2026-01-12")
   desk
 }
 

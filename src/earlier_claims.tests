@@ -3,12 +3,11 @@
 // ROS-0001 and ROS-0002 as test/first_release, with their amounts saved.
 import test_tabs
 import server/scenarios { kill, start }
-import ./claims { totals }
 import ./desk { Desk, opening }
 import ./example_machine { group_solenoid, heating_element, safety_thermostat }
 import ./first_release { play_on_files, play_on_old_data }
-import ./main { play, rows }
-import ./payments { payees }
+import ./main { play }
+import ./pages { payees, rows, totals }
 
 with scenarios, test_tabs
 
@@ -40,7 +39,7 @@ fn appeal_in_april(given: Desk, claim_id: Str, month: Str, paid: Str) {
 
 test "an appeal is paid in its own month, and leaves the claim's as it was" {
   play(() => {
-    desk = Desk.with_settled([group_solenoid, safety_thermostat], refused: [heating_element])
+    desk = Desk.with_refused_element()
     appeal_in_april(desk, "ROS-0001", "2027-03", "€135.27")
   })
 }

@@ -6,12 +6,13 @@ import ../share/parts { cover, element, probe, wand }
 import ../share/ruling { Ruling }
 import ./account { signed_in }
 import ./assessing
-import ./claims { totals }
+import ./claims
 import ./dealers
 import ./desk { Desk, limescale }
 import ./example_machine { heating_element, safety_thermostat }
-import ./machines { add_machine, change_part, saved_part }
+import ./machines { add_machine, change_part, take_off }
 import ./main { play }
+import ./pages { filled_in_form, totals }
 import ./people { invited, moving }
 import ./saved_claim { day, sample_visit }
 
@@ -49,9 +50,7 @@ test "a claim keeps its prices, times and rate when the lists change" {
     as_sent = desk.shown(id)
     change_part(desk.ida, desk.machine, element, it => { it.price = 100.00 })
     change_part(desk.ida, desk.machine, cover, it => { it.minutes = 25 })
-    desk.ida.send(
-      Server.machines.remove_part(desk.machine, Seen.of(saved_part(desk.ida, desk.machine, probe)))
-    )
+    _ = take_off(desk.ida, desk.machine, probe)
     rossi = DealerDetails { name: "Rossi", town: "Turin", hourly_rate: 50.00 }
     _ = desk.ida.send(Server.dealers.update("ROS", Edit.of(rossi, DealerDetails {
       ..rossi,
@@ -213,17 +212,6 @@ test "a correction takes today's prices" {
 
 // ## Through the page
 
-pub fn filled_in_form(desk: Desk) -> BrowserTab {
-  tab = desk.ann.open_tab("/claims/new")
-  tab.type("Machine", "Aurora")
-  tab.type("Serial number", "A-100")
-  tab.type("Installed on", "2026-05-10")
-  tab.type("Date of visit", "2027-02-25")
-  tab.type("Customer", "Bar Roma")
-  tab.type("Fault found", "It leaks.")
-  tab
-}
-
 test "the estimate follows the ticks, and matches the claim that's sent" with test_tabs {
   play(() => {
     tab = filled_in_form(Desk())
@@ -330,8 +318,7 @@ test "a correction can drop a part that has left the list" with test_tabs {
   play(() => {
     desk = Desk()
     id = desk.send(desk.ann, [probe, wand])
-    removed = Seen.of(saved_part(desk.ida, desk.machine, probe))
-    desk.ida.send(Server.machines.remove_part(desk.machine, removed))
+    _ = take_off(desk.ida, desk.machine, probe)
     tab = desk.ann.open_tab("/claims/{id}/correct")
     tab.click("Untick it")
     tab.click("Save correction")

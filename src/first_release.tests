@@ -9,11 +9,11 @@ import server/scenarios { kill, start }
 import ../share/machine { Model }
 import ../share/parts { generated_list, is_reached, Part, part }
 import ./background
-import ./claims { totals }
 import ./desk { Desk }
 import ./example_machine { cup_tray, heating_element, side_panels }
 import ./machines { change_part, saved_part }
-import ./main { play, rows }
+import ./main { play }
+import ./pages { rows, totals }
 import ./people { invited }
 import ./filing
 

@@ -3,15 +3,12 @@ import calls { Edit }
 import random
 import test_tabs { BrowserTab, css }
 import server/scenarios
-import ../share/machine { Model }
 import ../share/visit { Visit }
 import ./account { signed_in }
 import ./desk { Desk }
 import ./example_machine { cup_tray, heating_element }
 import ./filing
-import ./machines
 import ./main { play }
-import ./on_record { desk_with_record, send_dated }
 import ./people { invited }
 
 with scenarios, test_tabs
@@ -28,14 +25,10 @@ fn part_names(desk: Desk, id: Str) -> List<Text> {
   desk.shown(id).statement.parts.map(line => copy line.name)
 }
 
-pub fn add_tre(desk: Desk) -> Text {
-  desk.ida.send(Server.machines.add(Model { name: "Tre" }, desk.machine))
-}
-
 test "a correction keeps a hidden tick through the notice's link and Back" {
   play(() => {
-    desk = desk_with_record()
-    id = send_dated(desk, desk.ann, "2025-05-10")
+    desk = Desk.with_record()
+    id = desk.send_dated(desk.ann, "2025-05-10")
     tab = desk.ann.open_tab("/claims/{id}/correct")
     tick_pump_and_wand(tab)
     tab.click("ROS-0001")
@@ -62,7 +55,7 @@ test "an adjustment keeps a hidden tick through a reload" {
 test "a correction keeps its changed machine through a reload" {
   play(() => {
     desk = Desk.with_example()
-    (tre, id) = (add_tre(desk), desk.send(desk.ann, [heating_element]))
+    (tre, id) = (desk.add_tre(), desk.send(desk.ann, [heating_element]))
     tab = desk.ann.open_tab("/claims/{id}/correct")
     tab.type("Machine", "Tre")
     for label in ["Heating element (4110)", "Safety thermostat (4120)"] { tab.click(label) }
@@ -83,7 +76,7 @@ table Form   | address: Str               | text_field: Str | save: Str         
 // ROS-0001 and ROS-0003 are settled, and ROS-0002 and ROS-0004 are waiting.
 fn desk_with_forms() -> Desk {
   desk = Desk.with_settled([heating_element])
-  _ = add_tre(desk)
+  _ = desk.add_tre()
   ids = ["B", "C", "D"].map(serial => desk.send(desk.ann, [heating_element], serial))
   desk.settle(ids[1])
   desk

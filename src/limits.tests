@@ -5,12 +5,12 @@ import test_tabs { css }
 import time
 import server/scenarios { kill, start, TestClient, wait }
 import ./background
-import ./adjusting { refused_element }
 import ./desk { Desk, opening }
 import ./example_machine { cup_tray, heating_element, safety_thermostat, side_panels }
-import ./filing { filled_in_form }
+import ./filing
 import ./machines { change_part }
 import ./main { play }
+import ./pages { filled_in_form }
 import ./people { invited }
 import ./saved_claim { sample_visit }
 
@@ -149,7 +149,7 @@ const too_many_adjustments =
 
 test "a dealer can adjust through the 90th UTC day after the latest settling" {
   play(() => {
-    var desk = refused_element()
+    var desk = Desk.with_refused_element()
     appeal = opening([heating_element])
     desk.move_to("2027-05-30T23:59:00Z")
     if each(true, false) {
@@ -172,7 +172,7 @@ test "a dealer can adjust through the 90th UTC day after the latest settling" {
 
 test "a dealer's 90 days keep running while an assessor's adjustment is open" {
   play(() => {
-    var desk = refused_element()
+    var desk = Desk.with_refused_element()
     id = desk.ida.send(opening([safety_thermostat]))
     desk.move_to("2027-05-31T00:00:00Z")
     desk.ida.send(Server.filing.withdraw(desk.seen(id)))
@@ -182,7 +182,7 @@ test "a dealer's 90 days keep running while an assessor's adjustment is open" {
 
 test "a dealer gets three adjustments for each claim, and an assessor any number" {
   play(() => {
-    (desk, appeal) = (refused_element(), opening([heating_element]))
+    (desk, appeal) = (Desk.with_refused_element(), opening([heating_element]))
     for number in 1..=3 {
       expect desk.ann.send(appeal) == "ROS-0001-A{number}"
       desk.ann.send(Server.filing.withdraw(desk.seen("ROS-0001-A{number}")))
@@ -210,7 +210,7 @@ test "a dealer gets three adjustments for each claim, and an assessor any number
 test "adjustments aren't among a day's 200 claims" {
   set_time_limit(2m)
   play(() => {
-    (desk, appeal) = (refused_element(), opening([heating_element]))
+    (desk, appeal) = (Desk.with_refused_element(), opening([heating_element]))
     desk.ann.send(Server.filing.withdraw(desk.seen(desk.ann.send(appeal))))
     send_many(desk, desk.ann, "ANN", 198)
     expect desk.send(desk.ann, [cup_tray], "LAST") == "ROS-0200"

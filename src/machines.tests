@@ -4,7 +4,8 @@ import ../share/parts { cover, element, panel, part, probe, small_list, wand }
 import ./account { signed_in }
 import ./dealers { add_dealer }
 import ./example_machine { cup_tray, heating_element, side_panels }
-import ./main { play, rows }
+import ./main { play }
+import ./pages { rows }
 import ./people { invited }
 
 with scenarios
@@ -58,11 +59,10 @@ test "a part is removed only once nothing is behind it, and its id isn't used ag
   play(() => {
     admin = signed_in("admin")
     id = add_machine(admin, "Aurora")
-    expect admin.send(
-      Server.machines.remove_part(id, Seen.of(saved_part(admin, id, cover)))
-    ) fails e and e.message == "This has to come off before Element (P-3). Change that part first."
+    expect take_off(admin, id, cover) fails e
+      and e.message == "This has to come off before Element (P-3). Change that part first."
 
-    admin.send(Server.machines.remove_part(id, Seen.of(saved_part(admin, id, wand))))
+    _ = take_off(admin, id, wand)
     expect admin.send(Server.machines.add_part(id, part(7, "Tip", 3.00, 2, [wand]).details)) fails e
       and e.message.contains("has been removed")
     admin.send(Server.machines.add_part(id, part(7, "Tip", 3.00, 2, []).details))

@@ -1,5 +1,4 @@
 // Scenes run the real main on a simulated network, disk and clock.
-import test_tabs { BrowserTab, css }
 import server/scenarios
 import ./account { joined }  // so that stet eval has it
 
@@ -14,16 +13,4 @@ pub fn play(files: [(Str, [u8])] = [], scene: fn()) {
   ]
 
   scenarios.run(main, settings: settings, files: files, scene)
-}
-
-// Reads a table back, with a bar between the cells that have any text.
-pub fn rows(tab: BrowserTab, label: Str) -> List<Text> {
-  row = "table[aria-label='{label}'] tbody tr"
-  List
-    .filled_by(tab.count(css(row)), at => {
-      tab.texts(css("{row}:nth-child({at + 1}) > *"))
-        .filter(cell => not cell.is_blank())
-        .join(" | ")
-    })
-    .filter(text => not text.is_empty())
 }

@@ -13,26 +13,6 @@ import ./saved_claim { day, sample_visit }
 
 with scenarios, test_tabs
 
-// Rossi's ROS-0001 is waiting. It's for the Esempio Due A-100, whose warranty is 24 months.
-pub fn desk_with_record() -> Desk {
-  desk = Desk.with_example()
-  _ = send_dated(desk, desk.ann, "2024-05-10", "2026-01-12")
-  desk
-}
-
-pub fn send_dated(
-  desk: Desk,
-  sender: TestClient,
-  installed: Str,
-  visited: Str = "2027-02-25",
-) -> Text {
-  sender.send(Server.filing.send(Visit {
-    ..sample_visit(desk.machine, [heating_element], "a100"),
-    installed_on: day(installed),
-    visited_on: day(visited),
-  }))
-}
-
 fn alerts(tab: BrowserTab) -> List<Text> { tab.texts(css(".alert")) }
 
 fn alerts_on(person: TestClient, id: Str) -> List<Text> {
@@ -51,8 +31,8 @@ fn ended(date: Str) -> Text {
 
 test "a later date is accepted and paid, and pointed out on the claim and its adjustments" {
   play(() => {
-    desk = desk_with_record()
-    id = send_dated(desk, desk.ann, "2025-05-10")
+    desk = Desk.with_record()
+    id = desk.send_dated(desk.ann, "2025-05-10")
     expected = "{gives("ROS-0001", "May 10, 2024")} {ended("May 10, 2026")}"
     for person in [copy desk.ann, copy desk.ida] { expect alerts_on(person, id) == [expected] }
     expect desk.decide(id) == "83, 126.50, 69.17, 195.67"
@@ -70,7 +50,7 @@ test "a later date is accepted and paid, and pointed out on the claim and its ad
 
 test "a date is pointed out from one day later, and the warranty from the day after it ends" {
   play(() => {
-    desk = desk_with_record()
+    desk = Desk.with_record()
     later = gives("ROS-0001", "May 10, 2024")
     cases: List<(Text, Text, List<Text>)> = [
       ("2024-05-10", "2026-05-09", []),
@@ -86,16 +66,16 @@ test "a date is pointed out from one day later, and the warranty from the day af
       ),
     ]
     for (installed, visited, expected) in cases {
-      expect alerts_on(desk.ida, send_dated(desk, desk.ann, installed, visited)) == expected
+      expect alerts_on(desk.ida, desk.send_dated(desk.ann, installed, visited)) == expected
     }
   })
 }
 
 test "an earlier date puts the notice on the older claim, whose page is already open" {
   play(() => {
-    desk = desk_with_record()
+    desk = Desk.with_record()
     (tab, as_it_was) = (desk.ida.open_tab("/claims/ROS-0001"), desk.shown("ROS-0001"))
-    id = send_dated(desk, desk.ann, "2024-01-08", "2025-12-01")
+    id = desk.send_dated(desk.ann, "2024-01-08", "2025-12-01")
     expected = "{gives("ROS-0002", "Jan 8, 2024")} {ended("Jan 8, 2026")}"
     expect becomes_true(15s, () => alerts(tab) == [expected])
     expect alerts_on(desk.ida, id).is_empty() and desk.shown("ROS-0001") == as_it_was
@@ -104,7 +84,7 @@ test "an earlier date puts the notice on the older claim, whose page is already 
 
 test "another model, another serial number and a withdrawn claim don't count" {
   play(() => {
-    desk = desk_with_record()
+    desk = Desk.with_record()
     for entered in [
       sample_visit(add_machine(desk.ida, "Brera"), [wand]),
       sample_visit(desk.machine, [heating_element], "A-1000"),
@@ -113,7 +93,7 @@ test "another model, another serial number and a withdrawn claim don't count" {
       expect alerts_on(desk.ida, desk.ann.send(Server.filing.send(other))).is_empty()
     }
 
-    id = send_dated(desk, desk.ann, "2025-05-10")
+    id = desk.send_dated(desk.ann, "2025-05-10")
     expect alerts_on(desk.ida, id).size == 1
     desk.ann.send(Server.filing.withdraw(desk.seen("ROS-0001")))
     expect alerts_on(desk.ida, id).is_empty()
@@ -123,10 +103,10 @@ test "another model, another serial number and a withdrawn claim don't count" {
 test "the notice names the first claim that gave the date, however many there are" {
   set_time_limit(2m)
   play(() => {
-    desk = desk_with_record()
-    _ = send_dated(desk, desk.ann, "2024-05-10", "2026-01-05")
+    desk = Desk.with_record()
+    _ = desk.send_dated(desk.ann, "2024-05-10", "2026-01-05")
     for date in 1..=25 {
-      _ = send_dated(desk, desk.ann, "2025-05-10", "2027-02-{date.zero_pad(2)}")
+      _ = desk.send_dated(desk.ann, "2025-05-10", "2027-02-{date.zero_pad(2)}")
     }
 
     tab = desk.ida.open_tab("/claims/ROS-0027")
@@ -138,14 +118,14 @@ test "the notice names the first claim that gave the date, however many there ar
 
 test "an assessor's notice draws on every dealer's claims, and a dealer's only on their own" {
   play(() => {
-    desk = desk_with_record()
+    desk = Desk.with_record()
     wait(1s)
-    bergs = send_dated(desk, desk.bo, "2025-05-10", "2025-12-01")
+    bergs = desk.send_dated(desk.bo, "2025-05-10", "2025-12-01")
     expect alerts_on(desk.ida, bergs) == [gives("ROS-0001", "May 10, 2024")]
     expect alerts_on(desk.bo, bergs).is_empty()
 
     // Berg's number sorts first, but Rossi's claim was sent first.
-    _ = send_dated(desk, desk.bo, "2024-05-10", "2025-12-02")
+    _ = desk.send_dated(desk.bo, "2024-05-10", "2025-12-02")
     expect alerts_on(desk.ida, bergs) == [gives("ROS-0001", "May 10, 2024")]
     expect alerts_on(desk.bo, bergs) == [gives("BER-0002", "May 10, 2024")]
     expect desk.bo.send(Server.on_record.notice("ROS-0001")) fails e
@@ -155,12 +135,12 @@ test "an assessor's notice draws on every dealer's claims, and a dealer's only o
 
 test "a claim's notice counts the months that were saved with it, though its model is renamed" {
   play(() => {
-    desk = desk_with_record()
-    before = send_dated(desk, desk.ann, "2025-05-10")
+    desk = Desk.with_record()
+    before = desk.send_dated(desk.ann, "2025-05-10")
     model = desk.shown(before).model
     renamed = Model { name: "Esempio Tre", warranty_months: 30 }
     _ = desk.ida.send(Server.machines.update(desk.machine, Edit.of(model, renamed)))
-    after = send_dated(desk, desk.ann, "2025-05-10", "2027-02-26")
+    after = desk.send_dated(desk.ann, "2025-05-10", "2027-02-26")
     for (id, last_day) in [(before, "May 10, 2026"), (after, "Nov 10, 2026")] {
       expect alerts_on(desk.ida, id) == ["{gives("ROS-0001", "May 10, 2024")} {ended(last_day)}"]
     }
@@ -186,7 +166,7 @@ fn send_form(tab: BrowserTab) {
 
 test "the form's notice follows both dates, and the claim is sent as it was entered" {
   play(() => {
-    desk = desk_with_record()
+    desk = Desk.with_record()
     (tab, later) = (new_form(desk.ann, "a 100"), gives("ROS-0001", "May 10, 2024"))
     tab.type("Installed on", "2024-05-10")
     expect alerts(tab).is_empty()
@@ -206,8 +186,8 @@ test "the form's notice follows both dates, and the claim is sent as it was ente
 
 test "the form for correcting has the notice too, and leaves out the claim's own saved date" {
   play(() => {
-    desk = desk_with_record()
-    id = send_dated(desk, desk.ann, "2024-01-08", "2025-12-01")
+    desk = Desk.with_record()
+    id = desk.send_dated(desk.ann, "2024-01-08", "2025-12-01")
     tab = desk.ann.open_tab("/claims/ROS-0001/correct")
     expect alerts(tab) == ["{gives("ROS-0002", "Jan 8, 2024")} {ended("Jan 8, 2026")}"]
     expect tab.value("Installed on") == "2024-05-10"
@@ -225,8 +205,8 @@ test "the form for correcting has the notice too, and leaves out the claim's own
 
 test "a dealer can follow the form's link, and come back to what they had entered" {
   play(() => {
-    desk = desk_with_record()
-    id = send_dated(desk, desk.ann, "2025-05-10")
+    desk = Desk.with_record()
+    id = desk.send_dated(desk.ann, "2025-05-10")
     tab = if each(true, false) {
       new_form(desk.ann, "A-100")
     } else {
@@ -245,7 +225,7 @@ test "a dealer can follow the form's link, and come back to what they had entere
 
 test "the date on record is filled in and follows the serial number, until a date is typed" {
   play(() => {
-    tab = new_form(desk_with_record().ann, "a 100")
+    tab = new_form(Desk.with_record().ann, "a 100")
     expect tab.value("Installed on") == "2024-05-10" and alerts(tab).is_empty()
     tab.type("Serial number", "B-200")
     expect tab.value("Installed on") == ""
@@ -258,7 +238,7 @@ test "the date on record is filled in and follows the serial number, until a dat
 
 test "it follows the model too, and nothing is filled in from another model or dealer" {
   play(() => {
-    desk = desk_with_record()
+    desk = Desk.with_record()
     _ = add_machine(desk.ida, "Brera")
     tab = new_form(desk.ann, "A-100", "Brera")
     expect tab.value("Installed on") == ""
@@ -278,8 +258,8 @@ test "it follows the model too, and nothing is filled in from another model or d
 
 test "once the first claim is withdrawn, the next date is filled in, and is sent" {
   play(() => {
-    desk = desk_with_record()
-    _ = send_dated(desk, desk.ann, "2025-05-10", "2027-02-01")
+    desk = Desk.with_record()
+    _ = desk.send_dated(desk.ann, "2025-05-10", "2027-02-01")
     desk.ann.send(Server.filing.withdraw(desk.seen("ROS-0001")))
     tab = new_form(desk.ann, "A-100")
     expect tab.value("Installed on") == "2025-05-10"
@@ -294,7 +274,7 @@ test "once the first claim is withdrawn, the next date is filled in, and is sent
 
 test "a draft remembers whether its date was typed, even if that's the date on record" {
   play(() => {
-    (desk, is_typed) = (desk_with_record(), each(true, false))
+    (desk, is_typed) = (Desk.with_record(), each(true, false))
     tab = new_form(desk.ann, "A-100")
     if is_typed {
       for date in ["", "2024-05-10"] { tab.type("Installed on", date) }
@@ -317,7 +297,7 @@ test "a draft remembers whether its date was typed, even if that's the date on r
 
 test "a draft's filled-in date is emptied if its claim was withdrawn meanwhile" {
   play(() => {
-    desk = desk_with_record()
+    desk = Desk.with_record()
     tab = new_form(desk.ann, "A-100")
     tab.click("Payments")
     desk.ann.send(Server.filing.withdraw(desk.seen("ROS-0001")))
@@ -328,7 +308,7 @@ test "a draft's filled-in date is emptied if its claim was withdrawn meanwhile" 
 
 test "a typed date is kept when its draft goes on in a tab that once filled in the same date" {
   play(() => {
-    desk = desk_with_record()
+    desk = Desk.with_record()
     first = new_form(desk.ann, "A-100")
     first.click("Discard")
     second = new_form(desk.ann, "B-200")
@@ -344,7 +324,7 @@ test "a typed date is kept when its draft goes on in a tab that once filled in t
 
 test "a date that another tab typed into the draft is kept, though this tab had filled in the same" {
   play(() => {
-    desk = desk_with_record()
+    desk = Desk.with_record()
     first = new_form(desk.ann, "A-100")
     first.click("Payments")
     second = desk.ann.open_tab("/claims/new")
@@ -363,7 +343,7 @@ type Elsewhere = looks | types_date | changes_serial | types_date_for_another | 
 test "a draft's date follows the serial number only while no other tab has gone on with it" {
   set_time_limit(5m)
   play(() => {
-    (desk, elsewhere, is_open) = (desk_with_record(), each(Elsewhere.all), each(true, false))
+    (desk, elsewhere, is_open) = (Desk.with_record(), each(Elsewhere.all), each(true, false))
     first = new_form(desk.ann, "A-100")
     if not is_open { first.click("Payments") }
     second = desk.ann.open_tab("/claims/new")
@@ -386,7 +366,7 @@ test "a draft's date follows the serial number only while no other tab has gone 
 
 test "two tabs that each fill in the same date both follow their serial numbers" {
   play(() => {
-    desk = desk_with_record()
+    desk = Desk.with_record()
     for tab in [new_form(desk.ann, "A-100"), new_form(desk.ann, "a100")] {
       expect tab.value("Installed on") == "2024-05-10"
       tab.type("Serial number", "B-200")
@@ -397,7 +377,7 @@ test "two tabs that each fill in the same date both follow their serial numbers"
 
 test "a filled-in date follows the serial number on a device that has no room to store it" {
   play(() => {
-    tab = new_form(desk_with_record().ann, "B-200")
+    tab = new_form(Desk.with_record().ann, "B-200")
     tab.set_storage_full(true)
     for (serial, date) in [("A-100", "2024-05-10"), ("B-200", "")] {
       tab.type("Serial number", serial)
@@ -409,7 +389,7 @@ test "a filled-in date follows the serial number on a device that has no room to
 test "an answer that comes while a date is half typed doesn't get into it" {
   set_time_limit(2m)
   play(() => {
-    tab = new_form(desk_with_record().ann, "A-10")
+    tab = new_form(Desk.with_record().ann, "A-10")
     tab.set_network(:offline)
     tab.press_in("Serial number", "0")
     for key in ["tab", "0", "6"] { tab.press(key) }
@@ -423,7 +403,7 @@ test "an answer that comes while a date is half typed doesn't get into it" {
 
 test "a claim with a filled-in date is sent once, though the page is reloaded meanwhile" {
   play(() => {
-    desk = desk_with_record()
+    desk = Desk.with_record()
     tab = new_form(desk.ann, "A-100")
     tab.set_network(:late_reply(20s), only: "/_calls/filing/send")
     send_form(tab)
@@ -437,7 +417,7 @@ test "a claim with a filled-in date is sent once, though the page is reloaded me
 
 test "a slow answer leaves no other machine's date in the field, and replaces no typed one" {
   play(() => {
-    desk = desk_with_record()
+    desk = Desk.with_record()
     _ = desk.send(desk.ann, [heating_element], "B-200")
     (tab, is_typed) = (new_form(desk.ann, "A-100"), each(true, false))
     tab.set_network(:offline)
@@ -452,7 +432,7 @@ test "a slow answer leaves no other machine's date in the field, and replaces no
 
 test "discarding a form forgets that a date was typed, and a correction fills nothing in" {
   play(() => {
-    desk = desk_with_record()
+    desk = Desk.with_record()
     tab = new_form(desk.ann, "A-100")
     tab.type("Installed on", "2025-06-01")
     tab.click("Discard")

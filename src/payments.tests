@@ -6,7 +6,8 @@ import ./account { joined, signed_in }
 import ./desk { Desk, limescale, opening }
 import ./example_machine { heating_element, safety_thermostat }
 import ./filing
-import ./main { play, rows }
+import ./main { play }
+import ./pages { payees, rows, sheet_rows }
 import ./saved_claim { sample_visit }
 
 with scenarios, test_tabs
@@ -69,16 +70,6 @@ test "a customer's name can't add a column or a formula to the spreadsheet" {
     expect desk.ida.get("/payments/2027-03/csv").body.lines()[1..]
       == [`"Rossi","ROS-0001","'=1+1,999.00","2027-03-01","9","52.00","7.50","59.50"`]
   })
-}
-
-// Reads the cells as a spreadsheet would, since a row that has a minus sign is written in quotes.
-pub fn sheet_rows(person: TestClient, month: Str) -> List<Text> {
-  csv.rows(person.get("/payments/{month}/csv").body, ',')[1..].map(cells => cells.join(","))
-}
-
-// What the month's page says of each dealer.
-pub fn payees(person: TestClient, month: Str) -> List<Text> {
-  person.open_tab("/payments?month={month}").texts(css(".payee, .owing"))
 }
 
 test "money that's taken back is owed in the month of that settling, and isn't carried forward" {

@@ -6,7 +6,8 @@ import ./account { mailed_code, signed_in }
 import ./dealers { add_dealer }
 import ./desk { Desk }
 import ./machines
-import ./main { play, rows }
+import ./main { play }
+import ./pages { rows }
 import ./people
 import ./reset
 import ./roles { Role }

@@ -9,9 +9,8 @@ import ./saved_claim { sample_visit }
 import ./desk { Desk, limescale }
 import ./adjusting { Request }
 import ./example_machine { group_solenoid, heating_element, safety_thermostat }
-import ./claims { totals }
-import ./main { play, rows }
-import ./on_record { desk_with_record, send_dated }
+import ./main { play }
+import ./pages { totals }
 
 with scenarios, test_tabs
 
@@ -48,8 +47,8 @@ test "the Labor table's times fit beside a step that isn't paid" {
 test "the notice of an earlier installation date fits, and isn't printed" {
   set_time_limit(2m)
   play(() => {
-    desk = desk_with_record()
-    id = send_dated(desk, desk.ann, "2025-05-10")
+    desk = Desk.with_record()
+    id = desk.send_dated(desk.ann, "2025-05-10")
     tab = open_on_phone(desk.ann, "/")
     for address in ["/claims/{id}/correct", "/claims/{id}"] {
       tab.visit(address)

@@ -12,8 +12,8 @@ import ./claims { PartVersion }
 import ./desk { Desk, limescale, opening }
 import ./machines { change_part, put_on, take_off }
 import ./main { play }
+import ./pages { sheet_rows }
 import ./on_record
-import ./payments { sheet_rows }
 import ./people { id_of, moving }
 import ./saved_claim { day, sample_visit }
 

@@ -5,10 +5,7 @@ import server/scenarios { kill, start }
 import ../share/machine { Model }
 import ../share/parts { PartDetails, PartId }
 import ../share/visit { Visit }
-import ./adjustment_pages { ticks }
 import ./assessing
-import ./background { beside }
-import ./claims { totals }
 import ./desk { Desk, opening }
 import ./example_machine {
   heating_element, pump_motor, rotary_pump, safety_thermostat, steam_valve, steam_wand,
@@ -17,6 +14,7 @@ import ./filing
 import ./first_release { play_on_files }
 import ./machines { change_part, put_on, take_off }
 import ./main { play }
+import ./pages { beside, ticks, totals }
 import ./saved_claim { day, sample_visit }
 import ./adjusting
 
