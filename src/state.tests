@@ -5,34 +5,39 @@ import ../share/payment { Amounts }
 import ../share/ruling { Status }
 import ./saved_claim { Act, sample_claim, sample_event, sample_visit, taken_to }
 
-// Returns whether the rules let `user_id` make this edit.
-fn is_allowed(user_id: Str, role: Int = 0, make_edit: fn(edit State)) -> Bool {
-  before = State {}
-  var after = copy before, tx = saved_state.fake_tx(user_id, Moment.epoch(), role)
+// Returns the name of the first rule that the edit breaks, so that no rule can stand in for another
+// that has been lost.
+pub fn refusal_from(before: State, user_id: Str, role: Role, make_edit: fn(edit State)) -> Text? {
+  var after = copy before, tx = saved_state.fake_tx(user_id, Moment.epoch(), role.rank())
   make_edit(edit after)
   saved_state.run_rules(before, after, edit tx)
-  tx.broken_rule is none  // It's an Error, whose text() is the rule's message, or else its name.
+  tx.broken_rule.map(broken => "{broken}")
 }
 
 test "only an assessor can set someone else's name" {
-  expect is_allowed("ann", current => current.names.put("ann", "Ann"))
-  expect not is_allowed("bo", current => current.names.put("ann", "Ann"))
-  expect is_allowed("bo", Role.assessor.rank(), current => current.names.put("ann", "Ann"))
+  expect refusal_from(State {}, "ann", :dealer, db => db.names.put("ann", "Ann")) is none
+  expect refusal_from(State {}, "bo", :dealer, db => db.names.put("ann", "Ann"))
+    == "only an assessor can set someone else's name"
+  expect refusal_from(State {}, "bo", :assessor, db => db.names.put("ann", "Ann")) is none
 }
 
 test "only an assessor changes the maker's lists" {
   role = each(Role.dealer, Role.assessor)
   rossi = Dealer { details: DealerDetails { name: "Rossi", town: "Turin", hourly_rate: 999.00 } }
   aurora = Machine { model: machine.Model { name: "Aurora" } }
-  may = role is :assessor
-  expect is_allowed("ann", role.rank(), current => current.dealers.put("ROS", rossi)) == may
-  expect is_allowed("ann", role.rank(), current => current.machines.put("aurora", aurora)) == may
+  broken: Text? = if role is :assessor {
+    none
+  } else {
+    "only an assessor changes the maker's lists"
+  }
+
+  expect refusal_from(State {}, "ann", role, db => db.dealers.put("ROS", rossi)) == broken
+  expect refusal_from(State {}, "ann", role, db => db.machines.put("aurora", aurora)) == broken
 }
 
 // ## Claims
 
-// Ann works for ROS, and has sent the claim "1". Bo works for BER. This returns the name of the
-// first rule that the edit breaks, so that no rule can stand in for another that has been lost.
+// Ann works for ROS, and has sent the claim "1". Bo works for BER.
 fn refusal_of_edit(user_id: Str, role: Role, status: Status, make_edit: fn(edit State)) -> Text? {
   refusal_from(sample_state(sample_claim(status)), user_id, role, make_edit)
 }
@@ -54,13 +59,6 @@ pub fn sample_state(sent: Claim) -> State {
 
   before.claims.put("1", Private("ROS", sent))
   before
-}
-
-pub fn refusal_from(before: State, user_id: Str, role: Role, make_edit: fn(edit State)) -> Text? {
-  var after = copy before, tx = saved_state.fake_tx(user_id, Moment.epoch(), role.rank())
-  make_edit(edit after)
-  saved_state.run_rules(before, after, edit tx)
-  tx.broken_rule.map(broken => "{broken}")
 }
 
 fn refusal(user_id: Str, role: Role, from: Status, changed: Claim, id: Str = "1") -> Text? {
