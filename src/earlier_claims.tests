@@ -1,19 +1,13 @@
-// The same appeal, of a claim that each release settled. test/second_release was written by the
-// last release without adjustments, so never make it again with a later build. It has the same
-// ROS-0001 and ROS-0002 as test/first_release, with their amounts saved.
+// The same appeal, of a claim that each release settled.
 import test_tabs
 import server/scenarios { kill, start }
 import ./desk { Desk, opening }
+import ./earlier_releases { play_after }
 import ./example_machine { group_solenoid, heating_element, safety_thermostat }
-import ./first_release { play_on_files, play_on_old_data }
 import ./main { play }
 import ./pages { payees, rows, totals }
 
 with scenarios, test_tabs
-
-const first_file: [u8] = embed "../test/second_release/state.0"
-const second_file: [u8] = embed "../test/second_release/state.1"
-const end_file: [u8] = embed "../test/second_release/state.end"
 
 // The claim was settled in `month` without the element, and Rossi was paid `paid` for that month.
 fn appeal_in_april(given: Desk, claim_id: Str, month: Str, paid: Str) {
@@ -45,11 +39,9 @@ test "an appeal is paid in its own month, and leaves the claim's as it was" {
 }
 
 test "it's the same for a claim that the first release settled" {
-  play_on_old_data(desk => appeal_in_april(desk, "ROS-0002", "2027-01", "€330.94"))
+  play_after(:first, desk => appeal_in_april(desk, "ROS-0002", "2027-01", "€330.94"))
 }
 
 test "it's the same for a claim that the second release settled" {
-  play_on_files(first_file, second_file, end_file, desk => {
-    appeal_in_april(desk, "ROS-0002", "2027-01", "€330.94")
-  })
+  play_after(:second, desk => appeal_in_april(desk, "ROS-0002", "2027-01", "€330.94"))
 }

@@ -1,47 +1,20 @@
-// Starts the server on a data folder that the first release wrote. Never make that again with a
-// later build. It has Esempio Due, with a part 20 that's behind Cup tray twice. Rita, of Rossi,
-// sent these in January 2027, at €50 an hour:
-// - ROS-0001, for the heating element, which is settled.
-// - ROS-0002, for the group solenoid, the element and the thermostat, settled without the element.
-// - ROS-0003, for part 20, which is waiting and has been corrected 22 times.
+// What the first release saved, which earlier_releases.tests describes.
 import test_tabs { css }
 import server/scenarios { kill, start }
 import ../share/machine { Model }
 import ../share/parts { generated_list, is_reached, Part, part }
 import ./background
-import ./desk { Desk }
+import ./earlier_releases { play_after }
 import ./example_machine { cup_tray, heating_element, side_panels }
 import ./machines { change_part, saved_part }
-import ./main { play }
 import ./pages { rows, totals }
-import ./people { invited }
 import ./filing
-
-const first_file: [u8] = embed "../test/first_release/state.0"
-const second_file: [u8] = embed "../test/first_release/state.1"
-const end_file: [u8] = embed "../test/first_release/state.end"
-
-pub fn play_on_old_data(scene: fn(Desk)) { play_on_files(first_file, second_file, end_file, scene) }
-
-// A scene can't check a real password, so the desk has new people. Ann and Bo work for Rossi.
-pub fn play_on_files(first: [u8], second: [u8], end: [u8], scene: fn(Desk)) {
-  files: [(Str, [u8])] = [
-    ("data/state.0", first),
-    ("data/state.1", second),
-    ("data/state.end", end),
-  ]
-  play(files: files, () => {
-    ((ida, _), (ann, ann_id)) = (invited("Ida", :assessor), invited("Ann", employer: "ROS"))
-    machine = ida.send(Server.machines.list())[0].id
-    scene(Desk { ida, ann, bo: invited("Bo", employer: "ROS").0, ann_id, machine })
-  })
-}
 
 const tip = 20
 
 test "a part that names a step twice pays the same, and is mended by a copy or an edit"
     with scenarios, test_tabs {
-  play_on_old_data(desk => {
+  play_after(:first, desk => {
     expect desk.shown(desk.send(desk.ann, [tip])).statement.payment.total == 13.83
     change_part(desk.ida, desk.machine, cup_tray, it => { it.price = 20.00 })
     expect saved_part(desk.ida, desk.machine, tip).details.behind
@@ -61,7 +34,7 @@ test "a part that names a step twice pays the same, and is mended by a copy or a
 
 test "a claim with too many corrections can be saved unchanged, withdrawn or settled"
     with scenarios {
-  play_on_old_data(desk => {
+  play_after(:first, desk => {
     id = "ROS-0003"
     _ = desk.ann.send(desk.correction(id, [tip]))
     expect desk.ann.send(desk.correction(id, [cup_tray])) fails e and e.message.contains("20 times")
@@ -78,7 +51,7 @@ test "a claim with too many corrections can be saved unchanged, withdrawn or set
 
 test "a claim pays the same everywhere after a restart, whichever release settled it"
     with scenarios, test_tabs {
-  play_on_old_data(desk => {
+  play_after(:first, desk => {
     desk.settle(desk.send(desk.ann, [heating_element]))
     for _ in 0..2 {
       tab = desk.ann.open_tab("/?shelf=settled&sort=id")

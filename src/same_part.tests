@@ -7,11 +7,11 @@ import ../share/parts { PartDetails, PartId }
 import ../share/visit { Visit }
 import ./assessing
 import ./desk { Desk, opening }
+import ./earlier_releases { play_after }
 import ./example_machine {
   heating_element, pump_motor, rotary_pump, safety_thermostat, steam_valve, steam_wand,
 }
 import ./filing
-import ./first_release { play_on_files }
 import ./machines { change_part, put_on, take_off }
 import ./main { play }
 import ./pages { beside, ticks, totals }
@@ -202,30 +202,14 @@ test "however the list is edited, a visit can be paid for each part just once" (
   })
 }
 
-// ## What the last release saved
-// test/third_release was written by the last release that took a part that was added back for a new
-// one, so never make it again with a later build. Rossi's claims were settled, with every part
-// approved. Pump motor, Rotary pump and Heating element were then removed and added back, and
-// Control board was removed.
-// - ROS-0001 is for the motor.
-// - So are ROS-0002 and ROS-0003. Each has an adjustment for the pump, behind the second motor. The
-//   first is waiting, and the second is approved but not settled.
-// - ROS-0004 and ROS-0005 are for the element. Each has a settled adjustment for the second
-//   element, which was paid on the first and refused on the second.
-// - ROS-0006, for F-600, is for the wand and the board.
+// ## What the third release saved
 
-const first_file: [u8] = embed "../test/third_release/state.0"
-const second_file: [u8] = embed "../test/third_release/state.1"
-const end_file: [u8] = embed "../test/third_release/state.end"
-
-fn play_on_last_release(scene: fn(Desk)) { play_on_files(first_file, second_file, end_file, scene) }
-
-test "a step that the last release added back is paid once" {
-  play_on_last_release(desk => add_forgotten_pump(desk))
+test "a step that the third release added back is paid once" {
+  play_after(:third, desk => add_forgotten_pump(desk))
 }
 
-test "a part that the last release removed is the same when it's added back" {
-  play_on_last_release(desk => {
+test "a part that the third release removed is the same when it's added back" {
+  play_after(:third, desk => {
     board = put_on(desk.ida, desk.machine, numbered(" 4200"))
 
     expect offered(desk, "4200", "ROS-0006").is_empty()
@@ -236,8 +220,8 @@ test "a part that the last release removed is the same when it's added back" {
 
 const motor_twice = "Pump motor (4140) was removed and added back, so this would pay for it twice."
 
-test "an adjustment that the last release opened can't pay a step twice, and can be opened again" {
-  play_on_last_release(desk => {
+test "an adjustment that the third release opened can't pay a step twice, and can be opened again" {
+  play_after(:third, desk => {
     id = "ROS-0002-A1"
     pump = desk.shown(id).visit.replaced[0]
     expect desk.rule(id, pump, :approved) fails e and e.message.starts_with(motor_twice)
@@ -249,7 +233,7 @@ test "an adjustment that the last release opened can't pay a step twice, and can
 }
 
 test "nor can one that it approved, or an appeal of that" {
-  play_on_last_release(desk => {
+  play_after(:third, desk => {
     id = "ROS-0003-A1"
     pump = desk.shown(id).visit.replaced[0]
     expect desk.ida.send(Server.assessing.settle(desk.seen(id))) fails e
@@ -259,8 +243,8 @@ test "nor can one that it approved, or an appeal of that" {
   })
 }
 
-test "a second element that the last release refused isn't offered or accepted" {
-  play_on_last_release(desk => {
+test "a second element that the third release refused isn't offered or accepted" {
+  play_after(:third, desk => {
     second = desk.shown("ROS-0005-A1").visit.replaced
     expect offered(desk, "4110", "ROS-0005").is_empty()
     for person in [copy desk.ann, copy desk.ida] {
@@ -269,8 +253,8 @@ test "a second element that the last release refused isn't offered or accepted" 
   })
 }
 
-test "a visit that the last release paid twice keeps that, until an assessor takes it back" {
-  play_on_last_release(desk => {
+test "a visit that the third release paid twice keeps that, until an assessor takes it back" {
+  play_after(:third, desk => {
     id = "ROS-0004"
     expect desk.paid_in_all(id) == 351.33
     expect desk.decide(desk.ann.send(opening([steam_wand], id))) == "6, 72.00, 5.00, 77.00"
