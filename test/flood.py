@@ -4,8 +4,8 @@ import re
 import time
 from concurrent.futures import ThreadPoolExecutor
 
-from full_size import A_DAY, EVERY_PART, PARTS, PROJECT, add_dealer, adjust, check_after_sending
-from full_size import send_claim, sign_in, timed
+from desk import A_DAY, EVERY_PART, PARTS, PROJECT, add_dealer, adjust, check_after_sending
+from desk import send_claim, sign_in, timed
 
 FLOOD = 1200  # So many of the largest claims don't fit in one request's memory.
 EARLIEST = 600  # In a flood, the visit on this day gives an earlier installation date than the rest.

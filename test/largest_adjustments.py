@@ -1,7 +1,7 @@
 #!/usr/bin/env python3
 """Runs the built server with the largest adjustments that a visit can have, and hundreds of them."""
-from full_size import EVERY_PART, PARTS, add_dealer, add_largest_machine, add_largest_parts, adjust
-from full_size import send_claim, serving, settle, timed
+from desk import EVERY_PART, PARTS, add_dealer, add_largest_machine, add_largest_parts, adjust
+from desk import send_claim, serving, settle, timed
 
 MANY = 200
 
