@@ -142,6 +142,22 @@ test "a dealer appeals one part and adds another, from the claim's page" {
   })
 }
 
+test "Enter in the search opens nothing, and a tick that the search hides still counts" {
+  play(() => {
+    desk = Desk.with_settled([heating_element])
+    tab = desk.ann.open_tab("/claims/ROS-0001/adjust")
+    tab.type("Reason", "I forgot it.")
+    tab.type("Find a part", "Rotary pump 4150")
+    tab.click("Rotary pump (4150)")
+    tab.press_in("Find a part", "enter")
+    expect desk.shown("ROS-0001-A1") fails e and e.kind is :not_found
+    tab.type("Find a part", "Rotary pump (4150)")
+    expect tab.is_visible("No parts were found.") and ticks(tab).is_empty()
+    tab.click("Open adjustment")
+    expect desk.amounts("ROS-0001-A1") == "40, 134.00, 33.33, 167.33"
+  })
+}
+
 test "an assessor is offered only the parts that were ruled on" {
   play(() => {
     desk = Desk.with_settled([heating_element], refused: [safety_thermostat])

@@ -47,6 +47,17 @@ test "an assessor sees every claim on the same machine, and a dealer only their 
   })
 }
 
+test "two dealers can be paid for one visit, and only the assessor is shown that" {
+  play(() => {
+    desk = Desk.with_example()
+    (rossis, bergs) =
+      (desk.send(desk.ann, [heating_element]), desk.send(desk.bo, [heating_element]))
+    expect desk.decide(rossis).ends_with(" 195.67") and desk.decide(bergs).ends_with(" 226.10")
+    expect beside(desk, rossis) == ["BER-0001 on Feb 25, 2027 Also claims Heating element (4110)"]
+    expect not desk.ann.open_tab("/claims/{rossis}").is_visible("Same serial number")
+  })
+}
+
 test "a forgotten part is added by an adjustment, and then counts as replaced on that visit" {
   play(() => {
     desk = Desk.with_settled([heating_element])
@@ -106,5 +117,17 @@ test "a visit is covered through the anniversary, and flagged from the next day"
     }
 
     expect warnings == ["The 24-month warranty ended on Feb 24, 2027, before this visit."]
+  })
+}
+
+test "a warranty that began on February 29 ends on February 28" {
+  play(() => {
+    desk = Desk.with_example()
+    warnings = ["2026-02-28", "2026-03-01"].map(visited => {
+      id = desk.send_dated(desk.ann, "2024-02-29", visited)
+      desk.ann.open_tab("/claims/{id}").texts(css(".alert"))
+    })
+
+    expect warnings == [[], ["The 24-month warranty ended on Feb 28, 2026, before this visit."]]
   })
 }

@@ -9,3 +9,4 @@ pub const pump_motor = Int(Example.motor)
 pub const rotary_pump = Int(Example.pump)
 pub const steam_wand = Int(Example.steam_wand)
 pub const steam_valve = Int(Example.steam_valve)
+pub const level_probe = Int(Example.level_probe)

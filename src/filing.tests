@@ -84,6 +84,31 @@ test "a visit has happened, and comes after the installation" {
   })
 }
 
+test "a visit's day may be claimed once it has begun anywhere in the world" {
+  play(() => {
+    var desk = Desk.with_example()
+    desk.move_to("2027-03-01T09:59:00Z")
+    expect desk.send_dated(desk.ann, "2024-02-29", "2027-03-02") fails e
+      and e.message == "The visit can't be in the future."
+    desk.move_to("2027-03-01T10:00:00Z")
+    expect desk.send_dated(desk.ann, "2024-02-29", "2027-03-02") == "ROS-0001"
+  })
+}
+
+test "only A to Z and digits count in a serial number" with test_tabs {
+  play(() => {
+    desk = Desk()
+    expect desk.send(desk.ann, [wand], "Д-100") == "ROS-0001"
+    expect desk.send(desk.ann, [wand], "Б-100") fails e
+      and e.message.starts_with("That visit is already on ROS-0001.")
+    tab = filled_in_form(desk)
+    tab.type("Serial number", "ДБ")
+    tab.click("Wand (P-6)")
+    tab.click("Send claim")
+    expect tab.texts(css(".field-error")) == ["Enter the serial number from the machine's plate."]
+  })
+}
+
 test "visits on different days each get their own steps" {
   play(() => {
     desk = Desk.with_example()

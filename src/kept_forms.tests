@@ -9,6 +9,7 @@ import ./desk { Desk }
 import ./example_machine { cup_tray, heating_element }
 import ./filing
 import ./main { play }
+import ./pages { ticked }
 import ./people { invited }
 
 with scenarios, test_tabs
@@ -62,6 +63,38 @@ test "a correction keeps its changed machine through a reload" {
     tab.reload()
     tab.click("Save correction")
     expect desk.shown(id).visit.machine_id == tre and desk.amounts(id).ends_with("225.30")
+  })
+}
+
+test "going back to a correction's first machine doesn't bring its ticks back" {
+  play(() => {
+    desk = Desk.with_example()
+    (_, id) = (desk.add_tre(), desk.send(desk.ann, [heating_element]))
+    tab = desk.ann.open_tab("/claims/{id}/correct")
+    tab.type("Machine", "Tre")
+    tab.click("Steam wand (4170)")
+    tab.type("Machine", "Esempio Due")
+    expect ticked(tab).is_empty()
+    tab.reload()
+    tab.click("Save correction")
+    expect tab.texts(css(".field-error")) == ["Tick each part that you replaced."]
+  })
+}
+
+test "a correction's ticks come back in a new tab, and can be discarded there" {
+  play(() => {
+    desk = Desk.with_example()
+    id = desk.send(desk.ann, [heating_element])
+    first = desk.ann.open_tab("/claims/{id}/correct")
+    first.click("Steam wand (4170)")
+    first.close()
+    tab = desk.ann.open_tab("/claims/{id}/correct")
+    expect ticked(tab) == ["Heating element 4110", "Steam wand 4170"]
+    tab.click("Discard")
+    expect ticked(tab) == ["Heating element 4110"]
+    tab.click("Cup tray (4010)")
+    tab.click("Save correction")
+    expect part_names(desk, id) == ["Cup tray", "Heating element"]
   })
 }
 

@@ -70,6 +70,22 @@ test "a part is removed only once nothing is behind it, and its id isn't used ag
   })
 }
 
+test "a machine lists up to 500 parts at a time" {
+  set_time_limit(2m)
+  play(() => {
+    admin = signed_in("admin")
+    id = admin.send(Server.machines.add(Model { name: "Aurora" }))
+    for n in 1..=500 {
+      admin.send(Server.machines.add_part(id, part(n, "Nut", 1.00, 1, []).details))
+    }
+
+    another = part(501, "Bolt", 1.00, 1, []).details
+    expect put_on(admin, id, another) fails e and e.message == "A machine can list up to 500 parts."
+    _ = take_off(admin, id, 1)
+    expect put_on(admin, id, another) == 501
+  })
+}
+
 test "a part can't name the same step twice" {
   play(() => {
     admin = signed_in("admin")

@@ -23,6 +23,10 @@ pub fn ticks(tab: BrowserTab) -> List<Text> {
   tab.texts(css(".ticks legend, .ticks label > span:not(.number)"))
 }
 
+pub fn ticked(tab: BrowserTab) -> List<Text> {
+  tab.texts(css(".ticks label:has(:checked) > span:not(.number)"))
+}
+
 // What the assessor sees under "Same serial number".
 pub fn beside(desk: Desk, id: Str) -> List<Text> {
   desk.ida.open_tab("/claims/{id}").texts(css(".other-claims div"))

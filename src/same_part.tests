@@ -9,7 +9,7 @@ import ./assessing
 import ./desk { Desk, opening }
 import ./earlier_releases { play_after }
 import ./example_machine {
-  heating_element, pump_motor, rotary_pump, safety_thermostat, steam_valve, steam_wand,
+  heating_element, level_probe, pump_motor, rotary_pump, safety_thermostat, steam_valve, steam_wand,
 }
 import ./filing
 import ./machines { change_part, put_on, take_off }
@@ -135,6 +135,36 @@ test "a new part that takes a listed one's old number is another part" {
     if each(true, false) { _ = take_off(desk.ida, desk.machine, heating_element) }
     expect offered(desk, "411") == ["Not claimed", "Valve 4110"]
     expect desk.decide(desk.ann.send(opening([valve]))) == "6, 10.00, 5.00, 15.00"
+  })
+}
+
+test "a waiting claim keeps its part's price, until the one that was added back is ticked" {
+  play(() => {
+    desk = Desk.with_example()
+    id = desk.send(desk.ann, [heating_element])
+    was = take_off(desk.ida, desk.machine, heating_element)
+    _ = put_on(desk.ida, desk.machine, PartDetails { ..was, price: 150.00, minutes: 40 })
+    expect desk.amounts(id) == "83, 126.50, 69.17, 195.67"
+
+    tab = desk.ann.open_tab("/claims/{id}/correct")
+    expect tab.is_visible("A ticked part is no longer on this machine's list.")
+    expect not tab.is_checked("Heating element (4110)")
+    for label in ["Untick it", "Heating element (4110)"] { tab.click(label) }
+    tab.reload()
+    tab.click("Save correction")
+    expect desk.amounts(id) == "88, 150.00, 73.33, 223.33"
+  })
+}
+
+test "a wrong price is got round by refusing the part, and listing it under another number" {
+  play(() => {
+    desk = Desk.with_example()
+    change_part(desk.ida, desk.machine, level_probe, it => { it.price = 167.50 })
+    expect desk.decide(desk.send(desk.ann, [level_probe]), refused: [level_probe])
+      == "0, 0.00, 0.00, 0.00"
+    was = take_off(desk.ida, desk.machine, level_probe)
+    probe = put_on(desk.ida, desk.machine, PartDetails { ..was, number: "4131", price: 16.75 })
+    expect desk.decide(desk.ann.send(opening([probe]))) == "10, 16.75, 8.33, 25.08"
   })
 }
 
