@@ -2,14 +2,13 @@
 import drafts
 import editing { Draft }
 import router
-import text_search
 import ../../share/parts { Part, PartId }
 import ../../share/ruling { Ruling }
 import ../../share/standing { may_name }
 import ../../share/statement { Statement }
 import ../../src/adjusting { Choices, Request }
-import ./formats { euros }
 import ./layout { Shell }
+import ./part_ticks { PartBox, PartGroup, PartTicks }
 import ./statement_views { Totals }
 
 view AdjustScreen(id: Text) at "/claims/{id}/adjust" in Shell {
@@ -38,7 +37,16 @@ view AdjustScreen(id: Text) at "/claims/{id}/adjust" in Shell {
     <div class="with-aside">
       <div class="stack roomy">
         <div><label>"Reason" <textarea value={edit @draft.reason} required></textarea></label></div>
-        <PartTicks request={edit @draft} choices={@choices}/>
+        <PartTicks
+          heading="Parts to adjust"
+          groups={by_ruling(@choices)}
+          ticked={@ticked}
+          form-part={edit @draft.named}
+          stray_warning="A ticked part can no longer be adjusted."
+          on.untick={@draft.named.retain(tick => not value.any(id => tick.value() == id))}
+        >
+          view box(part) { <PartBox part={part} checked={edit @draft.named}/> }
+        </PartTicks>
       </div>
       <aside class="receipt stack">
         <h2>"Estimate"</h2>
@@ -64,71 +72,21 @@ view AdjustScreen(id: Text) at "/claims/{id}/adjust" in Shell {
   </form>
 }
 
-const groups: List<Text> = ["Refused", "Approved", "Not claimed"]
+fn by_ruling(choices: Choices) -> List<PartGroup> {
+  rulings = choices.earlier.rulings
+  offered = choices.steps
+    .filter(part => may_name(choices.opener, rulings.get(part.id)))
+    .filter(part => not choices.repeats.has(part.id))
+  headings.map(heading => PartGroup {
+    heading,
+    parts: offered.filter(part => heading_for(rulings.get(part.id)) == heading),
+  })
+}
 
-table group_of(ruling: Ruling?) -> Str {
+const headings: List<Text> = ["Refused", "Approved", "Not claimed"]
+
+table heading_for(ruling: Ruling?) -> Str {
   some(:refused(_)) => "Refused"
   some(:approved)   => "Approved"
   none              => "Not claimed"
-}
-
-view PartTicks(edit request: Draft<Request>, choices: Choices) {
-  var search = ""
-  live offered = choices.steps
-    .filter(part => may_name(choices.opener, choices.earlier.rulings.get(part.id)))
-    .filter(part => not choices.repeats.has(part.id))
-  live ids = @offered.map(part => some(part.id))
-  live matches = @offered.filter(
-    part => text_search.contains("{part.details.name} {part.details.number}", @search.trim())
-  )
-
-  <div class="stack">
-    <div class="row" tabindex="-1" form-part={edit @request.named}>
-      <h2>"Parts to adjust"</h2>
-      // Enter would otherwise open the adjustment.
-      <input
-        class="end find-part"
-        type="search"
-        aria-label="Find a part"
-        placeholder="Find a part"
-        value={edit @search}
-        on.keydown.enter.prevent={}
-      />
-    </div>
-    // Such a part has no box, so it needs another way to be unticked.
-    if @request.named.any(tick => not @ids.has(tick.value())) {
-      <div class="alert warning row">
-        <span>"A ticked part can no longer be adjusted."</span>
-        <button
-          type="button"
-          class="small"
-          on.click={@request.named.retain(tick => @ids.has(tick.value()))}
-        >
-          "Untick it"
-        </button>
-      </div>
-    }
-    if @matches.is_empty() { <p class="empty">"No parts were found."</p> }
-    <div class="ticks">
-      for group in groups {
-        found = @matches.filter(part => group_of(choices.earlier.rulings.get(part.id)) == group)
-        if found.is_empty() { continue }
-        <fieldset>
-          <legend>{group}</legend>
-          for part in found {
-            <label>
-              <input
-                type="checkbox"
-                aria-label={part.label()}
-                value={part.id}
-                checked={edit @request.named}
-              />
-              <span>"{part.details.name} " <small>{part.details.number}</small></span>
-              <span class="number">{euros(part.details.price)}</span>
-            </label>
-          }
-        </fieldset>
-      }
-    </div>
-  </div>
 }

@@ -3,7 +3,6 @@ import drafts
 import editing { Draft }
 import json { Json }
 import storage
-import text_search
 import time { Date }
 import ../../share/installation { moved_date }
 import ../../share/parts { Part, PartId, Section }
@@ -15,6 +14,7 @@ import ../../src/on_record
 import ./background_views { MovedDateNotice }
 import ./formats { euros, minutes_text }
 import ./layout { Field }
+import ./part_ticks { PartBox, PartGroup, PartTicks }
 import ./statement_views { Totals }
 
 // `own_id` is the claim that's being corrected, if any. `on.choose` runs when the person has
@@ -39,7 +39,21 @@ pub view VisitFields(
         on.choose={on.choose()}
       />
       if @entered.machine_id.value() is not none and @offered is some(listed) {
-        <PartTicks entered={edit @entered} listed={listed} on.choose={on.choose()}/>
+        <PartTicks
+          heading="Parts replaced"
+          groups={by_section(listed)}
+          ticked={@ticked}
+          form-part={edit @entered.replaced}
+          stray_warning="A ticked part is no longer on this machine's list."
+          on.untick={
+            @entered.replaced.retain(tick => not value.any(id => tick.value() == id))
+            on.choose()
+          }
+        >
+          view box(part) {
+            <PartBox part={part} checked={edit @entered.replaced} on.change={on.choose()}/>
+          }
+        </PartTicks>
       } else {
         <div>
           <p class="empty" form-part={edit @entered.replaced}>
@@ -54,6 +68,13 @@ pub view VisitFields(
       <div class="stack tight">children()</div>
     </aside>
   </div>
+}
+
+fn by_section(listed: [Part]) -> List<PartGroup> {
+  Section.all.map(section => PartGroup {
+    heading: section.label,
+    parts: listed.filter(part => part.details.section == section),
+  })
 }
 
 view VisitDetails(
@@ -167,73 +188,6 @@ view FilledInDate(edit field: Draft<Date>, machine: Text, offered: Date?) {
     on.input={set_filled("")}
     on.reset={set_filled("")}
   />
-}
-
-view PartTicks(edit entered: Draft<Visit>, listed: List<Part>, on.choose) {
-  var search = ""
-  live matches = listed.filter(
-    part => text_search.contains("{part.details.name} {part.details.number}", @search.trim())
-  )
-
-  <div class="stack">
-    <div class="row" tabindex="-1" form-part={edit @entered.replaced}>
-      <h2>"Parts replaced"</h2>
-      // Enter would otherwise send the claim.
-      <input
-        class="end find-part"
-        type="search"
-        aria-label="Find a part"
-        placeholder="Find a part"
-        value={edit @search}
-        on.keydown.enter.prevent={}
-      />
-    </div>
-    <UnlistedTicks entered={edit @entered} listed={listed} on.choose={on.choose()}/>
-    if @matches.is_empty() { <p class="empty">"No parts were found."</p> }
-    <div class="ticks">
-      for section in Section.all {
-        found = @matches.filter(part => part.details.section == section)
-        if found.is_empty() { continue }
-        <fieldset>
-          <legend>{section.label}</legend>
-          for part in found {
-            <label>
-              <input
-                type="checkbox"
-                aria-label={part.label()}
-                value={part.id}
-                checked={edit @entered.replaced}
-                on.change={on.choose()}
-              />
-              <span>"{part.details.name} " <small>{part.details.number}</small></span>
-              <span class="number">{euros(part.details.price)}</span>
-            </label>
-          }
-        </fieldset>
-      }
-    </div>
-  </div>
-}
-
-// A part that the assessor has removed has no box, so it needs another way to be unticked.
-view UnlistedTicks(edit entered: Draft<Visit>, listed: List<Part>, on.choose) {
-  live ids = listed.map(part => some(part.id))
-
-  if @entered.replaced.any(tick => not @ids.has(tick.value())) {
-    <div class="alert warning row">
-      <span>"A ticked part is no longer on this machine's list."</span>
-      <button
-        type="button"
-        class="small"
-        on.click={
-          @entered.replaced.retain(tick => @ids.has(tick.value()))
-          on.choose()
-        }
-      >
-        "Untick it"
-      </button>
-    </div>
-  }
 }
 
 view Estimate(statement: Statement) {
