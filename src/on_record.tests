@@ -375,6 +375,32 @@ test "two tabs that each fill in the same date both follow their serial numbers"
   })
 }
 
+// These are the texts that earlier releases stored. A tab's own has no date once one is typed.
+test "a date that a browser already holds as filled in, or as typed, stays so" {
+  play(() => {
+    (own, standing, expected): (Str, Str, Str) = each(
+      (`"2024-05-10 7"`, `{"all":["2023-01-01 6","2024-05-10 7"]}`, ""),
+      (`"2024-05-10 7"`, `{"all":["2024-05-10 8"]}`, "2024-05-10"),
+      (`" 7"`, `{"all":["2024-05-10 8"]}`, "2024-05-10"),
+      (`"2024-05-10"`, `{"all":[]}`, "2024-05-10"),
+    )
+    tab = new_form(Desk.with_record().ann, "A-100")
+    tab.click("Payments")
+    tab.store(:session, "filled-in date", own)
+    tab.store(:local, "standing filled-in dates", standing)
+    tab.visit("/claims/new")
+    tab.type("Serial number", "B-200")
+    expect tab.value("Installed on") == expected
+
+    tab.type("Installed on", "")
+    for (serial, date) in [("A-100", "2024-05-10"), ("B-200", "")] {
+      tab.type("Serial number", serial)
+      tab.reload()
+      expect tab.value("Installed on") == date
+    }
+  })
+}
+
 test "a filled-in date follows the serial number on a device that has no room to store it" {
   play(() => {
     tab = new_form(Desk.with_record().ann, "B-200")
