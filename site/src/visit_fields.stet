@@ -1,9 +1,5 @@
 // A visit's fields and its parts to tick, beside an estimate that follows them.
-import drafts
 import editing { Draft }
-import json { Json }
-import storage
-import time { Date }
 import ../../share/installation { moved_date }
 import ../../share/parts { Part, PartId, Section }
 import ../../share/payment { HourlyRate }
@@ -12,6 +8,7 @@ import ../../share/visit { Visit }
 import ../../src/machines { MachineSummary }
 import ../../src/on_record
 import ./background_views { MovedDateNotice }
+import ./filled_date { FilledInDate }
 import ./formats { euros, minutes_text }
 import ./layout { Field }
 import ./part_ticks { PartBox, PartGroup, PartTicks }
@@ -131,63 +128,6 @@ view VisitDetails(
       ) is some(moved) {
     <MovedDateNotice moved={moved}/>
   }
-}
-
-data Fills { all: List<Text> = [] }
-
-Fills is Json
-
-// Follows `offered` until a date is typed. That's none from when `machine` changes until the server
-// answers, so another machine's date is never left in the field.
-view FilledInDate(edit field: Draft<Date>, machine: Text, offered: Date?) {
-  // What this tab last filled in, and a random mark. The form's draft outlasts a reload, so this
-  // has to as well. It counts while it's in `standing`, where another tab that has the draft can
-  // end it.
-  live own = storage.slot("filled-in date", Text(""), area: :session, shows_notice: false)
-  live standing = storage.slot("standing filled-in dates", Fills {}, shows_notice: false)
-  live filled: Text = if @standing.value.all.has(@own.value) { @own.value.cut(' ').0 } else { "" }
-
-  fn set_filled(date: Str) {
-    (last, next) = (copy @own.value, "{date} {Random.below(1 << 50)}")
-    @own.set(next)
-    @standing.change(fills => {
-      fills.all.retain(fill => fill != last)
-      if not date.is_empty() { fills.all.push(next) }
-    })
-  }
-
-  // Once someone has typed this date, or gone on with it here, no other tab may replace it.
-  task keep {
-    run while @field.text() != @filled and drafts.all.any(it => it.has_form and it.has_new_edits)
-    restart on @field.text()
-
-    kept = Text(@field.text())
-    @standing.change(fills => fills.all.retain(fill => fill.cut(' ').0 != kept))
-  }
-
-  task follow {
-    restart on machine, offered
-
-    // A blank field may be about to get its draft back, so `filled` is only changed with a date.
-    may_change = if @field.text().is_empty() {
-      offered is not none
-    } else {
-      @field.text() == @filled
-    }
-
-    if not may_change { return }
-    editing.enter(edit @field, offered.map(day => "{day}") else "")
-    set_filled(@field.text())
-  }
-
-  <Field
-    label="Installed on"
-    type="date"
-    value={edit @field}
-    required
-    on.input={set_filled("")}
-    on.reset={set_filled("")}
-  />
 }
 
 view Estimate(statement: Statement) {
