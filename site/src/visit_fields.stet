@@ -29,12 +29,24 @@ pub view VisitFields(
 
   <div class="with-aside">
     <div class="stack roomy">
-      <VisitDetails
-        entered={edit @entered}
-        models={models}
-        own_id={own_id}
-        on.choose={on.choose()}
-      />
+      <VisitDetails entered={edit @entered} models={models} own_id={own_id}>
+        <div>
+          <label>
+            "Machine"
+            // The same id means another part on another machine, so the ticks can't be kept.
+            <select
+              value={edit @entered.machine_id}
+              on.change={
+                @entered.replaced.clear()
+                on.choose()
+              }
+            >
+              <option value="">"Choose…"</option>
+              for machine in models { <option value={machine.id}>{machine.model.name}</option> }
+            </select>
+          </label>
+        </div>
+      </VisitDetails>
       if @entered.machine_id.value() is not none and @offered is some(listed) {
         <PartTicks
           heading="Parts replaced"
@@ -74,33 +86,19 @@ fn by_section(listed: [Part]) -> List<PartGroup> {
   })
 }
 
+// The children are the field for choosing a machine.
 view VisitDetails(
   edit entered: Draft<Visit>,
   models: List<MachineSummary>,
   own_id: Str,
-  on.choose,
+  children: view(),
 ) {
   live answer =
     Server.on_record.of_machine(@entered.machine_id.text(), @entered.serial.value() else "", own_id)
   live recorded = @answer else none
 
   <div class="pair">
-    <div>
-      <label>
-        "Machine"
-        // The same id means another part on another machine, so the ticks can't be kept.
-        <select
-          value={edit @entered.machine_id}
-          on.change={
-            @entered.replaced.clear()
-            on.choose()
-          }
-        >
-          <option value="">"Choose…"</option>
-          for machine in models { <option value={machine.id}>{machine.model.name}</option> }
-        </select>
-      </label>
-    </div>
+    children()
     <Field label="Serial number" value={edit @entered.serial} required autocomplete="off"/>
     if own_id.is_empty() {
       <FilledInDate

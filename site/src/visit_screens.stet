@@ -8,7 +8,7 @@ import ../../src/claims
 import ../../src/filing
 import ../../src/machines
 import ./layout { Shell }
-import ./own_ticks { own_ticks, Ticks }
+import ./own_ticks { own_ticks, put_ticks, stop_to_check }
 import ./visit_fields { VisitFields }
 
 view NewClaimScreen() at "/claims/new" in Shell {
@@ -54,26 +54,8 @@ view CorrectionScreen(id: Text) at "/claims/{id}/correct" in Shell {
   live rate = await Server.filing.my_rate()
   live models = await Server.machines.list()
   var draft = Draft.of(@shown.visit)
-  live ticks = Ticks {
-    machine_id: @draft.machine_id.text(),
-    parts: @draft.replaced.value() else [],
-  }
-
-  live own = own_ticks("/claims/{id}/correct", Ticks {
-    machine_id: @shown.visit.machine_id,
-    parts: @shown.visit.replaced,
-  })
-
-  var was_pressed = false
-
-  task keep_ticks_with_machine {
-    restart on @ticks
-
-    parts = @own.made_for(@ticks)
-    if parts == @ticks.parts { return }
-    @draft.replaced.clear()
-    for part in parts { @draft.replaced.add().set(part) }
-  }
+  live ticks =
+    own_ticks("/claims/{id}/correct", @shown.visit, @draft, on.mend: put_ticks(edit @draft, value))
 
   <title>"Correct {id}"</title>
   <hgroup>
@@ -84,11 +66,7 @@ view CorrectionScreen(id: Text) at "/claims/{id}/correct" in Shell {
     edits={edit @draft}
     key={id}
     on.submit={
-      if not @was_pressed and @draft.value() is not none {
-        @was_pressed = true
-        if @own.are_crossed { ask_to_check(form) }
-      }
-
+      if @ticks.stops_this_save(@draft) { stop_to_check(form) }
       await Server.filing.correct(id, form)
       router.push("/claims/{id}")
     }
@@ -99,7 +77,7 @@ view CorrectionScreen(id: Text) at "/claims/{id}/correct" in Shell {
       models={@models}
       rate={@rate}
       own_id={id}
-      on.choose={@own.note(@ticks)}
+      on.choose={@ticks.note_choice(@draft)}
     >
       <button class="primary" disabled={@shown.amend_refusal is not none}>"Save correction"</button>
       <button
@@ -114,12 +92,4 @@ view CorrectionScreen(id: Text) at "/claims/{id}/correct" in Shell {
       </button>
     </VisitFields>
   </form>
-}
-
-// A draft that comes back stops by itself only where both people changed the same field. This takes
-// the form's Edit, so that nobody is stopped for both reasons in turn.
-fn ask_to_check(_change: Edit<Visit>) {
-  fail calls.invalid(
-    "Someone else has changed this claim's machine or parts. Check both, and save again."
-  )
 }
