@@ -271,6 +271,33 @@ test "nobody who sent or corrected the claim, or opened or withdrew an appeal, a
   })
 }
 
+test "someone who only withdrew a claim or an adjustment is told that it's withdrawn" {
+  play(() => {
+    desk = Desk.with_refused_element()
+    (al, al_id) = invited("Al", employer: "ROS")
+    claim_id = desk.send(desk.ann, [cup_tray], "B")
+    al.send(Server.filing.withdraw(desk.seen(claim_id)))
+    for withdrawer in [al, copy desk.ann] {
+      withdrawer.send(Server.filing.withdraw(desk.seen(desk.ann.send(opening([heating_element])))))
+    }
+
+    for id in [al_id, copy desk.ann_id] {
+      signed_in("admin").send(Server.people.set_role(id, :assessor))
+    }
+
+    for (name, id, answer) in [
+      ("al", "ROS-0002", "This claim has been withdrawn."),
+      ("ann", "ROS-0002", "You entered this claim"),
+      ("al", "ROS-0001-A1", "This adjustment has been withdrawn."),
+      ("al", "ROS-0001-A2", "You've acted for the dealer"),
+      ("ann", "ROS-0001-A2", "You've acted for the dealer"),
+    ] {
+      expect signed_in(name).send(Server.assessing.approve_rest(desk.seen(id))) fails e
+        and e.message.starts_with(answer)
+    }
+  })
+}
+
 // ## At the same time
 
 test "of two adjustments that are opened at once, one is saved" {
