@@ -47,9 +47,9 @@ pub fn Viewer.opener(self) -> Opener {
   if @side is :maker { :assessor } else { :dealer }
 }
 
-// Whether this is an assessor who has acted for the dealer on a claim or its adjustments.
-pub fn Viewer.has_changed_sides(self, past: Past) -> Bool {
-  @side is :maker and past.dealers_people.has(@user_id)
+// Whether this is an assessor who has acted for the dealer on `saved`, or on what it follows.
+pub fn Viewer.has_changed_sides(self, saved: Claim) -> Bool {
+  @side is :maker and saved.dealers_people().has(@user_id)
 }
 
 // ## Machines
@@ -199,52 +199,52 @@ pub fn Viewer.refusal(self, saved: Claim, action: ClaimAction) -> Str? {
     :correct => @side is :dealer(_) and saved.status is :waiting and saved.adjustment is none
     :withdraw => (@side is :maker) == (saved.opener() is :assessor)
       and saved.status is :waiting
-      and not (@side is :maker and saved.was_entered_by(@user_id))
+      and not (@side is :maker and saved.dealers_people().has(@user_id))
     :assess => @side is :maker
       and saved.status is :waiting | :in_review
-      and not saved.was_entered_by(@user_id)
+      and not saved.dealers_people().has(@user_id)
   }
 
-  if @side is :maker and action is :assess and saved.was_entered_by(@user_id) {
-    return if saved.adjustment is none {
-      "You entered this claim, so another assessor has to rule on it."
-    } else {
-      "You've acted for the dealer on this claim, so another assessor has to rule on it."
-    }
-  }
+  changed_sides = @has_changed_sides(saved) and not @only_withdrew(saved)
+  adjustment = saved.adjustment else return claim_rules(action, @side, changed_sides, saved.status)
+  adjustment_rules(action, @side, changed_sides, adjustment.opener, saved.status)
+}
 
-  if saved.adjustment is some(adjustment) {
-    if action is :withdraw
-        and adjustment.opener is :assessor
-        and @has_changed_sides(adjustment.past) {
-      return "You've acted for the dealer on this claim, so another assessor has to withdraw this."
-    }
-
-    return adjustment_rules(action, @opener(), adjustment.opener, saved.status)
-  }
-
-  claim_rules(action, is_assessor: @side is :maker, saved.status)
+// Such a person didn't enter it, so they get the same refusal as any other assessor.
+fn Viewer.only_withdrew(self, saved: Claim) -> Bool {
+  saved.status is :withdrawn
+    and saved.adjustment?.past.dealers_people.has(@user_id) != true
+    and saved.history.all(event => event.user_id != @user_id or event.act is :withdrew)
 }
 
 // The first row that matches wins.
-table claim_rules(action: ClaimAction, is_assessor: Bool, status: Status) -> Str? {
-  :correct or :withdraw | true  | _          => "Only its dealer can change a claim."
-  :assess               | false | _          => "Only an assessor can rule on a claim."
-  _                     | _     | :settled   => "This claim has been settled, so it can't be changed."
-  _                     | _     | :withdrawn => "This claim has been withdrawn."
-  :correct or :withdraw | _     | :in_review => "The assessor has begun ruling on this claim, so it can't be changed."
-  _                     | _     | _          => none
+table claim_rules(action: ClaimAction, side: Side, changed_sides: Bool, status: Status) -> Str? {
+  :correct or :withdraw | :maker     | _    | _          => "Only its dealer can change a claim."
+  :assess               | :dealer(_) | _    | _          => "Only an assessor can rule on a claim."
+  :assess               | _          | true | _          => "You entered this claim, so another assessor has to rule on it."
+  _                     | _          | _    | :settled   => "This claim has been settled, so it can't be changed."
+  _                     | _          | _    | :withdrawn => "This claim has been withdrawn."
+  :correct or :withdraw | _          | _    | :in_review => "The assessor has begun ruling on this claim, so it can't be changed."
+  _                     | _          | _    | _          => none
 }
 
-table adjustment_rules(action: ClaimAction, asker: Opener, opener: Opener, status: Status) -> Str? {
-  :correct  | _         | _         | _          => "An adjustment can't be edited."
-  :withdraw | :assessor | :dealer   | _          => "Only its dealer can withdraw this adjustment."
-  :withdraw | :dealer   | :assessor | _          => "Only an assessor can withdraw this adjustment."
-  :assess   | :dealer   | _         | _          => "Only an assessor can rule on an adjustment."
-  _         | _         | _         | :settled   => "This adjustment has been settled, so it can't be changed."
-  _         | _         | _         | :withdrawn => "This adjustment has been withdrawn."
-  :withdraw | _         | _         | :in_review => "This adjustment has a ruling, so it can't be withdrawn."
-  _         | _         | _         | _          => none
+table adjustment_rules(
+  action: ClaimAction,
+  side: Side,
+  changed_sides: Bool,
+  opener: Opener,
+  status: Status,
+) -> Str? {
+  :correct  | _          | _    | _         | _          => "An adjustment can't be edited."
+  :withdraw | :maker     | _    | :dealer   | _          => "Only its dealer can withdraw this adjustment."
+  :withdraw | :dealer(_) | _    | :assessor | _          => "Only an assessor can withdraw this adjustment."
+  :withdraw | _          | true | _         | _          => "You've acted for the dealer on this claim, so another assessor has to withdraw this."
+  :assess   | :dealer(_) | _    | _         | _          => "Only an assessor can rule on an adjustment."
+  :assess   | _          | true | _         | _          => "You've acted for the dealer on this claim, so another assessor has to rule on it."
+  _         | _          | _    | _         | :settled   => "This adjustment has been settled, so it can't be changed."
+  _         | _          | _    | _         | :withdrawn => "This adjustment has been withdrawn."
+  :withdraw | _          | _    | _         | :in_review => "This adjustment has a ruling, so it can't be withdrawn."
+  _         | _          | _    | _         | _          => none
 }
 
 pub fn Viewer.claim_to(self, db: State, id: Str, action: ClaimAction) -> FoundClaim {

@@ -164,7 +164,7 @@ fn refusal(latest: FoundClaim, viewer: Viewer, now: Moment) -> Text? {
 fn past_to_adjust(latest: FoundClaim, viewer: Viewer, now: Moment) -> Past {
   claim succeeds
     == (past_after(latest.saved) is some(it)
-      and not viewer.has_changed_sides(it)
+      and not viewer.has_changed_sides(latest.saved)
       and (viewer.opener() is :assessor or (it.has_room_for_dealer() and it.is_in_time(now))))
   claim if succeeds { identical(past_after(latest.saved), some(result)) }
 
@@ -176,7 +176,7 @@ fn past_to_adjust(latest: FoundClaim, viewer: Viewer, now: Moment) -> Past {
     )
   }
 
-  if viewer.has_changed_sides(past) {
+  if viewer.has_changed_sides(latest.saved) {
     fail calls.forbidden(
       "You've acted for the dealer on this claim, so another assessor has to adjust it."
     )

@@ -10,7 +10,7 @@ import ../share/ruling { Reason }
 import ../share/standing { may_name, Opener, Standing }
 import ../share/visit { Visit }
 import ./same_part { as_known_to }
-import ./saved_claim { Claim }
+import ./saved_claim { Claim, has_acted_for_dealer }
 
 // These limit a dealer. An assessor has no limit or deadline.
 pub const max_dealers_adjustments = 3
@@ -47,15 +47,9 @@ pub fn past_after(saved: Claim) -> Past? {
 
   if saved.status.is_open { return none }
   before = saved.adjustment?.past
-  var dealers_people = before?.dealers_people else Set<Text>()
-  if saved.opener() is :dealer {
-    acts = saved.history.filter(event => event.act is :sent | :corrected | :withdrew)
-    dealers_people.extend(acts.map(event => copy event.user_id))
-  }
-
   Past {
     standing: try standing_after(saved),
-    dealers_people,
+    dealers_people: saved.dealers_people(),
     dealers_adjustments: if before is some(past) {
       past.dealers_adjustments + Int(saved.opener() is :dealer)
     } else {
@@ -124,10 +118,4 @@ pub proof fn a_chain_forgets_nothing(rows: [Claim], user_id: Text) {
   }
 
   if rows.size > 1 { a_chain_forgets_nothing(earlier, user_id) }
-}
-
-spec fn has_acted_for_dealer(saved: Claim, user_id: Text) -> Bool {
-  saved.adjustment?.opener != some(:assessor) and any event in saved.history {
-    event.user_id == user_id and event.act is :sent | :corrected | :withdrew
-  }
 }

@@ -168,11 +168,29 @@ pub fn Claim.unruled_parts(self) -> List<PartId> {
   @visit.replaced.filter(id => not @rulings.has(id))
 }
 
-// For an adjustment, this is anyone who has acted for the dealer on it or on what it follows.
-pub fn Claim.was_entered_by(self, user_id: Str) -> Bool {
-  if @adjustment is some(it) and it.past.dealers_people.has(user_id) { return true }
-  @opener() is :dealer
-    and @history.any(event => event.user_id == user_id and event.act is :sent | :corrected)
+// Everyone who has acted for the dealer on this, or on the claim and adjustments that it follows.
+// None of them may rule on it, or open or withdraw an assessor's adjustment of that claim.
+pub fn Claim.dealers_people(self) -> Set<Text> {
+  claim every user_id: Text {
+    result.has(user_id)
+      == (has_acted_for_dealer(self, user_id)
+        or (@adjustment is some(it) and it.past.dealers_people.has(user_id)))
+  }
+
+  var people = @adjustment?.past.dealers_people else Set<Text>()
+  if @opener() is :dealer {
+    acts = @history.filter(event => event.act is :sent | :corrected | :withdrew)
+    people.extend(acts.map(event => copy event.user_id))
+  }
+
+  people
+}
+
+// What acting for the dealer means, on this row alone, said without the code that finds it.
+pub spec fn has_acted_for_dealer(saved: Claim, user_id: Text) -> Bool {
+  saved.adjustment?.opener != some(:assessor) and any event in saved.history {
+    event.user_id == user_id and event.act is :sent | :corrected | :withdrew
+  }
 }
 
 // The history dates the payment, so it has a settling if the claim is settled, and never another.
@@ -210,10 +228,10 @@ pub fn edits_no_adjustment(before: Claim, after: Claim) -> Bool {
 }
 
 pub fn keeps_history(before: Claim, after: Claim) -> Bool {
-  // Nobody can shed a claim that they entered, and then rule on it.
+  // Nobody can hide that they acted for the dealer, and then rule.
   claim every user_id: Text {
-    if result and edits_no_adjustment(before, after) and before.was_entered_by(user_id) {
-      after.was_entered_by(user_id)
+    if result and edits_no_adjustment(before, after) and before.dealers_people().has(user_id) {
+      after.dealers_people().has(user_id)
     }
   }
 
@@ -223,7 +241,7 @@ pub fn keeps_history(before: Claim, after: Claim) -> Bool {
 
 // A new claim's history says only who sent it, and when.
 pub fn records_sending(sent: Claim, user_id: Str, now: Moment) -> Bool {
-  claim if result and sent.opener() is :dealer { sent.was_entered_by(user_id) }
+  claim if result and sent.opener() is :dealer { sent.dealers_people().has(user_id) }
 
   sent.history == [Event { at: now, user_id, act: :sent }]
 }
@@ -232,7 +250,7 @@ pub fn records_sending(sent: Claim, user_id: Str, now: Moment) -> Bool {
 // out no correction or ruling.
 pub fn records_change(before: Claim, after: Claim, user_id: Str, now: Moment) -> Bool {
   claim if result and after.opener() is :dealer and after.visit != before.visit {
-    after.was_entered_by(user_id)
+    after.dealers_people().has(user_id)
   }
 
   if after.history.size <= before.history.size { return false }

@@ -162,7 +162,8 @@ pub State is saved_state.Stored {
       now = new_row else return false
       was = old_row else return opened(now).status is :waiting and opened(now).opener() is :assessor
       if is_assessors_withdrawal(opened(was), opened(now)) { return true }
-      is_assessors_change(opened(was), opened(now)) and not opened(was).was_entered_by(tx.user_id)
+      is_assessors_change(opened(was), opened(now))
+        and not opened(was).dealers_people().has(tx.user_id)
     })
 
     kept_assessors = tx.keeps_rule(
@@ -173,7 +174,7 @@ pub State is saved_state.Stored {
 
     is_impartial = claims.all_changes(before.claims, (_, _, new_row) => {
       now = new_row else return true
-      opened(now).opener() is :dealer or not opened(now).was_entered_by(tx.user_id)
+      opened(now).opener() is :dealer or not opened(now).dealers_people().has(tx.user_id)
     })
 
     kept_impartial = tx.keeps_rule(
