@@ -5,10 +5,11 @@ import ../share/parts { PartId }
 import ../share/ruling { Ruling }
 import ../share/standing { is_paid_for_approved }
 import ./access
+import ./claim_changes { records_change }
 import ./claims { ClaimVersion, PartVersion }
 import ./same_part { check_paid_once }
 import ./saved_adjustment { standing_after }
-import ./saved_claim { Claim, Event, records_change }
+import ./saved_claim { Claim, Event }
 import ./state { State }
 
 // A ruling can be changed until the claim is settled.

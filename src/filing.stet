@@ -7,8 +7,9 @@ import ../share/parts { steps_for }
 import ../share/payment { HourlyRate }
 import ../share/visit { serial_key, Visit }
 import ./access { Viewer }
+import ./claim_indexes { visit_key }
 import ./claims { ClaimVersion }
-import ./saved_claim { Claim, Event, max_claims_a_day, max_corrections, Terms, visit_key }
+import ./saved_claim { Claim, Event, max_claims_a_day, max_corrections, Terms }
 import ./state { opened, State }
 
 export query my_rate(user: User, db: State) -> HourlyRate {

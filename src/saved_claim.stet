@@ -1,6 +1,5 @@
-// A claim as it's saved, and the ways in which it may change. `State.rules` enforces those.
+// A claim as it's saved, and what it pays.
 import time { Date, YearMonth }
-import server/private_rows { Private }
 import server/saved_state { Tx }
 import server/store
 import ../share/machine { Model }
@@ -9,7 +8,7 @@ import ../share/payment { Amounts, HourlyRate, payment_for }
 import ../share/ruling { Ruling, Rulings, Status }
 import ../share/standing { Opener }
 import ../share/statement { payable, Statement }
-import ../share/visit { serial_key, Visit }
+import ../share/visit { Visit }
 import ./first_release { ClaimV1 }
 import ./saved_adjustment { Adjustment }
 
@@ -200,127 +199,3 @@ pub fn Claim.has_status_of_history(self) -> Bool {
 }
 
 pub fn Claim.has_only_own_rulings(self) -> Bool { @rulings.all((id, _) => @visit.replaced.has(id)) }
-
-// A dealer can only change a claim that has no ruling, and can't give it one.
-pub fn is_dealers_change(before: Claim, after: Claim) -> Bool {
-  claim if result { before.rulings.size == 0 and after.rulings.size == 0 }
-
-  before.opener() is :dealer and before.status is :waiting and after.status is :waiting | :withdrawn
-}
-
-// An assessor rules on what the dealer sent, and never takes a ruling back or returns the claim.
-pub fn is_assessors_change(before: Claim, after: Claim) -> Bool {
-  before.status.is_open
-    and after.status is :in_review | :settled
-    and after.visit == before.visit
-    and after.terms == before.terms
-    and before.rulings.all((id, _) => after.rulings.has(id))
-}
-
-pub fn is_assessors_withdrawal(before: Claim, after: Claim) -> Bool {
-  before.opener() is :assessor and before.status is :waiting and after.status is :withdrawn
-}
-
-// Nor does a claim turn into an adjustment, or the other way round.
-pub fn edits_no_adjustment(before: Claim, after: Claim) -> Bool {
-  after.adjustment == before.adjustment
-    and (before.adjustment is none or (after.visit == before.visit and after.terms == before.terms))
-}
-
-pub fn keeps_history(before: Claim, after: Claim) -> Bool {
-  // Nobody can hide that they acted for the dealer, and then rule.
-  claim every user_id: Text {
-    if result and edits_no_adjustment(before, after) and before.dealers_people().has(user_id) {
-      after.dealers_people().has(user_id)
-    }
-  }
-
-  before.history.size <= after.history.size
-    and after.history[..before.history.size] == before.history
-}
-
-// A new claim's history says only who sent it, and when.
-pub fn records_sending(sent: Claim, user_id: Str, now: Moment) -> Bool {
-  claim if result and sent.opener() is :dealer { sent.dealers_people().has(user_id) }
-
-  sent.history == [Event { at: now, user_id, act: :sent }]
-}
-
-// A change adds to the history, in the name of whoever made it. What it adds is true, and leaves
-// out no correction or ruling.
-pub fn records_change(before: Claim, after: Claim, user_id: Str, now: Moment) -> Bool {
-  claim if result and after.opener() is :dealer and after.visit != before.visit {
-    after.dealers_people().has(user_id)
-  }
-
-  if after.history.size <= before.history.size { return false }
-  added = after.history[before.history.size..]
-  is_as_entered = after.visit == before.visit and after.terms == before.terms
-  added.all(event => event.user_id == user_id and event.at == now and after.bears_out(event.act))
-    and (is_as_entered or added.any(event => event.act is :corrected))
-    and after.rulings.all((id, given) => {
-      before.rulings.get(id) == given or added.any(event => event.act == :ruled(id, given))
-    })
-}
-
-// Whether this could be the claim just after that was done to it.
-fn Claim.bears_out(self, act: Act) -> Bool {
-  match act {
-    :sent => false
-    :corrected => @status is :waiting
-    :withdrew => @status is :withdrawn
-    :ruled(id, given) => @rulings.get(id) == given
-    :settled => @status is :settled
-  }
-}
-
-pub type VisitKey = (Text, Text, Date)
-
-pub fn visit_key(dealer: Str, entered: Visit) -> VisitKey {
-  (dealer, serial_key(entered.serial), entered.visited_on)
-}
-
-pub data ClaimIndexes {
-  dealer: store.Index<Text>,
-  open: store.Index<Text>,
-  month: store.Index<Date>,     // the first day of the month in which it was settled
-  adjusted: store.Index<Text>,  // an adjustment's claim
-
-  // These leave out adjustments.
-  numbered: store.Index<Text>,      // its dealer
-  sent: store.Index<(Text, Date)>,  // its dealer, and the day by UTC
-  serial: store.Index<Text>,
-  visit: store.Index<VisitKey>,
-}
-
-pub ClaimIndexes is store.Indexes<Text, Private<Claim>> {
-  fn add_keys(edit self, _id: Text, stored: Private<Claim>) {
-    // The proofs of one claim to a visit, and of the day's limit, rest on these.
-    spec row = stored.read_for_index(old @visit)
-    claim every key: VisitKey {
-      @visit.has(key)
-        == ((old @visit).has(key)
-          or (row.adjustment is none
-            and row.status is not :withdrawn
-            and key == visit_key(stored.owner, row.visit)))
-    }
-
-    claim every key: (Text, Date) {
-      @sent.has(key)
-        == ((old @sent).has(key)
-          or (row.adjustment is none and key == (stored.owner, row.sent_on())))
-    }
-
-    @dealer.add(stored.owner)
-    saved = stored.read_for_index(@visit)
-    if saved.status.is_open { @open.add(stored.owner) }
-    if saved.settled_on() is some(settled) { @month.add(settled.year_month().first_day()) }
-    if saved.adjustment is some(adjustment) { @adjusted.add(adjustment.claim_id) }
-    if saved.adjustment is not none { return }
-    @numbered.add(stored.owner)
-    @sent.add((stored.owner, saved.sent_on()))
-    if saved.status is :withdrawn { return }
-    @serial.add(serial_key(saved.visit.serial))
-    @visit.add_unique(visit_key(stored.owner, saved.visit))
-  }
-}

@@ -11,13 +11,14 @@ import ../share/machine { Machine }
 import ../share/parts { is_needed_for, PartId }
 import ../share/ruling { Ruling }
 import ../share/visit { Visit }
+import ./claim_changes {
+  edits_no_adjustment, is_assessors_change, is_assessors_withdrawal, is_dealers_change,
+  keeps_history, records_change, records_sending,
+}
+import ./claim_indexes { ClaimIndexes }
 import ./roles { Role }
 import ./saved_adjustment { adjustment_id, follows }
-import ./saved_claim {
-  Claim, ClaimIndexes, edits_no_adjustment, is_assessors_change, is_assessors_withdrawal,
-  is_dealers_change, keeps_history, max_claims_a_day, max_corrections, records_change,
-  records_sending, Terms,
-}
+import ./saved_claim { Claim, max_claims_a_day, max_corrections, Terms }
 
 // A form shows the message that follows each `where`.
 pub type UserName = Text
