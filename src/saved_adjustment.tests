@@ -1,10 +1,11 @@
-// These break each rule about adjustments on purpose, as state.tests does the other rules.
+// These break each rule about adjustments on purpose, as rules.tests does the other rules.
 import server/private_rows { Private }
 import ../share/parts { cover, element, part, PartId, probe, small_list, wand }
 import ../share/ruling { Ruling, Status }
 import ./roles { Role }
+import ./rules { assessors_rule, dealers_rule, refusal_from }
 import ./saved_claim { Act, Event, sample_claim, sample_event }
-import ./state { assessors_rule, dealers_rule, refusal_from, sample_state, State }
+import ./state { sample_state, State }
 
 const order_rule = "an adjustment carries on from how its visit stands"
 
