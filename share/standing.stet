@@ -33,6 +33,13 @@ pub fn counts_as_approved(earlier: Ruling?, given: Ruling?) -> Bool {
   if given is none { earlier is not some(:approved) } else { given is some(:approved) }
 }
 
+// The parts that stand approved, which are those that the visit has been paid for.
+pub fn Standing.approved(self) -> List<PartId> {
+  claim every id: PartId { result.has(id) == (@rulings.get(id) is some(:approved)) }
+
+  @rulings.keys().filter(id => @rulings.get(id) is some(:approved))
+}
+
 // The parts that the visit is paid for, after an adjustment that names some and has these rulings.
 pub fn Standing.payable(self, named: [PartId], given: Rulings) -> List<PartId> {
   claim every id: PartId {
@@ -46,7 +53,7 @@ pub fn Standing.payable(self, named: [PartId], given: Rulings) -> List<PartId> {
       }
   }
 
-  @rulings.keys().filter(id => @rulings.get(id) is some(:approved) and not named.has(id))
+  @approved().filter(id => not named.has(id))
     + named.filter(id => counts_as_approved(@rulings.get(id), given.get(id)))
 }
 

@@ -165,11 +165,11 @@ pub fn Statement.of_adjustment(
       .filter(part => is_needed_for(steps, named, part.id))
       .map(part => (part.id, part.details.minutes))
   claim every line in result.steps {
-    line.was_paid == is_needed_for(steps, earlier.payable([], rulings), line.id)
+    line.was_paid == is_needed_for(steps, earlier.approved(), line.id)
       and line.is_paid == is_needed_for(steps, earlier.payable(named, rulings), line.id)
   }
 
-  paid_before = steps_for(steps, earlier.payable([], rulings))
+  paid_before = steps_for(steps, earlier.approved())
   paid_after = steps_for(steps, earlier.payable(named, rulings))
   Statement {
     parts: part_lines(steps, named, rulings)

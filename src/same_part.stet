@@ -40,7 +40,7 @@ fn ids_by_first_number(machine: Machine, saved: [Part]) -> Map<Text, List<PartId
 fn own_ids_by_latest(visit: Standing, machine: Machine) -> Map<PartId, PartId> {
   claim every _, own in result { visit.steps.any(step => step.id == own) }
 
-  (parts, steps) = paid_for(visit.steps, visit.payable([], Map()))
+  (parts, steps) = paid_for(visit.steps, visit.approved())
   in_order = parts + steps + visit.steps
   var own_ids = Map<PartId, PartId>()
   for at, latest in latest_ids(machine, in_order) {
@@ -109,7 +109,7 @@ pub fn also_among(machine: Machine, ours: [Part], theirs: [Part]) -> List<Part> 
 
 // The visit's second copies of its parts, apart from any that stand approved.
 pub fn unpaid_repeats(visit: Standing, machine: Machine) -> List<PartId> {
-  kept = Set.of(own_ids_by_latest(visit, machine).values() + visit.payable([], Map()))
+  kept = Set.of(own_ids_by_latest(visit, machine).values() + visit.approved())
   visit.steps.map(step => step.id).filter(id => not kept.has(id))
 }
 
@@ -121,7 +121,7 @@ pub fn check_paid_once(
   approved: [PartId],
   advice: Str,
 ) {
-  (parts_before, steps_before) = paid_for(all_steps, visit.payable([], Map()))
+  (parts_before, steps_before) = paid_for(all_steps, visit.approved())
   (parts, steps) = paid_for(all_steps, approved)
   for (before, after) in [(parts_before, parts), (steps_before, steps)] {
     part = new_repeat(machine, before, after) else continue
