@@ -43,10 +43,9 @@ export query of_claim(user: User, db: State, now: Now, id: Text) -> Overview? {
 
 // What the form needs, to offer parts and work out its estimate.
 pub data Choices {
-  opener: Opener,
   earlier: Standing,
   steps: Steps,
-  repeats: List<PartId>,  // steps that aren't offered, since another is the same part
+  offered: Set<PartId>,  // the steps that this person may tick
   hourly_rate: HourlyRate,
   refusal: Text?,
 }
@@ -56,11 +55,15 @@ export query choices(user: User, db: State, now: Now, claim_id: Text) -> Choices
   (_, latest) = viewer.latest_of(db, claim_id)
   earlier = standing_after(latest.saved) else fail calls.invalid(not_settled)
   machine = db.machine(latest.saved.visit.machine_id)
+  steps = earlier.steps_and(as_known_to(earlier, machine))
+  repeats = Set.of(unpaid_repeats(earlier, machine))
+  offered = steps
+    .map(step => step.id)
+    .filter(id => may_name(viewer.opener(), earlier.rulings.get(id)) and not repeats.has(id))
   Choices {
-    opener: viewer.opener(),
-    steps: earlier.steps_and(as_known_to(earlier, machine)),
-    repeats: unpaid_repeats(earlier, machine),
     earlier,
+    steps,
+    offered: Set.of(offered),
     hourly_rate: latest.saved.terms.hourly_rate,
     refusal: refusal(latest, viewer, now),
   }

@@ -4,7 +4,6 @@ import editing { Draft }
 import router
 import ../../share/parts { Part, PartId }
 import ../../share/ruling { Ruling }
-import ../../share/standing { may_name }
 import ../../share/statement { Statement }
 import ../../src/adjusting { Choices, Request }
 import ./layout { Shell }
@@ -74,9 +73,7 @@ view AdjustScreen(id: Text) at "/claims/{id}/adjust" in Shell {
 
 fn by_ruling(choices: Choices) -> List<PartGroup> {
   rulings = choices.earlier.rulings
-  offered = choices.steps
-    .filter(part => may_name(choices.opener, rulings.get(part.id)))
-    .filter(part => not choices.repeats.has(part.id))
+  offered = choices.steps.filter(part => choices.offered.has(part.id))
   headings.map(heading => PartGroup {
     heading,
     parts: offered.filter(part => heading_for(rulings.get(part.id)) == heading),
