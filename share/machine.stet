@@ -11,8 +11,11 @@ pub data Machine {
   parts: Parts = [],
   next_part_id: PartId = 1,  // Claims outlive parts, so a removed part's id is never used again.
 
-  // These tell which parts have been added back. A part's number is kept once it's edited or
-  // removed.
+  // The number that a part was added under, once it has been renumbered or removed. Only that one
+  // tells whether it's an earlier part that was added back (src/same_part.stet).
   first_numbers: Map<PartId, PartNumber> = Map(),
+
+  // What `next_part_id` was when a part was removed. Any part with a lower id was added before
+  // then.
   next_id_at_removal: Map<PartId, PartId> = Map(),
 }

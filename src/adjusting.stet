@@ -12,12 +12,13 @@ import ../share/values { Euros }
 import ../share/visit { Visit }
 import ./access { FoundClaim, Viewer }
 import ./roles { Role }
-import ./same_part { as_known_to, check_paid_once, unpaid_repeats }
+import ./same_part { as_known_to }
 import ./saved_adjustment {
   Adjustment, adjustment_id, days_to_adjust, follows, max_dealers_adjustments, Past, past_after,
   standing_after,
 }
 import ./saved_claim { Claim, Event, Terms }
+import ./saved_twice { check_paid_once, unpaid_repeats }
 import ./state { opened, State }
 
 pub data ListedAdjustment { key id: Text, status: Status, total: Euros }

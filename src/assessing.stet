@@ -7,9 +7,9 @@ import ../share/standing { is_paid_for_approved }
 import ./access
 import ./claim_changes { records_change }
 import ./claims { ClaimVersion, PartVersion }
-import ./same_part { check_paid_once }
 import ./saved_adjustment { standing_after }
 import ./saved_claim { Claim, Event }
+import ./saved_twice { check_paid_once }
 import ./state { State }
 
 // A ruling can be changed until the claim is settled.

@@ -6,6 +6,7 @@ import ../share/machine { Machine, Model }
 import ../share/parts { max_parts, Part, PartDetails, PartId, Parts }
 import ./access
 import ./example_machine { example_machine }
+import ./same_part { note_first_number, note_removal }
 import ./state { State }
 
 pub data MachineSummary { key id: Text, model: Model, part_count: Int }
@@ -93,7 +94,7 @@ export mutation update_part(
   part = parts.find(saved.parts, part_id) else fail calls.not_found("That part has been removed.")
   details = change.over(part.details)
   saved.parts = with_part(saved.parts, Part { id: part_id, details })
-  if details.number != part.details.number { keep_first_number(edit saved, part) }
+  if details.number != part.details.number { note_first_number(edit saved, part) }
   db.machines.put(id, saved)
   details
 }
@@ -107,13 +108,8 @@ export mutation remove_part(_: Staff, edit db: State, id: Text, seen: Seen<Part>
   }
 
   saved.parts = saved.parts.filter(other => other.id != part.id)
-  keep_first_number(edit saved, part)
-  saved.next_id_at_removal[part.id] = saved.next_part_id
+  note_removal(edit saved, part)
   db.machines.put(id, saved)
-}
-
-fn keep_first_number(edit saved: Machine, part: Part) {
-  _ = saved.first_numbers.get_or_insert(part.id, part.details.number)
 }
 
 // Returns the list with this part added, or in place of the one that has its id.

@@ -53,3 +53,10 @@ pub fn filled_in_form(desk: Desk) -> BrowserTab {
   tab.type("Fault found", "It leaks.")
   tab
 }
+
+// What Rossi's adjustment form offers under this number, with its headings.
+pub fn offered(desk: Desk, number: Str, claim_id: Str = "ROS-0001") -> List<Text> {
+  tab = desk.ann.open_tab("/claims/{claim_id}/adjust")
+  tab.type("Find a part", number)
+  ticks(tab)
+}

@@ -1,32 +1,34 @@
-// A part that's removed from its list and added back has a new id. It's the same part to a visit if
-// it came back under the number that the visit shows for it.
-import calls
+// Recognizes a part that was removed from its list and added back, which gives it a new id. It's
+// the same part to a visit if it came back under the number that the visit shows for it.
 import unicode { name_key }
 import ../share/machine { Machine }
-import ../share/parts { Part, PartDetails, PartId, Parts, Steps, steps_for }
+import ../share/parts { Part, PartDetails, PartId, Parts }
 import ../share/standing { Standing }
+import ./saved_twice { paid_first }
 
-// Gives the id that each of these saved steps last had on its machine's list.
-fn latest_ids(machine: Machine, saved: [Part]) -> List<PartId> {
-  claim result.size == saved.size
+// ## What a machine remembers
 
-  (added_under, listed) =
-    (ids_by_first_number(machine, saved), Set.of(machine.parts.map(it => it.id)))
-  saved.map(step => {
-    var id = step.id
-    for later in added_under.get(name_key(step.details.number)) else [] {
-      // One that was listed beside it is another part. Earlier releases didn't record a removal.
-      if not listed.has(id) and later >= (machine.next_id_at_removal.get(id) else id + 1) {
-        id = later
-      }
-    }
-
-    id
-  })
+// `part` is as it was before its number was edited.
+pub fn note_first_number(edit machine: Machine, part: Part) {
+  _ = machine.first_numbers.get_or_insert(part.id, part.details.number)
 }
 
-// Each list is in the order of adding. Earlier releases didn't record a first number, so the
-// earliest that's known stands for it.
+pub fn note_removal(edit machine: Machine, part: Part) {
+  note_first_number(edit machine, part)
+  machine.next_id_at_removal[part.id] = machine.next_part_id
+}
+
+// Whether the part `added` came onto the list only after the part `removed` had left it. Two parts
+// that were listed together are never the same part.
+fn came_after(machine: Machine, added: PartId, removed: PartId) -> Bool {
+  if machine.next_id_at_removal.get(removed) is some(next_id) { return added >= next_id }
+
+  // Earlier releases didn't note a removal, so all that's known is which part was added later.
+  added > removed
+}
+
+// For each number, the parts that were added under it, in the order of adding. Earlier releases
+// didn't note a first number, so the earliest that's known stands for it.
 fn ids_by_first_number(machine: Machine, saved: [Part]) -> Map<Text, List<PartId>> {
   var numbers = copy machine.first_numbers
   for part in saved + machine.parts { _ = numbers.get_or_insert(part.id, part.details.number) }
@@ -36,26 +38,39 @@ fn ids_by_first_number(machine: Machine, saved: [Part]) -> Map<Text, List<PartId
   ids
 }
 
-// If the visit has a part twice, the one that's been paid for stands for it.
-fn own_ids_by_latest(visit: Standing, machine: Machine) -> Map<PartId, PartId> {
+// ## Recognizing a part
+
+// Gives the id that each of these saved steps last had on its machine's list. Two steps that get
+// the same one are the same part.
+pub fn latest_ids(machine: Machine, saved: [Part]) -> List<PartId> {
+  claim result.size == saved.size
+
+  added_under = ids_by_first_number(machine, saved)
+  listed = Set.of(machine.parts.map(part => part.id))
+  saved.map(step => {
+    // It may have been removed and added back several times.
+    var id = step.id
+    for added in added_under.get(name_key(step.details.number)) else [] {
+      if not listed.has(id) and came_after(machine, added, removed: id) { id = added }
+    }
+
+    id
+  })
+}
+
+// For each of the visit's parts, this maps its latest id to the one that the visit knows it by.
+pub fn own_ids_by_latest(visit: Standing, machine: Machine) -> Map<PartId, PartId> {
   claim every _, own in result { visit.steps.any(step => step.id == own) }
 
-  (parts, steps) = paid_for(visit.steps, visit.approved())
-  in_order = parts + steps + visit.steps
+  steps = paid_first(visit)
   var own_ids = Map<PartId, PartId>()
-  for at, latest in latest_ids(machine, in_order) {
+  for at, latest in latest_ids(machine, steps) {
     invariant every _, own in own_ids { visit.steps.any(step => step.id == own) }
 
-    _ = own_ids.get_or_insert(latest, in_order[at].id)
+    _ = own_ids.get_or_insert(latest, steps[at].id)
   }
 
   own_ids
-}
-
-// Returns the parts whose prices are paid, and the steps whose minutes are.
-fn paid_for(steps: Steps, approved: [PartId]) -> (List<Part>, List<Part>) {
-  ids = Set.of(approved)
-  (steps.filter(step => ids.has(step.id)), steps_for(steps, approved))
 }
 
 // The maker's list, with the visit's own id for each part that has been added back.
@@ -101,43 +116,4 @@ pub fn also_among(machine: Machine, ours: [Part], theirs: [Part]) -> List<Part> 
   }
 
   shared
-}
-
-// ## A visit that has a part twice
-// Earlier releases took a part that was added back for a new one, so an adjustment may have saved
-// it under both ids. What they settled stays paid, but nothing more is paid twice.
-
-// The visit's second copies of its parts, apart from any that stand approved.
-pub fn unpaid_repeats(visit: Standing, machine: Machine) -> List<PartId> {
-  kept = Set.of(own_ids_by_latest(visit, machine).values() + visit.approved())
-  visit.steps.map(step => step.id).filter(id => not kept.has(id))
-}
-
-// Fails if paying the visit for `approved` would pay something a second time.
-pub fn check_paid_once(
-  visit: Standing,
-  machine: Machine,
-  all_steps: Steps,
-  approved: [PartId],
-  advice: Str,
-) {
-  (parts_before, steps_before) = paid_for(all_steps, visit.approved())
-  (parts, steps) = paid_for(all_steps, approved)
-  for (before, after) in [(parts_before, parts), (steps_before, steps)] {
-    part = new_repeat(machine, before, after) else continue
-    fail calls.invalid(
-      "{part.label()} was removed and added back, so this would pay for it twice. {advice}"
-    )
-  }
-}
-
-fn new_repeat(machine: Machine, before: [Part], after: [Part]) -> Part? {
-  (latest, was_paid) = (latest_ids(machine, after), Set.of(before.map(part => part.id)))
-  var copies = Map<PartId, Int>()
-  for id in latest { copies.get_or_insert(id, 0) += 1 }
-  for at, part in after {
-    if copies.get(latest[at]) != 1 and not was_paid.has(part.id) { return part }
-  }
-
-  none
 }

@@ -5,7 +5,6 @@ import server/scenarios { kill, start }
 import ../share/machine { Model }
 import ../share/parts { PartDetails, PartId }
 import ../share/visit { Visit }
-import ./assessing
 import ./desk { Desk, opening }
 import ./earlier_releases { play_after }
 import ./example_machine {
@@ -14,18 +13,11 @@ import ./example_machine {
 import ./filing
 import ./machines { change_part, put_on, take_off }
 import ./main { play }
-import ./pages { beside, ticks, totals }
+import ./pages { beside, offered, totals }
 import ./saved_claim { day, sample_visit }
 import ./adjusting
 
 with scenarios, test_tabs
-
-// What Rossi's adjustment form offers under this number, with its headings.
-fn offered(desk: Desk, number: Str, claim_id: Str = "ROS-0001") -> List<Text> {
-  tab = desk.ann.open_tab("/claims/{claim_id}/adjust")
-  tab.type("Find a part", number)
-  ticks(tab)
-}
 
 fn send_next_day(desk: Desk, replaced: List<PartId>, serial: Str = "A-100") -> Text {
   desk.ann.send(Server.filing.send(Visit {
@@ -245,52 +237,5 @@ test "a part that the third release removed is the same when it's added back" {
     expect offered(desk, "4200", "ROS-0006").is_empty()
     expect beside(desk, send_next_day(desk, [board], "F-600"))
       == ["ROS-0006 on Jan 5, 2027 Also claims Valve ( 4200)"]
-  })
-}
-
-const motor_twice = "Pump motor (4140) was removed and added back, so this would pay for it twice."
-
-test "an adjustment that the third release opened can't pay a step twice, and can be opened again" {
-  play_after(:third, desk => {
-    id = "ROS-0002-A1"
-    pump = desk.shown(id).visit.replaced[0]
-    expect desk.rule(id, pump, :approved) fails e and e.message.starts_with(motor_twice)
-    expect desk.ida.send(Server.assessing.approve_rest(desk.seen(id))) fails e
-      and e.message.starts_with(motor_twice)
-    desk.ann.send(Server.filing.withdraw(desk.seen(id)))
-    expect desk.decide(desk.ann.send(opening([pump], "ROS-0002"))) == "16, 134.00, 13.33, 147.33"
-  })
-}
-
-test "nor can one that it approved, or an appeal of that" {
-  play_after(:third, desk => {
-    id = "ROS-0003-A1"
-    pump = desk.shown(id).visit.replaced[0]
-    expect desk.ida.send(Server.assessing.settle(desk.seen(id))) fails e
-      and e.message.starts_with(motor_twice)
-    expect desk.decide(id, refused: [pump]) == "0, 0.00, 0.00, 0.00"
-    expect desk.ann.send(opening([pump], "ROS-0003")) fails e and e.message.starts_with(motor_twice)
-  })
-}
-
-test "a second element that the third release refused isn't offered or accepted" {
-  play_after(:third, desk => {
-    second = desk.shown("ROS-0005-A1").visit.replaced
-    expect offered(desk, "4110", "ROS-0005").is_empty()
-    for person in [copy desk.ann, copy desk.ida] {
-      expect person.send(opening(second, "ROS-0005")) fails e and e.message.contains("twice")
-    }
-  })
-}
-
-test "a visit that the third release paid twice keeps that, until an assessor takes it back" {
-  play_after(:third, desk => {
-    id = "ROS-0004"
-    expect desk.paid_in_all(id) == 351.33
-    expect desk.decide(desk.ann.send(opening([steam_wand], id))) == "6, 72.00, 5.00, 77.00"
-    (taken, kept) = each((heating_element, 22), (22, heating_element))
-    expect desk.decide(desk.ida.send(opening([taken, kept], id)), refused: [taken])
-      == "-35, -126.50, -29.16, -155.66"
-    expect desk.paid_in_all(id) == 272.67 and offered(desk, "4110", id).is_empty()
   })
 }
