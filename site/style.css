@@ -110,4 +110,3 @@ form:has(.with-aside), .with-aside .alert { max-width: none }
 .sign-in-again[open] { display: grid; gap: 1rem }
 .sign-in-again > .row { order: -1 }
 .sign-in-again::backdrop { background: var(--background) }
-fieldset[name=code] { display: contents }

@@ -44,7 +44,6 @@ pub fn add(edit router: backend.Router) {
   setup.add_routes(edit router)
   router.read("GET /payments/:month/csv", payments.download)
   backend.add_sign_out(edit router, database)
-  router.background(() => account_mail.send_codes(database))
   router.background(() => account_mail.send_links(database))
 }
 
