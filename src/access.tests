@@ -30,7 +30,7 @@ test "each route keeps users apart" with scenarios {
   ])
 }
 
-// The next three play a scene twice, changing only a secret, and fail if any route then sends an
+// The next four play a scene twice, changing only a secret, and fail if any route then sends an
 // outsider something different.
 test "only an assessor can tell what a member's email address is" with scenarios {
   set_time_limit(5m)

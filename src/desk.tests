@@ -88,14 +88,14 @@ pub fn opening(named: List<PartId>, claim_id: Str = "ROS-0001") -> ExportCall<Te
   Server.adjusting.open(claim_id, Request { reason: "Please look again.", named })
 }
 
-// Refuses these parts, approves the rest, and settles it. Returns its amounts, as the ticket has
-// them.
+// Refuses these parts, approves the rest, and settles it. Returns its `amounts`.
 pub fn Desk.decide(self, id: Str, refused: [PartId] = []) -> Text {
   for part in refused { @rule(id, part, limescale) }
   @settle(id)
   @amounts(id)
 }
 
+// The minutes, and what's paid for parts, for labor and in all.
 pub fn Desk.amounts(self, id: Str) -> Text {
   paid = @shown(id).statement.payment
   "{paid.minutes}, {paid.for_parts}, {paid.for_labor}, {paid.total}"

@@ -1,13 +1,10 @@
 // Reads the settings for sending mail:
 // - SMTP: the mail relay's HOST:PORT. It has to offer TLS, unless it needs no login and has a local
-//   address, such as 10.0.0.5 or mail.internal. To print each mail instead, on your own machine,
-//   set it to log. `stet run` does that by itself if none of these is set.
+//   address, such as 10.0.0.5 or mail.internal. If it's `log`, each mail is printed instead, as it
+//   is under `stet run` when none of these is set.
 // - SMTP_LOGIN: user:password@HOST, if the relay needs a login.
 // - MAIL_FROM: the sender's address.
-// - SITE_URL: where links lead, if a mail has any, such as https://app.example.com. To use it in
-//   place of HOSTS as well, pass it as `public_url` in `http.Config`.
-//
-// To have the server refuse to start without them, call `mailer` in main too.
+// - SITE_URL: where a mail's links lead, such as https://app.example.com.
 import error
 import settings
 import smtp

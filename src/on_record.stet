@@ -67,7 +67,7 @@ spec fn is_for(saved: Claim, machine_id: Str, serial: Str) -> Bool {
     and serial_key(saved.visit.serial) == serial_key(serial)
 }
 
-// The ticket's rule: of the claims that count, it has the earliest date, and was sent first.
+// Of the claims that count, the one on record has the earliest date, and was sent first.
 spec fn is_on_record(
   db: State,
   viewer: Viewer,

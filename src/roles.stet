@@ -4,7 +4,7 @@ import calls
 
 pub type Role = dealer | assessor | admin
 
-// The gap is for roles that you add later, since a saved rank can't change its meaning.
+// The gap leaves room for another role, since a saved rank can't change its meaning.
 pub table Role.rank(self) -> Int {
   :dealer   => 0
   :assessor => 1

@@ -1,4 +1,4 @@
-// Plays generated actions on the server and on a plain model of NOTES.md, and compares them. The
+// Plays generated actions on the server and on a plain model of its rules, and compares them. The
 // model shares no sums with the server, so don't merge the two.
 import calls { CallError, ExportCall, Seen }
 import extra/data_table { Query }
@@ -389,7 +389,7 @@ fn compare_claims(person: TestClient, model: PlainDesk, visible: [PlainClaim]) {
     == visible.filter(it => it.status is :waiting | :in_review).sum(it => model.total(it))
 }
 
-// The ticket's rule, from the rows that the server lists: a visit is paid what one claim would be.
+// By the rows that the server lists, a visit is paid what one claim would be.
 fn compare_visits(desk: Desk, model: PlainDesk) {
   listed = desk.ida.send(Server.claim_list.page(:settled, Query { page_size: 50 })).rows
   for first in model.claims.filter(it => it.adjusts is none and it.status is :settled) {

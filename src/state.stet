@@ -34,9 +34,11 @@ pub MachineIndexes is store.Indexes<Text, Machine> {
 pub type State {
   // By user id. Show these to others, and not email addresses.
   pub names: store.Table<Text, UserName> = store.Table(),
-  // by id
-  pub dealers: store.Table<Text, Dealer> = store.Table(),  // by code
-  pub employers: store.Table<Text, Text> = store.Table(),  // a dealer's code, by user id
+  // By code.
+  pub dealers: store.Table<Text, Dealer> = store.Table(),
+  // A dealer's code, by user id.
+  pub employers: store.Table<Text, Text> = store.Table(),
+  // By id.
   pub machines: store.Table<Text, Machine, store.InMemory, MachineIndexes> = store.Table(),
   // By number, as in ROS-0001, or ROS-0001-A1 for an adjustment. Each one's owner is its dealer's
   // code.
@@ -70,7 +72,7 @@ pub const store_options: saved_state.Options = saved_state.Options {
     token_transport: :cookie,
     names: :confirmed_emails,
     // So that an admin who leaves can be removed by another. Any admin can then demote or disable
-    // the rest, so say that in your README.
+    // the rest.
     top_role: Role.admin.rank(),
   },
 }

@@ -1,5 +1,4 @@
-// The page. Each screen is a view with an address. To add one, write it in a file of its own and
-// import that file here.
+// The page. Each screen is a view with an address, and is only served if its file is imported here.
 import calls { CallError }
 import site
 import ./layout { Layout }
@@ -16,7 +15,6 @@ import ./reset_screens
 import ./sign_in { Welcome }
 import ./visit_screens
 
-// The page's settings, which an ordinary app leaves as they are.
 const config = site.Config {}
 
 // This takes a screen's place if there's no such address, or if a query that the screen awaits is
