@@ -86,13 +86,15 @@ export mutation open(edit db: State, edit tx: Tx, claim_id: Text, request: Reque
       and saved.adjustment?.reason == request.reason
   }
 
-  // The rest is what `State.rules` asks of a new adjustment.
+  // The rest is what `State.rules` asks of a new adjustment. `returns _` says that its check of the
+  // order neither panics nor hangs.
   claim if succeeds and db.saved_claim(result) is some(saved) {
     saved.status is :waiting and saved.history == [Event(old tx, :sent)]
   }
 
   claim if succeeds and db.claims.row(result) is some(saved) {
-    if (old db).is_next_adjustment(result, saved) returns is_next { is_next }
+    (old db).is_next_adjustment(result, saved) returns _
+      and (old db).is_next_adjustment(result, saved)
   }
 
   claim if succeeds
@@ -117,10 +119,32 @@ export mutation open(edit db: State, edit tx: Tx, claim_id: Text, request: Reque
   machine = db.machine(latest.saved.visit.machine_id)
   next = following(latest.saved, adjustment, request.named, machine, Event(tx, :sent))
   (id, stored) = (adjustment_id(claim_id, count + 1), Private(latest.dealer_code, next))
-  prove follows(latest.saved, opened(stored), machine)
-  prove if db.is_next_adjustment(id, stored) returns is_next { is_next }
+  prove identical(opened(stored).adjustment, some(adjustment))
+  proof comes_next(db, latest, machine, id, stored)
   db.claims.insert(id, stored)
   id
+}
+
+// A row that follows its claim's latest is the next one, as `State.rules` looks that up.
+proof fn comes_next(
+  db: State,
+  latest: FoundClaim,
+  machine: Machine,
+  id: Text,
+  next: Private<Claim>,
+) {
+  require opened(next).adjustment is some(it)
+    and it.number >= 1
+    and id == adjustment_id(it.claim_id, it.number)
+    and latest.id == adjustment_id(it.claim_id, it.number - 1)
+    and db.saved_claim(it.claim_id) is some(first)
+    and first.adjustment is none
+  require latest.is_in(db) and latest.dealer_code == next.owner
+  require db.machines.row(opened(next).visit.machine_id) is some(listed)
+    and identical(listed, machine)
+  require follows(latest.saved, opened(next), machine) returns _
+    and follows(latest.saved, opened(next), machine)
+  claim db.is_next_adjustment(id, next) returns _ and db.is_next_adjustment(id, next)
 }
 
 fn following(
@@ -131,7 +155,10 @@ fn following(
   opening: Event,
 ) -> Claim {
   proved require identical(past_after(previous), some(adjustment.past))
-  claim if succeeds { follows(previous, result, machine) }
+  claim if succeeds {
+    follows(previous, result, machine) returns _ and follows(previous, result, machine)
+  }
+
   claim if succeeds { identical(result.adjustment, some(adjustment)) }
   claim if succeeds {
     result.visit.replaced == named and result.visit.machine_id == previous.visit.machine_id
