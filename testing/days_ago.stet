@@ -1,4 +1,4 @@
-// Serves the app's own routes on a day that's past, so that test/full_size.py can give one dealer
+// Serves the app's own routes on a day that's past, so that a script in test/ can give one dealer
 // more claims than a day allows. The built server is then started on the data that this leaves.
 import settings
 import server/backend
